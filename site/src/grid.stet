@@ -1,0 +1,50 @@
+// The world is a rectangle of cells, numbered in rows from the northwest. Its east edge joins its
+// west edge, and the equator runs across its middle.
+
+pub const columns = 224
+pub const rows = 112
+pub const cell_count = columns * rows
+
+// A cell is this many nautical miles wide, and the ocean moves an hour at a time. So a speed of one
+// cell an hour is this many knots.
+pub const miles_per_cell = 20
+
+pub type Column = Int where 0 <= it < columns
+pub type Row = Int where 0 <= it < rows
+pub type Cell = Int where 0 <= it < cell_count
+
+pub inline fn column_of(cell: Cell) -> Column { cell % columns }
+pub inline fn row_of(cell: Cell) -> Row { cell / columns }
+
+// Columns go round the world, and rows stop at the poles.
+pub inline fn cell_at(column: Int, row: Int) -> Cell {
+  row.clamp(0, rows - 1) * columns + column.floor_mod(columns)
+}
+
+pub inline fn east_of(cell: Cell) -> Cell {
+  if column_of(cell) == columns - 1 { cell + 1 - columns } else { cell + 1 }
+}
+
+pub inline fn west_of(cell: Cell) -> Cell {
+  if column_of(cell) == 0 { cell - 1 + columns } else { cell - 1 }
+}
+
+// At a pole, these two give the cell itself.
+pub inline fn north_of(cell: Cell) -> Cell {
+  if cell < columns { cell } else { cell - columns }
+}
+
+pub inline fn south_of(cell: Cell) -> Cell {
+  if cell + columns < cell_count { cell + columns } else { cell }
+}
+
+// The neighbors really are one step away in the directions that they're named for.
+pub proof fn neighbors_are_adjacent(cell: Cell) {
+  claim east_of(cell) == cell_at(column_of(cell) + 1, row_of(cell))
+  claim west_of(cell) == cell_at(column_of(cell) - 1, row_of(cell))
+  claim north_of(cell) == cell_at(column_of(cell), row_of(cell) - 1)
+  claim south_of(cell) == cell_at(column_of(cell), row_of(cell) + 1)
+}
+
+expect east_of(cell_at(223, 5)) == cell_at(0, 5)
+expect cell_at(-1, 200) == cell_count - 1
