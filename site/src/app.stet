@@ -4,7 +4,7 @@ import gpu
 import graphics
 import shading
 import ./world { World }
-import ./water
+import ./ocean
 
 const step_seconds = 1.0 / 60.0
 

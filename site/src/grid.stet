@@ -46,5 +46,27 @@ pub proof fn neighbors_are_adjacent(cell: Cell) {
   claim south_of(cell) == cell_at(column_of(cell), row_of(cell) + 1)
 }
 
+// ## Latitude
+
+// Latitude is counted in half rows north of the equator, so that the middle of a cell and its south
+// side each have a whole number.
+pub type Latitude = Int where -rows <= it <= rows
+
+pub inline fn latitude_of(row: Row) -> Latitude {
+  claim (result > 0) == (row < rows / 2) and (result < 0) == (row >= rows / 2)
+
+  rows - 1 - 2 * row
+}
+
+// How far a row is from the equator, from 0.0 there to 1.0 at either pole.
+pub fn poleward(row: Row) -> F32 { F32(latitude_of(row).abs()) / F32(rows) }
+
+// ## Fields
+
+// A number for each cell.
+pub type Field = List<F32> where it.size == cell_count
+
+pub fn zeros() -> Field { List.filled(cell_count, F32(0)) }
+
 expect east_of(cell_at(223, 5)) == cell_at(0, 5)
 expect cell_at(-1, 200) == cell_count - 1

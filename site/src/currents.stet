@@ -1,0 +1,146 @@
+// How fast the water moves. Each cell keeps the speed through its east side and through its south
+// side, in cells an hour, and a side that touches land is always still.
+import shading { Vec2, floor, vec2 }
+import ./grid {
+  Cell, Field, cell_at, cell_count, columns, east_of, latitude_of, north_of, rows, south_of,
+  west_of, zeros,
+}
+import ./spin { Spin, deflection }
+import ./water { Coast, Crossings, Water }
+import ./winds { Winds }
+
+const gravity: F32 = 0.26
+const wind_grip: F32 = 0.00017
+const viscosity: F32 = 0.005
+
+// The floor drags on all water a little, and on swift water much more.
+const slow_drag: F32 = 0.0005
+const swift_drag: F32 = 0.006
+
+// An hour's step is only stable within these limits. The second is a multiple of the mean depth.
+pub const top_speed: F32 = 0.35
+const deepest_moving: F32 = 1.4
+
+pub type Currents { pub readonly east: Field, pub readonly south: Field }
+
+pub fn Currents.still() -> Currents { Currents { east: zeros(), south: zeros() } }
+
+// The flow in the middle of a cell.
+pub inline fn Currents.in_cell(self, cell: Cell) -> Vec2 {
+  vec2(@east[cell] + @east[west_of(cell)], @south[cell] + @south[north_of(cell)]) * 0.5
+}
+
+// The flow at any place, measured in cells from the northwest corner of the world.
+pub fn Currents.at(self, place: Vec2) -> Vec2 {
+  vec2(blend(@east, place - vec2(1, 0.5)), blend(@south, place - vec2(0.5, 1)))
+}
+
+fn blend(field: Field, at: Vec2) -> F32 {
+  corner = at.map(floor)
+  part = at - corner
+  (x, y) = (corner.x.to_int_clamped(-columns, 2 * columns), corner.y.to_int_clamped(-1, rows))
+  above = field[cell_at(x, y)] * (1 - part.x) + field[cell_at(x + 1, y)] * part.x
+  below = field[cell_at(x, y + 1)] * (1 - part.x) + field[cell_at(x + 1, y + 1)] * part.x
+  above * (1 - part.y) + below * part.y
+}
+
+// The sides of a cell are staggered, so the flow along one side is the mean of the four around it.
+inline fn Currents.at_east_side(self, cell: Cell) -> Vec2 {
+  (east, north) = (east_of(cell), north_of(cell))
+  vec2(@east[cell], (@south[cell] + @south[east] + @south[north] + @south[north_of(east)]) * 0.25)
+}
+
+inline fn Currents.at_south_side(self, cell: Cell) -> Vec2 {
+  (west, south) = (west_of(cell), south_of(cell))
+  vec2((@east[cell] + @east[west] + @east[south] + @east[south_of(west)]) * 0.25, @south[cell])
+}
+
+inline fn is_open(is_sea: Coast, cell: Cell, neighbor: Cell) -> Bool {
+  is_sea[cell] and is_sea[neighbor] and cell != neighbor
+}
+
+// Stills the sides that new land has closed.
+pub fn Currents.stop_at(edit self, coast: Coast) {
+  for cell in 0..cell_count {
+    if not is_open(coast, cell, east_of(cell)) { @east[cell] = 0 }
+    if not is_open(coast, cell, south_of(cell)) { @south[cell] = 0 }
+  }
+}
+
+// ## An hour's change
+
+// The wind pushes the water, the spin deflects it, and it slides down any slope in the sea. The
+// second loop sees what the first has done, which keeps the spin from adding energy.
+pub fn Currents.accelerate(edit self, water: Water, winds: Winds, spin: Spin) {
+  pull = gravity / F32(water.mean_depth())
+  for row in 0..rows {
+    (latitude, push) = (latitude_of(row), winds.at(row).x * wind_grip)
+    for cell in row * columns..(row + 1) * columns {
+      if not is_open(water.is_sea, cell, east_of(cell)) { continue }
+      fall = F32(water.depths[cell] - water.depths[east_of(cell)])
+      @east[cell] += push + fall * pull + deflection(@at_east_side(cell), latitude, spin).x
+    }
+  }
+
+  for row in 0..rows {
+    (latitude, push) = (latitude_of(row) - 1, winds.at(row).y * wind_grip)
+    for cell in row * columns..(row + 1) * columns {
+      if not is_open(water.is_sea, cell, south_of(cell)) { continue }
+      fall = F32(water.depths[cell] - water.depths[south_of(cell)])
+      @south[cell] += push + fall * pull + deflection(@at_south_side(cell), latitude, spin).y
+    }
+  }
+}
+
+// A current carries its own momentum downstream, which is what makes it meander and shed eddies.
+pub fn Currents.carry_along(edit self, before: Currents, is_sea: Coast) {
+  for cell in 0..cell_count {
+    @east[cell] = if is_open(is_sea, cell, east_of(cell)) {
+      dragged(from_upstream(before.east, cell, before.at_east_side(cell)))
+    } else {
+      0
+    }
+
+    @south[cell] = if is_open(is_sea, cell, south_of(cell)) {
+      dragged(from_upstream(before.south, cell, before.at_south_side(cell)))
+    } else {
+      0
+    }
+  }
+}
+
+// The speed an hour upstream, from a parabola through the neighbors, and blurred a little.
+inline fn from_upstream(speeds: Field, cell: Cell, flow: Vec2) -> F32 {
+  here = speeds[cell]
+  here
+    + change_along(speeds[west_of(cell)], here, speeds[east_of(cell)], flow.x)
+    + change_along(speeds[north_of(cell)], here, speeds[south_of(cell)], flow.y)
+}
+
+inline fn change_along(behind: F32, here: F32, ahead: F32, speed: F32) -> F32 {
+  (behind - ahead) * speed * 0.5 + (behind + ahead - 2 * here) * (speed * speed * 0.5 + viscosity)
+}
+
+inline fn dragged(speed: F32) -> F32 {
+  (speed * (1 - slow_drag - swift_drag * speed.abs())).clamp(-top_speed, top_speed)
+}
+
+// Works out how much water each side passes in an hour. It's drawn from the cell that's upstream.
+pub fn Currents.measure_crossings(
+  self,
+  water: Water,
+  edit eastward: Crossings,
+  edit southward: Crossings,
+) {
+  deepest = F32(water.mean_depth()) * deepest_moving
+  for cell in 0..cell_count {
+    eastward[cell] = crossing(@east[cell], water.depths[cell], water.depths[east_of(cell)], deepest)
+    southward[cell] =
+      crossing(@south[cell], water.depths[cell], water.depths[south_of(cell)], deepest)
+  }
+}
+
+inline fn crossing(speed: F32, depth: i32, next_depth: i32, deepest: F32) -> i32 {
+  upstream = F32(if speed > 0 { depth } else { next_depth })
+  i32((speed * min(upstream, deepest)).to_int_clamped(-1_000_000, 1_000_000))
+}

@@ -1,0 +1,84 @@
+import shading { vec2 }
+import ./grid { cell_at, column_of, row_of }
+import ./water
+
+// One sea, from column 10 to column 89. Most of the rest is land, which is quick to simulate.
+fn basin() -> Coast {
+  List.filled_by(cell_count, cell => 10 <= column_of(cell) < 90)
+}
+
+fn after(hours: Int, spin: Spin) -> Ocean {
+  var ocean = Ocean(basin(), Winds.earthlike())
+  ocean.spin = spin
+  for _ in 0..hours { ocean.step() }
+  ocean
+}
+
+// The fastest flow toward the nearer pole, within six cells of this column.
+fn Ocean.poleward_near(self, column: Int, row: Int) -> F32 {
+  sign: F32 = if row < 56 { -1 } else { 1 }
+  var fastest: F32 = -1
+  for x in column - 6..column + 6 {
+    fastest = max(fastest, @currents.in_cell(cell_at(x, row)).y * sign)
+  }
+
+  fastest
+}
+
+test "each hemisphere grows a loop with a swift current along its western edge" {
+  set_time_limit(120s)
+  ocean = after(700, spin.usual)
+  for row in [33, 78] {
+    expect ocean.poleward_near(16, row) > 0.08
+    expect -0.02 < ocean.poleward_near(50, row) < 0
+    expect -0.02 < ocean.poleward_near(82, row) < 0
+  }
+}
+
+test "a backward spin moves the swift currents to the eastern edge" {
+  set_time_limit(120s)
+  ocean = after(700, -100)
+  for row in [33, 78] {
+    expect ocean.currents.in_cell(cell_at(88, row)).length() > 0.06
+    expect ocean.currents.in_cell(cell_at(11, row)).length() < 0.02
+  }
+}
+
+test "one wind drives the water to its right in the north, and to its left in the south" {
+  var winds = Winds.calm()
+  winds.paint(56, 200, each(vec2(1, 0), vec2(0, -1)))
+  var ocean = Ocean(List.filled(cell_count, true), winds)
+  for _ in 0..12 { ocean.step() }
+
+  right = winds.at(0).perpendicular()
+  expect ocean.currents.in_cell(cell_at(7, 20)).dot(right) > 0.0005
+  expect ocean.currents.in_cell(cell_at(7, 91)).dot(right) < -0.0005
+}
+
+test "with no wind, a level sea stays still" {
+  var ocean = Ocean(List.filled(cell_count, true), Winds.calm())
+  for _ in 0..5 { ocean.step() }
+  expect ocean.water == Water() and ocean.currents == Currents.still()
+}
+
+test "a wall one cell thick stops the current at once, and then lets no water by" {
+  var ocean = after(30, spin.usual)
+  expect ocean.reshape(
+    List.filled_by(cell_count, cell => 10 <= column_of(cell) < 100 and column_of(cell) != 40)
+  )
+  expect ocean.currents.in_cell(cell_at(40, 48)) == vec2(0, 0)
+
+  before = ocean.water_west_of(40)
+  for _ in 0..30 { ocean.step() }
+  expect ocean.water_west_of(40) == before
+  expect ocean.water.depths.sum(depth => Int(depth)) == water.total_water
+}
+
+fn Ocean.water_west_of(self, column: Int) -> Int {
+  var total = 0
+  for cell in 0..cell_count {
+    if column_of(cell) < column { total += @water.depths[cell] }
+  }
+
+  total
+}
