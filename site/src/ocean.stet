@@ -1,6 +1,7 @@
 // The whole ocean, which moves on an hour at a time.
 import ./currents { Currents }
 import ./grid { cell_count }
+import ./heat { Heat }
 import ./spin { Spin }
 import ./water { Coast, Crossings, Water }
 import ./winds { Winds }
@@ -9,6 +10,7 @@ import ./winds { Winds }
 pub type Ocean {
   pub readonly water: Water,
   pub readonly currents: Currents,
+  pub readonly heat: Heat = Heat(),
   pub winds: Winds,
   pub spin: Spin = spin.usual,
   pub readonly hours: Int = 0,
@@ -39,5 +41,6 @@ pub fn Ocean.step(edit self) {
   swap(edit @currents, edit @spare_currents)
   @currents.measure_crossings(@water, edit @eastward, edit @southward)
   @water.flow(@eastward, @southward)
+  @heat.step(@currents)
   @hours += 1
 }

@@ -1,5 +1,6 @@
 import shading { vec2 }
 import ./grid { cell_at, column_of, row_of }
+import ./heat { climate }
 import ./water
 
 // One sea, from column 10 to column 89. Most of the rest is land, which is quick to simulate.
@@ -33,6 +34,18 @@ test "each hemisphere grows a loop with a swift current along its western edge" 
     expect -0.02 < ocean.poleward_near(50, row) < 0
     expect -0.02 < ocean.poleward_near(82, row) < 0
   }
+}
+
+test "the western currents carry warm water toward both poles" {
+  set_time_limit(120s)
+  ocean = after(700, spin.usual)
+  for row in [25, 86] {
+    expect ocean.heat.degrees[cell_at(11, row)] > climate(row) + 4
+    expect ocean.heat.degrees[cell_at(70, row)] < climate(row) + 1
+    expect climate(row) - 2 < ocean.heat.mean_of_row(row, basin()) < climate(row) + 2
+  }
+
+  expect ocean.heat.degrees.all(degrees => -1.1 < degrees < 30.1)
 }
 
 test "a backward spin moves the swift currents to the eastern edge" {
