@@ -5,6 +5,7 @@ import graphics
 import shading
 import ./world { World }
 import ./ocean
+import ./atlas
 
 const step_seconds = 1.0 / 60.0
 
