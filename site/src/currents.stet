@@ -2,8 +2,8 @@
 // side, in cells an hour, and a side that touches land is always still.
 import shading { Vec2, floor, vec2 }
 import ./grid {
-  Cell, Field, cell_at, cell_count, columns, east_of, latitude_of, north_of, rows, south_of,
-  west_of, zeros,
+  Cell, Field, Patch, patch_at, cell_at, cell_count, columns, east_of, latitude_of, north_of, rows,
+  south_of, west_of, zeros,
 }
 import ./spin { Spin, deflection }
 import ./water { Coast, Crossings, Water }
@@ -21,7 +21,7 @@ const swift_drag: F32 = 0.006
 pub const top_speed: F32 = 0.35
 const deepest_moving: F32 = 1.4
 
-pub type Currents { pub readonly east: Field, pub readonly south: Field }
+pub data Currents { east: Field, south: Field }
 
 pub fn Currents.still() -> Currents { Currents { east: zeros(), south: zeros() } }
 
@@ -45,14 +45,14 @@ fn blend(field: Field, at: Vec2) -> F32 {
 }
 
 // The sides of a cell are staggered, so the flow along one side is the mean of the four around it.
-inline fn Currents.at_east_side(self, cell: Cell) -> Vec2 {
-  (east, north) = (east_of(cell), north_of(cell))
-  vec2(@east[cell], (@south[cell] + @south[east] + @south[north] + @south[north_of(east)]) * 0.25)
+inline fn Currents.at_east_side(self, cells: Patch) -> Vec2 {
+  along = @south[cells.here] + @south[cells.east] + @south[cells.north] + @south[cells.northeast]
+  vec2(@east[cells.here], along * 0.25)
 }
 
-inline fn Currents.at_south_side(self, cell: Cell) -> Vec2 {
-  (west, south) = (west_of(cell), south_of(cell))
-  vec2((@east[cell] + @east[west] + @east[south] + @east[south_of(west)]) * 0.25, @south[cell])
+inline fn Currents.at_south_side(self, cells: Patch) -> Vec2 {
+  along = @east[cells.here] + @east[cells.west] + @east[cells.south] + @east[cells.southwest]
+  vec2(along * 0.25, @south[cells.here])
 }
 
 inline fn is_open(is_sea: Coast, cell: Cell, neighbor: Cell) -> Bool {
@@ -75,46 +75,51 @@ pub fn Currents.accelerate(edit self, water: Water, winds: Winds, spin: Spin) {
   pull = gravity / F32(water.mean_depth())
   for row in 0..rows {
     (latitude, push) = (latitude_of(row), winds.at(row).x * wind_grip)
-    for cell in row * columns..(row + 1) * columns {
-      if not is_open(water.is_sea, cell, east_of(cell)) { continue }
-      fall = F32(water.depths[cell] - water.depths[east_of(cell)])
-      @east[cell] += push + fall * pull + deflection(@at_east_side(cell), latitude, spin).x
+    for column in 0..columns {
+      cells = patch_at(column, row)
+      if not is_open(water.is_sea, cells.here, cells.east) { continue }
+      fall = F32(water.depths[cells.here] - water.depths[cells.east])
+      @east[cells.here] += push + fall * pull + deflection(@at_east_side(cells), latitude, spin).x
     }
   }
 
   for row in 0..rows {
     (latitude, push) = (latitude_of(row) - 1, winds.at(row).y * wind_grip)
-    for cell in row * columns..(row + 1) * columns {
-      if not is_open(water.is_sea, cell, south_of(cell)) { continue }
-      fall = F32(water.depths[cell] - water.depths[south_of(cell)])
-      @south[cell] += push + fall * pull + deflection(@at_south_side(cell), latitude, spin).y
+    for column in 0..columns {
+      cells = patch_at(column, row)
+      if not is_open(water.is_sea, cells.here, cells.south) { continue }
+      fall = F32(water.depths[cells.here] - water.depths[cells.south])
+      @south[cells.here] += push + fall * pull + deflection(@at_south_side(cells), latitude, spin).y
     }
   }
 }
 
 // A current carries its own momentum downstream, which is what makes it meander and shed eddies.
 pub fn Currents.carry_along(edit self, before: Currents, is_sea: Coast) {
-  for cell in 0..cell_count {
-    @east[cell] = if is_open(is_sea, cell, east_of(cell)) {
-      dragged(from_upstream(before.east, cell, before.at_east_side(cell)))
-    } else {
-      0
-    }
+  for row in 0..rows {
+    for column in 0..columns {
+      cells = patch_at(column, row)
+      @east[cells.here] = if is_open(is_sea, cells.here, cells.east) {
+        dragged(from_upstream(before.east, cells, before.at_east_side(cells)))
+      } else {
+        0
+      }
 
-    @south[cell] = if is_open(is_sea, cell, south_of(cell)) {
-      dragged(from_upstream(before.south, cell, before.at_south_side(cell)))
-    } else {
-      0
+      @south[cells.here] = if is_open(is_sea, cells.here, cells.south) {
+        dragged(from_upstream(before.south, cells, before.at_south_side(cells)))
+      } else {
+        0
+      }
     }
   }
 }
 
 // The speed an hour upstream, from a parabola through the neighbors, and blurred a little.
-inline fn from_upstream(speeds: Field, cell: Cell, flow: Vec2) -> F32 {
-  here = speeds[cell]
+inline fn from_upstream(speeds: Field, cells: Patch, flow: Vec2) -> F32 {
+  here = speeds[cells.here]
   here
-    + change_along(speeds[west_of(cell)], here, speeds[east_of(cell)], flow.x)
-    + change_along(speeds[north_of(cell)], here, speeds[south_of(cell)], flow.y)
+    + change_along(speeds[cells.west], here, speeds[cells.east], flow.x)
+    + change_along(speeds[cells.north], here, speeds[cells.south], flow.y)
 }
 
 inline fn change_along(behind: F32, here: F32, ahead: F32, speed: F32) -> F32 {
@@ -133,10 +138,12 @@ pub fn Currents.measure_crossings(
   edit southward: Crossings,
 ) {
   deepest = F32(water.mean_depth()) * deepest_moving
-  for cell in 0..cell_count {
-    eastward[cell] = crossing(@east[cell], water.depths[cell], water.depths[east_of(cell)], deepest)
-    southward[cell] =
-      crossing(@south[cell], water.depths[cell], water.depths[south_of(cell)], deepest)
+  for row in 0..rows {
+    for column in 0..columns {
+      Patch { here, east, south, .. } = patch_at(column, row)
+      eastward[here] = crossing(@east[here], water.depths[here], water.depths[east], deepest)
+      southward[here] = crossing(@south[here], water.depths[here], water.depths[south], deepest)
+    }
   }
 }
 

@@ -38,6 +38,37 @@ pub inline fn south_of(cell: Cell) -> Cell {
   if cell + columns < cell_count { cell + columns } else { cell }
 }
 
+// A cell and those beside it. Loops over the whole world use this, since it needs no division.
+pub data Patch {
+  here: Cell,
+  east: Cell,
+  west: Cell,
+  north: Cell,
+  south: Cell,
+  northeast: Cell,
+  southwest: Cell,
+}
+
+pub inline fn patch_at(column: Column, row: Row) -> Patch {
+  claim result.here == cell_at(column, row)
+  claim result.east == east_of(result.here) and result.west == west_of(result.here)
+  claim result.north == north_of(result.here) and result.south == south_of(result.here)
+
+  east = if column == columns - 1 { 0 } else { column + 1 }
+  west = if column == 0 { columns - 1 } else { column - 1 }
+  (above, level, below) =
+    (max(row - 1, 0) * columns, row * columns, min(row + 1, rows - 1) * columns)
+  Patch {
+    here: level + column,
+    east: level + east,
+    west: level + west,
+    north: above + column,
+    south: below + column,
+    northeast: above + east,
+    southwest: below + west,
+  }
+}
+
 // The neighbors really are one step away in the directions that they're named for.
 pub proof fn neighbors_are_adjacent(cell: Cell) {
   claim east_of(cell) == cell_at(column_of(cell) + 1, row_of(cell))

@@ -3,9 +3,7 @@
 import math { pi }
 import shading { cos }
 import ./currents { Currents }
-import ./grid {
-  Field, Row, cell_count, columns, east_of, north_of, poleward, row_of, rows, south_of, west_of,
-}
+import ./grid { Field, Patch, Row, cell_count, columns, patch_at, poleward, row_of, rows }
 import ./water { Coast }
 
 // The share of the gap between sea and air that closes in an hour.
@@ -23,13 +21,14 @@ pub fn climate(row: Row) -> F32 { 14.5 + 15.5 * cos(poleward(row) * pi) }
 pub fn Heat.step(edit self, currents: Currents) {
   for row in 0..rows {
     air = climate(row)
-    for cell in row * columns..(row + 1) * columns {
-      (here, west, north) = (@degrees[cell], west_of(cell), north_of(cell))
-      brought = inflow(currents.east[west], @degrees[west] - here)
-        + inflow(-currents.east[cell], @degrees[east_of(cell)] - here)
-        + inflow(currents.south[north], @degrees[north] - here)
-        + inflow(-currents.south[cell], @degrees[south_of(cell)] - here)
-      @spare[cell] = here + brought + (air - here) * air_exchange
+    for column in 0..columns {
+      Patch { here, east, west, north, south, .. } = patch_at(column, row)
+      now = @degrees[here]
+      brought = inflow(currents.east[west], @degrees[west] - now)
+        + inflow(-currents.east[here], @degrees[east] - now)
+        + inflow(currents.south[north], @degrees[north] - now)
+        + inflow(-currents.south[here], @degrees[south] - now)
+      @spare[here] = now + brought + (air - now) * air_exchange
     }
   }
 

@@ -1,46 +1,56 @@
-// The whole ocean, which moves on an hour at a time.
+// The whole ocean, which moves on an hour at a time. The page runs this module as Wasm, which is
+// several times faster than its JavaScript, and sees the result through surveys.
 import ./currents { Currents }
-import ./grid { cell_count }
+import ./grid { Field, cell_count, rows }
 import ./heat { Heat }
 import ./spin { Spin }
 import ./water { Coast, Crossings, Water }
 import ./winds { Winds }
 
 // The last three fields are only room to work in, which saves making new lists every hour.
-pub type Ocean {
-  pub readonly water: Water,
-  pub readonly currents: Currents,
-  pub readonly heat: Heat = Heat(),
-  pub winds: Winds,
-  pub spin: Spin = spin.usual,
-  pub readonly hours: Int = 0,
+pub unique type Ocean {
+  water: Water = Water(),
+  currents: Currents = Currents.still(),
+  heat: Heat = Heat(),
   spare_currents: Currents = Currents.still(),
   eastward: Crossings = List.filled(cell_count, 0),
   southward: Crossings = List.filled(cell_count, 0),
 }
 
-// An ocean at rest.
-pub fn Ocean.new(coast: Coast, winds: Winds) -> Ocean {
-  var ocean = Ocean { water: Water(), currents: Currents.still(), winds }
-  if not ocean.reshape(coast) { panic("a new map has too little sea") }
-  ocean
-}
+// The ocean at one moment. A height is measured from the mean sea level, as a share of the mean
+// depth, and `usual_degrees` has the mean temperature of each row.
+pub data Survey { currents: Currents, degrees: Field, heights: Field, usual_degrees: List<F32> }
+  where usual_degrees.size == rows
+
+// An ocean at rest, with no land.
+export fn Ocean.new() -> Ocean { Ocean {} }
 
 // Returns false, and changes nothing, if the coast leaves too little sea.
-pub fn Ocean.reshape(edit self, coast: Coast) -> Bool {
+export fn Ocean.reshape(edit self, coast: Coast) -> Bool {
   if not @water.reshape(coast) { return false }
   @currents.stop_at(coast)
   true
 }
 
-pub fn Ocean.step(edit self) {
-  claim @water.is_sea == old @water.is_sea
+export fn Ocean.advance(edit self, hours: u16, winds: Winds, spin: Spin) {
+  for _ in 0..hours {
+    @currents.accelerate(@water, winds, spin)
+    @spare_currents.carry_along(@currents, @water.is_sea)
+    swap(edit @currents, edit @spare_currents)
+    @currents.measure_crossings(@water, edit @eastward, edit @southward)
+    @water.flow(@eastward, @southward)
+    @heat.step(@currents)
+  }
+}
 
-  @currents.accelerate(@water, @winds, @spin)
-  @spare_currents.carry_along(@currents, @water.is_sea)
-  swap(edit @currents, edit @spare_currents)
-  @currents.measure_crossings(@water, edit @eastward, edit @southward)
-  @water.flow(@eastward, @southward)
-  @heat.step(@currents)
-  @hours += 1
+export fn Ocean.survey(self) -> Survey {
+  mean_depth = F32(@water.mean_depth())
+  Survey {
+    currents: @currents,
+    degrees: @heat.degrees,
+    heights: List.filled_by(cell_count, cell => {
+      if @water.is_sea[cell] { F32(@water.depths[cell]) / mean_depth - 1 } else { 0 }
+    }),
+    usual_degrees: List.filled_by(rows, row => @heat.mean_of_row(row, @water.is_sea)),
+  }
 }

@@ -8,10 +8,10 @@ fn basin() -> Coast {
   List.filled_by(cell_count, cell => 10 <= column_of(cell) < 90)
 }
 
-fn after(hours: Int, spin: Spin) -> Ocean {
-  var ocean = Ocean(basin(), Winds.earthlike())
-  ocean.spin = spin
-  for _ in 0..hours { ocean.step() }
+fn after(hours: u16, spin: Spin) -> Ocean {
+  var ocean = Ocean()
+  expect ocean.reshape(basin())
+  ocean.advance(hours, Winds.earthlike(), spin)
   ocean
 }
 
@@ -60,8 +60,8 @@ test "a backward spin moves the swift currents to the eastern edge" {
 test "one wind drives the water to its right in the north, and to its left in the south" {
   var winds = Winds.calm()
   winds.paint(56, 200, each(vec2(1, 0), vec2(0, -1)))
-  var ocean = Ocean(List.filled(cell_count, true), winds)
-  for _ in 0..12 { ocean.step() }
+  var ocean = Ocean()
+  ocean.advance(12, winds, spin.usual)
 
   right = winds.at(0).perpendicular()
   expect ocean.currents.in_cell(cell_at(7, 20)).dot(right) > 0.0005
@@ -69,8 +69,8 @@ test "one wind drives the water to its right in the north, and to its left in th
 }
 
 test "with no wind, a level sea stays still" {
-  var ocean = Ocean(List.filled(cell_count, true), Winds.calm())
-  for _ in 0..5 { ocean.step() }
+  var ocean = Ocean()
+  ocean.advance(5, Winds.calm(), spin.usual)
   expect ocean.water == Water() and ocean.currents == Currents.still()
 }
 
@@ -82,7 +82,7 @@ test "a wall one cell thick stops the current at once, and then lets no water by
   expect ocean.currents.in_cell(cell_at(40, 48)) == vec2(0, 0)
 
   before = ocean.water_west_of(40)
-  for _ in 0..30 { ocean.step() }
+  ocean.advance(30, Winds.earthlike(), spin.usual)
   expect ocean.water_west_of(40) == before
   expect ocean.water.depths.sum(depth => Int(depth)) == water.total_water
 }

@@ -6,7 +6,7 @@ import ./grid { Row, latitude_of, poleward, rows }
 // The trade winds have a strength of about 1.
 pub const strongest: F32 = 1.6
 
-pub type Winds { by_row: List<Vec2> } where by_row.size == rows
+pub data Winds { by_row: List<Vec2> } where by_row.size == rows
 
 pub fn Winds.calm() -> Winds { Winds { by_row: List.filled(rows, Vec2.zero()) } }
 

@@ -1,0 +1,37 @@
+import test_tabs { open_tab, wait }
+import ./viewer { color, is_ground, is_water, open_map, skip }
+
+with test_tabs
+
+test "the first screen has continents, islands, ice and sea" {
+  set_time_limit(120s)
+  tab = open_map()
+  expect is_ground(color(tab, 20, 58)) and is_ground(color(tab, 139, 64))
+  expect is_ground(color(tab, 186, 40)) and is_water(color(tab, 196, 38))
+  expect color(tab, 110, 110).r > 180 and color(tab, 110, 110).b > 180
+
+  // The tropical sea is lighter than the polar one.
+  expect Int(color(tab, 80, 56).g) > Int(color(tab, 80, 5).g) + 30
+}
+
+test "warm water glows along a western shore, and not along an eastern one" {
+  set_time_limit(120s)
+  tab = open_map()
+  skip(tab, 8s)
+  expect color(tab, 151, 28).r > color(tab, 151, 28).b
+  expect is_water(color(tab, 112, 28))
+}
+
+test "the map comes back after the GPU is lost" {
+  set_time_limit(120s)
+  tab = open_map()
+  tab.lose_gpu(missing_for: 1s)
+  wait(3s)
+  expect is_ground(color(tab, 20, 58)) and is_water(color(tab, 80, 56))
+}
+
+test "a browser with no GPU is told so" {
+  tab = open_tab("/")
+  wait(100ms)
+  expect tab.is_visible("This page needs a browser with WebGPU.")
+}

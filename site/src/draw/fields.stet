@@ -1,0 +1,50 @@
+// The GPU's copy of the ocean, which every shader reads.
+import gpu
+import graphics as g
+import shading { Vec2, rgba, vec2 }
+import ../grid { cell_at, columns, rows }
+import ../ocean { Survey }
+import ../places { world_size }
+import ../winds { Winds }
+
+// It repeats, because the world does.
+pub const smooth: g.Sampler = g.Sampler { srgb: false, mipmaps: false }
+
+// `cells` has each cell's speeds east and south, its temperature, and its height as a share of the
+// mean depth. `belts` has each row's wind and mean temperature.
+pub type Fields { cells: g.Texture, belts: g.Texture }
+
+pub fn Fields.new() -> Fields {
+  Fields {
+    cells: g.create_writable_texture(columns, rows, sampler: smooth),
+    belts: g.create_writable_texture(1, rows, sampler: smooth),
+  }
+}
+
+pub fn Fields.upload(self, survey: Survey, winds: Winds) {
+  (east, south) = (gpu.Buffer.of(survey.currents.east), gpu.Buffer.of(survey.currents.south))
+  (degrees, heights) = (gpu.Buffer.of(survey.degrees), gpu.Buffer.of(survey.heights))
+  @cells.fill((x, y) => {
+    cell = cell_at(x, y)
+    rgba(east.items()[cell], south.items()[cell], degrees.items()[cell], heights.items()[cell])
+  })
+
+  belts = gpu.Buffer.of(List.filled_by(rows, row => {
+    rgba(winds.at(row).x, winds.at(row).y, survey.usual_degrees[row], 0)
+  }))
+
+  @belts.fill((_, y) => belts.items()[y])
+}
+
+// As on the CPU, each speed belongs to a side of its cell, so the flow never leads into land.
+pub fn Fields.flow(self, place: Vec2) -> Vec2 {
+  vec2(
+    @cells.sample((place - vec2(0.5, 0)) / world_size).r,
+    @cells.sample((place - vec2(0, 0.5)) / world_size).g,
+  )
+}
+
+pub fn Fields.degrees(self, place: Vec2) -> F32 { @cells.sample(place / world_size).b }
+pub fn Fields.height(self, place: Vec2) -> F32 { @cells.sample(place / world_size).a }
+pub fn Fields.wind(self, place: Vec2) -> Vec2 { @belts.sample(place / world_size).rg() }
+pub fn Fields.usual_degrees(self, place: Vec2) -> F32 { @belts.sample(place / world_size).b }

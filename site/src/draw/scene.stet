@@ -1,0 +1,49 @@
+// All that's kept on the GPU, and the order in which it's drawn. A lost GPU takes only this with
+// it.
+import browser
+import graphics as g
+import shading { Camera2d, Rgb, Vec2, abs, black, rgb, smoothstep }
+import ../grid { columns }
+import ../places { world_size }
+import ../world { World }
+import ./fields { Fields }
+import ./land { Land }
+import ./sea
+
+const coast_ink = rgb(0.02, 0.03, 0.035)
+
+pub type Scene { fields: Fields, land: Land }
+
+pub fn Scene.new(world: World, canvas: HTMLCanvasElement) -> Scene {
+  Scene { fields: Fields(), land: paint_land(world, canvas) }
+}
+
+fn paint_land(world: World, canvas: HTMLCanvasElement) -> Land {
+  Land(world.coast, world.coast_version, max(canvas.width, 1), max(canvas.height, 1))
+}
+
+// Catches up with the world.
+pub fn Scene.follow(edit self, world: World, canvas: HTMLCanvasElement) {
+  if @land.version != world.coast_version or not @land.has_size(canvas.width, canvas.height) {
+    @land = paint_land(world, canvas)
+  }
+
+  @fields.upload(world.survey, world.winds)
+}
+
+pub fn Scene.draw(self, canvas: HTMLCanvasElement) {
+  frame = g.Frame.new(canvas)
+  pixel_size = F32(columns) / F32(frame.width)
+  frame.render_to_screen(black, (edit pass) => {
+    pass.camera = Camera2d { top_left: Vec2.zero(), size: world_size }
+    pass.fill(pixel => @map_color(pixel.position_2d(), pixel_size))
+  })
+}
+
+fn Scene.map_color(self, place: Vec2, pixel_size: F32) -> Rgb {
+  ground = @land.at(place)
+  water = sea.warmth_color(@fields.degrees(place), @fields.usual_degrees(place))
+  sea.near_shore(water, ground.a)
+    .mix(ground.rgb(), smoothstep(-pixel_size, pixel_size, ground.a))
+    .mix(coast_ink, smoothstep(pixel_size, 0, abs(ground.a)) * 0.6)
+}

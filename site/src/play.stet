@@ -1,0 +1,52 @@
+// The loop that moves the world and draws it on each frame.
+import browser
+import gpu
+import graphics
+import ./draw/scene { Scene }
+import ./world { World }
+
+const hours_per_second = 60.0
+
+// A hidden tab gets no frames, and a slow device gets few, so a frame counts for no more than this.
+const longest_frame_ms = 100.0
+
+// It's none while the page is still looking for a GPU.
+pub var has_gpu: Bool? = none
+
+// A browser may take its GPU away, as after a long sleep, and then have none for a while.
+task find_gpu {
+  loop {
+    @has_gpu = await gpu.start()
+    if @has_gpu == true {
+      await gpu.lost()
+      @has_gpu = none
+    }
+
+    await sleep(2s)
+  }
+}
+
+// The world is a local and not a var, since it's large and changes on every frame.
+pub fn run(canvas: HTMLCanvasElement) {
+  var world = World(:twin_seas)
+  loop {
+    await until @has_gpu == true
+    await run_until_gpu_is_lost(edit world, canvas)
+  }
+}
+
+fn run_until_gpu_is_lost(edit world: World, canvas: HTMLCanvasElement) {
+  graphics.resize_to_display(canvas)
+  var scene = Scene(world, canvas), last_frame = await Window.next_frame()
+  loop {
+    now = await Window.next_frame()
+    if @has_gpu != true { return }
+    seconds = min(now - last_frame, longest_frame_ms) / 1000.0
+    last_frame = now
+
+    world.advance(F32(seconds * hours_per_second))
+    graphics.resize_to_display(canvas)
+    scene.follow(world, canvas)
+    scene.draw(canvas)
+  }
+}

@@ -1,0 +1,31 @@
+// Helpers for the tests that open the page. Places are given in cells, as in the rest of the code.
+import test_tabs { BrowserTab, TestColor, css, open_blank_tab, wait }
+
+// A test's GPU is slow, so it gets a small window and few frames.
+pub fn open_map() -> BrowserTab {
+  tab = open_blank_tab()
+  tab.add_gpu()
+  tab.resize(900, 700)
+  tab.set_frame_rate(10)
+  tab.visit("/")
+  wait(400ms)
+  tab
+}
+
+// Lets time go by without drawing, and then draws.
+pub fn skip(tab: BrowserTab, time: Duration) {
+  tab.set_gpu_drawing(false)
+  wait(time)
+  tab.set_gpu_drawing(true)
+  wait(200ms)
+}
+
+fn pixels_per_cell(tab: BrowserTab) -> F64 { tab.bounding_box(css("canvas")).width / 224.0 }
+
+pub fn color(tab: BrowserTab, x: F64, y: F64) -> TestColor {
+  scale = pixels_per_cell(tab)
+  tab.color_at(css("canvas"), x * scale, y * scale)
+}
+
+pub fn is_water(color: TestColor) -> Bool { Int(color.b) > Int(color.r) + 25 }
+pub fn is_ground(color: TestColor) -> Bool { Int(color.g) > Int(color.b) + 15 }
