@@ -22,6 +22,14 @@ test "warm water glows along a western shore, and not along an eastern one" {
   expect is_water(color(tab, 112, 28))
 }
 
+test "flecks of foam streak the current that circles the southern ocean" {
+  set_time_limit(120s)
+  tab = open_map()
+  skip(tab, 4s)
+  reds = List.filled_by(50, k => Int(color(tab, 175, 88 + F64(k) * 0.25).r))
+  expect reds.count(red => red > 65) >= 2 and reds.count(red => red < 40) >= 20
+}
+
 test "the map comes back after the GPU is lost" {
   set_time_limit(120s)
   tab = open_map()

@@ -44,9 +44,10 @@ fn run_until_gpu_is_lost(edit world: World, canvas: HTMLCanvasElement) {
     seconds = min(now - last_frame, longest_frame_ms) / 1000.0
     last_frame = now
 
-    world.advance(F32(seconds * hours_per_second))
+    hours = F32(seconds * hours_per_second)
+    world.advance(hours)
     graphics.resize_to_display(canvas)
-    scene.follow(world, canvas)
+    scene.follow(world, hours, canvas)
     scene.draw(canvas)
   }
 }

@@ -44,6 +44,11 @@ pub fn Fields.flow(self, place: Vec2) -> Vec2 {
   )
 }
 
+// Where the water at a place will be after some hours, or where it was if they're negative.
+pub fn Fields.carried(self, place: Vec2, hours: F32) -> Vec2 {
+  place + @flow(place + @flow(place) * (hours / 2)) * hours
+}
+
 pub fn Fields.degrees(self, place: Vec2) -> F32 { @cells.sample(place / world_size).b }
 pub fn Fields.height(self, place: Vec2) -> F32 { @cells.sample(place / world_size).a }
 pub fn Fields.wind(self, place: Vec2) -> Vec2 { @belts.sample(place / world_size).rg() }

@@ -72,9 +72,11 @@ fn inland(outline: g.Texture, place: Vec2) -> F32 {
 }
 
 fn elevation(outline: g.Texture, place: Vec2) -> F32 {
-  ridges = 1 - abs(bumps(place, 7, 6) * 2 - 1)
-  crags = (1 - abs(bumps(place, 2.8, 7) * 2 - 1)) * 0.36 + bumps(place, 1.1, 8) * 0.17
-  highland = 0.25 + smoothstep(0.35, 0.75, bumps(place, 17, 9))
+  // Bending the noise hides the square grid that it's made on.
+  bent = place + vec2(bumps(place, 4.3, 12), bumps(place, 3.7, 13)) * 3.4
+  ridges = 1 - abs(bumps(bent, 7, 6) * 2 - 1)
+  crags = (1 - abs(bumps(bent, 2.6, 7) * 2 - 1)) * 0.36 + bumps(bent, 0.9, 8) * 0.15
+  highland = 0.25 + smoothstep(0.3, 0.75, bumps(place, 17, 9))
   smoothstep(0, 6, inland(outline, place) + 0.4) * (ridges * 0.6 + crags) * highland
 }
 

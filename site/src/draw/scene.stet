@@ -9,26 +9,32 @@ import ../world { World }
 import ./fields { Fields }
 import ./land { Land }
 import ./sea
+import ./streaks { Streaks }
+import ./tracers { Tracers }
 
 const coast_ink = rgb(0.02, 0.03, 0.035)
 
-pub type Scene { fields: Fields, land: Land }
+pub type Scene { fields: Fields, land: Land, streaks: Streaks, tracers: Tracers }
 
 pub fn Scene.new(world: World, canvas: HTMLCanvasElement) -> Scene {
-  Scene { fields: Fields(), land: paint_land(world, canvas) }
+  fields = Fields()
+  fields.upload(world.survey, world.winds)
+  Scene { fields, land: paint_land(world, canvas), streaks: Streaks(), tracers: Tracers(fields) }
 }
 
 fn paint_land(world: World, canvas: HTMLCanvasElement) -> Land {
   Land(world.coast, world.coast_version, max(canvas.width, 1), max(canvas.height, 1))
 }
 
-// Catches up with the world.
-pub fn Scene.follow(edit self, world: World, canvas: HTMLCanvasElement) {
+// Catches up with the world, which has moved on by some hours.
+pub fn Scene.follow(edit self, world: World, hours: F32, canvas: HTMLCanvasElement) {
   if @land.version != world.coast_version or not @land.has_size(canvas.width, canvas.height) {
     @land = paint_land(world, canvas)
   }
 
   @fields.upload(world.survey, world.winds)
+  @streaks.drift(@fields, hours)
+  @tracers.drift(@fields, hours)
 }
 
 pub fn Scene.draw(self, canvas: HTMLCanvasElement) {
@@ -37,12 +43,13 @@ pub fn Scene.draw(self, canvas: HTMLCanvasElement) {
   frame.render_to_screen(black, (edit pass) => {
     pass.camera = Camera2d { top_left: Vec2.zero(), size: world_size }
     pass.fill(pixel => @map_color(pixel.position_2d(), pixel_size))
+    @streaks.draw(edit pass, @fields, @land, pixel_size)
   })
 }
 
 fn Scene.map_color(self, place: Vec2, pixel_size: F32) -> Rgb {
   ground = @land.at(place)
-  water = sea.warmth_color(@fields.degrees(place), @fields.usual_degrees(place))
+  water = sea.warmth_color(@tracers.at(place).w, @fields.usual_degrees(place))
   sea.near_shore(water, ground.a)
     .mix(ground.rgb(), smoothstep(-pixel_size, pixel_size, ground.a))
     .mix(coast_ink, smoothstep(pixel_size, 0, abs(ground.a)) * 0.6)

@@ -1,5 +1,5 @@
 // The color of the water.
-import shading { Rgb, Vec2, exp, rgb, smoothstep }
+import shading { Rgb, Vec2, exp, rgb, sin, smoothstep }
 
 const polar = rgb(0.006, 0.014, 0.05)
 const temperate = rgb(0.004, 0.04, 0.12)
@@ -10,14 +10,16 @@ const flame = rgb(1.0, 0.45, 0.1)
 const shallows = rgb(0.04, 0.3, 0.33)
 
 // Water glows where it's warmer than the rest of its latitude, and turns icy where it's colder.
+// Faint bands of equal temperature show how the currents fold it.
 pub fn warmth_color(degrees: F32, usual: F32) -> Rgb {
   above = degrees - usual
-  polar
+  color = polar
     .mix(temperate, smoothstep(-2, 15, degrees))
     .mix(tropical, smoothstep(14, 31, degrees))
     .mix(chill, smoothstep(-1, -9, above) * 0.7)
-    .mix(ember, smoothstep(0.6, 4.5, above) * 0.85)
-    .mix(flame, smoothstep(3, 10, above))
+    .mix(ember, smoothstep(1, 5, above) * 0.85)
+    .mix(flame, smoothstep(3.5, 11, above))
+  color * (0.92 + sin(degrees * 4) * 0.09)
 }
 
 // `inland` is negative at sea.
