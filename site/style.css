@@ -1,4 +1,54 @@
 @import "stet/look";
-body { margin: 0; }
-.map { position: relative; aspect-ratio: 2; }
-canvas { position: absolute; inset: 0; width: 100%; height: 100%; touch-action: none; }
+@palette { color: #3fa7b8; gray: cool }
+
+:root {
+  --font-size: 14px;
+  --font-heading: "Iowan Old Style", Palatino, Georgia, "Liberation Serif", serif;
+  --night: #0a111c;
+  --parchment: #f1e4c3;
+}
+
+body { margin: 0; background: var(--night); }
+
+main {
+  display: grid;
+  grid-template: auto minmax(200px, 1fr) auto / minmax(0, 1fr);
+  gap: 8px;
+  box-sizing: border-box;
+  height: 100dvh;
+  padding: 10px 16px;
+  background: var(--night);
+}
+
+/* The bar above the map */
+
+header { display: flex; flex-wrap: wrap; align-items: baseline; gap: 0 18px; }
+h1 { margin: 0; font-size: 1.45rem; font-style: italic; font-weight: 500; color: var(--parchment); }
+header nav { --gap: 2px; align-self: center; margin-inline-start: auto; }
+.tally { margin: 0; }
+
+/* The map is as large as fits, and always twice as wide as it's high. */
+
+.stage { display: grid; place-items: center; container-type: size; }
+.map { position: relative; width: min(100cqw, 200cqh); aspect-ratio: 2; user-select: none; }
+.map .alert { position: absolute; inset: 40% 20% auto; }
+
+canvas {
+  position: absolute;
+  inset: 0;
+  width: 100%;
+  height: 100%;
+  border-radius: 6px;
+  box-shadow: 0 0 0 1px #f1e4c340;
+  cursor: crosshair;
+  touch-action: none;
+}
+
+/* The controls below it */
+
+footer { display: flex; flex-wrap: wrap; justify-content: space-between; gap: 8px 32px; }
+.toolbox { flex: 1 1 32rem; }
+.toolbox > .row { --gap: 8px 18px; }
+.hint { min-height: 3em; margin: 8px 0 0; line-height: 1.5; color: var(--muted-foreground); }
+.slider { display: flex; align-items: center; gap: 8px; white-space: nowrap; }
+.slider input { width: 7rem; }

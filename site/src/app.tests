@@ -1,5 +1,5 @@
-import test_tabs { open_tab, wait }
-import ./viewer { color, is_ground, is_water, open_map, skip }
+import test_tabs { css, open_tab, wait }
+import ./viewer { color, drag, is_ground, is_water, open_map, skip }
 
 with test_tabs
 
@@ -28,6 +28,34 @@ test "flecks of foam streak the current that circles the southern ocean" {
   skip(tab, 4s)
   reds = List.filled_by(50, k => Int(color(tab, 175, 88 + F64(k) * 0.25).r))
   expect reds.count(red => red > 65) >= 2 and reds.count(red => red < 40) >= 20
+}
+
+test "land can be raised, dug away and brought back" {
+  set_time_limit(120s)
+  tab = open_map()
+  tab.click("Blank ocean")
+  wait(200ms)
+  expect is_water(color(tab, 20, 58)) and tab.has_text(css(".tally"), "· 98% sea")
+
+  tab.click("Land")
+  tab.type("Brush", "8")
+  drag(tab, (60, 40), (60, 70))
+  expect is_ground(color(tab, 60, 45)) and is_ground(color(tab, 60, 60))
+  expect is_water(color(tab, 80, 60)) and tab.has_text(css(".tally"), "· 95% sea")
+
+  // The brush's ring is still round the pointer.
+  expect color(tab, 68, 70).r > 120 and color(tab, 68, 70).b > 150
+
+  tab.click("Sea")
+  drag(tab, (40, 60), (80, 60))
+  expect is_ground(color(tab, 60, 45)) and is_water(color(tab, 60, 60))
+
+  tab.click("Undo")
+  wait(200ms)
+  expect is_ground(color(tab, 60, 60))
+  tab.click("Redo")
+  wait(200ms)
+  expect is_water(color(tab, 60, 60)) and tab.is_disabled("Redo")
 }
 
 test "the map comes back after the GPU is lost" {

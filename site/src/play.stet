@@ -2,7 +2,11 @@
 import browser
 import gpu
 import graphics
+import ./controls
+import ./draw/overlay
 import ./draw/scene { Scene }
+import ./hand { Hand }
+import ./report { Report }
 import ./world { World }
 
 const hours_per_second = 60.0
@@ -12,6 +16,7 @@ const longest_frame_ms = 100.0
 
 // It's none while the page is still looking for a GPU.
 pub var has_gpu: Bool? = none
+pub var report = Report {}
 
 // A browser may take its GPU away, as after a long sleep, and then have none for a while.
 task find_gpu {
@@ -37,17 +42,20 @@ pub fn run(canvas: HTMLCanvasElement) {
 
 fn run_until_gpu_is_lost(edit world: World, canvas: HTMLCanvasElement) {
   graphics.resize_to_display(canvas)
-  var scene = Scene(world, canvas), last_frame = await Window.next_frame()
+  var scene = Scene(world, canvas), hand = Hand(), last_frame = await Window.next_frame()
   loop {
     now = await Window.next_frame()
     if @has_gpu != true { return }
     seconds = min(now - last_frame, longest_frame_ms) / 1000.0
     last_frame = now
 
+    settings = controls.settings
+    for order in controls.take_orders() { hand.obey(order, settings, edit world) }
     hours = F32(seconds * hours_per_second)
     world.advance(hours)
     graphics.resize_to_display(canvas)
     scene.follow(world, hours, canvas)
-    scene.draw(canvas)
+    scene.draw(overlay.marks_for(hand, settings), canvas)
+    @report = Report.of(world)
   }
 }

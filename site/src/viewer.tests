@@ -29,3 +29,17 @@ pub fn color(tab: BrowserTab, x: F64, y: F64) -> TestColor {
 
 pub fn is_water(color: TestColor) -> Bool { Int(color.b) > Int(color.r) + 25 }
 pub fn is_ground(color: TestColor) -> Bool { Int(color.g) > Int(color.b) + 15 }
+
+pub fn point(tab: BrowserTab, x: F64, y: F64) {
+  scale = pixels_per_cell(tab)
+  tab.point_at(css("canvas"), x * scale, y * scale)
+}
+
+// Drags from one place to another, or taps if they're the same.
+pub fn drag(tab: BrowserTab, from: (F64, F64), to: (F64, F64)) {
+  point(tab, from.0, from.1)
+  tab.pointer_down()
+  point(tab, to.0, to.1)
+  tab.pointer_up()
+  wait(200ms)
+}

@@ -8,42 +8,57 @@ import ../places { world_size }
 import ../world { World }
 import ./fields { Fields }
 import ./land { Land }
+import ./marks { Mark, draw_marks }
 import ./sea
 import ./streaks { Streaks }
 import ./tracers { Tracers }
 
 const coast_ink = rgb(0.02, 0.03, 0.035)
 
-pub type Scene { fields: Fields, land: Land, streaks: Streaks, tracers: Tracers }
+pub type Scene {
+  fields: Fields,
+  land: Land,
+  streaks: Streaks,
+  tracers: Tracers,
+  ocean_version: Int,
+}
 
 pub fn Scene.new(world: World, canvas: HTMLCanvasElement) -> Scene {
   fields = Fields()
-  fields.upload(world.survey, world.winds)
-  Scene { fields, land: paint_land(world, canvas), streaks: Streaks(), tracers: Tracers(fields) }
+  fields.upload(world.survey, world.drawing.winds)
+  Scene {
+    fields,
+    land: paint_land(world, canvas),
+    streaks: Streaks(),
+    tracers: Tracers(fields),
+    ocean_version: world.ocean_version,
+  }
 }
 
 fn paint_land(world: World, canvas: HTMLCanvasElement) -> Land {
-  Land(world.coast, world.coast_version, max(canvas.width, 1), max(canvas.height, 1))
+  Land(world.drawing.coast, world.coast_version, max(canvas.width, 1), max(canvas.height, 1))
 }
 
 // Catches up with the world, which has moved on by some hours.
 pub fn Scene.follow(edit self, world: World, hours: F32, canvas: HTMLCanvasElement) {
+  if @ocean_version != world.ocean_version { self = Scene(world, canvas) }
   if @land.version != world.coast_version or not @land.has_size(canvas.width, canvas.height) {
     @land = paint_land(world, canvas)
   }
 
-  @fields.upload(world.survey, world.winds)
+  @fields.upload(world.survey, world.drawing.winds)
   @streaks.drift(@fields, hours)
   @tracers.drift(@fields, hours)
 }
 
-pub fn Scene.draw(self, canvas: HTMLCanvasElement) {
+pub fn Scene.draw(self, marks: [Mark], canvas: HTMLCanvasElement) {
   frame = g.Frame.new(canvas)
   pixel_size = F32(columns) / F32(frame.width)
   frame.render_to_screen(black, (edit pass) => {
     pass.camera = Camera2d { top_left: Vec2.zero(), size: world_size }
     pass.fill(pixel => @map_color(pixel.position_2d(), pixel_size))
     @streaks.draw(edit pass, @fields, @land, pixel_size)
+    draw_marks(edit pass, marks, pixel_size)
   })
 }
 

@@ -1,0 +1,35 @@
+// The bar above the map.
+import icons { Icon }
+import ../atlas
+import ../controls { ask }
+import ../play
+
+pub view Heading() {
+  <header>
+    <h1>"Currents Around Your Islands"</h1>
+    <p class="muted number tally">"Day {play.report.day} · {play.report.sea_percent}% sea"</p>
+    <nav class="row end" aria-label="Maps">
+      for page in atlas.Page.all {
+        <button class="ghost small" on.click={controls.open_page(page)}>{page.title}</button>
+      }
+      <button
+        class="ghost icon"
+        aria-label="Undo"
+        data-tip="Undo"
+        disabled={not play.report.can_undo}
+        on.click={ask(:undo)}
+      >
+        <Icon name={icons.undo_2}/>
+      </button>
+      <button
+        class="ghost icon"
+        aria-label="Redo"
+        data-tip="Redo"
+        disabled={not play.report.can_redo}
+        on.click={ask(:redo)}
+      >
+        <Icon name={icons.redo_2}/>
+      </button>
+    </nav>
+  </header>
+}

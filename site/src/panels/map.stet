@@ -1,0 +1,35 @@
+// The canvas, and what lies over it.
+import browser
+import shading { Vec2, vec2 }
+import ../controls { ask }
+import ../places { world_size }
+import ../play
+
+pub view MapPanel() {
+  <div class="stage">
+    <div class="map tool-{controls.settings.tool.name}">
+      <canvas
+        role="img"
+        aria-label="A map of an invented ocean and its currents"
+        on.mount={await play.run(element)}
+        on.pointerdown={if event.button == 0 { point(:press(place_of(event))) }}
+        on.pointermove={point(:move(place_of(event)))}
+        on.pointerup={point(if event.touch { :leave } else { :release })}
+        on.pointercancel={point(:leave)}
+        on.pointerleave={point(:leave)}
+      ></canvas>
+      if play.has_gpu == false {
+        <p class="alert">"This page needs a browser with WebGPU."</p>
+      }
+    </div>
+  </div>
+}
+
+// With no GPU there's no map to point at, and nothing would take the orders.
+fn point(order: controls.Order) {
+  if play.has_gpu == true { ask(order) }
+}
+
+fn place_of(event: PointerEvent) -> Vec2 {
+  vec2(F32(event.x / max(event.width, 1.0)), F32(event.y / max(event.height, 1.0))) * world_size
+}

@@ -1,0 +1,22 @@
+// The few facts about the world that the page shows outside the canvas.
+import ./grid { cell_count }
+import ./water
+import ./world { World }
+
+pub data Report {
+  day: Int = 0,
+  sea_percent: Int = 100,
+  is_sea_full: Bool = false,
+  can_undo: Bool = false,
+  can_redo: Bool = false,
+}
+
+pub fn Report.of(world: World) -> Report {
+  Report {
+    day: world.hours / 24,
+    sea_percent: water.sea_count(world.drawing.coast) * 100 / cell_count,
+    is_sea_full: world.is_sea_full,
+    can_undo: world.history.can_undo(),
+    can_redo: world.history.can_redo(),
+  }
+}

@@ -1,0 +1,41 @@
+import shading { vec2 }
+import ./grid { cell_at }
+
+fn dab(x: F32, y: F32, radius: F32) -> Stroke {
+  Stroke { start: vec2(x, y), span: vec2(0, 0), radius }
+}
+
+test "parts of an hour add up" {
+  var world = World(:blank)
+  for _ in 0..10 { world.advance(0.25) }
+  expect world.hours == head_start + 2
+}
+
+test "new land stops the water under it, and undo lets it flow again" {
+  var world = World(:blank)
+  world.remember()
+  world.paint(dab(50, 46, 5), false)
+  world.advance(5)
+  expect world.survey.currents.at(vec2(50, 46)) == vec2(0, 0)
+
+  world.undo()
+  world.advance(5)
+  expect world.drawing.coast[cell_at(50, 46)]
+    and world.survey.currents.at(vec2(50, 46)) != vec2(0, 0)
+}
+
+test "a stroke that would leave too little sea is refused" {
+  var world = World(:blank)
+  before = copy world.drawing
+  world.paint(dab(112, 56, 200), false)
+  expect world.is_sea_full and world.drawing == before
+}
+
+test "opening another map can be undone" {
+  var world = World(:great_basin)
+  before = copy world.drawing
+  world.open(:blank, 0)
+  expect world.drawing != before
+  world.undo()
+  expect world.drawing == before
+}
