@@ -30,7 +30,7 @@ header nav { --gap: 2px; align-self: center; margin-inline-start: auto; }
 /* The map is as large as fits, and always twice as wide as it's high. */
 
 .stage { display: grid; place-items: center; container-type: size; }
-.map { position: relative; width: min(100cqw, 200cqh); aspect-ratio: 2; user-select: none; }
+.map { position: relative; width: min(96.5cqw, 200cqh); margin-left: 3cqw; aspect-ratio: 2; user-select: none; }
 .map .alert { position: absolute; inset: 40% 20% auto; }
 
 canvas {
@@ -44,11 +44,19 @@ canvas {
   touch-action: none;
 }
 
+.wind-gauge { position: absolute; right: 100.3%; height: 100%; fill: #8794a3; stroke-linecap: round; stroke-linejoin: round; }
+.wind-gauge path { fill: none; stroke-width: 0.9; }
+.wind-gauge .eastward { stroke: #ffe3a0; }
+.wind-gauge .westward { stroke: #a8f5e0; }
+.wind-gauge .equator { stroke: #8794a3; stroke-width: 0.5; stroke-dasharray: 1 2; }
+
 /* The controls below it */
 
 footer { display: flex; flex-wrap: wrap; justify-content: space-between; gap: 8px 32px; }
 .toolbox { flex: 1 1 32rem; }
 .toolbox > .row { --gap: 8px 18px; }
 .hint { min-height: 3em; margin: 8px 0 0; line-height: 1.5; color: var(--muted-foreground); }
-.slider { display: flex; align-items: center; gap: 8px; white-space: nowrap; }
+.slider { display: flex; margin: 0; align-items: center; gap: 8px; white-space: nowrap; }
 .slider input { width: 7rem; }
+.planet { display: grid; align-content: start; gap: 6px; }
+.planet output { min-width: 7.2rem; }

@@ -3,6 +3,7 @@ import site
 import widgets/tooltips
 import ./panels/heading { Heading }
 import ./panels/map { MapPanel }
+import ./panels/planet { PlanetPanel }
 import ./panels/toolbox { Toolbox }
 
 const config = site.Config { wasm: ["site/src/ocean"] }
@@ -11,7 +12,7 @@ view Page() {
   <main class="dark">
     <Heading/>
     <MapPanel/>
-    <footer><Toolbox/></footer>
+    <footer><Toolbox/><PlanetPanel/></footer>
     <tooltips.Tooltips/>
   </main>
 }

@@ -1,4 +1,4 @@
-import test_tabs { css, open_tab, wait }
+import test_tabs { BrowserTab, css, open_tab, wait }
 import ./viewer { color, drag, is_ground, is_water, open_map, skip }
 
 with test_tabs
@@ -17,7 +17,8 @@ test "the first screen has continents, islands, ice and sea" {
 test "warm water glows along a western shore, and not along an eastern one" {
   set_time_limit(120s)
   tab = open_map()
-  skip(tab, 8s)
+  tab.click("Fast forward")
+  skip(tab, 2s)
   expect color(tab, 151, 28).r > color(tab, 151, 28).b
   expect is_water(color(tab, 112, 28))
 }
@@ -25,7 +26,8 @@ test "warm water glows along a western shore, and not along an eastern one" {
 test "flecks of foam streak the current that circles the southern ocean" {
   set_time_limit(120s)
   tab = open_map()
-  skip(tab, 4s)
+  tab.click("Fast forward")
+  skip(tab, 1s)
   reds = List.filled_by(50, k => Int(color(tab, 175, 88 + F64(k) * 0.25).r))
   expect reds.count(red => red > 65) >= 2 and reds.count(red => red < 40) >= 20
 }
@@ -56,6 +58,50 @@ test "land can be raised, dug away and brought back" {
   tab.click("Redo")
   wait(200ms)
   expect is_water(color(tab, 60, 60)) and tab.is_disabled("Redo")
+}
+
+test "a backward spin trades the warm western current for a cold one on the eastern shore" {
+  set_time_limit(120s)
+  tab = open_map()
+  tab.type("Spin", "-100")
+  expect tab.texts(css("output")) == ["100% backward"]
+  tab.click("Twin seas")
+  tab.click("Fast forward")
+  skip(tab, 2s)
+  expect is_water(color(tab, 151, 28))
+  expect color(tab, 115, 40).b > 150 and color(tab, 95, 40).b < 130
+}
+
+test "a painted belt of wind shows as arrows, on the map and beside it" {
+  set_time_limit(120s)
+  tab = open_map()
+  tab.click("Pause")
+  tab.click("Wind")
+  tab.click("Calm")
+  wait(200ms)
+  expect tab.count(css(".wind-gauge path")) == 0 and tab.count(css(".wind-gauge circle")) == 28
+  expect pale_count(tab, 60, 58) == 0
+
+  drag(tab, (170, 58), (190, 58))
+  expect tab.count(css(".wind-gauge .eastward")) == 5
+    and tab.count(css(".wind-gauge .westward")) == 0
+  expect pale_count(tab, 60, 58) > 0
+}
+
+// Counts the pale points among twenty that run east from a place.
+fn pale_count(tab: BrowserTab, x: F64, y: F64) -> Int {
+  List.filled_by(20, k => color(tab, x + F64(k) * 2, y)).count(seen => seen.r > 130)
+}
+
+test "the days go by at the chosen pace" {
+  set_time_limit(120s)
+  tab = open_map()
+  tab.click("Pause")
+  skip(tab, 1s)
+  expect tab.has_text(css(".tally"), "Day 9 ")
+  tab.click("Fast forward")
+  wait(500ms)
+  expect tab.has_text(css(".tally"), "Day 14 ")
 }
 
 test "the map comes back after the GPU is lost" {

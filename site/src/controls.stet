@@ -2,14 +2,28 @@
 // frame.
 import shading { Vec2 }
 import ./atlas
+import ./spin { Spin }
+import ./winds { Winds }
 
-pub table Tool | label: Str | hint: Str {
-  land         | "Land"     | "Drag to raise land. A long coast from north to south grows a swift current on its east side."
-  sea          | "Sea"      | "Drag to dig the land away. Cut a strait, and see what pours through."
+pub table Tool | label: Str {
+  land         | "Land"
+  sea          | "Sea"
+  wind         | "Wind"
+}
+
+pub table Pace | label: Str     | hours_per_second: F32 {
+  paused       | "Pause"        | 0
+  steady       | "Play"         | 60
+  fast         | "Fast forward" | 240
 }
 
 // The brush's radius is in cells.
-pub data Settings { tool: Tool = :land, brush_radius: Int = 4 }
+pub data Settings {
+  tool: Tool = :land,
+  brush_radius: Int = 4,
+  pace: Pace = :steady,
+  spin: Spin = spin.usual,
+}
 
 pub type Order =
   | press(Vec2)
@@ -17,6 +31,7 @@ pub type Order =
   | release
   | leave
   | open(atlas.Page, seed: u16)
+  | set_winds(Winds)
   | undo
   | redo
 
@@ -25,6 +40,8 @@ var orders: List<Order> = []
 
 pub fn choose_tool(tool: Tool) { @settings.tool = tool }
 pub fn set_brush_radius(radius: Int) { @settings.brush_radius = radius }
+pub fn set_pace(pace: Pace) { @settings.pace = pace }
+pub fn set_spin(spin: Spin) { @settings.spin = spin }
 
 pub fn ask(order: Order) { @orders.push(order) }
 

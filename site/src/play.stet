@@ -9,14 +9,13 @@ import ./hand { Hand }
 import ./report { Report }
 import ./world { World }
 
-const hours_per_second = 60.0
-
 // A hidden tab gets no frames, and a slow device gets few, so a frame counts for no more than this.
 const longest_frame_ms = 100.0
 
 // It's none while the page is still looking for a GPU.
 pub var has_gpu: Bool? = none
 pub var report = Report {}
+var gpus_lost = 0
 
 // A browser may take its GPU away, as after a long sleep, and then have none for a while.
 task find_gpu {
@@ -25,6 +24,7 @@ task find_gpu {
     if @has_gpu == true {
       await gpu.lost()
       @has_gpu = none
+      @gpus_lost += 1
     }
 
     await sleep(2s)
@@ -42,20 +42,21 @@ pub fn run(canvas: HTMLCanvasElement) {
 
 fn run_until_gpu_is_lost(edit world: World, canvas: HTMLCanvasElement) {
   graphics.resize_to_display(canvas)
+  lost_before = @gpus_lost
   var scene = Scene(world, canvas), hand = Hand(), last_frame = await Window.next_frame()
   loop {
     now = await Window.next_frame()
-    if @has_gpu != true { return }
+    if @gpus_lost != lost_before { return }
     seconds = min(now - last_frame, longest_frame_ms) / 1000.0
     last_frame = now
 
     settings = controls.settings
     for order in controls.take_orders() { hand.obey(order, settings, edit world) }
-    hours = F32(seconds * hours_per_second)
-    world.advance(hours)
+    hours = F32(seconds) * settings.pace.hours_per_second
+    world.advance(hours, settings.spin)
     graphics.resize_to_display(canvas)
     scene.follow(world, hours, canvas)
-    scene.draw(overlay.marks_for(hand, settings), canvas)
+    scene.draw(overlay.marks_for(world, hand, settings, F32(now / 1000)), canvas)
     @report = Report.of(world)
   }
 }

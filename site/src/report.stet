@@ -1,14 +1,17 @@
 // The few facts about the world that the page shows outside the canvas.
-import ./grid { cell_count }
+import shading { Vec2 }
+import ./grid { cell_count, rows }
 import ./water
 import ./world { World }
 
+// The winds are those of every fourth row.
 pub data Report {
   day: Int = 0,
   sea_percent: Int = 100,
   is_sea_full: Bool = false,
   can_undo: Bool = false,
   can_redo: Bool = false,
+  winds: List<Vec2> = [],
 }
 
 pub fn Report.of(world: World) -> Report {
@@ -18,5 +21,6 @@ pub fn Report.of(world: World) -> Report {
     is_sea_full: world.is_sea_full,
     can_undo: world.history.can_undo(),
     can_redo: world.history.can_redo(),
+    winds: List.filled_by(rows / 4, k => world.drawing.winds.at(k * 4 + 2)),
   }
 }

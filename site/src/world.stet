@@ -3,7 +3,7 @@ import extra/undo
 import ./atlas
 import ./brush { Stroke }
 import ./ocean { Ocean, Survey }
-import ./spin
+import ./spin { Spin }
 import ./water { Coast }
 import ./winds { Winds }
 
@@ -29,7 +29,7 @@ pub unique type World {
 
 pub fn World.new(page: atlas.Page) -> World {
   drawing = from_atlas(page, 0)
-  ocean = stirred_ocean(drawing)
+  ocean = stirred_ocean(drawing, spin.usual)
   survey = ocean.survey()
   World { ocean, survey, drawing }
 }
@@ -38,29 +38,29 @@ fn from_atlas(page: atlas.Page, seed: u16) -> Drawing {
   Drawing { coast: atlas.sketch(page, seed).coast, winds: Winds.earthlike() }
 }
 
-fn stirred_ocean(drawing: Drawing) -> Ocean {
+fn stirred_ocean(drawing: Drawing, spin: Spin) -> Ocean {
   var ocean = Ocean()
   if not ocean.reshape(drawing.coast) { panic("a map in the atlas has too little sea") }
-  ocean.advance(head_start, drawing.winds, spin.usual)
+  ocean.advance(head_start, drawing.winds, spin)
   ocean
 }
 
-pub fn World.advance(edit self, hours: F32) {
+pub fn World.advance(edit self, hours: F32, spin: Spin) {
   @unspent += hours
   whole = @unspent.to_int_clamped(0, 1000)
   if whole == 0 { return }
   @unspent -= F32(whole)
   @hours += whole
-  @ocean.advance(u16(whole), @drawing.winds, spin.usual)
+  @ocean.advance(u16(whole), @drawing.winds, spin)
   @survey = @ocean.survey()
 }
 
 // ## Drawing on it
 
-pub fn World.open(edit self, page: atlas.Page, seed: u16) {
+pub fn World.open(edit self, page: atlas.Page, seed: u16, spin: Spin) {
   @remember()
   @drawing = from_atlas(page, seed)
-  @ocean = stirred_ocean(@drawing)
+  @ocean = stirred_ocean(@drawing, spin)
   @hours = head_start
   @ocean_version += 1
   @notice_new_coast()
@@ -79,6 +79,8 @@ pub fn World.paint(edit self, stroke: Stroke, is_sea: Bool) {
   @drawing.coast = coast
   @notice_new_coast()
 }
+
+pub fn World.set_winds(edit self, winds: Winds) { @drawing.winds = winds }
 
 fn World.notice_new_coast(edit self) {
   @is_sea_full = false

@@ -7,7 +7,7 @@ fn dab(x: F32, y: F32, radius: F32) -> Stroke {
 
 test "parts of an hour add up" {
   var world = World(:blank)
-  for _ in 0..10 { world.advance(0.25) }
+  for _ in 0..10 { world.advance(0.25, spin.usual) }
   expect world.hours == head_start + 2
 }
 
@@ -15,11 +15,11 @@ test "new land stops the water under it, and undo lets it flow again" {
   var world = World(:blank)
   world.remember()
   world.paint(dab(50, 46, 5), false)
-  world.advance(5)
+  world.advance(5, spin.usual)
   expect world.survey.currents.at(vec2(50, 46)) == vec2(0, 0)
 
   world.undo()
-  world.advance(5)
+  world.advance(5, spin.usual)
   expect world.drawing.coast[cell_at(50, 46)]
     and world.survey.currents.at(vec2(50, 46)) != vec2(0, 0)
 }
@@ -34,7 +34,7 @@ test "a stroke that would leave too little sea is refused" {
 test "opening another map can be undone" {
   var world = World(:great_basin)
   before = copy world.drawing
-  world.open(:blank, 0)
+  world.open(:blank, 0, spin.usual)
   expect world.drawing != before
   world.undo()
   expect world.drawing == before

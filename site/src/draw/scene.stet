@@ -47,6 +47,7 @@ pub fn Scene.follow(edit self, world: World, hours: F32, canvas: HTMLCanvasEleme
   }
 
   @fields.upload(world.survey, world.drawing.winds)
+  if hours == 0 { return }
   @streaks.drift(@fields, hours)
   @tracers.drift(@fields, hours)
 }

@@ -4,10 +4,12 @@ import shading { Vec2, vec2 }
 import ../controls { ask }
 import ../places { world_size }
 import ../play
+import ./wind_gauge { WindGauge }
 
 pub view MapPanel() {
   <div class="stage">
     <div class="map tool-{controls.settings.tool.name}">
+      <WindGauge/>
       <canvas
         role="img"
         aria-label="A map of an invented ocean and its currents"

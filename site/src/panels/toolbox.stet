@@ -1,7 +1,8 @@
 // The tools, with the chosen one's hint and options.
 import icons { Icon }
-import ../controls { Tool }
+import ../controls { Tool, ask }
 import ../play
+import ../winds { Winds }
 
 pub view Toolbox() {
   live tool = controls.settings.tool
@@ -17,21 +18,32 @@ pub view Toolbox() {
         }
       </div>
       <BrushSize/>
+      if @tool == :wind {
+        <button class="small" on.click={ask(:set_winds(Winds.earthlike()))}>"Earth's winds"</button>
+        <button class="small" on.click={ask(:set_winds(Winds.calm()))}>"Calm"</button>
+      }
     </div>
     <p class="hint" role="status">
       if @tool == :land and play.report.is_sea_full {
         "There's no room for more land. A third of the world has to stay sea, to hold the water."
       } else {
-        {@tool.hint}
+        {hint(@tool)}
       }
     </p>
   </section>
+}
+
+table hint(tool: Tool) -> Str {
+  :land => "Drag to raise land. A long coast from north to south grows a swift current beside it."
+  :sea  => "Drag to dig the land away. Cut a strait, and see what pours through."
+  :wind => "Drag the way that a belt of wind should blow, and farther for a gale. Click to calm it."
 }
 
 view ToolIcon(tool: Tool) {
   match tool {
     :land => <Icon name={icons.mountain}/>
     :sea => <Icon name={icons.shovel}/>
+    :wind => <Icon name={icons.wind}/>
   }
 }
 

@@ -1,0 +1,50 @@
+// The controls for time and for the planet's spin.
+import icons { Icon }
+import ../controls { Pace }
+
+pub view PlanetPanel() {
+  live spin = controls.settings.spin
+
+  <section class="planet" aria-label="The planet">
+    <div class="row">
+      <div class="segmented">
+        for pace in Pace.all {
+          <button
+            aria-label={pace.label}
+            data-tip={pace.label}
+            aria-pressed={pace == controls.settings.pace}
+            on.click={controls.set_pace(pace)}
+          >
+            <PaceIcon pace={pace}/>
+          </button>
+        }
+      </div>
+    </div>
+    <div class="row">
+      <label class="slider">
+        "Spin"
+        <input
+          type="range"
+          min="-200"
+          max="200"
+          step="25"
+          value={@spin}
+          on.input={controls.set_spin(value)}
+        />
+      </label>
+      <output class="number muted">{describe(@spin)}</output>
+    </div>
+  </section>
+}
+
+view PaceIcon(pace: Pace) {
+  match pace {
+    :paused => <Icon name={icons.pause}/>
+    :steady => <Icon name={icons.play}/>
+    :fast => <Icon name={icons.fast_forward}/>
+  }
+}
+
+fn describe(spin: Int) -> Text {
+  if spin == 0 { "none" } else if spin < 0 { "{-spin}% backward" } else { "{spin}%" }
+}
