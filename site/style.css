@@ -44,6 +44,35 @@ canvas {
   touch-action: none;
 }
 
+/* A harbor is a dot on the shore, with its name beside it. */
+
+.harbor {
+  position: absolute;
+  display: flex;
+  align-items: center;
+  gap: 4px;
+  width: auto;
+  padding: 4px;
+  translate: -9px -50%;
+  font: italic 600 clamp(11px, 1.1cqw, 17px) / 1 var(--font-heading);
+  color: #fff8e6;
+  text-shadow: 0 0 2px #000, 0 0 4px #000, 0 1px 6px #000;
+}
+
+.harbor::before {
+  content: "";
+  box-sizing: border-box;
+  width: 10px;
+  height: 10px;
+  border: 2px solid #10151d;
+  border-radius: 50%;
+  background: #fff8e6;
+}
+
+.harbor.leftward { flex-direction: row-reverse; translate: calc(9px - 100%) -50%; }
+.harbor:hover::before { scale: 1.4; }
+.harbor:disabled { opacity: 0.8; pointer-events: none; }
+
 .wind-gauge { position: absolute; right: 100.3%; height: 100%; fill: #8794a3; stroke-linecap: round; stroke-linejoin: round; }
 .wind-gauge path { fill: none; stroke-width: 0.9; }
 .wind-gauge .eastward { stroke: #ffe3a0; }
@@ -55,7 +84,8 @@ canvas {
 footer { display: flex; flex-wrap: wrap; justify-content: space-between; gap: 8px 32px; }
 .toolbox { flex: 1 1 32rem; }
 .toolbox > .row { --gap: 8px 18px; }
-.hint { min-height: 3em; margin: 8px 0 0; line-height: 1.5; color: var(--muted-foreground); }
+.hint { margin: 6px 0 0; color: var(--muted-foreground); }
+.news { min-height: 1.5em; margin: 0; line-height: 1.5; color: var(--parchment); }
 .slider { display: flex; margin: 0; align-items: center; gap: 8px; white-space: nowrap; }
 .slider input { width: 7rem; }
 .planet { display: grid; align-content: start; gap: 6px; }

@@ -1,5 +1,5 @@
 import test_tabs { BrowserTab, css, open_tab, wait }
-import ./viewer { color, drag, is_ground, is_water, open_map, skip }
+import ./viewer { color, drag, find_color, is_dyed, is_ground, is_timber, is_water, open_map, skip }
 
 with test_tabs
 
@@ -91,6 +91,37 @@ test "a painted belt of wind shows as arrows, on the map and beside it" {
 // Counts the pale points among twenty that run east from a place.
 fn pale_count(tab: BrowserTab, x: F64, y: F64) -> Int {
   List.filled_by(20, k => color(tab, x + F64(k) * 2, y)).count(seen => seen.r > 130)
+}
+
+test "dye and a raft drift west with the trade winds, and can be rinsed away" {
+  set_time_limit(120s)
+  tab = open_map()
+  tab.click("Pause")
+  tab.click("Rinse the sea")
+  drag(tab, (90, 47), (90, 47))
+  expect tab.texts(css(".news")) == ["The raft from the open sea has drifted 0 miles in 0 days."]
+  expect is_timber(color(tab, 90, 47))
+
+  tab.click("Fast forward")
+  skip(tab, 1500ms)
+  tab.click("Pause")
+  expect find_color(tab, (78, 44), (10, 6), is_timber) and not is_timber(color(tab, 90, 47))
+  expect is_dyed(color(tab, 89.2, 47.6)) and not is_dyed(color(tab, 94, 47))
+
+  tab.click("Rinse the sea")
+  wait(200ms)
+  expect not is_dyed(color(tab, 89.2, 47.6)) and tab.texts(css(".news")) == [""]
+}
+
+test "a harbor's name is on its shore, and pours dye from it" {
+  set_time_limit(120s)
+  tab = open_map()
+  (map, label) = (tab.bounding_box(css("canvas")), tab.bounding_box("Korimoa"))
+  expect ((label.x + 9 - map.x) / map.width * 224).is_near(93.5, 1)
+  expect ((label.y + label.height / 2 - map.y) / map.height * 112).is_near(27.5, 1)
+  tab.click("Korimoa")
+  wait(200ms)
+  expect tab.has_text(css(".news"), "The raft from Korimoa")
 }
 
 test "the days go by at the chosen pace" {

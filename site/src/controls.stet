@@ -5,10 +5,11 @@ import ./atlas
 import ./spin { Spin }
 import ./winds { Winds }
 
-pub table Tool | label: Str {
-  land         | "Land"
-  sea          | "Sea"
-  wind         | "Wind"
+pub table Tool | label: Str | is_brush: Bool {
+  dye          | "Dye"      | false
+  land         | "Land"     | true
+  sea          | "Sea"      | true
+  wind         | "Wind"     | true
 }
 
 pub table Pace | label: Str     | hours_per_second: F32 {
@@ -19,7 +20,7 @@ pub table Pace | label: Str     | hours_per_second: F32 {
 
 // The brush's radius is in cells.
 pub data Settings {
-  tool: Tool = :land,
+  tool: Tool = :dye,
   brush_radius: Int = 4,
   pace: Pace = :steady,
   spin: Spin = spin.usual,
@@ -27,11 +28,13 @@ pub data Settings {
 
 pub type Order =
   | press(Vec2)
+  | tap(Vec2)
   | move(Vec2)
   | release
   | leave
   | open(atlas.Page, seed: u16)
   | set_winds(Winds)
+  | rinse
   | undo
   | redo
 

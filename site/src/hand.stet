@@ -19,25 +19,31 @@ pub fn Hand.new() -> Hand { Hand {} }
 
 pub fn Hand.obey(edit self, order: Order, settings: Settings, edit world: World) {
   match order {
+    :tap(place) => tap(place, settings, edit world)
     :press(place) => {
       (@at, @pressed_at, @winds_before) = (place, place, world.drawing.winds)
-      world.remember()
+      if settings.tool.is_brush { world.remember() }
       @drag_to(place, settings, edit world)
     }
     :move(place) => {
       @drag_to(place, settings, edit world)
       @at = place
     }
-    :release => @pressed_at = none
+    :release => if @pressed_at.take() is some(place) { tap(place, settings, edit world) }
     :leave => (@at, @pressed_at) = (none, none)
     :open(page, seed) => world.open(page, seed, settings.spin)
     :set_winds(winds) => {
       world.remember()
       world.set_winds(winds)
     }
+    :rinse => world.rinse()
     :undo => world.undo()
     :redo => world.redo()
   }
+}
+
+fn tap(place: Vec2, settings: Settings, edit world: World) {
+  if settings.tool == :dye { world.pour_dye(place) }
 }
 
 fn Hand.drag_to(self, place: Vec2, settings: Settings, edit world: World) {
@@ -45,6 +51,7 @@ fn Hand.drag_to(self, place: Vec2, settings: Settings, edit world: World) {
   start = @at else place
   stroke = Stroke { start, span: place - start, radius: F32(settings.brush_radius) }
   match settings.tool {
+    :dye => {}
     :land => world.paint(stroke, is_sea: false)
     :sea => world.paint(stroke, is_sea: true)
     :wind => {

@@ -1,6 +1,8 @@
 // The few facts about the world that the page shows outside the canvas.
 import shading { Vec2 }
 import ./grid { cell_count, rows }
+import ./harbors { Harbor }
+import ./rafts { Raft }
 import ./water
 import ./world { World }
 
@@ -12,6 +14,8 @@ pub data Report {
   can_undo: Bool = false,
   can_redo: Bool = false,
   winds: List<Vec2> = [],
+  harbors: List<Harbor> = [],
+  raft_news: Text? = none,
 }
 
 pub fn Report.of(world: World) -> Report {
@@ -22,5 +26,13 @@ pub fn Report.of(world: World) -> Report {
     can_undo: world.history.can_undo(),
     can_redo: world.history.can_redo(),
     winds: List.filled_by(rows / 4, k => world.drawing.winds.at(k * 4 + 2)),
+    harbors: world.drawing.harbors.all,
+    raft_news: if world.rafts.last() is some(raft) { news_of(raft) } else { none },
   }
+}
+
+fn news_of(raft: Raft) -> Text {
+  (miles, days) =
+    ((raft.miles / 10).to_int_clamped(0, 99_999) * 10, (raft.hours / 24).to_int_clamped())
+  "The raft from {raft.origin} has drifted {miles.with_commas()} miles in {days.with_noun("day", "days")}."
 }

@@ -29,6 +29,27 @@ pub fn color(tab: BrowserTab, x: F64, y: F64) -> TestColor {
 
 pub fn is_water(color: TestColor) -> Bool { Int(color.b) > Int(color.r) + 25 }
 pub fn is_ground(color: TestColor) -> Bool { Int(color.g) > Int(color.b) + 15 }
+pub fn is_dyed(color: TestColor) -> Bool { color.r > 150 and Int(color.r) > Int(color.g) + 60 }
+
+pub fn is_timber(color: TestColor) -> Bool {
+  color.r > 170 and color.r > color.g and Int(color.g) > Int(color.b) + 20
+}
+
+// Whether any whole-numbered place in a rectangle has the kind of color that's wanted.
+pub fn find_color(
+  tab: BrowserTab,
+  corner: (F64, F64),
+  size: (Int, Int),
+  is_wanted: fn(TestColor) -> Bool,
+) -> Bool {
+  for y in 0..size.1 {
+    for x in 0..size.0 {
+      if is_wanted(color(tab, corner.0 + F64(x), corner.1 + F64(y))) { return true }
+    }
+  }
+
+  false
+}
 
 pub fn point(tab: BrowserTab, x: F64, y: F64) {
   scale = pixels_per_cell(tab)

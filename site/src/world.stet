@@ -1,8 +1,12 @@
 // Everything that's on the map. It has nothing to do with the GPU or the page.
+import shading { Vec2 }
 import extra/undo
 import ./atlas
 import ./brush { Stroke }
+import ./harbors { Harbors }
 import ./ocean { Ocean, Survey }
+import ./places { cell_under }
+import ./rafts { Pigment, Raft }
 import ./spin { Spin }
 import ./water { Coast }
 import ./winds { Winds }
@@ -10,20 +14,27 @@ import ./winds { Winds }
 // A new map gets this many hours at once, so that its first picture isn't of still water.
 const head_start = 200
 
-// The part of the world that's the mapmaker's own work, and that she can undo.
-pub data Drawing { coast: Coast, winds: Winds }
+const most_rafts = 6
 
-// The two versions tell the GPU when there's a new coast or a whole new ocean. `unspent` is the
-// part of an hour that the ocean has yet to be moved by.
+// Dye that's poured farther than this many cells from a shore goes straight into the open sea.
+const shore_reach: F32 = 5
+
+// The part of the world that's the mapmaker's own work, and that she can undo.
+pub data Drawing { coast: Coast, winds: Winds, harbors: Harbors }
+
+// The versions tell the GPU when there's a new coast, or when the water is to be clear of dye.
+// `unspent` is the part of an hour that the ocean has yet to be moved by.
 pub unique type World {
   ocean: Ocean,
   pub readonly survey: Survey,
   pub readonly drawing: Drawing,
   pub readonly history: undo.History<Drawing> = undo.History<Drawing>.new(max_steps: 60),
+  pub readonly rafts: List<Raft> = [],
   pub readonly hours: Int = head_start,
   pub readonly coast_version: Int = 0,
-  pub readonly ocean_version: Int = 0,
+  pub readonly water_version: Int = 0,
   pub readonly is_sea_full: Bool = false,
+  pourings: Int = 0,
   unspent: F32 = 0,
 }
 
@@ -35,7 +46,10 @@ pub fn World.new(page: atlas.Page) -> World {
 }
 
 fn from_atlas(page: atlas.Page, seed: u16) -> Drawing {
-  Drawing { coast: atlas.sketch(page, seed).coast, winds: Winds.earthlike() }
+  sketch = atlas.sketch(page, seed)
+  var harbors = Harbors { next_id: seed }
+  for landing in sketch.landings { _ = harbors.find_or_found(sketch.coast, landing, within: 20) }
+  Drawing { coast: sketch.coast, winds: Winds.earthlike(), harbors }
 }
 
 fn stirred_ocean(drawing: Drawing, spin: Spin) -> Ocean {
@@ -46,6 +60,9 @@ fn stirred_ocean(drawing: Drawing, spin: Spin) -> Ocean {
 }
 
 pub fn World.advance(edit self, hours: F32, spin: Spin) {
+  for edit raft in @rafts { raft.drift(@survey.currents, @drawing.coast, hours) }
+  @rafts.retain(raft => raft.is_afloat(@drawing.coast))
+
   @unspent += hours
   whole = @unspent.to_int_clamped(0, 1000)
   if whole == 0 { return }
@@ -55,6 +72,28 @@ pub fn World.advance(edit self, hours: F32, spin: Spin) {
   @survey = @ocean.survey()
 }
 
+// ## Dye
+
+// Pours dye from the harbor on the nearest shore, or else into the open sea.
+pub fn World.pour_dye(edit self, place: Vec2) {
+  pigment = Pigment.all[@pourings.floor_mod(Pigment.all.size)]
+  within = if @drawing.coast[cell_under(place)] { shore_reach } else { F32.max_value() }
+  raft = if @drawing.harbors.find_or_found(@drawing.coast, place, within) is some(harbor) {
+    Raft(harbor.name(), pigment, harbor.offing(@drawing.coast))
+  } else {
+    Raft("the open sea", pigment, place)
+  }
+
+  if @rafts.size >= most_rafts { _ = @rafts.remove(0) }
+  @rafts.push(raft)
+  @pourings += 1
+}
+
+pub fn World.rinse(edit self) {
+  @rafts.clear()
+  @water_version += 1
+}
+
 // ## Drawing on it
 
 pub fn World.open(edit self, page: atlas.Page, seed: u16, spin: Spin) {
@@ -62,7 +101,7 @@ pub fn World.open(edit self, page: atlas.Page, seed: u16, spin: Spin) {
   @drawing = from_atlas(page, seed)
   @ocean = stirred_ocean(@drawing, spin)
   @hours = head_start
-  @ocean_version += 1
+  @rinse()
   @notice_new_coast()
 }
 
@@ -77,6 +116,7 @@ pub fn World.paint(edit self, stroke: Stroke, is_sea: Bool) {
   }
 
   @drawing.coast = coast
+  @drawing.harbors.follow_coast(coast)
   @notice_new_coast()
 }
 

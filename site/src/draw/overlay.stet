@@ -1,16 +1,23 @@
 // Chooses the marks that go over the map.
-import shading { vec2, white }
+import shading { direction, rgb, vec2, white }
 import ../controls { Settings }
 import ../grid { columns }
 import ../hand { Hand, belt_half_width }
+import ../rafts { Raft }
 import ../world { World }
+import ./dye
 import ./marks { Mark }
 import ./wind_arrows
+
+const ink = rgb(0.01, 0.015, 0.03)
+const timber = rgb(0.95, 0.75, 0.42)
 
 // `seconds` goes on counting while the world is paused.
 pub fn marks_for(world: World, hand: Hand, settings: Settings, seconds: F32) -> List<Mark> {
   var marks = List<Mark>()
+  for raft in world.rafts { add_raft(edit marks, raft) }
   match settings.tool {
+    :dye => {}
     :land | :sea => add_brush(edit marks, hand, settings)
     :wind => {
       wind_arrows.add_belts(edit marks, world.drawing.winds, seconds)
@@ -19,6 +26,27 @@ pub fn marks_for(world: World, hand: Hand, settings: Settings, seconds: F32) -> 
   }
 
   marks
+}
+
+// A raft is three logs, which turn slowly at the head of a dotted wake.
+fn add_raft(edit marks: List<Mark>, raft: Raft) {
+  for k, start in raft.wake {
+    freshness = 1 - F32(raft.wake.size - k) / 300
+    marks.push(Mark {
+      shape: :line,
+      start,
+      radius: 0.2,
+      color: dye.color_of(raft.pigment).mix(white, 0.6).with_alpha(freshness),
+    })
+  }
+
+  along = direction(raft.hours * 0.004 + 0.5)
+  for (radius, color) in [(F32(0.5), ink), (F32(0.25), timber)] {
+    for k in -1..=1 {
+      start = raft.at - along * 0.8 + along.perpendicular() * (F32(k) * 0.62)
+      marks.push(Mark { shape: :line, start, span: along * 1.6, radius, color: color.opaque() })
+    }
+  }
 }
 
 fn add_brush(edit marks: List<Mark>, hand: Hand, settings: Settings) {

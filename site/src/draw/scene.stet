@@ -6,6 +6,7 @@ import shading { Camera2d, Rgb, Vec2, abs, black, rgb, smoothstep }
 import ../grid { columns }
 import ../places { world_size }
 import ../world { World }
+import ./dye
 import ./fields { Fields }
 import ./land { Land }
 import ./marks { Mark, draw_marks }
@@ -20,7 +21,7 @@ pub type Scene {
   land: Land,
   streaks: Streaks,
   tracers: Tracers,
-  ocean_version: Int,
+  water_version: Int,
 }
 
 pub fn Scene.new(world: World, canvas: HTMLCanvasElement) -> Scene {
@@ -31,7 +32,7 @@ pub fn Scene.new(world: World, canvas: HTMLCanvasElement) -> Scene {
     land: paint_land(world, canvas),
     streaks: Streaks(),
     tracers: Tracers(fields),
-    ocean_version: world.ocean_version,
+    water_version: world.water_version,
   }
 }
 
@@ -41,15 +42,18 @@ fn paint_land(world: World, canvas: HTMLCanvasElement) -> Land {
 
 // Catches up with the world, which has moved on by some hours.
 pub fn Scene.follow(edit self, world: World, hours: F32, canvas: HTMLCanvasElement) {
-  if @ocean_version != world.ocean_version { self = Scene(world, canvas) }
   if @land.version != world.coast_version or not @land.has_size(canvas.width, canvas.height) {
     @land = paint_land(world, canvas)
   }
 
   @fields.upload(world.survey, world.drawing.winds)
+  if @water_version != world.water_version {
+    (@tracers, @water_version) = (Tracers(@fields), world.water_version)
+  }
+
   if hours == 0 { return }
   @streaks.drift(@fields, hours)
-  @tracers.drift(@fields, hours)
+  @tracers.drift(@fields, @land, dye.spouts(world.rafts), hours)
 }
 
 pub fn Scene.draw(self, marks: [Mark], canvas: HTMLCanvasElement) {
@@ -65,8 +69,9 @@ pub fn Scene.draw(self, marks: [Mark], canvas: HTMLCanvasElement) {
 
 fn Scene.map_color(self, place: Vec2, pixel_size: F32) -> Rgb {
   ground = @land.at(place)
-  water = sea.warmth_color(@tracers.at(place).w, @fields.usual_degrees(place))
-  sea.near_shore(water, ground.a)
+  carried = @tracers.at(place)
+  water = sea.warmth_color(carried.w, @fields.usual_degrees(place))
+  sea.near_shore(dye.stained(water, carried.xyz()), ground.a)
     .mix(ground.rgb(), smoothstep(-pixel_size, pixel_size, ground.a))
     .mix(coast_ink, smoothstep(pixel_size, 0, abs(ground.a)) * 0.6)
 }

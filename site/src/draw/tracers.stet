@@ -1,10 +1,13 @@
 // What the water carries, on a grid that's finer than the ocean's, so that eddies can draw it out
 // into threads. It's only for looking at, and has no effect on the ocean.
+import gpu
 import graphics as g
-import shading { Vec2, Vec4, floor, mix, vec2, vec4 }
+import shading { Vec2, Vec3, Vec4, floor, mix, smoothstep, vec2, vec4 }
 import ../grid { columns, rows }
-import ../places { world_size }
+import ../places { distance, world_size }
+import ./dye { Spout }
 import ./fields { Fields }
+import ./land { Land }
 
 const detail = 3
 const fine_columns = columns * detail
@@ -13,7 +16,11 @@ const fine_rows = rows * detail
 // The share of the gap to the ocean's own temperature that closes in an hour.
 const settling: F32 = 0.0025
 
-// Each sample's w is its temperature.
+// The share of the dye that fades in an hour, and the radius of a spout in cells.
+const fading: F32 = 0.00035
+const spout_radius: F32 = 1.7
+
+// Each sample's x, y and z are its dyes, and its w is its temperature.
 pub type Tracers { samples: g.Grid<Vec4>, spare: g.Grid<Vec4> }
 
 pub fn Tracers.new(fields: Fields) -> Tracers {
@@ -29,14 +36,26 @@ pub fn Tracers.at(self, place: Vec2) -> Vec4 {
 }
 
 // Each sample takes the value that was upstream of it.
-pub fn Tracers.drift(edit self, fields: Fields, hours: F32) {
+pub fn Tracers.drift(edit self, fields: Fields, land: Land, pouring: [Spout], hours: F32) {
+  spouts = gpu.Buffer.of(pouring)
   @spare.update((x, y, edit sample) => {
     place = place_of(x, y)
-    sample = sharp_sample(@samples, fields.carried(place, -hours))
-    sample.w = mix(sample.w, fields.degrees(place), settling * hours)
+    upstream = sharp_sample(@samples, fields.carried(place, -hours))
+    dye = (upstream.xyz() * (1 - fading * hours)).max(poured_at(place, spouts))
+    degrees = mix(upstream.w, fields.degrees(place), settling * hours)
+    sample = Vec4.of(if land.is_sea(place) { dye } else { Vec3.zero() }, degrees)
   })
 
   swap(edit @samples, edit @spare)
+}
+
+fn poured_at(place: Vec2, spouts: gpu.Buffer<Spout>) -> Vec3 {
+  var dye = Vec3.zero()
+  for spout in spouts.items() {
+    dye += spout.dye * (1.5 * smoothstep(spout_radius, 0, distance(place, spout.at)))
+  }
+
+  dye
 }
 
 // Blending just the nearest four samples on every frame would soon blur everything away, so this

@@ -4,11 +4,12 @@ import shading { Vec2, vec2 }
 import ../controls { ask }
 import ../places { world_size }
 import ../play
+import ./harbor_labels { HarborLabels }
 import ./wind_gauge { WindGauge }
 
 pub view MapPanel() {
   <div class="stage">
-    <div class="map tool-{controls.settings.tool.name}">
+    <div class="map" class.painting={controls.settings.tool.is_brush}>
       <WindGauge/>
       <canvas
         role="img"
@@ -16,10 +17,11 @@ pub view MapPanel() {
         on.mount={await play.run(element)}
         on.pointerdown={if event.button == 0 { point(:press(place_of(event))) }}
         on.pointermove={point(:move(place_of(event)))}
-        on.pointerup={point(if event.touch { :leave } else { :release })}
+        on.pointerup={point(:release)}
         on.pointercancel={point(:leave)}
         on.pointerleave={point(:leave)}
       ></canvas>
+      <HarborLabels/>
       if play.has_gpu == false {
         <p class="alert">"This page needs a browser with WebGPU."</p>
       }

@@ -17,7 +17,10 @@ pub view Toolbox() {
           </button>
         }
       </div>
-      <BrushSize/>
+      if @tool.is_brush { <BrushSize/> }
+      if @tool == :dye {
+        <button class="small" on.click={ask(:rinse)}>"Rinse the sea"</button>
+      }
       if @tool == :wind {
         <button class="small" on.click={ask(:set_winds(Winds.earthlike()))}>"Earth's winds"</button>
         <button class="small" on.click={ask(:set_winds(Winds.calm()))}>"Calm"</button>
@@ -30,10 +33,14 @@ pub view Toolbox() {
         {hint(@tool)}
       }
     </p>
+    <p class="news">
+      if @tool == :dye and play.report.raft_news is some(news) { {news} }
+    </p>
   </section>
 }
 
 table hint(tool: Tool) -> Str {
+  :dye  => "Click a harbor, any shore or the open sea, to pour dye and set a raft adrift."
   :land => "Drag to raise land. A long coast from north to south grows a swift current beside it."
   :sea  => "Drag to dig the land away. Cut a strait, and see what pours through."
   :wind => "Drag the way that a belt of wind should blow, and farther for a gale. Click to calm it."
@@ -41,6 +48,7 @@ table hint(tool: Tool) -> Str {
 
 view ToolIcon(tool: Tool) {
   match tool {
+    :dye => <Icon name={icons.droplet}/>
     :land => <Icon name={icons.mountain}/>
     :sea => <Icon name={icons.shovel}/>
     :wind => <Icon name={icons.wind}/>

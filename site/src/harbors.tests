@@ -1,0 +1,40 @@
+import shading { vec2 }
+import ./grid { cell_at, column_of }
+
+// A continent that's from the west edge of the map to this column.
+fn land_before(column: Int) -> Coast {
+  List.filled_by(cell_count, cell => column_of(cell) >= column)
+}
+
+test "a click inland founds a harbor on the nearest shore, and one nearby finds it again" {
+  var harbors = Harbors {}
+  founded = harbors.find_or_found(land_before(20), vec2(15.5, 30.5), 99)
+  expect founded == Harbor { id: 0, cell: cell_at(20, 30) }
+  expect harbors.find_or_found(land_before(20), vec2(22, 33), 99) == founded
+  expect harbors.all.size == 1 and harbors.all[0].name() == "Avanui"
+  expect harbors.all[0].offing(land_before(20)).x.is_near(21.9, 0.01)
+}
+
+test "there's no harbor in the open sea, or on the ice" {
+  var harbors = Harbors {}
+  expect harbors.find_or_found(land_before(20), vec2(60, 30), 5) is none
+  expect harbors.find_or_found(brush.open_sea(), vec2(60, 1), 999) is none
+}
+
+test "a harbor follows a shore that moves a little, and closes if it moves far" {
+  var harbors = Harbors { all: [Harbor { id: 0, cell: cell_at(20, 30) }] }
+  harbors.follow_coast(land_before(25))
+  expect harbors.get(0)?.cell == cell_at(25, 30)
+  harbors.follow_coast(land_before(60))
+  expect harbors.all.is_empty()
+}
+
+test "the oldest harbor makes way once there are too many" {
+  var harbors = Harbors {}
+  for k in 0..=most_harbors {
+    _ = harbors.find_or_found(land_before(20), vec2(20, F32(k) * 6 + 3), 9)
+  }
+
+  expect harbors.all.size == most_harbors and harbors.get(0) is none
+  expect Set.of(harbors.all.map(harbor => harbor.name())).size == most_harbors
+}

@@ -1,0 +1,56 @@
+// Each pouring of dye sets a raft adrift, which goes wherever the water does.
+import shading { Vec2 }
+import ./currents { Currents }
+import ./grid { miles_per_cell }
+import ./places { cell_under, distance, wrapped }
+import ./water { Coast }
+
+const pouring_hours: F32 = 30 * 24
+const life_hours: F32 = 365 * 24
+
+// A raft's wake has a point for every this many cells that it drifts, up to a limit.
+const wake_spacing: F32 = 1.1
+const longest_wake = 260
+
+pub type Pigment = rose | lime | violet
+
+pub type Raft {
+  pub readonly origin: Text,
+  pub readonly pigment: Pigment,
+  pub readonly launched_at: Vec2,
+  pub readonly at: Vec2,
+  pub readonly wake: List<Vec2>,
+  pub readonly hours: F32 = 0,
+  pub readonly miles: F32 = 0,
+}
+
+pub fn Raft.new(origin: Str, pigment: Pigment, place: Vec2) -> Raft {
+  at = wrapped(place)
+  Raft { origin, pigment, launched_at: at, at, wake: [at] }
+}
+
+pub fn Raft.is_pouring(self) -> Bool { @hours < pouring_hours }
+
+// A raft is gone after a year, or once land has been painted over it.
+pub fn Raft.is_afloat(self, coast: Coast) -> Bool { @hours < life_hours and coast[cell_under(@at)] }
+
+// It goes at most an hour at a time, which is too short to step over a cell of land.
+pub fn Raft.drift(edit self, currents: Currents, coast: Coast, hours: F32) {
+  steps = hours.ceil().to_int_clamped(0, 1000)
+  for _ in 0..steps {
+    step_hours = hours / F32(steps)
+    halfway = @at + currents.at(@at) * (step_hours / 2)
+    next = wrapped(@at + currents.at(halfway) * step_hours)
+    if coast[cell_under(next)] { @move_to(next) }
+  }
+
+  @hours += hours
+}
+
+fn Raft.move_to(edit self, next: Vec2) {
+  @miles += distance(@at, next) * miles_per_cell
+  @at = next
+  if distance(@wake.last() else next, next) < wake_spacing { return }
+  @wake.push(next)
+  if @wake.size > longest_wake { _ = @wake.remove(0) }
+}
