@@ -2,6 +2,7 @@
 import browser
 import gpu
 import graphics
+import ./canoe/search
 import ./controls
 import ./draw/overlay
 import ./draw/scene { Scene }

@@ -1,0 +1,168 @@
+// Finds the quickest passage between two cells, by Dijkstra's method.
+import ../grid { Cell, cell_count }
+import ./chart { Chart, Heading, Leg, is_safe }
+
+part search_proof
+
+// The legs are all allowed, and lead one after another from the start to the goal.
+pub spec fn is_passage(chart: Chart, legs: [Leg], start: Cell, goal: Cell) -> Bool {
+  last = legs.last() else return start == goal
+  legs[0].from == start
+    and last.to() == goal
+    and (every i in 1..legs.size { legs[i - 1].to() == legs[i].from })
+    and (every leg in legs { chart.allows(leg) })
+}
+
+pub spec fn duration(chart: Chart, legs: [Leg]) -> Int { legs.sum(leg => chart.minutes(leg)) }
+
+pub fn quickest(chart: Chart, start: Cell, goal: Cell) -> List<Leg>? {
+  claim if result is some(legs) { is_passage(chart, legs, start, goal) }
+
+  // It never touches land, or a current that's stronger than the canoe can overcome.
+  claim if result is some(legs) {
+    every leg in legs { is_safe(chart, leg) }
+  }
+
+  // If there's any passage at all, one is found, and none is quicker.
+  claim every other: List<Leg> {
+    if is_passage(chart, other, start, goal) {
+      result is some(legs) and duration(chart, legs) <= duration(chart, other)
+    }
+  }
+
+  arrivals = earliest_arrivals(chart, start)
+  prove every other: List<Leg> {
+    if is_passage(chart, other, start, goal) {
+      is_reached_by(arrivals, goal, duration(chart, other))
+    }
+  } by {
+    if is_passage(chart, other, start, goal) {
+      nothing_is_sooner(chart, arrivals, other, start, goal)
+    }
+  }
+
+  if arrivals[goal] is none { return none }
+  trace_back(chart, arrivals, start, goal)
+}
+
+// When the canoe can be in a cell, and by which leg. Only the start has no leg.
+data Arrival { minutes: Int, leg: Leg? }
+
+type Arrivals = List<Arrival?> where it.size == cell_count
+
+// A cell that has been reached, and whose legs have yet to be tried.
+data Waiting { minutes: Int, cell: Cell }
+
+fn is_sooner(a: Waiting, b: Waiting) -> Bool { a.minutes < b.minutes }
+
+fn earliest_arrivals(chart: Chart, start: Cell) -> Arrivals {
+  claim is_traceable(chart, result, start)
+  claim every cell in 0..cell_count { is_settled(chart, result, cell) }
+
+  var arrivals: Arrivals = List.filled(cell_count, none), queue = Heap<Waiting>()
+  arrivals[start] = Arrival { minutes: 0, leg: none }
+  queue.push(Waiting { minutes: 0, cell: start }, is_sooner)
+  loop {
+    invariant is_traceable(chart, arrivals, start)
+    invariant every cell in 0..cell_count { is_in_hand(chart, arrivals, queue.items(), cell) }
+
+    next = take_soonest(edit queue) else return arrivals
+
+    // A cell is queued again whenever a quicker way to it turns up, so this may be out of date.
+    if arrivals[next.cell]?.minutes == next.minutes {
+      try_legs(chart, edit arrivals, edit queue, next, start)
+    }
+  }
+}
+
+fn take_soonest(edit queue: Heap<Waiting>) -> Waiting? {
+  claim every waiting: Waiting {
+    if (old queue).items().has(waiting) { result == waiting or queue.items().has(waiting) }
+  }
+
+  claim if result is none { (old queue).items().is_empty() }
+
+  queue.pop(is_sooner)
+}
+
+fn try_legs(
+  chart: Chart,
+  edit arrivals: Arrivals,
+  edit queue: Heap<Waiting>,
+  from: Waiting,
+  start: Cell,
+) {
+  proved require is_traceable(chart, arrivals, start)
+    and arrivals[from.cell]?.minutes == from.minutes
+  proved require every cell in 0..cell_count {
+    cell == from.cell or is_in_hand(chart, arrivals, queue.items(), cell)
+  }
+
+  claim is_traceable(chart, arrivals, start)
+  claim every cell in 0..cell_count { is_in_hand(chart, arrivals, queue.items(), cell) }
+
+  for at, heading in Heading.all {
+    invariant is_traceable(chart, arrivals, start) and arrivals[from.cell]?.minutes == from.minutes
+    invariant every cell in 0..cell_count {
+      cell == from.cell or is_in_hand(chart, arrivals, queue.items(), cell)
+    }
+
+    invariant every i in 0..at {
+      is_no_shortcut(chart, arrivals, Leg { from: from.cell, heading: Heading.all[i] })
+    }
+
+    try_leg(chart, edit arrivals, edit queue, Leg { from: from.cell, heading }, from.minutes, start)
+  }
+}
+
+// Takes the leg if it's the quickest way yet to the cell that it leads to.
+fn try_leg(
+  chart: Chart,
+  edit arrivals: Arrivals,
+  edit queue: Heap<Waiting>,
+  leg: Leg,
+  departure: Int,
+  start: Cell,
+) {
+  proved require is_traceable(chart, arrivals, start) and arrivals[leg.from]?.minutes == departure
+  claim is_traceable(chart, arrivals, start) and arrivals[leg.from]?.minutes == departure
+  claim is_no_shortcut(chart, arrivals, leg)
+  claim every other: Leg {
+    if is_no_shortcut(chart, old arrivals, other) {
+      is_no_shortcut(chart, arrivals, other)
+        or (other.from != leg.from and is_waiting(queue.items(), arrivals, other.from))
+    }
+  }
+
+  claim every cell in 0..cell_count {
+    if is_waiting((old queue).items(), old arrivals, cell) {
+      is_waiting(queue.items(), arrivals, cell)
+    }
+  }
+
+  known = arrivals[leg.to()]?.minutes
+  if known is some(best) and best <= departure { return }
+  if not chart.allows(leg) { return }
+  minutes = departure + chart.minutes(leg)
+  if known is some(best) and best <= minutes { return }
+  arrivals[leg.to()] = Arrival { minutes, leg }
+  queue.push(Waiting { minutes, cell: leg.to() }, is_sooner)
+}
+
+fn trace_back(chart: Chart, arrivals: Arrivals, start: Cell, goal: Cell) -> List<Leg> {
+  proved require is_traceable(chart, arrivals, start) and arrivals[goal] is not none
+  claim is_passage(chart, result, start, goal)
+  claim duration(chart, result) <= minutes_to(arrivals, goal)
+
+  var legs = List<Leg>(), here = goal
+  while arrivals[here]?.leg is some(leg) {
+    invariant arrivals[here] is not none and is_passage(chart, legs, here, goal)
+    invariant minutes_to(arrivals, here) + duration(chart, legs) <= minutes_to(arrivals, goal)
+    decreases minutes_to(arrivals, here)
+
+    legs.insert(0, leg)
+    here = leg.from
+  }
+
+  legs
+}

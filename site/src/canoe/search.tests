@@ -1,0 +1,66 @@
+import ../currents { Currents }
+import ../grid { cell_at, column_of, row_of, zeros }
+import ../water { Coast }
+
+// A sea that's closed off at column 0, with an eastward current of so many knots in each row.
+fn chart_with(knots_in_row: fn(Int) -> F32) -> Chart {
+  Chart {
+    currents: Currents {
+      east: List.filled_by(cell_count, cell => knots_in_row(row_of(cell)) / 20),
+      south: zeros(),
+    },
+    coast: List.filled_by(cell_count, cell => 0 < column_of(cell) < 80),
+    paddling: 200,
+  }
+}
+
+fn hours(chart: Chart, from: (Int, Int), to: (Int, Int)) -> Int? {
+  legs = try quickest(chart, cell_at(from.0, from.1), cell_at(to.0, to.1))
+  (legs.sum(leg => chart.minutes(leg)) + 30) / 60
+}
+
+// Thirty cells are 600 miles.
+test "a canoe makes its own speed in still water, more with a current and less against one" {
+  expect hours(chart_with(_ => 0), (10, 50), (40, 50)) == 300
+  expect hours(chart_with(_ => 1), (10, 50), (40, 50)) == 200
+  expect hours(chart_with(_ => 1), (40, 50), (10, 50)) == 600
+  expect hours(chart_with(_ => 1.2), (40, 50), (40, 20)) == 375
+  expect hours(chart_with(_ => 0), (40, 50), (20, 40)) == 224
+  expect hours(chart_with(_ => 1), (10, 50), (10, 50)) == 0
+}
+
+test "the way out and the way home each bend toward the current that helps" {
+  chart = chart_with(row => if row < 47 { 1.5 } else if row > 53 { -1.5 } else { 0 })
+  out = quickest(chart, cell_at(10, 50), cell_at(60, 50)) else []
+  home = quickest(chart, cell_at(60, 50), cell_at(10, 50)) else []
+  expect out.count(leg => row_of(leg.from) < 47) > 35
+  expect home.count(leg => row_of(leg.from) > 53) > 35
+}
+
+test "a narrow current that's too strong bars the way, until the canoe is faster" {
+  var chart = chart_with(row => if row == 40 { 2.1 } else { 0 })
+  expect hours(chart, (10, 50), (10, 30)) is none
+  chart.paddling = 300
+  expect hours(chart, (10, 50), (10, 30)) is not none
+}
+
+test "a current is avoided from nine tenths of the canoe's speed, and impassable from all of it" {
+  leg = Leg { from: cell_at(10, 50), heading: :e }
+  expect chart_with(_ => 1.79).allows(leg)
+  expect not chart_with(_ => 1.81).allows(leg) and chart_with(_ => 1.98).can_paddle(leg)
+  expect not chart_with(_ => -2.0).can_paddle(leg)
+}
+
+test "no leg slips between the corners of a slanting wall" {
+  var chart = chart_with(_ => 0)
+  for k in 0..81 { chart.coast[cell_at(k, k + 10)] = false }
+  expect hours(chart, (30, 20), (30, 60)) is none
+  chart.coast[cell_at(40, 50)] = true
+  expect hours(chart, (30, 20), (30, 60)) is not none
+}
+
+test "the quickest way may be round the back of the world" {
+  var chart = chart_with(_ => 0)
+  chart.coast = List.filled(cell_count, true)
+  expect hours(chart, (220, 50), (6, 50)) == 100
+}

@@ -1,0 +1,54 @@
+// What the proof of the search talks about. None of this runs.
+part of search
+
+spec fn minutes_to(arrivals: Arrivals, cell: Cell) -> Int { arrivals[cell]?.minutes else 0 }
+
+spec fn is_reached_by(arrivals: Arrivals, cell: Cell, minutes: Int) -> Bool {
+  arrivals[cell] is not none and minutes_to(arrivals, cell) <= minutes
+}
+
+// Every cell that's been reached, except the start, has a leg that gets there in time.
+spec fn is_traceable(chart: Chart, arrivals: Arrivals, start: Cell) -> Bool {
+  is_reached_by(arrivals, start, 0) and every cell in 0..cell_count {
+    if arrivals[cell] is some(arrival) {
+      arrival.minutes >= 0 and match arrival.leg {
+        none => cell == start
+        some(leg) => leg.to() == cell
+          and chart.allows(leg)
+          and is_reached_by(arrivals, leg.from, arrival.minutes - chart.minutes(leg))
+      }
+    }
+  }
+}
+
+spec fn is_no_shortcut(chart: Chart, arrivals: Arrivals, leg: Leg) -> Bool {
+  if arrivals[leg.from] is not none and chart.allows(leg) {
+    is_reached_by(arrivals, leg.to(), minutes_to(arrivals, leg.from) + chart.minutes(leg))
+  }
+}
+
+spec fn is_settled(chart: Chart, arrivals: Arrivals, cell: Cell) -> Bool {
+  every heading: Heading { is_no_shortcut(chart, arrivals, Leg { from: cell, heading }) }
+}
+
+spec fn is_waiting(queue: [Waiting], arrivals: Arrivals, cell: Cell) -> Bool {
+  arrivals[cell] is some(arrival) and queue.has(Waiting { minutes: arrival.minutes, cell })
+}
+
+spec fn is_in_hand(chart: Chart, arrivals: Arrivals, queue: [Waiting], cell: Cell) -> Bool {
+  is_settled(chart, arrivals, cell) or is_waiting(queue, arrivals, cell)
+}
+
+// Once no single leg is a shortcut, no passage is.
+proof fn nothing_is_sooner(chart: Chart, arrivals: Arrivals, legs: [Leg], start: Cell, goal: Cell) {
+  require is_reached_by(arrivals, start, 0), is_passage(chart, legs, start, goal)
+  require every cell in 0..cell_count { is_settled(chart, arrivals, cell) }
+  claim is_reached_by(arrivals, goal, duration(chart, legs))
+  decreases legs.size
+
+  if legs.last() is some(last) {
+    nothing_is_sooner(chart, arrivals, legs[..legs.size - 1], start, last.from)
+    prove is_settled(chart, arrivals, last.from)
+    prove is_no_shortcut(chart, arrivals, Leg { from: last.from, heading: last.heading })
+  }
+}
