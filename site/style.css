@@ -70,6 +70,7 @@ canvas {
 }
 
 .harbor.leftward { flex-direction: row-reverse; translate: calc(9px - 100%) -50%; }
+.harbor.chosen::before { background: #ee6f45; box-shadow: 0 0 0 2px #fff8e6; }
 .harbor:hover::before { scale: 1.4; }
 .harbor:disabled { opacity: 0.8; pointer-events: none; }
 
@@ -83,9 +84,13 @@ canvas {
 
 footer { display: flex; flex-wrap: wrap; justify-content: space-between; gap: 8px 32px; }
 .toolbox { flex: 1 1 32rem; }
-.toolbox > .row { --gap: 8px 18px; }
+footer .row { --gap: 8px 14px; align-items: center; }
 .hint { margin: 6px 0 0; color: var(--muted-foreground); }
-.news { min-height: 1.5em; margin: 0; line-height: 1.5; color: var(--parchment); }
+.news { display: flex; flex-wrap: wrap; gap: 0 1.5em; min-height: 1.5em; line-height: 1.5; }
+.news p { margin: 0; }
+.news p:empty { display: none; }
+.news .out { color: #fff3c4; font-weight: 600; }
+.news .home { color: #89f9ff; font-weight: 600; }
 .slider { display: flex; margin: 0; align-items: center; gap: 8px; white-space: nowrap; }
 .slider input { width: 7rem; }
 .planet { display: grid; align-content: start; gap: 6px; }

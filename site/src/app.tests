@@ -1,5 +1,8 @@
 import test_tabs { BrowserTab, css, open_tab, wait }
-import ./viewer { color, drag, find_color, is_dyed, is_ground, is_timber, is_water, open_map, skip }
+import ./viewer {
+  color, drag, find_color, is_dyed, is_ground, is_homeward, is_hull, is_outward, is_striped,
+  is_timber, is_water, open_map, skip,
+}
 
 with test_tabs
 
@@ -99,7 +102,7 @@ test "dye and a raft drift west with the trade winds, and can be rinsed away" {
   tab.click("Pause")
   tab.click("Rinse the sea")
   drag(tab, (90, 47), (90, 47))
-  expect tab.texts(css(".news")) == ["The raft from the open sea has drifted 0 miles in 0 days."]
+  expect tab.texts(css(".raft")) == ["The raft from the open sea has drifted 0 miles in 0 days."]
   expect is_timber(color(tab, 90, 47))
 
   tab.click("Fast forward")
@@ -110,7 +113,7 @@ test "dye and a raft drift west with the trade winds, and can be rinsed away" {
 
   tab.click("Rinse the sea")
   wait(200ms)
-  expect not is_dyed(color(tab, 89.2, 47.6)) and tab.texts(css(".news")) == [""]
+  expect not is_dyed(color(tab, 89.2, 47.6)) and not tab.has_text(css(".news"), "raft")
 }
 
 test "a harbor's name is on its shore, and pours dye from it" {
@@ -121,7 +124,48 @@ test "a harbor's name is on its shore, and pours dye from it" {
   expect ((label.y + label.height / 2 - map.y) / map.height * 112).is_near(27.5, 1)
   tab.click("Korimoa")
   wait(200ms)
-  expect tab.has_text(css(".news"), "The raft from Korimoa")
+  expect tab.has_text(css(".raft"), "The raft from Korimoa")
+}
+
+test "the canoe sets out by a northern passage, and comes home by a southern one" {
+  set_time_limit(120s)
+  tab = open_map()
+  tab.click("Pause")
+  wait(200ms)
+  expect find_color(tab, (71, 25), (1, 6), is_outward)
+    and not find_color(tab, (71, 34), (1, 8), is_outward)
+  expect find_color(tab, (71, 34), (1, 8), is_homeward)
+    and not find_color(tab, (71, 25), (1, 6), is_homeward)
+  expect find_color(tab, (50, 34), (6, 5), is_hull)
+    and not find_color(tab, (89, 26), (4, 4), is_hull)
+
+  // It's 900 miles, which is nearly 19 days at two knots, and half that at four.
+  expect tab.texts(css(".voyage")) == ["Avanui to Korimoa: 18.6 days out, 18.9 days home."]
+  tab.click("Canoe")
+  tab.type("Paddling", "400")
+  wait(300ms)
+  expect tab.texts(css(".voyage")) == ["Avanui to Korimoa: 9.5 days out, 9.6 days home."]
+}
+
+test "a slow canoe has no passage from a harbor in a swift current, whose water is striped" {
+  set_time_limit(120s)
+  tab = open_map()
+  tab.click("Fast forward")
+  skip(tab, 2s)
+  tab.click("Pause")
+  tab.click("Canoe")
+  tab.type("Paddling", "100")
+  drag(tab, (147, 27), (147, 27))
+  expect tab.texts(css(".voyage")) == ["The canoe waits at Harune. Where should it go?"]
+  tab.click("Onarua")
+  wait(300ms)
+  expect tab.has_text(css(".voyage"), "No passage from Harune to Onarua")
+  expect find_color(tab, (149, 25), (4, 6), is_striped)
+
+  tab.type("Paddling", "600")
+  wait(300ms)
+  expect tab.has_text(css(".voyage"), "days out")
+    and not find_color(tab, (149, 25), (4, 6), is_striped)
 }
 
 test "the days go by at the chosen pace" {

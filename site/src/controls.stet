@@ -2,11 +2,13 @@
 // frame.
 import shading { Vec2 }
 import ./atlas
+import ./canoe/chart { Paddling }
 import ./spin { Spin }
 import ./winds { Winds }
 
 pub table Tool | label: Str | is_brush: Bool {
   dye          | "Dye"      | false
+  canoe        | "Canoe"    | false
   land         | "Land"     | true
   sea          | "Sea"      | true
   wind         | "Wind"     | true
@@ -22,6 +24,7 @@ pub table Pace | label: Str     | hours_per_second: F32 {
 pub data Settings {
   tool: Tool = :dye,
   brush_radius: Int = 4,
+  paddling: Paddling = 200,
   pace: Pace = :steady,
   spin: Spin = spin.usual,
 }
@@ -43,6 +46,7 @@ var orders: List<Order> = []
 
 pub fn choose_tool(tool: Tool) { @settings.tool = tool }
 pub fn set_brush_radius(radius: Int) { @settings.brush_radius = radius }
+pub fn set_paddling(paddling: Paddling) { @settings.paddling = paddling }
 pub fn set_pace(pace: Pace) { @settings.pace = pace }
 pub fn set_spin(spin: Spin) { @settings.spin = spin }
 

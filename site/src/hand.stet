@@ -44,6 +44,7 @@ pub fn Hand.obey(edit self, order: Order, settings: Settings, edit world: World)
 
 fn tap(place: Vec2, settings: Settings, edit world: World) {
   if settings.tool == :dye { world.pour_dye(place) }
+  if settings.tool == :canoe { world.pick_harbor(place) }
 }
 
 fn Hand.drag_to(self, place: Vec2, settings: Settings, edit world: World) {
@@ -51,7 +52,7 @@ fn Hand.drag_to(self, place: Vec2, settings: Settings, edit world: World) {
   start = @at else place
   stroke = Stroke { start, span: place - start, radius: F32(settings.brush_radius) }
   match settings.tool {
-    :dye => {}
+    :dye | :canoe => {}
     :land => world.paint(stroke, is_sea: false)
     :sea => world.paint(stroke, is_sea: true)
     :wind => {

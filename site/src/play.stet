@@ -2,11 +2,11 @@
 import browser
 import gpu
 import graphics
-import ./canoe/search
 import ./controls
 import ./draw/overlay
 import ./draw/scene { Scene }
 import ./hand { Hand }
+import ./navigator
 import ./report { Report }
 import ./world { World }
 
@@ -55,9 +55,13 @@ fn run_until_gpu_is_lost(edit world: World, canvas: HTMLCanvasElement) {
     for order in controls.take_orders() { hand.obey(order, settings, edit world) }
     hours = F32(seconds) * settings.pace.hours_per_second
     world.advance(hours, settings.spin)
+    if world.review_voyage(settings.paddling, navigator.take_plan()) is some((chart, question)) {
+      navigator.start_planning(chart, question)
+    }
+
     graphics.resize_to_display(canvas)
     scene.follow(world, hours, canvas)
-    scene.draw(overlay.marks_for(world, hand, settings, F32(now / 1000)), canvas)
+    scene.draw(overlay.marks_for(world, hand, settings, F32(now / 1000)), settings, canvas)
     @report = Report.of(world)
   }
 }

@@ -2,9 +2,18 @@
 import shading { Vec2 }
 import ./grid { cell_count, rows }
 import ./harbors { Harbor }
+import ./canoe/passage { Passage }
 import ./rafts { Raft }
 import ./water
 import ./world { World }
+
+// The names are those of the harbors.
+pub type VoyageNews =
+  | no_voyage
+  | wants_goal(from: Text)
+  | charting(from: Text, to: Text)
+  | barred(from: Text, to: Text)
+  | found(from: Text, to: Text, days_out: Text, days_home: Text)
 
 // The winds are those of every fourth row.
 pub data Report {
@@ -16,6 +25,8 @@ pub data Report {
   winds: List<Vec2> = [],
   harbors: List<Harbor> = [],
   raft_news: Text? = none,
+  voyage_news: VoyageNews = :no_voyage,
+  voyage_ends: (Int?, Int?) = (none, none),
 }
 
 pub fn Report.of(world: World) -> Report {
@@ -28,11 +39,28 @@ pub fn Report.of(world: World) -> Report {
     winds: List.filled_by(rows / 4, k => world.drawing.winds.at(k * 4 + 2)),
     harbors: world.drawing.harbors.all,
     raft_news: if world.rafts.last() is some(raft) { news_of(raft) } else { none },
+    voyage_news: voyage_news(world),
+    voyage_ends: (world.voyage.from, world.voyage.to),
   }
 }
 
 fn news_of(raft: Raft) -> Text {
-  (miles, days) =
+  (miles, adrift) =
     ((raft.miles / 10).to_int_clamped(0, 99_999) * 10, (raft.hours / 24).to_int_clamped())
-  "The raft from {raft.origin} has drifted {miles.with_commas()} miles in {days.with_noun("day", "days")}."
+  "The raft from {raft.origin} has drifted {miles.with_commas()} miles in {adrift.with_noun("day", "days")}."
 }
+
+fn voyage_news(world: World) -> VoyageNews {
+  from = harbor_name(world, world.voyage.from) else return :no_voyage
+  to = harbor_name(world, world.voyage.to) else return :wants_goal(from)
+  plan = world.voyage.plan else return :charting(from, to)
+  if plan.out is some(out) and plan.home is some(home) {
+    return :found(from, to, days(out), days(home))
+  }
+
+  :barred(from, to)
+}
+
+fn harbor_name(world: World, id: Int?) -> Text? { world.drawing.harbors.get(try id)?.name() }
+
+fn days(passage: Passage) -> Text { (passage.hours() / 24).to_fixed(1) }

@@ -35,16 +35,22 @@ pub fn is_timber(color: TestColor) -> Bool {
   color.r > 170 and color.r > color.g and Int(color.g) > Int(color.b) + 20
 }
 
-// Whether any whole-numbered place in a rectangle has the kind of color that's wanted.
+pub fn is_outward(color: TestColor) -> Bool { color.r > 180 and color.g > 175 and color.r > color.b }
+pub fn is_homeward(color: TestColor) -> Bool { color.g > 175 and Int(color.g) > Int(color.r) + 60 }
+pub fn is_hull(color: TestColor) -> Bool { color.r > 200 and color.g < 130 and color.b < 90 }
+pub fn is_striped(color: TestColor) -> Bool { color.r > 90 and color.g < 45 and color.b < 65 }
+
+// Whether a rectangle has the kind of color that's wanted. It looks in each of its columns, at every
+// third of a row, so as not to miss a thin line.
 pub fn find_color(
   tab: BrowserTab,
   corner: (F64, F64),
   size: (Int, Int),
   is_wanted: fn(TestColor) -> Bool,
 ) -> Bool {
-  for y in 0..size.1 {
+  for y in 0..size.1 * 3 {
     for x in 0..size.0 {
-      if is_wanted(color(tab, corner.0 + F64(x), corner.1 + F64(y))) { return true }
+      if is_wanted(color(tab, corner.0 + F64(x), corner.1 + F64(y) / 3)) { return true }
     }
   }
 

@@ -3,6 +3,9 @@ import shading { Vec2 }
 import extra/undo
 import ./atlas
 import ./brush { Stroke }
+import ./canoe/chart { Chart, Paddling }
+import ./canoe/passage { Plan, Question }
+import ./canoe/voyage { Voyage }
 import ./harbors { Harbors }
 import ./ocean { Ocean, Survey }
 import ./places { cell_under }
@@ -30,6 +33,7 @@ pub unique type World {
   pub readonly drawing: Drawing,
   pub readonly history: undo.History<Drawing> = undo.History<Drawing>.new(max_steps: 60),
   pub readonly rafts: List<Raft> = [],
+  pub readonly voyage: Voyage = Voyage(),
   pub readonly hours: Int = head_start,
   pub readonly coast_version: Int = 0,
   pub readonly water_version: Int = 0,
@@ -42,7 +46,18 @@ pub fn World.new(page: atlas.Page) -> World {
   drawing = from_atlas(page, 0)
   ocean = stirred_ocean(drawing, spin.usual)
   survey = ocean.survey()
-  World { ocean, survey, drawing }
+  var world = World { ocean, survey, drawing }
+  world.set_the_scene()
+  world
+}
+
+// A new map begins with a voyage and some dye, to show what can be done.
+fn World.set_the_scene(edit self) {
+  @voyage = Voyage()
+  [start, goal, spout, ..] = copy @drawing.harbors.all else return
+  @voyage.pick(start.id)
+  @voyage.pick(goal.id)
+  @pour_dye(spout.place())
 }
 
 fn from_atlas(page: atlas.Page, seed: u16) -> Drawing {
@@ -62,6 +77,7 @@ fn stirred_ocean(drawing: Drawing, spin: Spin) -> Ocean {
 pub fn World.advance(edit self, hours: F32, spin: Spin) {
   for edit raft in @rafts { raft.drift(@survey.currents, @drawing.coast, hours) }
   @rafts.retain(raft => raft.is_afloat(@drawing.coast))
+  @voyage.paddle(hours)
 
   @unspent += hours
   whole = @unspent.to_int_clamped(0, 1000)
@@ -94,6 +110,25 @@ pub fn World.rinse(edit self) {
   @water_version += 1
 }
 
+// ## The canoe
+
+// Picks the harbor on the nearest shore as one end of the voyage.
+pub fn World.pick_harbor(edit self, place: Vec2) {
+  harbor = @drawing.harbors.find_or_found(@drawing.coast, place, F32.max_value()) else return
+  @voyage.pick(harbor.id)
+}
+
+// Holds the voyage's plan against the sea as it is now. If a new plan is due, this returns what to
+// make it from.
+pub fn World.review_voyage(edit self, paddling: Paddling, take fresh: Plan?) -> (Chart, Question)? {
+  @voyage.follow_harbors(@drawing.harbors)
+  chart = Chart { currents: @survey.currents, coast: @drawing.coast, paddling }
+  question = @voyage.question(@drawing.harbors, paddling, @coast_version, @hours)
+  @voyage.review(chart, question, fresh)
+  if question == @voyage.plan?.question { return none }
+  (chart, try question)
+}
+
 // ## Drawing on it
 
 pub fn World.open(edit self, page: atlas.Page, seed: u16, spin: Spin) {
@@ -102,6 +137,7 @@ pub fn World.open(edit self, page: atlas.Page, seed: u16, spin: Spin) {
   @ocean = stirred_ocean(@drawing, spin)
   @hours = head_start
   @rinse()
+  @set_the_scene()
   @notice_new_coast()
 }
 

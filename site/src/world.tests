@@ -42,11 +42,12 @@ test "opening another map can be undone" {
 
 test "dye comes from the harbor that's clicked, from a new one on a bare shore, or from the sea" {
   var world = World(:twin_seas)
+  world.rinse()
   world.pour_dye(world.drawing.harbors.all[1].place())
   world.pour_dye(vec2(137, 50))
   world.pour_dye(vec2(80, 50))
   expect world.rafts.map(raft => raft.origin) == ["Korimoa", "Harune", "the open sea"]
-  expect world.rafts.map(raft => raft.pigment) == [:rose, :lime, :violet]
+  expect world.rafts.map(raft => raft.pigment) == [:lime, :violet, :rose]
   expect world.rafts.all(raft => raft.is_afloat(world.drawing.coast))
 
   world.paint(dab(80, 50, 4), false)

@@ -1,6 +1,5 @@
 import ../currents { Currents }
 import ../grid { cell_at, column_of, row_of, zeros }
-import ../water { Coast }
 
 // A sea that's closed off at column 0, with an eastward current of so many knots in each row.
 fn chart_with(knots_in_row: fn(Int) -> F32) -> Chart {

@@ -1,11 +1,15 @@
 // Lines and symbols that are drawn over the map. The CPU lists them afresh for each frame.
 import gpu
 import graphics as g
-import shading { Quad, Rgba, Vec2, abs, saturate, smoothstep, vec2 }
+import shading { Quad, Rgba, Vec2, abs, rgb, saturate, smoothstep, vec2 }
 import ../grid { columns }
 import ../places { wrapped }
 
-pub type Shape = line | ring
+// The dark edge that keeps a mark readable over any water.
+pub const ink = rgb(0.01, 0.015, 0.03)
+
+// A hull is a line that tapers to both ends.
+pub type Shape = line | ring | hull
 
 // A mark runs from `start` for `span`. Its radius is in cells.
 pub data Mark { shape: Shape, start: Vec2, span: Vec2 = Vec2.zero(), radius: F32, color: Rgba }
@@ -54,6 +58,7 @@ fn Mark.distance_from(self, place: Vec2, pixel_size: F32) -> F32 {
   from_spine = (place - @start - @span * along).length()
   match @shape {
     :line => from_spine - @radius
+    :hull => from_spine - @radius * (0.25 + along * (1 - along) * 3)
     :ring => abs(from_spine - @radius) - max(pixel_size * 0.7, 0.1)
   }
 }

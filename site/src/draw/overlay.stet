@@ -6,18 +6,19 @@ import ../hand { Hand, belt_half_width }
 import ../rafts { Raft }
 import ../world { World }
 import ./dye
-import ./marks { Mark }
+import ./marks { Mark, ink }
+import ./routes
 import ./wind_arrows
 
-const ink = rgb(0.01, 0.015, 0.03)
 const timber = rgb(0.95, 0.75, 0.42)
 
 // `seconds` goes on counting while the world is paused.
 pub fn marks_for(world: World, hand: Hand, settings: Settings, seconds: F32) -> List<Mark> {
   var marks = List<Mark>()
   for raft in world.rafts { add_raft(edit marks, raft) }
+  routes.add_voyage(edit marks, world.voyage)
   match settings.tool {
-    :dye => {}
+    :dye | :canoe => {}
     :land | :sea => add_brush(edit marks, hand, settings)
     :wind => {
       wind_arrows.add_belts(edit marks, world.drawing.winds, seconds)

@@ -3,7 +3,9 @@
 import browser
 import graphics as g
 import shading { Camera2d, Rgb, Vec2, abs, black, rgb, smoothstep }
-import ../grid { columns }
+import ../canoe/chart { strongest_allowed }
+import ../controls { Settings }
+import ../grid { columns, miles_per_cell }
 import ../places { world_size }
 import ../world { World }
 import ./dye
@@ -56,22 +58,31 @@ pub fn Scene.follow(edit self, world: World, hours: F32, canvas: HTMLCanvasEleme
   @tracers.drift(@fields, @land, dye.spouts(world.rafts), hours)
 }
 
-pub fn Scene.draw(self, marks: [Mark], canvas: HTMLCanvasElement) {
+pub fn Scene.draw(self, marks: [Mark], settings: Settings, canvas: HTMLCanvasElement) {
   frame = g.Frame.new(canvas)
   pixel_size = F32(columns) / F32(frame.width)
+  too_swift = if settings.tool == :canoe {
+    F32(strongest_allowed(settings.paddling)) / (100 * miles_per_cell)
+  } else {
+    1
+  }
+
   frame.render_to_screen(black, (edit pass) => {
     pass.camera = Camera2d { top_left: Vec2.zero(), size: world_size }
-    pass.fill(pixel => @map_color(pixel.position_2d(), pixel_size))
+    pass.fill(pixel => @map_color(pixel.position_2d(), pixel_size, too_swift))
     @streaks.draw(edit pass, @fields, @land, pixel_size)
     draw_marks(edit pass, marks, pixel_size)
   })
 }
 
-fn Scene.map_color(self, place: Vec2, pixel_size: F32) -> Rgb {
+// Water that's faster than `too_swift`, in cells an hour, is hatched.
+fn Scene.map_color(self, place: Vec2, pixel_size: F32, too_swift: F32) -> Rgb {
   ground = @land.at(place)
   carried = @tracers.at(place)
   water = sea.warmth_color(carried.w, @fields.usual_degrees(place))
-  sea.near_shore(dye.stained(water, carried.xyz()), ground.a)
+  hatched =
+    sea.hatched(dye.stained(water, carried.xyz()), place, @fields.flow(place).length() / too_swift)
+  sea.near_shore(hatched, ground.a)
     .mix(ground.rgb(), smoothstep(-pixel_size, pixel_size, ground.a))
     .mix(coast_ink, smoothstep(pixel_size, 0, abs(ground.a)) * 0.6)
 }

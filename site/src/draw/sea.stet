@@ -7,6 +7,7 @@ const tropical = rgb(0.003, 0.12, 0.19)
 const chill = rgb(0.05, 0.12, 0.5)
 const ember = rgb(0.42, 0.1, 0.09)
 const flame = rgb(1.0, 0.45, 0.1)
+const warning = rgb(0.16, 0.0, 0.015)
 const shallows = rgb(0.04, 0.3, 0.33)
 
 // Water glows where it's warmer than the rest of its latitude, and turns icy where it's colder.
@@ -20,6 +21,12 @@ pub fn warmth_color(degrees: F32, usual: F32) -> Rgb {
     .mix(ember, smoothstep(1, 5, above) * 0.85)
     .mix(flame, smoothstep(3.5, 11, above))
   color * (0.92 + sin(degrees * 4) * 0.09)
+}
+
+// Stripes the water where the current is over the canoe's limit, which is a `strength` of 1.0.
+pub fn hatched(color: Rgb, place: Vec2, strength: F32) -> Rgb {
+  stripe = smoothstep(-0.2, 0.5, sin((place.x + place.y) * 4.5))
+  color.mix(warning, smoothstep(0.97, 1.03, strength) * (0.25 + stripe * 0.7))
 }
 
 // `inland` is negative at sea.

@@ -9,6 +9,9 @@ pub view HarborLabels() {
     <button
       class="plain harbor"
       class.leftward={place.x > columns - 22}
+      class.chosen={
+        play.report.voyage_ends.0 == harbor.id or play.report.voyage_ends.1 == harbor.id
+      }
       style.left="{place.x * 100 / columns}%"
       style.top="{place.y * 100 / rows}%"
       disabled={controls.settings.tool.is_brush}

@@ -3,6 +3,7 @@ import icons { Icon }
 import ../controls { Tool, ask }
 import ../play
 import ../winds { Winds }
+import ./news { News }
 
 pub view Toolbox() {
   live tool = controls.settings.tool
@@ -18,6 +19,7 @@ pub view Toolbox() {
         }
       </div>
       if @tool.is_brush { <BrushSize/> }
+      if @tool == :canoe { <PaddlingSpeed/> }
       if @tool == :dye {
         <button class="small" on.click={ask(:rinse)}>"Rinse the sea"</button>
       }
@@ -33,22 +35,22 @@ pub view Toolbox() {
         {hint(@tool)}
       }
     </p>
-    <p class="news">
-      if @tool == :dye and play.report.raft_news is some(news) { {news} }
-    </p>
+    <News/>
   </section>
 }
 
 table hint(tool: Tool) -> Str {
-  :dye  => "Click a harbor, any shore or the open sea, to pour dye and set a raft adrift."
-  :land => "Drag to raise land. A long coast from north to south grows a swift current beside it."
-  :sea  => "Drag to dig the land away. Cut a strait, and see what pours through."
-  :wind => "Drag the way that a belt of wind should blow, and farther for a gale. Click to calm it."
+  :dye   => "Click a harbor, any shore or the open sea, to pour dye and set a raft adrift."
+  :canoe => "Click two islands for the quickest way there and back. Striped water is too swift to paddle."
+  :land  => "Drag to raise land. A long coast from north to south grows a swift current beside it."
+  :sea   => "Drag to dig the land away. Cut a strait, and see what pours through."
+  :wind  => "Drag the way that a belt of wind should blow, and farther for a gale. Click to calm it."
 }
 
 view ToolIcon(tool: Tool) {
   match tool {
     :dye => <Icon name={icons.droplet}/>
+    :canoe => <Icon name={icons.sailboat}/>
     :land => <Icon name={icons.mountain}/>
     :sea => <Icon name={icons.shovel}/>
     :wind => <Icon name={icons.wind}/>
@@ -66,4 +68,19 @@ view BrushSize() {
       on.input={controls.set_brush_radius(value)}
     />
   </label>
+}
+
+view PaddlingSpeed() {
+  <label class="slider">
+    "Paddling"
+    <input
+      type="range"
+      min="100"
+      max="600"
+      step="25"
+      value={controls.settings.paddling}
+      on.input={controls.set_paddling(value)}
+    />
+  </label>
+  <span class="number muted">"{(F64(controls.settings.paddling) / 100).to_fixed(2)} knots"</span>
 }

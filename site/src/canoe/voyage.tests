@@ -1,0 +1,77 @@
+import ../currents { Currents }
+import ../grid { cell_at, cell_count, column_of }
+import ../harbors { Harbor }
+
+fn harbors() -> Harbors {
+  Harbors {
+    all: [Harbor { id: 0, cell: cell_at(10, 50) }, Harbor { id: 1, cell: cell_at(20, 50) }],
+  }
+}
+
+fn still_sea() -> Chart {
+  Chart {
+    currents: Currents.still(),
+    coast: List.filled_by(cell_count, cell => column_of(cell) < 30),
+    paddling: 200,
+  }
+}
+
+fn Voyage.asked(self, hours: Int = 0) -> Question? { @question(harbors(), 200, 0, hours) }
+
+fn planned() -> Voyage {
+  var voyage = Voyage { from: 0, to: 1 }
+  question = voyage.asked() else panic("both harbors are open")
+  voyage.review(still_sea(), question, Plan(still_sea(), question))
+  voyage
+}
+
+test "two harbors make a voyage, and a third begins another" {
+  var voyage = Voyage()
+  voyage.pick(1)
+  voyage.pick(1)
+  expect voyage.asked() is none
+  voyage.pick(0)
+  expect voyage.asked()?.start == cell_at(20, 50) and voyage.asked()?.goal == cell_at(10, 50)
+  voyage.pick(0)
+  expect voyage == Voyage { from: 0 }
+}
+
+test "a new plan is wanted every three days, and the old one stands meanwhile" {
+  var voyage = planned()
+  expect voyage.asked(hours: 71) == voyage.plan?.question
+  expect voyage.asked(hours: 72) != voyage.plan?.question
+  voyage.review(still_sea(), voyage.asked(hours: 72), none)
+  expect voyage.plan is not none
+}
+
+test "a plan is withdrawn when land or a swift current comes across it" {
+  var voyage = planned(), chart = still_sea()
+  if each(true, false) {
+    chart.coast[cell_at(15, 50)] = false
+  } else {
+    chart.currents.east[cell_at(15, 50)] = 0.21
+  }
+
+  voyage.review(chart, voyage.asked(), none)
+  expect voyage.plan is none
+}
+
+test "a plan that comes after the harbors have been changed is dropped" {
+  var voyage = Voyage { from: 1, to: 0 }
+  voyage.review(still_sea(), voyage.asked(), planned().plan)
+  expect voyage.plan is none
+}
+
+test "the canoe paddles out in 100 hours, turns for home and then sets out again" {
+  var voyage = planned()
+  voyage.paddle(125)
+  expect voyage.progress == 1.25 and voyage.under_way()?.legs.first()?.from == cell_at(20, 50)
+  voyage.paddle(100)
+  expect voyage.progress == 0.25
+}
+
+test "a voyage ends when one of its harbors closes" {
+  var voyage = planned()
+  voyage.follow_harbors(Harbors { all: harbors().all[..1] })
+  expect voyage == Voyage()
+}

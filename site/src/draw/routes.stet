@@ -1,0 +1,104 @@
+// The marks for a voyage: a line each way, with an arrowhead for every three days, and the canoe.
+import shading { Rgb, Vec2, fract, rgb }
+import ../canoe/passage { Passage }
+import ../canoe/voyage { Voyage }
+import ../places { middle_of }
+import ./marks { Mark, ink }
+
+const outward = rgb(1.0, 0.93, 0.62)
+const homeward = rgb(0.25, 0.95, 1.0)
+const hull = rgb(0.85, 0.16, 0.06)
+const hours_per_arrowhead = 72
+
+// A point on a passage, and how many hours it takes to get there. Its x may be off the map.
+data Waypoint { place: Vec2, hours: F32 }
+
+pub fn add_voyage(edit marks: List<Mark>, voyage: Voyage) {
+  plan = voyage.plan else return
+  if plan.home is some(home) { add_passage(edit marks, home, homeward) }
+  if plan.out is some(out) { add_passage(edit marks, out, outward) }
+  if voyage.under_way() is some(passage) {
+    add_canoe(edit marks, waypoints(passage), passage.hours() * fract(voyage.progress))
+  }
+}
+
+fn add_passage(edit marks: List<Mark>, passage: Passage, color: Rgb) {
+  points = waypoints(passage)
+  var lines = List<(Vec2, Vec2)>()
+  for k in 1..points.size {
+    lines.push((points[k - 1].place, points[k].place - points[k - 1].place))
+  }
+
+  for k in 1..=(passage.hours() / hours_per_arrowhead - 0.3).to_int_clamped(0, 500) {
+    (tip, ahead) = position(points, F32(k * hours_per_arrowhead)) else continue
+    lines.push((tip, ahead.perpendicular() * 0.7 - ahead))
+    lines.push((tip, ahead.perpendicular() * -0.7 - ahead))
+  }
+
+  for (start, span) in lines {
+    marks.push(Mark { shape: :line, start, span, radius: 0.38, color: ink.with_alpha(0.55) })
+  }
+
+  for (start, span) in lines {
+    marks.push(Mark { shape: :line, start, span, radius: 0.19, color: color.opaque() })
+  }
+}
+
+// An outrigger canoe, seen from above.
+fn add_canoe(edit marks: List<Mark>, points: [Waypoint], hours: F32) {
+  (at, ahead) = position(points, hours) else return
+  beside = ahead.perpendicular() * 1.5
+  for (extra, wood, paint) in [(F32(0.2), ink, ink), (F32(0), outward, hull)] {
+    spar = Mark {
+      shape: :line,
+      start: at + ahead * 0.6,
+      span: beside,
+      radius: 0.11 + extra,
+      color: wood.opaque(),
+    }
+
+    marks.push(spar)
+    marks.push(Mark { ..spar, start: at - ahead * 0.6 })
+    marks.push(Mark {
+      ..spar,
+      start: at + beside - ahead * 1.2,
+      span: ahead * 2.4,
+      radius: 0.2 + extra,
+    })
+
+    marks.push(Mark {
+      shape: :hull,
+      start: at - ahead * 2.4,
+      span: ahead * 4.8,
+      radius: 0.65 + extra,
+      color: paint.opaque(),
+    })
+  }
+}
+
+// Where the canoe is after some hours, and which way it's going.
+fn position(points: [Waypoint], hours: F32) -> (Vec2, Vec2)? {
+  next = try points.find_where(point => point.hours > hours)
+  (before, after) = (try points.get(next - 1), points[next])
+  part = (hours - before.hours) / (after.hours - before.hours)
+  (before.place.mix(after.place, part), (after.place - before.place).normalize_or_zero())
+}
+
+// The first and last quarter of each leg are cut off, which rounds the corners. A quarter of a leg
+// is within the cell at its end, so the line is still in water that the passage goes through.
+fn waypoints(passage: Passage) -> List<Waypoint> {
+  first = passage.legs.first() else return []
+  var place = middle_of(first.from), hours: F32 = 0
+  var points: List<Waypoint> = [Waypoint { place, hours }]
+  for k, leg in passage.legs {
+    leg_hours = F32(passage.minutes[k]) / 60
+    for part in [F32(0.25), 0.75] {
+      points.push(Waypoint { place: place + leg.span() * part, hours: hours + leg_hours * part })
+    }
+
+    (place, hours) = (place + leg.span(), hours + leg_hours)
+  }
+
+  points.push(Waypoint { place, hours })
+  points
+}

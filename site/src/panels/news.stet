@@ -1,0 +1,25 @@
+// What has become of the canoe and of the latest raft.
+import ../play
+
+pub view News() {
+  <div class="news">
+    <p class="voyage">
+      match play.report.voyage_news {
+        :no_voyage => ""
+        :wants_goal(from) => "The canoe waits at {from}. Where should it go?"
+        :charting(from, to) => "Charting a passage from {from} to {to}…"
+        :barred(
+          from, to,
+        ) => "No passage from {from} to {to}: land or too swift a current is in the way."
+        :found(from, to, days_out, days_home) => {
+          "{from} to {to}: "
+          <span class="out">"{days_out} days out"</span>
+          ", "
+          <span class="home">"{days_home} days home"</span>
+          "."
+        }
+      }
+    </p>
+    <p class="raft">{play.report.raft_news else ""}</p>
+  </div>
+}
