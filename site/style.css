@@ -33,7 +33,7 @@ header nav { --gap: 2px; align-self: center; margin-inline-start: auto; }
 .map { position: relative; width: min(96.5cqw, 200cqh); margin-left: 3cqw; aspect-ratio: 2; user-select: none; }
 .map .alert { position: absolute; inset: 40% 20% auto; }
 
-canvas {
+.chart {
   position: absolute;
   inset: 0;
   width: 100%;
@@ -42,6 +42,17 @@ canvas {
   box-shadow: 0 0 0 1px #f1e4c340;
   cursor: crosshair;
   touch-action: none;
+}
+
+.sounding {
+  position: absolute;
+  bottom: 3%;
+  left: 1%;
+  margin: 0;
+  padding: 2px 10px;
+  border-radius: 1em;
+  background: #0a111cc0;
+  pointer-events: none;
 }
 
 /* A harbor is a dot on the shore, with its name beside it. */
@@ -93,5 +104,14 @@ footer .row { --gap: 8px 14px; align-items: center; }
 .news .home { color: #89f9ff; font-weight: 600; }
 .slider { display: flex; margin: 0; align-items: center; gap: 8px; white-space: nowrap; }
 .slider input { width: 7rem; }
-.planet { display: grid; align-content: start; gap: 6px; }
-.planet output { min-width: 7.2rem; }
+
+.planet { display: grid; grid-template-columns: auto auto; align-content: start; gap: 4px 10px; }
+.planet output { min-width: 2.6rem; }
+.planet .slider input { width: 5.5rem; }
+.globe { grid-row: span 2; width: 76px; height: 76px; }
+
+.key { height: 8px; margin: 10px 0 3px; border-radius: 4px; }
+.key-warmth { background: linear-gradient(90deg, #3a56a8, #0d4a6c 40%, #a0585a 65%, #ffb259); }
+.key-speed { background: linear-gradient(90deg, #121f3f, #19458b 20%, #27adc3 52%, #edf9da); }
+.key-height { background: linear-gradient(90deg, #35195d, #195573 45%, #3f9595 68%, #dace95); }
+.key-ends { display: flex; justify-content: space-between; font-size: 0.85em; }

@@ -2,6 +2,7 @@
 import site
 import widgets/tooltips
 import ./panels/heading { Heading }
+import ./panels/lenses { Lenses }
 import ./panels/map { MapPanel }
 import ./panels/planet { PlanetPanel }
 import ./panels/toolbox { Toolbox }
@@ -12,7 +13,7 @@ view Page() {
   <main class="dark">
     <Heading/>
     <MapPanel/>
-    <footer><Toolbox/><PlanetPanel/></footer>
+    <footer><Toolbox/><Lenses/><PlanetPanel/></footer>
     <tooltips.Tooltips/>
   </main>
 }

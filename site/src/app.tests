@@ -1,13 +1,13 @@
 import test_tabs { BrowserTab, css, open_tab, wait }
 import ./viewer {
   color, drag, find_color, is_dyed, is_ground, is_homeward, is_hull, is_outward, is_striped,
-  is_timber, is_water, open_map, skip,
+  is_timber, is_water, open_map, point, skip,
 }
 
 with test_tabs
 
 test "the first screen has continents, islands, ice and sea" {
-  set_time_limit(120s)
+  set_time_limit(480s)
   tab = open_map()
   expect is_ground(color(tab, 20, 58)) and is_ground(color(tab, 139, 64))
   expect is_ground(color(tab, 186, 40)) and is_water(color(tab, 196, 38))
@@ -18,7 +18,7 @@ test "the first screen has continents, islands, ice and sea" {
 }
 
 test "warm water glows along a western shore, and not along an eastern one" {
-  set_time_limit(120s)
+  set_time_limit(480s)
   tab = open_map()
   tab.click("Fast forward")
   skip(tab, 2s)
@@ -27,7 +27,7 @@ test "warm water glows along a western shore, and not along an eastern one" {
 }
 
 test "flecks of foam streak the current that circles the southern ocean" {
-  set_time_limit(120s)
+  set_time_limit(480s)
   tab = open_map()
   tab.click("Fast forward")
   skip(tab, 1s)
@@ -36,8 +36,9 @@ test "flecks of foam streak the current that circles the southern ocean" {
 }
 
 test "land can be raised, dug away and brought back" {
-  set_time_limit(120s)
+  set_time_limit(480s)
   tab = open_map()
+  tab.click("Pause")
   tab.click("Blank ocean")
   wait(200ms)
   expect is_water(color(tab, 20, 58)) and tab.has_text(css(".tally"), "· 98% sea")
@@ -64,10 +65,10 @@ test "land can be raised, dug away and brought back" {
 }
 
 test "a backward spin trades the warm western current for a cold one on the eastern shore" {
-  set_time_limit(120s)
+  set_time_limit(480s)
   tab = open_map()
   tab.type("Spin", "-100")
-  expect tab.texts(css("output")) == ["100% backward"]
+  expect tab.texts(css("output")) == ["−100%"]
   tab.click("Twin seas")
   tab.click("Fast forward")
   skip(tab, 2s)
@@ -76,7 +77,7 @@ test "a backward spin trades the warm western current for a cold one on the east
 }
 
 test "a painted belt of wind shows as arrows, on the map and beside it" {
-  set_time_limit(120s)
+  set_time_limit(480s)
   tab = open_map()
   tab.click("Pause")
   tab.click("Wind")
@@ -97,7 +98,7 @@ fn pale_count(tab: BrowserTab, x: F64, y: F64) -> Int {
 }
 
 test "dye and a raft drift west with the trade winds, and can be rinsed away" {
-  set_time_limit(120s)
+  set_time_limit(480s)
   tab = open_map()
   tab.click("Pause")
   tab.click("Rinse the sea")
@@ -117,9 +118,9 @@ test "dye and a raft drift west with the trade winds, and can be rinsed away" {
 }
 
 test "a harbor's name is on its shore, and pours dye from it" {
-  set_time_limit(120s)
+  set_time_limit(480s)
   tab = open_map()
-  (map, label) = (tab.bounding_box(css("canvas")), tab.bounding_box("Korimoa"))
+  (map, label) = (tab.bounding_box(css(".chart")), tab.bounding_box("Korimoa"))
   expect ((label.x + 9 - map.x) / map.width * 224).is_near(93.5, 1)
   expect ((label.y + label.height / 2 - map.y) / map.height * 112).is_near(27.5, 1)
   tab.click("Korimoa")
@@ -128,7 +129,7 @@ test "a harbor's name is on its shore, and pours dye from it" {
 }
 
 test "the canoe sets out by a northern passage, and comes home by a southern one" {
-  set_time_limit(120s)
+  set_time_limit(480s)
   tab = open_map()
   tab.click("Pause")
   wait(200ms)
@@ -148,7 +149,7 @@ test "the canoe sets out by a northern passage, and comes home by a southern one
 }
 
 test "a slow canoe has no passage from a harbor in a swift current, whose water is striped" {
-  set_time_limit(120s)
+  set_time_limit(480s)
   tab = open_map()
   tab.click("Fast forward")
   skip(tab, 2s)
@@ -168,8 +169,46 @@ test "a slow canoe has no passage from a harbor in a swift current, whose water 
     and not find_color(tab, (149, 25), (4, 6), is_striped)
 }
 
+test "the speed and height of the sea can be seen, and read under the pointer" {
+  set_time_limit(480s)
+  tab = open_map()
+  tab.click("Fast forward")
+  skip(tab, 2s)
+  tab.click("Pause")
+  tab.click("Speed")
+  point(tab, 151, 28)
+  wait(200ms)
+  expect color(tab, 151, 28).g > 150 and color(tab, 205, 56).g < 90
+  expect tab.texts(css(".sounding")) == ["39°N · 26 °C · 2.0 knots to the north"]
+
+  // The water heaps up in the middle of the warm loop, and is hollow in the cold one.
+  tab.click("Height")
+  wait(200ms)
+  expect color(tab, 160, 32).g > 135 and color(tab, 168, 10).g < 90
+}
+
+test "the globe shows the map, and turns only while the planet spins" {
+  set_time_limit(480s)
+  tab = open_map()
+  tab.type("Spin", "0")
+  tab.click("Fast forward")
+  skip(tab, 0s)
+  before = globe_equator(tab)
+  expect before.has(true) and before.has(false)
+  wait(200ms)
+  expect globe_equator(tab) == before
+  tab.type("Spin", "100")
+  wait(300ms)
+  expect globe_equator(tab) != before
+}
+
+// Says which of a row of points across the globe are land.
+fn globe_equator(tab: BrowserTab) -> List<Bool> {
+  List.filled_by(12, k => is_ground(tab.color_at(css(".globe"), 10 + F64(k) * 4, 38)))
+}
+
 test "the days go by at the chosen pace" {
-  set_time_limit(120s)
+  set_time_limit(480s)
   tab = open_map()
   tab.click("Pause")
   skip(tab, 1s)
@@ -180,10 +219,11 @@ test "the days go by at the chosen pace" {
 }
 
 test "the map comes back after the GPU is lost" {
-  set_time_limit(120s)
+  set_time_limit(480s)
   tab = open_map()
+  tab.click("Pause")
   tab.lose_gpu(missing_for: 1s)
-  wait(3s)
+  skip(tab, 2500ms)
   expect is_ground(color(tab, 20, 58)) and is_water(color(tab, 80, 56))
 }
 

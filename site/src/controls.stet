@@ -20,11 +20,19 @@ pub table Pace | label: Str     | hours_per_second: F32 {
   fast         | "Fast forward" | 240
 }
 
+// What the sea's color shows, with words for the two ends of its key.
+pub table Lens | label: Str | least: Str              | most: Str {
+  warmth       | "Warmth"   | "cold for its latitude" | "warm"
+  speed        | "Speed"    | "still"                 | "3 knots"
+  height       | "Height"   | "hollow"                | "heaped up"
+}
+
 // The brush's radius is in cells.
 pub data Settings {
   tool: Tool = :dye,
   brush_radius: Int = 4,
   paddling: Paddling = 200,
+  lens: Lens = :warmth,
   pace: Pace = :steady,
   spin: Spin = spin.usual,
 }
@@ -47,6 +55,7 @@ var orders: List<Order> = []
 pub fn choose_tool(tool: Tool) { @settings.tool = tool }
 pub fn set_brush_radius(radius: Int) { @settings.brush_radius = radius }
 pub fn set_paddling(paddling: Paddling) { @settings.paddling = paddling }
+pub fn set_lens(lens: Lens) { @settings.lens = lens }
 pub fn set_pace(pace: Pace) { @settings.pace = pace }
 pub fn set_spin(spin: Spin) { @settings.spin = spin }
 

@@ -1,7 +1,7 @@
 // The whole ocean, which moves on an hour at a time. The page runs this module as Wasm, which is
 // several times faster than its JavaScript, and sees the result through surveys.
 import ./currents { Currents }
-import ./grid { Field, cell_count, rows }
+import ./grid { Cell, Field, cell_count, east_of, north_of, rows, south_of, west_of }
 import ./heat { Heat }
 import ./spin { Spin }
 import ./water { Coast, Crossings, Water }
@@ -48,9 +48,20 @@ export fn Ocean.survey(self) -> Survey {
   Survey {
     currents: @currents,
     degrees: @heat.degrees,
-    heights: List.filled_by(cell_count, cell => {
-      if @water.is_sea[cell] { F32(@water.depths[cell]) / mean_depth - 1 } else { 0 }
-    }),
+    heights: List.filled_by(
+      cell_count,
+      cell => depth_near(@water, cell, mean_depth) / mean_depth - 1,
+    ),
     usual_degrees: List.filled_by(rows, row => @heat.mean_of_row(row, @water.is_sea)),
   }
+}
+
+// A cell on the shore borrows its neighbor's depth, so that contours run right up to the land.
+fn depth_near(water: Water, cell: Cell, inland: F32) -> F32 {
+  if water.is_sea[cell] { return F32(water.depths[cell]) }
+  for neighbor in [east_of(cell), west_of(cell), north_of(cell), south_of(cell)] {
+    if water.is_sea[neighbor] { return F32(water.depths[neighbor]) }
+  }
+
+  inland
 }

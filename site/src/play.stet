@@ -17,6 +17,9 @@ const longest_frame_ms = 100.0
 pub var has_gpu: Bool? = none
 pub var report = Report {}
 var gpus_lost = 0
+var globe: HTMLCanvasElement? = none
+
+pub fn show_globe_on(canvas: HTMLCanvasElement) { @globe = canvas }
 
 // A browser may take its GPU away, as after a long sleep, and then have none for a while.
 task find_gpu {
@@ -62,6 +65,7 @@ fn run_until_gpu_is_lost(edit world: World, canvas: HTMLCanvasElement) {
     graphics.resize_to_display(canvas)
     scene.follow(world, hours, canvas)
     scene.draw(overlay.marks_for(world, hand, settings, F32(now / 1000)), settings, canvas)
-    @report = Report.of(world)
+    if @globe is some(globe) { scene.draw_globe(world.turns, globe) }
+    @report = Report.of(world, hand.at)
   }
 }

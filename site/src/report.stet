@@ -1,9 +1,10 @@
 // The few facts about the world that the page shows outside the canvas.
 import shading { Vec2 }
+import ./canoe/passage { Passage }
 import ./grid { cell_count, rows }
 import ./harbors { Harbor }
-import ./canoe/passage { Passage }
 import ./rafts { Raft }
+import ./sounding
 import ./water
 import ./world { World }
 
@@ -27,9 +28,10 @@ pub data Report {
   raft_news: Text? = none,
   voyage_news: VoyageNews = :no_voyage,
   voyage_ends: (Int?, Int?) = (none, none),
+  sounding: Text? = none,
 }
 
-pub fn Report.of(world: World) -> Report {
+pub fn Report.of(world: World, pointer: Vec2?) -> Report {
   Report {
     day: world.hours / 24,
     sea_percent: water.sea_count(world.drawing.coast) * 100 / cell_count,
@@ -41,6 +43,7 @@ pub fn Report.of(world: World) -> Report {
     raft_news: if world.rafts.last() is some(raft) { news_of(raft) } else { none },
     voyage_news: voyage_news(world),
     voyage_ends: (world.voyage.from, world.voyage.to),
+    sounding: pointer.map(place => sounding.describe(world.survey, world.drawing.coast, place)),
   }
 }
 

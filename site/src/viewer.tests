@@ -20,11 +20,11 @@ pub fn skip(tab: BrowserTab, time: Duration) {
   wait(200ms)
 }
 
-fn pixels_per_cell(tab: BrowserTab) -> F64 { tab.bounding_box(css("canvas")).width / 224.0 }
+fn pixels_per_cell(tab: BrowserTab) -> F64 { tab.bounding_box(css(".chart")).width / 224.0 }
 
 pub fn color(tab: BrowserTab, x: F64, y: F64) -> TestColor {
   scale = pixels_per_cell(tab)
-  tab.color_at(css("canvas"), x * scale, y * scale)
+  tab.color_at(css(".chart"), x * scale, y * scale)
 }
 
 pub fn is_water(color: TestColor) -> Bool { Int(color.b) > Int(color.r) + 25 }
@@ -35,13 +35,16 @@ pub fn is_timber(color: TestColor) -> Bool {
   color.r > 170 and color.r > color.g and Int(color.g) > Int(color.b) + 20
 }
 
-pub fn is_outward(color: TestColor) -> Bool { color.r > 180 and color.g > 175 and color.r > color.b }
+pub fn is_outward(color: TestColor) -> Bool {
+  color.r > 180 and color.g > 175 and color.r > color.b
+}
+
 pub fn is_homeward(color: TestColor) -> Bool { color.g > 175 and Int(color.g) > Int(color.r) + 60 }
 pub fn is_hull(color: TestColor) -> Bool { color.r > 200 and color.g < 130 and color.b < 90 }
 pub fn is_striped(color: TestColor) -> Bool { color.r > 90 and color.g < 45 and color.b < 65 }
 
-// Whether a rectangle has the kind of color that's wanted. It looks in each of its columns, at every
-// third of a row, so as not to miss a thin line.
+// Whether a rectangle has the kind of color that's wanted. It looks in each of its columns, at
+// every third of a row, so as not to miss a thin line.
 pub fn find_color(
   tab: BrowserTab,
   corner: (F64, F64),
@@ -59,7 +62,7 @@ pub fn find_color(
 
 pub fn point(tab: BrowserTab, x: F64, y: F64) {
   scale = pixels_per_cell(tab)
-  tab.point_at(css("canvas"), x * scale, y * scale)
+  tab.point_at(css(".chart"), x * scale, y * scale)
 }
 
 // Drags from one place to another, or taps if they're the same.

@@ -19,6 +19,9 @@ const head_start = 200
 
 const most_rafts = 6
 
+// The globe is shown turning once in this many hours, since once a day would be a blur.
+const hours_per_turn = 600
+
 // Dye that's poured farther than this many cells from a shore goes straight into the open sea.
 const shore_reach: F32 = 5
 
@@ -35,6 +38,7 @@ pub unique type World {
   pub readonly rafts: List<Raft> = [],
   pub readonly voyage: Voyage = Voyage(),
   pub readonly hours: Int = head_start,
+  pub readonly turns: F32 = 0,
   pub readonly coast_version: Int = 0,
   pub readonly water_version: Int = 0,
   pub readonly is_sea_full: Bool = false,
@@ -78,6 +82,7 @@ pub fn World.advance(edit self, hours: F32, spin: Spin) {
   for edit raft in @rafts { raft.drift(@survey.currents, @drawing.coast, hours) }
   @rafts.retain(raft => raft.is_afloat(@drawing.coast))
   @voyage.paddle(hours)
+  @turns = (@turns + hours * F32(spin) / (100 * hours_per_turn)).floor_mod(1)
 
   @unspent += hours
   whole = @unspent.to_int_clamped(0, 1000)
@@ -107,6 +112,7 @@ pub fn World.pour_dye(edit self, place: Vec2) {
 
 pub fn World.rinse(edit self) {
   @rafts.clear()
+  @pourings = 0
   @water_version += 1
 }
 

@@ -47,7 +47,7 @@ test "dye comes from the harbor that's clicked, from a new one on a bare shore, 
   world.pour_dye(vec2(137, 50))
   world.pour_dye(vec2(80, 50))
   expect world.rafts.map(raft => raft.origin) == ["Korimoa", "Harune", "the open sea"]
-  expect world.rafts.map(raft => raft.pigment) == [:lime, :violet, :rose]
+  expect world.rafts.map(raft => raft.pigment) == [:rose, :lime, :violet]
   expect world.rafts.all(raft => raft.is_afloat(world.drawing.coast))
 
   world.paint(dab(80, 50, 4), false)

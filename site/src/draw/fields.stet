@@ -5,23 +5,22 @@ import shading { Vec2, rgba, vec2 }
 import ../grid { cell_at, columns, rows }
 import ../ocean { Survey }
 import ../places { world_size }
-import ../winds { Winds }
 
 // It repeats, because the world does.
 pub const smooth: g.Sampler = g.Sampler { srgb: false, mipmaps: false }
 
-// `cells` has each cell's speeds east and south, its temperature, and its height as a share of the
-// mean depth. `belts` has each row's wind and mean temperature.
-pub type Fields { cells: g.Texture, belts: g.Texture }
+// `cells` has each cell's speeds east and south, its temperature and its height. `usual` has each
+// row's mean temperature.
+pub type Fields { cells: g.Texture, usual: g.Texture }
 
 pub fn Fields.new() -> Fields {
   Fields {
     cells: g.create_writable_texture(columns, rows, sampler: smooth),
-    belts: g.create_writable_texture(1, rows, sampler: smooth),
+    usual: g.create_writable_texture(1, rows, sampler: smooth),
   }
 }
 
-pub fn Fields.upload(self, survey: Survey, winds: Winds) {
+pub fn Fields.upload(self, survey: Survey) {
   (east, south) = (gpu.Buffer.of(survey.currents.east), gpu.Buffer.of(survey.currents.south))
   (degrees, heights) = (gpu.Buffer.of(survey.degrees), gpu.Buffer.of(survey.heights))
   @cells.fill((x, y) => {
@@ -29,11 +28,8 @@ pub fn Fields.upload(self, survey: Survey, winds: Winds) {
     rgba(east.items()[cell], south.items()[cell], degrees.items()[cell], heights.items()[cell])
   })
 
-  belts = gpu.Buffer.of(List.filled_by(rows, row => {
-    rgba(winds.at(row).x, winds.at(row).y, survey.usual_degrees[row], 0)
-  }))
-
-  @belts.fill((_, y) => belts.items()[y])
+  usual_degrees = gpu.Buffer.of(survey.usual_degrees)
+  @usual.fill((_, y) => rgba(usual_degrees.items()[y], 0, 0, 0))
 }
 
 // As on the CPU, each speed belongs to a side of its cell, so the flow never leads into land.
@@ -51,5 +47,13 @@ pub fn Fields.carried(self, place: Vec2, hours: F32) -> Vec2 {
 
 pub fn Fields.degrees(self, place: Vec2) -> F32 { @cells.sample(place / world_size).b }
 pub fn Fields.height(self, place: Vec2) -> F32 { @cells.sample(place / world_size).a }
-pub fn Fields.wind(self, place: Vec2) -> Vec2 { @belts.sample(place / world_size).rg() }
-pub fn Fields.usual_degrees(self, place: Vec2) -> F32 { @belts.sample(place / world_size).b }
+pub fn Fields.usual_degrees(self, place: Vec2) -> F32 { @usual.sample(place / world_size).r }
+
+// How much the height changes across a cell.
+pub fn Fields.slope(self, place: Vec2) -> F32 {
+  (east, south) = (vec2(0.5, 0), vec2(0, 0.5))
+  vec2(
+    @height(place + east) - @height(place - east),
+    @height(place + south) - @height(place - south),
+  ).length()
+}

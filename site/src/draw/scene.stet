@@ -4,12 +4,13 @@ import browser
 import graphics as g
 import shading { Camera2d, Rgb, Vec2, abs, black, rgb, smoothstep }
 import ../canoe/chart { strongest_allowed }
-import ../controls { Settings }
+import ../controls { Lens, Settings }
 import ../grid { columns, miles_per_cell }
 import ../places { world_size }
 import ../world { World }
 import ./dye
 import ./fields { Fields }
+import ./globe
 import ./land { Land }
 import ./marks { Mark, draw_marks }
 import ./sea
@@ -28,7 +29,7 @@ pub type Scene {
 
 pub fn Scene.new(world: World, canvas: HTMLCanvasElement) -> Scene {
   fields = Fields()
-  fields.upload(world.survey, world.drawing.winds)
+  fields.upload(world.survey)
   Scene {
     fields,
     land: paint_land(world, canvas),
@@ -48,7 +49,7 @@ pub fn Scene.follow(edit self, world: World, hours: F32, canvas: HTMLCanvasEleme
     @land = paint_land(world, canvas)
   }
 
-  @fields.upload(world.survey, world.drawing.winds)
+  @fields.upload(world.survey)
   if @water_version != world.water_version {
     (@tracers, @water_version) = (Tracers(@fields), world.water_version)
   }
@@ -60,29 +61,43 @@ pub fn Scene.follow(edit self, world: World, hours: F32, canvas: HTMLCanvasEleme
 
 pub fn Scene.draw(self, marks: [Mark], settings: Settings, canvas: HTMLCanvasElement) {
   frame = g.Frame.new(canvas)
-  pixel_size = F32(columns) / F32(frame.width)
-  too_swift = if settings.tool == :canoe {
-    F32(strongest_allowed(settings.paddling)) / (100 * miles_per_cell)
-  } else {
-    1
-  }
-
+  look = Look.of(settings, F32(columns) / F32(frame.width))
   frame.render_to_screen(black, (edit pass) => {
     pass.camera = Camera2d { top_left: Vec2.zero(), size: world_size }
-    pass.fill(pixel => @map_color(pixel.position_2d(), pixel_size, too_swift))
-    @streaks.draw(edit pass, @fields, @land, pixel_size)
-    draw_marks(edit pass, marks, pixel_size)
+    pass.fill(pixel => @map_color(pixel.position_2d(), look))
+    @streaks.draw(edit pass, @fields, @land, look.pixel_size)
+    draw_marks(edit pass, marks, look.pixel_size)
   })
 }
 
-// Water that's faster than `too_swift`, in cells an hour, is hatched.
-fn Scene.map_color(self, place: Vec2, pixel_size: F32, too_swift: F32) -> Rgb {
+pub fn Scene.draw_globe(self, turns: F32, canvas: HTMLCanvasElement) {
+  globe.draw(canvas, turns, place => @map_color(place, Look { lens: :warmth, pixel_size: 0.5 }))
+}
+
+// A pixel's size is in cells. Water is striped if it's faster than `most_knots`.
+data Look { lens: Lens, pixel_size: F32, most_knots: F32 = 99 }
+
+fn Look.of(settings: Settings, pixel_size: F32) -> Look {
+  look = Look { lens: settings.lens, pixel_size }
+  if settings.tool != :canoe { return look }
+  Look { ..look, most_knots: F32(strongest_allowed(settings.paddling)) / 100 }
+}
+
+fn Scene.map_color(self, place: Vec2, look: Look) -> Rgb {
   ground = @land.at(place)
+  sea.near_shore(@water_color(place, look), ground.a)
+    .mix(ground.rgb(), smoothstep(-look.pixel_size, look.pixel_size, ground.a))
+    .mix(coast_ink, smoothstep(look.pixel_size, 0, abs(ground.a)) * 0.6)
+}
+
+fn Scene.water_color(self, place: Vec2, look: Look) -> Rgb {
   carried = @tracers.at(place)
-  water = sea.warmth_color(carried.w, @fields.usual_degrees(place))
-  hatched =
-    sea.hatched(dye.stained(water, carried.xyz()), place, @fields.flow(place).length() / too_swift)
-  sea.near_shore(hatched, ground.a)
-    .mix(ground.rgb(), smoothstep(-pixel_size, pixel_size, ground.a))
-    .mix(coast_ink, smoothstep(pixel_size, 0, abs(ground.a)) * 0.6)
+  knots = @fields.flow(place).length() * miles_per_cell
+  clear = match look.lens {
+    :warmth => sea.warmth_color(carried.w, @fields.usual_degrees(place))
+    :speed => sea.speed_color(knots)
+    :height => sea.height_color(@fields.height(place), @fields.slope(place) * look.pixel_size)
+  }
+
+  sea.hatched(dye.stained(clear, carried.xyz()), place, knots / look.most_knots)
 }

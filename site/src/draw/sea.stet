@@ -1,5 +1,5 @@
 // The color of the water.
-import shading { Rgb, Vec2, exp, rgb, sin, smoothstep }
+import shading { Rgb, Vec2, abs, exp, floor, fract, rgb, sin, smoothstep }
 
 const polar = rgb(0.006, 0.014, 0.05)
 const temperate = rgb(0.004, 0.04, 0.12)
@@ -7,6 +7,7 @@ const tropical = rgb(0.003, 0.12, 0.19)
 const chill = rgb(0.05, 0.12, 0.5)
 const ember = rgb(0.42, 0.1, 0.09)
 const flame = rgb(1.0, 0.45, 0.1)
+const contour_spacing: F32 = 0.0125
 const warning = rgb(0.16, 0.0, 0.015)
 const shallows = rgb(0.04, 0.3, 0.33)
 
@@ -21,6 +22,26 @@ pub fn warmth_color(degrees: F32, usual: F32) -> Rgb {
     .mix(ember, smoothstep(1, 5, above) * 0.85)
     .mix(flame, smoothstep(3.5, 11, above))
   color * (0.92 + sin(degrees * 4) * 0.09)
+}
+
+pub fn speed_color(knots: F32) -> Rgb {
+  polar
+    .mix(rgb(0.01, 0.06, 0.26), smoothstep(0, 0.6, knots))
+    .mix(rgb(0.02, 0.42, 0.55), smoothstep(0.4, 1.6, knots))
+    .mix(rgb(0.85, 0.95, 0.7), smoothstep(1.3, 3, knots))
+}
+
+// Currents run along the contours of the sea's height, so these trace out the loops. `slope` is how
+// much the height changes across a pixel.
+pub fn height_color(height: F32, slope: F32) -> Rgb {
+  level = height / contour_spacing
+  from_contour = abs(fract(level + 0.5) - 0.5) * contour_spacing / max(slope, 1e-6)
+  step = (floor(level) + 0.5) * contour_spacing
+  rgb(0.01, 0.09, 0.17)
+    .mix(rgb(0.035, 0.01, 0.11), smoothstep(0.02, -0.16, step))
+    .mix(rgb(0.05, 0.3, 0.3), smoothstep(-0.01, 0.08, step))
+    .mix(rgb(0.7, 0.62, 0.3), smoothstep(0.06, 0.2, step))
+    .mix(rgb(0.5, 0.75, 0.85), smoothstep(1.1, 0.1, from_contour) * 0.3)
 }
 
 // Stripes the water where the current is over the canoe's limit, which is a `strength` of 1.0.

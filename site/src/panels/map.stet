@@ -12,6 +12,7 @@ pub view MapPanel() {
     <div class="map" class.painting={controls.settings.tool.is_brush}>
       <WindGauge/>
       <canvas
+        class="chart"
         role="img"
         aria-label="A map of an invented ocean and its currents"
         on.mount={await play.run(element)}
@@ -22,6 +23,7 @@ pub view MapPanel() {
         on.pointerleave={point(:leave)}
       ></canvas>
       <HarborLabels/>
+      if play.report.sounding is some(words) { <p class="sounding number">{words}</p> }
       if play.has_gpu == false {
         <p class="alert">"This page needs a browser with WebGPU."</p>
       }

@@ -1,11 +1,21 @@
 // The controls for time and for the planet's spin.
+import browser
 import icons { Icon }
 import ../controls { Pace }
+import ../play
 
 pub view PlanetPanel() {
   live spin = controls.settings.spin
 
   <section class="planet" aria-label="The planet">
+    <canvas
+      class="globe"
+      width="168"
+      height="168"
+      role="img"
+      aria-label="The turning planet"
+      on.mount={play.show_globe_on(element)}
+    ></canvas>
     <div class="row">
       <div class="segmented">
         for pace in Pace.all {
@@ -46,5 +56,5 @@ view PaceIcon(pace: Pace) {
 }
 
 fn describe(spin: Int) -> Text {
-  if spin == 0 { "none" } else if spin < 0 { "{-spin}% backward" } else { "{spin}%" }
+  if spin < 0 { "−{-spin}%" } else { "{spin}%" }
 }
