@@ -17,9 +17,8 @@ const viscosity: F32 = 0.005
 const slow_drag: F32 = 0.0005
 const swift_drag: F32 = 0.006
 
-// An hour's step is only stable within these limits. The second is a multiple of the mean depth.
+// An hour's step is only stable up to this speed.
 pub const top_speed: F32 = 0.35
-const deepest_moving: F32 = 1.4
 
 pub data Currents { east: Field, south: Field }
 
@@ -72,14 +71,14 @@ pub fn Currents.stop_at(edit self, coast: Coast) {
 // The wind pushes the water, the spin deflects it, and it slides down any slope in the sea. The
 // second loop sees what the first has done, which keeps the spin from adding energy.
 pub fn Currents.accelerate(edit self, water: Water, winds: Winds, spin: Spin) {
-  pull = gravity / F32(water.mean_depth())
+  mean_depth = F32(water.mean_depth())
   for row in 0..rows {
     (latitude, push) = (latitude_of(row), winds.at(row).x * wind_grip)
     for column in 0..columns {
       cells = patch_at(column, row)
       if not is_open(water.is_sea, cells.here, cells.east) { continue }
-      fall = F32(water.depths[cells.here] - water.depths[cells.east])
-      @east[cells.here] += push + fall * pull + deflection(@at_east_side(cells), latitude, spin).x
+      pull = downhill(water.depths[cells.here], water.depths[cells.east], mean_depth)
+      @east[cells.here] += push + pull + deflection(@at_east_side(cells), latitude, spin).x
     }
   }
 
@@ -88,10 +87,16 @@ pub fn Currents.accelerate(edit self, water: Water, winds: Winds, spin: Spin) {
     for column in 0..columns {
       cells = patch_at(column, row)
       if not is_open(water.is_sea, cells.here, cells.south) { continue }
-      fall = F32(water.depths[cells.here] - water.depths[cells.south])
-      @south[cells.here] += push + fall * pull + deflection(@at_south_side(cells), latitude, spin).y
+      pull = downhill(water.depths[cells.here], water.depths[cells.south], mean_depth)
+      @south[cells.here] += push + pull + deflection(@at_south_side(cells), latitude, spin).y
     }
   }
+}
+
+// Gravity is eased where the water is heaped up. Waves there would otherwise cross a cell in less
+// than a step, and break up into noise.
+inline fn downhill(depth: i32, next_depth: i32, mean_depth: F32) -> F32 {
+  F32(depth - next_depth) * gravity / max((F32(depth) + F32(next_depth)) * 0.5, mean_depth)
 }
 
 // A current carries its own momentum downstream, which is what makes it meander and shed eddies.
@@ -137,17 +142,16 @@ pub fn Currents.measure_crossings(
   edit eastward: Crossings,
   edit southward: Crossings,
 ) {
-  deepest = F32(water.mean_depth()) * deepest_moving
   for row in 0..rows {
     for column in 0..columns {
       Patch { here, east, south, .. } = patch_at(column, row)
-      eastward[here] = crossing(@east[here], water.depths[here], water.depths[east], deepest)
-      southward[here] = crossing(@south[here], water.depths[here], water.depths[south], deepest)
+      eastward[here] = crossing(@east[here], water.depths[here], water.depths[east])
+      southward[here] = crossing(@south[here], water.depths[here], water.depths[south])
     }
   }
 }
 
-inline fn crossing(speed: F32, depth: i32, next_depth: i32, deepest: F32) -> i32 {
+inline fn crossing(speed: F32, depth: i32, next_depth: i32) -> i32 {
   upstream = F32(if speed > 0 { depth } else { next_depth })
-  i32((speed * min(upstream, deepest)).to_int_clamped(-1_000_000, 1_000_000))
+  i32((speed * upstream).to_int_clamped(-1_000_000, 1_000_000))
 }

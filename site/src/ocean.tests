@@ -1,4 +1,5 @@
 import shading { vec2 }
+import ./brush
 import ./grid { cell_at, column_of, row_of }
 import ./heat { climate }
 import ./water
@@ -66,6 +67,19 @@ test "one wind drives the water to its right in the north, and to its left in th
   right = winds.at(0).perpendicular()
   expect ocean.currents.in_cell(cell_at(7, 20)).dot(right) > 0.0005
   expect ocean.currents.in_cell(cell_at(7, 91)).dot(right) < -0.0005
+}
+
+test "a gale all over a world with no land heaps up the sea, but leaves it smooth" {
+  set_time_limit(240s)
+  var winds = Winds.calm(), ocean = Ocean()
+  winds.paint(56, 200, vec2(9, 0))
+  expect ocean.reshape(brush.open_sea())
+  ocean.advance(3000, winds, spin.usual)
+  heights = ocean.survey().heights
+  expect heights[cell_at(9, 56)] > 0.4
+  for column in 0..224 {
+    expect heights[cell_at(column, 56)].is_near(heights[cell_at(column + 1, 56)], 0.01)
+  }
 }
 
 test "with no wind, a level sea stays still" {
