@@ -1,6 +1,7 @@
 // The page.
 import site
 import widgets/tooltips
+import ./keys
 import ./panels/heading { Heading }
 import ./panels/lenses { Lenses }
 import ./panels/map { MapPanel }
@@ -10,7 +11,7 @@ import ./panels/toolbox { Toolbox }
 const config = site.Config { wasm: ["site/src/ocean"] }
 
 view Page() {
-  <main class="dark">
+  <main class="dark" on.keydown={keys.press(event)}>
     <Heading/>
     <MapPanel/>
     <footer><Toolbox/><Lenses/><PlanetPanel/></footer>

@@ -227,6 +227,16 @@ test "the map comes back after the GPU is lost" {
   expect is_ground(color(tab, 20, 58)) and is_water(color(tab, 80, 56))
 }
 
+test "the keys choose a tool and pause the world" {
+  tab = open_tab("/")
+  tab.press("c")
+  expect tab.attribute("Canoe", "aria-pressed") == "true" and tab.is_visible("2.00 knots")
+  tab.press("p")
+  expect tab.attribute("Pause", "aria-pressed") == "true"
+  tab.press("p")
+  expect tab.attribute("Play", "aria-pressed") == "true"
+}
+
 test "a browser with no GPU is told so" {
   tab = open_tab("/")
   wait(100ms)

@@ -6,12 +6,12 @@ import ./canoe/chart { Paddling }
 import ./spin { Spin }
 import ./winds { Winds }
 
-pub table Tool | label: Str | is_brush: Bool {
-  dye          | "Dye"      | false
-  canoe        | "Canoe"    | false
-  land         | "Land"     | true
-  sea          | "Sea"      | true
-  wind         | "Wind"     | true
+pub table Tool | label: Str | shortcut: Str | is_brush: Bool {
+  dye          | "Dye"      | "d"           | false
+  canoe        | "Canoe"    | "c"           | false
+  land         | "Land"     | "l"           | true
+  sea          | "Sea"      | "s"           | true
+  wind         | "Wind"     | "w"           | true
 }
 
 pub table Pace | label: Str     | hours_per_second: F32 {

@@ -2,39 +2,36 @@
 import shading { Vec2 }
 import ./brush { Stroke }
 import ./controls { Order, Settings }
-import ./winds { Winds }
-import ./world { World }
+import ./world { Drawing, World }
 
 // A drag of this many cells gives a wind as strong as the trades.
 const trade_wind_drag: F32 = 14
 
-// `at` is where the pointer is. The other two fields are as they were when the present drag began.
-pub type Hand {
-  pub readonly at: Vec2? = none,
-  pub readonly pressed_at: Vec2? = none,
-  winds_before: Winds = Winds.calm(),
-}
+// Where a drag began, and what the drawing was like then.
+pub data Drag { anchor: Vec2, before: Drawing }
+
+// `at` is where the pointer is, if it's over the map.
+pub type Hand { pub readonly at: Vec2? = none, pub readonly drag: Drag? = none }
 
 pub fn Hand.new() -> Hand { Hand {} }
 
 pub fn Hand.obey(edit self, order: Order, settings: Settings, edit world: World) {
+  // Anything but a move ends a drag, so that Undo in the middle of one takes back just that.
+  ended_at = if order is :move(_) { none } else { @end_drag(edit world) }
   match order {
-    :tap(place) => tap(place, settings, edit world)
     :press(place) => {
-      (@at, @pressed_at, @winds_before) = (place, place, world.drawing.winds)
-      if settings.tool.is_brush { world.remember() }
-      @drag_to(place, settings, edit world)
+      (@at, @drag) = (place, Drag { anchor: place, before: world.drawing })
+      @move_to(place, settings, edit world)
     }
-    :move(place) => {
-      @drag_to(place, settings, edit world)
-      @at = place
-    }
-    :release => if @pressed_at.take() is some(place) { tap(place, settings, edit world) }
-    :leave => (@at, @pressed_at) = (none, none)
+    :move(place) => @move_to(place, settings, edit world)
+    :release => if ended_at is some(place) { tap(place, settings, edit world) }
+    :leave => @at = none
+    :tap(place) => tap(place, settings, edit world)
     :open(page, seed) => world.open(page, seed, settings.spin)
     :set_winds(winds) => {
-      world.remember()
+      before = copy world.drawing
       world.set_winds(winds)
+      world.remember(before)
     }
     :rinse => world.rinse()
     :undo => world.undo()
@@ -42,22 +39,29 @@ pub fn Hand.obey(edit self, order: Order, settings: Settings, edit world: World)
   }
 }
 
+// Returns where the drag began, if there was one.
+fn Hand.end_drag(edit self, edit world: World) -> Vec2? {
+  drag = try @drag.take()
+  world.remember(drag.before)
+  drag.anchor
+}
+
 fn tap(place: Vec2, settings: Settings, edit world: World) {
   if settings.tool == :dye { world.pour_dye(place) }
   if settings.tool == :canoe { world.pick_harbor(place) }
 }
 
-fn Hand.drag_to(self, place: Vec2, settings: Settings, edit world: World) {
-  anchor = @pressed_at else return
-  start = @at else place
+fn Hand.move_to(edit self, place: Vec2, settings: Settings, edit world: World) {
+  start = replace(edit @at, place) else place
+  drag = @drag else return
   stroke = Stroke { start, span: place - start, radius: F32(settings.brush_radius) }
   match settings.tool {
     :dye | :canoe => {}
     :land => world.paint(stroke, is_sea: false)
     :sea => world.paint(stroke, is_sea: true)
     :wind => {
-      var winds = @winds_before
-      winds.paint(anchor.y, belt_half_width(settings), (place - anchor) / trade_wind_drag)
+      var winds = copy drag.before.winds
+      winds.paint(drag.anchor.y, belt_half_width(settings), (place - drag.anchor) / trade_wind_drag)
       world.set_winds(winds)
     }
   }

@@ -138,8 +138,8 @@ pub fn World.review_voyage(edit self, paddling: Paddling, take fresh: Plan?) -> 
 // ## Drawing on it
 
 pub fn World.open(edit self, page: atlas.Page, seed: u16, spin: Spin) {
-  @remember()
-  @drawing = from_atlas(page, seed)
+  before = replace(edit @drawing, from_atlas(page, seed))
+  @remember(before)
   @ocean = stirred_ocean(@drawing, spin)
   @hours = head_start
   @rinse()
@@ -170,8 +170,10 @@ fn World.notice_new_coast(edit self) {
   @survey = @ocean.survey()
 }
 
-// Makes the drawing as it is now the next thing that `undo` goes back to.
-pub fn World.remember(edit self) { @history.record(@drawing) }
+// Makes an earlier drawing the next thing that `undo` goes back to, unless nothing has changed.
+pub fn World.remember(edit self, take before: Drawing) {
+  if before != @drawing { @history.record(before) }
+}
 
 pub fn World.undo(edit self) {
   if @history.undo(edit @drawing) { @return_to_coast() }

@@ -13,8 +13,9 @@ test "parts of an hour add up" {
 
 test "new land stops the water under it, and undo lets it flow again" {
   var world = World(:blank)
-  world.remember()
+  before = copy world.drawing
   world.paint(dab(50, 46, 5), false)
+  world.remember(before)
   world.advance(5, spin.usual)
   expect world.survey.currents.at(vec2(50, 46)) == vec2(0, 0)
 

@@ -63,7 +63,7 @@ fn add_brush(edit marks: List<Mark>, hand: Hand, settings: Settings) {
 // Outlines the belt that a drag would paint, and shows the drag as an arrow.
 fn add_belt_in_hand(edit marks: List<Mark>, hand: Hand, settings: Settings) {
   at = hand.at else return
-  anchor = hand.pressed_at else at
+  anchor = hand.drag?.anchor else at
   for y in [anchor.y - belt_half_width(settings), anchor.y + belt_half_width(settings)] {
     marks.push(Mark {
       shape: :line,

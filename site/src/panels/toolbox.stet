@@ -12,7 +12,12 @@ pub view Toolbox() {
     <div class="row">
       <div class="segmented">
         for choice in Tool.all {
-          <button aria-pressed={choice == @tool} on.click={controls.choose_tool(choice)}>
+          <button
+            data-tip={choice.label}
+            data-tip-keys={choice.shortcut.upper_ascii()}
+            aria-pressed={choice == @tool}
+            on.click={controls.choose_tool(choice)}
+          >
             <ToolIcon tool={choice}/>
             {choice.label}
           </button>

@@ -1,0 +1,41 @@
+import shading { vec2 }
+import ./controls { Tool }
+import ./grid { cell_at }
+
+fn after(tool: Tool, orders: [Order]) -> World {
+  var world = World(:blank), hand = Hand()
+  for order in orders { hand.obey(order, Settings { tool }, edit world) }
+  world
+}
+
+fn World.is_land(self, column: Int, row: Int) -> Bool { not @drawing.coast[cell_at(column, row)] }
+
+test "the pointer paints only while it's pressed" {
+  world = after(:land, [
+    :move(vec2(10, 50)), :press(vec2(40, 50)), :move(vec2(70, 50)), :release, :move(vec2(99, 50)),
+  ])
+  expect world.is_land(55, 50) and not world.is_land(25, 50) and not world.is_land(90, 50)
+}
+
+test "a whole drag is one step to undo, even before it's let go" {
+  world = after(:land, [
+    :press(vec2(10, 50)), :release, :press(vec2(40, 50)), :move(vec2(70, 50)), :undo,
+    :move(vec2(99, 50)),
+  ])
+  expect world.is_land(10, 50) and not world.is_land(40, 50) and not world.is_land(90, 50)
+}
+
+test "a stroke that changes nothing leaves nothing to undo" {
+  expect not after(:sea, [:press(vec2(40, 50)), :release]).history.can_undo()
+}
+
+test "a belt of wind follows the drag, and a click calms it" {
+  dragged = after(:wind, [:press(vec2(40, 46)), :move(vec2(20, 30)), :move(vec2(47, 46)), :release])
+  expect (dragged.drawing.winds.at(46) - vec2(0.5, 0)).length() < 0.001
+  expect after(:wind, [:press(vec2(40, 46)), :release]).drawing.winds.at(46) == vec2(0, 0)
+}
+
+test "a touch that turns into a scroll pours no dye" {
+  expect after(:dye, [:press(vec2(40, 46)), :leave]).rafts.is_empty()
+  expect after(:dye, [:press(vec2(40, 46)), :release]).rafts.size == 1
+}
