@@ -218,6 +218,17 @@ test "the days go by at the chosen pace" {
   expect tab.has_text(css(".tally"), "Day 14 ")
 }
 
+test "the drawing is still there after a reload" {
+  set_time_limit(480s)
+  tab = open_map()
+  tab.click("Pause")
+  tab.click("Land")
+  drag(tab, (60, 58), (90, 58))
+  tab.reload()
+  wait(400ms)
+  expect is_ground(color(tab, 75, 58)) and tab.is_visible("Onarua")
+}
+
 test "the map comes back after the GPU is lost" {
   set_time_limit(480s)
   tab = open_map()

@@ -1,9 +1,10 @@
 import shading { vec2 }
 import ./controls { Tool }
 import ./grid { cell_at }
+import ./world { from_atlas }
 
 fn after(tool: Tool, orders: [Order]) -> World {
-  var world = World(:blank), hand = Hand()
+  var world = World(from_atlas(:blank)), hand = Hand()
   for order in orders { hand.obey(order, Settings { tool }, edit world) }
   world
 }

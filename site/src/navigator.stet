@@ -1,15 +1,19 @@
 // Makes the canoe's plans in a worker, since a search of the whole sea takes longer than a frame.
 import worker
-import ./canoe/chart { Chart }
+import ./canoe/chart { Chart, Paddling }
 import ./canoe/passage { Plan, Question }
+import ./world { World }
 
 var finished: Plan? = none
 
-pub action start_planning(chart: Chart, question: Question) {
+pub fn keep_plan_fresh(edit world: World, paddling: Paddling) {
+  (chart, question) = world.review_voyage(paddling, @finished.take()) else return
+  start_planning(chart, question)
+}
+
+action start_planning(chart: Chart, question: Question) {
   skip if running
 
   // A page that can't load its worker does the job itself.
   @finished = (await worker.run(() => Plan(chart, question))) else Plan(chart, question)
 }
-
-pub fn take_plan() -> Plan? { @finished.take() }

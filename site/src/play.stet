@@ -2,13 +2,15 @@
 import browser
 import gpu
 import graphics
-import ./controls
+import storage
+import ./controls { Settings }
 import ./draw/overlay
 import ./draw/scene { Scene }
 import ./hand { Hand }
 import ./navigator
 import ./report { Report }
-import ./world { World }
+import ./saved_map { SavedMap }
+import ./world { World, from_atlas }
 
 // A hidden tab gets no frames, and a slow device gets few, so a frame counts for no more than this.
 const longest_frame_ms = 100.0
@@ -16,6 +18,7 @@ const longest_frame_ms = 100.0
 // It's none while the page is still looking for a GPU.
 pub var has_gpu: Bool? = none
 pub var report = Report {}
+live saved = storage.slot("map", SavedMap {})
 var gpus_lost = 0
 var globe: HTMLCanvasElement? = none
 
@@ -37,7 +40,7 @@ task find_gpu {
 
 // The world is a local and not a var, since it's large and changes on every frame.
 pub fn run(canvas: HTMLCanvasElement) {
-  var world = World(:twin_seas)
+  var world = World(@saved.value.drawing() else from_atlas(:twin_seas))
   loop {
     await until @has_gpu == true
     await run_until_gpu_is_lost(edit world, canvas)
@@ -55,17 +58,23 @@ fn run_until_gpu_is_lost(edit world: World, canvas: HTMLCanvasElement) {
     last_frame = now
 
     settings = controls.settings
-    for order in controls.take_orders() { hand.obey(order, settings, edit world) }
+    follow_orders(edit hand, settings, edit world)
     hours = F32(seconds) * settings.pace.hours_per_second
     world.advance(hours, settings.spin)
-    if world.review_voyage(settings.paddling, navigator.take_plan()) is some((chart, question)) {
-      navigator.start_planning(chart, question)
-    }
+    navigator.keep_plan_fresh(edit world, settings.paddling)
 
     graphics.resize_to_display(canvas)
     scene.follow(world, hours, canvas)
     scene.draw(overlay.marks_for(world, hand, settings, F32(now / 1000)), settings, canvas)
     if @globe is some(globe) { scene.draw_globe(world.turns, globe) }
     @report = Report.of(world, hand.at)
+  }
+}
+
+// The map is saved whenever a change to it may have been finished.
+fn follow_orders(edit hand: Hand, settings: Settings, edit world: World) {
+  for order in controls.take_orders() {
+    hand.obey(order, settings, edit world)
+    if order is not :move(_) | :press(_) | :leave { @saved.set(SavedMap.of(world.drawing)) }
   }
 }

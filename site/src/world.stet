@@ -46,8 +46,7 @@ pub unique type World {
   unspent: F32 = 0,
 }
 
-pub fn World.new(page: atlas.Page) -> World {
-  drawing = from_atlas(page, 0)
+pub fn World.new(drawing: Drawing) -> World {
   ocean = stirred_ocean(drawing, spin.usual)
   survey = ocean.survey()
   var world = World { ocean, survey, drawing }
@@ -64,7 +63,7 @@ fn World.set_the_scene(edit self) {
   @pour_dye(spout.place())
 }
 
-fn from_atlas(page: atlas.Page, seed: u16) -> Drawing {
+pub fn from_atlas(page: atlas.Page, seed: u16 = 0) -> Drawing {
   sketch = atlas.sketch(page, seed)
   var harbors = Harbors { next_id: seed }
   for landing in sketch.landings { _ = harbors.find_or_found(sketch.coast, landing, within: 20) }
@@ -73,7 +72,7 @@ fn from_atlas(page: atlas.Page, seed: u16) -> Drawing {
 
 fn stirred_ocean(drawing: Drawing, spin: Spin) -> Ocean {
   var ocean = Ocean()
-  if not ocean.reshape(drawing.coast) { panic("a map in the atlas has too little sea") }
+  if not ocean.reshape(drawing.coast) { panic("a new map has too little sea") }
   ocean.advance(head_start, drawing.winds, spin)
   ocean
 }

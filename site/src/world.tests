@@ -6,13 +6,13 @@ fn dab(x: F32, y: F32, radius: F32) -> Stroke {
 }
 
 test "parts of an hour add up" {
-  var world = World(:blank)
+  var world = World(from_atlas(:blank))
   for _ in 0..10 { world.advance(0.25, spin.usual) }
   expect world.hours == head_start + 2
 }
 
 test "new land stops the water under it, and undo lets it flow again" {
-  var world = World(:blank)
+  var world = World(from_atlas(:blank))
   before = copy world.drawing
   world.paint(dab(50, 46, 5), false)
   world.remember(before)
@@ -26,14 +26,14 @@ test "new land stops the water under it, and undo lets it flow again" {
 }
 
 test "a stroke that would leave too little sea is refused" {
-  var world = World(:blank)
+  var world = World(from_atlas(:blank))
   before = copy world.drawing
   world.paint(dab(112, 56, 200), false)
   expect world.is_sea_full and world.drawing == before
 }
 
 test "opening another map can be undone" {
-  var world = World(:great_basin)
+  var world = World(from_atlas(:great_basin))
   before = copy world.drawing
   world.open(:blank, 0, spin.usual)
   expect world.drawing != before
@@ -42,7 +42,7 @@ test "opening another map can be undone" {
 }
 
 test "dye comes from the harbor that's clicked, from a new one on a bare shore, or from the sea" {
-  var world = World(:twin_seas)
+  var world = World(from_atlas(:twin_seas))
   world.rinse()
   world.pour_dye(world.drawing.harbors.all[1].place())
   world.pour_dye(vec2(137, 50))

@@ -1,0 +1,46 @@
+// The mapmaker's drawing, in the form that the browser keeps between visits.
+import json { Json }
+import shading { Vec2 }
+import ./grid { cell_count, rows }
+import ./harbors { Harbor, Harbors }
+import ./water { Coast, least_sea, sea_count }
+import ./winds { Winds, strongest }
+import ./world { Drawing }
+
+// `runs` has the lengths of the stretches of land and of sea in turn, along the rows. A harbor is
+// its id and its cell.
+pub data SavedMap { runs: List<u16> = [], winds: List<Vec2> = [], harbors: List<(u32, u16)> = [] }
+pub SavedMap is Json
+
+pub fn SavedMap.of(drawing: Drawing) -> SavedMap {
+  var runs: List<u16> = [0]
+  for is_sea in drawing.coast {
+    if is_sea != (runs.size % 2 == 0) { runs.push(0) }
+    runs[runs.size - 1] += 1
+  }
+
+  harbors = drawing.harbors.all.filter_map(harbor => (try u32.of(harbor.id), u16(harbor.cell)))
+  SavedMap { runs, winds: drawing.winds.by_row, harbors }
+}
+
+// It's none if nothing has been saved, or if what's there isn't a map that could have been drawn.
+pub fn SavedMap.drawing(self) -> Drawing? {
+  coast = try @coast()
+  if @winds.size != rows or not @winds.all(wind => wind.length() < strongest + 0.01) { return none }
+
+  var harbors = Harbors {}
+  for (id, cell) in @harbors {
+    if id < harbors.next_id or cell >= cell_count { return none }
+    harbors.all.push(Harbor { id, cell })
+    harbors.next_id = Int(id) + 1
+  }
+
+  Drawing { coast, winds: Winds { by_row: @winds }, harbors }
+}
+
+fn SavedMap.coast(self) -> Coast? {
+  if @runs.sum(run => Int(run)) != cell_count { return none }
+  var coast = List<Bool>()
+  for k, run in @runs { coast.grow_by(run, k % 2 == 1) }
+  if sea_count(coast) < least_sea { none } else { coast }
+}
