@@ -41,8 +41,10 @@ header nav { --gap: 2px; align-self: center; margin-inline-start: auto; }
   border-radius: 6px;
   box-shadow: 0 0 0 1px #f1e4c340;
   cursor: crosshair;
-  touch-action: none;
+  touch-action: manipulation;
 }
+
+.painting .chart { touch-action: none; }
 
 .sounding {
   position: absolute;
@@ -91,13 +93,14 @@ header nav { --gap: 2px; align-self: center; margin-inline-start: auto; }
 .wind-gauge .westward { stroke: #a8f5e0; }
 .wind-gauge .equator { stroke: #8794a3; stroke-width: 0.5; stroke-dasharray: 1 2; }
 
-/* The controls below it */
+/* The controls below it. Their text has a fixed height, so that the map never changes size. */
 
-footer { display: flex; flex-wrap: wrap; justify-content: space-between; gap: 8px 32px; }
-.toolbox { flex: 1 1 32rem; }
+footer { display: flex; flex-wrap: wrap; justify-content: space-between; gap: 8px 28px; }
 footer .row { --gap: 8px 14px; align-items: center; }
+.toolbox { flex: 1 1 31rem; min-width: 0; }
+.hint, .news { height: 1.5em; overflow: hidden; line-height: 1.5; }
 .hint { margin: 6px 0 0; color: var(--muted-foreground); }
-.news { display: flex; flex-wrap: wrap; gap: 0 1.5em; min-height: 1.5em; line-height: 1.5; }
+.news { display: flex; flex-wrap: wrap; gap: 0 1.5em; }
 .news p { margin: 0; }
 .news p:empty { display: none; }
 .news .out { color: #fff3c4; font-weight: 600; }
@@ -115,3 +118,18 @@ footer .row { --gap: 8px 14px; align-items: center; }
 .key-speed { background: linear-gradient(90deg, #121f3f, #19458b 20%, #27adc3 52%, #edf9da); }
 .key-height { background: linear-gradient(90deg, #35195d, #195573 45%, #3f9595 68%, #dace95); }
 .key-ends { display: flex; justify-content: space-between; font-size: 0.85em; }
+
+@media (max-width: 1260px) {
+  .hint, .news { align-content: start; height: 3em; }
+}
+
+/* On a phone the page scrolls down, and the map keeps a useful size and scrolls sideways. */
+
+@media (max-width: 700px), (max-height: 520px) {
+  main { grid-template-rows: none; align-content: start; height: auto; min-height: 100dvh; padding: 10px; }
+  header nav { margin-inline-start: 0; }
+  .stage { display: block; place-items: normal; overflow-x: auto; container-type: inline-size; }
+  .map { width: max(760px, 96cqw); margin-left: max(22px, 3cqw); }
+  .news { height: 4.5em; }
+  .toolbox .segmented svg { display: none; }
+}

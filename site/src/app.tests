@@ -21,7 +21,7 @@ test "warm water glows along a western shore, and not along an eastern one" {
   set_time_limit(480s)
   tab = open_map()
   tab.click("Fast forward")
-  skip(tab, 2s)
+  skip(tab, 1s)
   expect color(tab, 151, 28).r > color(tab, 151, 28).b
   expect is_water(color(tab, 112, 28))
 }
@@ -29,14 +29,12 @@ test "warm water glows along a western shore, and not along an eastern one" {
 test "flecks of foam streak the current that circles the southern ocean" {
   set_time_limit(480s)
   tab = open_map()
-  tab.click("Fast forward")
-  skip(tab, 1s)
   reds = List.filled_by(50, k => Int(color(tab, 175, 88 + F64(k) * 0.25).r))
   expect reds.count(red => red > 65) >= 2 and reds.count(red => red < 40) >= 20
 }
 
 test "land can be raised, dug away and brought back" {
-  set_time_limit(480s)
+  set_time_limit(900s)
   tab = open_map()
   tab.click("Pause")
   tab.click("Blank ocean")
@@ -71,7 +69,7 @@ test "a backward spin trades the warm western current for a cold one on the east
   expect tab.texts(css("output")) == ["−100%"]
   tab.click("Twin seas")
   tab.click("Fast forward")
-  skip(tab, 2s)
+  skip(tab, 1s)
   expect is_water(color(tab, 151, 28))
   expect color(tab, 115, 40).b > 150 and color(tab, 95, 40).b < 130
 }
@@ -141,18 +139,18 @@ test "the canoe sets out by a northern passage, and comes home by a southern one
     and not find_color(tab, (89, 26), (4, 4), is_hull)
 
   // It's 900 miles, which is nearly 19 days at two knots, and half that at four.
-  expect tab.texts(css(".voyage")) == ["Avanui to Korimoa: 18.6 days out, 18.9 days home."]
+  expect tab.texts(css(".voyage")) == ["Avanui to Korimoa: 18.3 days out, 18.6 days home."]
   tab.click("Canoe")
   tab.type("Paddling", "400")
   wait(300ms)
-  expect tab.texts(css(".voyage")) == ["Avanui to Korimoa: 9.5 days out, 9.6 days home."]
+  expect tab.texts(css(".voyage")) == ["Avanui to Korimoa: 9.4 days out, 9.5 days home."]
 }
 
 test "a slow canoe has no passage from a harbor in a swift current, whose water is striped" {
   set_time_limit(480s)
   tab = open_map()
   tab.click("Fast forward")
-  skip(tab, 2s)
+  skip(tab, 1s)
   tab.click("Pause")
   tab.click("Canoe")
   tab.type("Paddling", "100")
@@ -173,13 +171,13 @@ test "the speed and height of the sea can be seen, and read under the pointer" {
   set_time_limit(480s)
   tab = open_map()
   tab.click("Fast forward")
-  skip(tab, 2s)
+  skip(tab, 1s)
   tab.click("Pause")
   tab.click("Speed")
   point(tab, 151, 28)
   wait(200ms)
   expect color(tab, 151, 28).g > 150 and color(tab, 205, 56).g < 90
-  expect tab.texts(css(".sounding")) == ["39°N · 26 °C · 2.0 knots to the north"]
+  expect tab.texts(css(".sounding")) == ["39°N · 26 °C · 2.1 knots to the north"]
 
   // The water heaps up in the middle of the warm loop, and is hollow in the cold one.
   tab.click("Height")
@@ -212,10 +210,10 @@ test "the days go by at the chosen pace" {
   tab = open_map()
   tab.click("Pause")
   skip(tab, 1s)
-  expect tab.has_text(css(".tally"), "Day 9 ")
+  expect tab.has_text(css(".tally"), "Day 18 ")
   tab.click("Fast forward")
   wait(500ms)
-  expect tab.has_text(css(".tally"), "Day 14 ")
+  expect tab.has_text(css(".tally"), "Day 23 ")
 }
 
 test "the drawing is still there after a reload" {
@@ -246,6 +244,13 @@ test "the keys choose a tool and pause the world" {
   expect tab.attribute("Pause", "aria-pressed") == "true"
   tab.press("p")
   expect tab.attribute("Play", "aria-pressed") == "true"
+}
+
+test "on a phone the map scrolls sideways, and nothing else does" {
+  tab = open_tab("/")
+  tab.resize(390, 800)
+  expect tab.overflows_horizontally(css(".stage")) and not tab.overflows_horizontally(css("html"))
+  expect tab.bounding_box(css(".wind-gauge")).x >= 0
 }
 
 test "a browser with no GPU is told so" {

@@ -44,7 +44,7 @@ fn twin_seas() -> Sketch {
   Sketch {
     coast,
     landings: [
-      vec2(50, 38), vec2(94, 29), vec2(28, 38), vec2(76, 73), vec2(150, 70), vec2(186, 36),
+      vec2(50, 38), vec2(94, 29), vec2(150, 70), vec2(76, 73), vec2(28, 38), vec2(186, 36),
     ],
   }
 }

@@ -15,7 +15,7 @@ import ./water { Coast }
 import ./winds { Winds }
 
 // A new map gets this many hours at once, so that its first picture isn't of still water.
-const head_start = 200
+const head_start = 420
 
 const most_rafts = 6
 

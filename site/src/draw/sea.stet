@@ -7,6 +7,7 @@ const tropical = rgb(0.003, 0.12, 0.19)
 const chill = rgb(0.05, 0.12, 0.5)
 const ember = rgb(0.42, 0.1, 0.09)
 const flame = rgb(1.0, 0.45, 0.1)
+const blaze = rgb(1.0, 0.85, 0.45)
 const contour_spacing: F32 = 0.0125
 const warning = rgb(0.16, 0.0, 0.015)
 const shallows = rgb(0.04, 0.3, 0.33)
@@ -21,6 +22,7 @@ pub fn warmth_color(degrees: F32, usual: F32) -> Rgb {
     .mix(chill, smoothstep(-1, -9, above) * 0.7)
     .mix(ember, smoothstep(1, 5, above) * 0.85)
     .mix(flame, smoothstep(3.5, 11, above))
+    .mix(blaze, smoothstep(9, 19, above))
   color * (0.92 + sin(degrees * 4) * 0.09)
 }
 
