@@ -115,6 +115,23 @@ test "dye and a raft drift west with the trade winds, and can be rinsed away" {
   expect not is_dyed(color(tab, 89.2, 47.6)) and not tab.has_text(css(".news"), "raft")
 }
 
+test "dye that's poured against a thin island stays on its own side" {
+  set_time_limit(480s)
+  tab = open_map()
+  tab.click("Pause")
+  tab.click("Land")
+  tab.type("Brush", "1")
+  drag(tab, (84, 36), (84, 60))
+  tab.click("Dye")
+  tab.click("Rinse the sea")
+  drag(tab, (86, 47), (86, 47))
+  tab.click("Fast forward")
+  skip(tab, 500ms)
+  tab.click("Pause")
+  expect find_color(tab, (86, 45), (3, 4), is_dyed)
+    and not find_color(tab, (79, 45), (4, 4), is_dyed)
+}
+
 test "a harbor's name is on its shore, and pours dye from it" {
   set_time_limit(480s)
   tab = open_map()
