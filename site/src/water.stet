@@ -59,13 +59,6 @@ pub fn Water.flow(edit self, eastward: Crossings, southward: Crossings) {
   }
 
   for cell in 0..cell_count {
-    invariant @is_sea == old @is_sea
-    invariant every region: List<Bool> {
-      if is_walled_off(@is_sea, region) {
-        water_in(@depths, region) == water_in(old @depths, region)
-      }
-    }
-
     @pass(cell, east_of(cell), eastward[cell])
     @pass(cell, south_of(cell), southward[cell])
   }

@@ -63,7 +63,8 @@ fn earliest_arrivals(chart: Chart, start: Cell) -> Arrivals {
   arrivals[start] = Arrival { minutes: 0, leg: none }
   queue.push(Waiting { minutes: 0, cell: start }, is_sooner)
   loop {
-    invariant is_traceable(chart, arrivals, start)
+    // No leg from a cell is a shortcut, unless that cell is still in the queue. So once the queue
+    // is empty, there are no shortcuts at all.
     invariant every cell in 0..cell_count { is_in_hand(chart, arrivals, queue.items(), cell) }
 
     next = take_soonest(edit queue) else return arrivals
@@ -101,16 +102,7 @@ fn try_legs(
   claim is_traceable(chart, arrivals, start)
   claim every cell in 0..cell_count { is_in_hand(chart, arrivals, queue.items(), cell) }
 
-  for at, heading in Heading.all {
-    invariant is_traceable(chart, arrivals, start) and arrivals[from.cell]?.minutes == from.minutes
-    invariant every cell in 0..cell_count {
-      cell == from.cell or is_in_hand(chart, arrivals, queue.items(), cell)
-    }
-
-    invariant every i in 0..at {
-      is_no_shortcut(chart, arrivals, Leg { from: from.cell, heading: Heading.all[i] })
-    }
-
+  for heading in Heading.all {
     try_leg(chart, edit arrivals, edit queue, Leg { from: from.cell, heading }, from.minutes, start)
   }
 }

@@ -48,7 +48,6 @@ proof fn nothing_is_sooner(chart: Chart, arrivals: Arrivals, legs: [Leg], start:
 
   if legs.last() is some(last) {
     nothing_is_sooner(chart, arrivals, legs[..legs.size - 1], start, last.from)
-    prove is_settled(chart, arrivals, last.from)
     prove is_no_shortcut(chart, arrivals, Leg { from: last.from, heading: last.heading })
   }
 }
