@@ -1,7 +1,7 @@
 import test_tabs { BrowserTab, css, open_tab, wait }
 import ./viewer {
-  color, drag, find_color, is_dyed, is_ground, is_homeward, is_hull, is_outward, is_striped,
-  is_timber, is_water, open_map, point, skip,
+  color, drag, find_color, is_dyed, is_ground, is_homeward, is_hull, is_outward, is_pale,
+  is_striped, is_timber, is_water, open_map, point, skip,
 }
 
 with test_tabs
@@ -108,6 +108,7 @@ test "dye and a raft drift west with the trade winds, and can be rinsed away" {
   skip(tab, 1500ms)
   tab.click("Pause")
   expect find_color(tab, (78, 44), (10, 6), is_timber) and not is_timber(color(tab, 90, 47))
+  expect is_pale(color(tab, 90, 47))  // This is the first dot of its wake.
   expect is_dyed(color(tab, 89.2, 47.6)) and not is_dyed(color(tab, 94, 47))
 
   tab.click("Rinse the sea")
@@ -202,7 +203,7 @@ test "the speed and height of the sea can be seen, and read under the pointer" {
   expect color(tab, 160, 32).g > 135 and color(tab, 168, 10).g < 90
 }
 
-test "the globe shows the map, and turns only while the planet spins" {
+test "the globe shows the map, and turns to the east only while the planet spins" {
   set_time_limit(480s)
   tab = open_map()
   tab.type("Spin", "0")
@@ -213,13 +214,13 @@ test "the globe shows the map, and turns only while the planet spins" {
   wait(200ms)
   expect globe_equator(tab) == before
   tab.type("Spin", "100")
-  wait(300ms)
-  expect globe_equator(tab) != before
+  wait(100ms)
+  expect (globe_equator(tab).find(true) else 0) > (before.find(true) else 99)
 }
 
 // Says which of a row of points across the globe are land.
 fn globe_equator(tab: BrowserTab) -> List<Bool> {
-  List.filled_by(12, k => is_ground(tab.color_at(css(".globe"), 10 + F64(k) * 4, 38)))
+  List.filled_by(22, k => is_ground(tab.color_at(css(".globe"), 26 + F64(k) * 2, 38)))
 }
 
 test "the days go by at the chosen pace" {

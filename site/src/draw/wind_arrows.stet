@@ -49,3 +49,11 @@ pub fn add_arrow(
   marks.push(Mark { ..shaft, start: start + span, span: back + back.perpendicular() * 0.6 })
   marks.push(Mark { ..shaft, start: start + span, span: back - back.perpendicular() * 0.6 })
 }
+
+test "an arrow points the way that its belt blows" {
+  var winds = Winds.calm(), marks = List<Mark>()
+  winds.paint(56, 200, vec2(-1, 0))
+  add_belts(edit marks, winds, 0)
+  [shaft, barb, ..] = marks else panic("there are no arrows")
+  expect shaft.span == vec2(-5, 0) and barb.start == shaft.start + shaft.span and barb.span.x > 0
+}
