@@ -2,8 +2,8 @@
 // side, in cells an hour, and a side that touches land is always still.
 import shading { Vec2, floor, vec2 }
 import ./grid {
-  Cell, Field, Patch, patch_at, cell_at, cell_count, columns, east_of, latitude_of, north_of, rows,
-  south_of, west_of, zeros,
+  Cell, Field, Patch, patch_at, cell_at, cell_count, columns, east_of, latitude_of, north_of,
+  row_of, rows, south_of, west_of, zeros,
 }
 import ./spin { Spin, deflection }
 import ./water { Coast, Crossings, Water }
@@ -58,8 +58,20 @@ inline fn is_open(is_sea: Coast, cell: Cell, neighbor: Cell) -> Bool {
   is_sea[cell] and is_sea[neighbor] and cell != neighbor
 }
 
+// No current runs into land, out of it or over a pole.
+pub spec fn Currents.is_stopped_by(self, coast: Coast) -> Bool {
+  every cell in 0..cell_count { @is_stopped_at(coast, cell) }
+}
+
+spec fn Currents.is_stopped_at(self, coast: Coast, cell: Cell) -> Bool {
+  (@east[cell] == 0 or (coast[cell] and coast[east_of(cell)]))
+    and (@south[cell] == 0 or (coast[cell] and coast[south_of(cell)] and row_of(cell) < rows - 1))
+}
+
 // Stills the sides that new land has closed.
 pub fn Currents.stop_at(edit self, coast: Coast) {
+  claim @is_stopped_by(coast)
+
   for cell in 0..cell_count {
     if not is_open(coast, cell, east_of(cell)) { @east[cell] = 0 }
     if not is_open(coast, cell, south_of(cell)) { @south[cell] = 0 }
@@ -101,6 +113,8 @@ inline fn downhill(depth: i32, next_depth: i32, mean_depth: F32) -> F32 {
 
 // A current carries its own momentum downstream, which is what makes it meander and shed eddies.
 pub fn Currents.carry_along(edit self, before: Currents, is_sea: Coast) {
+  claim @is_stopped_by(is_sea)
+
   for row in 0..rows {
     for column in 0..columns {
       cells = patch_at(column, row)

@@ -4,7 +4,7 @@ import ./currents { Currents }
 import ./grid { Cell, Field, cell_count, east_of, north_of, rows, south_of, west_of }
 import ./heat { Heat }
 import ./spin { Spin }
-import ./water { Coast, Crossings, Water }
+import ./water { Coast, Crossings, Water, is_held_by_land, least_sea, sea_count }
 import ./winds { Winds }
 
 // The last three fields are only room to work in, which saves making new lists every hour.
@@ -16,6 +16,9 @@ pub unique type Ocean {
   eastward: Crossings = List.filled(cell_count, 0),
   southward: Crossings = List.filled(cell_count, 0),
 }
+  // Heat, dye and rafts go where the currents do, so those stop at the shore just as the water
+  // does.
+  claim @currents.is_stopped_by(@water.is_sea)
 
 // The ocean at one moment. A height is measured from the mean sea level, as a share of the mean
 // depth, and `usual_degrees` has the mean temperature of each row.
@@ -27,12 +30,18 @@ export fn Ocean.new() -> Ocean { Ocean {} }
 
 // Returns false, and changes nothing, if the coast leaves too little sea.
 export fn Ocean.reshape(edit self, coast: Coast) -> Bool {
+  claim result == (sea_count(coast) >= least_sea)
+  claim if result { @water.is_sea == coast } else { identical(self, old self) }
+
   if not @water.reshape(coast) { return false }
   @currents.stop_at(coast)
   true
 }
 
 export fn Ocean.advance(edit self, hours: u16, winds: Winds, spin: Spin) {
+  claim @water.is_sea == old @water.is_sea
+  claim is_held_by_land(@water.is_sea, old @water, @water)
+
   for _ in 0..hours {
     @currents.accelerate(@water, winds, spin)
     @spare_currents.carry_along(@currents, @water.is_sea)

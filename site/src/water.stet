@@ -49,14 +49,19 @@ spec fn water_in(depths: [i32], region: [Bool]) -> Int {
     .sum(cell => if region.get(cell) == true { Int(depths.get(cell) else 0) } else { 0 })
 }
 
+// No water has crossed land. Any part of the world that land walls off has just what it had.
+pub spec fn is_held_by_land(is_sea: [Bool], before: Water, after: Water) -> Bool {
+  every region: List<Bool> {
+    if is_walled_off(is_sea, region) {
+      water_in(after.depths, region) == water_in(before.depths, region)
+    }
+  }
+}
+
 // Passes water between neighbors, through each cell's east side and its south side.
 pub fn Water.flow(edit self, eastward: Crossings, southward: Crossings) {
   claim @is_sea == old @is_sea
-
-  // No water crosses land. Any part of the world that land walls off keeps just what it had.
-  claim every region: List<Bool> {
-    if is_walled_off(@is_sea, region) { water_in(@depths, region) == water_in(old @depths, region) }
-  }
+  claim is_held_by_land(@is_sea, old self, self)
 
   for cell in 0..cell_count {
     @pass(cell, east_of(cell), eastward[cell])
