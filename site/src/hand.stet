@@ -16,6 +16,16 @@ pub type Hand { pub readonly at: Vec2? = none, pub readonly drag: Drag? = none }
 pub fn Hand.new() -> Hand { Hand {} }
 
 pub fn Hand.obey(edit self, order: Order, settings: Settings, edit world: World) {
+  // The GPU paints the land again only when the version changes.
+  claim world.coast_version >= old world.coast_version
+  claim world.coast_version > old world.coast_version
+    or world.drawing.coast == old world.drawing.coast
+
+  // Only a new coast or a new map shares the water out again.
+  claim if world.drawing.coast == old world.drawing.coast and order is not :open(_, _) {
+    identical(world.its_water(), old world.its_water())
+  }
+
   // Anything but a move ends a drag, so that Undo in the middle of one takes back just that.
   ended_at = if order is :move(_) { none } else { @end_drag(edit world) }
   match order {

@@ -25,6 +25,10 @@ pub unique type Ocean {
 pub data Survey { currents: Currents, degrees: Field, heights: Field, usual_degrees: List<F32> }
   where usual_degrees.size == rows
 
+// For other modules' claims, since their code can't look inside the Wasm.
+pub spec fn Ocean.its_water(self) -> Water { @water }
+pub spec fn Ocean.its_currents(self) -> Currents { @currents }
+
 // An ocean at rest, with no land.
 export fn Ocean.new() -> Ocean { Ocean {} }
 
@@ -53,6 +57,8 @@ export fn Ocean.advance(edit self, hours: u16, winds: Winds, spin: Spin) {
 }
 
 export fn Ocean.survey(self) -> Survey {
+  claim identical(result.currents, @currents)
+
   mean_depth = F32(@water.mean_depth())
   Survey {
     currents: @currents,

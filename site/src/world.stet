@@ -11,7 +11,7 @@ import ./ocean { Ocean, Survey }
 import ./places { cell_under }
 import ./rafts { Pigment, Raft }
 import ./spin { Spin }
-import ./water { Coast }
+import ./water { Coast, Water, is_held_by_land }
 import ./winds { Winds }
 
 // A new map gets this many hours at once, so that its first picture isn't of still water.
@@ -45,6 +45,12 @@ pub unique type World {
   pourings: Int = 0,
   unspent: F32 = 0,
 }
+  // The coast that's drawn is the one that holds the water.
+  claim @drawing.coast == @ocean.its_water().is_sea
+  // The currents that are shown, and that rafts and canoes meet, are the ocean's present ones.
+  claim identical(@survey.currents, @ocean.its_currents())
+
+pub spec fn World.its_water(self) -> Water { @ocean.its_water() }
 
 pub fn World.new(drawing: Drawing) -> World {
   ocean = stirred_ocean(drawing, spin.usual)
@@ -78,6 +84,9 @@ fn stirred_ocean(drawing: Drawing, spin: Spin) -> Ocean {
 }
 
 pub fn World.advance(edit self, hours: F32, spin: Spin) {
+  claim identical(@drawing, old @drawing)
+  claim is_held_by_land(@drawing.coast, old @its_water(), @its_water())
+
   for edit raft in @rafts { raft.drift(@survey.currents, @drawing.coast, hours) }
   @rafts.retain(raft => raft.is_afloat(@drawing.coast))
   @voyage.paddle(hours)
@@ -138,12 +147,13 @@ pub fn World.review_voyage(edit self, paddling: Paddling, take fresh: Plan?) -> 
 
 pub fn World.open(edit self, page: atlas.Page, seed: u16, spin: Spin) {
   before = replace(edit @drawing, from_atlas(page, seed))
-  @remember(before)
   @ocean = stirred_ocean(@drawing, spin)
+  @survey = @ocean.survey()
+  @notice_new_coast()
+  @remember(before)
   @hours = head_start
   @rinse()
   @set_the_scene()
-  @notice_new_coast()
 }
 
 // A stroke that would leave too little sea does nothing but set `is_sea_full`.
@@ -158,6 +168,7 @@ pub fn World.paint(edit self, stroke: Stroke, is_sea: Bool) {
 
   @drawing.coast = coast
   @drawing.harbors.follow_coast(coast)
+  @survey = @ocean.survey()
   @notice_new_coast()
 }
 
@@ -166,7 +177,6 @@ pub fn World.set_winds(edit self, winds: Winds) { @drawing.winds = winds }
 fn World.notice_new_coast(edit self) {
   @is_sea_full = false
   @coast_version += 1
-  @survey = @ocean.survey()
 }
 
 // Makes an earlier drawing the next thing that `undo` goes back to, unless nothing has changed.
@@ -175,14 +185,22 @@ pub fn World.remember(edit self, take before: Drawing) {
 }
 
 pub fn World.undo(edit self) {
-  if @history.undo(edit @drawing) { @return_to_coast() }
+  var drawing = copy @drawing
+  if @history.undo(edit drawing) { @return_to(drawing) }
 }
 
 pub fn World.redo(edit self) {
-  if @history.redo(edit @drawing) { @return_to_coast() }
+  var drawing = copy @drawing
+  if @history.redo(edit drawing) { @return_to(drawing) }
 }
 
-fn World.return_to_coast(edit self) {
-  if not @ocean.reshape(@drawing.coast) { panic("an earlier coast had too little sea") }
+// If only the winds or the harbors differ, the water is left as it is.
+fn World.return_to(edit self, take drawing: Drawing) {
+  if drawing.coast != @drawing.coast and not @ocean.reshape(drawing.coast) {
+    panic("an earlier coast had too little sea")
+  }
+
+  @drawing = drawing
+  @survey = @ocean.survey()
   @notice_new_coast()
 }

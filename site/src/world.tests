@@ -1,5 +1,6 @@
+import random
 import shading { vec2 }
-import ./grid { cell_at }
+import ./grid { cell_at, cell_count, east_of }
 
 fn dab(x: F32, y: F32, radius: F32) -> Stroke {
   Stroke { start: vec2(x, y), span: vec2(0, 0), radius }
@@ -54,4 +55,44 @@ test "dye comes from the harbor that's clicked, from a new one on a bare shore, 
   world.paint(dab(80, 50, 4), false)
   world.advance(0, spin.usual)
   expect world.rafts.size == 2
+}
+
+type Change = raise | dig | open | undo | redo
+
+// It's seen only through the survey, as the page sees it.
+fn World.has_currents_just_at_sea(self) -> Bool {
+  (coast, east) = (@drawing.coast, @survey.currents.east)
+  every cell in 0..cell_count { (east[cell] != 0) == (coast[cell] and coast[east_of(cell)]) }
+}
+
+test "the water follows the coast through any painting, opening, undo and redo" {
+  set_time_limit(240s)
+  var world = World(from_atlas(:twin_seas)), now = 0, rng = random.new(each(1, 2))
+  var coasts: List<Coast> = [world.drawing.coast]
+  for _ in 0..50 {
+    change = Change.all[rng.below(Change.all.size)]
+    stroke = dab(F32(rng.below(224)), 50, 8)
+    before = copy world.drawing
+    match change {
+      :raise => world.paint(stroke, false)
+      :dig => world.paint(stroke, true)
+      :open => world.open(:uncharted, u16(rng.below(3)), spin.usual)
+      :undo => world.undo()
+      :redo => world.redo()
+    }
+
+    if change is :raise | :dig { world.remember(before) }
+    if change is :undo {
+      now = max(now - 1, 0)
+    } else if change is :redo {
+      now = min(now + 1, coasts.size - 1)
+    } else if world.drawing != before {
+      now += 1
+      coasts = coasts[..now] + [world.drawing.coast]
+    }
+
+    expect world.drawing.coast == coasts[now]
+    world.advance(2, spin.usual)
+    expect world.has_currents_just_at_sea()
+  }
 }
