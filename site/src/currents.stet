@@ -9,6 +9,8 @@ import ./spin { Spin, deflection }
 import ./water { Coast, Crossings, Water }
 import ./winds { Winds }
 
+part currents_proof
+
 const gravity: F32 = 0.26
 const wind_grip: F32 = 0.00017
 const viscosity: F32 = 0.005
@@ -83,20 +85,55 @@ pub fn Currents.stop_at(edit self, coast: Coast) {
 // The wind pushes the water, the spin deflects it, and it slides down any slope in the sea. The
 // second loop sees what the first has done, which keeps the spin from adding energy.
 pub fn Currents.accelerate(edit self, water: Water, winds: Winds, spin: Spin) {
+  claim every cell in 0..cell_count {
+    identical(@east[cell], (old self).next_east(water, winds, spin, cell))
+  }
+
+  claim every cell in 0..cell_count {
+    halfway = Currents { east: @east, south: old @south }
+    identical(@south[cell], halfway.next_south(water, winds, spin, cell))
+  }
+
+  @accelerate_east(water, winds, spin)
+  @accelerate_south(water, winds, spin)
+}
+
+fn Currents.accelerate_east(edit self, water: Water, winds: Winds, spin: Spin) {
+  claim identical(@south, old @south)
+  claim every cell in 0..cell_count {
+    identical(@east[cell], (old self).next_east(water, winds, spin, cell))
+  }
+
   mean_depth = F32(water.mean_depth())
   for row in 0..rows {
+    invariant @is_east_done(old self, water, winds, spin, row * columns)
+
     (latitude, push) = (latitude_of(row), winds.at(row).x * wind_grip)
     for column in 0..columns {
+      invariant @is_east_done(old self, water, winds, spin, row * columns + column)
+
       cells = patch_at(column, row)
       if not is_open(water.is_sea, cells.here, cells.east) { continue }
       pull = downhill(water.depths[cells.here], water.depths[cells.east], mean_depth)
       @east[cells.here] += push + pull + deflection(@at_east_side(cells), latitude, spin).x
     }
   }
+}
 
+fn Currents.accelerate_south(edit self, water: Water, winds: Winds, spin: Spin) {
+  claim identical(@east, old @east)
+  claim every cell in 0..cell_count {
+    identical(@south[cell], (old self).next_south(water, winds, spin, cell))
+  }
+
+  mean_depth = F32(water.mean_depth())
   for row in 0..rows {
+    invariant @is_south_done(old self, water, winds, spin, row * columns)
+
     (latitude, push) = (latitude_of(row) - 1, winds.at(row).y * wind_grip)
     for column in 0..columns {
+      invariant @is_south_done(old self, water, winds, spin, row * columns + column)
+
       cells = patch_at(column, row)
       if not is_open(water.is_sea, cells.here, cells.south) { continue }
       pull = downhill(water.depths[cells.here], water.depths[cells.south], mean_depth)

@@ -53,6 +53,7 @@ pub inline fn patch_at(column: Column, row: Row) -> Patch {
   claim result.here == cell_at(column, row)
   claim result.east == east_of(result.here) and result.west == west_of(result.here)
   claim result.north == north_of(result.here) and result.south == south_of(result.here)
+  claim result.northeast == north_of(result.east) and result.southwest == south_of(result.west)
 
   east = if column == columns - 1 { 0 } else { column + 1 }
   west = if column == 0 { columns - 1 } else { column - 1 }

@@ -1,4 +1,4 @@
-import shading { vec2 }
+import shading { Vec2, vec2 }
 import ./brush
 import ./grid { cell_at, column_of, row_of }
 import ./heat { climate }
@@ -67,6 +67,59 @@ test "one wind drives the water to its right in the north, and to its left in th
   right = winds.at(0).perpendicular()
   expect ocean.currents.in_cell(cell_at(7, 20)).dot(right) > 0.0005
   expect ocean.currents.in_cell(cell_at(7, 91)).dot(right) < -0.0005
+}
+
+// A world with no land, some hours after one wind began to blow all over it.
+fn blown(wind: Vec2, hours: u16, spin: Spin) -> Ocean {
+  var ocean = Ocean()
+  ocean.advance(hours, Winds { by_row: List.filled(rows, wind) }, spin)
+  ocean
+}
+
+fn any_wind() -> Vec2 { each(vec2(1, 0), vec2(-1, 0), vec2(0, 1), vec2(0, -1)) }
+
+test "every row veers its own hemisphere's way, right up to the equator, at any spin" {
+  (wind, spin) = (any_wind(), each(-200, -25, 25, 100, 200))
+  ocean = blown(wind, 2, spin)
+
+  // With y running south, this is the right hand of someone who faces downwind.
+  right = vec2(-wind.y, wind.x)
+  for row in 0..rows {
+    veer = ocean.currents.in_cell(cell_at(7, row)).dot(right)
+    expect if (row < 56) == (spin > 0) { veer > 0 } else { veer < 0 }
+  }
+}
+
+test "with no spin, the water goes straight downwind" {
+  wind = any_wind()
+  ocean = blown(wind, 24, 0)
+  for row in 0..rows {
+    flow = ocean.currents.in_cell(cell_at(7, row))
+    expect flow.cross(wind) == 0
+    if 20 <= row < 92 { expect flow.dot(wind) > 0.003 }
+  }
+}
+
+test "if the map is the same on both sides of the equator, the currents are mirror images" {
+  var ocean = Ocean()
+
+  // The water divides evenly among this sea's cells, so it starts out perfectly level.
+  expect ocean.reshape(
+    List.filled_by(cell_count, cell => column_of(cell) < 100 and 6 <= row_of(cell) < 106)
+  )
+  winds = Winds { by_row: Winds.earthlike().by_row.map(wind => vec2(wind.x, 0)) }
+  ocean.advance(100, winds, each(-100, 200))
+  for row in 0..56 {
+    for column in 0..100 {
+      north = ocean.currents.in_cell(cell_at(column, row))
+      south = ocean.currents.in_cell(cell_at(column, 111 - row))
+
+      // Water moves in whole units, and rounding to those comes to about 0.00001.
+      expect (north - vec2(south.x, -south.y)).length() < 0.00004
+    }
+  }
+
+  expect ocean.currents.in_cell(cell_at(50, 46)).length() > 0.005
 }
 
 test "a gale all over a world with no land heaps up the sea, but leaves it smooth" {

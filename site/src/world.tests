@@ -12,6 +12,16 @@ test "parts of an hour add up" {
   expect world.hours == head_start + 2
 }
 
+test "the ocean moves under the drawing's winds, at the spin that's asked for" {
+  var world = World(from_atlas(:blank)), ocean = stirred_ocean(world.drawing, spin.usual)
+  for asked in [-200, 0, 25] {
+    world.set_winds(if asked == 0 { Winds.earthlike() } else { Winds.calm() })
+    world.advance(3, asked)
+    ocean.advance(3, world.drawing.winds, asked)
+    expect world.survey == ocean.survey()
+  }
+}
+
 test "new land stops the water under it, and undo lets it flow again" {
   var world = World(from_atlas(:blank))
   before = copy world.drawing
