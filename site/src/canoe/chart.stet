@@ -1,8 +1,10 @@
 // Where a canoe may go, and how long each leg takes, in the currents of one moment.
 import shading { Vec2, sqrt, vec2 }
 import ../currents { Currents }
-import ../grid { Cell, cell_at, column_of, miles_per_cell, row_of, rows }
+import ../grid { Cell, cell_at, column_of, miles_per_cell, north_of, row_of, rows, west_of }
 import ../water { Coast }
+
+part timing_proof
 
 // The canoe's speed through the water, in hundredths of a knot.
 pub type Paddling = Int where 100 <= it <= 600
@@ -35,6 +37,12 @@ pub table Heading | east: Offset | south: Offset {
   nnw             | -1           | -2
 }
 
+// No direction is missing.
+pub proof fn every_direction_has_a_heading(east: Offset, south: Offset) {
+  require east.abs() == 1 or south.abs() == 1
+  claim Heading.all.any(heading => heading.east == east and heading.south == south)
+}
+
 // A straight run from the middle of one cell to the middle of another.
 pub data Leg { from: Cell, heading: Heading }
 
@@ -44,24 +52,34 @@ pub fn Leg.to(self) -> Cell {
 
 pub fn Leg.span(self) -> Vec2 { vec2(F32(@heading.east), F32(@heading.south)) }
 
-// Whether all the cells of the rectangle that has the leg as its diagonal pass a test. The leg
-// can't touch any others.
-inline fn Leg.stays_in(self, is_allowed: fn(Cell) -> Bool) -> Bool {
-  if not 0 <= row_of(@from) + @heading.south < rows { return false }
-  for down in min(@heading.south, 0)..=max(@heading.south, 0) {
-    for across in min(@heading.east, 0)..=max(@heading.east, 0) {
-      if not is_allowed(cell_at(column_of(@from) + across, row_of(@from) + down)) { return false }
-    }
-  }
-
-  true
-}
-
 // ## Where the canoe may go
 
-// The current in a cell, in hundredths of a knot, rounded up.
-pub fn Chart.strength(self, cell: Cell) -> Int {
-  (@currents.in_cell(cell).length() * (miles_per_cell * 100)).ceil().to_int_clamped(0, 10_000)
+// The current in a cell, in hundredths of a knot, rounded up. The claims allow a hundredth of that
+// for rounding.
+pub fn Chart.strength(self, cell: Cell) -> Strength {
+  claim result == overpowering or is_slower(@flow_in(cell), F64(result) + 0.01)
+  claim not is_slower(@flow_in(cell), F64(result) - 1.01)
+
+  strength_of(@currents.in_cell(cell))
+}
+
+// A flow that's far beyond any canoe, or isn't a number, counts as this.
+const overpowering = 2000
+
+pub type Strength = Int where 0 <= it <= overpowering
+
+fn strength_of(flow: Vec2) -> Strength {
+  claim result == overpowering or is_slower(flow, F64(result) + 0.01)
+  claim not is_slower(flow, F64(result) - 1.01)
+
+  if not (flow.x.abs() <= 1 and flow.y.abs() <= 1) { return overpowering }
+  speed = flow.length() * (miles_per_cell * 100)
+  prove 0 <= speed <= 3000
+  prove (F64(speed) - hundredths_of(flow)).abs() <= 0.005
+  strength = speed.ceil().to_int_clamped(0, overpowering)
+  prove strength == overpowering or F64(strength) == F64(speed.ceil())
+  prove F64(strength) <= F64(speed.ceil())
+  strength
 }
 
 // A passage is planned with a tenth of the canoe's speed in hand, so that it's still good when the
@@ -69,16 +87,47 @@ pub fn Chart.strength(self, cell: Cell) -> Int {
 pub fn strongest_allowed(paddling: Paddling) -> Int { paddling * 9 / 10 }
 
 pub fn Chart.allows(self, leg: Leg) -> Bool {
+  claim result == is_sea_within(self, leg, @paddling * 9 / 10)
   claim if result { is_safe(self, leg) }
 
-  leg.stays_in(cell => @coast[cell] and @strength(cell) <= strongest_allowed(@paddling))
+  @has_sea_within(leg, strongest_allowed(@paddling))
 }
 
 // Whether a leg that was planned earlier can still be paddled.
 pub fn Chart.can_paddle(self, leg: Leg) -> Bool {
+  claim result == is_sea_within(self, leg, @paddling - 1)
   claim if result { is_safe(self, leg) }
 
-  leg.stays_in(cell => @coast[cell] and @strength(cell) < @paddling)
+  @has_sea_within(leg, @paddling - 1)
+}
+
+// It looks at the rectangle that has the leg as its diagonal. The leg can't touch any other cells.
+fn Chart.has_sea_within(self, leg: Leg, most: Int) -> Bool {
+  claim result == is_sea_within(self, leg, most)
+
+  (east, south) = (leg.heading.east, leg.heading.south)
+  if not 0 <= row_of(leg.from) + south < rows { return false }
+  for down in min(south, 0)..=max(south, 0) {
+    invariant every above in min(south, 0)..down {
+      every across in min(east, 0)..=max(east, 0) { is_within(self, leg, across, above, most) }
+    }
+
+    for across in min(east, 0)..=max(east, 0) {
+      invariant every west in min(east, 0)..across { is_within(self, leg, west, down, most) }
+
+      cell = cell_at(column_of(leg.from) + across, row_of(leg.from) + down)
+      prove is_within(self, leg, across, down, most) == (@coast[cell] and @strength(cell) <= most)
+      if not (@coast[cell] and @strength(cell) <= most) { return false }
+    }
+  }
+
+  true
+}
+
+spec fn is_within(chart: Chart, leg: Leg, across: Offset, down: Offset, most: Int) -> Bool {
+  opaque
+  cell = cell_at(column_of(leg.from) + across, row_of(leg.from) + down)
+  chart.coast[cell] and chart.strength(cell) <= most
 }
 
 // The leg touches no land, and no current that the canoe couldn't paddle straight into.
@@ -86,9 +135,36 @@ pub spec fn is_safe(chart: Chart, leg: Leg) -> Bool {
   every down in min(leg.heading.south, 0)..=max(leg.heading.south, 0) {
     every across in min(leg.heading.east, 0)..=max(leg.heading.east, 0) {
       cell = cell_at(column_of(leg.from) + across, row_of(leg.from) + down)
-      chart.coast[cell] and chart.strength(cell) < chart.paddling
+      chart.coast[cell] and is_slower(chart.flow_in(cell), F64(chart.paddling))
     }
   }
+}
+
+// The leg is on the map, and all round it is sea whose strength is no more than `most`.
+pub spec fn is_sea_within(chart: Chart, leg: Leg, most: Int) -> Bool {
+  if not 0 <= row_of(leg.from) + leg.heading.south < rows { return false }
+  every down in min(leg.heading.south, 0)..=max(leg.heading.south, 0) {
+    every across in min(leg.heading.east, 0)..=max(leg.heading.east, 0) {
+      is_within(chart, leg, across, down, most)
+    }
+  }
+}
+
+// The claims work a cell's current out afresh from its four sides, in finer numbers than the
+// code's.
+spec fn Chart.flow_in(self, cell: Cell) -> Vec2 {
+  vec2(
+    (@currents.east[cell] + @currents.east[west_of(cell)]) * 0.5,
+    (@currents.south[cell] + @currents.south[north_of(cell)]) * 0.5,
+  )
+}
+
+spec fn hundredths_of(flow: Vec2) -> F64 {
+  (F64(flow.x) * F64(flow.x) + F64(flow.y) * F64(flow.y)).sqrt() * 2000
+}
+
+spec fn is_slower(flow: Vec2, hundredths: F64) -> Bool {
+  flow.x.abs() <= 1 and flow.y.abs() <= 1 and hundredths_of(flow) < hundredths
 }
 
 // ## How long it takes
@@ -96,10 +172,30 @@ pub spec fn is_safe(chart: Chart, leg: Leg) -> Bool {
 // The canoe aims upstream enough to cancel the current across its way. What's left of its speed is
 // added to the current along its way.
 pub fn Chart.minutes(self, leg: Leg) -> Minutes {
-  flow = (@currents.in_cell(leg.from) + @currents.in_cell(leg.to())) * (0.5 * miles_per_cell)
-  cells = leg.span().length()
-  (along, across) = (flow.dot(leg.span()) / cells, flow.cross(leg.span()) / cells)
-  knots = F32(@paddling) / 100
+  claim if @allows(leg) {
+    is_timed_right(@flow_in(leg.from), @flow_in(leg.to()), leg.heading, @paddling, result)
+  }
+
+  proof if @allows(leg) { ends_are_gentle(self, leg) }
+  minutes_between(@currents.in_cell(leg.from), @currents.in_cell(leg.to()), leg.heading, @paddling)
+}
+
+fn minutes_between(first: Vec2, last: Vec2, heading: Heading, paddling: Paddling) -> Minutes {
+  claim if is_gentle(first, paddling) and is_gentle(last, paddling) {
+    is_timed_right(first, last, heading, paddling, result)
+  }
+
+  flow = (first + last) * (0.5 * miles_per_cell)
+  span = vec2(F32(heading.east), F32(heading.south))
+  cells = span.length()
+  (along, across) = (flow.dot(span) / cells, flow.cross(span) / cells)
+  knots = F32(paddling) / 100
   over_ground = along + sqrt(max(knots * knots - across * across, 0))
-  (cells * (miles_per_cell * 60) / max(over_ground, 0.001)).round().to_int_clamped(1, 1_000_000)
+  minutes =
+    (cells * (miles_per_cell * 60) / max(over_ground, 0.001)).round().to_int_clamped(1, 1_000_000)
+  proof if is_gentle(first, paddling) and is_gentle(last, paddling) {
+    rounding_is_small(first, last, heading, paddling)
+  }
+
+  minutes
 }

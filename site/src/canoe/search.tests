@@ -36,6 +36,27 @@ test "the way out and the way home each bend toward the current that helps" {
   expect home.count(leg => row_of(leg.from) > 53) > 35
 }
 
+// The current runs south in the western columns, and north in the eastern ones.
+fn chart_with_columns(west_knots: F32, east_knots: F32) -> Chart {
+  var chart = chart_with(_ => 0)
+  for cell in 0..cell_count {
+    if 30 <= column_of(cell) < 37 { chart.currents.south[cell] = west_knots / 20 }
+    if 43 < column_of(cell) <= 50 { chart.currents.south[cell] = -east_knots / 20 }
+  }
+
+  chart
+}
+
+test "passages north and south each bend toward the current that helps, unless it's too strong" {
+  (north, south) = (cell_at(40, 20), cell_at(40, 80))
+  chart = chart_with_columns(1.5, 1.5)
+  expect (quickest(chart, north, south) else []).count(leg => column_of(leg.from) < 37) > 45
+  expect (quickest(chart, south, north) else []).count(leg => column_of(leg.from) > 43) > 45
+  expect hours(chart_with_columns(1.85, 1.5), (40, 20), (40, 80)) == 600
+  expect hours(chart_with_columns(1.5, 1.85), (40, 80), (40, 20)) == 600
+  expect hours(chart_with_columns(0, 1.85), (40, 50), (60, 50)) is none
+}
+
 test "a narrow current that's too strong bars the way, until the canoe is faster" {
   var chart = chart_with(row => if row == 40 { 2.1 } else { 0 })
   expect hours(chart, (10, 50), (10, 30)) is none

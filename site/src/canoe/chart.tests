@@ -1,0 +1,87 @@
+import ../grid { cell_count }
+
+// An open sea whose current is the same everywhere. It's given in knots.
+fn steady(current: Vec2, paddling: Paddling) -> Chart {
+  Chart {
+    currents: Currents {
+      east: List.filled(cell_count, current.x / 20),
+      south: List.filled(cell_count, current.y / 20),
+    },
+    coast: List.filled(cell_count, true),
+    paddling,
+  }
+}
+
+const middle = cell_at(50, 50)
+
+test "a current is as strong whichever way it runs" {
+  (east, south) = (each(F32(1), -1), each(F32(1), -1))
+  expect steady(vec2(0, 0), 200).strength(middle) == 0
+  expect steady(vec2(east * 1.234, 0), 200).strength(middle) == 124
+  expect steady(vec2(0, south * 1.234), 200).strength(middle) == 124
+  expect steady(vec2(east * 0.903, south * 1.204), 200).strength(middle) == 151
+}
+
+test "a current through one side counts for half in each of the two cells that share it" {
+  var chart = steady(vec2(0, 0), 200)
+  chart.currents.south[middle] = 0.125
+  chart.currents.east[cell_at(223, 9)] = -0.25
+  expect [49, 50, 51, 52].map(row => chart.strength(cell_at(50, row))) == [0, 125, 125, 0]
+  expect [222, 223, 0, 1].map(column => chart.strength(cell_at(column, 9))) == [0, 250, 250, 0]
+}
+
+test "a current that's out of all bounds, or isn't a number, bars the fastest canoe" {
+  zero: F32 = 0
+  chart = steady(vec2(0, each(1e30, 1 / zero, zero / zero)), 600)
+  expect not chart.can_paddle(Leg { from: middle, heading: :e })
+}
+
+test "a leg is barred by land in its own rectangle, and by no other" {
+  leg = Leg { from: cell_at(0, 50), heading: :wnw }
+  var chart = steady(vec2(0, 0), 200), barring = List<(Int, Int)>()
+  for row in 47..54 {
+    for column in -4..4 {
+      chart.coast[cell_at(column, row)] = false
+      if not chart.allows(leg) { barring.push((column, row)) }
+      chart.coast[cell_at(column, row)] = true
+    }
+  }
+
+  expect barring == [(-2, 49), (-1, 49), (0, 49), (-2, 50), (-1, 50), (0, 50)]
+}
+
+test "no leg goes over a pole" {
+  chart = steady(vec2(0, 0), 200)
+  expect Heading.all.count(heading => chart.allows(Leg { from: cell_at(9, 0), heading })) == 9
+  expect Heading.all.count(heading => chart.allows(Leg { from: cell_at(9, 110), heading })) == 14
+}
+
+// A cell is 20 miles, and the canoe makes 2 knots.
+test "a current that runs south helps a leg south, and slows the others" {
+  chart = steady(vec2(0, 1.2), 200)
+  expect [Heading.s, :n, :e, :w].map(heading => Int(chart.minutes(Leg { from: middle, heading })))
+    == [375, 1500, 750, 750]
+}
+
+// Whether the leg's end is within the canoe's reach of where a raft would be by then.
+fn is_in_reach(heading: Heading, current: Vec2, paddling: Paddling, minutes: F64) -> Bool {
+  east = F64(heading.east) * 20 - F64(current.x) * minutes / 60
+  south = F64(heading.south) * 20 - F64(current.y) * minutes / 60
+  (east * east + south * south).sqrt() <= F64(paddling) / 100 * minutes / 60
+}
+
+type Percent = Int where 0 <= it <= 89
+
+test "a leg's end comes within reach at its time, and not a minute sooner" (
+  paddling: Paddling,
+  percent: Percent,
+  degrees: u16,
+) {
+  current = shading.direction(F32(degrees) * 0.017453) * (F32(paddling * percent) / 10_000)
+  chart = steady(current, paddling)
+  for heading in Heading.all {
+    minutes = F64(chart.minutes(Leg { from: middle, heading }))
+    expect is_in_reach(heading, current, paddling, minutes + 0.6)
+    expect not is_in_reach(heading, current, paddling, minutes - 0.6)
+  }
+}
