@@ -7,12 +7,15 @@ import ./world { World }
 var finished: Plan? = none
 
 pub fn keep_plan_fresh(edit world: World, paddling: Paddling) {
+  claim world.has_right_plan() and world.has_safe_plan(paddling)
+
   (chart, question) = world.review_voyage(paddling, @finished.take()) else return
   start_planning(chart, question)
 }
 
 action start_planning(chart: Chart, question: Question) {
   skip if running
+  proved require chart.paddling == question.paddling
 
   // A page that can't load its worker does the job itself.
   @finished = (await worker.run(() => Plan(chart, question))) else Plan(chart, question)

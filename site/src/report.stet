@@ -32,6 +32,8 @@ pub data Report {
 }
 
 pub fn Report.of(world: World, pointer: Vec2?) -> Report {
+  proved require world.has_right_plan()
+
   Report {
     day: world.hours / 24,
     sea_percent: water.sea_count(world.drawing.coast) * 100 / cell_count,

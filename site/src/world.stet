@@ -135,6 +135,19 @@ pub fn World.pick_harbor(edit self, place: Vec2) {
 // Holds the voyage's plan against the sea as it is now. If a new plan is due, this returns what to
 // make it from.
 pub fn World.review_voyage(edit self, paddling: Paddling, take fresh: Plan?) -> (Chart, Question)? {
+  claim @has_right_plan() and @has_safe_plan(paddling)
+  claim identical(@drawing, old @drawing) and identical(@ocean, old @ocean)
+  claim if result is some((chart, question)) {
+    identical(chart, @present_chart(paddling))
+      and question.paddling == paddling
+      and @voyage.is_asked_by(question, @drawing.harbors)
+  }
+
+  // It goes on asking until the plan is for the present coast, speed and watch.
+  claim if result is none {
+    @voyage.plan?.question == @voyage.question(@drawing.harbors, paddling, @coast_version, @hours)
+  }
+
   @voyage.follow_harbors(@drawing.harbors)
   chart = Chart { currents: @survey.currents, coast: @drawing.coast, paddling }
   question = @voyage.question(@drawing.harbors, paddling, @coast_version, @hours)
@@ -142,6 +155,17 @@ pub fn World.review_voyage(edit self, paddling: Paddling, take fresh: Plan?) -> 
   if question == @voyage.plan?.question { return none }
   (chart, try question)
 }
+
+// This is the ocean's own coast and currents, and not the copies that the code goes by.
+spec fn World.present_chart(self, paddling: Paddling) -> Chart {
+  Chart { currents: @ocean.its_currents(), coast: @its_water().is_sea, paddling }
+}
+
+pub spec fn World.has_safe_plan(self, paddling: Paddling) -> Bool {
+  @voyage.is_safe_on(@present_chart(paddling))
+}
+
+pub spec fn World.has_right_plan(self) -> Bool { @voyage.joins_its_harbors(@drawing.harbors) }
 
 // ## Drawing on it
 

@@ -1,6 +1,8 @@
 import random
 import shading { vec2 }
-import ./grid { cell_at, cell_count, east_of }
+import ./canoe/passage { Passage }
+import ./grid { Cell, cell_at, cell_count, east_of }
+import ./places { middle_of }
 
 fn dab(x: F32, y: F32, radius: F32) -> Stroke {
   Stroke { start: vec2(x, y), span: vec2(0, 0), radius }
@@ -105,4 +107,59 @@ test "the water follows the coast through any painting, opening, undo and redo" 
     world.advance(2, spin.usual)
     expect world.has_currents_just_at_sea()
   }
+}
+
+// Does the navigator's job at once.
+fn World.planned(edit self, paddling: Paddling) -> Plan? {
+  if @review_voyage(paddling, none) is some((chart, question)) {
+    expect @review_voyage(paddling, Plan(chart, question)) is none
+  }
+
+  @voyage.plan
+}
+
+fn ends(passage: Passage?) -> (Cell?, Cell?) {
+  (passage?.legs.first()?.from, passage?.legs.last()?.to())
+}
+
+test "the plan runs out from the harbor that's picked first, and home from the second" {
+  var world = World(from_atlas(:twin_seas))
+  (first, second) = (copy world.drawing.harbors.all[3], copy world.drawing.harbors.all[0])
+  expect world.planned(300) is not none
+  world.pick_harbor(first.place())
+  expect world.planned(300) is none
+  world.pick_harbor(second.place())
+  plan = world.planned(300)
+  expect ends(plan?.out) == (first.cell, second.cell)
+    and ends(plan?.home) == (second.cell, first.cell)
+}
+
+test "land across a passage withdraws it at once, and the next goes round it" {
+  var world = World(from_atlas(:twin_seas))
+  stale = world.planned(200)
+  legs = stale?.out?.legs else []
+  crossed = legs[legs.size / 2].from
+  before = copy world.drawing
+  world.paint(Stroke { start: middle_of(crossed), span: vec2(0, 0), radius: 1 }, false)
+  world.remember(before)
+
+  // It's the same if the old plan has only now come back from the worker.
+  expect world.review_voyage(200, each(none, stale)) is not none and world.voyage.plan is none
+  detour = world.planned(200)?.out?.legs else []
+  expect not detour.is_empty() and detour.all(leg => leg.from != crossed)
+
+  // The detour is still safe once the land is undone, so it stands until there's a better one.
+  world.undo()
+  expect world.review_voyage(200, none) is not none and world.voyage.plan?.out?.legs == detour
+}
+
+test "a slower canoe loses a passage that it can't paddle, and a faster one gets a new plan" {
+  var world = World(from_atlas(:great_basin))
+  world.advance(500, spin.usual)
+  world.pick_harbor(vec2(24, 36))
+  world.pick_harbor(vec2(69, 38))
+  at_five_knots = world.planned(500)?.out?.hours() else 0
+  expect world.review_voyage(600, none) is not none and world.voyage.plan is not none
+  expect 0 < (world.planned(600)?.out?.hours() else 0) < at_five_knots
+  expect world.review_voyage(100, none) is not none and world.voyage.plan is none
 }

@@ -4,13 +4,16 @@ import ./chart { Chart, Heading, Leg, is_safe }
 
 part search_proof
 
-// The legs are all allowed, and lead one after another from the start to the goal.
-pub spec fn is_passage(chart: Chart, legs: [Leg], start: Cell, goal: Cell) -> Bool {
+// The legs lead one after another from the start to the goal.
+pub spec fn is_route(legs: [Leg], start: Cell, goal: Cell) -> Bool {
   last = legs.last() else return start == goal
   legs[0].from == start
     and last.to() == goal
     and (every i in 1..legs.size { legs[i - 1].to() == legs[i].from })
-    and (every leg in legs { chart.allows(leg) })
+}
+
+pub spec fn is_passage(chart: Chart, legs: [Leg], start: Cell, goal: Cell) -> Bool {
+  is_route(legs, start, goal) and every leg in legs { chart.allows(leg) }
 }
 
 pub spec fn duration(chart: Chart, legs: [Leg]) -> Int { legs.sum(leg => chart.minutes(leg)) }

@@ -1,8 +1,10 @@
 // A canoe that plies between two harbors. Its plan is made again every few days, as the currents
 // shift, and is withdrawn at once if they make it unsafe.
+import ../grid { Cell }
 import ../harbors { Harbors }
 import ./chart { Chart, Paddling, is_safe }
 import ./passage { Passage, Plan, Question }
+import ./search { is_route }
 
 const hours_between_plans = 72
 
@@ -34,6 +36,13 @@ pub fn Voyage.question(
   coast_version: Int,
   hours: Int,
 ) -> Question? {
+  claim if result is some(asked) { @is_asked_by(asked, harbors) and asked.paddling == paddling }
+  claim (result is not none)
+    == (@from is some(from)
+      and @to is some(to)
+      and harbors.all.any(harbor => harbor.id == from)
+      and harbors.all.any(harbor => harbor.id == to))
+
   (from, to) = (try harbors.get(try @from), try harbors.get(try @to))
   Question {
     start: from.cell,
@@ -47,8 +56,17 @@ pub fn Voyage.question(
 // Takes up a plan that has just been made, if there's one, and drops any that's no longer good.
 pub fn Voyage.review(edit self, chart: Chart, question: Question?, take fresh: Plan?) {
   // Whenever the plan was made, it has no land and no overpowering current on this chart.
-  claim if @plan is some(plan) {
-    is_all_safe(chart, plan.out) and is_all_safe(chart, plan.home)
+  claim @is_safe_on(chart)
+  claim if @plan is some(plan) { has_ends_of(plan, question) }
+  claim @from == old @from and @to == old @to
+
+  // The newest plan is kept for as long as it's good.
+  claim if (if fresh is none { old @plan } else { fresh }) is some(newest) {
+    if has_ends_of(newest, question)
+        and is_passable(chart, newest.out)
+        and is_passable(chart, newest.home) {
+      identical(@plan, some(newest))
+    }
   }
 
   if fresh is not none { @plan = fresh }
@@ -56,6 +74,46 @@ pub fn Voyage.review(edit self, chart: Chart, question: Question?, take fresh: P
   has_same_ends = question?.start == plan.question.start and question?.goal == plan.question.goal
   if not (has_same_ends and can_paddle(chart, plan.out) and can_paddle(chart, plan.home)) {
     @plan = none
+  }
+}
+
+pub spec fn Voyage.is_safe_on(self, chart: Chart) -> Bool {
+  if @plan is some(plan) {
+    is_all_safe(chart, plan.out) and is_all_safe(chart, plan.home)
+  }
+}
+
+// If there's a plan, it runs out from the harbor that was picked first to the other, and home
+// again.
+pub spec fn Voyage.joins_its_harbors(self, harbors: Harbors) -> Bool {
+  if @plan is some(plan) {
+    @is_asked_by(plan.question, harbors)
+      and runs(plan.out, plan.question.start, plan.question.goal)
+      and runs(plan.home, plan.question.goal, plan.question.start)
+  }
+}
+
+pub spec fn Voyage.is_asked_by(self, question: Question, harbors: Harbors) -> Bool {
+  is_harbor_at(harbors, @from, question.start) and is_harbor_at(harbors, @to, question.goal)
+}
+
+spec fn is_harbor_at(harbors: Harbors, id: Int?, cell: Cell) -> Bool {
+  any harbor in harbors.all { id == harbor.id and harbor.cell == cell }
+}
+
+spec fn runs(passage: Passage?, start: Cell, goal: Cell) -> Bool {
+  if passage is some(found) { is_route(found.legs, start, goal) }
+}
+
+spec fn has_ends_of(plan: Plan, question: Question?) -> Bool {
+  question is some(asked)
+    and asked.start == plan.question.start
+    and asked.goal == plan.question.goal
+}
+
+spec fn is_passable(chart: Chart, passage: Passage?) -> Bool {
+  if passage is some(found) {
+    every leg in found.legs { chart.can_paddle(leg) }
   }
 }
 

@@ -18,6 +18,10 @@ fn still_sea() -> Chart {
 
 fn Voyage.asked(self, hours: Int = 0) -> Question? { @question(harbors(), 200, 0, hours) }
 
+fn Voyage.is_unplanned(self, from: Int?, to: Int?) -> Bool {
+  @from == from and @to == to and @plan is none and @progress == 0
+}
+
 fn planned() -> Voyage {
   var voyage = Voyage { from: 0, to: 1 }
   question = voyage.asked() else panic("both harbors are open")
@@ -33,7 +37,7 @@ test "two harbors make a voyage, and a third begins another" {
   voyage.pick(0)
   expect voyage.asked()?.start == cell_at(20, 50) and voyage.asked()?.goal == cell_at(10, 50)
   voyage.pick(0)
-  expect voyage == Voyage { from: 0 }
+  expect voyage.is_unplanned(0, none)
 }
 
 test "a new plan is wanted every three days, and the old one stands meanwhile" {
@@ -73,5 +77,5 @@ test "the canoe paddles out in 100 hours, turns for home and then sets out again
 test "a voyage ends when one of its harbors closes" {
   var voyage = planned()
   voyage.follow_harbors(Harbors { all: harbors().all[..1] })
-  expect voyage == Voyage()
+  expect voyage.is_unplanned(none, none)
 }
