@@ -3,7 +3,7 @@ import shading { Vec2 }
 import ./currents { Currents }
 import ./grid { miles_per_cell }
 import ./places { cell_under, distance, wrapped }
-import ./water { Coast }
+import ./water { Coast, is_open_between, is_same_sea }
 
 const pouring_hours: F32 = 30 * 24
 const life_hours: F32 = 365 * 24
@@ -34,14 +34,18 @@ pub fn Raft.is_pouring(self) -> Bool { @hours < pouring_hours }
 // A raft is gone after a year, or once land has been painted over it.
 pub fn Raft.is_afloat(self, coast: Coast) -> Bool { @hours < life_hours and coast[cell_under(@at)] }
 
-// It goes at most an hour at a time, which is too short to step over a cell of land.
+// It goes at most an hour at a time, which takes it no farther than the next cell.
 pub fn Raft.drift(edit self, currents: Currents, coast: Coast, hours: F32) {
+  // Whatever the currents do, it never goes aground or crosses land.
+  claim coast[cell_under(@at)] == coast[cell_under(old @at)]
+  claim is_same_sea(coast, cell_under(old @at), cell_under(@at))
+
   steps = hours.ceil().to_int_clamped(0, 1000)
   for _ in 0..steps {
     step_hours = hours / F32(steps)
     halfway = @at + currents.at(@at) * (step_hours / 2)
     next = wrapped(@at + currents.at(halfway) * step_hours)
-    if coast[cell_under(next)] { @move_to(next) }
+    if is_open_between(coast, cell_under(@at), cell_under(next)) { @move_to(next) }
   }
 
   @hours += hours

@@ -1,5 +1,6 @@
 import shading { vec2 }
 import ./grid { cell_count, column_of, zeros }
+import ./places { offset }
 
 fn eastward(speed: F32) -> Currents {
   Currents { east: List.filled(cell_count, speed), south: zeros() }
@@ -18,6 +19,35 @@ test "a raft stops at the thinnest wall, even in a current that doesn't" {
   wall: Coast = List.filled_by(cell_count, cell => column_of(cell) != 25)
   raft.drift(eastward(currents.top_speed), wall, 200)
   expect 24 < raft.at.x < 25 and raft.is_afloat(wall)
+}
+
+fn flowing(flow: Vec2) -> Currents {
+  Currents { east: List.filled(cell_count, flow.x), south: List.filled(cell_count, flow.y) }
+}
+
+// The raft starts three cells from a corner where two of the wall's cells meet, and heads for it.
+test "a raft doesn't slip between the corners of a slanting wall, but goes through a gap in it" {
+  (east, south) = (each(1, -1), each(1, -1))
+  corner = vec2(each(F32(50), 0), 50)
+  var wall: Coast = List.filled(cell_count, true)
+  way = vec2(F32(east), F32(south))
+  along = vec2(way.x, -way.y)
+  for k in -9..9 { wall[cell_under(corner + along * (F32(k) + 0.5))] = false }
+
+  var raft = Raft("Avanui", :rose, corner - way * 3.1)
+  raft.drift(flowing(way * 0.3), wall, 20)
+  expect -0.7 < offset(corner, raft.at).dot(way) < 0
+
+  wall[cell_under(corner + along * each(F32(0.5), -0.5))] = true
+  raft.drift(flowing(way * 0.3), wall, 10)
+  expect offset(corner, raft.at).dot(way) > 5
+}
+
+test "a raft that land is painted over stays under it" {
+  var raft = Raft("Avanui", :rose, vec2(25.9, 30))
+  wall: Coast = List.filled_by(cell_count, cell => column_of(cell) != 25)
+  raft.drift(eastward(0.2), wall, 3)
+  expect not raft.is_afloat(wall)
 }
 
 test "the dye runs out after a month, and the raft after a year" {

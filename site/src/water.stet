@@ -1,6 +1,6 @@
 // How much water is in each cell, in whole units so that none is lost to rounding. Other modules
 // can only change it by the methods here, so these rules hold whatever the winds and brushes do.
-import ./grid { Cell, cell_count, east_of, south_of }
+import ./grid { Cell, cell_at, cell_count, column_of, east_of, row_of, south_of }
 
 // This is how deep the ocean is when there's no land at all.
 pub const open_sea_depth = 80_000
@@ -83,6 +83,29 @@ inline fn Water.pass(edit self, from: Cell, to: Cell, amount: i32) {
   moved = amount.clamp(-@depths[to], @depths[from])
   @depths[from] -= moved
   @depths[to] += moved
+}
+
+// ## What floats on it
+
+// No land walls one of the cells off from the other.
+pub spec fn is_same_sea(coast: Coast, a: Cell, b: Cell) -> Bool {
+  every region: List<Bool> {
+    if is_walled_off(coast, region) { region[a] == region[b] }
+  }
+}
+
+// Whether two cells of sea are the same, share a side, or share a corner that there's a way round.
+pub fn is_open_between(coast: Coast, from: Cell, to: Cell) -> Bool {
+  claim if result { coast[from] and coast[to] and is_same_sea(coast, from, to) }
+
+  corners = [cell_at(column_of(to), row_of(from)), cell_at(column_of(from), row_of(to))]
+  coast[from]
+    and coast[to]
+    and corners.any(via => coast[via] and touches(from, via) and touches(via, to))
+}
+
+fn touches(a: Cell, b: Cell) -> Bool {
+  a == b or a == east_of(b) or b == east_of(a) or a == south_of(b) or b == south_of(a)
 }
 
 // ## Redrawing the coast

@@ -1,5 +1,3 @@
-import ./grid { cell_at, column_of }
-
 fn crossing(cell: Cell, amount: i32) -> Crossings {
   List.filled_by(cell_count, other => if other == cell { amount } else { 0 })
 }

@@ -11,7 +11,7 @@ import ./ocean { Ocean, Survey }
 import ./places { cell_under }
 import ./rafts { Pigment, Raft }
 import ./spin { Spin }
-import ./water { Coast, Water, is_held_by_land }
+import ./water { Coast, Water, is_held_by_land, is_same_sea }
 import ./winds { Winds }
 
 // A new map gets this many hours at once, so that its first picture isn't of still water.
@@ -86,6 +86,13 @@ fn stirred_ocean(drawing: Drawing, spin: Spin) -> Ocean {
 pub fn World.advance(edit self, hours: F32, spin: Spin) {
   claim identical(@drawing, old @drawing)
   claim is_held_by_land(@drawing.coast, old @its_water(), @its_water())
+
+  // Each raft is afloat, and in the same sea as it was.
+  claim every raft in @rafts {
+    @drawing.coast[cell_under(raft.at)] and any before in old @rafts {
+      identical(before.launched_at, raft.launched_at) and is_same_sea(@drawing.coast, cell_under(before.at), cell_under(raft.at))
+    }
+  }
 
   for edit raft in @rafts { raft.drift(@survey.currents, @drawing.coast, hours) }
   @rafts.retain(raft => raft.is_afloat(@drawing.coast))
