@@ -133,6 +133,23 @@ test "dye that's poured against a thin island stays on its own side" {
     and not find_color(tab, (79, 45), (4, 4), is_dyed)
 }
 
+test "dye that's poured against a slanting island stays on its own side" {
+  set_time_limit(480s)
+  tab = open_map()
+  tab.click("Pause")
+  tab.click("Land")
+  tab.type("Brush", "1")
+  drag(tab, (74, 38), (96, 60))
+  tab.click("Dye")
+  tab.click("Rinse the sea")
+  drag(tab, (86, 47), (86, 47))
+  tab.click("Fast forward")
+  skip(tab, 500ms)
+  tab.click("Pause")
+  expect find_color(tab, (85, 43), (4, 4), is_dyed)
+    and not find_color(tab, (79, 48), (4, 4), is_dyed)
+}
+
 test "a harbor's name is on its shore, and pours dye from it" {
   set_time_limit(480s)
   tab = open_map()
