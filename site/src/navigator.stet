@@ -15,6 +15,7 @@ pub fn keep_plan_fresh(edit world: World, paddling: Paddling) {
 
 action start_planning(chart: Chart, question: Question) {
   skip if running
+
   proved require chart.paddling == question.paddling
 
   // A page that can't load its worker does the job itself.

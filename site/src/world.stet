@@ -90,7 +90,8 @@ pub fn World.advance(edit self, hours: F32, spin: Spin) {
   // Each raft is afloat, and in the same sea as it was.
   claim every raft in @rafts {
     @drawing.coast[cell_under(raft.at)] and any before in old @rafts {
-      identical(before.launched_at, raft.launched_at) and is_same_sea(@drawing.coast, cell_under(before.at), cell_under(raft.at))
+      identical(before.launched_at, raft.launched_at)
+        and is_same_sea(@drawing.coast, cell_under(before.at), cell_under(raft.at))
     }
   }
 

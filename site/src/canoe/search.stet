@@ -19,6 +19,7 @@ pub spec fn is_passage(chart: Chart, legs: [Leg], start: Cell, goal: Cell) -> Bo
 pub spec fn duration(chart: Chart, legs: [Leg]) -> Int { legs.sum(leg => chart.minutes(leg)) }
 
 pub fn quickest(chart: Chart, start: Cell, goal: Cell) -> List<Leg>? {
+  claim terminates
   claim if result is some(legs) { is_passage(chart, legs, start, goal) }
 
   // It never touches land, or a current that's stronger than the canoe can overcome.
@@ -69,6 +70,7 @@ fn earliest_arrivals(chart: Chart, start: Cell) -> Arrivals {
     // No leg from a cell is a shortcut, unless that cell is still in the queue. So once the queue
     // is empty, there are no shortcuts at all.
     invariant every cell in 0..cell_count { is_in_hand(chart, arrivals, queue.items(), cell) }
+    decreases (unreached(arrivals), total_minutes(arrivals), queue.items().size)
 
     next = take_soonest(edit queue) else return arrivals
 
@@ -85,6 +87,7 @@ fn take_soonest(edit queue: Heap<Waiting>) -> Waiting? {
   }
 
   claim if result is none { (old queue).items().is_empty() }
+  claim if result is not none { queue.items().size < (old queue).items().size }
 
   queue.pop(is_sooner)
 }
@@ -104,6 +107,8 @@ fn try_legs(
 
   claim is_traceable(chart, arrivals, start)
   claim every cell in 0..cell_count { is_in_hand(chart, arrivals, queue.items(), cell) }
+  claim is_better(arrivals, old arrivals)
+    or (identical(arrivals, old arrivals) and identical(queue, old queue))
 
   for heading in Heading.all {
     try_leg(chart, edit arrivals, edit queue, Leg { from: from.cell, heading }, from.minutes, start)
@@ -121,6 +126,8 @@ fn try_leg(
 ) {
   proved require is_traceable(chart, arrivals, start) and arrivals[leg.from]?.minutes == departure
   claim is_traceable(chart, arrivals, start) and arrivals[leg.from]?.minutes == departure
+  claim is_better(arrivals, old arrivals)
+    or (identical(arrivals, old arrivals) and identical(queue, old queue))
   claim is_no_shortcut(chart, arrivals, leg)
   claim every other: Leg {
     if is_no_shortcut(chart, old arrivals, other) {

@@ -39,6 +39,21 @@ spec fn is_in_hand(chart: Chart, arrivals: Arrivals, queue: [Waiting], cell: Cel
   is_settled(chart, arrivals, cell) or is_waiting(queue, arrivals, cell)
 }
 
+// The search ends, since a cell is only queued when it's first reached or is reached sooner.
+spec fn is_better(arrivals: Arrivals, before: Arrivals) -> Bool {
+  unreached(arrivals) < unreached(before)
+    or (unreached(arrivals) == unreached(before)
+      and total_minutes(arrivals) < total_minutes(before))
+}
+
+spec fn unreached(arrivals: Arrivals) -> Int { arrivals.count(arrival => arrival is none) }
+
+spec fn total_minutes(arrivals: Arrivals) -> Int {
+  claim result >= 0
+
+  arrivals.sum(arrival => max(arrival?.minutes else 0, 0))
+}
+
 // Once no single leg is a shortcut, no passage is.
 proof fn nothing_is_sooner(chart: Chart, arrivals: Arrivals, legs: [Leg], start: Cell, goal: Cell) {
   require is_reached_by(arrivals, start, 0), is_passage(chart, legs, start, goal)

@@ -41,7 +41,10 @@ pub fn Land.has_size(self, width: Int, height: Int) -> Bool {
 
 // Whether the cell that a place is in is sea.
 pub fn Land.is_sea(self, place: Vec2) -> Bool {
-  @outline.load(wrapped(place).x.to_int_clamped(0, columns - 1), place.y.to_int_clamped(0, rows - 1)).r < 0
+  @outline.load(
+    wrapped(place).x.to_int_clamped(0, columns - 1),
+    place.y.to_int_clamped(0, rows - 1),
+  ).r < 0
 }
 
 // The color of the ground, with the distance inland as its alpha.
