@@ -1,5 +1,6 @@
 import shading { vec2 }
 import ./grid { cell_at, column_of }
+import ./rafts { Raft }
 
 // A continent that's from the west edge of the map to this column.
 fn land_before(column: Int) -> Coast {
@@ -13,6 +14,18 @@ test "a click inland founds a harbor on the nearest shore, and one nearby finds 
   expect harbors.find_or_found(land_before(20), vec2(22, 33), 99) == founded
   expect harbors.all.size == 1 and harbors.all[0].name() == "Avanui"
   expect harbors.all[0].offing(land_before(20)).x.is_near(21.9, 0.01)
+}
+
+test "a raft is launched on the harbor's own side of any land round it" {
+  (column, land) = (each(0, 50, 223), each(0..256))
+  harbor = Harbor { id: 0, cell: cell_at(column, 30) }
+  var coast: Coast = List.filled(cell_count, true)
+  for bit, (east, south) in [(-1, -1), (0, -1), (1, -1), (-1, 0), (1, 0), (-1, 1), (0, 1), (1, 1)] {
+    coast[cell_at(column + east, 30 + south)] = ((land >> bit) & 1) == 0
+  }
+
+  raft = Raft("Avanui", :rose, harbor.offing(coast))
+  expect water.is_open_between(coast, harbor.cell, cell_under(raft.at))
 }
 
 test "there's no harbor in the open sea, or on the ice" {
