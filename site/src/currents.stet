@@ -106,8 +106,6 @@ fn Currents.accelerate_east(edit self, water: Water, winds: Winds, spin: Spin) {
 
   mean_depth = F32(water.mean_depth())
   for row in 0..rows {
-    invariant @is_east_done(old self, water, winds, spin, row * columns)
-
     (latitude, push) = (latitude_of(row), winds.at(row).x * wind_grip)
     for column in 0..columns {
       invariant @is_east_done(old self, water, winds, spin, row * columns + column)
@@ -128,8 +126,6 @@ fn Currents.accelerate_south(edit self, water: Water, winds: Winds, spin: Spin) 
 
   mean_depth = F32(water.mean_depth())
   for row in 0..rows {
-    invariant @is_south_done(old self, water, winds, spin, row * columns)
-
     (latitude, push) = (latitude_of(row) - 1, winds.at(row).y * wind_grip)
     for column in 0..columns {
       invariant @is_south_done(old self, water, winds, spin, row * columns + column)

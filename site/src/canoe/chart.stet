@@ -74,12 +74,8 @@ fn strength_of(flow: Vec2) -> Strength {
 
   if not (flow.x.abs() <= 1 and flow.y.abs() <= 1) { return overpowering }
   speed = flow.length() * (miles_per_cell * 100)
-  prove 0 <= speed <= 3000
   prove (F64(speed) - hundredths_of(flow)).abs() <= 0.005
-  strength = speed.ceil().to_int_clamped(0, overpowering)
-  prove strength == overpowering or F64(strength) == F64(speed.ceil())
-  prove F64(strength) <= F64(speed.ceil())
-  strength
+  speed.ceil().to_int_clamped(0, overpowering)
 }
 
 // A passage is planned with a tenth of the canoe's speed in hand, so that it's still good when the
@@ -108,10 +104,6 @@ fn Chart.has_sea_within(self, leg: Leg, most: Int) -> Bool {
   (east, south) = (leg.heading.east, leg.heading.south)
   if not 0 <= row_of(leg.from) + south < rows { return false }
   for down in min(south, 0)..=max(south, 0) {
-    invariant every above in min(south, 0)..down {
-      every across in min(east, 0)..=max(east, 0) { is_within(self, leg, across, above, most) }
-    }
-
     for across in min(east, 0)..=max(east, 0) {
       invariant every west in min(east, 0)..across { is_within(self, leg, west, down, most) }
 

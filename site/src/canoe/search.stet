@@ -110,8 +110,25 @@ fn try_legs(
   claim is_better(arrivals, old arrivals)
     or (identical(arrivals, old arrivals) and identical(queue, old queue))
 
-  for heading in Heading.all {
+  for tried, heading in Heading.all {
+    // The legs that have been tried are no shortcuts.
+    invariant every i in 0..tried {
+      is_no_shortcut(chart, arrivals, Leg { from: from.cell, heading: Heading.all[i] })
+    }
+
+    // Only this cell is neither settled nor in the queue.
+    invariant every cell in 0..cell_count {
+      cell == from.cell or is_in_hand(chart, arrivals, queue.items(), cell)
+    }
+
     try_leg(chart, edit arrivals, edit queue, Leg { from: from.cell, heading }, from.minutes, start)
+  }
+
+  // Every heading has now been tried.
+  prove every heading: Heading {
+    is_no_shortcut(chart, arrivals, Leg { from: from.cell, heading })
+  } by {
+    prove Heading.all[Int(heading)] == heading by { cases heading }
   }
 }
 

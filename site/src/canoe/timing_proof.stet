@@ -62,7 +62,11 @@ proof fn ends_are_gentle(chart: Chart, leg: Leg) {
   spec most = chart.paddling * 9 / 10
   prove is_within(chart, leg, 0, 0, most)
   prove is_within(chart, leg, leg.heading.east, leg.heading.south, most)
+
+  // The start is one corner of the rectangle that was checked.
   is_gentle_at(chart, leg.from)
+
+  // The end is the opposite corner.
   is_gentle_at(chart, leg.to())
 }
 
@@ -218,7 +222,6 @@ proof fn speed_is_close(
     F64(along + sqrt(max(knots * knots - across * across, 0)))
       - (exact_along + (exact_knots * exact_knots - exact_across * exact_across).sqrt())
   ).abs() <= 8e-4
-  prove across.abs() <= 6.1 and along.abs() <= 6.1 and 0.9 <= knots <= 6.1
 
   spec square = knots * knots - across * across
   prove (F64(square) - (exact_knots * exact_knots - exact_across * exact_across)).abs() <= 5.2e-4
