@@ -18,21 +18,43 @@ To run it:
 
 **The ocean's total water never changes.** This is proved for every way of changing the water, including redrawing the coast. It's also proved that no cell holds less than nothing, and that land holds none. (water.stet)
 
-**No water crosses land.** It's proved that however the water flows, any part of the world that land walls off keeps exactly what it had. That water does move as the currents say is only tested, and so is that rafts and dye stay off the land.
+**No water crosses land.** (water.stet, ocean.stet, world.stet, hand.stet, rafts.stet)
 
-**The spin deflects flow in opposite directions in the two hemispheres.** It's proved that the deflection is to the right of the flow in the north and to its left in the south, that a backward spin swaps them, and that there's none on the equator or without spin. That covers any flow from an inch or two an hour to a cell an hour, which is well over the ocean's limit. That the ocean applies this deflection to each row is only tested. (spin.stet)
+- It's proved that as time goes by, any part of the world that the drawn land walls off keeps exactly the water that it had, and that the current through any side that touches land is zero. Of the mapmaker's orders, only one that changes the coast or opens a map can share the water out again.
+- It's proved that the coast in the drawing is always the one that holds the water, through painting, undo, redo and opening a map, and that each of her orders that changes it tells the GPU so. That a stroke or an undo gives the right coast, and that the GPU then paints it, are only tested.
+- It's proved that a drifting raft never goes aground, or into a sea that land walls off from its own, even by a wall whose cells meet only at their corners.
+- These are only tested: that water and rafts do move as the currents say, that a raft goes round an island and not over it, that it's launched on its harbor's side of the land, and that dye doesn't cross land. Dye is tested against upright, level and slanting walls one cell thick, in short and long frames.
 
-**A suggested passage never uses a current stronger than the canoe can overcome.** It's proved that every cell that a passage touches is sea, and has a current slower than the canoe, even where that current would help. A plan takes a moment to make while the ocean moves on, so it's also checked against the present currents on every frame, and it's proved that no unsafe plan survives that check. Working out a cell's current in knots, and drawing the line along the passage, are only tested. (canoe/)
+**The spin deflects flow in opposite directions in the two hemispheres.** (spin.stet, currents.stet, currents_proof.stet)
 
-**The passage is the quickest.** It's proved that the search finds a passage whenever there's one, that it leads from the start to the goal, and that no other takes fewer minutes. That's among the passages made of allowed legs, in the currents of the moment when it was planned. A leg goes in one of sixteen directions, and is allowed if the water round it is no faster than nine tenths of the canoe's speed. That every such leg is allowed, the time that each takes, and that the search always ends are only tested.
+- It's proved that the deflection is to the right of the flow in the north and to its left in the south, that a backward spin swaps them, and that there's none on the equator or without spin. That covers any flow from an inch or two an hour to a cell an hour, which is well over the ocean's limit.
+- It's proved that speeding the water up adds just the wind's push, the slope's pull and the deflection for that latitude, at every open side. So where the sea is level and calm, a current that runs due north, south, east or west is proved to turn its hemisphere's way, in every row and at every spin.
+- That the turn survives the rest of the hour's step, and that the ocean is given the spin that's chosen, are only tested. The tests look at every row, under four winds, at five spins and with none.
+
+**A suggested passage never uses a current stronger than the canoe can overcome.** (canoe/, world.stet, draw/overlay.stet)
+
+- It's proved that every cell that a passage touches is sea, and has a current slower than the canoe, even where that current would help. A cell's current is the one at its middle, which is the mean of the flows through its opposite sides. The water at one of those sides may be faster.
+- A plan takes a moment to make while the ocean moves on, so it's checked again on every frame. It's proved that the marks for a plan are only ever made when it's safe on the ocean's present coast and currents, at the chosen speed, and that the check keeps a plan that can still be paddled.
+- That the line which is drawn keeps to the passage's cells is only tested.
+
+**The passage is the quickest.** (canoe/, world.stet)
+
+- It's proved that the plan that's shown runs out from the voyage's first harbor to its second, and home again.
+- It's proved that the search always ends, that it finds a passage whenever there's one, and that no other takes fewer minutes. That's among the passages made of allowed legs, in the currents and at the speed that it was planned for. Every plan has such passages, with each leg's own time.
+- A leg goes in one of sixteen directions. It's proved to be allowed exactly when the rectangle round it is sea that's no faster than nine tenths of the canoe's speed, to the hundredth of a knot.
+- It's proved that an allowed leg's time is right to within half a minute plus one percent, for a canoe that holds its line in the mean of the currents at the leg's two ends.
+- It's proved that the world asks for a new plan, from its present coast and currents, until it has one for the present coast, harbors and speed that was asked for within the same three days. Meanwhile the old plan stands if it's safe, with its old times, and so does "No passage".
+- That a click picks the right harbor, that the navigator answers the world's question, and that the page prints the right days are only tested.
 
 Everything else is only tested: the loops and their western currents, heat, harbors, undo, saving, and what the page draws. The page's tests look in the picture for land, ice, warm and cold currents, foam, dye, rafts, wind arrows, both passages, the canoe, striped water and the globe.
+
+The proofs say nothing of a call that panics. One rule is checked at run time, and would panic: that a map which is opened, or brought back by undo or redo, has enough sea. It's tested that each ready-made map has, and that a saved map without it is refused.
 
 ## What the brief left open
 
 - Redrawing the coast isn't a flow. The whole sea, lakes included, rises or sinks in proportion to make room, and so a third of the world has to stay sea.
 - The map's east edge joins its west edge, and its first and last rows are ice.
-- Heat isn't conserved, since the air warms and cools the sea. Dye is only a picture, and fades.
+- Heat isn't conserved, since the air warms and cools the sea. Dye is only a picture. It fades, and what would be carried over land is lost.
 - The physics is a single layer of shallow water, tuned to be lively on a small grid. The miles and days agree with each other, but the planet is smaller and slower than Earth.
 
 ## The code
@@ -43,10 +65,11 @@ It's all in site/src.
 |-|-|
 | grid, places | Cells, and positions among them |
 | water, spin, winds, currents, heat, ocean | The simulation, which runs as Wasm |
-| canoe/ | Legs, the search and its proof, and the voyage |
+| canoe/ | Legs, the search, and the voyage |
 | atlas, brush, harbors, rafts, world | What's on the map |
 | controls, hand, play, navigator, report | From the page's controls to each frame, and back |
 | draw/ | The shaders, starting from scene.stet |
 | app, panels/ | The page |
+| files that end in _proof | What only the prover reads |
 
 The page uses Stet's look, icons, tooltips, shortcuts and extra/undo. It leaves out extra/zoomable, because a drag on the map paints, and the whole map is meant to be in view. It has no toasts or dialogs, since its news is a standing line of text and any change to the map can be undone.
