@@ -28,7 +28,7 @@ To run it:
 **The spin deflects flow in opposite directions in the two hemispheres.** (spin.stet, currents.stet, currents_proof.stet)
 
 - It's proved that the deflection is to the right of the flow in the north and to its left in the south, that a backward spin swaps them, and that there's none on the equator or without spin. That covers any flow from an inch or two an hour to a cell an hour, which is well over the ocean's limit.
-- It's proved that speeding the water up adds just the wind's push, the slope's pull and the deflection for that latitude, at every open side. So where the sea is level and calm, a current that runs due north, south, east or west is proved to turn its hemisphere's way, in every row and at every spin.
+- It's proved that speeding the water up adds just the wind's push, the slope's pull and the deflection for that latitude, at every open side. So where the sea is level and calm, a current that runs due north, south, east or west, at anything from a foot an hour to the ocean's limit, is proved to turn its hemisphere's way, in every row and at every spin.
 - That the turn survives the rest of the hour's step, and that the ocean is given the spin that's chosen, are only tested. The tests look at every row, under four winds, at five spins and with none.
 
 **A suggested passage never uses a current stronger than the canoe can overcome.** (canoe/, world.stet, draw/overlay.stet)

@@ -37,6 +37,10 @@ pub fn Voyage.question(
   hours: Int,
 ) -> Question? {
   claim if result is some(asked) { @is_asked_by(asked, harbors) and asked.paddling == paddling }
+  claim if result is some(asked) {
+    asked.coast_version == coast_version and asked.watch == hours / (3 * 24)
+  }
+
   claim (result is not none)
     == (@from is some(from)
       and @to is some(to)
