@@ -1,6 +1,7 @@
 import random
 import shading { vec2 }
 import ./canoe/passage { Passage }
+import ./canoe/search
 import ./grid { Cell, cell_at, cell_count, east_of }
 import ./places { middle_of }
 
@@ -162,4 +163,19 @@ test "a slower canoe loses a passage that it can't paddle, and a faster one gets
   expect world.review_voyage(600, none) is not none and world.voyage.plan is not none
   expect 0 < (world.planned(600)?.out?.hours() else 0) < at_five_knots
   expect world.review_voyage(100, none) is not none and world.voyage.plan is none
+}
+
+// The current pours round the cape by Sulatai, and is swiftest between two cells.
+test "a passage round a cape meets no water that's as fast as the canoe" {
+  set_time_limit(240s)
+  var world = World(from_atlas(:twin_seas))
+  world.advance(1000, spin.usual)
+  chart = Chart { currents: world.survey.currents, coast: world.drawing.coast, paddling: 175 }
+  for leg in (search.quickest(chart, cell_at(30, 39), cell_at(30, 38)) else []) {
+    halfway = middle_of(leg.from) + leg.span() * 0.5
+    expect chart.currents.at(halfway).length() * 20 < 1.75
+  }
+
+  expect search.quickest(Chart { ..chart, paddling: 250 }, cell_at(30, 39), cell_at(30, 38))
+    is not none
 }
