@@ -2,7 +2,7 @@
 // side, in cells an hour, and a side that touches land is always still.
 import shading { Vec2, floor, vec2 }
 import ./grid {
-  Cell, Field, Patch, patch_at, cell_at, cell_count, columns, east_of, latitude_of, north_of,
+  Cell, Field, Patch, patch_at, patch_of, cell_at, cell_count, columns, east_of, latitude_of, north_of,
   row_of, rows, south_of, west_of, zeros,
 }
 import ./spin { Spin, deflection }
@@ -34,6 +34,22 @@ pub inline fn Currents.in_cell(self, cell: Cell) -> Vec2 {
 // The flow at any place, measured in cells from the northwest corner of the world.
 pub fn Currents.at(self, place: Vec2) -> Vec2 {
   vec2(blend(@east, place - vec2(1, 0.5)), blend(@south, place - vec2(0.5, 1)))
+}
+
+// The flow at the middle of each of a cell's sides, and at each of its corners. Anywhere else in the
+// cell it's a blend of these and the one in the middle, so it's no faster than they are.
+pub fn Currents.round_edge(self, cell: Cell) -> [Vec2; 8] {
+  (west, north) = (west_of(cell), north_of(cell))
+  [
+    @at_east_side(patch_of(cell)), @at_east_side(patch_of(west)),
+    @at_south_side(patch_of(cell)), @at_south_side(patch_of(north)),
+    @at_southeast_corner(cell), @at_southeast_corner(west),
+    @at_southeast_corner(north), @at_southeast_corner(north_of(west)),
+  ]
+}
+
+inline fn Currents.at_southeast_corner(self, cell: Cell) -> Vec2 {
+  vec2(@east[cell] + @east[south_of(cell)], @south[cell] + @south[east_of(cell)]) * 0.5
 }
 
 fn blend(field: Field, at: Vec2) -> F32 {

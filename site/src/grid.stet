@@ -70,6 +70,8 @@ pub inline fn patch_at(column: Column, row: Row) -> Patch {
   }
 }
 
+pub inline fn patch_of(cell: Cell) -> Patch { patch_at(column_of(cell), row_of(cell)) }
+
 // The neighbors really are one step away in the directions that they're named for.
 pub proof fn neighbors_are_adjacent(cell: Cell) {
   claim east_of(cell) == cell_at(column_of(cell) + 1, row_of(cell))

@@ -127,7 +127,7 @@ pub spec fn is_safe(chart: Chart, leg: Leg) -> Bool {
   every down in min(leg.heading.south, 0)..=max(leg.heading.south, 0) {
     every across in min(leg.heading.east, 0)..=max(leg.heading.east, 0) {
       cell = cell_at(column_of(leg.from) + across, row_of(leg.from) + down)
-      chart.coast[cell] and is_slower(chart.flow_in(cell), F64(chart.paddling))
+      chart.coast[cell] and chart.is_all_slower(cell, F64(chart.paddling))
     }
   }
 }
@@ -140,6 +140,12 @@ pub spec fn is_sea_within(chart: Chart, leg: Leg, most: Int) -> Bool {
       is_within(chart, leg, across, down, most)
     }
   }
+}
+
+// The water is slower than this in the middle of the cell, and all round its edge.
+spec fn Chart.is_all_slower(self, cell: Cell, hundredths: F64) -> Bool {
+  is_slower(@flow_in(cell), hundredths)
+    and every flow in @currents.round_edge(cell) { is_slower(flow, hundredths) }
 }
 
 // The claims work a cell's current out afresh from its four sides, in finer numbers than the

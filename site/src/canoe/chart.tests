@@ -1,4 +1,6 @@
+import random
 import ../grid { cell_count }
+import ../places { middle_of }
 
 // An open sea whose current is the same everywhere. It's given in knots.
 fn steady(current: Vec2, paddling: Paddling) -> Chart {
@@ -28,6 +30,29 @@ test "a current through one side counts for half in each of the two cells that s
   chart.currents.east[cell_at(223, 9)] = -0.25
   expect [49, 50, 51, 52].map(row => chart.strength(cell_at(50, row))) == [0, 125, 125, 0]
   expect [222, 223, 0, 1].map(column => chart.strength(cell_at(column, 9))) == [0, 250, 250, 0]
+}
+
+// The currents are drawn at random for each side, and sounded as a raft would meet them.
+test "a cell's strength is that of the swiftest water anywhere in it" (seed: u16, column: u8) {
+  var chart = steady(vec2(0, 0), 200), rng = random.new(seed)
+  cell = cell_at(column, 1 + rng.below(110))
+  for down in -1..=1 {
+    for across in -1..=1 {
+      near = cell_at(column_of(cell) + across, row_of(cell) + down)
+      chart.currents.east[near] = F32(rng.float()) * 0.4 - 0.2
+      chart.currents.south[near] = F32(rng.float()) * 0.4 - 0.2
+    }
+  }
+
+  var swiftest: F32 = 0
+  for down in -4..=4 {
+    for across in -4..=4 {
+      place = middle_of(cell) + vec2(F32(across), F32(down)) / 8
+      swiftest = max(swiftest, chart.currents.at(place).length() * 2000)
+    }
+  }
+
+  expect swiftest - 0.01 <= F32(chart.strength(cell)) <= swiftest + 1.01
 }
 
 test "a current that's out of all bounds, or isn't a number, bars the fastest canoe" {
