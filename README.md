@@ -33,7 +33,7 @@ To run it:
 
 **A suggested passage never uses a current stronger than the canoe can overcome.** (canoe/, world.stet, draw/overlay.stet)
 
-- It's proved that every cell that a passage touches is sea, and has a current slower than the canoe, even where that current would help. A cell's current is the one at its middle, which is the mean of the flows through its opposite sides. The water at one of those sides may be faster.
+- It's proved that every cell that a passage touches is sea, and that the water is slower than the canoe at its middle, on its four sides and at its four corners, even where that current would help. That the flows at the sides and corners are worked out right, and that no water between those nine places is faster, are only tested.
 - A plan takes a moment to make while the ocean moves on, so it's checked again on every frame. It's proved that the marks for a plan are only ever made when it's safe on the ocean's present coast and currents, at the chosen speed, and that the check keeps a plan that can still be paddled.
 - That the line which is drawn keeps to the passage's cells is only tested.
 

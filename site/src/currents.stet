@@ -2,8 +2,8 @@
 // side, in cells an hour, and a side that touches land is always still.
 import shading { Vec2, floor, vec2 }
 import ./grid {
-  Cell, Field, Patch, patch_at, patch_of, cell_at, cell_count, columns, east_of, latitude_of, north_of,
-  row_of, rows, south_of, west_of, zeros,
+  Cell, Field, Patch, patch_at, patch_of, cell_at, cell_count, columns, east_of, latitude_of,
+  north_of, row_of, rows, south_of, west_of, zeros,
 }
 import ./spin { Spin, deflection }
 import ./water { Coast, Crossings, Water }
@@ -36,8 +36,8 @@ pub fn Currents.at(self, place: Vec2) -> Vec2 {
   vec2(blend(@east, place - vec2(1, 0.5)), blend(@south, place - vec2(0.5, 1)))
 }
 
-// The flow at the middle of each of a cell's sides, and at each of its corners. Anywhere else in the
-// cell it's a blend of these and the one in the middle, so it's no faster than they are.
+// The flow at the middle of each of a cell's sides, and at each of its corners. Anywhere else in
+// the cell it's a blend of these and the one in the middle, so it's no faster than they are.
 pub fn Currents.round_edge(self, cell: Cell) -> [Vec2; 8] {
   (west, north) = (west_of(cell), north_of(cell))
   [

@@ -176,6 +176,6 @@ test "a passage round a cape meets no water that's as fast as the canoe" {
     expect chart.currents.at(halfway).length() * 20 < 1.75
   }
 
-  expect search.quickest(Chart { ..chart, paddling: 250 }, cell_at(30, 39), cell_at(30, 38))
+  expect search.quickest(Chart { ..chart, paddling: 300 }, cell_at(30, 39), cell_at(30, 38))
     is not none
 }

@@ -4,6 +4,7 @@ import ../currents { Currents }
 import ../grid { Cell, cell_at, column_of, miles_per_cell, north_of, row_of, rows, west_of }
 import ../water { Coast }
 
+part safety_proof
 part timing_proof
 
 // The canoe's speed through the water, in hundredths of a knot.
@@ -54,13 +55,29 @@ pub fn Leg.span(self) -> Vec2 { vec2(F32(@heading.east), F32(@heading.south)) }
 
 // ## Where the canoe may go
 
-// The current in a cell, in hundredths of a knot, rounded up. The claims allow a hundredth of that
-// for rounding.
+// The swiftest current anywhere in a cell, in hundredths of a knot, rounded up. The claims allow a
+// hundredth of that for rounding.
 pub fn Chart.strength(self, cell: Cell) -> Strength {
-  claim result == overpowering or is_slower(@flow_in(cell), F64(result) + 0.01)
-  claim not is_slower(@flow_in(cell), F64(result) - 1.01)
+  claim result == overpowering or @is_all_slower(cell, F64(result) + 0.01)
+  claim not @is_all_slower(cell, F64(result) - 1.01)
 
-  strength_of(@currents.in_cell(cell))
+  strongest_of(@currents.in_cell(cell), @currents.round_edge(cell))
+}
+
+fn strongest_of(first: Vec2, others: [Vec2]) -> Strength {
+  claim result == overpowering or are_slower(first, others, F64(result) + 0.01)
+  claim not are_slower(first, others, F64(result) - 1.01)
+
+  var strongest = strength_of(first)
+  for at, flow in others {
+    invariant strongest == overpowering or are_slower(first, others[..at], F64(strongest) + 0.01)
+    invariant not are_slower(first, others[..at], F64(strongest) - 1.01)
+
+    proof limits_are_ordered(strongest, strength_of(flow))
+    strongest = max(strongest, strength_of(flow))
+  }
+
+  strongest
 }
 
 // A flow that's far beyond any canoe, or isn't a number, counts as this.
@@ -100,6 +117,9 @@ pub fn Chart.can_paddle(self, leg: Leg) -> Bool {
 // It looks at the rectangle that has the leg as its diagonal. The leg can't touch any other cells.
 fn Chart.has_sea_within(self, leg: Leg, most: Int) -> Bool {
   claim result == is_sea_within(self, leg, most)
+  claim if result and most < @paddling { is_safe(self, leg) }
+
+  proof if is_sea_within(self, leg, most) and most < @paddling { is_safe_within(self, leg, most) }
 
   (east, south) = (leg.heading.east, leg.heading.south)
   if not 0 <= row_of(leg.from) + south < rows { return false }
@@ -144,8 +164,11 @@ pub spec fn is_sea_within(chart: Chart, leg: Leg, most: Int) -> Bool {
 
 // The water is slower than this in the middle of the cell, and all round its edge.
 spec fn Chart.is_all_slower(self, cell: Cell, hundredths: F64) -> Bool {
-  is_slower(@flow_in(cell), hundredths)
-    and every flow in @currents.round_edge(cell) { is_slower(flow, hundredths) }
+  are_slower(@flow_in(cell), @currents.round_edge(cell), hundredths)
+}
+
+spec fn are_slower(first: Vec2, others: [Vec2], hundredths: F64) -> Bool {
+  is_slower(first, hundredths) and every flow in others { is_slower(flow, hundredths) }
 }
 
 // The claims work a cell's current out afresh from its four sides, in finer numbers than the

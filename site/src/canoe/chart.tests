@@ -24,12 +24,12 @@ test "a current is as strong whichever way it runs" {
   expect steady(vec2(east * 0.903, south * 1.204), 200).strength(middle) == 151
 }
 
-test "a current through one side counts for half in each of the two cells that share it" {
+test "a current through one side counts in full for each of the two cells that share it" {
   var chart = steady(vec2(0, 0), 200)
   chart.currents.south[middle] = 0.125
   chart.currents.east[cell_at(223, 9)] = -0.25
-  expect [49, 50, 51, 52].map(row => chart.strength(cell_at(50, row))) == [0, 125, 125, 0]
-  expect [222, 223, 0, 1].map(column => chart.strength(cell_at(column, 9))) == [0, 250, 250, 0]
+  expect [49, 50, 51, 52].map(row => chart.strength(cell_at(50, row))) == [0, 250, 250, 0]
+  expect [222, 223, 0, 1].map(column => chart.strength(cell_at(column, 9))) == [0, 500, 500, 0]
 }
 
 // The currents are drawn at random for each side, and sounded as a raft would meet them.

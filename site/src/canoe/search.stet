@@ -161,9 +161,11 @@ fn try_leg(
 
   known = arrivals[leg.to()]?.minutes
   if known is some(best) and best <= departure { return }
-  if not chart.allows(leg) { return }
   minutes = departure + chart.minutes(leg)
   if known is some(best) and best <= minutes { return }
+
+  // This comes last, since it's the slowest to work out.
+  if not chart.allows(leg) { return }
   arrivals[leg.to()] = Arrival { minutes, leg }
   queue.push(Waiting { minutes, cell: leg.to() }, is_sooner)
 }
