@@ -179,3 +179,12 @@ test "a passage round a cape meets no water that's as fast as the canoe" {
   expect search.quickest(Chart { ..chart, paddling: 300 }, cell_at(30, 39), cell_at(30, 38))
     is not none
 }
+
+test "a raft that's carried against a cape goes on round it" {
+  set_time_limit(240s)
+  var world = World(from_atlas(:twin_seas))
+  world.advance(1000, spin.usual)
+  var raft = Raft("the open sea", :rose, vec2(30.8, 38.05))
+  raft.drift(world.survey.currents, world.drawing.coast, 240)
+  expect raft.miles > 100
+}
