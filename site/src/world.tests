@@ -2,7 +2,7 @@ import random
 import shading { vec2 }
 import ./canoe/passage { Passage }
 import ./canoe/search
-import ./grid { Cell, cell_at, cell_count, east_of }
+import ./grid { Cell, cell_at, cell_count, east_of, west_of }
 import ./places { middle_of }
 
 fn dab(x: F32, y: F32, radius: F32) -> Stroke {
@@ -187,4 +187,25 @@ test "a raft that's carried against a cape goes on round it" {
   var raft = Raft("the open sea", :rose, vec2(30.8, 38.05))
   raft.drift(world.survey.currents, world.drawing.coast, 240)
   expect raft.miles > 100
+}
+
+test "a raft that's launched by any shore keeps up with the water round it" {
+  set_time_limit(240s)
+  var world = World(from_atlas(each(atlas.Page.twin_seas, :archipelago, :uncharted)))
+  (coast, currents) = (world.drawing.coast, world.survey.currents)
+  var rng = random.new(1), laggards = 0
+  for cell in 0..cell_count {
+    if not coast[cell] or (coast[east_of(cell)] and coast[west_of(cell)]) { continue }
+    start = middle_of(cell) + (vec2(F32(rng.float()), F32(rng.float())) - 0.5) * 0.99
+    var raft = Raft("the open sea", :rose, start), water_miles: F32 = 0
+    for _ in 0..240 {
+      water_miles += currents.at(raft.at).length() * 20
+      raft.drift(currents, coast, 1)
+    }
+
+    // Water that only creeps may be too slow to move a raft at all.
+    if raft.miles < water_miles / 2 - 5 { laggards += 1 }
+  }
+
+  expect laggards == 0
 }
