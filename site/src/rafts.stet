@@ -1,5 +1,5 @@
 // Each pouring of dye sets a raft adrift, which goes wherever the water does.
-import shading { Vec2 }
+import shading { Vec2, vec2 }
 import ./currents { Currents }
 import ./grid { miles_per_cell }
 import ./places { cell_under, distance, wrapped }
@@ -44,11 +44,24 @@ pub fn Raft.drift(edit self, currents: Currents, coast: Coast, hours: F32) {
   for _ in 0..steps {
     step_hours = hours / F32(steps)
     halfway = @at + currents.at(@at) * (step_hours / 2)
-    next = wrapped(@at + currents.at(halfway) * step_hours)
-    if is_open_between(coast, cell_under(@at), cell_under(next)) { @move_to(next) }
+    @move_to(slid(coast, @at, currents.at(halfway) * step_hours))
   }
 
   @hours += hours
+}
+
+// Where a step leads. Beside a cape the current runs a little way into the land, so a step that
+// land blocks keeps just its part along the shore.
+fn slid(coast: Coast, from: Vec2, step: Vec2) -> Vec2 {
+  claim coast[cell_under(result)] == coast[cell_under(from)]
+  claim is_same_sea(coast, cell_under(from), cell_under(result))
+
+  for part in [step, vec2(step.x, 0), vec2(0, step.y)] {
+    next = wrapped(from + part)
+    if is_open_between(coast, cell_under(from), cell_under(next)) { return next }
+  }
+
+  from
 }
 
 fn Raft.move_to(edit self, next: Vec2) {

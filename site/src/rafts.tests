@@ -1,4 +1,3 @@
-import shading { vec2 }
 import ./grid { cell_count, column_of, zeros }
 import ./places { offset }
 

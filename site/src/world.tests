@@ -170,14 +170,14 @@ test "a passage round a cape meets no water that's as fast as the canoe" {
   set_time_limit(240s)
   var world = World(from_atlas(:twin_seas))
   world.advance(1000, spin.usual)
-  chart = Chart { currents: world.survey.currents, coast: world.drawing.coast, paddling: 175 }
-  for leg in (search.quickest(chart, cell_at(30, 39), cell_at(30, 38)) else []) {
+  paddling: Paddling = each(175, 300)
+  chart = Chart { currents: world.survey.currents, coast: world.drawing.coast, paddling }
+  legs = search.quickest(chart, cell_at(30, 39), cell_at(30, 38))
+  expect legs is not none or paddling == 175
+  for leg in legs else [] {
     halfway = middle_of(leg.from) + leg.span() * 0.5
-    expect chart.currents.at(halfway).length() * 20 < 1.75
+    expect chart.currents.at(halfway).length() * 2000 < F32(paddling)
   }
-
-  expect search.quickest(Chart { ..chart, paddling: 300 }, cell_at(30, 39), cell_at(30, 38))
-    is not none
 }
 
 test "a raft that's carried against a cape goes on round it" {

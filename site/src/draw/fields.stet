@@ -32,7 +32,7 @@ pub fn Fields.upload(self, survey: Survey) {
   @usual.fill((_, y) => rgba(usual_degrees.items()[y], 0, 0, 0))
 }
 
-// As on the CPU, each speed belongs to a side of its cell, so the flow never leads into land.
+// As on the CPU, each speed belongs to a side of its cell, so the flow stops at a straight shore.
 pub fn Fields.flow(self, place: Vec2) -> Vec2 {
   vec2(
     @cells.sample((place - vec2(0.5, 0)) / world_size).r,
