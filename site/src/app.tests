@@ -62,6 +62,18 @@ test "land can be raised, dug away and brought back" {
   expect is_water(color(tab, 60, 60)) and tab.is_disabled("Redo")
 }
 
+test "a strait that's dug with the finest brush is drawn as water all the way" {
+  set_time_limit(480s)
+  tab = open_map()
+  tab.click("Pause")
+  tab.click("Sea")
+  tab.type("Brush", "1")
+  drag(tab, (17.5, 10), (17.5, 78))
+  for y in [23.5, 24.5, 25.5, 57.5, 68.5, 69.5] {
+    expect is_water(color(tab, 17.5, y)) and is_ground(color(tab, 21.5, y))
+  }
+}
+
 test "a backward spin trades the warm western current for a cold one on the eastern shore" {
   set_time_limit(480s)
   tab = open_map()
