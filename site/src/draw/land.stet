@@ -64,11 +64,16 @@ fn cells_inland(is_sea: gpu.Buffer<u32>, x: Int, y: Int) -> F32 {
   (sqrt(nearest) - 0.5) * (if here == 1 { -1 } else { 1 })
 }
 
-// The drawn shore rounds off the cells' corners, and lies a little out to sea so as to cover them.
 fn inland(outline: g.Texture, place: Vec2) -> F32 {
+  drawn_shore(place, at => outline.sample(at / world_size).r)
+}
+
+// The drawn shore rounds off the cells' corners, and lies a little out to sea so as to cover them.
+// This reads no texture itself, so that a test can run it without a browser.
+fn drawn_shore(place: Vec2, outline_at: pure fn(Vec2) -> F32) -> F32 {
   var sum: F32 = 0
   for corner in [vec2(0.42, 0.2), vec2(-0.2, 0.42), vec2(-0.42, -0.2), vec2(0.2, -0.42)] {
-    sum += outline.sample((place + corner) / world_size).r
+    sum += outline_at(place + corner)
   }
 
   sum / 4 + 0.02 + bumps(place, 0.9, 4) * 0.3 + bumps(place, 0.37, 5) * 0.12
