@@ -21,7 +21,7 @@ To run it:
 **No water crosses land.** (water.stet, ocean.stet, world.stet, hand.stet, rafts.stet)
 
 - It's proved that as time goes by, any part of the world that the drawn land walls off keeps exactly the water that it had, and that the current through any side that touches land is zero. Of the mapmaker's orders, only one that changes the coast or opens a map can share the water out again.
-- It's proved that the coast in the drawing is always the one that holds the water, through painting, undo, redo and opening a map, and that each of her orders that changes it tells the GPU so. That a stroke or an undo gives the right coast, and that the GPU then paints it, are only tested.
+- It's proved that the coast in the drawing is always the one that holds the water, through painting, undo, redo and opening a map, and that each of her orders that changes it tells the GPU so. That a stroke or an undo gives the right coast, and that the GPU then paints it, down to a strait or a rock of one cell, are only tested.
 - It's proved that a drifting raft never goes onto land, or into a sea that land walls off from its own, even by a wall whose cells meet only at their corners.
 - These are only tested: that water and rafts do move as the currents say, that a raft slides round a cape and doesn't stick on it or go over it, that it's launched on its harbor's side of the land, and that dye doesn't cross land. Dye is tested against upright, level and slanting walls one cell thick, in short and long frames.
 

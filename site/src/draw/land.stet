@@ -76,7 +76,12 @@ fn drawn_shore(place: Vec2, outline_at: pure fn(Vec2) -> F32) -> F32 {
     sum += outline_at(place + corner)
   }
 
-  sum / 4 + 0.02 + bumps(place, 0.9, 4) * 0.3 + bumps(place, 0.37, 5) * 0.12
+  rounded = sum / 4 + 0.02 + bumps(place, 0.9, 4) * 0.3 + bumps(place, 0.37, 5) * 0.12
+
+  // It stays within about a quarter of a cell of the true shore, or it would close a narrow strait
+  // and hide a rock.
+  exact = outline_at(place)
+  min(max(rounded, min(exact * 2 - 0.5, 0.5)), max(exact * 2 + 0.5, -0.5))
 }
 
 fn elevation(outline: g.Texture, place: Vec2) -> F32 {
