@@ -42,6 +42,33 @@ test "a harbor follows a shore that moves a little, and closes if it moves far" 
   expect harbors.all.is_empty()
 }
 
+test "a click on one side of a thin wall doesn't give the harbor on the other" {
+  wall: Coast = List.filled_by(cell_count, cell => column_of(cell) != 20)
+  var harbors = Harbors { all: [Harbor { id: 0, cell: cell_at(21, 30) }], next_id: 1 }
+  expect harbors.find_or_found(wall, vec2(19.5, 30.5), 5)?.cell == cell_at(19, 30)
+}
+
+test "each of two harbors that a new shore has brought together can still be clicked" {
+  second = cell_at(10, each(30, 32))
+  var harbors = Harbors {
+    all: [Harbor { id: 0, cell: cell_at(17, 30) }, Harbor { id: 1, cell: second }],
+    next_id: 2,
+  }
+
+  harbors.follow_coast(land_before(15))
+  for id in [0, 1] {
+    place = harbors.get(id)?.place() else panic("both harbors are near the shore")
+    expect harbors.find_or_found(land_before(15), place, 5)?.id == id
+  }
+}
+
+test "a click on land passes over a pond for the sea, and a click in the pond doesn't" {
+  var coast: Coast = land_before(20), harbors = Harbors {}
+  coast[cell_at(14, 30)] = true
+  expect harbors.find_or_found(coast, vec2(15.5, 30.5), 99)?.cell == cell_at(20, 30)
+  expect harbors.find_or_found(coast, vec2(14.5, 30.5), 99)?.cell == cell_at(14, 30)
+}
+
 test "the oldest harbor makes way once there are too many" {
   var harbors = Harbors {}
   for k in 0..=most_harbors {
