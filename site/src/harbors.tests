@@ -1,6 +1,10 @@
+import random
 import shading { vec2 }
+import ./atlas
+import ./brush { Stroke }
 import ./grid { cell_at, column_of }
 import ./rafts { Raft }
+import ./world
 
 // A continent that's from the west edge of the map to this column.
 fn land_before(column: Int) -> Coast {
@@ -77,4 +81,48 @@ test "the oldest harbor makes way once there are too many" {
 
   expect harbors.all.size == most_harbors and harbors.get(0) is none
   expect Set.of(harbors.all.map(harbor => harbor.name())).size == most_harbors
+}
+
+// Says of each cell whether water could get to it from this one.
+fn sea_round(coast: Coast, start: Cell) -> List<Bool> {
+  var is_reached = List.filled(cell_count, false), waiting: List<Cell> = [start]
+  while waiting.pop() is some(cell) {
+    if is_reached[cell] or not coast[cell] { continue }
+    is_reached[cell] = true
+    waiting.extend([east_of(cell), west_of(cell), north_of(cell), south_of(cell)])
+  }
+
+  is_reached
+}
+
+fn place_in_corner(edit rng: random.Rng) -> Vec2 {
+  vec2(F32(rng.float()) * 24, 40 + F32(rng.float()) * 24)
+}
+
+// Thin strokes criss-cross one corner of the map, and wall off pools of every size.
+test "a click gives a harbor on the water that's meant, whatever has been painted" {
+  set_time_limit(240s)
+  var rng = random.new(each(0..6)), coast: Coast = brush.open_sea(), harbors = Harbors {}
+  for _ in 0..30 {
+    (start, end) = (place_in_corner(edit rng), place_in_corner(edit rng))
+    Stroke { start, span: end - start, radius: 1 }.paint(edit coast, rng.below(4) == 0)
+    harbors.follow_coast(coast)
+    for harbor in copy harbors.all {
+      expect harbors.find_or_found(coast, harbor.place(), 5) == harbor
+    }
+
+    place = place_in_corner(edit rng)
+    picked = harbors.find_or_found(coast, place, 999) else continue
+    sea = sea_round(coast, picked.cell)
+    expect if coast[cell_under(place)] { sea[cell_under(place)] } else { sea.count(it => it) >= 60 }
+  }
+}
+
+test "all the harbors of a ready-made map are on one sea" {
+  set_time_limit(240s)
+  page = each(atlas.Page.all)
+  drawing = world.from_atlas(page, if page == :uncharted { u16(each(0..200)) } else { 0 })
+  first = drawing.harbors.all.first() else return
+  sea = sea_round(drawing.coast, first.cell)
+  expect drawing.harbors.all.all(harbor => sea[harbor.cell])
 }
