@@ -8,8 +8,11 @@ import ./water { Coast }
 // Founding another harbor closes the oldest.
 pub const most_harbors = 14
 
-// A place this many cells from a harbor, or fewer, counts as that harbor.
+// A shore this many cells from a harbor, or fewer, counts as that harbor if it's on the same water.
 const harbor_reach: F32 = 4
+
+// Water of fewer cells than this is a pond, which gets a harbor only if it's clicked itself.
+const least_lake = 60
 
 // When the coast is redrawn, a harbor moves up to this many cells to stay on it.
 const farthest_move: F32 = 9
@@ -29,6 +32,8 @@ pub fn Harbor.name(self) -> Text {
 }
 
 pub fn Harbor.place(self) -> Vec2 { middle_of(@cell) }
+
+fn Harbor.distance_to(self, cell: Cell) -> F32 { distance(@place(), middle_of(cell)) }
 
 // A place just outside the harbor, clear of the still water by the shore.
 pub fn Harbor.offing(self, coast: Coast) -> Vec2 {
@@ -51,10 +56,25 @@ fn is_shore(coast: Coast, cell: Cell) -> Bool {
     and neighbors(cell).any(neighbor => not coast[neighbor] and not is_ice(row_of(neighbor)))
 }
 
-pub fn nearest_shore(coast: Coast, place: Vec2, within: F32) -> Cell? {
+// The cells that are soonest reached by water from this one. A pond has fewer than `least_lake`.
+fn water_round(coast: Coast, start: Cell) -> List<Cell> {
+  var reached: List<Cell> = [start]
+  for at in 0..least_lake {
+    from = reached.get(at) else break
+    for cell in neighbors(from) {
+      if coast[cell] and not reached.has(cell) { reached.push(cell) }
+    }
+  }
+
+  reached
+}
+
+fn nearest_shore(coast: Coast, place: Vec2, within: F32, taken: [Cell] = []) -> Cell? {
   var nearest: Cell? = none, least = within
   for cell in 0..cell_count {
-    if is_shore(coast, cell) and distance(place, middle_of(cell)) < least {
+    if not is_shore(coast, cell) or distance(place, middle_of(cell)) >= least { continue }
+    nearby = water_round(coast, cell)
+    if not taken.has(cell) and (nearby.size >= least_lake or nearby.has(cell_under(place))) {
       (nearest, least) = (cell, distance(place, middle_of(cell)))
     }
   }
@@ -69,8 +89,10 @@ pub fn Harbors.get(self, id: Int) -> Harbor? { try @all.first_where(harbor => ha
 // The harbor at the shore that's nearest to a place, which is founded if there isn't one yet.
 pub fn Harbors.find_or_found(edit self, coast: Coast, place: Vec2, within: F32) -> Harbor? {
   cell = try nearest_shore(coast, place, within)
-  if @all.first_where(harbor => distance(harbor.place(), middle_of(cell)) <= harbor_reach)
-      is some(known) {
+  nearby = water_round(coast, cell)
+  if @all.filter(harbor => nearby.has(harbor.cell)).min_by(harbor => harbor.distance_to(cell))
+        is some(known)
+      and known.distance_to(cell) <= harbor_reach {
     return known
   }
 
@@ -81,10 +103,18 @@ pub fn Harbors.find_or_found(edit self, coast: Coast, place: Vec2, within: F32) 
   harbor
 }
 
-// Moves each harbor that's no longer on the shore, or closes it if the shore is far away.
+// Moves each harbor that's no longer on the shore to a free place on it, or closes it if the shore
+// is far away.
 pub fn Harbors.follow_coast(edit self, coast: Coast) {
-  @all = @all.filter_map(harbor => {
-    if is_shore(coast, harbor.cell) { return harbor }
-    Harbor { ..harbor, cell: try nearest_shore(coast, harbor.place(), farthest_move) }
-  })
+  var taken = @all.map(harbor => harbor.cell), kept = List<Harbor>()
+  for harbor in @all {
+    if is_shore(coast, harbor.cell) {
+      kept.push(harbor)
+    } else if nearest_shore(coast, harbor.place(), farthest_move, taken: taken) is some(cell) {
+      kept.push(Harbor { ..harbor, cell })
+      taken.push(cell)
+    }
+  }
+
+  @all = kept
 }
