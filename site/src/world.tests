@@ -209,3 +209,33 @@ test "a raft that's launched by any shore keeps up with the water round it" {
 
   expect laggards == 0
 }
+
+// It has as many harbors as it may.
+fn crowded_world() -> World {
+  var world = World(from_atlas(:twin_seas))
+  for k in 0..8 { world.pour_dye(vec2(131 + F32(k % 2) * 8, 18 + F32(k) * 8)) }
+  expect world.drawing.harbors.all.size == harbors.most_harbors
+  world
+}
+
+test "one harbor too many doesn't end the voyage from the oldest" {
+  var world = crowded_world()
+  oldest = copy world.drawing.harbors.all[0]
+  if each(true, false) {
+    world.pour_dye(vec2(11, 87))
+  } else {
+    world.pick_harbor(oldest.place())
+    world.pick_harbor(vec2(11, 87))
+  }
+
+  expect world.planned(600)?.question.start == oldest.cell
+  expect world.drawing.harbors.all.size == harbors.most_harbors
+}
+
+test "a click on the ice, with no shore to pour from, costs no raft" {
+  var world = World(from_atlas(:blank))
+  for k in 0..most_rafts { world.pour_dye(vec2(F32(k) * 20, 50)) }
+  world.pour_dye(vec2(50, 0.5))
+  world.advance(0, spin.usual)
+  expect world.rafts.size == most_rafts
+}
