@@ -113,6 +113,8 @@ pub fn World.advance(edit self, hours: F32, spin: Spin) {
 
 // Pours dye from the harbor on the nearest shore, or else into the open sea.
 pub fn World.pour_dye(edit self, place: Vec2) {
+  claim (old @voyage).keeps_its_harbors(old @drawing.harbors, @drawing.harbors)
+
   pigment = Pigment.all[@pourings.floor_mod(Pigment.all.size)]
   within = if @drawing.coast[cell_under(place)] { shore_reach } else { F32.max_value() }
   raft = if @drawing.harbors.find_or_found(@drawing.coast, place, within) is some(harbor) {
@@ -136,6 +138,8 @@ pub fn World.rinse(edit self) {
 
 // Picks the harbor on the nearest shore as one end of the voyage.
 pub fn World.pick_harbor(edit self, place: Vec2) {
+  claim (old @voyage).keeps_its_harbors(old @drawing.harbors, @drawing.harbors)
+
   harbor = @drawing.harbors.find_or_found(@drawing.coast, place, F32.max_value()) else return
   @voyage.pick(harbor.id)
 }

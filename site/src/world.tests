@@ -239,3 +239,16 @@ test "a click on the ice, with no shore to pour from, costs no raft" {
   world.advance(0, spin.usual)
   expect world.rafts.size == most_rafts
 }
+
+test "wherever dye is poured, every raft is afloat and there are no fewer" {
+  set_time_limit(240s)
+  var world = World(from_atlas(each(atlas.Page.blank, :archipelago))), rng = random.new(1)
+  for _ in 0..300 {
+    before = copy world.rafts
+    place = vec2(F32(rng.float()) * 224, F32(rng.float()) * 112)
+    world.pour_dye(place)
+    expect world.rafts.all(raft => raft.is_afloat(world.drawing.coast))
+    expect world.rafts.size >= before.size
+    if world.drawing.coast[cell_under(place)] { expect world.rafts != before }
+  }
+}

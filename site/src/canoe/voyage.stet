@@ -101,6 +101,13 @@ pub spec fn Voyage.is_asked_by(self, question: Question, harbors: Harbors) -> Bo
   is_harbor_at(harbors, @from, question.start) and is_harbor_at(harbors, @to, question.goal)
 }
 
+// Neither of its harbors has closed or moved.
+pub spec fn Voyage.keeps_its_harbors(self, before: Harbors, after: Harbors) -> Bool {
+  every harbor in before.all {
+    if @from == harbor.id or @to == harbor.id { after.all.has(harbor) }
+  }
+}
+
 spec fn is_harbor_at(harbors: Harbors, id: Int?, cell: Cell) -> Bool {
   any harbor in harbors.all { id == harbor.id and harbor.cell == cell }
 }
