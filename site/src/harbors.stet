@@ -5,7 +5,7 @@ import ./grid { Cell, cell_count, east_of, north_of, row_of, south_of, west_of }
 import ./places { cell_under, distance, middle_of, offset }
 import ./water { Coast }
 
-// Founding another harbor closes the oldest.
+// Founding another harbor closes the oldest that isn't in use.
 pub const most_harbors = 14
 
 // A shore this many cells from a harbor, or fewer, counts as that harbor if it's on the same water.
@@ -87,7 +87,10 @@ pub data Harbors { all: List<Harbor> = [], next_id: Int = 0 }
 pub fn Harbors.get(self, id: Int) -> Harbor? { try @all.first_where(harbor => harbor.id == id) }
 
 // The harbor at the shore that's nearest to a place, which is founded if there isn't one yet.
-pub fn Harbors.find_or_found(edit self, coast: Coast, place: Vec2, within: F32) -> Harbor? {
+// `in_use` has the ids of those that mustn't make way for it.
+pub fn Harbors.find_or_found(edit self, coast: Coast, place: Vec2, within: F32, in_use: [Int?] = []) -> Harbor? {
+  claim every harbor in old @all { if in_use.has(harbor.id) { @all.has(harbor) } }
+
   cell = try nearest_shore(coast, place, within)
   nearby = water_round(coast, cell)
   if @all.filter(harbor => nearby.has(harbor.cell)).min_by(harbor => harbor.distance_to(cell))
@@ -96,7 +99,10 @@ pub fn Harbors.find_or_found(edit self, coast: Coast, place: Vec2, within: F32) 
     return known
   }
 
-  if @all.size >= most_harbors { _ = @all.remove(0) }
+  if @all.size >= most_harbors and @all.find_where(harbor => not in_use.has(harbor.id)) is some(oldest) {
+    _ = @all.remove(oldest)
+  }
+
   harbor = Harbor { id: @next_id, cell }
   @all.push(harbor)
   @next_id += 1

@@ -6,7 +6,7 @@ import ./brush { Stroke }
 import ./canoe/chart { Chart, Paddling }
 import ./canoe/passage { Plan, Question }
 import ./canoe/voyage { Voyage }
-import ./harbors { Harbors }
+import ./harbors { Harbor, Harbors }
 import ./ocean { Ocean, Survey }
 import ./places { cell_under }
 import ./rafts { Pigment, Raft }
@@ -117,15 +117,20 @@ pub fn World.pour_dye(edit self, place: Vec2) {
 
   pigment = Pigment.all[@pourings.floor_mod(Pigment.all.size)]
   within = if @drawing.coast[cell_under(place)] { shore_reach } else { F32.max_value() }
-  raft = if @drawing.harbors.find_or_found(@drawing.coast, place, within) is some(harbor) {
+  raft = if @harbor_near(place, within) is some(harbor) {
     Raft(harbor.name(), pigment, harbor.offing(@drawing.coast))
   } else {
     Raft("the open sea", pigment, place)
   }
 
+  if not raft.is_afloat(@drawing.coast) { return }
   if @rafts.size >= most_rafts { _ = @rafts.remove(0) }
   @rafts.push(raft)
   @pourings += 1
+}
+
+fn World.harbor_near(edit self, place: Vec2, within: F32) -> Harbor? {
+  @drawing.harbors.find_or_found(@drawing.coast, place, within, in_use: [@voyage.from, @voyage.to])
 }
 
 pub fn World.rinse(edit self) {
@@ -140,7 +145,7 @@ pub fn World.rinse(edit self) {
 pub fn World.pick_harbor(edit self, place: Vec2) {
   claim (old @voyage).keeps_its_harbors(old @drawing.harbors, @drawing.harbors)
 
-  harbor = @drawing.harbors.find_or_found(@drawing.coast, place, F32.max_value()) else return
+  harbor = @harbor_near(place, F32.max_value()) else return
   @voyage.pick(harbor.id)
 }
 
