@@ -12,6 +12,20 @@ pub fn open_map() -> BrowserTab {
   tab
 }
 
+// A paused map that isn't drawn, for tests that only read the page's words.
+pub fn open_undrawn_map(tool: Str) -> BrowserTab {
+  tab = open_blank_tab()
+  tab.add_gpu()
+  tab.resize(900, 700)
+  tab.set_frame_rate(10)
+  tab.set_gpu_drawing(false)
+  tab.visit("/")
+  wait(400ms)
+  tab.click("Pause")
+  tab.click(tool)
+  tab
+}
+
 // Lets time go by without drawing, and then draws.
 pub fn skip(tab: BrowserTab, time: Duration) {
   tab.set_gpu_drawing(false)
@@ -73,4 +87,14 @@ pub fn drag(tab: BrowserTab, from: (F64, F64), to: (F64, F64)) {
   point(tab, to.0, to.1)
   tab.pointer_up()
   wait(200ms)
+}
+
+pub fn touch(tab: BrowserTab, x: F64, y: F64, finger: Int = 1) {
+  scale = pixels_per_cell(tab)
+  tab.finger_down(css(".chart"), x * scale, y * scale, finger: finger)
+}
+
+pub fn slide(tab: BrowserTab, x: F64, y: F64, finger: Int = 1) {
+  scale = pixels_per_cell(tab)
+  tab.finger_move(css(".chart"), x * scale, y * scale, finger: finger)
 }
