@@ -1,8 +1,9 @@
 // These tests open the page, and look at what the browser keeps of the map.
 import json
+import random
 import test_tabs { BrowserTab, css, wait }
 import ./grid { cell_at }
-import ./viewer { drag, open_undrawn_map, point, slide, touch }
+import ./viewer { drag, open_undrawn_map, slide, touch }
 
 with test_tabs
 
@@ -31,3 +32,35 @@ test "a stroke is kept if it's cut short by a call, or by the loss of the GPU" {
   wait(2500ms)
   expect is_kept_as_land(tab, 75, 58) and not tab.is_disabled("Undo")
 }
+
+// How a stroke ends, or a click that's no stroke at all.
+type Turn = lifted | interrupted | gpu_lost | idle_click
+
+test "every stroke is kept and shown, however it ends and whichever tab it's in" {
+  set_time_limit(900s)
+  var tabs = [open_undrawn_map("Land"), open_undrawn_map("Land")], rng = random.new(3)
+  var turns = Turn.all[..] + Turn.all, drawn = List<Int>()
+  rng.shuffle(edit turns)
+  for k, turn in turns {
+    (tab, column) = (tabs[rng.below(2)], 40 + k * 8)
+    if turn == :idle_click {
+      tab.click("Dye")
+      drag(tab, (200, 90), (200, 90))
+      tab.click("Land")
+    } else {
+      touch(tab, F64(column), 82)
+      slide(tab, F64(column), 98)
+      wait(200ms)
+      drawn.push(column)
+      if turn == :interrupted { tab.cancel_touch() }
+      if turn == :gpu_lost { tab.lose_gpu(missing_for: 100ms) }
+      if turn != :interrupted { tab.finger_up() }
+    }
+
+    wait(if turn == :gpu_lost { 2500ms } else { 300ms })
+    expect drawn.all(it => is_kept_as_land(tab, it, 90))
+    expect sea_shown(tabs[0]) == sea_shown(tabs[1])
+  }
+}
+
+fn sea_shown(tab: BrowserTab) -> Text { tab.texts(css(".tally"))[0].cut_text("· ").1 else "" }
