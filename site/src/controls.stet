@@ -5,6 +5,7 @@ import ./atlas
 import ./canoe/chart { Paddling }
 import ./spin { Spin }
 import ./winds { Winds }
+import ./world { Drawing }
 
 pub table Tool | label: Str | shortcut: Str | is_brush: Bool {
   dye          | "Dye"      | "d"           | false
@@ -44,6 +45,7 @@ pub type Order =
   | release
   | leave
   | open(atlas.Page, seed: u16)
+  | take_up(Drawing)
   | set_winds(Winds)
   | rinse
   | undo

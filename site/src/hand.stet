@@ -38,6 +38,7 @@ pub fn Hand.obey(edit self, order: Order, settings: Settings, edit world: World)
     :leave => @at = none
     :tap(place) => tap(place, settings, edit world)
     :open(page, seed) => world.open(page, seed, settings.spin)
+    :take_up(drawing) => world.take_up(drawing)
     :set_winds(winds) => {
       before = copy world.drawing
       world.set_winds(winds)

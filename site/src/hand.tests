@@ -26,6 +26,13 @@ test "a whole drag is one step to undo, even before it's let go" {
   expect world.is_land(10, 50) and not world.is_land(40, 50) and not world.is_land(90, 50)
 }
 
+test "another tab's map ends a drag, and Undo brings back what was drawn here" {
+  theirs = from_atlas(:twin_seas)
+  orders: List<Order> = [:press(vec2(40, 50)), :take_up(theirs), :move(vec2(99, 50)), :release]
+  expect after(:land, orders).drawing == theirs
+  expect after(:land, orders + [:undo]).drawing == after(:land, [:press(vec2(40, 50))]).drawing
+}
+
 test "a stroke that changes nothing leaves nothing to undo" {
   expect not after(:sea, [:press(vec2(40, 50)), :release]).history.can_undo()
 }

@@ -10,7 +10,7 @@ import ./hand { Hand }
 import ./navigator
 import ./report { Report }
 import ./saved_map { SavedMap }
-import ./world { World, from_atlas }
+import ./world { Drawing, World, from_atlas }
 
 // A hidden tab gets no frames, and a slow device gets few, so a frame counts for no more than this.
 const longest_frame_ms = 100.0
@@ -18,7 +18,8 @@ const longest_frame_ms = 100.0
 // It's none while the page is still looking for a GPU.
 pub var has_gpu: Bool? = none
 pub var report = Report {}
-live saved = storage.slot("map", SavedMap {})
+live saved = storage.slot("map", SavedMap {}, on.outside_change: @is_saved_elsewhere = true)
+var is_saved_elsewhere = false
 var gpus_lost = 0
 var globe: HTMLCanvasElement? = none
 
@@ -51,14 +52,20 @@ fn run_until_gpu_is_lost(edit world: World, canvas: HTMLCanvasElement) {
   graphics.resize_to_display(canvas)
   lost_before = @gpus_lost
   var scene = Scene(world, canvas), hand = Hand(), last_frame = await Window.next_frame()
+  var kept = copy world.drawing
   loop {
     now = await Window.next_frame()
-    if @gpus_lost != lost_before { return }
+    if @gpus_lost != lost_before {
+      controls.ask(:leave)
+      follow_orders(edit hand, controls.settings, edit world, edit kept)
+      return
+    }
+
     seconds = min(now - last_frame, longest_frame_ms) / 1000.0
     last_frame = now
 
     settings = controls.settings
-    follow_orders(edit hand, settings, edit world)
+    follow_orders(edit hand, settings, edit world, edit kept)
     hours = F32(seconds) * settings.pace.hours_per_second
     world.advance(hours, settings.spin)
     navigator.keep_plan_fresh(edit world, settings.paddling)
@@ -71,10 +78,18 @@ fn run_until_gpu_is_lost(edit world: World, canvas: HTMLCanvasElement) {
   }
 }
 
-// The map is saved whenever a change to it may have been finished.
-fn follow_orders(edit hand: Hand, settings: Settings, edit world: World) {
-  for order in controls.take_orders() {
-    hand.obey(order, settings, edit world)
-    if order is not :move(_) | :press(_) | :leave { @saved.set(SavedMap.of(world.drawing)) }
+// `kept` is the drawing that needs no saving. Every tab shares one map, so a tab takes up what
+// another has saved before it changes anything, and saves only a change of its own.
+fn follow_orders(edit hand: Hand, settings: Settings, edit world: World, edit kept: Drawing) {
+  if @is_saved_elsewhere and @saved.value.drawing() is some(theirs) {
+    hand.obey(:take_up(theirs), settings, edit world)
+    kept = theirs
+  }
+
+  @is_saved_elsewhere = false
+  for order in controls.take_orders() { hand.obey(order, settings, edit world) }
+  if hand.drag is none and world.drawing != kept {
+    kept = copy world.drawing
+    @saved.set(SavedMap.of(kept))
   }
 }

@@ -235,6 +235,13 @@ pub fn World.redo(edit self) {
   if @history.redo(edit drawing) { @return_to(drawing) }
 }
 
+// Changes to a drawing that another tab has saved. Undo brings this tab's own back.
+pub fn World.take_up(edit self, drawing: Drawing) {
+  before = copy @drawing
+  @return_to(drawing)
+  @remember(before)
+}
+
 // If only the winds or the harbors differ, the water is left as it is.
 fn World.return_to(edit self, take drawing: Drawing) {
   if drawing.coast != @drawing.coast and not @ocean.reshape(drawing.coast) {
