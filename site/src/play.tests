@@ -1,17 +1,9 @@
 // These tests open the page, and look at what the browser keeps of the map.
-import json
 import random
 import test_tabs { BrowserTab, css, wait }
-import ./grid { cell_at }
-import ./viewer { drag, open_undrawn_map, slide, touch }
+import ./viewer { drag, is_kept_as_land, open_undrawn_map, slide, touch }
 
 with test_tabs
-
-// Whether a cell is land on the map that the next visit would get.
-fn is_kept_as_land(tab: BrowserTab, column: Int, row: Int) -> Bool {
-  kept = json.try_decode<SavedMap>(tab.stored(:local, "map") else "")?.drawing() else return false
-  not kept.coast[cell_at(column, row)]
-}
 
 test "a click in an older tab doesn't wipe out what was drawn in a newer one" {
   set_time_limit(480s)

@@ -1,5 +1,9 @@
 // Helpers for the tests that open the page. Places are given in cells, as in the rest of the code.
+import json
 import test_tabs { BrowserTab, TestColor, css, open_blank_tab, wait }
+import ./grid { cell_at }
+import ./saved_map { SavedMap }
+import ./world { Drawing }
 
 // A test's GPU is slow, so it gets a small window and few frames.
 pub fn open_map() -> BrowserTab {
@@ -97,4 +101,14 @@ pub fn touch(tab: BrowserTab, x: F64, y: F64, finger: Int = 1) {
 pub fn slide(tab: BrowserTab, x: F64, y: F64, finger: Int = 1) {
   scale = pixels_per_cell(tab)
   tab.finger_move(css(".chart"), x * scale, y * scale, finger: finger)
+}
+
+// The map that the next visit would get.
+pub fn kept_map(tab: BrowserTab) -> Drawing? {
+  try json.try_decode<SavedMap>(try tab.stored(:local, "map"))?.drawing()
+}
+
+pub fn is_kept_as_land(tab: BrowserTab, column: Int, row: Int) -> Bool {
+  kept = kept_map(tab) else return false
+  not kept.coast[cell_at(column, row)]
 }
