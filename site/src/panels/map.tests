@@ -1,5 +1,7 @@
-import test_tabs { wait }
-import ../viewer { is_kept_as_land, open_undrawn_map, slide, touch }
+import random
+import test_tabs { BrowserTab, wait }
+import ../viewer { is_kept_as_land, kept_map, open_undrawn_map, slide, touch }
+import ../world { Drawing }
 
 with test_tabs
 
@@ -13,4 +15,39 @@ test "a second finger on the map doesn't draw land between the two" {
   tab.finger_up()
   wait(200ms)
   expect is_kept_as_land(tab, 40, 95) and not is_kept_as_land(tab, 80, 90)
+}
+
+test "a stroke comes out the same, whatever another finger or the mouse does meanwhile" {
+  set_time_limit(900s)
+  tab = open_undrawn_map(each("Land", "Wind"))
+  var rng = random.new(1)
+  alone = stroke(tab, () => {})
+  for _ in 0..2 {
+    tab.click("Undo")
+    wait(200ms)
+    expect kept_map(tab) != alone
+    var is_down = false
+    meddled = stroke(tab, () => {
+      (x, y) = (F64(100 + rng.below(100)), F64(10 + rng.below(90)))
+      if not is_down { touch(tab, x, y, finger: 2) } else { slide(tab, x, y, finger: 2) }
+      if rng.below(2) == 0 { viewer.point(tab, y, y) }
+      is_down = rng.below(3) > 0
+      if not is_down { tab.finger_up(finger: 2) }
+    })
+
+    if is_down { tab.finger_up(finger: 2) }
+    expect meddled == alone
+  }
+}
+
+fn stroke(tab: BrowserTab, meanwhile: fn()) -> Drawing? {
+  touch(tab, 40, 90)
+  for x in [50.0, 60.0, 70.0] {
+    meanwhile()
+    slide(tab, x, 96)
+  }
+
+  tab.finger_up()
+  wait(200ms)
+  kept_map(tab)
 }
