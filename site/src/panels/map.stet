@@ -16,11 +16,11 @@ pub view MapPanel() {
         role="img"
         aria-label="A map of an invented ocean and its currents"
         on.mount={await play.run(element)}
-        on.pointerdown={if event.button == 0 { point(:press(place_of(event))) }}
-        on.pointermove={point(:move(place_of(event)))}
-        on.pointerup={point(:release)}
-        on.pointercancel={point(:leave)}
-        on.pointerleave={point(:leave)}
+        on.pointerdown={if event.button == 0 { point(event.id, :press(place_of(event))) }}
+        on.pointermove={point(event.id, :move(place_of(event)))}
+        on.pointerup={point(event.id, :release)}
+        on.pointercancel={point(event.id, :leave)}
+        on.pointerleave={point(event.id, :leave)}
       ></canvas>
       <HarborLabels/>
       if play.report.sounding is some(words) { <p class="sounding number">{words}</p> }
@@ -31,8 +31,15 @@ pub view MapPanel() {
   </div>
 }
 
-// With no GPU there's no map to point at, and nothing would take the orders.
-fn point(order: controls.Order) {
+// The pointer that's pressed on the map. No other is heard until it lets go.
+var holder: Int? = none
+
+fn point(pointer: Int, order: controls.Order) {
+  if @holder is some(held) and held != pointer { return }
+  if order is :press(_) { @holder = pointer }
+  if order is :release | :leave { @holder = none }
+
+  // With no GPU there's no map to point at, and nothing would take the orders.
   if play.has_gpu == true { ask(order) }
 }
 
