@@ -1,5 +1,5 @@
 import random
-import test_tabs { BrowserTab, wait }
+import test_tabs { BrowserTab, css, wait }
 import ../viewer { is_kept_as_land, kept_map, open_undrawn_map, slide, touch }
 import ../world { Drawing }
 
@@ -50,4 +50,24 @@ fn stroke(tab: BrowserTab, meanwhile: fn()) -> Drawing? {
   tab.finger_up()
   wait(200ms)
   kept_map(tab)
+}
+
+// Tabs forward to the map's own pointer, which starts in the middle of the map.
+fn reach_map(tab: BrowserTab) {
+  tab.focus("Blank ocean")
+  for _ in 0..3 {
+    tab.press("tab")
+    if tab.count(css(".cursor:focus")) == 1 { return }
+  }
+}
+
+test "land can be raised with only a keyboard" {
+  set_time_limit(480s)
+  tab = open_undrawn_map("Land")
+  reach_map(tab)
+  tab.key_down("space")
+  for _ in 0..2 { tab.press("shift+down") }
+  tab.key_up("space")
+  wait(200ms)
+  expect is_kept_as_land(tab, 112, 70) and not is_kept_as_land(tab, 112, 85)
 }
