@@ -17,8 +17,8 @@ pub fn open_map() -> BrowserTab {
 }
 
 // A paused map that isn't drawn, for tests that only read the page's words.
-pub fn open_undrawn_map(tool: Str) -> BrowserTab {
-  tab = open_blank_tab()
+pub fn open_undrawn_map(tool: Str, browser: Str = "main") -> BrowserTab {
+  tab = open_blank_tab(browser: browser)
   tab.add_gpu()
   tab.resize(900, 700)
   tab.set_frame_rate(10)

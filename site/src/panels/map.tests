@@ -71,3 +71,24 @@ test "land can be raised with only a keyboard" {
   wait(200ms)
   expect is_kept_as_land(tab, 112, 70) and not is_kept_as_land(tab, 112, 85)
 }
+
+test "with every tool, the keys do just what the mouse does" {
+  set_time_limit(900s)
+  tool = each(controls.Tool.all)
+  by_mouse = open_undrawn_map(tool.label, browser: "with a mouse")
+  by_keys = open_undrawn_map(tool.label, browser: "with keys")
+  viewer.drag(by_mouse, (129.5, 49.5), (136.5, 49.5))
+
+  reach_map(by_keys)
+  for key in ["shift+right", "shift+right", "shift+up", "right", "down"] { by_keys.press(key) }
+  by_keys.key_down("enter")
+  for _ in 0..7 { by_keys.press("right") }
+  by_keys.key_up("enter")
+  wait(200ms)
+
+  (wanted, found) =
+    (kept_map(by_mouse) else panic("every tool changes this shore"), kept_map(by_keys))
+  expect found?.coast == wanted.coast and found?.harbors == wanted.harbors
+  expect ((found?.winds.at(49) else Vec2.zero()) - wanted.winds.at(49)).length() < 0.001
+  expect by_keys.texts(css(".sounding")) == by_mouse.texts(css(".sounding"))
+}
