@@ -46,7 +46,7 @@ header nav { --gap: 2px; align-self: center; margin-inline-start: auto; }
 
 .painting .chart { touch-action: none; }
 
-.sounding {
+.sounding, .cursor-help {
   position: absolute;
   bottom: 3%;
   left: 1%;
@@ -56,6 +56,22 @@ header nav { --gap: 2px; align-self: center; margin-inline-start: auto; }
   background: #0a111cc0;
   pointer-events: none;
 }
+
+/* The keyboard's pointer is a ring, with a line of help. */
+
+.cursor {
+  position: absolute;
+  width: 8px;
+  height: 8px;
+  padding: 0;
+  border-radius: 50%;
+  translate: -50% -50%;
+  pointer-events: none;
+}
+
+.cursor:focus { outline: 2px solid #fff; outline-offset: 2px; box-shadow: 0 0 0 6px #0a111c; }
+.cursor-help { right: 1%; left: auto; }
+.cursor:not(:focus) + .cursor-help { display: none; }
 
 /* A harbor is a dot on the shore, with its name beside it. */
 

@@ -2,7 +2,8 @@
 import browser
 import shading { Vec2, vec2 }
 import ../controls { ask }
-import ../places { world_size }
+import ../grid { cell_at, column_of, columns, row_of, rows }
+import ../places { middle_of, world_size }
 import ../play
 import ./harbor_labels { HarborLabels }
 import ./wind_gauge { WindGauge }
@@ -22,6 +23,7 @@ pub view MapPanel() {
         on.pointercancel={point(event.id, :leave)}
         on.pointerleave={point(event.id, :leave)}
       ></canvas>
+      <KeyCursor/>
       <HarborLabels/>
       if play.report.sounding is some(words) { <p class="sounding number">{words}</p> }
       if play.has_gpu == false {
@@ -29,6 +31,46 @@ pub view MapPanel() {
       }
     </div>
   </div>
+}
+
+// The keyboard counts as one more pointer. No real one has this id.
+const keyboard = -2
+
+const cursor_help = "Arrows move, and farther with Shift. Hold Space to press."
+
+// A pointer for the keyboard, which shows only while it has the focus.
+view KeyCursor() {
+  var cell = cell_at(columns / 2, rows / 2)
+  live place = middle_of(@cell)
+
+  fn step(east: Int, south: Int, event: KeyEvent) {
+    stride = if event.shift { 8 } else { 1 }
+    column = (column_of(@cell) + east * stride).clamp(0, columns - 1)
+    @cell = cell_at(column, row_of(@cell) + south * stride)
+    point(keyboard, :move(@place))
+  }
+
+  <button
+    class="plain cursor"
+    aria-label="Point at the map. {cursor_help}"
+    style.left="{@place.x * 100 / columns}%"
+    style.top="{@place.y * 100 / rows}%"
+    on.focus={point(keyboard, :move(@place))}
+    on.blur={point(keyboard, :leave)}
+    on.keydown={
+      match event.key {
+        "ArrowLeft" => step(-1, 0, event)
+        "ArrowRight" => step(1, 0, event)
+        "ArrowUp" => step(0, -1, event)
+        "ArrowDown" => step(0, 1, event)
+        " " | "Enter" => if not event.repeat { point(keyboard, :press(@place)) }
+        else => return
+      }
+      event.prevent_default()
+    }
+    on.keyup={if event.key is " " | "Enter" { point(keyboard, :release) }}
+  ></button>
+  <p class="cursor-help">{cursor_help}</p>
 }
 
 // The pointer that's pressed on the map. No other is heard until it lets go.
