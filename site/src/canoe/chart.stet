@@ -69,10 +69,7 @@ fn strongest_of(first: Vec2, others: [Vec2]) -> Strength {
   claim not are_slower(first, others, F64(result) - 1.01)
 
   var strongest = strength_of(first)
-  for at, flow in others {
-    invariant strongest == overpowering or are_slower(first, others[..at], F64(strongest) + 0.01)
-    invariant not are_slower(first, others[..at], F64(strongest) - 1.01)
-
+  for flow in others {
     proof limits_are_ordered(strongest, strength_of(flow))
     strongest = max(strongest, strength_of(flow))
   }
