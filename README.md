@@ -7,6 +7,7 @@ An invented ocean on a turning world, drawn in the browser by WebGPU. Wind pushe
 - **Canoe** (C) draws the quickest passage between two islands, and the often different way home. Water that's too swift for the canoe is striped.
 - **Spin** slows, stops or reverses the planet. Turn it backward, and the swift currents move to the eastern shores.
 - The sea's color shows its **warmth**, **speed** or **height**. There are five maps to start from, Undo takes back a change, P pauses, and the browser keeps your map between visits.
+- Without a mouse, Tab reaches a pointer on the map. The arrows move it, and it presses while Space or Enter is held.
 
 To run it:
 
@@ -14,13 +15,22 @@ To run it:
     stet prove
     stet test               # takes some minutes, since the page's tests draw in software
 
+## Questions for the owner
+
+1. **Should painting change the water in a lake that it doesn't touch?** It does: the whole sea, lakes included, rises or sinks in proportion to make room. A long coast with the widest brush deepens a far-off lake by 13%, so "none crosses land" holds as time goes by, and not while the coast is redrawn. If each sea kept its own water, a new lake would be dry, and an old one couldn't be filled in.
+2. **Should the canoe keep a tenth of its speed in hand?** It does, so that a plan outlasts small shifts in the currents. So a passage may go round water that the canoe could just overcome, or there may be "No passage".
+3. **Is a voyage between islands, or between harbors?** It's between the harbors that are clicked. One in a swift current has "No passage", even if the island's other shore would do.
+4. **May old times stand while a new plan is made?** After a change of speed or coast they do, as does "No passage", for the third of a second or so that a plan takes. The page could say "Charting…" instead, which would flicker during a drag.
+5. **Should founding a harbor be a step to undo?** It isn't, so that pouring dye never costs the mapmaker her Redo. Undo takes back the last stroke along with any harbors founded since, and ends a voyage from one of them.
+6. **Is one saved map enough?** Opening a ready-made map replaces it, and Undo brings it back only until the page is closed or reloaded. The spin isn't saved with it.
+
 ## Its rules
 
 **The ocean's total water never changes.** This is proved for every way of changing the water, including redrawing the coast. It's also proved that no cell holds less than nothing, and that land holds none. (water.stet)
 
 **No water crosses land.** (water.stet, ocean.stet, world.stet, hand.stet, rafts.stet)
 
-- It's proved that as time goes by, any part of the world that the drawn land walls off keeps exactly the water that it had, and that the current through any side that touches land is zero. Of the mapmaker's orders, only one that changes the coast or opens a map can share the water out again.
+- It's proved that as time goes by, any part of the world that the drawn land walls off keeps exactly the water that it had, and that the current through any side that touches land is zero. Of the mapmaker's orders, only one that changes the coast or opens a map can share the water out again, and that does move water across land (question 1).
 - It's proved that the coast in the drawing is always the one that holds the water, through painting, undo, redo and opening a map, and that each of her orders that changes it tells the GPU so. That a stroke or an undo gives the right coast, and that the GPU then paints it, down to a strait or a rock of one cell, are only tested.
 - It's proved that a drifting raft never goes onto land, or into a sea that land walls off from its own, even by a wall whose cells meet only at their corners.
 - These are only tested: that water and rafts do move as the currents say, that a raft slides round a cape and doesn't stick on it or go over it, that it's launched on its harbor's side of the land, and that dye doesn't cross land. Dye is tested against upright, level and slanting walls one cell thick, in short and long frames.
@@ -44,15 +54,18 @@ To run it:
 - A leg goes in one of sixteen directions. It's proved to be allowed exactly when the rectangle round it is sea that's no faster than nine tenths of the canoe's speed, to the hundredth of a knot.
 - It's proved that an allowed leg's time is right to within half a minute plus one percent, for a canoe that holds its line in the mean of the currents at the leg's two ends.
 - It's proved that the world asks for a new plan, from its present coast and currents, until it has one for the present coast, harbors and speed that was asked for within the same three days. Meanwhile the old plan stands if it's safe, with its old times, and so does "No passage".
+- It's proved that pouring dye or picking a harbor never closes one that the voyage uses.
 - That a click picks the right harbor, that the navigator answers the world's question, and that the page prints the right days are only tested.
 
-Everything else is only tested: the loops and their western currents, heat, harbors, undo, saving, and what the page draws. The page's tests look in the picture for land, ice, warm and cold currents, foam, dye, rafts, wind arrows, both passages, the canoe, striped water and the globe.
+Everything else is only tested: the loops and their western currents, heat, harbors, undo, saving, touch, the keyboard, and what the page draws. The page's tests look in the picture for land, ice, warm and cold currents, foam, dye, rafts, wind arrows, both passages, the canoe, striped water and the globe.
 
 The proofs say nothing of a call that panics. One rule is checked at run time, and would panic: that a map which is opened, or brought back by undo or redo, has enough sea. It's tested that each ready-made map has, and that a saved map without it is refused.
 
 ## What the brief left open
 
-- Redrawing the coast isn't a flow. The whole sea, lakes included, rises or sinks in proportion to make room, and so a third of the world has to stay sea.
+- A third of the world has to stay sea, to hold the water.
+- A click on land gives the nearest shore that isn't a pond's, where a pond has fewer than 60 cells. There are at most 14 harbors, and another closes the oldest that the voyage doesn't use.
+- All of a browser's tabs share one map. A change that comes from another tab is a step to undo.
 - The map's east edge joins its west edge, and its first and last rows are ice.
 - Heat isn't conserved, since the air warms and cools the sea. Dye is only a picture. It fades, and what would be carried over land is lost.
 - The physics is a single layer of shallow water, tuned to be lively on a small grid. The miles and days agree with each other, but the planet is smaller and slower than Earth.
@@ -72,4 +85,4 @@ It's all in site/src.
 | app, panels/ | The page |
 | files that end in _proof | What only the prover reads |
 
-The page uses Stet's look, icons, tooltips, shortcuts and extra/undo. It leaves out extra/zoomable, because a drag on the map paints, and the whole map is meant to be in view. It has no toasts or dialogs, since its news is a standing line of text and any change to the map can be undone.
+The page uses Stet's look, icons, tooltips, shortcuts and extra/undo. It leaves out extra/zoomable, because a drag on the map paints, and the whole map is meant to be in view. It has no toasts or dialogs, since its news is a standing line of text and any stroke or change of map can be undone.

@@ -88,8 +88,16 @@ pub fn Harbors.get(self, id: Int) -> Harbor? { try @all.first_where(harbor => ha
 
 // The harbor at the shore that's nearest to a place, which is founded if there isn't one yet.
 // `in_use` has the ids of those that mustn't make way for it.
-pub fn Harbors.find_or_found(edit self, coast: Coast, place: Vec2, within: F32, in_use: [Int?] = []) -> Harbor? {
-  claim every harbor in old @all { if in_use.has(harbor.id) { @all.has(harbor) } }
+pub fn Harbors.find_or_found(
+  edit self,
+  coast: Coast,
+  place: Vec2,
+  within: F32,
+  in_use: [Int?] = [],
+) -> Harbor? {
+  claim every harbor in old @all {
+    if in_use.has(harbor.id) { @all.has(harbor) }
+  }
 
   cell = try nearest_shore(coast, place, within)
   nearby = water_round(coast, cell)
@@ -99,7 +107,8 @@ pub fn Harbors.find_or_found(edit self, coast: Coast, place: Vec2, within: F32, 
     return known
   }
 
-  if @all.size >= most_harbors and @all.find_where(harbor => not in_use.has(harbor.id)) is some(oldest) {
+  if @all.size >= most_harbors
+      and @all.find_where(harbor => not in_use.has(harbor.id)) is some(oldest) {
     _ = @all.remove(oldest)
   }
 

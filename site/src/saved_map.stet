@@ -23,7 +23,7 @@ pub fn SavedMap.of(drawing: Drawing) -> SavedMap {
   SavedMap { runs, winds: drawing.winds.by_row, harbors }
 }
 
-// It's none if nothing has been saved, or if what's there isn't a map that could have been drawn.
+// It's none if nothing has been saved, or if what's there isn't a map that the world could run.
 pub fn SavedMap.drawing(self) -> Drawing? {
   coast = try @coast()
   if @winds.size != rows or not @winds.all(wind => wind.length() < strongest + 0.01) { return none }
