@@ -17,12 +17,8 @@ To run it:
 
 ## Questions for the owner
 
-1. **Should painting change the water in a lake that it doesn't touch?** It does: the whole sea, lakes included, rises or sinks in proportion to make room. A long coast with the widest brush deepens a far-off lake by 13%, so "none crosses land" holds as time goes by, and not while the coast is redrawn. If each sea kept its own water, a new lake would be dry, and an old one couldn't be filled in.
-2. **Should the canoe keep a tenth of its speed in hand?** It does, so that a plan outlasts small shifts in the currents. So a passage may go round water that the canoe could just overcome, or there may be "No passage".
-3. **Is a voyage between islands, or between harbors?** It's between the harbors that are clicked. One in a swift current has "No passage", even if the island's other shore would do.
-4. **May old times stand while a new plan is made?** After a change of speed or coast they do, as does "No passage", for the third of a second or so that a plan takes. The page could say "Charting…" instead, which would flicker during a drag.
-5. **Should founding a harbor be a step to undo?** It isn't, so that pouring dye never costs the mapmaker her Redo. Undo takes back the last stroke along with any harbors founded since, and ends a voyage from one of them.
-6. **Is one saved map enough?** Opening a ready-made map replaces it, and Undo brings it back only until the page is closed or reloaded. The spin isn't saved with it.
+1. **Is a voyage between islands, or between harbors?** It's between the harbors that are clicked. One in a swift current has "No passage", even if the island's other shore would do.
+2. **Should founding a harbor be a step to undo?** It isn't, so that pouring dye never costs the mapmaker her Redo. Undo takes back the last stroke along with any harbors founded since, and ends a voyage from one of them.
 
 ## Its rules
 
@@ -30,7 +26,7 @@ To run it:
 
 **No water crosses land.** (water.stet, ocean.stet, world.stet, hand.stet, rafts.stet)
 
-- It's proved that as time goes by, any part of the world that the drawn land walls off keeps exactly the water that it had, and that the current through any side that touches land is zero. Of the mapmaker's orders, only one that changes the coast or opens a map can share the water out again, and that does move water across land (question 1).
+- It's proved that as time goes by, any part of the world that the drawn land walls off keeps exactly the water that it had, and that the current through any side that touches land is zero. Of the mapmaker's orders, only one that changes the coast or opens a map can share the water out again, and that does move water across land, since painting isn't flow.
 - It's proved that the coast in the drawing is always the one that holds the water, through painting, undo, redo and opening a map, and that each of her orders that changes it tells the GPU so. That a stroke or an undo gives the right coast, and that the GPU then paints it, down to a strait or a rock of one cell, are only tested.
 - It's proved that a drifting raft never goes onto land, or into a sea that land walls off from its own, even by a wall whose cells meet only at their corners.
 - These are only tested: that water and rafts do move as the currents say, that a raft slides round a cape and doesn't stick on it or go over it, that it's launched on its harbor's side of the land, and that dye doesn't cross land. Dye is tested against upright, level and slanting walls one cell thick, in short and long frames.
@@ -64,7 +60,11 @@ The proofs say nothing of a call that panics. One rule is checked at run time, a
 ## What the brief left open
 
 - A third of the world has to stay sea, to hold the water.
+- Painting redraws the world and isn't flow, so lakes rise and sink with the sea, even those that a stroke doesn't touch.
+- The canoe keeps a tenth of its speed in hand, and avoids swifter water even where it would help.
+- Old times, or "No passage", may stand while a new plan is made, which takes a third of a second or so.
 - A click on land gives the nearest shore that isn't a pond's, where a pond has fewer than 60 cells. There are at most 14 harbors, and another closes the oldest that the voyage doesn't use.
+- There's one saved map, without its spin. Opening a ready-made map replaces it, and Undo brings it back only until the page is closed or reloaded.
 - All of a browser's tabs share one map. A change that comes from another tab is a step to undo.
 - The map's east edge joins its west edge, and its first and last rows are ice.
 - Heat isn't conserved, since the air warms and cools the sea. Dye is only a picture. It fades, and what would be carried over land is lost.
