@@ -47,3 +47,39 @@ test "a touch that turns into a scroll pours no dye" {
   expect after(:dye, [:press(vec2(40, 46)), :leave]).rafts.is_empty()
   expect after(:dye, [:press(vec2(40, 46)), :release]).rafts.size == 1
 }
+
+fn World.use(edit self, tool: Tool, orders: [Order]) {
+  var hand = Hand()
+  for order in orders {
+    hand.obey(order, Settings { tool, brush_radius: 2 }, edit self)
+  }
+}
+
+fn World.names(self) -> List<Text> { @drawing.harbors.all.map(harbor => harbor.name()) }
+
+const wall: [Order] = [:press(vec2(93, 50)), :move(vec2(93, 75)), :release]
+const two_islets: [Order] = [:tap(vec2(84, 66)), :tap(vec2(102, 56))]
+
+test "Undo of a wall keeps the harbors that were picked on either side, and Redo does too" {
+  var world = World(from_atlas(:twin_seas))
+  world.use(:land, wall)
+  world.use(:canoe, two_islets)
+  walled = copy world.drawing
+  expect world.names()[6..] == ["Harune", "Isanui"]
+
+  world.undo()
+  expect not world.is_land(93, 60) and world.drawing.harbors == walled.harbors
+  expect world.review_voyage(200, none) is not none
+  world.redo()
+  expect world.drawing == walled and world.review_voyage(200, none) is not none
+}
+
+test "harbors that are picked after an Undo don't cost Redo, and outlast it" {
+  var world = World(from_atlas(:twin_seas))
+  world.use(:land, wall + [:undo])
+  world.use(:canoe, two_islets)
+  expect world.history.can_redo()
+  world.redo()
+  expect world.is_land(93, 60) and world.names()[6..] == ["Harune", "Isanui"]
+  expect world.review_voyage(200, none) is not none
+}
