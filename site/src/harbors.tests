@@ -4,7 +4,10 @@ import ./atlas
 import ./brush { Stroke }
 import ./grid { cell_at, column_of }
 import ./rafts { Raft }
-import ./world
+import ./saved_map { SavedMap }
+import ./winds { Winds }
+import ./world { Drawing, World, from_atlas }
+import ./spin
 
 // A continent that's from the west edge of the map to this column.
 fn land_before(column: Int) -> Coast {
@@ -121,8 +124,110 @@ test "a click gives a harbor on the water that's meant, whatever has been painte
 test "all the harbors of a ready-made map are on one sea" {
   set_time_limit(240s)
   page = each(atlas.Page.all)
-  drawing = world.from_atlas(page, if page == :uncharted { u16(each(0..200)) } else { 0 })
+  drawing = from_atlas(page, if page == :uncharted { u16(each(0..200)) } else { 0 })
   first = drawing.harbors.all.first() else return
   sea = sea_round(drawing.coast, first.cell)
   expect drawing.harbors.all.all(harbor => sea[harbor.cell])
+}
+
+// A drawing as it was when the mapmaker last left it, and which of her maps it's a drawing of.
+data Visit { drawing: Drawing, map: Int }
+
+// Paints a few thin strokes as one step, or else changes the wind.
+fn take_a_step(edit world: World, edit rng: random.Rng) {
+  (before, is_sea) = (copy world.drawing, rng.below(2) == 0)
+  for _ in 0..rng.below(4) {
+    (start, end) = (place_in_corner(edit rng), place_in_corner(edit rng))
+    world.paint(Stroke { start, span: end - start, radius: if is_sea { 7 } else { 1.5 } }, is_sea)
+  }
+
+  if world.drawing == before {
+    world.set_winds(if before.winds == Winds.calm() { Winds.earthlike() } else { Winds.calm() })
+  }
+
+  world.remember(before)
+}
+
+// Undo or Redo of a stroke has just taken the world from `left` back to the coast of `earlier`.
+fn expect_harbors_kept(world: World, left: Drawing, earlier: Drawing, in_use: [Int?]) {
+  (coast, now) = (world.drawing.coast, world.drawing.harbors)
+  expect now.all.size <= 14 and now.all.all(harbor => is_shore(coast, harbor.cell))
+  expect Set.of(now.all.map(harbor => harbor.cell)).size == now.all.size
+  expect now.next_id == left.harbors.next_id  // No name is given out twice.
+
+  for harbor in left.harbors.all {
+    if earlier.harbors.get(harbor.id) is not none { continue }
+    if harbor.id < earlier.harbors.next_id and not in_use.has(harbor.id) {
+      expect now.get(harbor.id) is none
+    } else if now.get(harbor.id) is some(kept) {
+      has_its_place = is_shore(coast, harbor.cell)
+        and not now.all.any(other => other.id != harbor.id and other.cell == harbor.cell)
+      expect if has_its_place { kept == harbor } else { harbor.distance_to(kept.cell) < 9 }
+    } else {
+      taken = now.all.map(other => other.cell)
+      expect not is_shore(coast, harbor.cell)
+      expect nearest_shore(coast, harbor.place(), 9, taken: taken) is none
+    }
+  }
+
+  for harbor in earlier.harbors.all {
+    if now.all.has(harbor) { continue }
+    expect now.get(harbor.id) is none and not in_use.has(harbor.id)
+    if left.harbors.get(harbor.id) is none and is_shore(left.coast, harbor.cell) {
+      // It had made way for another, which still needs the room.
+      expect now.all.size == 14 or now.all.any(other => other.cell == harbor.cell)
+    } else {
+      expect now.all.size == 14
+      expect now.all.all(other => other.id > harbor.id or in_use.has(other.id))
+    }
+  }
+}
+
+test "Undo and Redo keep the harbors that they should, among any strokes, clicks and maps" {
+  set_time_limit(480s)
+  var world = World(from_atlas(:blank)), rng = random.new(each(0..4))
+  var visits: List<Visit> = [Visit { drawing: world.drawing, map: 0 }], at = 0
+  for turn in 1..200 {
+    (left, map) = (copy world.drawing, visits[at].map)
+    visits[at].drawing = left
+    in_use = [world.voyage.from, world.voyage.to]
+    match rng.below(40) {
+      0..=9 => world.pour_dye(place_in_corner(edit rng))
+      10..=15 => world.pick_harbor(place_in_corner(edit rng))
+      16..=22 => {
+        take_a_step(edit world, edit rng)
+        at += 1
+        visits = visits[..at] + [Visit { drawing: world.drawing, map }]
+      }
+      23 => {
+        if rng.below(2) == 0 {
+          world.open(:blank, 0, spin.usual)
+        } else {
+          world.take_up(copy visits[rng.below(visits.size)].drawing)
+        }
+
+        if world.drawing != left {
+          at += 1
+          visits = visits[..at] + [Visit { drawing: world.drawing, map: turn }]
+        }
+      }
+      else => {
+        is_undo = rng.below(2) == 0
+        if is_undo { world.undo() } else { world.redo() }
+        at = if is_undo { max(at - 1, 0) } else { min(at + 1, visits.size - 1) }
+        earlier = visits[at].drawing
+        expect world.drawing.coast == earlier.coast and world.drawing.winds == earlier.winds
+        expect [world.voyage.from, world.voyage.to] == in_use
+        if visits[at].map == map {
+          expect_harbors_kept(world, left, earlier, in_use)
+        } else {
+          expect world.drawing == earlier
+        }
+      }
+    }
+
+    _ = world.review_voyage(200, none)
+    expect world.history.can_redo() == (at < visits.size - 1)
+    expect SavedMap.of(world.drawing).drawing()?.harbors.all == world.drawing.harbors.all
+  }
 }
