@@ -18,7 +18,6 @@ To run it:
 ## Questions for the owner
 
 1. **Is a voyage between islands, or between harbors?** It's between the harbors that are clicked. One in a swift current has "No passage", even if the island's other shore would do.
-2. **Should founding a harbor be a step to undo?** It isn't, so that pouring dye never costs the mapmaker her Redo. Undo takes back the last stroke along with any harbors founded since, and ends a voyage from one of them.
 
 ## Its rules
 
@@ -53,9 +52,19 @@ To run it:
 - It's proved that pouring dye or picking a harbor never closes one that the voyage uses.
 - That a click picks the right harbor, that the navigator answers the world's question, and that the page prints the right days are only tested.
 
-Everything else is only tested: the loops and their western currents, heat, harbors, undo, saving, touch, the keyboard, and what the page draws. The page's tests look in the picture for land, ice, warm and cold currents, foam, dye, rafts, wind arrows, both passages, the canoe, striped water and the globe.
+**Undoing or redoing a stroke never closes a voyage's harbor that still has its shore.** It's proved that such a harbor stays open, and that the voyage keeps its two ends. That a stroke is told apart from the opening of a map, and what becomes of the other harbors, are only tested. (world.stet, harbors.stet)
+
+Everything else is only tested: the loops and their western currents, heat, the rest of harbors and undo, saving, touch, the keyboard, and what the page draws. The page's tests look in the picture for land, ice, warm and cold currents, foam, dye, rafts, wind arrows, both passages, the canoe, striped water and the globe.
 
 The proofs say nothing of a call that panics. One rule is checked at run time, and would panic: that a map which is opened, or brought back by undo or redo, has enough sea. It's tested that each ready-made map has, and that a saved map without it is refused.
+
+## Harbors and Undo
+
+- Founding a harbor is no step to undo, and never costs Redo.
+- Undo and Redo of land, sea or wind keep every harbor that was founded since, with its name, and the voyage goes on. Such a harbor follows the restored coast as it would a stroke, and closes only if that leaves it no shore.
+- Harbors that the step had moved or closed come back. If a newer one is in just that cell, it moves to the nearest free shore, or shares the cell if there's none. Beyond 14, the oldest that the voyage doesn't use close.
+- A harbor that closed to make way for another wasn't closed by the step, so it comes back only if there's room.
+- Undoing or redoing the opening of a map, or another tab's change, gives that map's own harbors alone.
 
 ## What the brief left open
 

@@ -1,7 +1,7 @@
 import test_tabs { BrowserTab, css, open_tab, wait }
 import ./viewer {
   color, drag, find_color, is_dyed, is_ground, is_homeward, is_hull, is_outward, is_pale,
-  is_striped, is_timber, is_water, open_map, point, skip,
+  is_striped, is_timber, is_water, open_map, open_undrawn_map, point, skip,
 }
 
 with test_tabs
@@ -212,6 +212,26 @@ test "a slow canoe has no passage from a harbor in a swift current, whose water 
   wait(300ms)
   expect tab.has_text(css(".voyage"), "days out")
     and not find_color(tab, (149, 25), (4, 6), is_striped)
+}
+
+test "Undo and Redo of a wall show the passage without it and with it" {
+  set_time_limit(480s)
+  tab = open_undrawn_map("Land")
+  tab.click("Twin seas")
+  tab.type("Brush", "2")
+  drag(tab, (93, 50), (93, 75))
+  tab.click("Canoe")
+  drag(tab, (84, 66), (84, 66))
+  drag(tab, (102, 56), (102, 56))
+  wait(300ms)
+  ends = tab.texts(css(".harbor.chosen")).join(" to ")
+  expect tab.texts(css(".voyage")) == ["{ends}: 13.9 days out, 13.3 days home."]
+  tab.click("Undo")
+  wait(300ms)
+  expect tab.texts(css(".voyage")) == ["{ends}: 9.5 days out, 9.1 days home."]
+  tab.click("Redo")
+  wait(300ms)
+  expect tab.texts(css(".voyage")) == ["{ends}: 13.9 days out, 13.3 days home."]
 }
 
 test "the speed and height of the sea can be seen, and read under the pointer" {

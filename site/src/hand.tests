@@ -83,3 +83,28 @@ test "harbors that are picked after an Undo don't cost Redo, and outlast it" {
   expect world.is_land(93, 60) and world.names()[6..] == ["Harune", "Isanui"]
   expect world.review_voyage(200, none) is not none
 }
+
+test "Undo closes the harbor of an island that it removes, and Redo brings it back by its name" {
+  var world = World(from_atlas(:blank))
+  world.use(:land, [:press(vec2(60, 50)), :release])
+  world.use(:dye, [:tap(vec2(60, 50))])
+  with_island = copy world.drawing
+  expect world.names() == ["Avanui"]
+  world.undo()
+  expect not world.is_land(60, 50) and world.names().is_empty()
+  world.redo()
+  expect world.drawing == with_island
+}
+
+test "Undo of a map gives the other map's own harbors alone, and so does Redo" {
+  var world = World(from_atlas(:great_basin))
+  basin = copy world.drawing
+  world.use(:canoe, [each(Order.open(:twin_seas, 0), :take_up(from_atlas(:twin_seas)))])
+  world.use(:canoe, two_islets)
+  twin_seas = copy world.drawing
+  world.undo()
+  expect world.drawing == basin
+  world.use(:dye, [:tap(vec2(210, 50))])
+  world.redo()
+  expect world.drawing == twin_seas
+}

@@ -51,7 +51,7 @@ fn neighbors(cell: Cell) -> [Cell; 4] {
 }
 
 // Nobody builds on the polar ice.
-fn is_shore(coast: Coast, cell: Cell) -> Bool {
+pub fn is_shore(coast: Coast, cell: Cell) -> Bool {
   coast[cell]
     and neighbors(cell).any(neighbor => not coast[neighbor] and not is_ice(row_of(neighbor)))
 }
@@ -82,9 +82,12 @@ fn nearest_shore(coast: Coast, place: Vec2, within: F32, taken: [Cell] = []) -> 
   nearest
 }
 
+// The oldest comes first.
 pub data Harbors { all: List<Harbor> = [], next_id: Int = 0 }
 
 pub fn Harbors.get(self, id: Int) -> Harbor? { try @all.first_where(harbor => harbor.id == id) }
+
+pub fn Harbors.is_open(self, id: Int) -> Bool { @all.any(harbor => harbor.id == id) }
 
 // The harbor at the shore that's nearest to a place, which is founded if there isn't one yet.
 // `in_use` has the ids of those that mustn't make way for it.
@@ -107,29 +110,84 @@ pub fn Harbors.find_or_found(
     return known
   }
 
-  if @all.size >= most_harbors
-      and @all.find_where(harbor => not in_use.has(harbor.id)) is some(oldest) {
-    _ = @all.remove(oldest)
-  }
-
+  @close_down_to(most_harbors - 1, in_use)
   harbor = Harbor { id: @next_id, cell }
   @all.push(harbor)
   @next_id += 1
   harbor
 }
 
+// Closes the oldest harbors that aren't in use, until there are no more than `most`.
+fn Harbors.close_down_to(edit self, most: Int, in_use: [Int?]) {
+  claim every harbor in old @all {
+    if in_use.has(harbor.id) { @all.has(harbor) }
+  }
+
+  while @all.size > most and @all.find_where(harbor => not in_use.has(harbor.id)) is some(oldest) {
+    _ = @all.remove(oldest)
+  }
+}
+
 // Moves each harbor that's no longer on the shore to a free place on it, or closes it if the shore
-// is far away.
-pub fn Harbors.follow_coast(edit self, coast: Coast) {
-  var taken = @all.map(harbor => harbor.cell), kept = List<Harbor>()
+// is far away. The `settled` harbors are added just where they are, and any other that's in one's
+// cell moves aside if it can.
+pub fn Harbors.follow_coast(edit self, coast: Coast, settled: [Harbor] = []) {
+  claim every harbor in settled { @is_open(harbor.id) }
+  claim every harbor in old @all {
+    if is_shore(coast, harbor.cell) { @is_open(harbor.id) }
+  }
+
+  var taken = (settled + @all).map(harbor => harbor.cell), kept: List<Harbor> = settled
   for harbor in @all {
-    if is_shore(coast, harbor.cell) {
+    if is_shore(coast, harbor.cell) and not settled.any(other => other.cell == harbor.cell) {
       kept.push(harbor)
     } else if nearest_shore(coast, harbor.place(), farthest_move, taken: taken) is some(cell) {
       kept.push(Harbor { ..harbor, cell })
       taken.push(cell)
+    } else if is_shore(coast, harbor.cell) {
+      kept.push(harbor)
     }
   }
 
   @all = kept
+}
+
+// Undoes or redoes what a stroke did to the harbors, and keeps those that were founded since.
+// The coast goes from `present` to `restored`, which last had the `earlier` harbors.
+pub fn Harbors.return_to(
+  edit self,
+  earlier: Harbors,
+  present: Coast,
+  restored: Coast,
+  in_use: [Int?],
+) {
+  claim every harbor in old @all {
+    if in_use.has(harbor.id) and is_shore(restored, harbor.cell) { @is_open(harbor.id) }
+  }
+
+  // One that has closed though it still has its shore made way for another. The stroke didn't close
+  // it, so it comes back only if there's room.
+  made_way =
+    earlier.all.filter(harbor => not @is_open(harbor.id) and is_shore(present, harbor.cell))
+  @all.retain(harbor => {
+    not earlier.is_open(harbor.id) and (harbor.id >= earlier.next_id or in_use.has(harbor.id))
+  })
+
+  @follow_coast(restored, settled: earlier.all.filter(harbor => not made_way.has(harbor)))
+  prove every harbor in old @all {
+    if in_use.has(harbor.id) and is_shore(restored, harbor.cell) { @is_open(harbor.id) }
+  }
+
+  spec ashore = @all
+  for harbor in reverse made_way {
+    invariant every open in ashore { @all.has(open) }
+
+    if @all.size < most_harbors and not @all.any(other => other.cell == harbor.cell) {
+      @all.push(harbor)
+    }
+  }
+
+  @all.sort_by(harbor => harbor.id)
+  prove every open in ashore { @all.has(open) }
+  @close_down_to(most_harbors, in_use)
 }

@@ -231,3 +231,40 @@ test "Undo and Redo keep the harbors that they should, among any strokes, clicks
     expect SavedMap.of(world.drawing).drawing()?.harbors.all == world.drawing.harbors.all
   }
 }
+
+// A harbor on each of some rows, by the shore at column 20. Its id is its row.
+fn along_the_shore(rows: [Int], next_id: Int) -> Harbors {
+  Harbors { all: rows.map(id => Harbor { id, cell: cell_at(20, id) }), next_id }
+}
+
+test "a harbor that a stroke had closed comes back, and the oldest that isn't in use makes way" {
+  var buried: Coast = land_before(20), harbors = along_the_shore(List.filled_by(14, k => 2 + k), 16)
+  buried[cell_at(20, 1)] = false
+  harbors.return_to(along_the_shore([1, 2, 3], 4), buried, land_before(20), [1, 2])
+  expect harbors == along_the_shore([1, 2] + List.filled_by(12, k => 4 + k), 16)
+}
+
+test "a harbor that had made way for another comes back only if there's room" {
+  (coast, open) = (land_before(20), each(13, 14))
+  var harbors = along_the_shore([1] + List.filled_by(open - 1, k => 3 + k), 16)
+  harbors.return_to(along_the_shore([1, 2, 3], 4), coast, coast, [])
+  expect harbors.all.size == 14 and harbors.is_open(1) and harbors.is_open(2) == (open == 13)
+}
+
+test "a harbor that was founded where another comes back moves aside, or stays if it can't" {
+  (cell, has_room) = (cell_at(20, 30), each(true, false))
+  coast: Coast = if has_room {
+    land_before(20)
+  } else {
+    List.filled_by(cell_count, it => it == cell)
+  }
+
+  var harbors = Harbors {
+    all: [Harbor { id: 0, cell: cell_at(20, 60) }, Harbor { id: 1, cell }],
+    next_id: 2,
+  }
+
+  harbors.return_to(Harbors { all: [Harbor { id: 0, cell }], next_id: 1 }, coast, coast, [0, 1])
+  expect harbors.all.map(harbor => harbor.cell)
+    == [cell, if has_room { cell_at(20, 29) } else { cell }]
+}

@@ -6,7 +6,7 @@ import ./brush { Stroke }
 import ./canoe/chart { Chart, Paddling }
 import ./canoe/passage { Plan, Question }
 import ./canoe/voyage { Voyage }
-import ./harbors { Harbor, Harbors }
+import ./harbors { Harbor, Harbors, is_shore }
 import ./ocean { Ocean, Survey }
 import ./places { cell_under }
 import ./rafts { Pigment, Raft }
@@ -28,13 +28,17 @@ const shore_reach: F32 = 5
 // The part of the world that's the mapmaker's own work, and that she can undo.
 pub data Drawing { coast: Coast, winds: Winds, harbors: Harbors }
 
+// A drawing to go back or forward to. `map_number` changes when a whole map is opened or taken up,
+// so a step between two that have the same number is a stroke of land, sea or wind.
+pub data Draft { drawing: Drawing, map_number: Int }
+
 // The versions tell the GPU when there's a new coast, or when the water is to be clear of dye.
 // `unspent` is the part of an hour that the ocean has yet to be moved by.
 pub unique type World {
   ocean: Ocean,
   pub readonly survey: Survey,
   pub readonly drawing: Drawing,
-  pub readonly history: undo.History<Drawing> = undo.History<Drawing>.new(max_steps: 60),
+  pub readonly history: undo.History<Draft> = undo.History<Draft>.new(max_steps: 60),
   pub readonly rafts: List<Raft> = [],
   pub readonly voyage: Voyage = Voyage(),
   pub readonly hours: Int = head_start,
@@ -42,6 +46,7 @@ pub unique type World {
   pub readonly coast_version: Int = 0,
   pub readonly water_version: Int = 0,
   pub readonly is_sea_full: Bool = false,
+  map_number: Int = 0,
   pourings: Int = 0,
   unspent: F32 = 0,
 }
@@ -130,7 +135,7 @@ pub fn World.pour_dye(edit self, place: Vec2) {
 }
 
 fn World.harbor_near(edit self, place: Vec2, within: F32) -> Harbor? {
-  @drawing.harbors.find_or_found(@drawing.coast, place, within, in_use: [@voyage.from, @voyage.to])
+  @drawing.harbors.find_or_found(@drawing.coast, place, within, in_use: @voyage.harbor_ids())
 }
 
 pub fn World.rinse(edit self) {
@@ -191,7 +196,7 @@ pub fn World.open(edit self, page: atlas.Page, seed: u16, spin: Spin) {
   @ocean = stirred_ocean(@drawing, spin)
   @survey = @ocean.survey()
   @notice_new_coast()
-  @remember(before)
+  @remember_map(before)
   @hours = head_start
   @rinse()
   @set_the_scene()
@@ -222,24 +227,63 @@ fn World.notice_new_coast(edit self) {
 
 // Makes an earlier drawing the next thing that `undo` goes back to, unless nothing has changed.
 pub fn World.remember(edit self, take before: Drawing) {
-  if before != @drawing { @history.record(before) }
+  if before != @drawing {
+    @history.record(Draft { drawing: before, map_number: @map_number })
+  }
+}
+
+// The same, when the whole drawing has been replaced by another map.
+fn World.remember_map(edit self, take before: Drawing) {
+  if before == @drawing { return }
+  @remember(before)
+  @map_number += 1
 }
 
 pub fn World.undo(edit self) {
-  var drawing = copy @drawing
-  if @history.undo(edit drawing) { @return_to(drawing) }
+  claim @keeps_the_voyage_of(old self)
+
+  var draft = Draft { drawing: @drawing, map_number: @map_number }
+  if @history.undo(edit draft) { @step_to(draft) }
 }
 
 pub fn World.redo(edit self) {
-  var drawing = copy @drawing
-  if @history.redo(edit drawing) { @return_to(drawing) }
+  claim @keeps_the_voyage_of(old self)
+
+  var draft = Draft { drawing: @drawing, map_number: @map_number }
+  if @history.redo(edit draft) { @step_to(draft) }
+}
+
+// If it's the same map, the voyage goes on, and each of its harbors that still has its shore is
+// open.
+spec fn World.keeps_the_voyage_of(self, before: World) -> Bool {
+  if @map_number == before.map_number {
+    identical(@voyage, before.voyage) and every harbor in before.drawing.harbors.all {
+      if (@voyage.from == harbor.id or @voyage.to == harbor.id)
+          and is_shore(@drawing.coast, harbor.cell) {
+        @drawing.harbors.is_open(harbor.id)
+      }
+    }
+  }
+}
+
+// Founding a harbor isn't a step, so the same map keeps those that were founded since the draft.
+fn World.step_to(edit self, take draft: Draft) {
+  Draft { drawing, map_number } = take draft
+  if map_number == @map_number {
+    var harbors = copy @drawing.harbors
+    harbors.return_to(drawing.harbors, @drawing.coast, drawing.coast, @voyage.harbor_ids())
+    @return_to(Drawing { ..drawing, harbors })
+  } else {
+    @map_number = map_number
+    @return_to(drawing)
+  }
 }
 
 // Changes to a drawing that another tab has saved. Undo brings this tab's own back.
 pub fn World.take_up(edit self, drawing: Drawing) {
   before = copy @drawing
   @return_to(drawing)
-  @remember(before)
+  @remember_map(before)
 }
 
 // If only the winds or the harbors differ, the water is left as it is.

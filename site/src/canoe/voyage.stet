@@ -19,6 +19,8 @@ pub type Voyage {
 
 pub fn Voyage.new() -> Voyage { Voyage {} }
 
+pub fn Voyage.harbor_ids(self) -> [Int?; 2] { [@from, @to] }
+
 // The first harbor that's picked is the start and the second is the goal. A third begins again.
 pub fn Voyage.pick(edit self, harbor: Int) {
   if @from is none or @to is not none {
@@ -141,7 +143,7 @@ fn can_paddle(chart: Chart, passage: Passage?) -> Bool {
 
 // A voyage ends when either of its harbors closes.
 pub fn Voyage.follow_harbors(edit self, harbors: Harbors) {
-  for id in [@from, @to] {
+  for id in @harbor_ids() {
     if id is some(known) and harbors.get(known) is none { self = Voyage {} }
   }
 }
