@@ -165,6 +165,23 @@ test "a slower canoe loses a passage that it can't paddle, and a faster one gets
   expect world.review_voyage(100, none) is not none and world.voyage.plan is none
 }
 
+fn on_day_300(page: atlas.Page) -> World {
+  var world = World(from_atlas(page))
+  while world.hours < 300 * 24 {
+    world.advance(F32(min(300 * 24 - world.hours, 1000)), spin.usual)
+  }
+
+  world
+}
+
+test "the Archipelago's opening voyage has a passage once its first harbor is too swift" {
+  set_time_limit(900s)
+  var world = on_day_300(:archipelago)
+  plan = world.planned(200)
+  expect plan?.question.start == cell_at(58, 87) and plan?.question.goal == cell_at(97, 44)
+  expect plan?.out is not none and plan?.home is not none
+}
+
 // The current pours round the cape by Sulatai, and is swiftest between two cells.
 test "a passage round a cape meets no water that's as fast as the canoe" {
   set_time_limit(240s)
