@@ -58,6 +58,11 @@ Everything else is only tested: the loops and their western currents, heat, the 
 
 The proofs say nothing of a call that panics. One rule is checked at run time, and would panic: that a map which is opened, or brought back by undo or redo, has enough sea. It's tested that each ready-made map has, and that a saved map without it is refused.
 
+## Landings
+
+- A harbor's **landings** are the cells of sea that share a side with its island, are at most 10 steps from it, and are fewer steps from it than from the voyage's other harbor. A step goes from sea to sea through a side, however swift. The harbor is itself a landing, at 0 steps.
+- An island is land that's joined by sides or corners, without the two rows of ice. A harbor that shares a side with two islands has landings on both.
+
 ## Harbors and Undo
 
 - Founding a harbor is no step to undo, and never costs Redo.

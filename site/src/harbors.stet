@@ -46,7 +46,7 @@ pub fn Harbor.offing(self, coast: Coast) -> Vec2 {
   if coast[cell_under(halfway)] and coast[cell_under(outside)] { outside } else { @place() }
 }
 
-fn neighbors(cell: Cell) -> [Cell; 4] {
+pub fn neighbors(cell: Cell) -> [Cell; 4] {
   [east_of(cell), west_of(cell), north_of(cell), south_of(cell)]
 }
 
