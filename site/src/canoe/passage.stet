@@ -1,6 +1,7 @@
 // The passages out and home between two harbors, as they're worked out in a worker.
 import ../grid { Cell }
 import ./chart { Chart, Leg, Paddling }
+import ./landings { landings }
 import ./search { duration, is_passage, quickest }
 
 // `minutes` says how long each leg takes.
@@ -21,12 +22,26 @@ pub type Plan {
   claim @made_from.paddling == @question.paddling
   claim is_quickest(@made_from, @out, @question.start, @question.goal)
   claim is_quickest(@made_from, @home, @question.goal, @question.start)
+  // It's "No passage" only when no pair of landings has one, in either direction.
+  claim (@out is not none and @home is not none) or are_all_barred(@made_from, @question)
+
+spec fn are_all_barred(chart: Chart, question: Question) -> Bool {
+  every start in landings(chart.coast, question.start, question.goal) {
+    every goal in landings(chart.coast, question.goal, question.start) {
+      is_barred(chart, start.cell, goal.cell) and is_barred(chart, goal.cell, start.cell)
+    }
+  }
+}
+
+spec fn is_barred(chart: Chart, start: Cell, goal: Cell) -> Bool {
+  every legs: List<Leg> { not is_passage(chart, legs, start, goal) }
+}
 
 // It leads from the start to the goal, with each leg's own time, and no passage is quicker. If it's
 // none, there's no passage at all.
 spec fn is_quickest(chart: Chart, passage: Passage?, start: Cell, goal: Cell) -> Bool {
   match passage {
-    none => every other: List<Leg> { not is_passage(chart, other, start, goal) }
+    none => is_barred(chart, start, goal)
     some(found) => is_passage(chart, found.legs, start, goal)
       and (every i, leg in found.legs { found.minutes[i] == chart.minutes(leg) })
       and every other: List<Leg> {
