@@ -1,6 +1,6 @@
 // How much water is in each cell, in whole units so that none is lost to rounding. Other modules
 // can only change it by the methods here, so these rules hold whatever the winds and brushes do.
-import ./grid { Cell, cell_at, cell_count, column_of, east_of, row_of, south_of }
+import ./grid { Cell, cell_at, cell_count, column_of, east_of, north_of, row_of, south_of, west_of }
 
 // This is how deep the ocean is when there's no land at all.
 pub const open_sea_depth = 80_000
@@ -37,7 +37,7 @@ pub fn sea_count(coast: Coast) -> Size { coast.count(is_sea => is_sea) }
 // ## Flowing
 
 // Whether land cuts off the chosen cells from all the others.
-spec fn is_walled_off(is_sea: [Bool], region: [Bool]) -> Bool {
+pub spec fn is_walled_off(is_sea: [Bool], region: [Bool]) -> Bool {
   region.size == cell_count and is_sea.size == cell_count and every cell in 0..cell_count {
     (if is_sea[cell] and is_sea[east_of(cell)] { region[cell] == region[east_of(cell)] })
       and (if is_sea[cell] and is_sea[south_of(cell)] { region[cell] == region[south_of(cell)] })
@@ -91,6 +91,48 @@ inline fn Water.pass(edit self, from: Cell, to: Cell, amount: i32) {
 pub spec fn is_same_sea(coast: Coast, a: Cell, b: Cell) -> Bool {
   every region: List<Bool> {
     if is_walled_off(coast, region) { region[a] == region[b] }
+  }
+}
+
+// Says of each cell whether it's in the same sea as this one. A cell of land is all by itself.
+pub fn same_sea_as(coast: Coast, start: Cell) -> Coast {
+  claim terminates
+  claim every cell in 0..cell_count { result[cell] == is_same_sea(coast, start, cell) }
+
+  var is_reached: Coast = List.filled(cell_count, false), waiting: List<Cell> = [start]
+  is_reached[start] = true
+  loop {
+    invariant is_reached[start] and every cell in waiting { is_reached[cell] }
+    invariant every cell in 0..cell_count {
+      if is_reached[cell] {
+        is_same_sea(coast, start, cell)
+          and (waiting.has(cell) or has_spread(coast, is_reached, cell))
+      }
+    }
+
+    decreases (is_reached.count(it => not it), waiting.size)
+
+    from = waiting.pop() else break
+    spread(coast, edit is_reached, edit waiting, from, east_of(from))
+    spread(coast, edit is_reached, edit waiting, from, west_of(from))
+    spread(coast, edit is_reached, edit waiting, from, north_of(from))
+    spread(coast, edit is_reached, edit waiting, from, south_of(from))
+  }
+
+  prove is_walled_off(coast, is_reached)
+  is_reached
+}
+
+fn spread(coast: Coast, edit is_reached: Coast, edit waiting: List<Cell>, from: Cell, to: Cell) {
+  if coast[from] and coast[to] and not is_reached[to] {
+    is_reached[to] = true
+    waiting.push(to)
+  }
+}
+
+spec fn has_spread(coast: Coast, is_reached: Coast, from: Cell) -> Bool {
+  every to in [east_of(from), west_of(from), north_of(from), south_of(from)] {
+    if coast[from] and coast[to] { is_reached[to] }
   }
 }
 

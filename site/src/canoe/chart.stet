@@ -1,9 +1,13 @@
 // Where a canoe may go, and how long each leg takes, in the currents of one moment.
 import shading { Vec2, sqrt, vec2 }
 import ../currents { Currents }
-import ../grid { Cell, cell_at, column_of, miles_per_cell, north_of, row_of, rows, west_of }
-import ../water { Coast }
+import ../grid {
+  Cell, cell_at, cell_count, column_of, east_of, miles_per_cell, north_of, row_of, rows, south_of,
+  west_of,
+}
+import ../water { Coast, is_same_sea }
 
+part reach_proof
 part safety_proof
 part timing_proof
 
@@ -95,6 +99,22 @@ fn strength_of(flow: Vec2) -> Strength {
 // A passage is planned with a tenth of the canoe's speed in hand, so that it's still good when the
 // currents have shifted a little.
 pub fn strongest_allowed(paddling: Paddling) -> Int { paddling * 9 / 10 }
+
+// The coast as the canoe finds it, where water that's too swift for a plan counts as land.
+pub fn Chart.gentle_sea(self) -> Coast {
+  claim @has_gentle_sea(result)
+
+  List.filled_by(
+    cell_count,
+    cell => @coast[cell] and @strength(cell) <= strongest_allowed(@paddling),
+  )
+}
+
+pub spec fn Chart.has_gentle_sea(self, gentle: Coast) -> Bool {
+  every cell in 0..cell_count {
+    gentle[cell] == (@coast[cell] and @strength(cell) <= @paddling * 9 / 10)
+  }
+}
 
 pub fn Chart.allows(self, leg: Leg) -> Bool {
   claim result == is_sea_within(self, leg, @paddling * 9 / 10)

@@ -1,6 +1,7 @@
 // Finds the quickest passage between two cells, by Dijkstra's method.
-import ../grid { Cell, cell_count }
-import ./chart { Chart, Heading, Leg, is_safe }
+import ../grid { Cell, cell_count, east_of, south_of }
+import ../water { Coast, is_same_sea, is_walled_off }
+import ./chart { Chart, Heading, Leg, is_safe, keeps_to_its_sea, sides_are_allowed }
 
 part search_proof
 
@@ -34,7 +35,20 @@ pub fn quickest(chart: Chart, start: Cell, goal: Cell) -> List<Leg>? {
     }
   }
 
+  // There's one wherever gentle water joins the two cells.
+  claim every gentle: Coast {
+    if chart.has_gentle_sea(gentle) and is_same_sea(gentle, start, goal) { result is not none }
+  }
+
   arrivals = earliest_arrivals(chart, start)
+  prove every gentle: Coast {
+    if chart.has_gentle_sea(gentle) and is_same_sea(gentle, start, goal) {
+      arrivals[goal] is not none
+    }
+  } by {
+    whole_sea_is_reached(chart, gentle, arrivals, start, goal)
+  }
+
   prove every other: List<Leg> {
     if is_passage(chart, other, start, goal) {
       is_reached_by(arrivals, goal, duration(chart, other))

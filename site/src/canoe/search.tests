@@ -84,3 +84,12 @@ test "the quickest way may be round the back of the world" {
   chart.coast = List.filled(cell_count, true)
   expect hours(chart, (220, 50), (6, 50)) == 100
 }
+
+test "a wall or a swift current cuts the gentle sea in two, just where it bars a passage" {
+  var chart = chart_with(row => if row == 40 { 1.81 } else { 0 })
+  for k in 0..81 { chart.coast[cell_at(k, k + 30)] = false }
+  sea = water.same_sea_as(chart.gentle_sea(), cell_at(60, 50))
+  (column, row, is_joined) = each((70, 90, true), (60, 30, false), (60, 40, false), (30, 90, false))
+  expect sea[cell_at(column, row)] == is_joined
+  expect (hours(chart, (60, 50), (column, row)) is not none) == is_joined
+}

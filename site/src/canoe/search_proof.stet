@@ -66,3 +66,44 @@ proof fn nothing_is_sooner(chart: Chart, arrivals: Arrivals, legs: [Leg], start:
     prove is_no_shortcut(chart, arrivals, Leg { from: last.from, heading: last.heading })
   }
 }
+
+// Once no leg is a shortcut, the canoe has been wherever gentle water leads.
+proof fn whole_sea_is_reached(
+  chart: Chart,
+  gentle: Coast,
+  arrivals: Arrivals,
+  start: Cell,
+  goal: Cell,
+) {
+  require chart.has_gentle_sea(gentle),
+    is_same_sea(gentle, start, goal),
+    arrivals[start] is not none
+  require every cell in 0..cell_count { is_settled(chart, arrivals, cell) }
+  claim arrivals[goal] is not none
+
+  region = arrivals.map(arrival => arrival is not none)
+  prove every cell in 0..cell_count {
+    (if gentle[cell] and gentle[east_of(cell)] { region[cell] == region[east_of(cell)] })
+      and (if gentle[cell] and gentle[south_of(cell)] { region[cell] == region[south_of(cell)] })
+  } by {
+    sides_are_allowed(chart, gentle, cell)
+    prove is_no_shortcut(chart, arrivals, Leg { from: cell, heading: :e })
+    prove is_no_shortcut(chart, arrivals, Leg { from: east_of(cell), heading: :w })
+    prove is_no_shortcut(chart, arrivals, Leg { from: cell, heading: :s })
+    prove is_no_shortcut(chart, arrivals, Leg { from: south_of(cell), heading: :n })
+  }
+
+  prove is_walled_off(gentle, region)
+}
+
+// No passage leaves the gentle water that it starts in.
+pub proof fn stays_in_one_sea(chart: Chart, gentle: Coast, legs: [Leg], start: Cell, goal: Cell) {
+  require chart.has_gentle_sea(gentle), is_passage(chart, legs, start, goal)
+  claim is_same_sea(gentle, start, goal)
+  decreases legs.size
+
+  if legs.last() is some(last) {
+    stays_in_one_sea(chart, gentle, legs[..legs.size - 1], start, last.from)
+    keeps_to_its_sea(chart, gentle, last)
+  }
+}

@@ -1,0 +1,56 @@
+// The proof that the allowed legs join just those cells that gentle water joins. None of this runs.
+part of chart
+
+// A leg can go either way through a side that has gentle water on both hands.
+pub proof fn sides_are_allowed(chart: Chart, gentle: Coast, cell: Cell) {
+  require chart.has_gentle_sea(gentle)
+  claim if gentle[cell] and gentle[east_of(cell)] {
+    chart.leads(cell, :e, east_of(cell)) and chart.leads(east_of(cell), :w, cell)
+  }
+
+  claim if gentle[cell] and gentle[south_of(cell)] and south_of(cell) != cell {
+    chart.leads(cell, :s, south_of(cell)) and chart.leads(south_of(cell), :n, cell)
+  }
+}
+
+pub spec fn Chart.leads(self, from: Cell, heading: Heading, to: Cell) -> Bool {
+  @allows(Leg { from, heading }) and Leg { from, heading }.to() == to
+}
+
+// The two ends of a leg are joined by way of the sides of its rectangle.
+pub proof fn keeps_to_its_sea(chart: Chart, gentle: Coast, leg: Leg) {
+  require chart.has_gentle_sea(gentle), chart.allows(leg)
+  claim is_same_sea(gentle, leg.from, leg.to())
+
+  (east, south) = (leg.heading.east, leg.heading.south)
+  is_joined_within(chart, gentle, leg, east, south)
+}
+
+proof fn is_joined_within(chart: Chart, gentle: Coast, leg: Leg, across: Offset, down: Offset) {
+  require chart.has_gentle_sea(gentle), is_sea_within(chart, leg, chart.paddling * 9 / 10)
+  require min(leg.heading.east, 0) <= across <= max(leg.heading.east, 0)
+  require min(leg.heading.south, 0) <= down <= max(leg.heading.south, 0)
+  claim gentle[beside(leg, across, down)]
+    and is_same_sea(gentle, leg.from, beside(leg, across, down))
+  decreases across.abs() + down.abs()
+
+  prove is_within(chart, leg, across, down, chart.paddling * 9 / 10)
+
+  if across > 0 {
+    is_joined_within(chart, gentle, leg, across - 1, down)
+    prove beside(leg, across, down) == east_of(beside(leg, across - 1, down))
+  } else if across < 0 {
+    is_joined_within(chart, gentle, leg, across + 1, down)
+    prove beside(leg, across + 1, down) == east_of(beside(leg, across, down))
+  } else if down > 0 {
+    is_joined_within(chart, gentle, leg, 0, down - 1)
+    prove beside(leg, 0, down) == south_of(beside(leg, 0, down - 1))
+  } else if down < 0 {
+    is_joined_within(chart, gentle, leg, 0, down + 1)
+    prove beside(leg, 0, down + 1) == south_of(beside(leg, 0, down))
+  }
+}
+
+spec fn beside(leg: Leg, across: Offset, down: Offset) -> Cell {
+  cell_at(column_of(leg.from) + across, row_of(leg.from) + down)
+}
