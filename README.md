@@ -15,10 +15,6 @@ To run it:
     stet prove
     stet test               # takes some minutes, since the page's tests draw in software
 
-## Questions for the owner
-
-1. **Is a voyage between islands, or between harbors?** It's between the harbors that are clicked. One in a swift current has "No passage", even if the island's other shore would do.
-
 ## Its rules
 
 **The ocean's total water never changes.** This is proved for every way of changing the water, including redrawing the coast. It's also proved that no cell holds less than nothing, and that land holds none. (water.stet)
@@ -44,7 +40,8 @@ To run it:
 
 **The passage is the quickest.** (canoe/, world.stet)
 
-- It's proved that the plan that's shown runs out from the voyage's first harbor to its second, and home again.
+- It's proved that the plan that's shown runs out from a landing of the voyage's first harbor to one of its second, and home between the same two.
+- It's proved that a new plan says "No passage" only when no pair of the landings that were found has one, either way, and that no such pair with fewer steps than the plan's has one. It's proved that the harbor is always among them, and that land walls none off from it. That they're just the landings that the rules below give, with the right steps, and how a tie is broken, are only tested, against a slow model.
 - It's proved that the search always ends, that it finds a passage whenever there's one, and that no other takes fewer minutes. That's among the passages made of allowed legs, in the currents and at the speed that it was planned for. Every plan has such passages, with each leg's own time.
 - A leg goes in one of sixteen directions. It's proved to be allowed exactly when the rectangle round it is sea that's no faster than nine tenths of the canoe's speed, to the hundredth of a knot.
 - It's proved that an allowed leg's time is right to within half a minute plus one percent, for a canoe that holds its line in the mean of the currents at the leg's two ends.
@@ -62,6 +59,9 @@ The proofs say nothing of a call that panics. One rule is checked at run time, a
 
 - A harbor's **landings** are the cells of sea that share a side with its island, are at most 10 steps from it, and are fewer steps from it than from the voyage's other harbor. A step goes from sea to sea through a side, however swift. The harbor is itself a landing, at 0 steps.
 - An island is land that's joined by sides or corners, without the two rows of ice. A harbor that shares a side with two islands has landings on both.
+- Of the pairs of landings that have a passage, the voyage uses the one with the fewest steps in total, so harbors that have a passage keep it. With no such pair, it's "No passage".
+- A tie goes to the pair whose first landing is farthest north, and then nearest the map's west edge. If they share that landing, the second decides in the same way.
+- Out and home run between that same pair, and the days count only paddling. Harbors don't move, and dye still pours from them.
 
 ## Harbors and Undo
 
@@ -92,7 +92,7 @@ It's all in site/src.
 |-|-|
 | grid, places | Cells, and positions among them |
 | water, spin, winds, currents, heat, ocean | The simulation, which runs as Wasm |
-| canoe/ | Legs, the search, and the voyage |
+| canoe/ | Legs, the search, landings, and the voyage |
 | atlas, brush, harbors, rafts, world | What's on the map |
 | controls, hand, play, navigator, report | From the page's controls to each frame, and back |
 | draw/ | The shaders, starting from scene.stet |

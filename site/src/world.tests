@@ -165,6 +165,14 @@ test "a slower canoe loses a passage that it can't paddle, and a faster one gets
   expect world.review_voyage(100, none) is not none and world.voyage.plan is none
 }
 
+// Each end is a column, a row, and the steps from its harbor.
+fn runs_between(plan: Plan?, start: (Int, Int, Int), goal: (Int, Int, Int)) -> Bool {
+  (first, last) = (cell_at(start.0, start.1), cell_at(goal.0, goal.1))
+  ends(plan?.out) == (first, last)
+    and ends(plan?.home) == (last, first)
+    and (plan?.ends.start.steps, plan?.ends.goal.steps) == (start.2, goal.2)
+}
+
 fn on_day_300(page: atlas.Page) -> World {
   var world = World(from_atlas(page))
   while world.hours < 300 * 24 {
@@ -180,6 +188,47 @@ test "the Archipelago's opening voyage has a passage once its first harbor is to
   plan = world.planned(200)
   expect plan?.question.start == cell_at(58, 87) and plan?.question.goal == cell_at(97, 44)
   expect plan?.out is not none and plan?.home is not none
+  expect runs_between(plan, (56, 88, 3), (97, 44, 0))
+  expect runs_between(world.planned(300), (58, 87, 0), (97, 44, 0))
+}
+
+test "the canoe lands beside a harbor in the Great basin's western current, and goes home from there" {
+  set_time_limit(900s)
+  var world = on_day_300(:great_basin)
+  for cell in [cell_at(68, 38), cell_at(26, 69)] { world.pick_harbor(middle_of(cell)) }
+  expect runs_between(world.planned(200), (68, 38, 0), (25, 68, 2))
+}
+
+test "harbors that have a passage keep it, and a slow canoe may have none from any landing" {
+  set_time_limit(900s)
+  var world = on_day_300(:twin_seas)
+  harbors = copy world.drawing.harbors.all
+  (avanui, korimoa) = (harbors[0].cell, harbors[1].cell)
+  chart = Chart { currents: world.survey.currents, coast: world.drawing.coast, paddling: 200 }
+  plan = world.planned(200)
+  expect plan?.ends.steps() == 0 and plan?.out is not none
+  expect plan?.out?.legs == search.quickest(chart, avanui, korimoa)
+  expect plan?.home?.legs == search.quickest(chart, korimoa, avanui)
+
+  for harbor in [harbors[0], harbors[5]] { world.pick_harbor(harbor.place()) }
+  expect world.planned(100) is some(slow) and slow.out is none and slow.home is none
+}
+
+test "there's no passage out of a lake, however thin its ring of land" {
+  set_time_limit(240s)
+  var drawing = Drawing { ..from_atlas(:blank), winds: Winds.calm() }
+  for k in 0..12 {
+    for (x, y) in [(k, 0), (k, 11), (0, k), (11, k)] {
+      drawing.coast[cell_at(50 + x, 40 + y)] = false
+    }
+  }
+
+  var world = World(drawing)
+  for cell in [cell_at(51, 45), cell_at(49, 45)] { world.pick_harbor(middle_of(cell)) }
+  expect world.drawing.harbors.all.map(harbor => harbor.cell) == [cell_at(51, 45), cell_at(49, 45)]
+  for paddling in 100..=600 by 25 {
+    expect world.planned(paddling) is some(plan) and plan.out is none and plan.home is none
+  }
 }
 
 // The current pours round the cape by Sulatai, and is swiftest between two cells.

@@ -2,13 +2,15 @@
 import ../brush { is_ice }
 import ../grid { Cell, cell_count, east_of, north_of, row_of, south_of, west_of }
 import ../harbors { neighbors }
-import ../water { Coast, is_same_sea }
+import ../water { Coast, is_same_sea, same_sea_as }
 
 const most_steps = 10
 
+type Steps = Int where 0 <= it <= most_steps
+
 // A step goes from sea to sea through a side, however swift the water is. The harbor itself is a
 // landing, at no steps.
-pub data Landing { cell: Cell, steps: Int }
+pub data Landing { cell: Cell, steps: Steps }
 
 // The shores of the harbor's island that are within reach of it, and are nearer to it than to the
 // voyage's other harbor. The nearest come first.
@@ -17,7 +19,7 @@ pub fn landings(coast: Coast, harbor: Cell, other: Cell) -> List<Landing> {
 
   // None is far away, or across land.
   claim every landing in result {
-    0 <= landing.steps <= 10
+    landing.steps <= 10
       and (landing.steps == 0) == (landing.cell == harbor)
       and is_same_sea(coast, harbor, landing.cell)
   }
@@ -51,6 +53,8 @@ fn within_reach(coast: Coast, harbor: Cell) -> List<Landing> {
 fn islands_beside(coast: Coast, harbor: Cell) -> List<Bool> {
   var is_island = List.filled(cell_count, false), waiting: List<Cell> = neighbors(harbor)
   while waiting.pop() is some(cell) {
+    decreases (is_island.count(it => not it), waiting.size)
+
     if is_island[cell] or coast[cell] or is_ice(row_of(cell)) { continue }
     is_island[cell] = true
     for level in [north_of(cell), cell, south_of(cell)] {
@@ -59,4 +63,57 @@ fn islands_beside(coast: Coast, harbor: Cell) -> List<Bool> {
   }
 
   is_island
+}
+
+// ## Choosing a pair
+
+// The two landings that a voyage runs between.
+pub data Ends { start: Landing, goal: Landing }
+
+pub fn Ends.steps(self) -> Int { @start.steps + @goal.steps }
+
+// Cells are numbered in rows from the northwest, so a tie goes to the north and then to the west.
+fn Ends.is_better_than(self, other: Ends) -> Bool {
+  (@steps(), @start.cell, @goal.cell) < (other.steps(), other.start.cell, other.goal.cell)
+}
+
+// Of the pairs that gentle water joins, the one that has the fewest steps.
+pub fn nearest_ends(gentle: Coast, starts: [Landing], goals: [Landing]) -> Ends? {
+  claim terminates
+  claim if result is some(ends) {
+    starts.has(ends.start)
+      and goals.has(ends.goal)
+      and is_same_sea(gentle, ends.start.cell, ends.goal.cell)
+  }
+
+  claim every start in starts {
+    every goal in goals { is_no_nearer(gentle, start, goal, result) }
+  }
+
+  var best: Ends? = none
+  for at, start in starts {
+    invariant if best is some(ends) {
+      starts.has(ends.start)
+        and goals.has(ends.goal)
+        and is_same_sea(gentle, ends.start.cell, ends.goal.cell)
+    }
+
+    invariant every tried in starts[..at] {
+      every goal in goals { is_no_nearer(gentle, tried, goal, best) }
+    }
+
+    if best is some(ends) and ends.steps() < start.steps { continue }
+    sea = same_sea_as(gentle, start.cell)
+    goal = goals.filter(it => sea[it.cell]).min_by(it => (it.steps, it.cell)) else continue
+    found = Ends { start, goal }
+    if best is not some(ends) or found.is_better_than(ends) { best = found }
+  }
+
+  best
+}
+
+spec fn is_no_nearer(gentle: Coast, start: Landing, goal: Landing, best: Ends?) -> Bool {
+  if is_same_sea(gentle, start.cell, goal.cell) {
+    best is some(ends) and ends.steps() <= start.steps + goal.steps
+  }
 }

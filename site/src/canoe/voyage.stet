@@ -63,12 +63,12 @@ pub fn Voyage.question(
 pub fn Voyage.review(edit self, chart: Chart, question: Question?, take fresh: Plan?) {
   // Whenever the plan was made, it has no land and no overpowering current on this chart.
   claim @is_safe_on(chart)
-  claim if @plan is some(plan) { has_ends_of(plan, question) }
+  claim if @plan is some(plan) { has_harbors_of(plan, question) }
   claim @from == old @from and @to == old @to
 
   // The newest plan is kept for as long as it's good.
   claim if (if fresh is none { old @plan } else { fresh }) is some(newest) {
-    if has_ends_of(newest, question)
+    if has_harbors_of(newest, question)
         and is_passable(chart, newest.out)
         and is_passable(chart, newest.home) {
       identical(@plan, some(newest))
@@ -77,8 +77,8 @@ pub fn Voyage.review(edit self, chart: Chart, question: Question?, take fresh: P
 
   if fresh is not none { @plan = fresh }
   plan = @plan else return
-  has_same_ends = question?.start == plan.question.start and question?.goal == plan.question.goal
-  if not (has_same_ends and can_paddle(chart, plan.out) and can_paddle(chart, plan.home)) {
+  has_same_harbors = question?.start == plan.question.start and question?.goal == plan.question.goal
+  if not (has_same_harbors and can_paddle(chart, plan.out) and can_paddle(chart, plan.home)) {
     @plan = none
   }
 }
@@ -89,13 +89,13 @@ pub spec fn Voyage.is_safe_on(self, chart: Chart) -> Bool {
   }
 }
 
-// If there's a plan, it runs out from the harbor that was picked first to the other, and home
-// again.
+// If there's a plan, it's for the harbor that was picked first and then the other. It runs out from
+// its landing by the first to its landing by the second, and home again.
 pub spec fn Voyage.joins_its_harbors(self, harbors: Harbors) -> Bool {
   if @plan is some(plan) {
     @is_asked_by(plan.question, harbors)
-      and runs(plan.out, plan.question.start, plan.question.goal)
-      and runs(plan.home, plan.question.goal, plan.question.start)
+      and runs(plan.out, plan.ends.start.cell, plan.ends.goal.cell)
+      and runs(plan.home, plan.ends.goal.cell, plan.ends.start.cell)
   }
 }
 
@@ -118,7 +118,7 @@ spec fn runs(passage: Passage?, start: Cell, goal: Cell) -> Bool {
   if passage is some(found) { is_route(found.legs, start, goal) }
 }
 
-spec fn has_ends_of(plan: Plan, question: Question?) -> Bool {
+spec fn has_harbors_of(plan: Plan, question: Question?) -> Bool {
   question is some(asked)
     and asked.start == plan.question.start
     and asked.goal == plan.question.goal
