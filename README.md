@@ -4,7 +4,7 @@ An invented ocean on a turning world, drawn in the browser by WebGPU. Wind pushe
 
 - **Land** and **Sea** (L, S) paint and dig the coast. **Wind** (W) lays a belt of wind that blows the way you drag.
 - **Dye** (D) pours from any harbor or shore, or into the open sea, and sets a raft adrift.
-- **Canoe** (C) draws the quickest passage between two islands, and the often different way home. Water that's too swift for the canoe is striped.
+- **Canoe** (C) draws the quickest passage between two islands, and the often different way home. Water that's too swift for the canoe is striped, and if a harbor has no passage, the canoe uses a landing nearby.
 - **Spin** slows, stops or reverses the planet. Turn it backward, and the swift currents move to the eastern shores.
 - The sea's color shows its **warmth**, **speed** or **height**. There are five maps to start from, Undo takes back a change, P pauses, and the browser keeps your map between visits.
 - Without a mouse, Tab reaches a pointer on the map. The arrows move it, and it presses while Space or Enter is held.
@@ -47,11 +47,11 @@ To run it:
 - It's proved that an allowed leg's time is right to within half a minute plus one percent, for a canoe that holds its line in the mean of the currents at the leg's two ends.
 - It's proved that the world asks for a new plan, from its present coast and currents, until it has one for the present coast, harbors and speed that was asked for within the same three days. Meanwhile the old plan stands if it's safe, with its old times, and so does "No passage".
 - It's proved that pouring dye or picking a harbor never closes one that the voyage uses.
-- That a click picks the right harbor, that the navigator answers the world's question, and that the page prints the right days are only tested.
+- That a click picks the right harbor, that the navigator answers the world's question, and that the page prints the right days and miles are only tested.
 
 **Undoing or redoing a stroke never closes a voyage's harbor that still has its shore.** It's proved that such a harbor stays open, and that the voyage keeps its two ends. That a stroke is told apart from the opening of a map, and what becomes of the other harbors, are only tested. (world.stet, harbors.stet)
 
-Everything else is only tested: the loops and their western currents, heat, the rest of harbors and undo, saving, touch, the keyboard, and what the page draws. The page's tests look in the picture for land, ice, warm and cold currents, foam, dye, rafts, wind arrows, both passages, the canoe, striped water and the globe.
+Everything else is only tested: the loops and their western currents, heat, the rest of harbors and undo, saving, touch, the keyboard, and what the page draws. The page's tests look in the picture for land, ice, warm and cold currents, foam, dye, rafts, wind arrows, both passages, a landing, the canoe, striped water and the globe.
 
 The proofs say nothing of a call that panics. One rule is checked at run time, and would panic: that a map which is opened, or brought back by undo or redo, has enough sea. It's tested that each ready-made map has, and that a saved map without it is refused.
 
@@ -62,6 +62,7 @@ The proofs say nothing of a call that panics. One rule is checked at run time, a
 - Of the pairs of landings that have a passage, the voyage uses the one with the fewest steps in total, so harbors that have a passage keep it. With no such pair, it's "No passage".
 - A tie goes to the pair whose first landing is farthest north, and then nearest the map's west edge. If they share that landing, the second decides in the same way.
 - Out and home run between that same pair, and the days count only paddling. Harbors don't move, and dye still pours from them.
+- A landing that isn't the harbor is a ringed dot on the map, tethered to its harbor. After the days, the news says how far from the harbor it is, at 20 miles a step.
 
 ## Harbors and Undo
 

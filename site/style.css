@@ -114,10 +114,10 @@ header nav { --gap: 2px; align-self: center; margin-inline-start: auto; }
 footer { display: flex; flex-wrap: wrap; justify-content: space-between; gap: 8px 28px; }
 footer .row { --gap: 8px 14px; align-items: center; }
 .toolbox { flex: 1 1 31rem; min-width: 0; }
-.hint, .news { height: 1.5em; overflow: hidden; line-height: 1.5; }
-.hint { margin: 6px 0 0; color: var(--muted-foreground); }
-.news { display: flex; flex-wrap: wrap; gap: 0 1.5em; }
-.news p { margin: 0; }
+.hint, .news { overflow: hidden; line-height: 1.5; }
+.hint { height: 1.5em; margin: 6px 0 0; color: var(--muted-foreground); }
+.news { height: 3em; }
+.news p { display: inline; margin: 0 1.5em 0 0; }
 .news p:empty { display: none; }
 .news .out { color: #fff3c4; font-weight: 600; }
 .news .home { color: #89f9ff; font-weight: 600; }
@@ -136,7 +136,8 @@ footer .row { --gap: 8px 14px; align-items: center; }
 .key-ends { display: flex; justify-content: space-between; font-size: 0.85em; }
 
 @media (max-width: 1260px) {
-  .hint, .news { align-content: start; height: 3em; }
+  .hint { height: 3em; }
+  .news { height: 4.5em; }
 }
 
 /* On a phone the page scrolls down, and the map keeps a useful size and scrolls sideways. */
@@ -146,6 +147,6 @@ footer .row { --gap: 8px 14px; align-items: center; }
   header nav { margin-inline-start: 0; }
   .stage { display: block; place-items: normal; overflow-x: auto; container-type: inline-size; }
   .map { width: max(760px, 96cqw); margin-left: max(22px, 3cqw); }
-  .news { height: 4.5em; }
+  .news { height: 7.5em; }
   .toolbox .segmented svg { display: none; }
 }

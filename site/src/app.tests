@@ -1,7 +1,7 @@
 import test_tabs { BrowserTab, css, open_tab, wait }
 import ./viewer {
-  color, drag, find_color, is_dyed, is_ground, is_homeward, is_hull, is_outward, is_pale,
-  is_striped, is_timber, is_water, open_map, open_undrawn_map, point, skip,
+  color, drag, find_color, is_dyed, is_ground, is_homeward, is_hull, is_landing, is_outward,
+  is_pale, is_striped, is_timber, is_water, open_map, open_undrawn_map, point, skip,
 }
 
 with test_tabs
@@ -212,6 +212,52 @@ test "a slow canoe has no passage from a harbor in a swift current, whose water 
   wait(300ms)
   expect tab.has_text(css(".voyage"), "days out")
     and not find_color(tab, (149, 25), (4, 6), is_striped)
+}
+
+// By day 27, both of these harbors are too swift for the slowest canoe.
+fn sail_from_telaki_to_sulatai() -> BrowserTab {
+  tab = open_undrawn_map("Canoe")
+  tab.click("Fast forward")
+  wait(900ms)
+  tab.click("Pause")
+  tab.type("Paddling", "100")
+  for harbor in ["Telaki", "Sulatai"] { tab.click(harbor) }
+  wait(300ms)
+  tab
+}
+
+test "the news names the landings after the days, and has room for it all in any window" {
+  set_time_limit(480s)
+  tab = sail_from_telaki_to_sulatai()
+  expect tab.texts(css(".voyage")) == [
+    "Telaki to Sulatai: 112.2 days out, 134.6 days home. The canoe uses landings 40 miles from Telaki and 60 miles from Sulatai.",
+  ]
+
+  for width in [340, 701, 760, 1000, 1060, 1261, 1920] {
+    tab.resize(width, 800)
+    (news, last) = (tab.bounding_box(css(".news")), tab.bounding_box(css(".raft")))
+    expect last.y + last.height <= news.y + news.height
+  }
+
+  tab.type("Paddling", "150")
+  wait(300ms)
+  expect tab.has_text(css(".voyage"), "days home. The canoe uses a landing 40 miles from Sulatai.")
+  tab.type("Paddling", "300")
+  wait(300ms)
+  expect tab.texts(css(".voyage"))[0].ends_with("days home.")
+}
+
+test "a landing is marked on the map, until the canoe can use the harbor itself" {
+  set_time_limit(480s)
+  tab = sail_from_telaki_to_sulatai()
+  skip(tab, 0s)
+
+  // The landing is at (27, 39), and this is the side of its ring that's over the land.
+  expect is_landing(color(tab, 27.5, 39.5)) and find_color(tab, (25, 39), (1, 1), is_landing)
+  tab.type("Paddling", "300")
+  skip(tab, 200ms)
+  expect not is_landing(color(tab, 27.5, 39.5))
+    and not find_color(tab, (25, 39), (1, 1), is_landing)
 }
 
 test "Undo and Redo of a wall show the passage without it and with it" {

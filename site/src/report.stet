@@ -1,7 +1,8 @@
 // The few facts about the world that the page shows outside the canvas.
 import shading { Vec2 }
+import ./canoe/landings { Ends }
 import ./canoe/passage { Passage }
-import ./grid { cell_count, rows }
+import ./grid { cell_count, miles_per_cell, rows }
 import ./harbors { Harbor }
 import ./rafts { Raft }
 import ./sounding
@@ -14,7 +15,7 @@ pub type VoyageNews =
   | wants_goal(from: Text)
   | charting(from: Text, to: Text)
   | barred(from: Text, to: Text)
-  | found(from: Text, to: Text, days_out: Text, days_home: Text)
+  | found(from: Text, to: Text, days_out: Text, days_home: Text, landings: Text?)
 
 // The winds are those of every fourth row.
 pub data Report {
@@ -60,10 +61,20 @@ fn voyage_news(world: World) -> VoyageNews {
   to = harbor_name(world, world.voyage.to) else return :wants_goal(from)
   plan = world.voyage.plan else return :charting(from, to)
   if plan.out is some(out) and plan.home is some(home) {
-    return :found(from, to, days(out), days(home))
+    return :found(from, to, days(out), days(home), news_of_landings(plan.ends, from, to))
   }
 
   :barred(from, to)
+}
+
+fn news_of_landings(ends: Ends, from: Str, to: Str) -> Text? {
+  var places = List<Text>()
+  for (steps, harbor) in [(ends.start.steps, from), (ends.goal.steps, to)] {
+    if steps > 0 { places.push("{steps * miles_per_cell} miles from {harbor}") }
+  }
+
+  if places.is_empty() { return none }
+  "The canoe uses {if places.size == 1 { "a landing" } else { "landings" }} {places.join(" and ")}."
 }
 
 fn harbor_name(world: World, id: Int?) -> Text? { world.drawing.harbors.get(try id)?.name() }

@@ -1,13 +1,20 @@
-// The marks for a voyage: a line each way, with an arrowhead for every three days, and the canoe.
-import shading { Rgb, Vec2, fract, rgb }
+// The marks for a voyage: a line each way, with an arrowhead for every three days, its landings,
+// and the canoe.
+import shading { Rgb, Vec2, fract, rgb, srgb }
 import ../canoe/passage { Passage }
 import ../canoe/voyage { Voyage }
-import ../places { middle_of }
+import ../grid { Cell }
+import ../places { middle_of, offset }
 import ./marks { Mark, ink }
 
 const outward = rgb(1.0, 0.93, 0.62)
 const homeward = rgb(0.25, 0.95, 1.0)
 const hull = rgb(0.85, 0.16, 0.06)
+
+// These are the colors of a chosen harbor's dot, in style.css.
+const harbor_fill = srgb(0xee6f45)
+const harbor_rim = srgb(0xfff8e6)
+
 const hours_per_arrowhead = 72
 
 // A point on a passage, and how many hours it takes to get there. Its x may be off the map.
@@ -19,6 +26,28 @@ pub fn add_voyage(edit marks: List<Mark>, voyage: Voyage) {
   if plan.out is some(out) { add_passage(edit marks, out, outward) }
   if voyage.under_way() is some(passage) {
     add_canoe(edit marks, waypoints(passage), passage.hours() * fract(voyage.progress))
+  }
+
+  add_landing(edit marks, plan.ends.start.cell, plan.question.start)
+  add_landing(edit marks, plan.ends.goal.cell, plan.question.goal)
+}
+
+// A landing is a dot in its harbor's colors, on a tether from the harbor. The ring round it shows
+// even when the harbor's own dot or name is in the way.
+fn add_landing(edit marks: List<Mark>, landing: Cell, harbor: Cell) {
+  if landing == harbor { return }
+  start = middle_of(landing)
+  span = offset(start, middle_of(harbor))
+  for (radius, color) in [(F32(0.42), ink), (F32(0.24), harbor_fill)] {
+    marks.push(Mark { shape: :line, start, span, radius, color: color.opaque() })
+  }
+
+  for (radius, color) in [(F32(2.75), ink), (F32(2.3), harbor_rim), (F32(2.52), harbor_fill)] {
+    marks.push(Mark { shape: :ring, start, radius, color: color.opaque() })
+  }
+
+  for (radius, color) in [(F32(1), ink), (F32(0.8), harbor_rim), (F32(0.52), harbor_fill)] {
+    marks.push(Mark { shape: :line, start, radius, color: color.opaque() })
   }
 }
 

@@ -20,3 +20,12 @@ test "the line round any corner keeps to the cells that were found to be safe" {
     expect is_beside(place, start, first) or is_beside(place, corner, second)
   }
 }
+
+test "a landing is tied to its harbor the short way round, and a harbor isn't marked as one" {
+  var marks = List<Mark>()
+  add_landing(edit marks, cell_at(1, 50), cell_at(1, 50))
+  expect marks.is_empty()
+  add_landing(edit marks, cell_at(222, 52), cell_at(1, 50))
+  expect marks.all(mark => mark.start == shading.vec2(222.5, 52.5))
+  expect marks.any(mark => mark.span == shading.vec2(3, -2))
+}

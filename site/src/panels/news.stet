@@ -11,12 +11,13 @@ pub view News() {
         :barred(
           from, to,
         ) => "No passage from {from} to {to}: land or too swift a current is in the way."
-        :found(from, to, days_out, days_home) => {
+        :found(from, to, days_out, days_home, landings) => {
           "{from} to {to}: "
           <span class="out">"{days_out} days out"</span>
           ", "
           <span class="home">"{days_home} days home"</span>
           "."
+          if landings is some(words) { " {words}" }
         }
       }
     </p>
