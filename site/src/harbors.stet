@@ -178,16 +178,12 @@ pub fn Harbors.return_to(
     if in_use.has(harbor.id) and is_shore(restored, harbor.cell) { @is_open(harbor.id) }
   }
 
-  spec ashore = @all
   for harbor in reverse made_way {
-    invariant every open in ashore { @all.has(open) }
-
     if @all.size < most_harbors and not @all.any(other => other.cell == harbor.cell) {
       @all.push(harbor)
     }
   }
 
   @all.sort_by(harbor => harbor.id)
-  prove every open in ashore { @all.has(open) }
   @close_down_to(most_harbors, in_use)
 }

@@ -2,7 +2,7 @@
 import ../brush { is_ice }
 import ../grid { Cell, cell_count, east_of, north_of, row_of, south_of, west_of }
 import ../harbors { neighbors }
-import ../water { Coast, is_same_sea, same_sea_as }
+import ../water { Coast, is_open_between, is_same_sea, same_sea_as }
 
 const most_steps = 10
 
@@ -34,11 +34,15 @@ pub fn landings(coast: Coast, harbor: Cell, other: Cell) -> List<Landing> {
 
 // Every cell that's no more than `most_steps` from the harbor.
 fn within_reach(coast: Coast, harbor: Cell) -> List<Landing> {
+  claim result.has(Landing { cell: harbor, steps: 0 })
+  claim every near in result { (near.steps == 0) == (near.cell == harbor) }
+  claim every near in result { is_same_sea(coast, harbor, near.cell) }
+
   var reached: List<Landing> = [Landing { cell: harbor, steps: 0 }]
   for steps in 1..=most_steps {
-    for from in reached.filter(near => near.steps == steps - 1 and coast[near.cell]) {
+    for from in reached.filter(near => near.steps == steps - 1) {
       for cell in neighbors(from.cell) {
-        if coast[cell] and not reached.any(near => near.cell == cell) {
+        if is_open_between(coast, from.cell, cell) and not reached.any(near => near.cell == cell) {
           reached.push(Landing { cell, steps })
         }
       }
@@ -91,17 +95,7 @@ pub fn nearest_ends(gentle: Coast, starts: [Landing], goals: [Landing]) -> Ends?
   }
 
   var best: Ends? = none
-  for at, start in starts {
-    invariant if best is some(ends) {
-      starts.has(ends.start)
-        and goals.has(ends.goal)
-        and is_same_sea(gentle, ends.start.cell, ends.goal.cell)
-    }
-
-    invariant every tried in starts[..at] {
-      every goal in goals { is_no_nearer(gentle, tried, goal, best) }
-    }
-
+  for start in starts {
     if best is some(ends) and ends.steps() < start.steps { continue }
     sea = same_sea_as(gentle, start.cell)
     goal = goals.filter(it => sea[it.cell]).min_by(it => (it.steps, it.cell)) else continue

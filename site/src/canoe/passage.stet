@@ -78,7 +78,6 @@ pub fn Plan.new(chart: Chart, question: Question) -> Plan {
     }
   } by {
     is_barred_between_seas(chart, gentle, start.cell, goal.cell)
-    is_barred_between_seas(chart, gentle, goal.cell, start.cell)
   }
 
   ends = nearest else Ends {

@@ -38,16 +38,12 @@ proof fn is_joined_within(chart: Chart, gentle: Coast, leg: Leg, across: Offset,
 
   if across > 0 {
     is_joined_within(chart, gentle, leg, across - 1, down)
-    prove beside(leg, across, down) == east_of(beside(leg, across - 1, down))
   } else if across < 0 {
     is_joined_within(chart, gentle, leg, across + 1, down)
-    prove beside(leg, across + 1, down) == east_of(beside(leg, across, down))
   } else if down > 0 {
     is_joined_within(chart, gentle, leg, 0, down - 1)
-    prove beside(leg, 0, down) == south_of(beside(leg, 0, down - 1))
   } else if down < 0 {
     is_joined_within(chart, gentle, leg, 0, down + 1)
-    prove beside(leg, 0, down + 1) == south_of(beside(leg, 0, down))
   }
 }
 

@@ -93,6 +93,7 @@ proof fn whole_sea_is_reached(
     prove is_no_shortcut(chart, arrivals, Leg { from: south_of(cell), heading: :n })
   }
 
+  // The cells that were reached are walled off from the rest, so they hold the whole sea.
   prove is_walled_off(gentle, region)
 }
 
