@@ -40,12 +40,12 @@ To run it:
 
 **The passage is the quickest.** (canoe/, world.stet)
 
-- It's proved that the plan that's shown runs out from a landing of the voyage's first harbor to one of its second, and home between the same two.
+- It's proved that the plan that's shown runs out from a landing of the voyage's first harbor to one of its second, and home between the same two. They're landings on the coast that it was planned for.
 - It's proved that a new plan says "No passage" only when no pair of the landings that were found has one, either way, and that no such pair with fewer steps than the plan's has one. It's proved that the harbor is always among them, and that land walls none off from it. That they're just the landings that the rules below give, with the right steps, and how a tie is broken, are only tested, against a slow model.
 - It's proved that the search always ends, that it finds a passage whenever there's one, and that no other takes fewer minutes. That's among the passages made of allowed legs, in the currents and at the speed that it was planned for. Every plan has such passages, with each leg's own time.
 - A leg goes in one of sixteen directions. It's proved to be allowed exactly when the rectangle round it is sea that's no faster than nine tenths of the canoe's speed, to the hundredth of a knot.
 - It's proved that an allowed leg's time is right to within half a minute plus one percent, for a canoe that holds its line in the mean of the currents at the leg's two ends.
-- It's proved that the world asks for a new plan, from its present coast and currents, until it has one for the present coast, harbors and speed that was asked for within the same three days. Meanwhile the old plan stands if it's safe, with its old times, and so does "No passage".
+- It's proved that the world asks for a new plan, from its present coast and currents, until it has one for the present coast, harbors and speed that was asked for within the same three days. Meanwhile the old plan stands if it's safe, with its old times and landings, and so does "No passage".
 - It's proved that pouring dye or picking a harbor never closes one that the voyage uses.
 - That a click picks the right harbor, that the navigator answers the world's question, and that the page prints the right days and miles are only tested.
 
@@ -69,6 +69,7 @@ The proofs say nothing of a call that panics. One rule is checked at run time, a
 - Founding a harbor is no step to undo, and never costs Redo.
 - Undo and Redo of land, sea or wind keep every harbor that was founded since, with its name, and the voyage goes on. Such a harbor follows the restored coast as it would a stroke, and closes only if that leaves it no shore.
 - Harbors that the step had moved or closed come back. If a newer one is in just that cell, it moves to the nearest free shore, or shares the cell if there's none. Beyond 14, the oldest that the voyage doesn't use close.
+- Redo closes again a harbor that its stroke had closed, unless the voyage now uses it and it has a shore to go to.
 - A harbor that closed to make way for another wasn't closed by the step, so it comes back only if there's room.
 - Undoing or redoing the opening of a map, or another tab's change, gives that map's own harbors alone.
 

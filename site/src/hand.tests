@@ -108,3 +108,25 @@ test "Undo of a map gives the other map's own harbors alone, and so does Redo" {
   world.redo()
   expect world.drawing == twin_seas
 }
+
+test "Redo closes a harbor that its stroke had closed, unless the voyage now uses it" {
+  var world = World(from_atlas(:blank))
+  world.use(:land, [:press(vec2(50, 50)), :release])
+  world.use(:land, [:press(vec2(60, 50)), :move(vec2(90, 50)), :release])
+  world.use(:dye, [:tap(vec2(58, 50))])
+  harbor = copy world.drawing.harbors.all[0]
+
+  // As the long island is dug away, its harbor retreats along it and closes at the far end.
+  // From where it began, it could have reached the islet instead.
+  digging = List.filled_by(36, k => Order.move(vec2(F32(60 + k), 50)))
+  var hand = Hand()
+  for order in [Order.press(vec2(60, 50))] + digging + [:release, :undo] {
+    hand.obey(order, Settings { tool: :sea, brush_radius: 3 }, edit world)
+  }
+
+  expect world.drawing.harbors.all == [harbor]
+  is_used = each(true, false)
+  if is_used { world.pick_harbor(harbor.place()) }
+  world.redo()
+  expect world.drawing.harbors.is_open(harbor.id) == is_used
+}

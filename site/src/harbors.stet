@@ -169,6 +169,8 @@ pub fn Harbors.return_to(
   // it, so it comes back only if there's room.
   made_way =
     earlier.all.filter(harbor => not @is_open(harbor.id) and is_shore(present, harbor.cell))
+
+  // An older one that `earlier` lacks had closed by then, and closes again unless it's in use.
   @all.retain(harbor => {
     not earlier.is_open(harbor.id) and (harbor.id >= earlier.next_id or in_use.has(harbor.id))
   })
