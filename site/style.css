@@ -113,7 +113,7 @@ header nav { --gap: 2px; align-self: center; margin-inline-start: auto; }
 
 footer { display: flex; flex-wrap: wrap; justify-content: space-between; gap: 8px 28px; }
 footer .row { --gap: 8px 14px; align-items: center; }
-.toolbox { flex: 1 1 31rem; min-width: 0; }
+.toolbox { flex: 1 1 31rem; min-width: 0; container-type: inline-size; }
 .hint, .news { overflow: hidden; line-height: 1.5; }
 .hint { height: 1.5em; margin: 6px 0 0; color: var(--muted-foreground); }
 .news { height: 3em; }
@@ -137,6 +137,9 @@ footer .row { --gap: 8px 14px; align-items: center; }
 
 @media (max-width: 1260px) {
   .hint { height: 3em; }
+}
+
+@container (max-width: 630px) {
   .news { height: 4.5em; }
 }
 

@@ -233,7 +233,7 @@ test "the news names the landings after the days, and has room for it all in any
     "Telaki to Sulatai: 112.2 days out, 134.6 days home. The canoe uses landings 40 miles from Telaki and 60 miles from Sulatai.",
   ]
 
-  for width in [340, 701, 760, 1000, 1060, 1261, 1920] {
+  for width in [340, 701, 760, 900, 1000, 1060, 1200, 1261, 1920] {
     tab.resize(width, 800)
     (news, last) = (tab.bounding_box(css(".news")), tab.bounding_box(css(".raft")))
     expect last.y + last.height <= news.y + news.height
