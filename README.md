@@ -73,6 +73,31 @@ The proofs say nothing of a call that panics. One rule is checked at run time, a
 - A harbor that closed to make way for another wasn't closed by the step, so it comes back only if there's room.
 - Undoing or redoing the opening of a map, or another tab's change, gives that map's own harbors alone.
 
+## Names and spin
+
+- A map has a title, which is at first the ready-made map's. One that the browser kept before there were titles is "My ocean", at 100% spin.
+- A name is trimmed, and is one line of 1 to 30 characters. A letter with its accents, or a whole emoji, counts as one. A name of only invisible characters is refused, and so is one with a control character, or with so many accents that it's over 3,000 bytes.
+- Harbors may share a name, but a new harbor is never given one that's in use.
+- A name follows its harbor when it moves, or closes and comes back. A raft's news has its harbor's present name, or the last that it had.
+- The title, names and spin belong to the map, between visits and across tabs. Each name that's changed is one step to undo, and so is a whole drag of the spin. Such a step keeps the harbors and the voyage as a stroke does.
+- A ready-made map opens at the present spin.
+
+## Map files
+
+- A file holds the title, coast, winds, spin, harbors with their names and order, the voyage's harbors, and the paddling speed. It's JSON, and is named for the title.
+- Opening one gives a fresh ocean under the file's spin, with no dye, and is one step to undo. As with a ready-made map, Undo and Redo bring back the map, but not its voyage or the paddling speed.
+- A file is refused, with a reason and no change, if it's damaged or over 1,000,000 bytes, or if it has under a third sea, a hole in the ice, too strong a wind, over 14 harbors, a harbor off the shore, a name that would be refused, a spin beyond 200% either way, a paddling speed outside 1 to 6 knots, or a voyage that isn't between two of its harbors. A spin or a speed between two of its slider's notches is allowed.
+
+## The chart
+
+- It's an SVG picture that depends only on the map, the moment's ocean, the voyage and the paddling speed. Its groups `land`, `currents`, `passages` and `names` can each be lifted out.
+- An arrow is light under half a knot, middling under 1.5 knots, and heavy if it's swifter.
+- An arrow is **red** where the water is at least 1.5 °C warmer than the mean of the sea at its latitude, **blue** and dashed where it's at least 1.5 °C colder, and otherwise gray.
+- No arrow's line crosses land, or water under 0.1 knots. Every cell of 1 knot or more has an arrow within 4 cells.
+- The voyage is planned afresh for the chart's own currents, so its days may differ a little from the page's. A voyage that has no goal yet isn't shown.
+- The currents are "still settling", on the chart and the page, until day 180 of a new ocean, and for 180 days after its coast, winds or spin change, even by Undo or from another tab.
+- On the chart and the page, a harbor's name goes on whichever of eight sides is clear of the map's edge, the passages and the other names, if one is.
+
 ## What the brief left open
 
 - A third of the world has to stay sea, to hold the water.
@@ -80,7 +105,7 @@ The proofs say nothing of a call that panics. One rule is checked at run time, a
 - The canoe keeps a tenth of its speed in hand, and avoids swifter water even where it would help.
 - Old times, or "No passage", may stand while a new plan is made, which takes a third of a second or so.
 - A click on land gives the nearest shore that isn't a pond's, where a pond has fewer than 60 cells. There are at most 14 harbors, and another closes the oldest that the voyage doesn't use.
-- There's one saved map, without its spin. Opening a ready-made map replaces it, and Undo brings it back only until the page is closed or reloaded.
+- The browser keeps one map, without its voyage or paddling speed. Opening another replaces it, and Undo brings it back only until the page is closed or reloaded.
 - All of a browser's tabs share one map. A change that comes from another tab is a step to undo.
 - The map's east edge joins its west edge, and its first and last rows are ice.
 - Heat isn't conserved, since the air warms and cools the sea. Dye is only a picture. It fades, and what would be carried over land is lost.
