@@ -35,7 +35,6 @@ pub data Settings {
   paddling: Paddling = 200,
   lens: Lens = :warmth,
   pace: Pace = :steady,
-  spin: Spin = spin.usual,
 }
 
 pub type Order =
@@ -47,6 +46,8 @@ pub type Order =
   | open(atlas.Page, seed: u16)
   | take_up(Drawing)
   | set_winds(Winds)
+  | drag_spin(Spin)
+  | release_spin
   | rinse
   | undo
   | redo
@@ -54,12 +55,20 @@ pub type Order =
 pub var settings = Settings {}
 var orders: List<Order> = []
 
+// The spin belongs to the map. This is only where its slider stands, which may be a frame ahead.
+pub var shown_spin = spin.usual
+
 pub fn choose_tool(tool: Tool) { @settings.tool = tool }
 pub fn set_brush_radius(radius: Int) { @settings.brush_radius = radius }
 pub fn set_paddling(paddling: Paddling) { @settings.paddling = paddling }
 pub fn set_lens(lens: Lens) { @settings.lens = lens }
 pub fn set_pace(pace: Pace) { @settings.pace = pace }
-pub fn set_spin(spin: Spin) { @settings.spin = spin }
+pub fn show_spin(spin: Spin) { @shown_spin = spin }
+
+pub fn drag_spin(spin: Spin) {
+  show_spin(spin)
+  ask(:drag_spin(spin))
+}
 
 pub fn ask(order: Order) { @orders.push(order) }
 

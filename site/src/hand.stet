@@ -10,10 +10,17 @@ const trade_wind_drag: F32 = 14
 // Where a drag began, and what the drawing was like then.
 pub data Drag { anchor: Vec2, before: Drawing }
 
-// `at` is where the pointer is, if it's over the map.
-pub type Hand { pub readonly at: Vec2? = none, pub readonly drag: Drag? = none }
+// `at` is where the pointer is, if it's over the map. While the spin's slider is being dragged,
+// `before_spin` is what the drawing was like when that began.
+pub type Hand {
+  pub readonly at: Vec2? = none,
+  pub readonly drag: Drag? = none,
+  before_spin: Drawing? = none,
+}
 
 pub fn Hand.new() -> Hand { Hand {} }
+
+pub fn Hand.is_dragging(self) -> Bool { @drag is not none or @before_spin is not none }
 
 pub fn Hand.obey(edit self, order: Order, settings: Settings, edit world: World) {
   // The GPU paints the land again only when the version changes.
@@ -28,6 +35,12 @@ pub fn Hand.obey(edit self, order: Order, settings: Settings, edit world: World)
 
   // Anything but a move ends a drag, so that Undo in the middle of one takes back just that.
   ended_at = if order is :move(_) { none } else { @end_drag(edit world) }
+
+  // A drag of the spin also outlasts a pointer's leaving the map.
+  if order is not :move(_) | :leave | :drag_spin(_) and @before_spin.take() is some(before) {
+    world.remember(before)
+  }
+
   match order {
     :press(place) => {
       (@at, @drag) = (place, Drag { anchor: place, before: world.drawing })
@@ -37,13 +50,18 @@ pub fn Hand.obey(edit self, order: Order, settings: Settings, edit world: World)
     :release => if ended_at is some(place) { tap(place, settings, edit world) }
     :leave => @at = none
     :tap(place) => tap(place, settings, edit world)
-    :open(page, seed) => world.open(page, seed, settings.spin)
+    :open(page, seed) => world.open(page, seed)
     :take_up(drawing) => world.take_up(drawing)
     :set_winds(winds) => {
       before = copy world.drawing
       world.set_winds(winds)
       world.remember(before)
     }
+    :drag_spin(spin) => {
+      if @before_spin is none { @before_spin = world.drawing }
+      world.set_spin(spin)
+    }
+    :release_spin => {}
     :rinse => world.rinse()
     :undo => world.undo()
     :redo => world.redo()

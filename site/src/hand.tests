@@ -130,3 +130,23 @@ test "Redo closes a harbor that its stroke had closed, unless the voyage now use
   world.redo()
   expect world.drawing.harbors.is_open(harbor.id) == is_used
 }
+
+test "a whole drag of the spin is one step to undo, whatever the pointer does over the map" {
+  drag: List<Order> = [:drag_spin(50), :leave, :drag_spin(0), :move(vec2(9, 9)), :drag_spin(-100)]
+  expect after(:dye, drag).drawing.spin == -100
+  undone = after(:dye, drag + [:undo])
+  expect undone.drawing.spin == 100 and not undone.history.can_undo()
+  expect after(:dye, drag + [:release_spin, :undo, :redo]).drawing.spin == -100
+  expect after(:dye, drag + [:release_spin, :drag_spin(25), :undo]).drawing.spin == -100
+}
+
+test "a drag of the spin that ends where it began leaves nothing to undo" {
+  expect not after(:dye, [:drag_spin(50), :drag_spin(100), :release_spin]).history.can_undo()
+}
+
+test "a ready-made map opens at the present spin" {
+  world = after(:dye, [:drag_spin(-100), :open(:twin_seas, 0)])
+  expect world.drawing.spin == -100
+  expect world.survey == World(Drawing { ..from_atlas(:twin_seas), spin: -100 }).survey
+  expect world.survey != World(from_atlas(:twin_seas)).survey
+}

@@ -7,7 +7,6 @@ import ./rafts { Raft }
 import ./saved_map { SavedMap }
 import ./winds { Winds }
 import ./world { Drawing, World, from_atlas }
-import ./spin
 
 // A continent that's from the west edge of the map to this column.
 fn land_before(column: Int) -> Coast {
@@ -201,7 +200,7 @@ test "Undo and Redo keep the harbors that they should, among any strokes, clicks
       }
       23 => {
         if rng.below(2) == 0 {
-          world.open(:blank, 0, spin.usual)
+          world.open(:blank, 0)
         } else {
           world.take_up(copy visits[rng.below(visits.size)].drawing)
         }

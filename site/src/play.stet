@@ -57,6 +57,7 @@ fn run_until_gpu_is_lost(edit world: World, canvas: HTMLCanvasElement) {
     now = await Window.next_frame()
     if @gpus_lost != lost_before {
       controls.ask(:leave)
+      controls.ask(:release_spin)
       follow_orders(edit hand, controls.settings, edit world, edit kept)
       return
     }
@@ -67,7 +68,7 @@ fn run_until_gpu_is_lost(edit world: World, canvas: HTMLCanvasElement) {
     settings = controls.settings
     follow_orders(edit hand, settings, edit world, edit kept)
     hours = F32(seconds) * settings.pace.hours_per_second
-    world.advance(hours, settings.spin)
+    world.advance(hours)
     navigator.keep_plan_fresh(edit world, settings.paddling)
 
     graphics.resize_to_display(canvas)
@@ -88,7 +89,8 @@ fn follow_orders(edit hand: Hand, settings: Settings, edit world: World, edit ke
 
   @is_saved_elsewhere = false
   for order in controls.take_orders() { hand.obey(order, settings, edit world) }
-  if hand.drag is none and world.drawing != kept {
+  controls.show_spin(world.drawing.spin)
+  if not hand.is_dragging() and world.drawing != kept {
     kept = copy world.drawing
     @saved.set(SavedMap.of(kept))
   }

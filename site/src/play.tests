@@ -56,3 +56,24 @@ test "every stroke is kept and shown, however it ends and whichever tab it's in"
 }
 
 fn sea_shown(tab: BrowserTab) -> Text { tab.texts(css(".tally"))[0].cut_text("· ").1 else "" }
+
+test "a drag of the spin is one step, and reaches the other tab and the next visit" {
+  set_time_limit(480s)
+  (tab, other) = (open_undrawn_map("Dye"), open_undrawn_map("Dye"))
+  slider = tab.bounding_box("Spin")
+  for k, share in [0.6, 0.4, 0.0] {
+    tab.point_at("Spin", slider.width * share, slider.height / 2)
+    if k == 0 { tab.pointer_down() }
+    wait(200ms)
+  }
+
+  tab.pointer_up()
+  wait(300ms)
+  expect tab.value("Spin") == "-200" and other.texts(css("output")) == ["−200%"]
+  other.reload()
+  wait(400ms)
+  expect other.value("Spin") == "-200"
+  tab.click("Undo")
+  wait(300ms)
+  expect tab.value("Spin") == "100" and tab.is_disabled("Undo") and other.value("Spin") == "100"
+}

@@ -3,13 +3,20 @@ import json { Json }
 import shading { Vec2 }
 import ./grid { cell_count, rows }
 import ./harbors { Harbor, Harbors }
+import ./spin { Spin }
 import ./water { Coast, least_sea, sea_count }
 import ./winds { Winds, strongest }
 import ./world { Drawing }
 
 // `runs` has the lengths of the stretches of land and of sea in turn, along the rows. A harbor is
 // its id and its cell.
-pub data SavedMap { runs: List<u16> = [], winds: List<Vec2> = [], harbors: List<(u32, u16)> = [] }
+pub data SavedMap {
+  runs: List<u16> = [],
+  winds: List<Vec2> = [],
+  harbors: List<(u32, u16)> = [],
+  spin: Int = 100,
+}
+
 pub SavedMap is Json
 
 pub fn SavedMap.of(drawing: Drawing) -> SavedMap {
@@ -20,7 +27,7 @@ pub fn SavedMap.of(drawing: Drawing) -> SavedMap {
   }
 
   harbors = drawing.harbors.all.filter_map(harbor => (try u32.of(harbor.id), u16(harbor.cell)))
-  SavedMap { runs, winds: drawing.winds.by_row, harbors }
+  SavedMap { runs, winds: drawing.winds.by_row, harbors, spin: drawing.spin }
 }
 
 // It's none if nothing has been saved, or if what's there isn't a map that the world could run.
@@ -35,7 +42,7 @@ pub fn SavedMap.drawing(self) -> Drawing? {
     harbors.next_id = Int(id) + 1
   }
 
-  Drawing { coast, winds: Winds { by_row: @winds }, harbors }
+  Drawing { coast, winds: Winds { by_row: @winds }, spin: try Spin.of(@spin), harbors }
 }
 
 fn SavedMap.coast(self) -> Coast? {

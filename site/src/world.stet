@@ -26,10 +26,10 @@ const hours_per_turn = 600
 const shore_reach: F32 = 5
 
 // The part of the world that's the mapmaker's own work, and that she can undo.
-pub data Drawing { coast: Coast, winds: Winds, harbors: Harbors }
+pub data Drawing { coast: Coast, winds: Winds, spin: Spin, harbors: Harbors }
 
 // A drawing to go back or forward to. `map_number` changes when a whole map is opened or taken up,
-// so a step between two that have the same number is a stroke of land, sea or wind.
+// so a step between two that have the same number is a change to one map, such as a stroke.
 pub data Draft { drawing: Drawing, map_number: Int }
 
 // The versions tell the GPU when there's a new coast, or when the water is to be clear of dye.
@@ -58,7 +58,7 @@ pub unique type World {
 pub spec fn World.its_water(self) -> Water { @ocean.its_water() }
 
 pub fn World.new(drawing: Drawing) -> World {
-  ocean = stirred_ocean(drawing, spin.usual)
+  ocean = stirred_ocean(drawing)
   survey = ocean.survey()
   var world = World { ocean, survey, drawing }
   world.set_the_scene()
@@ -78,17 +78,17 @@ pub fn from_atlas(page: atlas.Page, seed: u16 = 0) -> Drawing {
   sketch = atlas.sketch(page, seed)
   var harbors = Harbors { next_id: seed }
   for landing in sketch.landings { _ = harbors.find_or_found(sketch.coast, landing, within: 20) }
-  Drawing { coast: sketch.coast, winds: Winds.earthlike(), harbors }
+  Drawing { coast: sketch.coast, winds: Winds.earthlike(), spin: spin.usual, harbors }
 }
 
-fn stirred_ocean(drawing: Drawing, spin: Spin) -> Ocean {
+fn stirred_ocean(drawing: Drawing) -> Ocean {
   var ocean = Ocean()
   if not ocean.reshape(drawing.coast) { panic("a new map has too little sea") }
-  ocean.advance(head_start, drawing.winds, spin)
+  ocean.advance(head_start, drawing.winds, drawing.spin)
   ocean
 }
 
-pub fn World.advance(edit self, hours: F32, spin: Spin) {
+pub fn World.advance(edit self, hours: F32) {
   claim identical(@drawing, old @drawing)
   claim is_held_by_land(@drawing.coast, old @its_water(), @its_water())
 
@@ -103,14 +103,14 @@ pub fn World.advance(edit self, hours: F32, spin: Spin) {
   for edit raft in @rafts { raft.drift(@survey.currents, @drawing.coast, hours) }
   @rafts.retain(raft => raft.is_afloat(@drawing.coast))
   @voyage.paddle(hours)
-  @turns = (@turns + hours * F32(spin) / (100 * hours_per_turn)).floor_mod(1)
+  @turns = (@turns + hours * F32(@drawing.spin) / (100 * hours_per_turn)).floor_mod(1)
 
   @unspent += hours
   whole = @unspent.to_int_clamped(0, 1000)
   if whole == 0 { return }
   @unspent -= F32(whole)
   @hours += whole
-  @ocean.advance(u16(whole), @drawing.winds, spin)
+  @ocean.advance(u16(whole), @drawing.winds, @drawing.spin)
   @survey = @ocean.survey()
 }
 
@@ -191,9 +191,10 @@ pub spec fn World.has_right_plan(self) -> Bool { @voyage.joins_its_harbors(@draw
 
 // ## Drawing on it
 
-pub fn World.open(edit self, page: atlas.Page, seed: u16, spin: Spin) {
-  before = replace(edit @drawing, from_atlas(page, seed))
-  @ocean = stirred_ocean(@drawing, spin)
+pub fn World.open(edit self, page: atlas.Page, seed: u16) {
+  drawing = Drawing { ..from_atlas(page, seed), spin: @drawing.spin }
+  before = replace(edit @drawing, drawing)
+  @ocean = stirred_ocean(@drawing)
   @survey = @ocean.survey()
   @notice_new_coast()
   @remember_map(before)
@@ -219,6 +220,8 @@ pub fn World.paint(edit self, stroke: Stroke, is_sea: Bool) {
 }
 
 pub fn World.set_winds(edit self, winds: Winds) { @drawing.winds = winds }
+
+pub fn World.set_spin(edit self, spin: Spin) { @drawing.spin = spin }
 
 fn World.notice_new_coast(edit self) {
   @is_sea_full = false
@@ -286,7 +289,7 @@ pub fn World.take_up(edit self, drawing: Drawing) {
   @remember_map(before)
 }
 
-// If only the winds or the harbors differ, the water is left as it is.
+// If the coast is the same, the water is left as it is.
 fn World.return_to(edit self, take drawing: Drawing) {
   if drawing.coast != @drawing.coast and not @ocean.reshape(drawing.coast) {
     panic("an earlier coast had too little sea")

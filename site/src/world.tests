@@ -11,15 +11,16 @@ fn dab(x: F32, y: F32, radius: F32) -> Stroke {
 
 test "parts of an hour add up" {
   var world = World(from_atlas(:blank))
-  for _ in 0..10 { world.advance(0.25, spin.usual) }
+  for _ in 0..10 { world.advance(0.25) }
   expect world.hours == head_start + 2
 }
 
 test "the ocean moves under the drawing's winds, at the spin that's asked for" {
-  var world = World(from_atlas(:blank)), ocean = stirred_ocean(world.drawing, spin.usual)
+  var world = World(from_atlas(:blank)), ocean = stirred_ocean(world.drawing)
   for asked in [-200, 0, 25] {
     world.set_winds(if asked == 0 { Winds.earthlike() } else { Winds.calm() })
-    world.advance(3, asked)
+    world.set_spin(asked)
+    world.advance(3)
     ocean.advance(3, world.drawing.winds, asked)
     expect world.survey == ocean.survey()
   }
@@ -30,11 +31,11 @@ test "new land stops the water under it, and undo lets it flow again" {
   before = copy world.drawing
   world.paint(dab(50, 46, 5), false)
   world.remember(before)
-  world.advance(5, spin.usual)
+  world.advance(5)
   expect world.survey.currents.at(vec2(50, 46)) == vec2(0, 0)
 
   world.undo()
-  world.advance(5, spin.usual)
+  world.advance(5)
   expect world.drawing.coast[cell_at(50, 46)]
     and world.survey.currents.at(vec2(50, 46)) != vec2(0, 0)
 }
@@ -49,7 +50,7 @@ test "a stroke that would leave too little sea is refused" {
 test "opening another map can be undone" {
   var world = World(from_atlas(:great_basin))
   before = copy world.drawing
-  world.open(:blank, 0, spin.usual)
+  world.open(:blank, 0)
   expect world.drawing != before
   world.undo()
   expect world.drawing == before
@@ -66,7 +67,7 @@ test "dye comes from the harbor that's clicked, from a new one on a bare shore, 
   expect world.rafts.all(raft => raft.is_afloat(world.drawing.coast))
 
   world.paint(dab(80, 50, 4), false)
-  world.advance(0, spin.usual)
+  world.advance(0)
   expect world.rafts.size == 2
 }
 
@@ -89,7 +90,7 @@ test "the water follows the coast through any painting, opening, undo and redo" 
     match change {
       :raise => world.paint(stroke, false)
       :dig => world.paint(stroke, true)
-      :open => world.open(:uncharted, u16(rng.below(3)), spin.usual)
+      :open => world.open(:uncharted, u16(rng.below(3)))
       :undo => world.undo()
       :redo => world.redo()
     }
@@ -105,7 +106,7 @@ test "the water follows the coast through any painting, opening, undo and redo" 
     }
 
     expect world.drawing.coast == coasts[now]
-    world.advance(2, spin.usual)
+    world.advance(2)
     expect world.has_currents_just_at_sea()
   }
 }
@@ -156,7 +157,7 @@ test "land across a passage withdraws it at once, and the next goes round it" {
 
 test "a slower canoe loses a passage that it can't paddle, and a faster one gets a new plan" {
   var world = World(from_atlas(:great_basin))
-  world.advance(500, spin.usual)
+  world.advance(500)
   world.pick_harbor(vec2(24, 36))
   world.pick_harbor(vec2(69, 38))
   at_five_knots = world.planned(500)?.out?.hours() else 0
@@ -175,9 +176,7 @@ fn runs_between(plan: Plan?, start: (Int, Int, Int), goal: (Int, Int, Int)) -> B
 
 fn on_day_300(page: atlas.Page) -> World {
   var world = World(from_atlas(page))
-  while world.hours < 300 * 24 {
-    world.advance(F32(min(300 * 24 - world.hours, 1000)), spin.usual)
-  }
+  while world.hours < 300 * 24 { world.advance(F32(min(300 * 24 - world.hours, 1000))) }
 
   world
 }
@@ -235,7 +234,7 @@ test "there's no passage out of a lake, however thin its ring of land" {
 test "a passage round a cape meets no water that's as fast as the canoe" {
   set_time_limit(240s)
   var world = World(from_atlas(:twin_seas))
-  world.advance(1000, spin.usual)
+  world.advance(1000)
   paddling: Paddling = each(175, 300)
   chart = Chart { currents: world.survey.currents, coast: world.drawing.coast, paddling }
   legs = search.quickest(chart, cell_at(30, 39), cell_at(30, 38))
@@ -249,7 +248,7 @@ test "a passage round a cape meets no water that's as fast as the canoe" {
 test "a raft that's carried against a cape goes on round it" {
   set_time_limit(240s)
   var world = World(from_atlas(:twin_seas))
-  world.advance(1000, spin.usual)
+  world.advance(1000)
   var raft = Raft("the open sea", :rose, vec2(30.8, 38.05))
   raft.drift(world.survey.currents, world.drawing.coast, 240)
   expect raft.miles > 100
@@ -302,7 +301,7 @@ test "a click on the ice, with no shore to pour from, costs no raft" {
   var world = World(from_atlas(:blank))
   for k in 0..most_rafts { world.pour_dye(vec2(F32(k) * 20, 50)) }
   world.pour_dye(vec2(50, 0.5))
-  world.advance(0, spin.usual)
+  world.advance(0)
   expect world.rafts.size == most_rafts
 }
 

@@ -1,11 +1,11 @@
 // The controls for time and for the planet's spin.
 import browser
 import icons { Icon }
-import ../controls { Pace }
+import ../controls { Pace, ask }
 import ../play
 
 pub view PlanetPanel() {
-  live spin = controls.settings.spin
+  live spin = controls.shown_spin
 
   <section class="planet" aria-label="The planet">
     <canvas
@@ -39,7 +39,8 @@ pub view PlanetPanel() {
           max="200"
           step="25"
           value={@spin}
-          on.input={controls.set_spin(value)}
+          on.input={controls.drag_spin(value)}
+          on.change={ask(:release_spin)}
         />
       </label>
       <output class="number muted">{describe(@spin)}</output>
