@@ -3,6 +3,7 @@
 import shading { Vec2 }
 import ./atlas
 import ./canoe/chart { Paddling }
+import ./names { Name }
 import ./spin { Spin }
 import ./winds { Winds }
 import ./world { Drawing }
@@ -48,6 +49,8 @@ pub type Order =
   | set_winds(Winds)
   | drag_spin(Spin)
   | release_spin
+  | set_title(Name)
+  | rename_harbor(id: Int, name: Name)
   | rinse
   | undo
   | redo

@@ -52,11 +52,9 @@ pub fn Hand.obey(edit self, order: Order, settings: Settings, edit world: World)
     :tap(place) => tap(place, settings, edit world)
     :open(page, seed) => world.open(page, seed)
     :take_up(drawing) => world.take_up(drawing)
-    :set_winds(winds) => {
-      before = copy world.drawing
-      world.set_winds(winds)
-      world.remember(before)
-    }
+    :set_winds(winds) => as_one_step(edit world, it => it.set_winds(winds))
+    :set_title(title) => as_one_step(edit world, it => it.set_title(title))
+    :rename_harbor(id, name) => as_one_step(edit world, it => it.rename_harbor(id, name))
     :drag_spin(spin) => {
       if @before_spin is none { @before_spin = world.drawing }
       world.set_spin(spin)
@@ -66,6 +64,12 @@ pub fn Hand.obey(edit self, order: Order, settings: Settings, edit world: World)
     :undo => world.undo()
     :redo => world.redo()
   }
+}
+
+fn as_one_step(edit world: World, change: fn(edit World)) {
+  before = copy world.drawing
+  change(edit world)
+  world.remember(before)
 }
 
 // Returns where the drag began, if there was one.

@@ -1,4 +1,5 @@
 import shading { vec2 }
+import ./atlas
 import ./controls { Tool }
 import ./grid { cell_at }
 import ./world { from_atlas }
@@ -55,7 +56,7 @@ fn World.use(edit self, tool: Tool, orders: [Order]) {
   }
 }
 
-fn World.names(self) -> List<Text> { @drawing.harbors.all.map(harbor => harbor.name()) }
+fn World.names(self) -> List<Text> { @drawing.harbors.all.map(harbor => harbor.name) }
 
 const wall: [Order] = [:press(vec2(93, 50)), :move(vec2(93, 75)), :release]
 const two_islets: [Order] = [:tap(vec2(84, 66)), :tap(vec2(102, 56))]
@@ -149,4 +150,61 @@ test "a ready-made map opens at the present spin" {
   expect world.drawing.spin == -100
   expect world.survey == World(Drawing { ..from_atlas(:twin_seas), spin: -100 }).survey
   expect world.survey != World(from_atlas(:twin_seas)).survey
+}
+
+fn World.raft_names(self) -> List<Text> { @rafts.map(raft => raft.origin_name()) }
+
+test "each renaming is one step to undo, and reaches a raft that's already adrift" {
+  var world = World(from_atlas(:twin_seas))
+  world.use(:dye, [:rename_harbor(2, "Port Désolé"), :set_title("Sea of Glass")])
+  expect world.drawing.title == "Sea of Glass" and world.raft_names() == ["Port Désolé"]
+  world.undo()
+  expect world.drawing.title == "Twin seas" and world.names()[2] == "Port Désolé"
+  world.undo()
+  expect world.drawing == from_atlas(:twin_seas) and world.raft_names() == ["Telaki"]
+  world.redo()
+  expect world.names()[2] == "Port Désolé" and world.raft_names() == ["Port Désolé"]
+}
+
+test "the same name again, or one for a harbor that has closed, is no step" {
+  var world = World(from_atlas(:twin_seas))
+  world.use(:dye, [:rename_harbor(2, "Telaki"), :rename_harbor(9, "Gone"), :set_title("Twin seas")])
+  expect not world.history.can_undo()
+}
+
+test "harbors may share a name, and only the one that's renamed changes its raft's" {
+  var world = World(from_atlas(:twin_seas))
+  world.use(:dye, [:rename_harbor(0, "Telaki"), :tap(vec2(50, 38)), :rename_harbor(2, "Ys")])
+  expect world.names()[..3] == ["Telaki", "Korimoa", "Ys"]
+    and world.raft_names() == ["Ys", "Telaki"]
+}
+
+test "a name follows its harbor when it moves, or closes and comes back" {
+  var world = World(from_atlas(:blank))
+  world.use(:land, [:press(vec2(60, 50)), :release])
+  world.use(:dye, [:tap(vec2(60, 50)), :rename_harbor(0, "Ys")])
+  first = copy world.drawing.harbors.all[0]
+  world.use(:land, [:press(first.place()), :release])
+  expect world.names() == ["Ys"] and world.drawing.harbors.all[0].cell != first.cell
+
+  var hand = Hand()
+  for order in [Order.press(vec2(60, 50)), :release] {
+    hand.obey(order, Settings { tool: :sea, brush_radius: 12 }, edit world)
+  }
+
+  expect world.names().is_empty() and world.raft_names() == ["Ys"]
+  world.undo()
+  expect world.names() == ["Ys"]
+  world.use(:dye, [:undo, :undo, :undo])
+  expect world.names().is_empty()
+  world.use(:dye, [:redo, :redo, :rename_harbor(0, "Lyonesse")])
+  expect world.names() == ["Lyonesse"] and world.raft_names() == ["Lyonesse"]
+}
+
+test "a raft takes a name that another tab gave its harbor, but not another map's" {
+  var world = World(from_atlas(:twin_seas))
+  var theirs = from_atlas(each(atlas.Page.twin_seas, :great_basin))
+  theirs.harbors.rename(2, "Ys")
+  world.take_up(theirs)
+  expect world.raft_names() == [if theirs.title == "Twin seas" { "Ys" } else { "Telaki" }]
 }

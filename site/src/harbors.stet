@@ -2,6 +2,7 @@
 import shading { Vec2 }
 import ./brush { is_ice }
 import ./grid { Cell, cell_count, east_of, north_of, row_of, south_of, west_of }
+import ./names { Name }
 import ./places { cell_under, distance, middle_of, offset }
 import ./water { Coast }
 
@@ -17,7 +18,7 @@ const least_lake = 60
 // When the coast is redrawn, a harbor moves up to this many cells to stay on it.
 const farthest_move: F32 = 9
 
-pub data Harbor { key id: Int, cell: Cell }
+pub data Harbor { key id: Int, cell: Cell, name: Name }
 
 const first_parts: [Str] = [
   "Ava", "Kori", "Tela", "Mori", "Sula", "Ona", "Haru", "Isa", "Vela", "Nuku", "Tama", "Eri",
@@ -27,8 +28,16 @@ const first_parts: [Str] = [
 const last_parts: [Str] = ["nui", "moa", "ki", "lei", "tai", "rua", "ne"]
 
 // The lists' lengths are both prime, so it takes 119 harbors for a name to come round again.
-pub fn Harbor.name(self) -> Text {
-  "{first_parts[@id.floor_mod(first_parts.size)]}{last_parts[@id.floor_mod(last_parts.size)]}"
+fn first_name(id: Int) -> Name {
+  "{first_parts[id.floor_mod(first_parts.size)]}{last_parts[id.floor_mod(last_parts.size)]}"
+}
+
+pub fn Harbor.new(id: Int, cell: Cell) -> Harbor { Harbor { id, cell, name: first_name(id) } }
+
+// Whether it's the same harbor, which may have been renamed or moved. Another map's harbor can have
+// the same id by chance.
+pub fn Harbor.is_same_as(self, other: Harbor) -> Bool {
+  @id == other.id and (@name == other.name or @distance_to(other.cell) < farthest_move)
 }
 
 pub fn Harbor.place(self) -> Vec2 { middle_of(@cell) }
@@ -89,6 +98,15 @@ pub fn Harbors.get(self, id: Int) -> Harbor? { try @all.first_where(harbor => ha
 
 pub fn Harbors.is_open(self, id: Int) -> Bool { @all.any(harbor => harbor.id == id) }
 
+pub fn Harbors.rename(edit self, id: Int, name: Name) {
+  claim @all.size == old @all.size
+  claim every i, harbor in old @all {
+    @all[i] == if harbor.id == id { Harbor { ..harbor, name } } else { harbor }
+  }
+
+  @all = @all.map(harbor => if harbor.id == id { Harbor { ..harbor, name } } else { harbor })
+}
+
 // The harbor at the shore that's nearest to a place, which is founded if there isn't one yet.
 // `in_use` has the ids of those that mustn't make way for it.
 pub fn Harbors.find_or_found(
@@ -111,7 +129,8 @@ pub fn Harbors.find_or_found(
   }
 
   @close_down_to(most_harbors - 1, in_use)
-  harbor = Harbor { id: @next_id, cell }
+  while @all.any(harbor => harbor.name == first_name(@next_id)) { @next_id += 1 }
+  harbor = Harbor(@next_id, cell)
   @all.push(harbor)
   @next_id += 1
   harbor

@@ -16,21 +16,21 @@ fn land_before(column: Int) -> Coast {
 test "a click inland founds a harbor on the nearest shore, and one nearby finds it again" {
   var harbors = Harbors {}
   founded = harbors.find_or_found(land_before(20), vec2(15.5, 30.5), 99)
-  expect founded == Harbor { id: 0, cell: cell_at(20, 30) }
+  expect founded == Harbor(0, cell_at(20, 30))
   expect harbors.find_or_found(land_before(20), vec2(22, 33), 99) == founded
-  expect harbors.all.size == 1 and harbors.all[0].name() == "Avanui"
+  expect harbors.all.size == 1 and harbors.all[0].name == "Avanui"
   expect harbors.all[0].offing(land_before(20)).x.is_near(21.9, 0.01)
 }
 
 test "a raft is launched on the harbor's own side of any land round it" {
   (column, land) = (each(0, 50, 223), each(0..256))
-  harbor = Harbor { id: 0, cell: cell_at(column, 30) }
+  harbor = Harbor(0, cell_at(column, 30))
   var coast: Coast = List.filled(cell_count, true)
   for bit, (east, south) in [(-1, -1), (0, -1), (1, -1), (-1, 0), (1, 0), (-1, 1), (0, 1), (1, 1)] {
     coast[cell_at(column + east, 30 + south)] = ((land >> bit) & 1) == 0
   }
 
-  raft = Raft("Avanui", :rose, harbor.offing(coast))
+  raft = Raft(none, :rose, harbor.offing(coast))
   expect water.is_open_between(coast, harbor.cell, cell_under(raft.at))
 }
 
@@ -41,7 +41,7 @@ test "there's no harbor in the open sea, or on the ice" {
 }
 
 test "a harbor follows a shore that moves a little, and closes if it moves far" {
-  var harbors = Harbors { all: [Harbor { id: 0, cell: cell_at(20, 30) }] }
+  var harbors = Harbors { all: [Harbor(0, cell_at(20, 30))] }
   harbors.follow_coast(land_before(25))
   expect harbors.get(0)?.cell == cell_at(25, 30)
   harbors.follow_coast(land_before(60))
@@ -50,16 +50,13 @@ test "a harbor follows a shore that moves a little, and closes if it moves far" 
 
 test "a click on one side of a thin wall doesn't give the harbor on the other" {
   wall: Coast = List.filled_by(cell_count, cell => column_of(cell) != 20)
-  var harbors = Harbors { all: [Harbor { id: 0, cell: cell_at(21, 30) }], next_id: 1 }
+  var harbors = Harbors { all: [Harbor(0, cell_at(21, 30))], next_id: 1 }
   expect harbors.find_or_found(wall, vec2(19.5, 30.5), 5)?.cell == cell_at(19, 30)
 }
 
 test "each of two harbors that a new shore has brought together can still be clicked" {
   second = cell_at(10, each(30, 32))
-  var harbors = Harbors {
-    all: [Harbor { id: 0, cell: cell_at(17, 30) }, Harbor { id: 1, cell: second }],
-    next_id: 2,
-  }
+  var harbors = Harbors { all: [Harbor(0, cell_at(17, 30)), Harbor(1, second)], next_id: 2 }
 
   harbors.follow_coast(land_before(15))
   for id in [0, 1] {
@@ -82,7 +79,7 @@ test "the oldest harbor makes way once there are too many" {
   }
 
   expect harbors.all.size == most_harbors and harbors.get(0) is none
-  expect Set.of(harbors.all.map(harbor => harbor.name())).size == most_harbors
+  expect Set.of(harbors.all.map(harbor => harbor.name)).size == most_harbors
 }
 
 // Says of each cell whether water could get to it from this one.
@@ -233,7 +230,7 @@ test "Undo and Redo keep the harbors that they should, among any strokes, clicks
 
 // A harbor on each of some rows, by the shore at column 20. Its id is its row.
 fn along_the_shore(rows: [Int], next_id: Int) -> Harbors {
-  Harbors { all: rows.map(id => Harbor { id, cell: cell_at(20, id) }), next_id }
+  Harbors { all: rows.map(id => Harbor(id, cell_at(20, id))), next_id }
 }
 
 test "a harbor that a stroke had closed comes back, and the oldest that isn't in use makes way" {
@@ -258,12 +255,15 @@ test "a harbor that was founded where another comes back moves aside, or stays i
     List.filled_by(cell_count, it => it == cell)
   }
 
-  var harbors = Harbors {
-    all: [Harbor { id: 0, cell: cell_at(20, 60) }, Harbor { id: 1, cell }],
-    next_id: 2,
-  }
+  var harbors = Harbors { all: [Harbor(0, cell_at(20, 60)), Harbor(1, cell)], next_id: 2 }
 
-  harbors.return_to(Harbors { all: [Harbor { id: 0, cell }], next_id: 1 }, coast, coast, [0, 1])
+  harbors.return_to(Harbors { all: [Harbor(0, cell)], next_id: 1 }, coast, coast, [0, 1])
   expect harbors.all.map(harbor => harbor.cell)
     == [cell, if has_room { cell_at(20, 29) } else { cell }]
+}
+
+test "a new harbor isn't given a name that's in use" {
+  var harbors = along_the_shore([0], 1)
+  harbors.rename(0, "Korimoa")
+  expect harbors.find_or_found(land_before(20), vec2(20, 60), 9)?.name == "Telaki"
 }

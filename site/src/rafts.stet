@@ -2,6 +2,7 @@
 import shading { Vec2, vec2 }
 import ./currents { Currents }
 import ./grid { miles_per_cell }
+import ./harbors { Harbor, Harbors }
 import ./places { cell_under, distance, wrapped }
 import ./water { Coast, is_open_between, is_same_sea }
 
@@ -14,8 +15,9 @@ const longest_wake = 260
 
 pub type Pigment = rose | lime | violet
 
+// `origin` is its harbor as that was last seen, or none if it was launched on the open sea.
 pub type Raft {
-  pub readonly origin: Text,
+  pub readonly origin: Harbor?,
   pub readonly pigment: Pigment,
   pub readonly launched_at: Vec2,
   pub readonly at: Vec2,
@@ -24,9 +26,16 @@ pub type Raft {
   pub readonly miles: F32 = 0,
 }
 
-pub fn Raft.new(origin: Str, pigment: Pigment, place: Vec2) -> Raft {
+pub fn Raft.new(origin: Harbor?, pigment: Pigment, place: Vec2) -> Raft {
   at = wrapped(place)
   Raft { origin, pigment, launched_at: at, at, wake: [at] }
+}
+
+pub fn Raft.origin_name(self) -> Text { @origin?.name else "the open sea" }
+
+pub fn Raft.follow_origin(edit self, harbors: Harbors) {
+  origin = @origin else return
+  @origin = harbors.all.first_where(harbor => harbor.is_same_as(origin)) else origin
 }
 
 pub fn Raft.is_pouring(self) -> Bool { @hours < pouring_hours }

@@ -19,6 +19,7 @@ pub type VoyageNews =
 
 // The winds are those of every fourth row.
 pub data Report {
+  title: Text = "",
   day: Int = 0,
   sea_percent: Int = 100,
   is_sea_full: Bool = false,
@@ -36,6 +37,7 @@ pub fn Report.of(world: World, pointer: Vec2?) -> Report {
   proved require world.has_right_plan()
 
   Report {
+    title: world.drawing.title,
     day: world.hours / 24,
     sea_percent: water.sea_count(world.drawing.coast) * 100 / cell_count,
     is_sea_full: world.is_sea_full,
@@ -53,7 +55,7 @@ pub fn Report.of(world: World, pointer: Vec2?) -> Report {
 fn news_of(raft: Raft) -> Text {
   (miles, adrift) =
     ((raft.miles / 10).to_int_clamped(0, 99_999) * 10, (raft.hours / 24).to_int_clamped())
-  "The raft from {raft.origin} has drifted {miles.with_commas()} miles in {adrift.with_noun("day", "days")}."
+  "The raft from {raft.origin_name()} has drifted {miles.with_commas()} miles in {adrift.with_noun("day", "days")}."
 }
 
 fn voyage_news(world: World) -> VoyageNews {
@@ -77,6 +79,6 @@ fn news_of_landings(ends: Ends, from: Str, to: Str) -> Text? {
   "The canoe uses {if places.size == 1 { "a landing" } else { "landings" }} {places.join(" and ")}."
 }
 
-fn harbor_name(world: World, id: Int?) -> Text? { world.drawing.harbors.get(try id)?.name() }
+fn harbor_name(world: World, id: Int?) -> Text? { world.drawing.harbors.get(try id)?.name }
 
 fn days(passage: Passage) -> Text { (passage.hours() / 24).to_fixed(1) }

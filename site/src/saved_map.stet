@@ -3,18 +3,22 @@ import json { Json }
 import shading { Vec2 }
 import ./grid { cell_count, rows }
 import ./harbors { Harbor, Harbors }
+import ./names { Name }
 import ./spin { Spin }
 import ./water { Coast, least_sea, sea_count }
 import ./winds { Winds, strongest }
 import ./world { Drawing }
 
 // `runs` has the lengths of the stretches of land and of sea in turn, along the rows. A harbor is
-// its id and its cell.
+// its id and its cell, and `names` has their names in the same order. The defaults are for a map
+// that was kept before it had a spin, a title or names of its own.
 pub data SavedMap {
   runs: List<u16> = [],
   winds: List<Vec2> = [],
   harbors: List<(u32, u16)> = [],
   spin: Int = 100,
+  title: Text = "My ocean",
+  names: List<Text> = [],
 }
 
 pub SavedMap is Json
@@ -27,7 +31,14 @@ pub fn SavedMap.of(drawing: Drawing) -> SavedMap {
   }
 
   harbors = drawing.harbors.all.filter_map(harbor => (try u32.of(harbor.id), u16(harbor.cell)))
-  SavedMap { runs, winds: drawing.winds.by_row, harbors, spin: drawing.spin }
+  SavedMap {
+    runs,
+    winds: drawing.winds.by_row,
+    harbors,
+    spin: drawing.spin,
+    title: drawing.title,
+    names: drawing.harbors.all.map(harbor => harbor.name),
+  }
 }
 
 // It's none if nothing has been saved, or if what's there isn't a map that the world could run.
@@ -36,13 +47,20 @@ pub fn SavedMap.drawing(self) -> Drawing? {
   if @winds.size != rows or not @winds.all(wind => wind.length() < strongest + 0.01) { return none }
 
   var harbors = Harbors {}
-  for (id, cell) in @harbors {
+  for k, (id, cell) in @harbors {
     if id < harbors.next_id or cell >= cell_count { return none }
-    harbors.all.push(Harbor { id, cell })
+    harbors.all.push(Harbor(id, cell))
+    if @names.get(k) is some(name) { harbors.rename(id, try Name.of(name)) }
     harbors.next_id = Int(id) + 1
   }
 
-  Drawing { coast, winds: Winds { by_row: @winds }, spin: try Spin.of(@spin), harbors }
+  Drawing {
+    title: try Name.of(@title),
+    coast,
+    winds: Winds { by_row: @winds },
+    spin: try Spin.of(@spin),
+    harbors,
+  }
 }
 
 fn SavedMap.coast(self) -> Coast? {

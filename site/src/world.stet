@@ -7,6 +7,7 @@ import ./canoe/chart { Chart, Paddling }
 import ./canoe/passage { Plan, Question }
 import ./canoe/voyage { Voyage }
 import ./harbors { Harbor, Harbors, is_shore }
+import ./names { Name }
 import ./ocean { Ocean, Survey }
 import ./places { cell_under }
 import ./rafts { Pigment, Raft }
@@ -26,7 +27,7 @@ const hours_per_turn = 600
 const shore_reach: F32 = 5
 
 // The part of the world that's the mapmaker's own work, and that she can undo.
-pub data Drawing { coast: Coast, winds: Winds, spin: Spin, harbors: Harbors }
+pub data Drawing { title: Name, coast: Coast, winds: Winds, spin: Spin, harbors: Harbors }
 
 // A drawing to go back or forward to. `map_number` changes when a whole map is opened or taken up,
 // so a step between two that have the same number is a change to one map, such as a stroke.
@@ -78,7 +79,13 @@ pub fn from_atlas(page: atlas.Page, seed: u16 = 0) -> Drawing {
   sketch = atlas.sketch(page, seed)
   var harbors = Harbors { next_id: seed }
   for landing in sketch.landings { _ = harbors.find_or_found(sketch.coast, landing, within: 20) }
-  Drawing { coast: sketch.coast, winds: Winds.earthlike(), spin: spin.usual, harbors }
+  Drawing {
+    title: page.title,
+    coast: sketch.coast,
+    winds: Winds.earthlike(),
+    spin: spin.usual,
+    harbors,
+  }
 }
 
 fn stirred_ocean(drawing: Drawing) -> Ocean {
@@ -123,9 +130,9 @@ pub fn World.pour_dye(edit self, place: Vec2) {
   pigment = Pigment.all[@pourings.floor_mod(Pigment.all.size)]
   within = if @drawing.coast[cell_under(place)] { shore_reach } else { F32.max_value() }
   raft = if @harbor_near(place, within) is some(harbor) {
-    Raft(harbor.name(), pigment, harbor.offing(@drawing.coast))
+    Raft(harbor, pigment, harbor.offing(@drawing.coast))
   } else {
-    Raft("the open sea", pigment, place)
+    Raft(none, pigment, place)
   }
 
   if not raft.is_afloat(@drawing.coast) { return }
@@ -215,6 +222,7 @@ pub fn World.paint(edit self, stroke: Stroke, is_sea: Bool) {
 
   @drawing.coast = coast
   @drawing.harbors.follow_coast(coast)
+  @update_origins()
   @survey = @ocean.survey()
   @notice_new_coast()
 }
@@ -222,6 +230,17 @@ pub fn World.paint(edit self, stroke: Stroke, is_sea: Bool) {
 pub fn World.set_winds(edit self, winds: Winds) { @drawing.winds = winds }
 
 pub fn World.set_spin(edit self, spin: Spin) { @drawing.spin = spin }
+
+pub fn World.set_title(edit self, title: Name) { @drawing.title = title }
+
+pub fn World.rename_harbor(edit self, id: Int, name: Name) {
+  @drawing.harbors.rename(id, name)
+  @update_origins()
+}
+
+fn World.update_origins(edit self) {
+  for edit raft in @rafts { raft.follow_origin(@drawing.harbors) }
+}
 
 fn World.notice_new_coast(edit self) {
   @is_sea_full = false
@@ -296,6 +315,7 @@ fn World.return_to(edit self, take drawing: Drawing) {
   }
 
   @drawing = drawing
+  @update_origins()
   @survey = @ocean.survey()
   @notice_new_coast()
 }

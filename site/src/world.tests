@@ -62,7 +62,7 @@ test "dye comes from the harbor that's clicked, from a new one on a bare shore, 
   world.pour_dye(world.drawing.harbors.all[1].place())
   world.pour_dye(vec2(137, 50))
   world.pour_dye(vec2(80, 50))
-  expect world.rafts.map(raft => raft.origin) == ["Korimoa", "Harune", "the open sea"]
+  expect world.rafts.map(raft => raft.origin_name()) == ["Korimoa", "Harune", "the open sea"]
   expect world.rafts.map(raft => raft.pigment) == [:rose, :lime, :violet]
   expect world.rafts.all(raft => raft.is_afloat(world.drawing.coast))
 
@@ -249,7 +249,7 @@ test "a raft that's carried against a cape goes on round it" {
   set_time_limit(240s)
   var world = World(from_atlas(:twin_seas))
   world.advance(1000)
-  var raft = Raft("the open sea", :rose, vec2(30.8, 38.05))
+  var raft = Raft(none, :rose, vec2(30.8, 38.05))
   raft.drift(world.survey.currents, world.drawing.coast, 240)
   expect raft.miles > 100
 }
@@ -262,7 +262,7 @@ test "a raft that's launched by any shore keeps up with the water round it" {
   for cell in 0..cell_count {
     if not coast[cell] or (coast[east_of(cell)] and coast[west_of(cell)]) { continue }
     start = middle_of(cell) + (vec2(F32(rng.float()), F32(rng.float())) - 0.5) * 0.99
-    var raft = Raft("the open sea", :rose, start), water_miles: F32 = 0
+    var raft = Raft(none, :rose, start), water_miles: F32 = 0
     for _ in 0..240 {
       water_miles += currents.at(raft.at).length() * 20
       raft.drift(currents, coast, 1)

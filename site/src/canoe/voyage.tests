@@ -3,9 +3,7 @@ import ../grid { cell_at, cell_count, column_of }
 import ../harbors { Harbor }
 
 fn harbors() -> Harbors {
-  Harbors {
-    all: [Harbor { id: 0, cell: cell_at(10, 50) }, Harbor { id: 1, cell: cell_at(20, 50) }],
-  }
+  Harbors { all: [Harbor(0, cell_at(10, 50)), Harbor(1, cell_at(20, 50))] }
 }
 
 fn still_sea() -> Chart {

@@ -17,7 +17,7 @@ pub view HarborLabels() {
       disabled={controls.settings.tool.is_brush}
       on.click={ask(:tap(place))}
     >
-      {harbor.name()}
+      {harbor.name}
     </button>
   }
 }
