@@ -22,10 +22,19 @@ main {
 
 /* The bar above the map */
 
-header { display: flex; flex-wrap: wrap; align-items: baseline; gap: 0 18px; }
-h1 { margin: 0; font-size: 1.45rem; font-style: italic; font-weight: 500; color: var(--parchment); }
+.bar { display: flex; flex-wrap: wrap; align-items: center; gap: 0 18px; }
+h1, .title h2 { margin: 0; font: italic 500 1.45rem / 1.3 var(--font-heading); color: var(--parchment); }
+h1 { font-size: 1.1rem; color: var(--muted-foreground); }
+.title { display: flex; flex: 1 1 12rem; align-items: center; gap: 6px; min-width: 0; }
+.title h2 { overflow: hidden; padding-inline-end: 3px; text-overflow: ellipsis; white-space: pre; }
+.title button { flex: none; }
 header nav { --gap: 2px; align-self: center; margin-inline-start: auto; }
 .tally { margin: 0; }
+
+.naming { width: 34rem; }
+.naming .names { display: grid; grid-template-columns: repeat(auto-fit, minmax(13rem, 1fr)); align-items: start; gap: 10px 16px; }
+.naming label { margin: 0; overflow-wrap: anywhere; }
+.naming label:first-child { grid-column: 1 / -1; }
 
 /* The map is as large as fits, and always twice as wide as it's high. */
 
@@ -111,7 +120,7 @@ header nav { --gap: 2px; align-self: center; margin-inline-start: auto; }
 
 /* The controls below it. Their text has a fixed height, so that the map never changes size. */
 
-footer { display: flex; flex-wrap: wrap; justify-content: space-between; gap: 8px 28px; }
+main > footer { display: flex; flex-wrap: wrap; justify-content: space-between; gap: 8px 28px; }
 footer .row { --gap: 8px 14px; align-items: center; }
 .toolbox { flex: 1 1 31rem; min-width: 0; container-type: inline-size; }
 .hint, .news { overflow: hidden; line-height: 1.5; }

@@ -92,6 +92,9 @@ pub inline fn latitude_of(row: Row) -> Latitude {
   rows - 1 - 2 * row
 }
 
+// The map's top and bottom edges are called this many degrees north and south.
+pub const polar_degrees = 80
+
 // How far a row is from the equator, from 0.0 there to 1.0 at either pole.
 pub fn poleward(row: Row) -> F32 { F32(latitude_of(row).abs()) / F32(rows) }
 

@@ -1,7 +1,7 @@
 // Describes the water under the pointer.
 import math { tau }
 import shading { Vec2 }
-import ./grid { latitude_of, miles_per_cell, poleward, row_of }
+import ./grid { Cell, latitude_of, miles_per_cell, polar_degrees, poleward, row_of }
 import ./ocean { Survey }
 import ./places { cell_under }
 import ./water { Coast }
@@ -12,10 +12,14 @@ const compass: [Str] = [
 
 pub fn describe(survey: Survey, coast: Coast, place: Vec2) -> Text {
   cell = cell_under(place)
-  hemisphere = if latitude_of(row_of(cell)) > 0 { "N" } else { "S" }
-  latitude = "{(poleward(row_of(cell)) * 80).to_fixed(0)}°{hemisphere}"
+  latitude = latitude_at(cell)
   if not coast[cell] { return "{latitude} · land" }
   "{latitude} · {survey.degrees[cell].round().to_int_clamped()} °C · {describe_flow(survey.currents.in_cell(cell))}"
+}
+
+pub fn latitude_at(cell: Cell) -> Text {
+  hemisphere = if latitude_of(row_of(cell)) > 0 { "N" } else { "S" }
+  "{(poleward(row_of(cell)) * polar_degrees).to_fixed(0)}°{hemisphere}"
 }
 
 fn describe_flow(flow: Vec2) -> Text {

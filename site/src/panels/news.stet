@@ -12,7 +12,10 @@ pub view News() {
           from, to,
         ) => "No passage from {from} to {to}: land or too swift a current is in the way."
         :found(from, to, days_out, days_home, landings) => {
-          "{from} to {to}: "
+          // A name that runs from right to left would otherwise take the days with it.
+          "{from} to "
+          <bdi>{to}</bdi>
+          ": "
           <span class="out">"{days_out} days out"</span>
           ", "
           <span class="home">"{days_home} days home"</span>
