@@ -1,12 +1,13 @@
 // The mapmaker's drawing, in the form that the browser keeps between visits.
 import json { Json }
 import shading { Vec2 }
+import ./flaws { flaw_in }
 import ./grid { cell_count, rows }
 import ./harbors { Harbor, Harbors }
 import ./names { Name }
 import ./spin { Spin }
-import ./water { Coast, least_sea, sea_count }
-import ./winds { Winds, strongest }
+import ./water { Coast }
+import ./winds { Winds }
 import ./world { Drawing }
 
 // `runs` has the lengths of the stretches of land and of sea in turn, along the rows. A harbor is
@@ -24,27 +25,20 @@ pub data SavedMap {
 pub SavedMap is Json
 
 pub fn SavedMap.of(drawing: Drawing) -> SavedMap {
-  var runs: List<u16> = [0]
-  for is_sea in drawing.coast {
-    if is_sea != (runs.size % 2 == 0) { runs.push(0) }
-    runs[runs.size - 1] += 1
-  }
-
-  harbors = drawing.harbors.all.filter_map(harbor => (try u32.of(harbor.id), u16(harbor.cell)))
   SavedMap {
-    runs,
+    runs: runs_of(drawing.coast),
     winds: drawing.winds.by_row,
-    harbors,
+    harbors: drawing.harbors.all.filter_map(harbor => (try u32.of(harbor.id), u16(harbor.cell))),
     spin: drawing.spin,
     title: drawing.title,
     names: drawing.harbors.all.map(harbor => harbor.name),
   }
 }
 
-// It's none if nothing has been saved, or if what's there isn't a map that the world could run.
+// It's none if nothing has been saved, or if what's there isn't a map that the page allows.
 pub fn SavedMap.drawing(self) -> Drawing? {
-  coast = try @coast()
-  if @winds.size != rows or not @winds.all(wind => wind.length() < strongest + 0.01) { return none }
+  coast = try coast_of(@runs)
+  if @winds.size != rows { return none }
 
   var harbors = Harbors {}
   for k, (id, cell) in @harbors {
@@ -54,18 +48,24 @@ pub fn SavedMap.drawing(self) -> Drawing? {
     harbors.next_id = Int(id) + 1
   }
 
-  Drawing {
-    title: try Name.of(@title),
-    coast,
-    winds: Winds { by_row: @winds },
-    spin: try Spin.of(@spin),
-    harbors,
-  }
+  (title, spin) = (try Name.of(@title), try Spin.of(@spin))
+  drawing = Drawing { title, coast, winds: Winds { by_row: @winds }, spin, harbors }
+  if flaw_in(drawing) is none { drawing } else { none }
 }
 
-fn SavedMap.coast(self) -> Coast? {
-  if @runs.sum(run => Int(run)) != cell_count { return none }
+pub fn runs_of(coast: Coast) -> List<u16> {
+  var runs: List<u16> = [0]
+  for is_sea in coast {
+    if is_sea != (runs.size % 2 == 0) { runs.push(0) }
+    runs[runs.size - 1] += 1
+  }
+
+  runs
+}
+
+pub fn coast_of(runs: [u16]) -> Coast? {
+  if runs.sum(run => Int(run)) != cell_count { return none }
   var coast = List<Bool>()
-  for k, run in @runs { coast.grow_by(run, k % 2 == 1) }
-  if sea_count(coast) < least_sea { none } else { coast }
+  for k, run in runs { coast.grow_by(run, k % 2 == 1) }
+  coast
 }

@@ -1,0 +1,32 @@
+// What can be wrong with a map that comes from outside the page.
+import ./brush { is_ice }
+import ./grid { cell_count, row_of }
+import ./harbors { is_shore, most_harbors }
+import ./water { least_sea, sea_count }
+import ./winds { strongest }
+import ./world { Drawing }
+
+pub table Flaw     | reason: Str {
+  too_large        | "It's over 1 MB, which is too large to be a map."
+  damaged          | "It's damaged, or it isn't a map that Save map made."
+  too_little_sea   | "Less than a third of its world is sea."
+  hole_in_ice      | "It has a hole in the polar ice."
+  gale             | "One of its winds is too strong."
+  too_many_harbors | "It has more than 14 harbors."
+  stranded_harbor  | "One of its harbors isn't on a shore."
+  bad_name         | "Its title and each name have to be one trimmed line of 1 to 30 characters."
+  bad_spin         | "Its spin isn't between −200% and 200%."
+  bad_paddling     | "Its canoe's speed isn't between 1 and 6 knots."
+  lost_voyage      | "Its voyage isn't between two of its harbors."
+}
+
+// The page's own tools keep these rules, so they're only tested where a map comes in.
+pub fn flaw_in(drawing: Drawing) -> Flaw? {
+  (coast, harbors) = (drawing.coast, drawing.harbors.all)
+  if sea_count(coast) < least_sea { return :too_little_sea }
+  if any cell in 0..cell_count { coast[cell] and is_ice(row_of(cell)) } { return :hole_in_ice }
+  if not drawing.winds.by_row.all(wind => wind.length() < strongest + 0.01) { return :gale }
+  if harbors.size > most_harbors { return :too_many_harbors }
+  if not harbors.all(harbor => is_shore(coast, harbor.cell)) { return :stranded_harbor }
+  none
+}

@@ -1,0 +1,86 @@
+// A map as a file, for the mapmaker to keep and to open again.
+import json { Json }
+import shading { Vec2 }
+import ./canoe/chart { Paddling }
+import ./flaws { Flaw, flaw_in }
+import ./grid { Cell, Column, Row, cell_at, column_of, row_of, rows }
+import ./harbors { Harbor, Harbors }
+import ./names { Name }
+import ./saved_map { coast_of, runs_of }
+import ./spin { Spin }
+import ./winds { Winds }
+import ./world { Drawing }
+
+pub const most_bytes = 1_000_000
+
+// All that a file holds. `voyage` has the positions among the harbors of its start and then its
+// goal, as far as those have been picked.
+pub data WholeMap { drawing: Drawing, voyage: List<Int>, paddling: Paddling }
+
+// Its types are loose, so that each rule that's broken can be given its own reason. It has no ids,
+// since one that was near any limit would leave no room to found another harbor.
+data MapFile {
+  title: Text,
+  spin: Int,
+  paddling: Int,
+  harbors: List<FiledHarbor>,
+  voyage: List<Int>,
+  winds: List<Vec2>,
+  runs: List<u16>,
+}
+
+MapFile is Json { is_saved = true }
+
+data FiledHarbor is Json { name: Text, column: Int, row: Int }
+
+pub fn write(map: WholeMap) -> Text { json.encode(MapFile.of(map)) }
+
+fn MapFile.of(map: WholeMap) -> MapFile {
+  drawing = map.drawing
+  MapFile {
+    title: drawing.title,
+    spin: drawing.spin,
+    paddling: map.paddling,
+    harbors: drawing.harbors.all.map(harbor => {
+      FiledHarbor { name: harbor.name, column: column_of(harbor.cell), row: row_of(harbor.cell) }
+    }),
+    voyage: map.voyage,
+    winds: drawing.winds.by_row,
+    runs: runs_of(drawing.coast),
+  }
+}
+
+// The harbors get new ids, which run on from `first_id`.
+pub fn read(bytes: [u8], first_id: u16) -> WholeMap {
+  if bytes.size > most_bytes { fail Flaw.too_large }
+  file = json.decode_strict<MapFile>(bytes) catch _ { fail Flaw.damaged }
+  file.whole_map(first_id)
+}
+
+fn MapFile.whole_map(self, first_id: u16) -> WholeMap {
+  coast = coast_of(@runs) else fail Flaw.damaged
+  if @winds.size != rows { fail Flaw.damaged }
+  title = Name.of(@title) else fail Flaw.bad_name
+  spin = Spin.of(@spin) else fail Flaw.bad_spin
+  paddling = Paddling.of(@paddling) else fail Flaw.bad_paddling
+
+  var all = List<Harbor>()
+  for k, filed in @harbors {
+    name = Name.of(filed.name) else fail Flaw.bad_name
+    cell = filed.cell() else fail Flaw.stranded_harbor
+    all.push(Harbor { id: Int(first_id) + k, cell, name })
+  }
+
+  harbors = Harbors { all, next_id: Int(first_id) + @harbors.size }
+  drawing = Drawing { title, coast, winds: Winds { by_row: @winds }, spin, harbors }
+  if flaw_in(drawing) is some(flaw) { fail flaw }
+  if not is_voyage(@voyage, @harbors.size) { fail Flaw.lost_voyage }
+  WholeMap { drawing, voyage: @voyage, paddling }
+}
+
+fn FiledHarbor.cell(self) -> Cell? { cell_at(try Column.of(@column), try Row.of(@row)) }
+
+fn is_voyage(positions: [Int], harbor_count: Size) -> Bool {
+  positions.all(position => 0 <= position < harbor_count)
+    and (positions.size < 2 or (positions.size == 2 and positions[0] != positions[1]))
+}
