@@ -29,6 +29,7 @@ h1 { font-size: 1.1rem; color: var(--muted-foreground); }
 .title h2 { overflow: hidden; padding-inline-end: 3px; text-overflow: ellipsis; white-space: pre; }
 .title button { flex: none; }
 header nav { --gap: 2px; align-self: center; margin-inline-start: auto; }
+.files { --gap: 6px; }
 .tally { margin: 0; }
 
 .naming { width: 34rem; }

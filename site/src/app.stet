@@ -1,5 +1,6 @@
 // The page.
 import site
+import widgets/toasts
 import widgets/tooltips
 import ./keys
 import ./panels/heading { Heading }
@@ -15,6 +16,7 @@ view Page() {
     <Heading/>
     <MapPanel/>
     <footer><Toolbox/><Lenses/><PlanetPanel/></footer>
+    <toasts.ToastList/>
     <tooltips.Tooltips/>
   </main>
 }

@@ -45,6 +45,7 @@ pub type Order =
   | release
   | leave
   | open(atlas.Page, seed: u16)
+  | open_file(Drawing, voyage: List<Int>)
   | take_up(Drawing)
   | set_winds(Winds)
   | drag_spin(Spin)
@@ -55,8 +56,11 @@ pub type Order =
   | undo
   | redo
 
+pub type Download = map
+
 pub var settings = Settings {}
 var orders: List<Order> = []
+var downloads: List<Download> = []
 
 // The spin belongs to the map. This is only where its slider stands, which may be a frame ahead.
 pub var shown_spin = spin.usual
@@ -75,6 +79,12 @@ pub fn drag_spin(spin: Spin) {
 
 pub fn ask(order: Order) { @orders.push(order) }
 
-pub fn open_page(page: atlas.Page) { ask(:open(page, u16(Random.below(60_000)))) }
+pub fn ask_for(download: Download) { @downloads.push(download) }
+
+// A map's harbors are numbered from its seed, so that a voyage isn't taken for one on another map.
+pub fn new_seed() -> u16 { u16(Random.below(60_000)) }
+
+pub fn open_page(page: atlas.Page) { ask(:open(page, new_seed())) }
 
 pub fn take_orders() -> List<Order> { replace(edit @orders, []) }
+pub fn take_downloads() -> List<Download> { replace(edit @downloads, []) }

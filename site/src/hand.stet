@@ -29,7 +29,7 @@ pub fn Hand.obey(edit self, order: Order, settings: Settings, edit world: World)
     or world.drawing.coast == old world.drawing.coast
 
   // Only a new coast or a new map shares the water out again.
-  claim if world.drawing.coast == old world.drawing.coast and order is not :open(_, _) {
+  claim if world.drawing.coast == old world.drawing.coast and order is not :open(_, _) | :open_file(_, _) {
     identical(world.its_water(), old world.its_water())
   }
 
@@ -51,6 +51,7 @@ pub fn Hand.obey(edit self, order: Order, settings: Settings, edit world: World)
     :leave => @at = none
     :tap(place) => tap(place, settings, edit world)
     :open(page, seed) => world.open(page, seed)
+    :open_file(drawing, voyage) => world.open_file(drawing, voyage)
     :take_up(drawing) => world.take_up(drawing)
     :set_winds(winds) => as_one_step(edit world, it => it.set_winds(winds))
     :set_title(title) => as_one_step(edit world, it => it.set_title(title))

@@ -3,6 +3,7 @@ import shading { vec2 }
 import ./atlas
 import ./brush { Stroke }
 import ./grid { cell_at, column_of }
+import ./map_file { WholeMap }
 import ./rafts { Raft }
 import ./saved_map { SavedMap }
 import ./winds { Winds }
@@ -225,6 +226,8 @@ test "Undo and Redo keep the harbors that they should, among any strokes, clicks
     _ = world.review_voyage(200, none)
     expect world.history.can_redo() == (at < visits.size - 1)
     expect SavedMap.of(world.drawing).drawing()?.harbors.all == world.drawing.harbors.all
+    file = map_file.write(WholeMap.of(world, 200))
+    expect map_file.write(map_file.read(file, 0)) == file
   }
 }
 

@@ -9,13 +9,21 @@ import ./names { Name }
 import ./saved_map { coast_of, runs_of }
 import ./spin { Spin }
 import ./winds { Winds }
-import ./world { Drawing }
+import ./world { Drawing, World }
 
 pub const most_bytes = 1_000_000
 
 // All that a file holds. `voyage` has the positions among the harbors of its start and then its
 // goal, as far as those have been picked.
 pub data WholeMap { drawing: Drawing, voyage: List<Int>, paddling: Paddling }
+
+pub fn WholeMap.of(world: World, paddling: Paddling) -> WholeMap {
+  var picked = copy world.voyage
+  picked.follow_harbors(world.drawing.harbors)
+  voyage = picked.harbor_ids()
+    .filter_map(id => world.drawing.harbors.all.find_where(harbor => id == harbor.id))
+  WholeMap { drawing: world.drawing, voyage, paddling }
+}
 
 // Its types are loose, so that each rule that's broken can be given its own reason. It has no ids,
 // since one that was near any limit would leave no room to found another harbor.

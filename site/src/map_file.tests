@@ -1,6 +1,6 @@
 import shading { vec2 }
 import ./atlas
-import ./brush { is_ice }
+import ./brush { Stroke, is_ice }
 import ./grid { cell_count }
 import ./water { Coast }
 import ./world { from_atlas }
@@ -84,4 +84,37 @@ test "a file that breaks one of the page's rules is refused for that reason" {
   expect flaw_after(it => it.paddling = 0) == :bad_paddling
   voyages: List<List<Int>> = [[0, 6], [-1], [2, 2], [0, 1, 2]]
   for voyage in voyages { expect flaw_after(it => it.voyage = voyage) == :lost_voyage }
+}
+
+test "a file opens as a fresh ocean under its own spin, with its voyage and no dye" {
+  var world = World(from_atlas(:great_basin))
+  world.advance(50)
+  voyage = [5, 0][..each(0..3)]
+  map = WholeMap {
+    drawing: Drawing { ..from_atlas(:twin_seas), spin: -100 },
+    voyage,
+    paddling: 300,
+  }
+
+  world.open_file(map.drawing, map.voyage)
+  expect WholeMap.of(world, 300) == map and world.rafts.is_empty()
+  expect (world.survey, world.hours) == (World(map.drawing).survey, 420)
+  world.undo()
+  expect world.drawing == from_atlas(:great_basin) and not world.history.can_undo()
+}
+
+test "a voyage whose start has just closed isn't saved as one that starts from its goal" {
+  var world = World(from_atlas(:twin_seas))
+  world.paint(Stroke { start: vec2(54, 42), span: vec2(0, 0), radius: 25 }, true)
+  expect world.drawing.harbors.get(0) is none and WholeMap.of(world, 200).voyage.is_empty()
+}
+
+test "no belts of wind, however wild, make a map that won't open" (belts: List<(u8, i8, i8)>) {
+  var drawing = from_atlas(:blank)
+  for (y, east, south) in belts {
+    drawing.winds.paint(F32(y % 112), 15, vec2(F32(east), F32(south)))
+  }
+
+  map = WholeMap { drawing, voyage: [], paddling: 200 }
+  expect read(write(map), 0) == map
 }

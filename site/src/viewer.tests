@@ -1,6 +1,6 @@
 // Helpers for the tests that open the page. Places are given in cells, as in the rest of the code.
 import json
-import test_tabs { BrowserTab, TestColor, css, open_blank_tab, wait }
+import test_tabs { BrowserTab, TestColor, TestFile, becomes_true, css, open_blank_tab, wait }
 import ./grid { cell_at }
 import ./saved_map { SavedMap }
 import ./world { Drawing }
@@ -120,4 +120,18 @@ pub fn rename(tab: BrowserTab, field: Int, name: Str) {
   tab.type(css("#name-{field}"), name)
   tab.press("enter")
   wait(200ms)
+}
+
+// Clicks a button, and waits for the file that it downloads.
+pub fn save(tab: BrowserTab, button: Str) -> TestFile {
+  before = tab.downloads().size
+  tab.click(button)
+  expect becomes_true(2s, () => tab.downloads().size > before)
+  tab.downloads()[before]
+}
+
+pub fn open_file(tab: BrowserTab, name: Str, contents: [u8]) {
+  tab.add_file(name, "application/json", contents)
+  tab.type(css("input[type=file]"), name)
+  wait(400ms)
 }

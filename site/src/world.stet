@@ -199,7 +199,18 @@ pub spec fn World.has_right_plan(self) -> Bool { @voyage.joins_its_harbors(@draw
 // ## Drawing on it
 
 pub fn World.open(edit self, page: atlas.Page, seed: u16) {
-  drawing = Drawing { ..from_atlas(page, seed), spin: @drawing.spin }
+  @start_afresh(Drawing { ..from_atlas(page, seed), spin: @drawing.spin })
+  @set_the_scene()
+}
+
+// `voyage` has the positions among the drawing's harbors of those to pick.
+pub fn World.open_file(edit self, drawing: Drawing, voyage: [Int]) {
+  @start_afresh(drawing)
+  @voyage = Voyage()
+  for position in voyage { @voyage.pick(drawing.harbors.all[position].id) }
+}
+
+fn World.start_afresh(edit self, take drawing: Drawing) {
   before = replace(edit @drawing, drawing)
   @ocean = stirred_ocean(@drawing)
   @survey = @ocean.survey()
@@ -207,7 +218,6 @@ pub fn World.open(edit self, page: atlas.Page, seed: u16) {
   @remember_map(before)
   @hours = head_start
   @rinse()
-  @set_the_scene()
 }
 
 // A stroke that would leave too little sea does nothing but set `is_sea_full`.

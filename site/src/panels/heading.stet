@@ -3,6 +3,7 @@ import icons { Icon }
 import ../atlas
 import ../controls { ask }
 import ../play
+import ./files { FileButtons }
 import ./naming { Title }
 
 pub view Heading() {
@@ -10,6 +11,7 @@ pub view Heading() {
     <div class="bar">
       <h1>"Currents Around Your Islands"</h1>
       <Title/>
+      <FileButtons/>
     </div>
     <div class="bar">
       <p class="muted number tally">"Day {play.report.day} · {play.report.sea_percent}% sea"</p>
