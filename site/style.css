@@ -30,7 +30,10 @@ h1 { font-size: 1.1rem; color: var(--muted-foreground); }
 .title button { flex: none; }
 header nav { --gap: 2px; align-self: center; margin-inline-start: auto; }
 .files { --gap: 6px; }
-.tally { margin: 0; }
+
+/* Its width doesn't depend on its words, so that the map never changes size. */
+.progress { display: flex; flex: 1 1 22em; gap: 0 12px; min-width: 0; margin: 0; white-space: nowrap; }
+.progress i { overflow: hidden; padding-inline-end: 2px; text-overflow: ellipsis; }
 
 .naming { width: 34rem; }
 .naming .names { display: grid; grid-template-columns: repeat(auto-fit, minmax(13rem, 1fr)); align-items: start; gap: 10px 16px; }
@@ -158,6 +161,8 @@ footer .row { --gap: 8px 14px; align-items: center; }
 @media (max-width: 700px), (max-height: 520px) {
   main { grid-template-rows: none; align-content: start; height: auto; min-height: 100dvh; padding: 10px; }
   header nav { margin-inline-start: 0; }
+  h1 { width: 100%; }
+  .progress { font-size: 0.9em; }
   .stage { display: block; place-items: normal; overflow-x: auto; container-type: inline-size; }
   .map { width: max(760px, 96cqw); margin-left: max(22px, 3cqw); }
   .news { height: 7.5em; }

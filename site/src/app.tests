@@ -329,6 +329,20 @@ test "the days go by at the chosen pace" {
   expect tab.has_text(css(".tally"), "Day 23 ")
 }
 
+test "the page says that the currents are settling until day 180, and again after a stroke" {
+  set_time_limit(900s)
+  tab = open_undrawn_map("Land")
+  map = tab.bounding_box(css(".chart"))
+  tab.click("Fast forward")
+  wait(15s)
+  expect tab.is_visible("The currents are still settling.")
+  wait(2s)
+  expect not tab.is_visible("The currents are still settling.")
+  expect tab.bounding_box(css(".chart")) == map
+  drag(tab, (60, 58), (90, 58))
+  expect tab.is_visible("The currents are still settling.")
+}
+
 test "the drawing is still there after a reload" {
   set_time_limit(480s)
   tab = open_map()

@@ -9,7 +9,9 @@ pub fn offer(download: Download, world: World, paddling: Paddling) {
   match download {
     :map => {
       text = map_file.write(WholeMap.of(world, paddling))
-      Files.download(Files.from_bytes(file_name(world.drawing.title, "json"), "application/json", text))
+      Files.download(
+        Files.from_bytes(file_name(world.drawing.title, "json"), "application/json", text)
+      )
     }
   }
 }

@@ -29,8 +29,18 @@ pub fn Hand.obey(edit self, order: Order, settings: Settings, edit world: World)
     or world.drawing.coast == old world.drawing.coast
 
   // Only a new coast or a new map shares the water out again.
-  claim if world.drawing.coast == old world.drawing.coast and order is not :open(_, _) | :open_file(_, _) {
+  claim if world.drawing.coast == old world.drawing.coast
+      and order is not :open(_, _) | :open_file(_, _) {
     identical(world.its_water(), old world.its_water())
+  }
+
+  // The currents start to settle anew with a new ocean, coast, wind or spin, and at no other time.
+  claim if order is :open(_, _) | :open_file(_, _) {
+    world.stirred_at == 0 and world.is_settling()
+  } else if world.drawing.drives_water_as(old world.drawing) {
+    world.stirred_at == old world.stirred_at
+  } else {
+    world.stirred_at == world.hours
   }
 
   // Anything but a move ends a drag, so that Undo in the middle of one takes back just that.

@@ -2,6 +2,7 @@ import shading { vec2 }
 import ./atlas
 import ./controls { Tool }
 import ./grid { cell_at }
+import ./winds { Winds }
 import ./world { from_atlas }
 
 fn after(tool: Tool, orders: [Order]) -> World {
@@ -207,4 +208,43 @@ test "a raft takes a name that another tab gave its harbor, but not another map'
   theirs.harbors.rename(2, "Ys")
   world.take_up(theirs)
   expect world.raft_names() == [if theirs.title == "Twin seas" { "Ys" } else { "Telaki" }]
+}
+
+fn World.wait_days(edit self, days: Int) {
+  for _ in 0..days { @advance(24) }
+}
+
+test "the currents settle for 180 days after a start or a stroke, but not after a renaming" {
+  set_time_limit(900s)
+  var world = World(from_atlas(:twin_seas))
+  world.wait_days(162)
+  expect world.hours / 24 == 179 and world.is_settling()
+  world.advance(12)
+  expect world.hours == 180 * 24 and not world.is_settling()
+
+  world.use(:dye, [:set_title("Ys"), :rename_harbor(0, "Ys"), :undo, :tap(vec2(84, 66))])
+  world.use(:sea, [
+    :press(vec2(80, 50)),
+    :release,
+    :set_winds(world.drawing.winds),
+    :drag_spin(100),
+  ])
+  expect not world.is_settling()
+
+  world.use(:land, wall)
+  world.wait_days(179)
+  world.advance(23)
+  expect world.is_settling()
+  world.advance(1)
+  expect not world.is_settling()
+}
+
+test "a change of wind or spin, an Undo and another tab's stroke each start the settling again" {
+  var world = World(from_atlas(:blank))
+  world.use(:land, wall)
+  world.advance(5)
+  world.use(:dye, [
+    each(Order.set_winds(Winds.calm()), :drag_spin(75), :undo, :take_up(from_atlas(:blank))),
+  ])
+  expect world.stirred_at == world.hours
 }

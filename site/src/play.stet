@@ -71,7 +71,9 @@ fn run_until_gpu_is_lost(edit world: World, canvas: HTMLCanvasElement) {
     hours = F32(seconds) * settings.pace.hours_per_second
     world.advance(hours)
     navigator.keep_plan_fresh(edit world, settings.paddling)
-    for download in controls.take_downloads() { downloads.offer(download, world, settings.paddling) }
+    for download in controls.take_downloads() {
+      downloads.offer(download, world, settings.paddling)
+    }
 
     graphics.resize_to_display(canvas)
     scene.follow(world, hours, canvas)

@@ -9,6 +9,8 @@ import ./sounding
 import ./water
 import ./world { World }
 
+pub const settling_words = "The currents are still settling."
+
 // The names are those of the harbors.
 pub type VoyageNews =
   | no_voyage
@@ -21,6 +23,7 @@ pub type VoyageNews =
 pub data Report {
   title: Text = "",
   day: Int = 0,
+  is_settling: Bool = false,
   sea_percent: Int = 100,
   is_sea_full: Bool = false,
   can_undo: Bool = false,
@@ -39,6 +42,7 @@ pub fn Report.of(world: World, pointer: Vec2?) -> Report {
   Report {
     title: world.drawing.title,
     day: world.hours / 24,
+    is_settling: world.is_settling(),
     sea_percent: water.sea_count(world.drawing.coast) * 100 / cell_count,
     is_sea_full: world.is_sea_full,
     can_undo: world.history.can_undo(),

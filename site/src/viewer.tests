@@ -114,7 +114,8 @@ pub fn is_kept_as_land(tab: BrowserTab, column: Int, row: Int) -> Bool {
   not kept.coast[cell_at(column, row)]
 }
 
-// Types in one of the dialog's fields, and presses Enter. The title's is 0, and the harbors' follow.
+// Types in one of the dialog's fields, and presses Enter. The title's is 0, and the harbors'
+// follow.
 pub fn rename(tab: BrowserTab, field: Int, name: Str) {
   tab.click("Rename")
   tab.type(css("#name-{field}"), name)

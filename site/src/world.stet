@@ -18,6 +18,9 @@ import ./winds { Winds }
 // A new map gets this many hours at once, so that its first picture isn't of still water.
 const head_start = 420
 
+// The currents are said to be settling for this long after anything that drives them has changed.
+const settling_hours = 180 * 24
+
 const most_rafts = 6
 
 // The globe is shown turning once in this many hours, since once a day would be a blur.
@@ -29,12 +32,17 @@ const shore_reach: F32 = 5
 // The part of the world that's the mapmaker's own work, and that she can undo.
 pub data Drawing { title: Name, coast: Coast, winds: Winds, spin: Spin, harbors: Harbors }
 
+pub fn Drawing.drives_water_as(self, other: Drawing) -> Bool {
+  @coast == other.coast and @winds == other.winds and @spin == other.spin
+}
+
 // A drawing to go back or forward to. `map_number` changes when a whole map is opened or taken up,
 // so a step between two that have the same number is a change to one map, such as a stroke.
 pub data Draft { drawing: Drawing, map_number: Int }
 
 // The versions tell the GPU when there's a new coast, or when the water is to be clear of dye.
-// `unspent` is the part of an hour that the ocean has yet to be moved by.
+// `unspent` is the part of an hour that the ocean has yet to be moved by. `stirred_at` is
+// the hour when the ocean started, or when its coast, winds or spin last changed.
 pub unique type World {
   ocean: Ocean,
   pub readonly survey: Survey,
@@ -43,6 +51,7 @@ pub unique type World {
   pub readonly rafts: List<Raft> = [],
   pub readonly voyage: Voyage = Voyage(),
   pub readonly hours: Int = head_start,
+  pub readonly stirred_at: Int = 0,
   pub readonly turns: F32 = 0,
   pub readonly coast_version: Int = 0,
   pub readonly water_version: Int = 0,
@@ -120,6 +129,8 @@ pub fn World.advance(edit self, hours: F32) {
   @ocean.advance(u16(whole), @drawing.winds, @drawing.spin)
   @survey = @ocean.survey()
 }
+
+pub fn World.is_settling(self) -> Bool { @hours - @stirred_at < settling_hours }
 
 // ## Dye
 
@@ -216,7 +227,7 @@ fn World.start_afresh(edit self, take drawing: Drawing) {
   @survey = @ocean.survey()
   @notice_new_coast()
   @remember_map(before)
-  @hours = head_start
+  (@hours, @stirred_at) = (head_start, 0)
   @rinse()
 }
 
@@ -230,16 +241,22 @@ pub fn World.paint(edit self, stroke: Stroke, is_sea: Bool) {
     return
   }
 
-  @drawing.coast = coast
+  (@drawing.coast, @stirred_at) = (coast, @hours)
   @drawing.harbors.follow_coast(coast)
   @update_origins()
   @survey = @ocean.survey()
   @notice_new_coast()
 }
 
-pub fn World.set_winds(edit self, winds: Winds) { @drawing.winds = winds }
+pub fn World.set_winds(edit self, winds: Winds) {
+  if winds != @drawing.winds { @stirred_at = @hours }
+  @drawing.winds = winds
+}
 
-pub fn World.set_spin(edit self, spin: Spin) { @drawing.spin = spin }
+pub fn World.set_spin(edit self, spin: Spin) {
+  if spin != @drawing.spin { @stirred_at = @hours }
+  @drawing.spin = spin
+}
 
 pub fn World.set_title(edit self, title: Name) { @drawing.title = title }
 
@@ -324,6 +341,7 @@ fn World.return_to(edit self, take drawing: Drawing) {
     panic("an earlier coast had too little sea")
   }
 
+  if not drawing.drives_water_as(@drawing) { @stirred_at = @hours }
   @drawing = drawing
   @update_origins()
   @survey = @ocean.survey()

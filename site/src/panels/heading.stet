@@ -3,6 +3,7 @@ import icons { Icon }
 import ../atlas
 import ../controls { ask }
 import ../play
+import ../report { settling_words }
 import ./files { FileButtons }
 import ./naming { Title }
 
@@ -14,7 +15,10 @@ pub view Heading() {
       <FileButtons/>
     </div>
     <div class="bar">
-      <p class="muted number tally">"Day {play.report.day} · {play.report.sea_percent}% sea"</p>
+      <p class="muted progress">
+        <span class="number tally">"Day {play.report.day} · {play.report.sea_percent}% sea"</span>
+        if play.report.is_settling { <i>{settling_words}</i> }
+      </p>
       <nav class="row end" aria-label="Maps">
         for page in atlas.Page.all {
           <button class="ghost small" on.click={controls.open_page(page)}>{page.title}</button>
