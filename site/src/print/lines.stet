@@ -1,0 +1,89 @@
+// Lines on the printed chart. Their points are the very numbers that go in the file, so what's
+// known of them isn't lost to rounding.
+import shading { Vec2, vec2 }
+import ../grid { Cell, cell_at, columns }
+import ../water { Coast }
+
+// A point is measured in hundredths of a cell. Its x may be off the map.
+pub data Point { x: Int, y: Int }
+
+pub const per_cell = 100
+const map_width = columns * per_cell
+
+pub fn Point.of(place: Vec2) -> Point {
+  Point {
+    x: (place.x * per_cell).round().to_int_clamped(),
+    y: (place.y * per_cell).round().to_int_clamped(),
+  }
+}
+
+pub fn Point.place(self) -> Vec2 { vec2(F32(@x), F32(@y)) / per_cell }
+
+pub fn Point.cell(self) -> Cell { cell_at(@x.floor_div(per_cell), @y.floor_div(per_cell)) }
+
+// The file has ten of its units to a cell.
+pub fn Point.text(self) -> Text { "{units(@x)} {units(@y)}" }
+
+pub fn units(hundredths: Int) -> Text {
+  "{if hundredths < 0 { "-" } else { "" }}{hundredths.abs() / 10}.{hundredths.abs() % 10}"
+}
+
+// Whether every cell is open that touches the rectangle from one point to the other, with a margin.
+pub fn is_clear(is_open: Coast, a: Point, b: Point, margin: u8) -> Bool {
+  for row in (min(a.y, b.y) - margin).floor_div(per_cell)..=(max(a.y, b.y) + margin).floor_div(
+    per_cell
+  ) {
+    for column in (min(a.x, b.x) - margin).floor_div(per_cell)..=(max(a.x, b.x) + margin).floor_div(
+      per_cell
+    ) {
+      if not is_open[cell_at(column, row)] { return false }
+    }
+  }
+
+  true
+}
+
+// SVG's path data for a line. Where it leaves the east or west edge, it goes on from the other.
+pub fn path_of(line: [Point]) -> Text {
+  var last = line.first() else return ""
+  var path = "M{last.on_lap(last.lap()).text()}"
+  for point in line[1..] {
+    if point.lap() != last.lap() {
+      x = max(point.lap(), last.lap()) * map_width
+      edge = Point { x, y: last.y + (point.y - last.y) * (x - last.x) / (point.x - last.x) }
+      path.add("L{edge.on_lap(last.lap()).text()}M{edge.on_lap(point.lap()).text()}")
+    }
+
+    path.add("L{point.on_lap(point.lap()).text()}")
+    last = point
+  }
+
+  path
+}
+
+// How many times it has gone round the world to the east.
+fn Point.lap(self) -> Int { @x.floor_div(map_width) }
+
+fn Point.on_lap(self, lap: Int) -> Point { Point { x: @x - lap * map_width, y: @y } }
+
+// The barb, tip and other barb of an arrowhead that's `length` cells long, or none if it would lie
+// over land or the map's edge.
+pub fn arrowhead(coast: Coast, at: Point, ahead: Vec2, length: F32) -> [Point; 3]? {
+  (place, along) = (at.on_lap(at.lap()).place(), ahead.normalize_or_zero() * length)
+  (base, across) = (place - along * 0.45, along.perpendicular() * 0.4)
+  [barb, tip, other] =
+    [base + across, place + along * 0.55, base - across].map(Point.of) else return none
+  is_on_map = [barb, tip, other].all(corner => corner.lap() == 0)
+  if not (is_on_map and is_clear(coast, barb, tip, 0) and is_clear(coast, tip, other, 0)) {
+    return none
+  }
+
+  [barb, tip, other]
+}
+
+test "a line that leaves one edge goes on from the other, in either direction" {
+  line = [Point { x: 22_350, y: 100 }, Point { x: 22_450, y: 200 }]
+  expect path_of(line) == "M2235.0 10.0L2240.0 15.0M0.0 15.0L5.0 20.0"
+  westward = [Point { x: 25, y: 100 }, Point { x: -75, y: 200 }, Point { x: -100, y: 200 }]
+  expect path_of(westward) == "M2.5 10.0L0.0 12.5M2240.0 12.5L2232.5 20.0L2230.0 20.0"
+}
