@@ -1,7 +1,7 @@
 // Lines on the printed chart. Their points are the very numbers that go in the file, so what's
 // known of them isn't lost to rounding.
 import shading { Vec2, vec2 }
-import ../grid { Cell, cell_at, columns }
+import ../grid { Cell, cell_at, column_of, columns, row_of }
 import ../water { Coast }
 
 // A point is measured in hundredths of a cell. Its x may be off the map.
@@ -15,6 +15,10 @@ pub fn Point.of(place: Vec2) -> Point {
     x: (place.x * per_cell).round().to_int_clamped(),
     y: (place.y * per_cell).round().to_int_clamped(),
   }
+}
+
+pub fn Point.middle_of(cell: Cell) -> Point {
+  Point { x: column_of(cell) * per_cell + per_cell / 2, y: row_of(cell) * per_cell + per_cell / 2 }
 }
 
 pub fn Point.place(self) -> Vec2 { vec2(F32(@x), F32(@y)) / per_cell }
