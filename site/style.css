@@ -91,14 +91,21 @@ header nav { --gap: 2px; align-self: center; margin-inline-start: auto; }
 .harbor {
   position: absolute;
   display: flex;
-  align-items: center;
-  gap: 4px;
   width: auto;
   padding: 4px;
-  translate: -9px -50%;
+  translate: -50% -50%;
   font: italic 600 clamp(11px, 1.1cqw, 17px) / 1 var(--font-heading);
   color: #fff8e6;
   text-shadow: 0 0 2px #000, 0 0 4px #000, 0 1px 6px #000;
+}
+
+/* This has to agree with Label.box_on, in labels.stet. */
+.harbor span {
+  position: absolute;
+  top: calc(50% + var(--down) * var(--gap));
+  left: calc(50% + var(--across) * var(--gap));
+  translate: calc(var(--across) * 50% - 50%) calc(var(--down) * 50% - 50%);
+  white-space: pre;
 }
 
 .harbor::before {
@@ -111,7 +118,6 @@ header nav { --gap: 2px; align-self: center; margin-inline-start: auto; }
   background: #fff8e6;
 }
 
-.harbor.leftward { flex-direction: row-reverse; translate: calc(9px - 100%) -50%; }
 .harbor.chosen::before { background: #ee6f45; box-shadow: 0 0 0 2px #fff8e6; }
 .harbor:hover::before { scale: 1.4; }
 .harbor:disabled { opacity: 0.8; pointer-events: none; }

@@ -1,7 +1,7 @@
 import test_tabs { BrowserTab, css, open_tab, wait }
 import ./viewer {
   color, drag, find_color, is_dyed, is_ground, is_homeward, is_hull, is_landing, is_outward,
-  is_pale, is_striped, is_timber, is_water, open_map, open_undrawn_map, point, skip,
+  is_pale, is_striped, is_timber, is_water, open_map, open_undrawn_map, point, rename, skip,
 }
 
 with test_tabs
@@ -171,6 +171,24 @@ test "a harbor's name is on its shore, and pours dye from it" {
   tab.click("Korimoa")
   wait(200ms)
   expect tab.has_text(css(".raft"), "The raft from Korimoa")
+}
+
+test "a name keeps off the passage and on the map, in any window and whatever it's changed to" {
+  set_time_limit(480s)
+  tab = open_undrawn_map("Dye")
+  for width in [900, 1500, 390] {
+    tab.resize(width, 800)
+    wait(200ms)
+
+    // Both passages leave Avanui to the east, and Korimoa to the west.
+    (dots, names) = (tab.bounding_boxes(css(".harbor")), tab.bounding_boxes(css(".harbor span")))
+    expect names[0].x + names[0].width < dots[0].x + 1 and names[1].x > dots[1].x + 17
+    expect names[5].x > dots[5].x + 17
+  }
+
+  rename(tab, 6, "W".repeat(30))
+  (map, name) = (tab.bounding_box(css(".chart")), tab.bounding_boxes(css(".harbor span"))[5])
+  expect name.width > 200 and name.x + name.width < map.x + map.width
 }
 
 test "the canoe sets out by a northern passage, and comes home by a southern one" {

@@ -2,6 +2,7 @@
 import shading { Vec2 }
 import ./canoe/landings { Ends }
 import ./canoe/passage { Passage }
+import ./draw/routes { course_of }
 import ./grid { cell_count, miles_per_cell, rows }
 import ./harbors { Harbor }
 import ./rafts { Raft }
@@ -33,6 +34,7 @@ pub data Report {
   raft_news: Text? = none,
   voyage_news: VoyageNews = :no_voyage,
   voyage_ends: (Int?, Int?) = (none, none),
+  course: List<Vec2> = [],
   sounding: Text? = none,
 }
 
@@ -52,6 +54,7 @@ pub fn Report.of(world: World, pointer: Vec2?) -> Report {
     raft_news: if world.rafts.last() is some(raft) { news_of(raft) } else { none },
     voyage_news: voyage_news(world),
     voyage_ends: (world.voyage.from, world.voyage.to),
+    course: if world.voyage.plan is some(plan) { course_of(plan) } else { [] },
     sounding: pointer.map(place => sounding.describe(world.survey, world.drawing.coast, place)),
   }
 }

@@ -1,7 +1,7 @@
 // The marks for a voyage: a line each way, with an arrowhead for every three days, its landings,
 // and the canoe.
 import shading { Rgb, Vec2, fract, rgb, srgb }
-import ../canoe/passage { Passage }
+import ../canoe/passage { Passage, Plan }
 import ../canoe/voyage { Voyage }
 import ../grid { Cell }
 import ../places { middle_of, offset }
@@ -18,7 +18,7 @@ const harbor_rim = srgb(0xfff8e6)
 const hours_per_arrowhead = 72
 
 // A point on a passage, and how many hours it takes to get there. Its x may be off the map.
-data Waypoint { place: Vec2, hours: F32 }
+pub data Waypoint { place: Vec2, hours: F32 }
 
 pub fn add_voyage(edit marks: List<Mark>, voyage: Voyage) {
   plan = voyage.plan else return
@@ -30,6 +30,32 @@ pub fn add_voyage(edit marks: List<Mark>, voyage: Voyage) {
 
   add_landing(edit marks, plan.ends.start.cell, plan.question.start)
   add_landing(edit marks, plan.ends.goal.cell, plan.question.goal)
+}
+
+// Places all along a plan's passages and its landings' tethers, no more than half a cell apart.
+pub fn course_of(plan: Plan) -> List<Vec2> {
+  var corners = List<List<Vec2>>(), course = List<Vec2>()
+  for passage in [plan.out, plan.home] {
+    if passage is some(found) { corners.push(waypoints(found).map(point => point.place)) }
+  }
+
+  for (landing, harbor) in plan.landings_apart() {
+    corners.push([
+      middle_of(landing),
+      middle_of(landing) + offset(middle_of(landing), middle_of(harbor)),
+    ])
+  }
+
+  for line in corners {
+    for k in 1..line.size {
+      count = ((line[k] - line[k - 1]).length() * 2).ceil().to_int_clamped(1, 99)
+      for part in 0..count {
+        course.push(line[k - 1].mix(line[k], F32(part) / F32(count)))
+      }
+    }
+  }
+
+  course
 }
 
 // A landing is a dot in its harbor's colors, on a tether from the harbor. The ring round it shows
@@ -106,7 +132,7 @@ fn add_canoe(edit marks: List<Mark>, points: [Waypoint], hours: F32) {
 }
 
 // Where the canoe is after some hours, and which way it's going.
-fn position(points: [Waypoint], hours: F32) -> (Vec2, Vec2)? {
+pub fn position(points: [Waypoint], hours: F32) -> (Vec2, Vec2)? {
   next = try points.find_where(point => point.hours > hours)
   (before, after) = (try points.get(next - 1), points[next])
   part = (hours - before.hours) / (after.hours - before.hours)
@@ -115,7 +141,7 @@ fn position(points: [Waypoint], hours: F32) -> (Vec2, Vec2)? {
 
 // The first and last quarter of each leg are cut off, which rounds the corners. A quarter of a leg
 // is within the cell at its end, so the line is still in water that the passage goes through.
-fn waypoints(passage: Passage) -> List<Waypoint> {
+pub fn waypoints(passage: Passage) -> List<Waypoint> {
   first = passage.legs.first() else return []
   var place = middle_of(first.from), hours: F32 = 0
   var points: List<Waypoint> = [Waypoint { place, hours }]

@@ -8,7 +8,8 @@ pub fn lines_in(path: Str) -> List<List<Vec2>> {
     if part.is_empty() { continue }
     var line = List<Vec2>()
     for piece in part.replace("Q", "L").split('L') {
-      numbers = piece.words().list().map(word => F32(word.to_float() else panic("not a number")) / 10)
+      numbers =
+        piece.words().list().map(word => F32(word.to_float() else panic("not a number")) / 10)
       to = vec2(numbers[numbers.size - 2], numbers[numbers.size - 1])
       if numbers.size == 4 {
         (from, toward) = (copy line[line.size - 1], vec2(numbers[0], numbers[1]))
@@ -32,9 +33,12 @@ pub fn Filling.of(path: Str) -> Filling {
   for ring in lines_in(path) {
     for k in 1..ring.size {
       (a, b) = (ring[k - 1], ring[k])
-      for level in (min(a.y, b.y) * 10 - 1).to_int_clamped(0, 1120)..(max(a.y, b.y) * 10 + 1).to_int_clamped(0, 1120) {
+      for level in (min(a.y, b.y) * 10 - 1).to_int_clamped(0, 1120)..(max(a.y, b.y) * 10
+          + 1).to_int_clamped(0, 1120) {
         y = F32(level) / 10
-        if (a.y <= y) != (b.y <= y) { crossings[level].push(a.x + (b.x - a.x) * (y - a.y) / (b.y - a.y)) }
+        if (a.y <= y) != (b.y <= y) {
+          crossings[level].push(a.x + (b.x - a.x) * (y - a.y) / (b.y - a.y))
+        }
       }
     }
   }

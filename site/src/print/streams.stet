@@ -25,7 +25,9 @@ const crowding: F32 = 0.62
 pub fn spread(survey: Survey, waters: Waters) -> List<Arrow> {
   var room: Field = List.filled(cell_count, slow_spacing), found = List<Arrow>()
   cells = List.filled_by(cell_count, cell => Cell(cell)).filter(cell => waters.is_moving[cell])
-  for cell in cells.sorted_by(cell => (knots_of(survey.currents.in_cell(cell)) * -1000).to_int_clamped()) {
+  for cell in cells.sorted_by(
+    cell => (knots_of(survey.currents.in_cell(cell)) * -1000).to_int_clamped()
+  ) {
     if room[cell] < spacing_in(survey.currents, cell) { continue }
     stream = stream_through(survey.currents, waters, cell, longest_stream, point => {
       room[point.cell()] >= spacing_in(survey.currents, point.cell()) * crowding
@@ -61,7 +63,13 @@ fn take_room(edit room: Field, point: Point) {
 }
 
 // It goes up to `most` points downstream from the cell's middle, and as far upstream.
-fn stream_through(currents: Currents, waters: Waters, cell: Cell, most: Int, has_room: fn(Point) -> Bool) -> List<Point> {
+fn stream_through(
+  currents: Currents,
+  waters: Waters,
+  cell: Cell,
+  most: Int,
+  has_room: fn(Point) -> Bool,
+) -> List<Point> {
   var stream: List<Point> = [Point.middle_of(cell)]
   for way in [stride, -stride] {
     for _ in 0..most {
@@ -101,7 +109,8 @@ fn cut_up(survey: Survey, stream: [Point]) -> List<Arrow> {
   var pieces = List<Arrow>(), start = 0
   while start < stream.size {
     style = Style.at(survey, stream[start])
-    size = stream[start..].find_where(point => Style.at(survey, point) != style) else stream.size - start
+    size =
+      stream[start..].find_where(point => Style.at(survey, point) != style) else stream.size - start
     count = size.ceil_div(longest_arrow)
     for k in 0..count {
       (tail, end) = (start + size * k / count, start + size * (k + 1) / count)
