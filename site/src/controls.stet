@@ -56,7 +56,7 @@ pub type Order =
   | undo
   | redo
 
-pub type Download = map
+pub type Download = map | chart
 
 pub var settings = Settings {}
 var orders: List<Order> = []

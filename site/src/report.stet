@@ -76,7 +76,7 @@ fn voyage_news(world: World) -> VoyageNews {
   :barred(from, to)
 }
 
-fn news_of_landings(ends: Ends, from: Str, to: Str) -> Text? {
+pub fn news_of_landings(ends: Ends, from: Str, to: Str) -> Text? {
   var places = List<Text>()
   for (steps, harbor) in [(ends.start.steps, from), (ends.goal.steps, to)] {
     if steps > 0 { places.push("{steps * miles_per_cell} miles from {harbor}") }
@@ -88,4 +88,4 @@ fn news_of_landings(ends: Ends, from: Str, to: Str) -> Text? {
 
 fn harbor_name(world: World, id: Int?) -> Text? { world.drawing.harbors.get(try id)?.name }
 
-fn days(passage: Passage) -> Text { (passage.hours() / 24).to_fixed(1) }
+pub fn days(passage: Passage) -> Text { (passage.hours() / 24).to_fixed(1) }

@@ -8,6 +8,10 @@ pub type Spin = Int where -200 <= it <= 200
 
 pub const usual: Spin = 100
 
+pub fn describe(spin: Spin) -> Text {
+  if spin < 0 { "−{-spin}%" } else { "{spin}%" }
+}
+
 // The angle that water turns through in an hour, for each unit of spin and of latitude.
 const unit_turn: F32 = 0.0000125
 

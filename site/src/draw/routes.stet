@@ -84,8 +84,7 @@ fn add_passage(edit marks: List<Mark>, passage: Passage, color: Rgb) {
     lines.push((points[k - 1].place, points[k].place - points[k - 1].place))
   }
 
-  for k in 1..=(passage.hours() / hours_per_arrowhead - 0.3).to_int_clamped(0, 500) {
-    (tip, ahead) = position(points, F32(k * hours_per_arrowhead)) else continue
+  for (tip, ahead) in arrowheads_on(passage) {
     lines.push((tip, ahead.perpendicular() * 0.7 - ahead))
     lines.push((tip, ahead.perpendicular() * -0.7 - ahead))
   }
@@ -97,6 +96,15 @@ fn add_passage(edit marks: List<Mark>, passage: Passage, color: Rgb) {
   for (start, span) in lines {
     marks.push(Mark { shape: :line, start, span, radius: 0.19, color: color.opaque() })
   }
+}
+
+// Where each of a passage's arrowheads is, and which way it points.
+pub fn arrowheads_on(passage: Passage) -> List<(Vec2, Vec2)> {
+  (points, count) =
+    (waypoints(passage), (passage.hours() / hours_per_arrowhead - 0.3).to_int_clamped(0, 500))
+  List
+    .filled_by(count, k => F32((k + 1) * hours_per_arrowhead))
+    .filter_map(hours => position(points, hours))
 }
 
 // An outrigger canoe, seen from above.
@@ -132,7 +140,7 @@ fn add_canoe(edit marks: List<Mark>, points: [Waypoint], hours: F32) {
 }
 
 // Where the canoe is after some hours, and which way it's going.
-pub fn position(points: [Waypoint], hours: F32) -> (Vec2, Vec2)? {
+fn position(points: [Waypoint], hours: F32) -> (Vec2, Vec2)? {
   next = try points.find_where(point => point.hours > hours)
   (before, after) = (try points.get(next - 1), points[next])
   part = (hours - before.hours) / (after.hours - before.hours)

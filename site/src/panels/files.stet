@@ -1,8 +1,9 @@
-// The buttons that save the map and open it again.
+// The buttons that save the map, open it again and print its chart.
 import browser
 import uploads
 import widgets/toasts
 import ../controls { ask }
+import ../downloads
 import ../map_file
 import ../play
 
@@ -21,6 +22,14 @@ pub view FileButtons() {
       "Open map"
     </uploads.FileButton>
     <button class="small" disabled={@is_idle} on.click={controls.ask_for(:map)}>"Save map"</button>
+    <button
+      class="small"
+      disabled={@is_idle}
+      aria-busy={downloads.print_chart.running}
+      on.click={controls.ask_for(:chart)}
+    >
+      "Save chart"
+    </button>
   </div>
 }
 

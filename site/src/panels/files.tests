@@ -1,4 +1,5 @@
 import test_tabs { BrowserTab, css, wait }
+import ../print/reader { arrows_in, group, words_in }
 import ../viewer { drag, is_kept_as_land, kept_map, open_file, open_undrawn_map, rename, save }
 
 with test_tabs
@@ -57,7 +58,7 @@ fn with_field(text: Str, field: Str, next_field: Str, value: Str) -> Text {
 test "a bad file is refused with its reason, and the ocean runs on with Redo still there" {
   set_time_limit(900s)
   tab = open_undrawn_map("Land")
-  good = save(tab, "Save map").text()
+  (good, chart) = (save(tab, "Save map").text(), save(tab, "Save chart").text())
   drag(tab, (60, 58), (90, 58))
   tab.click("Undo")
   wait(200ms)
@@ -68,6 +69,7 @@ test "a bad file is refused with its reason, and the ocean runs on with Redo sti
   bad: List<(Text, Text)> = [
     ("", "It's damaged"),
     (good[..good.size / 2], "It's damaged"),
+    (chart, "It's damaged"),
     ("[".repeat(900_000), "It's damaged"),
     (good.pad_end(2_000_000), "It's over 1 MB"),
     (no_runs + `"runs":[224,8000,16864]}`, "Less than a third of its world is sea."),
@@ -95,4 +97,31 @@ test "a bad file is refused with its reason, and the ocean runs on with Redo sti
   tab.click("Redo")
   wait(200ms)
   expect is_kept_as_land(tab, 75, 58)
+}
+
+test "a chart is saved while paused, changes nothing, and is the same in any window, tool or color" {
+  set_time_limit(900s)
+  tab = open_undrawn_map("Dye")
+  wait(200ms)
+  before = tab.screen()
+  chart = save(tab, "Save chart")
+  expect chart.name == "Twin seas.svg" and tab.screen() == before and kept_map(tab) is none
+  expect words_in(group(chart.text(), "heading"))
+    == ["Twin seas", "The currents on day 18 · Spin 100% · The currents are still settling."]
+  expect arrows_in(chart.text()).size > 100 and chart.text().contains("days home")
+
+  for choice in ["Canoe", "Height"] { tab.click(choice) }
+  tab.resize(390, 800)
+  expect save(tab, "Save chart") == chart
+}
+
+test "a calm and blank ocean that's opened from its file has a chart with no arrows or voyage" {
+  set_time_limit(900s)
+  tab = open_undrawn_map("Wind")
+  for choice in ["Blank ocean", "Calm"] { tab.click(choice) }
+  open_file(tab, "calm.json", save(tab, "Save map").body)
+  chart = save(tab, "Save chart").text()
+  expect arrows_in(chart).is_empty()
+    and not chart.contains("voyage")
+    and chart.contains("Blank ocean")
 }

@@ -3,6 +3,7 @@ import browser
 import icons { Icon }
 import ../controls { Pace, ask }
 import ../play
+import ../spin { describe }
 
 pub view PlanetPanel() {
   live spin = controls.shown_spin
@@ -54,8 +55,4 @@ view PaceIcon(pace: Pace) {
     :steady => <Icon name={icons.play}/>
     :fast => <Icon name={icons.fast_forward}/>
   }
-}
-
-fn describe(spin: Int) -> Text {
-  if spin < 0 { "−{-spin}%" } else { "{spin}%" }
 }

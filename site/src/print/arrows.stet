@@ -5,12 +5,12 @@ import ../currents { Currents }
 import ../grid { Cell, cell_at, cell_count, column_of, miles_per_cell, row_of }
 import ../ocean { Survey }
 import ../water { Coast }
-import ./lines { Point, arrowhead, is_clear }
+import ./lines { Head, Point, arrowhead, is_clear }
 import ./streams
 
 // A line's width is in tenths of a cell, and a head's length is in cells.
 pub table Weight | width: F32 | head_length: F32 {
-  light          | 1.3        | 1.15
+  light          | 1.4        | 1.15
   middling       | 2.8        | 1.55
   heavy          | 5.2        | 2.1
 }
@@ -29,7 +29,7 @@ pub data Style { weight: Weight, warmth: Warmth }
 pub data Arrow { line: List<Point>, style: Style }
 
 // Its head at some share of the usual size, if there's room for that.
-pub fn Arrow.head(self, coast: Coast, share: F32) -> [Point; 3]? {
+pub fn Arrow.head(self, coast: Coast, share: F32) -> Head? {
   [.., before, last] = @line else return none
   arrowhead(coast, last, last.place() - before.place(), @style.weight.head_length * share)
 }

@@ -40,6 +40,7 @@ test "water under a tenth of a knot has no arrows" {
 fn expect_true_arrows(survey: Survey, coast: Coast) {
   var by_row = List.filled(rows, List<Vec2>())
   for arrow in arrows(survey, coast) {
+    expect arrow.head(coast, 0.2) is not none
     for k in 1..arrow.line.size {
       (from, to) = (arrow.line[k - 1].place(), arrow.line[k].place())
       flow = survey.currents.at(from.mix(to, 0.5))

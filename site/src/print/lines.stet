@@ -70,19 +70,30 @@ fn Point.lap(self) -> Int { @x.floor_div(map_width) }
 
 fn Point.on_lap(self, lap: Int) -> Point { Point { x: @x - lap * map_width, y: @y } }
 
-// The barb, tip and other barb of an arrowhead that's `length` cells long, or none if it would lie
-// over land or the map's edge.
-pub fn arrowhead(coast: Coast, at: Point, ahead: Vec2, length: F32) -> [Point; 3]? {
-  (place, along) = (at.on_lap(at.lap()).place(), ahead.normalize_or_zero() * length)
-  (base, across) = (place - along * 0.45, along.perpendicular() * 0.4)
-  [barb, tip, other] =
-    [base + across, place + along * 0.55, base - across].map(Point.of) else return none
-  is_on_map = [barb, tip, other].all(corner => corner.lap() == 0)
-  if not (is_on_map and is_clear(coast, barb, tip, 0) and is_clear(coast, tip, other, 0)) {
+// A barb, the tip and the other barb.
+pub type Head = [Point; 3]
+
+// An arrowhead that's `length` cells long, or none if it would lie over land.
+pub fn arrowhead(coast: Coast, at: Point, ahead: Vec2, length: F32) -> Head? {
+  along = ahead.normalize_or_zero() * length
+  (base, across) = (at.place() - along * 0.45, along.perpendicular() * 0.4)
+  (barb, other) = (Point.of(base + across), Point.of(base - across))
+  tip = Point.of(at.place() + along * 0.55)
+  if not [(barb, tip), (tip, other), (other, barb)].all(((a, b)) => is_clear(coast, a, b, 0)) {
     return none
   }
 
   [barb, tip, other]
+}
+
+// One that hangs over an edge of the map is drawn again at the other. `ending` is "Z" to close it.
+pub fn path_of_head(head: Head, ending: Str) -> Text {
+  var path = ""
+  for lap in Set.of(head.map(corner => corner.lap())) {
+    path.add("M{head.map(corner => corner.on_lap(lap).text()).join("L")}{ending}")
+  }
+
+  path
 }
 
 test "a line that leaves one edge goes on from the other, in either direction" {
@@ -90,4 +101,10 @@ test "a line that leaves one edge goes on from the other, in either direction" {
   expect path_of(line) == "M2235.0 10.0L2240.0 15.0M0.0 15.0L5.0 20.0"
   westward = [Point { x: 25, y: 100 }, Point { x: -75, y: 200 }, Point { x: -100, y: 200 }]
   expect path_of(westward) == "M2.5 10.0L0.0 12.5M2240.0 12.5L2232.5 20.0L2230.0 20.0"
+}
+
+test "an arrowhead on the edge is drawn on both sides" {
+  head = [Point { x: -50, y: 100 }, Point { x: 0, y: 200 }, Point { x: 50, y: 100 }]
+  expect path_of_head(head, "Z")
+    == "M2235.0 10.0L2240.0 20.0L2245.0 10.0ZM-5.0 10.0L0.0 20.0L5.0 10.0Z"
 }

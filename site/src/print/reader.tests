@@ -49,3 +49,47 @@ pub fn Filling.of(path: Str) -> Filling {
 pub fn Filling.covers(self, place: Vec2) -> Bool {
   @crossings[(place.y * 10).round().to_int_clamped(0, 1119)].count(x => x < place.x) % 2 == 1
 }
+
+// The text from the first `start` to the next `end`, without them.
+pub fn between(text: Str, start: Str, end: Str) -> Text {
+  (text.cut_text(start).1 else panic("there's no {start}")).cut_text(end).0
+}
+
+// What's in one of the chart's own groups.
+pub fn group(chart: Str, id: Str) -> Text { between(chart, "<g id='{id}'", "<g id=") }
+
+// The words of each <text>, as they're shown.
+pub fn words_in(part: Str) -> List<Text> {
+  part.split_text("<text ").list()[1..].map(element => {
+    between(element, ">", "</text>")
+      .replace("&lt;", "<")
+      .replace("&gt;", ">")
+      .replace("&quot;", "\"")
+      .replace("&amp;", "&")
+  })
+}
+
+pub data ReadArrow {
+  lines: List<List<Vec2>>,
+  head: List<Vec2>,
+  width: Text,
+  color: Text,
+  is_dashed: Bool,
+}
+
+pub fn arrows_in(chart: Str) -> List<ReadArrow> {
+  group(chart, "currents").split_text("<g class='arrow'").list()[1..].map(arrow => ReadArrow {
+    lines: lines_in(between(arrow, "class='line' d='", "'")),
+    head: lines_in(between(arrow, "class='head' d='", "'"))[0],
+    width: between(arrow, "stroke-width='", "'"),
+    color: between(arrow, "stroke='", "'"),
+    is_dashed: between(arrow, "stroke-dasharray='", "'") != "none",
+  })
+}
+
+// `way` is "out" or "home".
+pub fn passage_in(chart: Str, way: Str) -> List<List<Vec2>> {
+  lines_in(
+    between(between(group(chart, "passages"), "<g class='{way}'", "</g>"), "class='line' d='", "'")
+  )
+}

@@ -17,7 +17,7 @@ const shortest_arrow = 9
 const between_arrows = 5
 
 // Streams start this many cells apart in slow water and in swift, and end if they come much closer.
-const slow_spacing: F32 = 5.5
+const slow_spacing: F32 = 4.7
 const swift_spacing: F32 = 2.6
 const crowding: F32 = 0.62
 
@@ -54,8 +54,8 @@ fn spacing_in(currents: Currents, cell: Cell) -> F32 {
 
 // `room` has each cell's distance from the nearest arrow, up to `slow_spacing`.
 fn take_room(edit room: Field, point: Point) {
-  for south in -6..=6 {
-    for east in -6..=6 {
+  for south in -5..=5 {
+    for east in -5..=5 {
       cell = cell_at(column_of(point.cell()) + east, row_of(point.cell()) + south)
       room[cell] = min(room[cell], distance(middle_of(cell), point.place()))
     }
@@ -124,7 +124,7 @@ fn cut_up(survey: Survey, stream: [Point]) -> List<Arrow> {
   pieces
 }
 
-// Draws an arrow back from the shore or the map's edge, if that makes room for its head.
+// Draws an arrow back from the shore, if that makes room for its head.
 fn trimmed(arrow: Arrow, waters: Waters) -> Arrow {
   for size in reverse arrow.line.size / 2 + 2..=arrow.line.size {
     shorter = Arrow { ..arrow, line: arrow.line[..size] }

@@ -1,0 +1,144 @@
+// The printed chart, as an SVG picture that stands alone. The map's northwest corner is at (0, 0),
+// and a cell is ten units wide.
+import markup
+import shading { Vec2, vec2 }
+import ../canoe/passage { Passage, Plan }
+import ../draw/routes { arrowheads_on, course_of, waypoints }
+import ../grid { cell_count, polar_degrees }
+import ../harbors { is_shore }
+import ../labels { Label, sides_for }
+import ../places { middle_of }
+import ../report { settling_words }
+import ../spin
+import ../water { Coast }
+import ./arrows { Arrow, arrows }
+import ./coasts
+import ./ink { Way, black, coastline, paper, sand, typeface }
+import ./key
+import ./lines { Point, arrowhead, units }
+import ./snapshot { Snapshot }
+
+// These are in cells.
+const name_size: F32 = 3.3
+const name_gap: F32 = 1.4
+
+pub fn draw(snapshot: Snapshot) -> Text {
+  (coast, plan) = (snapshot.drawing.coast, snapshot.plan())
+  currents = arrows(snapshot.survey, coast)
+  height = if snapshot.trip is none { 1620 } else { 1800 }
+  sheet: Html = """
+    <svg xmlns='http://www.w3.org/2000/svg' viewBox='-130 -250 2500 {height}' width='1250' height='{height / 2}' font-family='{typeface}' fill='{black}'>
+    <title>{snapshot.drawing.title}</title>
+    <defs><clipPath id='map-edge'><rect width='2240' height='1120'/></clipPath></defs>
+    <g id='paper'>
+    <rect x='-130' y='-250' width='2500' height='{height}' fill='{paper}'/>
+    <rect x='-106' y='-226' width='2452' height='{height - 48}' fill='none' stroke='{coastline}' stroke-width='1.5'/>
+    </g>
+    {heading(snapshot)}
+    <g id='sea' clip-path='url(#map-edge)' fill='none' stroke-linejoin='round'>
+    <rect width='2240' height='1120' fill='#f0f5f1'/>
+    <use href='#coast' stroke='#e5efed' stroke-width='44'/>
+    <use href='#coast' stroke='#d6e6e6' stroke-width='18'/>
+    </g>
+    <g id='currents' clip-path='url(#map-edge)'>
+    {currents.map(arrow => current(arrow, coast))}</g>
+    <g id='land' clip-path='url(#map-edge)' fill='{sand}' fill-rule='evenodd' stroke='{coastline}' stroke-width='2'>
+    <path id='coast' d='{coasts.outline(coast)}'/>
+    </g>
+    <g id='ice'>{ink.ice(0, 0, 2240, 10)}{ink.ice(0, 1110, 2240, 10)}</g>
+    {latitudes()}
+    <g id='passages' clip-path='url(#map-edge)'>{passages(plan, coast)}</g>
+    {names(snapshot, plan, currents)}
+    {key.draw(snapshot, plan)}
+    </svg>
+
+    """
+  sheet.xml()
+}
+
+fn heading(snapshot: Snapshot) -> Html {
+  title = snapshot.drawing.title
+  var facts =
+    "The currents on day {snapshot.day.with_commas()} · Spin {spin.describe(snapshot.drawing.spin)}"
+  if snapshot.is_settling { facts.add(" · {settling_words}") }
+  """
+    <g id='heading' text-anchor='middle'>
+    <text x='1120' y='-108' font-size='{ink.size_to_fit(title, 96)}' font-style='italic' xml:space='preserve'>{title}</text>
+    <text x='1120' y='-48' font-size='32'>{facts}</text>
+    </g>
+    """
+}
+
+// In a tight place, an arrow's head is smaller. The smallest fits in the room that every line keeps
+// from land.
+fn current(arrow: Arrow, coast: Coast) -> Html {
+  heads = [F32(1), 0.7, 0.45, 0.2].filter_map(share => arrow.head(coast, share))
+  ink.current(arrow.style, arrow.line, heads.first())
+}
+
+fn latitudes() -> Html {
+  var parts = List<Html>()
+  for degrees in -polar_degrees..=polar_degrees by 20 {
+    y = 560 - degrees * 560 / polar_degrees
+    words = "{degrees.abs()}°{if degrees > 0 { "N" } else if degrees < 0 { "S" } else { "" }}"
+    parts.push("""
+      <path d='M0 {y}H2240' stroke='{coastline}' stroke-opacity='0.4' stroke-width='{if degrees == 0 { 2 } else { 1 }}'/>
+      <text x='-22' y='{y + 9}' text-anchor='end'>{words}</text><text x='2262' y='{y + 9}'>{words}</text>
+
+      """)
+  }
+
+  """
+    <g id='latitudes' font-size='26'>{parts}</g>
+    <g id='frame' fill='none' stroke='{black}'>
+    <rect width='2240' height='1120' stroke-width='1.5'/>
+    <rect x='-9' y='-9' width='2258' height='1138' stroke-width='4'/>
+    </g>
+    """
+}
+
+fn passages(plan: Plan?, coast: Coast) -> List<Html> {
+  found = plan else return []
+  var parts = List<Html>()
+  if found.out is some(out) { parts.push(passage(:out, out, coast)) }
+  if found.home is some(home) { parts.push(passage(:home, home, coast)) }
+  for (landing, _) in found.landings_apart() { parts.push(ink.landing(Point.middle_of(landing))) }
+  parts
+}
+
+fn passage(way: Way, sailed: Passage, coast: Coast) -> Html {
+  heads = arrowheads_on(sailed)
+    .filter_map(((place, ahead)) => arrowhead(coast, Point.of(place), ahead, 1.8))
+  ink.passage(way, waypoints(sailed).map(point => Point.of(point.place)), heads)
+}
+
+fn names(snapshot: Snapshot, plan: Plan?, currents: [Arrow]) -> Html {
+  harbors = snapshot.drawing.harbors.all
+  labels = harbors.map(harbor => {
+    Label { at: harbor.place(), size: vec2(ink.ems_in(harbor.name), 1) * name_size, gap: name_gap }
+  })
+
+  course: List<Vec2> = if plan is some(found) { course_of(found) } else { [] }
+
+  // The clutter has about one place for each cell of arrow or of coast.
+  var clutter = currents.flat_map(arrow => arrow.line.chunks(3).map(part => part[0].place()))
+  for cell in 0..cell_count {
+    if is_shore(snapshot.drawing.coast, cell) { clutter.push(middle_of(cell)) }
+  }
+
+  var parts = List<Html>()
+  for k, side in sides_for(labels, course, clutter: clutter) {
+    box = labels[k].box_on(side)
+    at = Point.of(box.middle + vec2(-side.across * box.size.x / 2, name_size * 0.3))
+    anchor = if side.across > 0 { "start" } else if side.across < 0 { "end" } else { "middle" }
+    parts.push(ink.harbor(Point.middle_of(harbors[k].cell)))
+    parts.push(
+      "<text x='{units(at.x)}' y='{units(at.y)}' text-anchor='{anchor}' xml:space='preserve'>{harbors[k].name}</text>\n"
+    )
+  }
+
+  """
+    <g id='names' font-family='{typeface}' font-size='{(name_size * 10).to_fixed(0)}' font-style='italic' fill='{black}' stroke='{paper}' stroke-width='7' stroke-linejoin='round' paint-order='stroke'>
+    {parts}</g>
+    """
+}
