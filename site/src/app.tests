@@ -1,7 +1,8 @@
 import test_tabs { BrowserTab, css, open_tab, wait }
 import ./viewer {
-  color, drag, find_color, is_dyed, is_ground, is_homeward, is_hull, is_landing, is_outward,
-  is_pale, is_striped, is_timber, is_water, open_map, open_undrawn_map, point, rename, skip,
+  color, drag, find_color, is_black, is_dyed, is_ground, is_homeward, is_hull, is_landing,
+  is_outward, is_pale, is_timber, is_water, is_white, open_map, open_undrawn_map, point, rename,
+  skip,
 }
 
 with test_tabs
@@ -224,12 +225,16 @@ test "a slow canoe has no passage from a harbor in a swift current, whose water 
   tab.click("Onarua")
   wait(300ms)
   expect tab.has_text(css(".voyage"), "No passage from Harune to Onarua")
-  expect find_color(tab, (149, 25), (4, 6), is_striped)
+  for lens in ["Height", "Speed", "Warmth"] {
+    tab.click(lens)
+    wait(200ms)
+    expect [is_white, is_black].all(is_stripe => find_color(tab, (149, 25), (4, 6), is_stripe))
+  }
 
   tab.type("Paddling", "600")
   wait(300ms)
   expect tab.has_text(css(".voyage"), "days out")
-    and not find_color(tab, (149, 25), (4, 6), is_striped)
+    and not find_color(tab, (149, 25), (4, 6), is_black)
 }
 
 // By day 27, both of these harbors are too swift for the slowest canoe.

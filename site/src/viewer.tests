@@ -61,7 +61,8 @@ pub fn is_homeward(color: TestColor) -> Bool { color.g > 175 and Int(color.g) > 
 pub fn is_pale(color: TestColor) -> Bool { color.r > 200 and color.g > 150 and color.b > 200 }
 pub fn is_hull(color: TestColor) -> Bool { color.r > 200 and color.g < 130 and color.b < 90 }
 pub fn is_landing(color: TestColor) -> Bool { color.r > 200 and Int(color.r) > Int(color.g) + 70 }
-pub fn is_striped(color: TestColor) -> Bool { color.r > 90 and color.g < 45 and color.b < 65 }
+pub fn is_white(color: TestColor) -> Bool { color.r > 235 and color.g > 235 and color.b > 235 }
+pub fn is_black(color: TestColor) -> Bool { color.r < 40 and color.g < 40 and color.b < 40 }
 
 // Whether a rectangle has the kind of color that's wanted. It looks in each of its columns, at
 // every third of a row, so as not to miss a thin line.
