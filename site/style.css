@@ -44,6 +44,7 @@ header nav { --gap: 2px; align-self: center; margin-inline-start: auto; }
 
 .stage { display: grid; place-items: center; container-type: size; }
 .map { position: relative; width: min(96.5cqw, 200cqh); margin-left: 3cqw; aspect-ratio: 2; user-select: none; }
+.scroll-hint { display: none; }
 .map .alert { position: absolute; inset: 40% 20% auto; }
 
 .chart {
@@ -135,7 +136,7 @@ footer .row { --gap: 8px 14px; align-items: center; }
 .toolbox { flex: 1 1 31rem; min-width: 0; container-type: inline-size; }
 .hint, .news { overflow: hidden; line-height: 1.5; }
 .hint { height: 1.5em; margin: 6px 0 0; color: var(--muted-foreground); }
-.news { height: 3em; }
+.news { height: 3em; overflow: hidden auto; overflow-wrap: anywhere; }
 .news p { display: inline; margin: 0 1.5em 0 0; }
 .news p:empty { display: none; }
 .news .out { color: #fff3c4; font-weight: 600; }
@@ -167,10 +168,19 @@ footer .row { --gap: 8px 14px; align-items: center; }
 @media (max-width: 700px), (max-height: 520px) {
   main { grid-template-rows: none; align-content: start; height: auto; min-height: 100dvh; padding: 10px; }
   header nav { margin-inline-start: 0; }
+  header, .bar { row-gap: 4px; }
+  header { display: grid; grid-template-columns: minmax(0, 1fr); }
   h1 { width: 100%; }
   .progress { font-size: 0.9em; }
   .stage { display: block; place-items: normal; overflow-x: auto; container-type: inline-size; }
   .map { width: max(760px, 96cqw); margin-left: max(22px, 3cqw); }
-  .news { height: 7.5em; }
+  .news { height: auto; min-height: 7.5em; }
+
+  /* This strip scrolls the map even when a drag on the map itself would paint. */
+  @container (max-width: 781px) {
+    .scroll-hint { display: flex; width: 760px; margin: 0 0 0 22px; padding: 8px 0; }
+    .scroll-hint span { position: sticky; left: 0; display: flex; justify-content: center; align-items: center; gap: 8px; width: calc(100cqw - 22px); }
+  }
+
   .toolbox .segmented svg { display: none; }
 }

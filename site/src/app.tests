@@ -403,6 +403,33 @@ test "on a phone the map scrolls sideways, and nothing else does" {
   expect tab.bounding_box(css(".wind-gauge")).x >= 0
 }
 
+test "a phone says that the map scrolls, wherever it's scrolled to, and a wider window doesn't" {
+  tab = open_tab("/")
+  expect not tab.is_visible("The map scrolls sideways")
+  tab.resize(390, 800)
+  for _ in 0..2 {
+    hint = tab.bounding_box(css(".scroll-hint span"))
+    expect tab.is_visible("The map scrolls sideways") and hint.x >= 0 and hint.x + hint.width <= 390
+    tab.scroll_by(css(".stage"), 500, 0)
+  }
+
+  tab.resize(900, 400)
+  expect not tab.is_visible("The map scrolls sideways")
+}
+
+test "the longest names leave the page no wider than a phone, and the news can still be read" {
+  set_time_limit(480s)
+  tab = sail_from_telaki_to_sulatai()
+  for field in [0, 3, 5] { rename(tab, field, "W".repeat(30)) }
+  tab.scroll_by(css(".news"), 0, 500)
+  for width in [900, 340] {
+    tab.resize(width, 700)
+    (news, last) = (tab.bounding_box(css(".news")), tab.bounding_box(css(".raft")))
+    expect last.y + last.height <= news.y + news.height
+      and not tab.overflows_horizontally(css("html"))
+  }
+}
+
 test "a browser with no GPU is told so" {
   tab = open_tab("/")
   wait(100ms)

@@ -1,5 +1,6 @@
 // The canvas, and what lies over it.
 import browser
+import icons { Icon }
 import shading { Vec2, vec2 }
 import ../controls { ask }
 import ../grid { cell_at, column_of, columns, row_of, rows }
@@ -30,6 +31,9 @@ pub view MapPanel() {
         <p class="alert">"This page needs a browser with WebGPU."</p>
       }
     </div>
+    <p class="scroll-hint muted">
+      <span><Icon name={icons.move_horizontal}/>"The map scrolls sideways"</span>
+    </p>
   </div>
 }
 
