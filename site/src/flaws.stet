@@ -20,8 +20,20 @@ pub table Flaw     | reason: Str {
   lost_voyage      | "Its voyage isn't between two of its harbors."
 }
 
-// The page's own tools keep these rules, so they're only tested where a map comes in.
+pub spec fn is_lawful(drawing: Drawing) -> Bool {
+  sea_count(drawing.coast) >= cell_count / 3
+    and (every cell in 0..cell_count {
+      if drawing.coast[cell] { 0 < row_of(cell) < 111 }
+    })
+    and (every wind in drawing.winds.by_row { wind.length() < strongest + 0.01 })
+    and drawing.harbors.all.size <= 14
+    and every harbor in drawing.harbors.all { is_shore(drawing.coast, harbor.cell) }
+}
+
+// The page's own tools keep these rules, so they're only checked where a map comes in.
 pub fn flaw_in(drawing: Drawing) -> Flaw? {
+  claim (result is none) == is_lawful(drawing)
+
   (coast, harbors) = (drawing.coast, drawing.harbors.all)
   if sea_count(coast) < least_sea { return :too_little_sea }
   if any cell in 0..cell_count { coast[cell] and is_ice(row_of(cell)) } { return :hole_in_ice }

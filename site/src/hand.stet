@@ -37,10 +37,11 @@ pub fn Hand.obey(edit self, order: Order, settings: Settings, edit world: World)
   // The currents start to settle anew with a new ocean, coast, wind or spin, and at no other time.
   claim if order is :open(_, _) | :open_file(_, _) {
     world.stirred_at == 0 and world.is_settling()
-  } else if world.drawing.drives_water_as(old world.drawing) {
+  } else if world.drawing.driving() == old world.drawing.driving() {
     world.stirred_at == old world.stirred_at
   } else {
     world.stirred_at == world.hours
+      or identical(world.drawing.driving(), old world.drawing.driving())
   }
 
   // Anything but a move ends a drag, so that Undo in the middle of one takes back just that.

@@ -2,7 +2,7 @@
 import json { Json }
 import shading { Vec2 }
 import ./canoe/chart { Paddling }
-import ./flaws { Flaw, flaw_in }
+import ./flaws { Flaw, flaw_in, is_lawful }
 import ./grid { Cell, Column, Row, cell_at, column_of, row_of, rows }
 import ./harbors { Harbor, Harbors }
 import ./names { Name }
@@ -41,6 +41,20 @@ MapFile is Json { is_saved = true }
 
 data FiledHarbor is Json { name: Text, column: Int, row: Int }
 
+spec fn WholeMap.is_allowed(self) -> Bool {
+  is_lawful(@drawing) and is_voyage(@voyage, @drawing.harbors.all.size)
+}
+
+// They differ in nothing but their harbors' ids.
+spec fn WholeMap.is_same_as(self, other: WholeMap) -> Bool {
+  (harbors, others) = (@drawing.harbors, other.drawing.harbors.all)
+  identical(self, WholeMap { ..other, drawing: Drawing { ..other.drawing, harbors } })
+    and harbors.all.size == others.size
+    and every k, harbor in harbors.all {
+      harbor.name == others[k].name and harbor.cell == others[k].cell
+    }
+}
+
 pub fn write(map: WholeMap) -> Text { json.encode(MapFile.of(map)) }
 
 fn MapFile.of(map: WholeMap) -> MapFile {
@@ -60,12 +74,27 @@ fn MapFile.of(map: WholeMap) -> MapFile {
 
 // The harbors get new ids, which run on from `first_id`.
 pub fn read(bytes: [u8], first_id: u16) -> WholeMap {
+  claim never panics
+  claim if succeeds { bytes.size <= 1_000_000 and result.is_allowed() }
+
+  // Any map that the page allows opens again as just that map.
+  claim every map: WholeMap {
+    if map.is_allowed() and bytes == write(map).bytes and bytes.size <= 1_000_000 {
+      succeeds and result.is_same_as(map)
+    }
+  }
+
   if bytes.size > most_bytes { fail Flaw.too_large }
   file = json.decode_strict<MapFile>(bytes) catch _ { fail Flaw.damaged }
   file.whole_map(first_id)
 }
 
 fn MapFile.whole_map(self, first_id: u16) -> WholeMap {
+  claim if succeeds { result.is_allowed() }
+  claim every map: WholeMap {
+    if map.is_allowed() and identical(self, MapFile.of(map)) { succeeds and result.is_same_as(map) }
+  }
+
   coast = coast_of(@runs) else fail Flaw.damaged
   if @winds.size != rows { fail Flaw.damaged }
   title = Name.of(@title) else fail Flaw.bad_name
@@ -74,6 +103,10 @@ fn MapFile.whole_map(self, first_id: u16) -> WholeMap {
 
   var all = List<Harbor>()
   for k, filed in @harbors {
+    invariant all.size == k and every j in 0..k {
+      all[j].name == @harbors[j].name and all[j].cell == @harbors[j].cell()
+    }
+
     name = Name.of(filed.name) else fail Flaw.bad_name
     cell = filed.cell() else fail Flaw.stranded_harbor
     all.push(Harbor { id: Int(first_id) + k, cell, name })

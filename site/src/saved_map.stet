@@ -53,7 +53,16 @@ pub fn SavedMap.drawing(self) -> Drawing? {
   if flaw_in(drawing) is none { drawing } else { none }
 }
 
+spec fn unrolled(runs: [u16]) -> [Bool] {
+  claim result.size == runs.sum(run => Int(run))
+
+  last = runs.last() else return []
+  unrolled(runs[..runs.size - 1]) + range_list(0, last).map(_ => runs.size % 2 == 0)
+}
+
 pub fn runs_of(coast: Coast) -> List<u16> {
+  claim unrolled(result) == coast
+
   var runs: List<u16> = [0]
   for is_sea in coast {
     if is_sea != (runs.size % 2 == 0) { runs.push(0) }
@@ -64,8 +73,20 @@ pub fn runs_of(coast: Coast) -> List<u16> {
 }
 
 pub fn coast_of(runs: [u16]) -> Coast? {
-  if runs.sum(run => Int(run)) != cell_count { return none }
+  claim never panics
+  claim if unrolled(runs).size == cell_count {
+    result is some(coast) and coast == unrolled(runs)
+  } else {
+    result is none
+  }
+
   var coast = List<Bool>()
-  for k, run in runs { coast.grow_by(run, k % 2 == 1) }
-  coast
+  for k, run in runs {
+    invariant coast == unrolled(runs[..k])
+
+    if coast.size + run > cell_count { return none }
+    coast.grow_by(run, k % 2 == 1)
+  }
+
+  Coast.of(coast)
 }

@@ -32,9 +32,8 @@ const shore_reach: F32 = 5
 // The part of the world that's the mapmaker's own work, and that she can undo.
 pub data Drawing { title: Name, coast: Coast, winds: Winds, spin: Spin, harbors: Harbors }
 
-pub fn Drawing.drives_water_as(self, other: Drawing) -> Bool {
-  @coast == other.coast and @winds == other.winds and @spin == other.spin
-}
+// What drives the currents.
+pub fn Drawing.driving(self) -> (Coast, Winds, Spin) { (@coast, @winds, @spin) }
 
 // A drawing to go back or forward to. `map_number` changes when a whole map is opened or taken up,
 // so a step between two that have the same number is a change to one map, such as a stroke.
@@ -197,7 +196,7 @@ pub fn World.review_voyage(edit self, paddling: Paddling, take fresh: Plan?) -> 
 }
 
 // This is the ocean's own coast and currents, and not the copies that the code goes by.
-spec fn World.present_chart(self, paddling: Paddling) -> Chart {
+pub spec fn World.present_chart(self, paddling: Paddling) -> Chart {
   Chart { currents: @ocean.its_currents(), coast: @its_water().is_sea, paddling }
 }
 
@@ -243,8 +242,8 @@ pub fn World.paint(edit self, stroke: Stroke, is_sea: Bool) {
 
   (@drawing.coast, @stirred_at) = (coast, @hours)
   @drawing.harbors.follow_coast(coast)
-  @update_origins()
   @survey = @ocean.survey()
+  @update_origins()
   @notice_new_coast()
 }
 
@@ -341,9 +340,9 @@ fn World.return_to(edit self, take drawing: Drawing) {
     panic("an earlier coast had too little sea")
   }
 
-  if not drawing.drives_water_as(@drawing) { @stirred_at = @hours }
+  if drawing.driving() != @drawing.driving() { @stirred_at = @hours }
   @drawing = drawing
-  @update_origins()
   @survey = @ocean.survey()
+  @update_origins()
   @notice_new_coast()
 }

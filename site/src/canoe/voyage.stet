@@ -130,7 +130,7 @@ spec fn is_passable(chart: Chart, passage: Passage?) -> Bool {
   }
 }
 
-spec fn is_all_safe(chart: Chart, passage: Passage?) -> Bool {
+pub spec fn is_all_safe(chart: Chart, passage: Passage?) -> Bool {
   if passage is some(found) {
     every leg in found.legs { is_safe(chart, leg) }
   }

@@ -23,7 +23,9 @@ pub fn Point.middle_of(cell: Cell) -> Point {
 
 pub fn Point.place(self) -> Vec2 { vec2(F32(@x), F32(@y)) / per_cell }
 
-pub fn Point.cell(self) -> Cell { cell_at(@x.floor_div(per_cell), @y.floor_div(per_cell)) }
+pub fn Point.cell(self) -> Cell { cell_at(cells_in(@x), cells_in(@y)) }
+
+fn cells_in(hundredths: Int) -> Int { hundredths.floor_div(per_cell) }
 
 // The file has ten of its units to a cell.
 pub fn Point.text(self) -> Text { "{units(@x)} {units(@y)}" }
@@ -34,17 +36,42 @@ pub fn units(hundredths: Int) -> Text {
 
 // Whether every cell is open that touches the rectangle from one point to the other, with a margin.
 pub fn is_clear(is_open: Coast, a: Point, b: Point, margin: u8) -> Bool {
-  for row in (min(a.y, b.y) - margin).floor_div(per_cell)..=(max(a.y, b.y) + margin).floor_div(
-    per_cell
-  ) {
-    for column in (min(a.x, b.x) - margin).floor_div(per_cell)..=(max(a.x, b.x) + margin).floor_div(
-      per_cell
-    ) {
+  claim if result { is_open_across(is_open, a, b) }
+
+  (west, east) = (cells_in(min(a.x, b.x) - margin), cells_in(max(a.x, b.x) + margin))
+  (north, south) = (cells_in(min(a.y, b.y) - margin), cells_in(max(a.y, b.y) + margin))
+  for row in north..=south {
+    invariant every above in north..row {
+      every column in west..=east { is_open_at(is_open, column, above) }
+    }
+
+    for column in west..=east {
+      invariant every before in west..column { is_open_at(is_open, before, row) }
+
       if not is_open[cell_at(column, row)] { return false }
     }
   }
 
+  prove every y in min(a.y, b.y)..=max(a.y, b.y) {
+    every x in min(a.x, b.x)..=max(a.x, b.x) { is_open[Point { x, y }.cell()] }
+  } by {
+    prove west <= cells_in(x) <= east and north <= cells_in(y) <= south
+    prove is_open_at(is_open, cells_in(x), cells_in(y))
+  }
+
   true
+}
+
+spec fn is_open_at(is_open: Coast, column: Int, row: Int) -> Bool {
+  opaque
+  is_open[cell_at(column, row)]
+}
+
+// Every point is in an open cell, in the rectangle that has the step from a to b as its diagonal.
+pub spec fn is_open_across(is_open: Coast, a: Point, b: Point) -> Bool {
+  every y in min(a.y, b.y)..=max(a.y, b.y) {
+    every x in min(a.x, b.x)..=max(a.x, b.x) { is_open[Point { x, y }.cell()] }
+  }
 }
 
 // SVG's path data for a line. Where it leaves the east or west edge, it goes on from the other.

@@ -1,6 +1,7 @@
 // All that a chart is drawn from. Nothing here depends on the window, the tool or the sea's color.
 import ../canoe/chart { Chart, Paddling }
 import ../canoe/passage { Plan, Question }
+import ../canoe/voyage { is_all_safe }
 import ../ocean { Survey }
 import ../world { Drawing, World }
 
@@ -11,6 +12,12 @@ pub data Trip { from: Text, to: Text, question: Question }
 pub data Snapshot { drawing: Drawing, survey: Survey, day: Int, is_settling: Bool, trip: Trip? }
 
 pub fn Snapshot.of(world: World, paddling: Paddling) -> Snapshot {
+  claim identical(result.sea(paddling), world.present_chart(paddling))
+  claim if result.trip is some(trip) {
+    trip.question.paddling == paddling
+      and world.voyage.is_asked_by(trip.question, world.drawing.harbors)
+  }
+
   Snapshot {
     drawing: world.drawing,
     survey: world.survey,
@@ -29,11 +36,20 @@ fn trip_of(world: World, paddling: Paddling) -> Trip? {
   }
 }
 
+fn Snapshot.sea(self, paddling: Paddling) -> Chart {
+  Chart { currents: @survey.currents, coast: @drawing.coast, paddling }
+}
+
 // The page's plan may be three days old, so the chart makes its own.
 pub fn Snapshot.plan(self) -> Plan? {
+  claim result?.question == @trip?.question
+
+  // It touches no land, and no current on the chart that's stronger than the canoe can overcome.
+  claim if result is some(plan) {
+    sea = @sea(plan.question.paddling)
+    is_all_safe(sea, plan.out) and is_all_safe(sea, plan.home)
+  }
+
   question = (try @trip).question
-  Plan(
-    Chart { currents: @survey.currents, coast: @drawing.coast, paddling: question.paddling },
-    question,
-  )
+  Plan(@sea(question.paddling), question)
 }
