@@ -55,7 +55,6 @@ pub fn is_clear(is_open: Coast, a: Point, b: Point, margin: u8) -> Bool {
   prove every y in min(a.y, b.y)..=max(a.y, b.y) {
     every x in min(a.x, b.x)..=max(a.x, b.x) { is_open[Point { x, y }.cell()] }
   } by {
-    prove west <= cells_in(x) <= east and north <= cells_in(y) <= south
     prove is_open_at(is_open, cells_in(x), cells_in(y))
   }
 
