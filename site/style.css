@@ -109,6 +109,8 @@ header nav { --gap: 2px; align-self: center; margin-inline-start: auto; }
   white-space: pre;
 }
 
+.harbor span::after { content: ""; position: absolute; inset: -4px; }
+
 .harbor::before {
   content: "";
   box-sizing: border-box;

@@ -1,4 +1,5 @@
 // These tests open the page, and look at what the browser keeps of the map.
+import json
 import random
 import test_tabs { BrowserTab, css, wait }
 import ./viewer { drag, is_kept_as_land, open_undrawn_map, slide, touch }
@@ -76,4 +77,16 @@ test "a drag of the spin is one step, and reaches the other tab and the next vis
   tab.click("Undo")
   wait(300ms)
   expect tab.value("Spin") == "100" and tab.is_disabled("Undo") and other.value("Spin") == "100"
+}
+
+test "a map that the browser kept before there were titles opens as My ocean, with its old names" {
+  set_time_limit(480s)
+  tab = open_undrawn_map("Dye")
+  now = SavedMap.of(from_atlas(:great_basin, 1))
+  kept = json.fill(`{"runs": ?, "winds": ?, "harbors": ?}`, now.runs, now.winds, now.harbors)
+  tab.store(:local, "map", kept, is_heard: false)
+  tab.reload()
+  wait(400ms)
+  expect tab.texts(css(".title h2")) == ["My ocean"] and tab.value("Spin") == "100"
+  expect tab.texts(css(".harbor")) == ["Korimoa", "Telaki", "Morilei", "Sulatai"]
 }

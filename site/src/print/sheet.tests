@@ -1,6 +1,10 @@
+import random
 import ../atlas
 import ../canoe/chart { Paddling }
 import ../brush
+import ../grid { Cell, column_of, row_of }
+import ../harbors { Harbor, Harbors }
+import ../map_file { WholeMap }
 import ../names { Name }
 import ../places { cell_under, distance, offset }
 import ../spin { Spin }
@@ -190,4 +194,51 @@ test "a voyage with no goal isn't shown, and one between two harbors in one cell
   expect words_in(group(chart_of(world), "voyage"))[1..3] == ["0.0 days out", "0.0 days home"]
   world.pick_harbor(vec2(150, 70))
   expect not chart_of(world).contains("voyage")
+}
+
+type Shape = checkered | striped | speckled | one_third
+
+fn coast_like(shape: Shape) -> Coast {
+  var rng = random.new(1)
+  List.filled_by(cell_count, cell => {
+    (column, row) = (column_of(cell), row_of(cell))
+    not brush.is_ice(row) and match shape {
+      :checkered => (column + row) % 2 == 0
+      :striped => row % 2 == 0
+      :speckled => rng.below(10) > 0
+      :one_third => column < 77
+    }
+  })
+}
+
+test "the wildest maps that a file may hold can be opened, run, charted and saved again" {
+  set_time_limit(900s)
+  coast = coast_like(each(Shape.all))
+  shores = List.filled_by(cell_count, cell => Cell(cell)).filter(cell => is_shore(coast, cell))
+  all = List.filled_by(14, id => Harbor {
+    id,
+    cell: shores[id * (shores.size - 1) / 13],
+    name: "港".repeat(30),
+  })
+
+  winds = Winds {
+    by_row: List.filled_by(112, row => vec2(if row % 6 < 4 { 1.6 } else { -1.6 }, 0)),
+  }
+
+  drawing = Drawing {
+    title: "港".repeat(30),
+    coast,
+    winds,
+    spin: each(-200, 0),
+    harbors: Harbors { all, next_id: 14 },
+  }
+
+  file = map_file.write(WholeMap { drawing, voyage: [0, 13], paddling: 600 })
+
+  opened = map_file.read(file, 0)
+  var world = World(from_atlas(:blank))
+  world.open_file(opened.drawing, opened.voyage)
+  world.advance(1000)
+  expect_true_to(world, chart_of(world, 600), knots: 6)
+  expect map_file.write(WholeMap.of(world, 600)) == file
 }
