@@ -4,9 +4,10 @@ An invented ocean on a turning world, drawn in the browser by WebGPU. Wind pushe
 
 - **Land** and **Sea** (L, S) paint and dig the coast. **Wind** (W) lays a belt of wind that blows the way you drag.
 - **Dye** (D) pours from any harbor or shore, or into the open sea, and sets a raft adrift.
-- **Canoe** (C) draws the quickest passage between two islands, and the often different way home. Water that's too swift for the canoe is striped, and if a harbor has no passage, the canoe uses a landing nearby.
+- **Canoe** (C) draws the quickest passage between two islands, and the often different way home. Water that's too swift for the canoe is striped in black and white, and if a harbor has no passage, the canoe uses a landing nearby.
 - **Spin** slows, stops or reverses the planet. Turn it backward, and the swift currents move to the eastern shores.
 - The sea's color shows its **warmth**, **speed** or **height**. There are five maps to start from, Undo takes back a change, P pauses, and the browser keeps your map between visits.
+- **Rename** changes the map's title and its harbors' names. **Save map** and **Open map** keep an ocean in a file, and **Save chart** prints it as an SVG picture.
 - Without a mouse, Tab reaches a pointer on the map. The arrows move it, and it presses while Space or Enter is held.
 
 To run it:
@@ -51,9 +52,23 @@ To run it:
 
 **Undoing or redoing a stroke never closes a voyage's harbor that still has its shore.** It's proved that such a harbor stays open, and that the voyage keeps its two ends. That a stroke is told apart from the opening of a map, and what becomes of the other harbors, are only tested. (world.stet, harbors.stet)
 
-Everything else is only tested: the loops and their western currents, heat, the rest of harbors and undo, saving, touch, the keyboard, and what the page draws. The page's tests look in the picture for land, ice, warm and cold currents, foam, dye, rafts, wind arrows, both passages, a landing, the canoe, striped water and the globe.
+**Every map that she saves opens again as exactly that map, and no file crashes the page.** (map_file.stet, flaws.stet, saved_map.stet)
 
-The proofs say nothing of a call that panics. One rule is checked at run time, and would panic: that a map which is opened, or brought back by undo or redo, has enough sea. It's tested that each ready-made map has, and that a saved map without it is refused.
+- It's proved that any map which the rules under Map files allow is read back from its file exactly, if that's within the limit on size. Only the harbors' inner ids are new.
+- It's proved that reading a file never panics, whatever it holds, and that one which is accepted holds a map that those rules allow.
+- These are only tested: that the page's tools make only maps that are allowed, that the largest is far under the limit, that the file is given the world's own voyage and speed, that each refusal gives the right reason and changes nothing, and that the wildest allowed maps run.
+
+**On the chart, no current or passage crosses land, and no passage uses a current stronger than the canoe can overcome.** (print/)
+
+- It's proved that no arrow's line touches a cell of land, or a cell whose middle is under 0.1 knots, and that every cell of 1 knot or more has an arrow's line within 4 cells.
+- It's proved that the chart's passages are planned on the ocean's present coast and currents, for the voyage's harbors at the chosen speed, and that they're safe there in the same way as the page's.
+- These are only tested, mostly by reading the picture back: that the file has those very lines, that they keep off the smoothed coast, that arrows follow the flow with the right weight and color, and all the rest of what's printed.
+
+**The currents start to settle anew only when they should.** It's proved that an order restarts the count if it opens a map or changes the coast, winds or spin, and that no other does. That the count is 180 days, and that the page and the chart say so, are only tested. (hand.stet)
+
+Everything else is only tested: the loops and their western currents, heat, names, the rest of harbors and undo, what the browser keeps, touch, the keyboard, and what the page draws. The page's tests look in the picture for land, ice, warm and cold currents, foam, dye, rafts, wind arrows, both passages, a landing, the canoe, striped water and the globe.
+
+The proofs say nothing of a call that panics. One rule is checked at run time, and would panic: that a map which is opened, or brought back by undo or redo, has enough sea. It's tested that each ready-made map has, and that a map in the browser's storage without it is refused.
 
 ## Landings
 
@@ -80,7 +95,8 @@ The proofs say nothing of a call that panics. One rule is checked at run time, a
 - Harbors may share a name, but a new harbor is never given one that's in use.
 - A name follows its harbor when it moves, or closes and comes back. A raft's news has its harbor's present name, or the last that it had.
 - The title, names and spin belong to the map, between visits and across tabs. Each name that's changed is one step to undo, and so is a whole drag of the spin. Such a step keeps the harbors and the voyage as a stroke does.
-- A ready-made map opens at the present spin.
+- If one name in the dialog is refused, none changes until it's mended or she cancels.
+- Each press of a key on the spin's slider is a step of its own. A ready-made map opens at the present spin.
 
 ## Map files
 
@@ -92,7 +108,8 @@ The proofs say nothing of a call that panics. One rule is checked at run time, a
 
 - It's an SVG picture that depends only on the map, the moment's ocean, the voyage and the paddling speed. Its groups `land`, `currents`, `passages` and `names` can each be lifted out.
 - An arrow is light under half a knot, middling under 1.5 knots, and heavy if it's swifter.
-- An arrow is **red** where the water is at least 1.5 °C warmer than the mean of the sea at its latitude, **blue** and dashed where it's at least 1.5 °C colder, and otherwise gray.
+- An arrow is **red** where the water is at least 1.5 °C warmer than the mean of the sea at its latitude, **blue** and dashed where it's at least 1.5 °C colder, and otherwise gray. In gray print, a warm arrow is the dark one with a solid head.
+- An arrow ends where its weight or color would change. A short one that's added so as not to miss a swift cell goes by that cell.
 - No arrow's line crosses land, or water under 0.1 knots. Every cell of 1 knot or more has an arrow within 4 cells.
 - The voyage is planned afresh for the chart's own currents, so its days may differ a little from the page's. A voyage that has no goal yet isn't shown.
 - The currents are "still settling", on the chart and the page, until day 180 of a new ocean, and for 180 days after its coast, winds or spin change, even by Undo or from another tab.
@@ -120,10 +137,13 @@ It's all in site/src.
 | grid, places | Cells, and positions among them |
 | water, spin, winds, currents, heat, ocean | The simulation, which runs as Wasm |
 | canoe/ | Legs, the search, landings, and the voyage |
-| atlas, brush, harbors, rafts, world | What's on the map |
+| atlas, brush, harbors, names, rafts, world | What's on the map |
+| saved_map, map_file, flaws, downloads | The map in the browser's storage and in files |
+| print/ | The chart, starting from sheet.stet |
+| labels | Which side of a harbor its name goes on |
 | controls, hand, play, navigator, report | From the page's controls to each frame, and back |
 | draw/ | The shaders, starting from scene.stet |
 | app, panels/ | The page |
 | files that end in _proof | What only the prover reads |
 
-The page uses Stet's look, icons, tooltips, shortcuts and extra/undo. It leaves out extra/zoomable, because a drag on the map paints, and the whole map is meant to be in view. It has no toasts or dialogs, since its news is a standing line of text and any stroke or change of map can be undone.
+The page uses Stet's look, icons, tooltips, shortcuts, dialog, toasts, uploads and extra/undo. It leaves out extra/zoomable, because a drag on the map paints, and the whole map is meant to be in view.
