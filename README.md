@@ -5,6 +5,7 @@ An invented ocean on a turning world, drawn in the browser by WebGPU. Wind pushe
 - **Land** and **Sea** (L, S) paint and dig the coast. **Wind** (W) lays a belt of wind that blows the way you drag.
 - **Dye** (D) pours from any harbor or shore, or into the open sea, and sets a raft adrift.
 - **Canoe** (C) draws the quickest passage between two islands, and the often different way home. Water that's too swift for the canoe is striped in black and white, and if a harbor has no passage, the canoe uses a landing nearby.
+- **Hold route**, beside the Canoe's Paddling, keeps those two lines, and says how long they take at another speed or in other currents. A held route needn't be the quickest.
 - **Spin** slows, stops or reverses the planet. Turn it backward, and the swift currents move to the eastern shores.
 - The sea's color shows its **warmth**, **speed** or **height**. There are five maps to start from, Undo takes back a change, P pauses, and the browser keeps your map between visits.
 - **Rename** changes the map's title and its harbors' names. **Save map** and **Open map** keep an ocean in a file, and **Save chart** prints it as an SVG picture.
@@ -79,6 +80,16 @@ The proofs say nothing of a call that panics. One rule is checked at run time, a
 - Out and home run between that same pair, and the days count only paddling. Harbors don't move, and dye still pours from them.
 - A landing that isn't the harbor is a ringed dot on the map, tethered to its harbor. After the days, the news says how far from the harbor it is, at 20 miles a step.
 
+## Holding a route
+
+- The switch can be turned on whenever the passages out and home are shown. It holds those two lines and their landings, even when a quicker way opens up, and the canoe goes on plying them.
+- The route stays held as time goes by, with any tool, and as she changes the paddling speed, winds, spin, coast or names, or undoes and redoes those changes. That goes for such changes from another tab too, since all tabs share the map.
+- Its days are reckoned as for any passage, on every frame, from the present currents and paddling speed. The news says "Held route". So does the chart, which draws the held lines with their days in its own currents.
+- **While land, or a current that the canoe can't overcome, lies across either line, the route is held but isn't shown.** The page and the chart then have no lines, landings or days for it, and say why. The same lines come back as soon as both can be paddled. This is because no passage may cross land or use such a current, held or not.
+- A held route may use the tenth of the canoe's speed that a new plan keeps in hand. Its landings and their miles stay as they were, whatever becomes of the shore beside them.
+- Turning the switch off gives the quickest passages again. It also turns off when she starts another voyage, when either of its harbors moves or closes, and when another map takes this one's place, even by Undo, Redo or another tab. Only she turns it on again.
+- Holding is no step to undo, never costs Redo, and works while paused. Neither map files nor the browser keep it, and each tab has its own.
+
 ## Harbors and Undo
 
 - Founding a harbor is no step to undo, and never costs Redo.
@@ -106,12 +117,12 @@ The proofs say nothing of a call that panics. One rule is checked at run time, a
 
 ## The chart
 
-- It's an SVG picture that depends only on the map, the moment's ocean, the voyage and the paddling speed. Its groups `land`, `currents`, `passages` and `names` can each be lifted out.
+- It's an SVG picture that depends only on the map, the moment's ocean, the voyage with any route that's held, and the paddling speed. Its groups `land`, `currents`, `passages` and `names` can each be lifted out.
 - An arrow is light under half a knot, middling under 1.5 knots, and heavy if it's swifter.
 - An arrow is **red** where the water is at least 1.5 °C warmer than the mean of the sea at its latitude, **blue** and dashed where it's at least 1.5 °C colder, and otherwise gray. In gray print, a warm arrow is the dark one with a solid head.
 - An arrow ends where its weight or color would change. A short one that's added so as not to miss a swift cell goes by that cell.
 - No arrow's line crosses land, or water under 0.1 knots. Every cell of 1 knot or more has an arrow within 4 cells.
-- The voyage is planned afresh for the chart's own currents, so its days may differ a little from the page's. A voyage that has no goal yet isn't shown.
+- A voyage that isn't held is planned afresh for the chart's own currents, so its days may differ a little from the page's. A voyage that has no goal yet isn't shown.
 - The currents are "still settling", on the chart and the page, until day 180 of a new ocean, and for 180 days after its coast, winds or spin change, even by Undo or from another tab.
 - On the chart and the page, a harbor's name goes on whichever of eight sides is clear of the map's edge, the passages and the other names, if one is.
 
