@@ -54,7 +54,7 @@ pub fn Report.of(world: World, pointer: Vec2?) -> Report {
     raft_news: if world.rafts.last() is some(raft) { news_of(raft) } else { none },
     voyage_news: voyage_news(world),
     voyage_ends: (world.voyage.from, world.voyage.to),
-    course: if world.voyage.plan is some(plan) { course_of(plan) } else { [] },
+    course: if world.voyage.route() is some(route) { course_of(route) } else { [] },
     sounding: pointer.map(place => sounding.describe(world.survey, world.drawing.coast, place)),
   }
 }
@@ -68,12 +68,17 @@ fn news_of(raft: Raft) -> Text {
 fn voyage_news(world: World) -> VoyageNews {
   from = harbor_name(world, world.voyage.from) else return :no_voyage
   to = harbor_name(world, world.voyage.to) else return :wants_goal(from)
-  plan = world.voyage.plan else return :charting(from, to)
-  if plan.out is some(out) and plan.home is some(home) {
-    return :found(from, to, days(out), days(home), news_of_landings(plan.ends, from, to))
+  if world.voyage.route() is some(route) {
+    return :found(
+      from,
+      to,
+      days(route.out),
+      days(route.home),
+      news_of_landings(route.ends, from, to),
+    )
   }
 
-  :barred(from, to)
+  if world.voyage.plan is none { :charting(from, to) } else { :barred(from, to) }
 }
 
 pub fn news_of_landings(ends: Ends, from: Str, to: Str) -> Text? {

@@ -33,13 +33,6 @@ pub type Plan {
   // No pair that has fewer steps has a passage.
   claim are_barred_below(@made_from, @question, @ends.steps())
 
-// Each end that isn't at its harbor, with that harbor.
-pub fn Plan.landings_apart(self) -> List<(Cell, Cell)> {
-  [(@ends.start.cell, @question.start), (@ends.goal.cell, @question.goal)].filter(
-    ((landing, harbor)) => landing != harbor
-  )
-}
-
 // No pair of landings has a passage, among those with fewer steps than the limit if there's one.
 spec fn are_barred_below(chart: Chart, question: Question, limit: Int?) -> Bool {
   every start in landings(chart.coast, question.start, question.goal) {

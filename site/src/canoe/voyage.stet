@@ -4,6 +4,7 @@ import ../grid { Cell }
 import ../harbors { Harbors }
 import ./chart { Chart, Paddling, is_safe }
 import ./passage { Passage, Plan, Question }
+import ./route { Route }
 import ./search { is_route }
 
 const hours_between_plans = 72
@@ -148,10 +149,13 @@ pub fn Voyage.follow_harbors(edit self, harbors: Harbors) {
   }
 }
 
+// The route that's drawn, and whose days are given.
+pub fn Voyage.route(self) -> Route? { Route.of(try @plan) }
+
 // The passage that the canoe is on.
-pub fn Voyage.under_way(self) -> read Passage? {
-  if @plan is not some(plan) { return none }
-  if @progress < 1 { plan.out } else { plan.home }
+pub fn Voyage.under_way(self) -> Passage? {
+  route = try @route()
+  if @progress < 1 { route.out } else { route.home }
 }
 
 pub fn Voyage.paddle(edit self, hours: F32) {

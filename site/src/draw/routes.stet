@@ -1,7 +1,8 @@
 // The marks for a voyage: a line each way, with an arrowhead for every three days, its landings,
 // and the canoe.
 import shading { Rgb, Vec2, fract, rgb, srgb }
-import ../canoe/passage { Passage, Plan }
+import ../canoe/passage { Passage }
+import ../canoe/route { Route }
 import ../canoe/voyage { Voyage }
 import ../grid { Cell }
 import ../places { middle_of, offset }
@@ -21,25 +22,25 @@ const hours_per_arrowhead = 72
 pub data Waypoint { place: Vec2, hours: F32 }
 
 pub fn add_voyage(edit marks: List<Mark>, voyage: Voyage) {
-  plan = voyage.plan else return
-  if plan.home is some(home) { add_passage(edit marks, home, homeward) }
-  if plan.out is some(out) { add_passage(edit marks, out, outward) }
+  route = voyage.route() else return
+  add_passage(edit marks, route.home, homeward)
+  add_passage(edit marks, route.out, outward)
   if voyage.under_way() is some(passage) {
     add_canoe(edit marks, waypoints(passage), passage.hours() * fract(voyage.progress))
   }
 
-  add_landing(edit marks, plan.ends.start.cell, plan.question.start)
-  add_landing(edit marks, plan.ends.goal.cell, plan.question.goal)
+  add_landing(edit marks, route.ends.start.cell, route.start)
+  add_landing(edit marks, route.ends.goal.cell, route.goal)
 }
 
-// Places all along a plan's passages and its landings' tethers, no more than half a cell apart.
-pub fn course_of(plan: Plan) -> List<Vec2> {
+// Places all along a route's passages and its landings' tethers, no more than half a cell apart.
+pub fn course_of(route: Route) -> List<Vec2> {
   var corners = List<List<Vec2>>(), course = List<Vec2>()
-  for passage in [plan.out, plan.home] {
-    if passage is some(found) { corners.push(waypoints(found).map(point => point.place)) }
+  for passage in [route.out, route.home] {
+    corners.push(waypoints(passage).map(point => point.place))
   }
 
-  for (landing, harbor) in plan.landings_apart() {
+  for (landing, harbor) in route.landings_apart() {
     corners.push([
       middle_of(landing),
       middle_of(landing) + offset(middle_of(landing), middle_of(harbor)),

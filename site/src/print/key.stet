@@ -1,6 +1,6 @@
 // What's under the chart's map: the key, the scale, and the voyage's figures.
 import markup
-import ../canoe/passage { Plan }
+import ../canoe/route { Route }
 import ../grid { miles_per_cell }
 import ../report { days, news_of_landings }
 import ./arrows { Style, Warmth, Weight }
@@ -10,7 +10,7 @@ import ./snapshot { Snapshot, Trip }
 
 const rows: [Int] = [1216, 1258, 1300]
 
-pub fn draw(snapshot: Snapshot, plan: Plan?) -> Html {
+pub fn draw(snapshot: Snapshot, route: Route?) -> Html {
   var parts = List<Html>()
   for k, weight in Weight.all {
     parts.push(
@@ -37,7 +37,7 @@ pub fn draw(snapshot: Snapshot, plan: Plan?) -> Html {
   }
 
   var all: Html = "<g id='key' font-size='28'>{parts}</g>\n{scale()}"
-  if snapshot.trip is some(trip) and plan is some(found) { all.add(voyage(trip, found)) }
+  if snapshot.trip is some(trip) { all.add(voyage(trip, route)) }
   all
 }
 
@@ -89,16 +89,16 @@ fn scale() -> Html {
   "<g id='scale' font-size='26' text-anchor='middle'>{parts}<text x='{left + length * 5 / 2}' y='1304' font-size='28'>Miles</text></g>\n"
 }
 
-fn voyage(trip: Trip, plan: Plan) -> Html {
-  route = "{trip.from} to {trip.to}"
+fn voyage(trip: Trip, route: Route?) -> Html {
+  title = "{trip.from} to {trip.to}"
   knots = "{F64(trip.question.paddling) / 100}"
   speed = "Paddling at {knots} {if trip.question.paddling == 100 { "knot" } else { "knots" }}"
   var parts = List<Html>()
-  if plan.out is some(out) and plan.home is some(home) {
-    parts.push(way_entry(460, :out, "{days(out)} days out"))
-    parts.push(way_entry(930, :home, "{days(home)} days home"))
+  if route is some(found) {
+    parts.push(way_entry(460, :out, "{days(found.out)} days out"))
+    parts.push(way_entry(930, :home, "{days(found.home)} days home"))
     parts.push("<text x='1450' y='1457'>{speed}</text>\n")
-    if news_of_landings(plan.ends, trip.from, trip.to) is some(words) {
+    if news_of_landings(found.ends, trip.from, trip.to) is some(words) {
       parts.push(entry(1870, 1448, ink.landing(point(1950, 1448)), "Landing"))
       parts.push(
         "<text x='1120' y='1500' text-anchor='middle' font-size='{ink.size_to_fit(words, 25)}' xml:space='preserve'>{words}</text>\n"
@@ -111,7 +111,7 @@ fn voyage(trip: Trip, plan: Plan) -> Html {
   """
     <g id='voyage' font-size='28'>
     <path d='M0 1346H2240' stroke='{coastline}' stroke-width='1'/>
-    <text x='1120' y='1402' text-anchor='middle' font-size='{ink.size_to_fit(route, 34)}' font-style='italic' xml:space='preserve'>{route}</text>
+    <text x='1120' y='1402' text-anchor='middle' font-size='{ink.size_to_fit(title, 34)}' font-style='italic' xml:space='preserve'>{title}</text>
     {parts}</g>
     """
 }

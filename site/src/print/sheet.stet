@@ -2,7 +2,8 @@
 // and a cell is ten units wide.
 import markup
 import shading { Vec2, vec2 }
-import ../canoe/passage { Passage, Plan }
+import ../canoe/passage { Passage }
+import ../canoe/route { Route }
 import ../draw/routes { arrowheads_on, course_of, waypoints }
 import ../grid { cell_count, polar_degrees }
 import ../harbors { is_shore }
@@ -23,7 +24,7 @@ const name_size: F32 = 3.3
 const name_gap: F32 = 1.4
 
 pub fn draw(snapshot: Snapshot) -> Text {
-  (coast, plan) = (snapshot.drawing.coast, snapshot.plan())
+  (coast, route) = (snapshot.drawing.coast, snapshot.route())
   currents = arrows(snapshot.survey, coast)
   height = if snapshot.trip is none { 1620 } else { 1800 }
   sheet: Html = """
@@ -47,9 +48,9 @@ pub fn draw(snapshot: Snapshot) -> Text {
     </g>
     <g id='ice'>{ink.ice(0, 0, 2240, 10)}{ink.ice(0, 1110, 2240, 10)}</g>
     {latitudes()}
-    <g id='passages' clip-path='url(#map-edge)'>{passages(plan, coast)}</g>
-    {names(snapshot, plan, currents)}
-    {key.draw(snapshot, plan)}
+    <g id='passages' clip-path='url(#map-edge)'>{passages(route, coast)}</g>
+    {names(snapshot, route, currents)}
+    {key.draw(snapshot, route)}
     </svg>
 
     """
@@ -97,11 +98,9 @@ fn latitudes() -> Html {
     """
 }
 
-fn passages(plan: Plan?, coast: Coast) -> List<Html> {
-  found = plan else return []
-  var parts = List<Html>()
-  if found.out is some(out) { parts.push(passage(:out, out, coast)) }
-  if found.home is some(home) { parts.push(passage(:home, home, coast)) }
+fn passages(route: Route?, coast: Coast) -> List<Html> {
+  found = route else return []
+  var parts: List<Html> = [passage(:out, found.out, coast), passage(:home, found.home, coast)]
   for (landing, _) in found.landings_apart() { parts.push(ink.landing(Point.middle_of(landing))) }
   parts
 }
@@ -112,13 +111,13 @@ fn passage(way: Way, sailed: Passage, coast: Coast) -> Html {
   ink.passage(way, waypoints(sailed).map(point => Point.of(point.place)), heads)
 }
 
-fn names(snapshot: Snapshot, plan: Plan?, currents: [Arrow]) -> Html {
+fn names(snapshot: Snapshot, route: Route?, currents: [Arrow]) -> Html {
   harbors = snapshot.drawing.harbors.all
   labels = harbors.map(harbor => {
     Label { at: harbor.place(), size: vec2(ink.ems_in(harbor.name), 1) * name_size, gap: name_gap }
   })
 
-  course: List<Vec2> = if plan is some(found) { course_of(found) } else { [] }
+  course: List<Vec2> = if route is some(found) { course_of(found) } else { [] }
 
   // The clutter has about one place for each cell of arrow or of coast.
   var clutter = currents.flat_map(arrow => arrow.line.chunks(3).map(part => part[0].place()))

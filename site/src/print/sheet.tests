@@ -136,7 +136,7 @@ test "a passage goes on from the other edge, and a slow canoe has none" {
 
   // The page's plan for a faster canoe has no say.
   (sea, question) = world.review_voyage(300, none) else panic("a plan is due")
-  _ = world.review_voyage(300, Plan(sea, question))
+  _ = world.review_voyage(300, passage.Plan(sea, question))
   slow = chart_of(world, 100)
   expect words_in(group(slow, "voyage")) == ["Onarua to Avanui", "No passage · Paddling at 1 knot"]
   expect not group(slow, "passages").contains("<path")

@@ -1,6 +1,7 @@
 // All that a chart is drawn from. Nothing here depends on the window, the tool or the sea's color.
 import ../canoe/chart { Chart, Paddling }
 import ../canoe/passage { Plan, Question }
+import ../canoe/route { Route }
 import ../canoe/voyage { is_all_safe }
 import ../ocean { Survey }
 import ../world { Drawing, World }
@@ -40,8 +41,10 @@ fn Snapshot.sea(self, paddling: Paddling) -> Chart {
   Chart { currents: @survey.currents, coast: @drawing.coast, paddling }
 }
 
+pub fn Snapshot.route(self) -> Route? { Route.of(try @plan()) }
+
 // The page's plan may be three days old, so the chart makes its own.
-pub fn Snapshot.plan(self) -> Plan? {
+fn Snapshot.plan(self) -> Plan? {
   claim result?.question == @trip?.question
 
   // It touches no land, and no current on the chart that's stronger than the canoe can overcome.
