@@ -52,6 +52,7 @@ pub type Order =
   | release_spin
   | set_title(Name)
   | rename_harbor(id: Int, name: Name)
+  | hold_route(Bool)
   | rinse
   | undo
   | redo

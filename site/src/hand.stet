@@ -72,6 +72,7 @@ pub fn Hand.obey(edit self, order: Order, settings: Settings, edit world: World)
       world.set_spin(spin)
     }
     :release_spin => {}
+    :hold_route(is_on) => world.hold_route(is_on)
     :rinse => world.rinse()
     :undo => world.undo()
     :redo => world.redo()

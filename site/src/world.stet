@@ -37,7 +37,9 @@ pub fn Drawing.driving(self) -> (Coast, Winds, Spin) { (@coast, @winds, @spin) }
 
 // A drawing to go back or forward to. `map_number` changes when a whole map is opened or taken up,
 // so a step between two that have the same number is a change to one map, such as a stroke.
-pub data Draft { drawing: Drawing, map_number: Int }
+// `opened_as` is the number that the map had when this tab opened it, which outlasts another tab's
+// changes.
+pub data Draft { drawing: Drawing, map_number: Int, opened_as: Int }
 
 // The versions tell the GPU when there's a new coast, or when the water is to be clear of dye.
 // `unspent` is the part of an hour that the ocean has yet to be moved by. `stirred_at` is
@@ -56,6 +58,7 @@ pub unique type World {
   pub readonly water_version: Int = 0,
   pub readonly is_sea_full: Bool = false,
   map_number: Int = 0,
+  opened_as: Int = 0,
   pourings: Int = 0,
   unspent: F32 = 0,
 }
@@ -76,7 +79,6 @@ pub fn World.new(drawing: Drawing) -> World {
 
 // A new map begins with a voyage and some dye, to show what can be done.
 fn World.set_the_scene(edit self) {
-  @voyage = Voyage()
   [start, goal, spout, ..] = copy @drawing.harbors.all else return
   @voyage.pick(start.id)
   @voyage.pick(goal.id)
@@ -171,7 +173,11 @@ pub fn World.pick_harbor(edit self, place: Vec2) {
   @voyage.pick(harbor.id)
 }
 
-// Holds the voyage's plan against the sea as it is now. If a new plan is due, this returns what to
+pub fn World.hold_route(edit self, is_on: Bool) {
+  if is_on { @voyage.hold_route(@drawing.harbors) } else { @voyage.let_go() }
+}
+
+// Checks the voyage's plan against the sea as it is now. If a new plan is due, this returns what to
 // make it from.
 pub fn World.review_voyage(edit self, paddling: Paddling, take fresh: Plan?) -> (Chart, Question)? {
   claim @has_right_plan() and @has_safe_plan(paddling)
@@ -216,16 +222,17 @@ pub fn World.open(edit self, page: atlas.Page, seed: u16) {
 // `voyage` has the positions among the drawing's harbors of those to pick.
 pub fn World.open_file(edit self, drawing: Drawing, voyage: [Int]) {
   @start_afresh(drawing)
-  @voyage = Voyage()
   for position in voyage { @voyage.pick(drawing.harbors.all[position].id) }
 }
 
 fn World.start_afresh(edit self, take drawing: Drawing) {
   before = replace(edit @drawing, drawing)
+  @voyage = Voyage()
   @ocean = stirred_ocean(@drawing)
   @survey = @ocean.survey()
   @notice_new_coast()
   @remember_map(before)
+  @opened_as = @map_number
   (@hours, @stirred_at) = (head_start, 0)
   @rinse()
 }
@@ -242,6 +249,7 @@ pub fn World.paint(edit self, stroke: Stroke, is_sea: Bool) {
 
   (@drawing.coast, @stirred_at) = (coast, @hours)
   @drawing.harbors.follow_coast(coast)
+  @voyage.let_go_if_moved(@drawing.harbors)
   @survey = @ocean.survey()
   @update_origins()
   @notice_new_coast()
@@ -275,9 +283,11 @@ fn World.notice_new_coast(edit self) {
 
 // Makes an earlier drawing the next thing that `undo` goes back to, unless nothing has changed.
 pub fn World.remember(edit self, take before: Drawing) {
-  if before != @drawing {
-    @history.record(Draft { drawing: before, map_number: @map_number })
-  }
+  if before != @drawing { @history.record(@draft_of(before)) }
+}
+
+fn World.draft_of(self, take drawing: Drawing) -> Draft {
+  Draft { drawing, map_number: @map_number, opened_as: @opened_as }
 }
 
 // The same, when the whole drawing has been replaced by another map.
@@ -290,14 +300,14 @@ fn World.remember_map(edit self, take before: Drawing) {
 pub fn World.undo(edit self) {
   claim @keeps_the_voyage_of(old self)
 
-  var draft = Draft { drawing: @drawing, map_number: @map_number }
+  var draft = @draft_of(@drawing)
   if @history.undo(edit draft) { @step_to(draft) }
 }
 
 pub fn World.redo(edit self) {
   claim @keeps_the_voyage_of(old self)
 
-  var draft = Draft { drawing: @drawing, map_number: @map_number }
+  var draft = @draft_of(@drawing)
   if @history.redo(edit draft) { @step_to(draft) }
 }
 
@@ -316,7 +326,9 @@ spec fn World.keeps_the_voyage_of(self, before: World) -> Bool {
 
 // Founding a harbor isn't a step, so the same map keeps those that were founded since the draft.
 fn World.step_to(edit self, take draft: Draft) {
-  Draft { drawing, map_number } = take draft
+  Draft { drawing, map_number, opened_as } = take draft
+  if opened_as != @opened_as { @voyage.let_go() }
+  @opened_as = opened_as
   if map_number == @map_number {
     var harbors = copy @drawing.harbors
     harbors.return_to(drawing.harbors, @drawing.coast, drawing.coast, @voyage.harbor_ids())
@@ -327,7 +339,8 @@ fn World.step_to(edit self, take draft: Draft) {
   }
 }
 
-// Changes to a drawing that another tab has saved. Undo brings this tab's own back.
+// Changes to a drawing that another tab has saved. Undo brings this tab's own back. If that tab has
+// opened another map, its harbors have other ids, so a held route is let go.
 pub fn World.take_up(edit self, drawing: Drawing) {
   before = copy @drawing
   @return_to(drawing)
@@ -342,6 +355,7 @@ fn World.return_to(edit self, take drawing: Drawing) {
 
   if drawing.driving() != @drawing.driving() { @stirred_at = @hours }
   @drawing = drawing
+  @voyage.let_go_if_moved(@drawing.harbors)
   @survey = @ocean.survey()
   @update_origins()
   @notice_new_coast()

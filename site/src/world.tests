@@ -1,6 +1,7 @@
 import random
 import shading { vec2 }
 import ./canoe/passage { Passage }
+import ./canoe/route { Route }
 import ./canoe/search
 import ./grid { Cell, cell_at, cell_count, east_of, west_of }
 import ./places { middle_of }
@@ -120,6 +121,12 @@ fn World.planned(edit self, paddling: Paddling) -> Plan? {
   @voyage.plan
 }
 
+// What the page shows once the navigator has caught up.
+pub fn shown(edit world: World, paddling: Paddling = 200) -> Route? {
+  _ = world.planned(paddling)
+  world.voyage.route()
+}
+
 fn ends(passage: Passage?) -> (Cell?, Cell?) {
   (passage?.legs.first()?.from, passage?.legs.last()?.to())
 }
@@ -174,10 +181,13 @@ fn runs_between(plan: Plan?, start: (Int, Int, Int), goal: (Int, Int, Int)) -> B
     and (plan?.ends.start.steps, plan?.ends.goal.steps) == (start.2, goal.2)
 }
 
-fn on_day_300(page: atlas.Page) -> World {
-  var world = World(from_atlas(page))
-  while world.hours < 300 * 24 { world.advance(F32(min(300 * 24 - world.hours, 1000))) }
+pub fn run_to_day(edit world: World, day: Int) {
+  while world.hours < day * 24 { world.advance(F32(min(day * 24 - world.hours, 1000))) }
+}
 
+pub fn on_day_300(page: atlas.Page) -> World {
+  var world = World(from_atlas(page))
+  run_to_day(edit world, 300)
   world
 }
 

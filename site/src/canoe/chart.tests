@@ -110,3 +110,21 @@ test "a leg's end comes within reach at its time, and not a minute sooner" (
     expect not is_in_reach(heading, current, paddling, minutes - 0.6)
   }
 }
+
+type LastTenth = Int where 90 <= it <= 98
+
+// Only a held route is timed in such a current.
+test "a leg's time is right to a hundredth in a current that's nearly as swift as the canoe" (
+  paddling: Paddling,
+  percent: LastTenth,
+  degrees: u16,
+) {
+  current = shading.direction(F32(degrees) * 0.017453) * (F32(paddling * percent) / 10_000)
+  chart = steady(current, paddling)
+  for heading in Heading.all {
+    leg = Leg { from: middle, heading }
+    minutes = F64(chart.minutes(leg))
+    expect chart.can_paddle(leg) and is_in_reach(heading, current, paddling, minutes * 1.01)
+    expect not is_in_reach(heading, current, paddling, minutes * 0.99)
+  }
+}

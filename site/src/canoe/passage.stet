@@ -8,6 +8,11 @@ import ./search { duration, is_passage, quickest, stays_in_one_sea }
 // `minutes` says how long each leg takes.
 pub data Passage { legs: List<Leg>, minutes: List<Int> } where legs.size == minutes.size
 
+pub fn Passage.along(take legs: List<Leg>, chart: Chart) -> Passage {
+  minutes = legs.map(leg => Int(chart.minutes(leg)))
+  Passage { legs, minutes }
+}
+
 pub fn Passage.hours(self) -> F32 { F32(@minutes.sum()) / 60 }
 
 // What a plan was asked for, where `start` and `goal` are the harbors. When any of it changes, it's
@@ -108,6 +113,5 @@ proof fn is_barred_between_seas(chart: Chart, gentle: Coast, start: Cell, goal: 
 fn find_passage(chart: Chart, start: Cell, goal: Cell) -> Passage? {
   claim is_quickest(chart, result, start, goal)
 
-  legs = try quickest(chart, start, goal)
-  Passage { legs, minutes: legs.map(leg => Int(chart.minutes(leg))) }
+  Passage.along(try quickest(chart, start, goal), chart)
 }

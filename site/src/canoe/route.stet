@@ -1,5 +1,6 @@
 // What's shown of a voyage: a line each way between two landings, with each leg's time.
 import ../grid { Cell }
+import ./chart { Chart }
 import ./landings { Ends }
 import ./passage { Passage, Plan }
 
@@ -22,4 +23,14 @@ pub fn Route.landings_apart(self) -> List<(Cell, Cell)> {
   [(@ends.start.cell, @start), (@ends.goal.cell, @goal)].filter(
     ((landing, harbor)) => landing != harbor
   )
+}
+
+// The same lines with their times on this chart, or none if either can't be paddled there.
+pub fn Route.reckoned_on(self, chart: Chart) -> Route? {
+  Route { ..self, out: try reckoned(@out, chart), home: try reckoned(@home, chart) }
+}
+
+fn reckoned(passage: Passage, chart: Chart) -> Passage? {
+  if not passage.legs.all(leg => chart.can_paddle(leg)) { return none }
+  Passage.along(passage.legs, chart)
 }

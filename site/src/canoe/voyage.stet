@@ -1,5 +1,6 @@
 // A canoe that plies between two harbors. Its plan is made again every few days, as the currents
-// shift, and is withdrawn at once if they make it unsafe.
+// shift, and is withdrawn at once if they make it unsafe. A route that's held is shown in
+// the plan's place. The planning goes on meanwhile, so the quickest is there when it's let go.
 import ../grid { Cell }
 import ../harbors { Harbors }
 import ./chart { Chart, Paddling, is_safe }
@@ -9,12 +10,17 @@ import ./search { is_route }
 
 const hours_between_plans = 72
 
+// `route` is just as it was when it was first held. `reckoned` has its lines with their present
+// times, and is none while they can't be paddled.
+pub data Hold { route: Route, reckoned: Route? }
+
 // `from` and `to` are harbors' ids. `progress` goes from 0.0 to 1.0 on the way out, and on to 2.0
 // on the way home.
 pub type Voyage {
   pub readonly from: Int? = none,
   pub readonly to: Int? = none,
   pub readonly plan: Plan? = none,
+  pub readonly hold: Hold? = none,
   pub readonly progress: F32 = 0,
 }
 
@@ -61,6 +67,7 @@ pub fn Voyage.question(
 }
 
 // Takes up a plan that has just been made, if there's one, and drops any that's no longer good.
+// A held route is reckoned afresh.
 pub fn Voyage.review(edit self, chart: Chart, question: Question?, take fresh: Plan?) {
   // Whenever the plan was made, it has no land and no overpowering current on this chart.
   claim @is_safe_on(chart)
@@ -76,6 +83,7 @@ pub fn Voyage.review(edit self, chart: Chart, question: Question?, take fresh: P
     }
   }
 
+  if edit @hold is some(hold) { hold.reckoned = hold.route.reckoned_on(chart) }
   if fresh is not none { @plan = fresh }
   plan = @plan else return
   has_same_harbors = question?.start == plan.question.start and question?.goal == plan.question.goal
@@ -150,7 +158,28 @@ pub fn Voyage.follow_harbors(edit self, harbors: Harbors) {
 }
 
 // The route that's drawn, and whose days are given.
-pub fn Voyage.route(self) -> Route? { Route.of(try @plan) }
+pub fn Voyage.route(self) -> Route? {
+  if @hold is some(hold) { hold.reckoned } else { Route.of(try @plan) }
+}
+
+// Holds the route that's shown, if there's one and its harbors are still in their places.
+pub fn Voyage.hold_route(edit self, harbors: Harbors) {
+  if @hold is not none { return }
+  route = @route() else return
+  if @has_harbors_at(route, harbors) { @hold = Hold { route, reckoned: route } }
+}
+
+pub fn Voyage.let_go(edit self) { @hold = none }
+
+// A route is held only until either of its harbors moves or closes.
+pub fn Voyage.let_go_if_moved(edit self, harbors: Harbors) {
+  if @hold is some(hold) and not @has_harbors_at(hold.route, harbors) { @let_go() }
+}
+
+fn Voyage.has_harbors_at(self, route: Route, harbors: Harbors) -> Bool {
+  harbors.all.any(harbor => @from == harbor.id and harbor.cell == route.start)
+    and harbors.all.any(harbor => @to == harbor.id and harbor.cell == route.goal)
+}
 
 // The passage that the canoe is on.
 pub fn Voyage.under_way(self) -> Passage? {

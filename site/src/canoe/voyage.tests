@@ -77,3 +77,41 @@ test "a voyage ends when one of its harbors closes" {
   voyage.follow_harbors(Harbors { all: harbors().all[..1] })
   expect voyage.is_unplanned(none, none)
 }
+
+// It's 200 miles due east, and the canoe makes 2 knots.
+fn held_in_current(knots: F32) -> Voyage {
+  var voyage = planned(), chart = still_sea()
+  voyage.hold_route(harbors())
+  chart.currents.east = List.filled(cell_count, knots / 20)
+  voyage.review(chart, voyage.asked(), Plan(chart, voyage.asked() else panic("it has a goal")))
+  voyage
+}
+
+test "the canoe plies a held route at its present times" {
+  var voyage = held_in_current(1.2)
+  expect voyage.route()?.out.hours() == 62.5 and voyage.route()?.home.hours() == 250
+  voyage.paddle(62.5)
+  voyage.paddle(125)
+  expect voyage.progress == 1.5 and voyage.under_way()?.legs.first()?.from == cell_at(20, 50)
+}
+
+test "a held route may use the tenth that a plan keeps in hand, but no current that's as swift as the canoe" {
+  close = held_in_current(1.9)
+  expect close.plan is some(plan) and plan.out is none
+  expect close.route()?.home.hours() == 2000
+
+  var overpowered = held_in_current(each(2, -2))
+  overpowered.paddle(50)
+  expect overpowered.route() is none and overpowered.hold is not none and overpowered.progress == 0
+}
+
+test "there's nothing to hold while a plan is being made, or has no passage" {
+  var voyage = Voyage { from: 0, to: 1 }, chart = still_sea()
+  voyage.hold_route(harbors())
+  expect voyage.hold is none
+
+  chart.coast[cell_at(10, 50)] = false
+  voyage.review(chart, voyage.asked(), Plan(chart, voyage.asked() else panic("it has a goal")))
+  voyage.hold_route(harbors())
+  expect voyage.plan is not none and voyage.hold is none
+}

@@ -1,0 +1,207 @@
+// These tests hold a route by the mapmaker's own orders, on the real ocean.
+import shading { Vec2, vec2 }
+import ./atlas
+import ./canoe/chart { Leg, Paddling }
+import ./canoe/route { Route }
+import ./controls { Order, Settings, Tool }
+import ./grid { cell_at }
+import ./hand { Hand }
+import ./map_file { WholeMap }
+import ./places { middle_of }
+import ./winds { Winds }
+import ./world { World, from_atlas, on_day_300, run_to_day, shown }
+
+const hold = Order.hold_route(true)
+const let_go = Order.hold_route(false)
+
+fn obey(edit world: World, orders: [Order], tool: Tool = :canoe) {
+  var hand = Hand()
+  for order in orders {
+    hand.obey(order, Settings { tool, brush_radius: 2 }, edit world)
+  }
+}
+
+fn dab(place: Vec2) -> List<Order> { [:press(place), :release] }
+
+fn held(edit world: World, paddling: Paddling = 200) -> Route {
+  route = shown(edit world, paddling) else panic("there's no passage to hold")
+  obey(edit world, [hold])
+  expect is_held(world)
+  route
+}
+
+fn is_held(world: World) -> Bool { world.voyage.hold is not none }
+
+fn has_lines_of(route: Route?, other: Route) -> Bool {
+  route?.out.legs == other.out.legs
+    and route?.home.legs == other.home.legs
+    and route?.ends == other.ends
+}
+
+fn takes(route: Route?, days_out: F32, days_home: F32) -> Bool {
+  found = route else return false
+  (found.out.hours() / 24 - days_out).abs() <= 0.1
+    and (found.home.hours() / 24 - days_home).abs() <= 0.1
+}
+
+fn goes_through(legs: [Leg], column: Int, row: Int) -> Bool {
+  legs.any(leg => leg.from == cell_at(column, row))
+}
+
+test "a faster canoe keeps the held lines, until the switch is turned off" {
+  set_time_limit(900s)
+  var world = on_day_300(:twin_seas)
+  first = held(edit world)
+  expect shown(edit world) == first and takes(first, 17.6, 17.8)
+  faster = shown(edit world, 600)
+  expect has_lines_of(faster, first) and takes(faster, 6.75, 6.4)
+
+  obey(edit world, [let_go])
+  quickest = shown(edit world, 600)
+  expect not is_held(world) and not has_lines_of(quickest, first) and takes(quickest, 6.5, 6.3)
+}
+
+test "a held route takes longer in a year when the winds fail" {
+  set_time_limit(900s)
+  var world = on_day_300(:twin_seas)
+  first = held(edit world)
+  obey(edit world, [:set_winds(Winds.calm())])
+  run_to_day(edit world, 480)
+  becalmed = shown(edit world)
+  expect has_lines_of(becalmed, first) and takes(becalmed, 22.25, 19.8)
+  expect goes_through(first.out.legs, 65, 23) and goes_through(first.home.legs, 65, 39)
+
+  obey(edit world, [let_go])
+  expect takes(shown(edit world), 19.5, 19.3)
+}
+
+test "a slower canoe keeps a faster one's lines" {
+  set_time_limit(900s)
+  var world = on_day_300(:twin_seas)
+  first = held(edit world, 600)
+  slower = shown(edit world, 300)
+  expect has_lines_of(slower, first) and takes(slower, 13.1, 12.2)
+}
+
+test "a held route keeps its landing when the canoe could use the harbor itself" {
+  set_time_limit(900s)
+  var world = on_day_300(:archipelago)
+  first = held(edit world)
+  faster = shown(edit world, 400)
+  expect has_lines_of(faster, first) and takes(faster, 15.0, 12.8)
+  expect first.ends.start.cell == cell_at(56, 88) and first.ends.start.steps == 3
+
+  obey(edit world, [let_go])
+  quickest = shown(edit world, 400)
+  expect quickest?.ends.steps() == 0 and takes(quickest, 12.4, 11.5)
+}
+
+test "holding is no step, costs no Redo, outlasts names and dye, and isn't in the map's file" {
+  set_time_limit(900s)
+  var world = on_day_300(:twin_seas)
+  obey(edit world, dab(vec2(200, 90)) + [:undo], tool: :land)
+  first = held(edit world)
+  expect not world.history.can_undo()
+  obey(edit world, [:redo])
+  expect not world.drawing.coast[cell_at(200, 90)]
+
+  obey(
+    edit world,
+    [:rename_harbor(0, "Ys"), :tap(world.drawing.harbors.all[2].place())],
+    tool: :dye,
+  )
+  expect is_held(world) and has_lines_of(shown(edit world), first)
+  file = map_file.write(WholeMap.of(world, 200))
+  obey(edit world, [let_go])
+  expect map_file.write(WholeMap.of(world, 200)) == file
+}
+
+test "another voyage turns the switch off, and so does another map, even after Undo" {
+  set_time_limit(900s)
+  var world = on_day_300(:twin_seas)
+  harbors = copy world.drawing.harbors.all
+  _ = held(edit world)
+  obey(edit world, [:tap(harbors[3].place()), hold])
+  expect not is_held(world)
+  obey(edit world, [:tap(harbors[0].place())])
+  expect held(edit world).start == harbors[3].cell
+  obey(edit world, [:open(:great_basin, 0)])
+  expect not is_held(world)
+  obey(edit world, [:undo])
+  expect not is_held(world)
+}
+
+test "land across either line hides a held route, and the same lines are back once it's gone" {
+  set_time_limit(240s)
+  var world = World(from_atlas(:twin_seas))
+  first = held(edit world)
+  legs = each(first.out.legs, first.home.legs)
+  obey(edit world, dab(middle_of(legs[legs.size / 2].from)), tool: :land)
+  expect shown(edit world) is none and is_held(world) and world.voyage.plan?.out is not none
+
+  // Asking again doesn't hold the detour.
+  obey(edit world, [hold, :undo])
+  expect has_lines_of(shown(edit world), first)
+}
+
+test "a held route is hidden from a canoe that's too slow for its currents" {
+  set_time_limit(900s)
+  var world = on_day_300(:archipelago)
+  first = held(edit world, 400)
+  expect shown(edit world, 200) is none and is_held(world) and world.voyage.plan?.out is not none
+  expect shown(edit world, 400) == first
+}
+
+test "a harbor that moves turns the switch off, even if it's put back before the next frame" {
+  set_time_limit(240s)
+  var world = World(from_atlas(:twin_seas))
+  first = held(edit world)
+  obey(edit world, dab(middle_of(each(first.start, first.goal))), tool: :land)
+  expect not is_held(world)
+
+  // The plan is still the one for the harbor's old place.
+  obey(edit world, [hold])
+  expect not is_held(world)
+  obey(edit world, [:undo])
+  expect not is_held(world)
+
+  _ = held(edit world)
+  obey(edit world, [:redo])
+  expect not is_held(world)
+}
+
+test "an Undo that closes a harbor turns the switch off" {
+  set_time_limit(240s)
+  var world = World(from_atlas(:twin_seas))
+  obey(edit world, dab(vec2(70, 48)), tool: :land)
+  obey(edit world, [:tap(vec2(70, 48)), :tap(world.drawing.harbors.all[0].place())])
+  _ = held(edit world)
+  obey(edit world, [:undo, :redo])
+  expect not is_held(world)
+}
+
+test "Undo and Redo of an opening turn the switch off, even if both maps have the same harbors" {
+  set_time_limit(240s)
+  var world = World(from_atlas(:twin_seas))
+  twin = copy world.drawing
+  obey(edit world, [:set_title("Ys"), each(Order.open(:twin_seas, 0), :open_file(twin, [0, 1]))])
+  for step in [Order.undo, :redo] {
+    _ = held(edit world)
+    obey(edit world, [step])
+    expect not is_held(world) and world.drawing.harbors == twin.harbors
+  }
+}
+
+test "another tab's change to this map keeps the route, and its opening of another doesn't" {
+  set_time_limit(240s)
+  var world = World(from_atlas(:twin_seas)), theirs = World(from_atlas(:twin_seas))
+  first = held(edit world)
+  obey(edit theirs, dab(vec2(200, 90)) + [:rename_harbor(0, "Ys"), :drag_spin(50)], tool: :land)
+  for order in [Order.take_up(theirs.drawing), :undo, :redo] {
+    obey(edit world, [order])
+    expect is_held(world) and has_lines_of(shown(edit world), first)
+  }
+
+  obey(edit world, [:take_up(each(from_atlas(:great_basin, 0), from_atlas(:twin_seas, 1))), :undo])
+  expect not is_held(world)
+}
