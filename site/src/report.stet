@@ -11,6 +11,7 @@ import ./water
 import ./world { World }
 
 pub const settling_words = "The currents are still settling."
+pub const blocked_words = "It can't be paddled while land or too swift a current is in the way."
 
 // The names are those of the harbors.
 pub type VoyageNews =

@@ -2,7 +2,7 @@
 import markup
 import ../canoe/route { Route }
 import ../grid { miles_per_cell }
-import ../report { days, news_of_landings }
+import ../report { blocked_words, days, news_of_landings }
 import ./arrows { Style, Warmth, Weight }
 import ./ink { Way, black, coastline, paper, sand }
 import ./lines { Head, Point }
@@ -90,7 +90,7 @@ fn scale() -> Html {
 }
 
 fn voyage(trip: Trip, route: Route?) -> Html {
-  title = "{trip.from} to {trip.to}"
+  title = "{if trip.held is none { "" } else { "Held route from " }}{trip.from} to {trip.to}"
   knots = "{F64(trip.question.paddling) / 100}"
   speed = "Paddling at {knots} {if trip.question.paddling == 100 { "knot" } else { "knots" }}"
   var parts = List<Html>()
@@ -105,7 +105,8 @@ fn voyage(trip: Trip, route: Route?) -> Html {
       )
     }
   } else {
-    parts.push("<text x='1120' y='1457' text-anchor='middle'>No passage · {speed}</text>\n")
+    words = if trip.held is none { "No passage · {speed}" } else { "{speed} · {blocked_words}" }
+    parts.push("<text x='1120' y='1457' text-anchor='middle'>{words}</text>\n")
   }
 
   """

@@ -65,6 +65,7 @@ pub fn words_in(part: Str) -> List<Text> {
       .replace("&lt;", "<")
       .replace("&gt;", ">")
       .replace("&quot;", "\"")
+      .replace("&#39;", "'")
       .replace("&amp;", "&")
   })
 }

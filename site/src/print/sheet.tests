@@ -9,12 +9,12 @@ import ../names { Name }
 import ../places { cell_under, distance, offset }
 import ../spin { Spin }
 import ../winds { Winds }
-import ../world { Drawing, World, from_atlas }
+import ../world { Drawing, World, from_atlas, run_to_day, shown }
 import ./reader { Filling, arrows_in, between, group, passage_in, words_in }
 
 fn on_day_300(page: atlas.Page, percent: Spin = 100) -> World {
   var world = World(Drawing { ..from_atlas(page), spin: percent })
-  while world.hours < 300 * 24 { world.advance(F32(min(300 * 24 - world.hours, 1000))) }
+  run_to_day(edit world, 300)
   world
 }
 
@@ -166,6 +166,64 @@ test "the Archipelago's chart marks its landing, and shows any name just as it w
   expect not chart.contains("<b>")
     and not chart.contains("& ")
     and chart.split_text("</svg>").list().size == 2
+}
+
+fn hold(edit world: World, paddling: Paddling = 200) {
+  expect shown(edit world, paddling) is not none
+  world.hold_route(true)
+}
+
+test "a chart has the held lines, with their days in its own currents" {
+  set_time_limit(900s)
+  var world = on_day_300(:twin_seas)
+  before = chart_of(world)
+  hold(edit world)
+  world.set_winds(Winds.calm())
+  run_to_day(edit world, 480)
+
+  // The page hasn't reckoned the route since day 300.
+  chart = chart_of(world)
+  expect_true_to(world, chart)
+  expect words_in(group(chart, "voyage")) == [
+    "Held route from Avanui to Korimoa",
+    "22.3 days out",
+    "19.8 days home",
+    "Paddling at 2 knots",
+  ]
+  for (way, place) in [("out", vec2(65.5, 23.5)), ("home", vec2(65.5, 39.5))] {
+    expect passage_in(chart, way) == passage_in(before, way)
+    expect along(passage_in(chart, way)).any(on_line => cell_under(on_line) == cell_under(place))
+  }
+
+  world.hold_route(false)
+  expect words_in(group(chart_of(world), "voyage"))
+    == ["Avanui to Korimoa", "19.5 days out", "19.3 days home", "Paddling at 2 knots"]
+}
+
+test "a chart keeps a held route's landing, and has no lines or days for one that can't be paddled" {
+  set_time_limit(900s)
+  var world = on_day_300(:archipelago)
+  hold(edit world)
+  chart = chart_of(world, 400)
+  expect group(chart, "passages").contains("<circle class='landing' cx='565.0' cy='885.0'")
+  expect words_in(group(chart, "voyage"))[1..] == [
+    "15.0 days out",
+    "12.8 days home",
+    "Paddling at 4 knots",
+    "Landing",
+    "The canoe uses a landing 60 miles from Avanui.",
+  ]
+
+  too_slow = chart_of(world, 100)
+  line = passage_in(chart, "home")[0]
+  world.paint(brush.Stroke { start: line[line.size / 2], span: vec2(0, 0), radius: 1 }, false)
+  for (blocked, speed) in [(too_slow, "1 knot"), (chart_of(world, 400), "4 knots")] {
+    expect not group(blocked, "passages").contains("class=")
+    expect words_in(group(blocked, "voyage")) == [
+      "Held route from Avanui to Korimoa",
+      "Paddling at {speed} · It can't be paddled while land or too swift a current is in the way.",
+    ]
+  }
 }
 
 test "a calm and blank ocean has its ice, title, latitudes, scale and key, and nothing else" {

@@ -7,7 +7,7 @@ import ../ocean { Survey }
 import ../world { Drawing, World }
 
 // `from` and `to` are the harbors' names.
-pub data Trip { from: Text, to: Text, question: Question }
+pub data Trip { from: Text, to: Text, question: Question, held: Route? }
 
 // It has a trip only once both of the voyage's harbors have been picked.
 pub data Snapshot { drawing: Drawing, survey: Survey, day: Int, is_settling: Bool, trip: Trip? }
@@ -34,6 +34,7 @@ fn trip_of(world: World, paddling: Paddling) -> Trip? {
     from: (try harbors.get(try voyage.from)).name,
     to: (try harbors.get(try voyage.to)).name,
     question: try voyage.question(harbors, paddling, world.coast_version, world.hours),
+    held: voyage.hold?.route,
   }
 }
 
@@ -41,7 +42,12 @@ fn Snapshot.sea(self, paddling: Paddling) -> Chart {
   Chart { currents: @survey.currents, coast: @drawing.coast, paddling }
 }
 
-pub fn Snapshot.route(self) -> Route? { Route.of(try @plan()) }
+// It's none if there's no passage, or if the one that's held can't be paddled.
+pub fn Snapshot.route(self) -> Route? {
+  trip = try @trip
+  if trip.held is some(held) { return held.reckoned_on(@sea(trip.question.paddling)) }
+  Route.of(try @plan())
+}
 
 // The page's plan may be three days old, so the chart makes its own.
 fn Snapshot.plan(self) -> Plan? {
