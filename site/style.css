@@ -146,6 +146,11 @@ footer .row { --gap: 8px 14px; align-items: center; }
 .slider { display: flex; margin: 0; align-items: center; gap: 8px; white-space: nowrap; }
 .slider input { width: 7rem; }
 
+/* The switch stays beside Paddling when the row wraps. */
+footer .paddling { --gap: 8px 10px; }
+.paddling .slider input { width: 5.5rem; }
+.paddling .hold { margin: 0; padding-block: 2px; white-space: nowrap; }
+
 .planet { display: grid; grid-template-columns: auto auto; align-content: start; gap: 4px 10px; }
 .planet output { min-width: 2.6rem; }
 .planet .slider input { width: 5.5rem; }

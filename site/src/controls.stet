@@ -66,16 +66,25 @@ var downloads: List<Download> = []
 // The spin belongs to the map. This is only where its slider stands, which may be a frame ahead.
 pub var shown_spin = spin.usual
 
+// Likewise, the voyage holds its route, and this is only where the switch stands.
+pub var shown_hold = false
+
 pub fn choose_tool(tool: Tool) { @settings.tool = tool }
 pub fn set_brush_radius(radius: Int) { @settings.brush_radius = radius }
 pub fn set_paddling(paddling: Paddling) { @settings.paddling = paddling }
 pub fn set_lens(lens: Lens) { @settings.lens = lens }
 pub fn set_pace(pace: Pace) { @settings.pace = pace }
 pub fn show_spin(spin: Spin) { @shown_spin = spin }
+pub fn show_hold(is_on: Bool) { @shown_hold = is_on }
 
 pub fn drag_spin(spin: Spin) {
   show_spin(spin)
   ask(:drag_spin(spin))
+}
+
+pub fn hold_route(is_on: Bool) {
+  show_hold(is_on)
+  ask(:hold_route(is_on))
 }
 
 pub fn ask(order: Order) { @orders.push(order) }

@@ -13,12 +13,13 @@ import ./world { World }
 pub const settling_words = "The currents are still settling."
 pub const blocked_words = "It can't be paddled while land or too swift a current is in the way."
 
-// The names are those of the harbors.
+// The names are those of the harbors. Only a held route is ever blocked.
 pub type VoyageNews =
   | no_voyage
   | wants_goal(from: Text)
   | charting(from: Text, to: Text)
   | barred(from: Text, to: Text)
+  | blocked(from: Text, to: Text)
   | found(from: Text, to: Text, days_out: Text, days_home: Text, landings: Text?)
 
 // The winds are those of every fourth row.
@@ -34,6 +35,7 @@ pub data Report {
   harbors: List<Harbor> = [],
   raft_news: Text? = none,
   voyage_news: VoyageNews = :no_voyage,
+  is_route_held: Bool = false,
   voyage_ends: (Int?, Int?) = (none, none),
   course: List<Vec2> = [],
   sounding: Text? = none,
@@ -54,6 +56,7 @@ pub fn Report.of(world: World, pointer: Vec2?) -> Report {
     harbors: world.drawing.harbors.all,
     raft_news: if world.rafts.last() is some(raft) { news_of(raft) } else { none },
     voyage_news: voyage_news(world),
+    is_route_held: world.voyage.hold is not none,
     voyage_ends: (world.voyage.from, world.voyage.to),
     course: if world.voyage.route() is some(route) { course_of(route) } else { [] },
     sounding: pointer.map(place => sounding.describe(world.survey, world.drawing.coast, place)),
@@ -79,6 +82,7 @@ fn voyage_news(world: World) -> VoyageNews {
     )
   }
 
+  if world.voyage.hold is not none { return :blocked(from, to) }
   if world.voyage.plan is none { :charting(from, to) } else { :barred(from, to) }
 }
 

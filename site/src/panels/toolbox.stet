@@ -24,7 +24,9 @@ pub view Toolbox() {
         }
       </div>
       if @tool.is_brush { <BrushSize/> }
-      if @tool == :canoe { <PaddlingSpeed/> }
+      if @tool == :canoe {
+        <div class="row paddling"><PaddlingSpeed/><HoldSwitch/></div>
+      }
       if @tool == :dye {
         <button class="small" on.click={ask(:rinse)}>"Rinse the sea"</button>
       }
@@ -88,4 +90,19 @@ view PaddlingSpeed() {
     />
   </label>
   <span class="number muted">"{(F64(controls.settings.paddling) / 100).to_fixed(2)} knots"</span>
+}
+
+view HoldSwitch() {
+  live can_hold = play.report.voyage_news is :found(_, _, _, _, _) | :blocked(_, _)
+
+  <label class="hold">
+    <input
+      type="checkbox"
+      role="switch"
+      checked={controls.shown_hold}
+      disabled={not @can_hold}
+      on.change={controls.hold_route(checked)}
+    />
+    "Hold route"
+  </label>
 }
