@@ -44,6 +44,24 @@ pub fn Hand.obey(edit self, order: Order, settings: Settings, edit world: World)
       or identical(world.drawing.driving(), old world.drawing.driving())
   }
 
+  // A held route never shifts. Only the switch starts to hold one, and that's the one that's shown.
+  claim if world.voyage.hold is some(hold) {
+    if old world.voyage.hold is none {
+      order == :hold_route(true) and hold.route == (old world.voyage).route()
+    } else {
+      hold == old world.voyage.hold
+    }
+  }
+
+  // Undo and Redo have their own claims. Another voyage starts with no goal, and so with no hold.
+  claim match order {
+    :hold_route(false) | :open(_, _) | :open_file(_, _) => world.voyage.hold is none
+    :undo | :redo => true
+    :tap(_) | :release if settings.tool == :canoe and world.voyage.to is none =>
+      world.voyage.hold is none
+    else => world.voyage.keeps_the_hold_of(old world.voyage, world.drawing.harbors)
+  }
+
   // Anything but a move ends a drag, so that Undo in the middle of one takes back just that.
   ended_at = if order is :move(_) { none } else { @end_drag(edit world) }
 

@@ -7,7 +7,7 @@ import ./world { World }
 var finished: Plan? = none
 
 pub fn keep_plan_fresh(edit world: World, paddling: Paddling) {
-  claim world.has_right_plan() and world.has_safe_plan(paddling)
+  claim world.has_right_plan() and world.has_safe_plan(paddling) and world.shows_its_hold(paddling)
 
   (chart, question) = world.review_voyage(paddling, @finished.take()) else return
   start_planning(chart, question)

@@ -66,6 +66,8 @@ pub unique type World {
   claim @drawing.coast == @ocean.its_water().is_sea
   // The currents that are shown, and that rafts and canoes meet, are the ocean's present ones.
   claim identical(@survey.currents, @ocean.its_currents())
+  // No route is held once either of its harbors has moved or closed.
+  claim if @voyage.hold is some(hold) { @voyage.is_served_by(hold.route, @drawing.harbors) }
 
 pub spec fn World.its_water(self) -> Water { @ocean.its_water() }
 
@@ -107,6 +109,7 @@ fn stirred_ocean(drawing: Drawing) -> Ocean {
 
 pub fn World.advance(edit self, hours: F32) {
   claim identical(@drawing, old @drawing)
+  claim @voyage.hold == old @voyage.hold
   claim is_held_by_land(@drawing.coast, old @its_water(), @its_water())
 
   // Each raft is afloat, and in the same sea as it was.
@@ -174,13 +177,24 @@ pub fn World.pick_harbor(edit self, place: Vec2) {
 }
 
 pub fn World.hold_route(edit self, is_on: Bool) {
+  // It's no step to undo, and leaves the quickest passages to be shown again.
+  claim identical(@drawing, old @drawing) and identical(@history, old @history)
+  claim @voyage.is_same_but_for_hold(old @voyage)
+
+  claim if not is_on {
+    @voyage.hold is none
+  } else if (old @voyage).route() is some(shown) and @voyage.is_served_by(shown, @drawing.harbors) {
+    @voyage.hold is not none and @voyage.route() == shown
+  }
+
   if is_on { @voyage.hold_route(@drawing.harbors) } else { @voyage.let_go() }
 }
 
 // Checks the voyage's plan against the sea as it is now. If a new plan is due, this returns what to
 // make it from.
 pub fn World.review_voyage(edit self, paddling: Paddling, take fresh: Plan?) -> (Chart, Question)? {
-  claim @has_right_plan() and @has_safe_plan(paddling)
+  claim @has_right_plan() and @has_safe_plan(paddling) and @shows_its_hold(paddling)
+  claim @voyage.hold?.route == (old @voyage).hold?.route
   claim identical(@drawing, old @drawing) and identical(@ocean, old @ocean)
   claim if result is some((chart, question)) {
     identical(chart, @present_chart(paddling))
@@ -208,6 +222,10 @@ pub spec fn World.present_chart(self, paddling: Paddling) -> Chart {
 
 pub spec fn World.has_safe_plan(self, paddling: Paddling) -> Bool {
   @voyage.is_safe_on(@present_chart(paddling))
+}
+
+pub spec fn World.shows_its_hold(self, paddling: Paddling) -> Bool {
+  @voyage.shows_its_hold_on(@present_chart(paddling))
 }
 
 pub spec fn World.has_right_plan(self) -> Bool { @voyage.joins_its_harbors(@drawing.harbors) }
@@ -298,14 +316,14 @@ fn World.remember_map(edit self, take before: Drawing) {
 }
 
 pub fn World.undo(edit self) {
-  claim @keeps_the_voyage_of(old self)
+  claim @keeps_the_voyage_of(old self) and @holds_on_from(old self)
 
   var draft = @draft_of(@drawing)
   if @history.undo(edit draft) { @step_to(draft) }
 }
 
 pub fn World.redo(edit self) {
-  claim @keeps_the_voyage_of(old self)
+  claim @keeps_the_voyage_of(old self) and @holds_on_from(old self)
 
   var draft = @draft_of(@drawing)
   if @history.redo(edit draft) { @step_to(draft) }
@@ -315,12 +333,21 @@ pub fn World.redo(edit self) {
 // open.
 spec fn World.keeps_the_voyage_of(self, before: World) -> Bool {
   if @map_number == before.map_number {
-    identical(@voyage, before.voyage) and every harbor in before.drawing.harbors.all {
+    @voyage.is_same_but_for_hold(before.voyage) and every harbor in before.drawing.harbors.all {
       if (@voyage.from == harbor.id or @voyage.to == harbor.id)
           and is_shore(@drawing.coast, harbor.cell) {
         @drawing.harbors.is_open(harbor.id)
       }
     }
+  }
+}
+
+// A step over the opening of a map lets a held route go, and any other keeps it with its harbors.
+spec fn World.holds_on_from(self, before: World) -> Bool {
+  if @opened_as == before.opened_as {
+    @voyage.keeps_the_hold_of(before.voyage, @drawing.harbors)
+  } else {
+    @voyage.hold is none
   }
 }
 

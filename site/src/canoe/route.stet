@@ -1,14 +1,23 @@
 // What's shown of a voyage: a line each way between two landings, with each leg's time.
 import ../grid { Cell }
-import ./chart { Chart }
+import ./chart { Chart, is_safe, is_sea_within }
 import ./landings { Ends }
 import ./passage { Passage, Plan }
+import ./search { is_route }
 
 // `start` and `goal` are the harbors.
 pub data Route { start: Cell, goal: Cell, ends: Ends, out: Passage, home: Passage }
 
 // It's none if the plan found no passage.
 pub fn Route.of(plan: Plan) -> Route? {
+  claim (result is none) == (plan.out is none or plan.home is none)
+  claim if result is some(route) {
+    (route.start, route.goal) == (plan.question.start, plan.question.goal)
+      and route.ends == plan.ends
+      and route.out == plan.out
+      and route.home == plan.home
+  }
+
   Route {
     start: plan.question.start,
     goal: plan.question.goal,
@@ -27,10 +36,48 @@ pub fn Route.landings_apart(self) -> List<(Cell, Cell)> {
 
 // The same lines with their times on this chart, or none if either can't be paddled there.
 pub fn Route.reckoned_on(self, chart: Chart) -> Route? {
+  claim @is_reckoned_as(result, chart)
+  claim if result is some(route) { route.is_safe_on(chart) }
+
   Route { ..self, out: try reckoned(@out, chart), home: try reckoned(@home, chart) }
 }
 
 fn reckoned(passage: Passage, chart: Chart) -> Passage? {
   if not passage.legs.all(leg => chart.can_paddle(leg)) { return none }
   Passage.along(passage.legs, chart)
+}
+
+// What's shown has just these lines, with each leg's own time on the chart. Nothing is shown only
+// if a leg has land in its way, or water that's as swift as the canoe.
+pub spec fn Route.is_reckoned_as(self, shown: Route?, chart: Chart) -> Bool {
+  match shown {
+    none => not (is_clear(chart, @out) and is_clear(chart, @home))
+    some(route) =>
+      route.has_lines_of(self) and is_timed(chart, route.out) and is_timed(chart, route.home)
+  }
+}
+
+spec fn is_clear(chart: Chart, passage: Passage) -> Bool {
+  every leg in passage.legs { is_sea_within(chart, leg, chart.paddling - 1) }
+}
+
+spec fn is_timed(chart: Chart, passage: Passage) -> Bool {
+  every i, leg in passage.legs { passage.minutes[i] == chart.minutes(leg) }
+}
+
+pub spec fn Route.has_lines_of(self, other: Route) -> Bool {
+  (@start, @goal, @ends) == (other.start, other.goal, other.ends)
+    and @out.legs == other.out.legs
+    and @home.legs == other.home.legs
+}
+
+// It touches no land, and no current that's stronger than the canoe can overcome.
+pub spec fn Route.is_safe_on(self, chart: Chart) -> Bool {
+  (every leg in @out.legs { is_safe(chart, leg) })
+    and (every leg in @home.legs { is_safe(chart, leg) })
+}
+
+pub spec fn Route.joins_its_ends(self) -> Bool {
+  is_route(@out.legs, @ends.start.cell, @ends.goal.cell)
+    and is_route(@home.legs, @ends.goal.cell, @ends.start.cell)
 }

@@ -23,6 +23,7 @@ pub type Voyage {
   pub readonly hold: Hold? = none,
   pub readonly progress: F32 = 0,
 }
+  claim if @hold is some(hold) { hold.route.joins_its_ends() }
 
 pub fn Voyage.new() -> Voyage { Voyage {} }
 
@@ -73,6 +74,7 @@ pub fn Voyage.review(edit self, chart: Chart, question: Question?, take fresh: P
   claim @is_safe_on(chart)
   claim if @plan is some(plan) { has_harbors_of(plan, question) }
   claim @from == old @from and @to == old @to
+  claim @hold?.route == (old @hold)?.route and @shows_its_hold_on(chart)
 
   // The newest plan is kept for as long as it's good.
   claim if (if fresh is none { old @plan } else { fresh }) is some(newest) {
@@ -92,10 +94,30 @@ pub fn Voyage.review(edit self, chart: Chart, question: Question?, take fresh: P
   }
 }
 
+// That goes for the route that's shown, and for the plan even while it isn't shown.
 pub spec fn Voyage.is_safe_on(self, chart: Chart) -> Bool {
-  if @plan is some(plan) {
-    is_all_safe(chart, plan.out) and is_all_safe(chart, plan.home)
-  }
+  (if @route() is some(route) { route.is_safe_on(chart) })
+    and if @plan is some(plan) {
+      is_all_safe(chart, plan.out) and is_all_safe(chart, plan.home)
+    }
+}
+
+pub spec fn Voyage.shows_its_hold_on(self, chart: Chart) -> Bool {
+  if @hold is some(hold) { hold.route.is_reckoned_as(@route(), chart) }
+}
+
+// The voyage's harbors are open, and are where the route has them.
+pub spec fn Voyage.is_served_by(self, route: Route, harbors: Harbors) -> Bool {
+  is_harbor_at(harbors, @from, route.start) and is_harbor_at(harbors, @to, route.goal)
+}
+
+// A route that was held still is, unless one of its harbors has moved or closed.
+pub spec fn Voyage.keeps_the_hold_of(self, before: Voyage, harbors: Harbors) -> Bool {
+  if before.hold is some(hold) and before.is_served_by(hold.route, harbors) { @hold == hold }
+}
+
+pub spec fn Voyage.is_same_but_for_hold(self, other: Voyage) -> Bool {
+  identical((@from, @to, @plan, @progress), (other.from, other.to, other.plan, other.progress))
 }
 
 // If there's a plan, it's for the harbor that was picked first and then the other. It runs out from
@@ -159,6 +181,10 @@ pub fn Voyage.follow_harbors(edit self, harbors: Harbors) {
 
 // The route that's drawn, and whose days are given.
 pub fn Voyage.route(self) -> Route? {
+  claim if @hold is none {
+    result == if @plan is some(plan) { Route.of(plan) } else { none }
+  }
+
   if @hold is some(hold) { hold.reckoned } else { Route.of(try @plan) }
 }
 

@@ -15,6 +15,7 @@ const timber = rgb(0.95, 0.75, 0.42)
 // `seconds` goes on counting while the world is paused.
 pub fn marks_for(world: World, hand: Hand, settings: Settings, seconds: F32) -> List<Mark> {
   proved require world.has_right_plan(), world.has_safe_plan(settings.paddling)
+  proved require world.shows_its_hold(settings.paddling)
 
   var marks = List<Mark>()
   for raft in world.rafts { add_raft(edit marks, raft) }

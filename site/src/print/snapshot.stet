@@ -19,6 +19,8 @@ pub fn Snapshot.of(world: World, paddling: Paddling) -> Snapshot {
       and world.voyage.is_asked_by(trip.question, world.drawing.harbors)
   }
 
+  claim result.trip?.held == world.voyage.hold?.route
+
   Snapshot {
     drawing: world.drawing,
     survey: world.survey,
@@ -44,6 +46,16 @@ fn Snapshot.sea(self, paddling: Paddling) -> Chart {
 
 // It's none if there's no passage, or if the one that's held can't be paddled.
 pub fn Snapshot.route(self) -> Route? {
+  claim if @trip is some(trip) {
+    sea = @sea(trip.question.paddling)
+    (if result is some(route) { route.is_safe_on(sea) })
+      and if trip.held is some(held) { held.is_reckoned_as(result, sea) }
+  }
+
+  claim if @trip is some(trip) and trip.held is none {
+    @plan() is some(plan) and result == Route.of(plan)
+  }
+
   trip = try @trip
   if trip.held is some(held) { return held.reckoned_on(@sea(trip.question.paddling)) }
   Route.of(try @plan())
