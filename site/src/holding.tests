@@ -1,13 +1,15 @@
 // These tests hold a route by the mapmaker's own orders, on the real ocean.
+import random
 import shading { Vec2, vec2 }
 import ./atlas
 import ./canoe/chart { Leg, Paddling }
 import ./canoe/route { Route }
+import ./canoe/passage { Passage }
 import ./controls { Order, Settings, Tool }
 import ./grid { cell_at }
 import ./hand { Hand }
 import ./map_file { WholeMap }
-import ./places { middle_of }
+import ./places { cell_under, middle_of }
 import ./winds { Winds }
 import ./world { World, from_atlas, on_day_300, run_to_day, shown }
 
@@ -204,4 +206,87 @@ test "another tab's change to this map keeps the route, and its opening of anoth
 
   obey(edit world, [:take_up(each(from_atlas(:great_basin, 0), from_atlas(:twin_seas, 1))), :undo])
   expect not is_held(world)
+}
+
+// Sounds the water along a passage as a raft would meet it, and works out its days afresh.
+fn sounded_days(world: World, passage: Passage, paddling: Paddling) -> F32 {
+  (currents, knots) = (world.survey.currents, F32(paddling) / 100)
+  var hours: F32 = 0
+  for leg in passage.legs {
+    for eighths in 0..=8 {
+      place = middle_of(leg.from) + leg.span() * (F32(eighths) / 8)
+      expect world.drawing.coast[cell_under(place)] and currents.at(place).length() * 20 < knots
+    }
+
+    flow = (currents.at(middle_of(leg.from)) + currents.at(middle_of(leg.to()))) * 10
+    along = flow.dot(leg.span().normalize_or_zero())
+    hours += leg.span().length() * 20
+      / (along + (knots * knots - flow.dot(flow) + along * along).sqrt())
+  }
+
+  hours / 24
+}
+
+fn harbor_cells(world: World) -> List<Int> {
+  world.voyage.harbor_ids().filter_map(id => Int((try world.drawing.harbors.get(try id)).cell))
+}
+
+type Deed = paint | dig | blow | turn | paddle | wait | undo | redo | pour | open
+
+test "whatever she does, a route is held for just as long as the rules say, with true lines and days" {
+  set_time_limit(900s)
+  var world = World(from_atlas(:twin_seas))
+  var rng = random.new(each(1, 2, 3))
+  var paddling: Paddling = 200
+  var route = held(edit world), outcomes = Set<Text>()
+
+  // For each step of the history, this says which opening its map came from.
+  var maps: List<Int> = [0], now = 0
+  for turn in 1..=120 {
+    (before, cells, map) = (copy world.drawing, harbor_cells(world), maps[now])
+    near = middle_of(route.out.legs[rng.below(route.out.legs.size)].from)
+      + vec2(0, F32(rng.below(13) - 6))
+    deed = Deed.all[rng.below(Deed.all.size)]
+    match deed {
+      :paint => obey(edit world, dab(near), tool: :land)
+      :dig => obey(edit world, dab(near), tool: :sea)
+      :blow => obey(edit world, [:press(near), :move(near + vec2(20, 0)), :release], tool: :wind)
+      :turn => obey(edit world, [:drag_spin(rng.below(17) * 25 - 200), :release_spin])
+      :paddle => paddling = 100 + rng.below(21) * 25
+      :wait => world.advance(100)
+      :undo => obey(edit world, [:undo])
+      :redo => obey(edit world, [:redo])
+      :pour => obey(edit world, [:tap(near)], tool: :dye)
+      :open => obey(edit world, [:open(:twin_seas, 0)])
+    }
+
+    if deed == :undo {
+      now = max(now - 1, 0)
+    } else if deed == :redo {
+      now = min(now + 1, maps.size - 1)
+    } else if deed != :pour and world.drawing != before {
+      now += 1
+      maps = maps[..now] + [if deed == :open { turn } else { map }]
+    }
+
+    expect is_held(world) == (deed != :open and maps[now] == map and harbor_cells(world) == cells)
+    _ = world.review_voyage(paddling, none)
+    if not is_held(world) {
+      outcomes.add("let go")
+      paddling = 600
+      route = held(edit world, paddling)
+    } else if world.voyage.route() is some(drawn) {
+      outcomes.add("drawn")
+      expect has_lines_of(drawn, route)
+      expect takes(
+        drawn,
+        sounded_days(world, drawn.out, paddling),
+        sounded_days(world, drawn.home, paddling),
+      )
+    } else {
+      outcomes.add("blocked")
+    }
+  }
+
+  expect outcomes.size == 3
 }
