@@ -36,13 +36,13 @@ To run it:
 
 **A suggested passage never uses a current stronger than the canoe can overcome.** (canoe/, world.stet, draw/overlay.stet)
 
-- It's proved that every cell that a passage touches is sea, and that the water is slower than the canoe at its middle, on its four sides and at its four corners, even where that current would help. That the flows at the sides and corners are worked out right, and that no water between those nine places is faster, are only tested.
+- It's proved that every cell that a passage touches, held or not, is sea, and that the water is slower than the canoe at its middle, on its four sides and at its four corners, even where that current would help. That the flows at the sides and corners are worked out right, and that no water between those nine places is faster, are only tested.
 - A plan takes a moment to make while the ocean moves on, so it's checked again on every frame. It's proved that the marks for a plan are only ever made when it's safe on the ocean's present coast and currents, at the chosen speed, and that the check keeps a plan that can still be paddled.
 - That the line which is drawn keeps to the passage's cells is only tested.
 
-**The passage is the quickest.** (canoe/, world.stet)
+**The passage is the quickest, unless its route is held.** (canoe/, world.stet)
 
-- It's proved that the plan that's shown runs out from a landing of the voyage's first harbor to one of its second, and home between the same two. They're landings on the coast that it was planned for.
+- It's proved that the plan, which is what's shown while the switch is off, runs out from a landing of the voyage's first harbor to one of its second, and home between the same two. They're landings on the coast that it was planned for.
 - It's proved that a new plan says "No passage" only when no pair of the landings that were found has one, either way, and that no such pair with fewer steps than the plan's has one. It's proved that the harbor is always among them, and that land walls none off from it. That they're just the landings that the rules below give, with the right steps, and how a tie is broken, are only tested, against a slow model.
 - It's proved that the search always ends, that it finds a passage whenever there's one, and that no other takes fewer minutes. That's among the passages made of allowed legs, in the currents and at the speed that it was planned for. Every plan has such passages, with each leg's own time.
 - A leg goes in one of sixteen directions. It's proved to be allowed exactly when the rectangle round it is sea that's no faster than nine tenths of the canoe's speed, to the hundredth of a knot.
@@ -50,6 +50,14 @@ To run it:
 - It's proved that the world asks for a new plan, from its present coast and currents, until it has one for the present coast, harbors and speed that was asked for within the same three days. Meanwhile the old plan stands if it's safe, with its old times and landings, and so does "No passage".
 - It's proved that pouring dye or picking a harbor never closes one that the voyage uses.
 - That a click picks the right harbor, that the navigator answers the world's question, and that the page prints the right days and miles are only tested.
+
+**A held route never shifts to another line, and its days are those of the lines that are drawn.** (canoe/route.stet, canoe/voyage.stet, world.stet, hand.stet, print/snapshot.stet)
+
+- It's proved that only the switch starts to hold a route, that it's the one that was shown, and that no order, new plan or passing of time changes its lines or landings.
+- It's proved that the page and the chart are given just those lines, with each leg's time on the ocean's present currents at the chosen speed. They're given none only if land, or water within a hundredth of a knot of the canoe's speed or swifter, is in the rectangle round one of its legs.
+- It's proved that no route is held once either of its harbors has moved or closed, or she has opened a map. While its harbors stay put, nothing else lets it go but the switch, another voyage, and Undo or Redo of an opening.
+- It's proved that the switch changes neither the map, nor Undo and Redo, nor the plan, and that the plan's route is the one that's shown while it's off.
+- These are only tested: that a step of Undo is told apart from an opening, that another tab's new map is told apart from its change to this one, that a leg's time is right in a current over nine tenths of the canoe's speed, that no file keeps the hold, and that the page and the chart draw and print what they're given.
 
 **Undoing or redoing a stroke never closes a voyage's harbor that still has its shore.** It's proved that such a harbor stays open, and that the voyage keeps its two ends. That a stroke is told apart from the opening of a map, and what becomes of the other harbors, are only tested. (world.stet, harbors.stet)
 
@@ -62,7 +70,7 @@ To run it:
 **On the chart, no current or passage crosses land, and no passage uses a current stronger than the canoe can overcome.** (print/)
 
 - It's proved that no arrow's line touches a cell of land, or a cell whose middle is under 0.1 knots, and that every cell of 1 knot or more has an arrow's line within 4 cells.
-- It's proved that the chart's passages are planned on the ocean's present coast and currents, for the voyage's harbors at the chosen speed, and that they're safe there in the same way as the page's.
+- It's proved that the chart's passages are planned, or reckoned if they're held, on the ocean's present coast and currents, for the voyage's harbors at the chosen speed, and that they're safe there in the same way as the page's.
 - These are only tested, mostly by reading the picture back: that the file has those very lines, that they keep off the smoothed coast, that arrows follow the flow with the right weight and color, and all the rest of what's printed.
 
 **The currents start to settle anew only when they should.** It's proved that an order restarts the count if it opens a map or changes the coast, winds or spin, and that no other does. That the count is 180 days, and that the page and the chart say so, are only tested. (hand.stet)
@@ -88,6 +96,7 @@ The proofs say nothing of a call that panics. One rule is checked at run time, a
 - **While land, or a current that the canoe can't overcome, lies across either line, the route is held but isn't shown.** The page and the chart then have no lines, landings or days for it, and say why. The same lines come back as soon as both can be paddled. This is because no passage may cross land or use such a current, held or not.
 - A held route may use the tenth of the canoe's speed that a new plan keeps in hand. Its landings and their miles stay as they were, whatever becomes of the shore beside them.
 - Turning the switch off gives the quickest passages again. It also turns off when she starts another voyage, when either of its harbors moves or closes, and when another map takes this one's place, even by Undo, Redo or another tab. Only she turns it on again.
+- Another tab's map is known by its harbors' inner ids, which are drawn at random when it's opened. So one time in 60,000, a map with both harbors in the very same cells is taken for a change to this one.
 - Holding is no step to undo, never costs Redo, and works while paused. Neither map files nor the browser keep it, and each tab has its own.
 
 ## Harbors and Undo
@@ -147,7 +156,7 @@ It's all in site/src.
 |-|-|
 | grid, places | Cells, and positions among them |
 | water, spin, winds, currents, heat, ocean | The simulation, which runs as Wasm |
-| canoe/ | Legs, the search, landings, and the voyage |
+| canoe/ | Legs, the search, landings, and the voyage with its route |
 | atlas, brush, harbors, names, rafts, world | What's on the map |
 | saved_map, map_file, flaws, downloads | The map in the browser's storage and in files |
 | print/ | The chart, starting from sheet.stet |
