@@ -166,6 +166,11 @@ footer .paddling { --gap: 8px 10px; }
   .hint { height: 3em; }
 }
 
+/* Here the icons make way for the switch, since a second row would shrink the map. */
+@container (620px <= width < 726px) {
+  .toolbox .segmented svg { display: none; }
+}
+
 @container (max-width: 630px) {
   .news { height: 4.5em; }
 }

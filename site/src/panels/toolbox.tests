@@ -102,6 +102,18 @@ test "a finger turns the switch on, which is beside Paddling in any window" {
   expect is_held(tab)
 }
 
+test "the switch takes no room from the map" {
+  set_time_limit(480s)
+  tab = open_undrawn_map("Dye")
+  for width in [701, 900, 1000, 1200, 1261, 1280, 1920] {
+    tab.resize(width, 700)
+    tab.click("Dye")
+    map = tab.bounding_box(css(".chart"))
+    tab.click("Canoe")
+    expect tab.bounding_box(css(".chart")) == map
+  }
+}
+
 test "holding costs no Redo, outlasts a new name and other tools, and is never kept" {
   set_time_limit(900s)
   tab = open_undrawn_map("Land")
