@@ -19,65 +19,69 @@ To run it:
 
 ## Its rules
 
+Each rule says which part of it is proved. Three gaps are shared by them all:
+
+- The proofs stop short of the picture. That the page and the chart draw the coast and the lines that they're given, and print the right days and miles, is only tested.
+- The proofs are about one tab. Another tab's change can close any harbor, even one that this tab's voyage uses, and so can Undo or Redo of that change.
+- The proofs say nothing of a call that panics. One rule is checked at run time, and would panic: that a map which is opened, or brought back by Undo or Redo, has enough sea. It's tested that each ready-made map has, and that a map in the browser's storage without it is refused.
+
 **The ocean's total water never changes.** This is proved for every way of changing the water, including redrawing the coast. It's also proved that no cell holds less than nothing, and that land holds none. (water.stet)
 
 **No water crosses land.** (water.stet, ocean.stet, world.stet, hand.stet, rafts.stet)
 
-- It's proved that as time goes by, any part of the world that the drawn land walls off keeps exactly the water that it had, and that the current through any side that touches land is zero. Of the mapmaker's orders, only one that changes the coast or opens a map can share the water out again, and that does move water across land, since painting isn't flow.
-- It's proved that the coast in the drawing is always the one that holds the water, through painting, undo, redo and opening a map, and that each of her orders that changes it tells the GPU so. That a stroke or an undo gives the right coast, and that the GPU then paints it, down to a strait or a rock of one cell, are only tested.
-- It's proved that a drifting raft never goes onto land, or into a sea that land walls off from its own, even by a wall whose cells meet only at their corners.
-- These are only tested: that water and rafts do move as the currents say, that a raft slides round a cape and doesn't stick on it or go over it, that it's launched on its harbor's side of the land, and that dye doesn't cross land. Dye is tested against upright, level and slanting walls one cell thick, in short and long frames.
+- It's proved that as time goes by, any sea that land walls off keeps exactly the water that it had, and that no current runs into land or out of it.
+- Changing the coast or opening a map shares the water out again, even across land, since painting isn't flow. It's proved that nothing else that the mapmaker does can.
+- It's proved that the map's coast is always the one that holds the water, through painting, Undo, Redo and opening a map, and that each change to it is flagged for redrawing. That a stroke or an Undo gives the right coast is only tested.
+- It's proved that a drifting raft never goes onto land or through a wall of it, even a wall whose cells meet only at their corners.
+- These are only tested: that water and rafts do move as the currents say, that a raft slides round a cape and doesn't stick on it or go over it, that it's launched on its harbor's side of the land, and that dye doesn't cross land.
 
 **The spin deflects flow in opposite directions in the two hemispheres.** (spin.stet, currents.stet, currents_proof.stet)
 
-- It's proved that the deflection is to the right of the flow in the north and to its left in the south, that a backward spin swaps them, and that there's none on the equator or without spin. That covers any flow from an inch or two an hour to a cell an hour, which is well over the ocean's limit.
-- It's proved that speeding the water up adds just the wind's push, the slope's pull and the deflection for that latitude, at every open side. So where the sea is level and calm, a current that runs due north, south, east or west, at anything from a foot an hour to the ocean's limit, is proved to turn its hemisphere's way, in every row and at every spin.
-- That the turn survives the rest of the hour's step, and that the ocean is given the spin that's chosen, are only tested. The tests look at every row, under four winds, at five spins and with none.
+- It's proved that the deflection is to the right of the flow in the north and to its left in the south, that a backward spin swaps them, and that there's none on the equator or without spin. That covers any flow from an inch or two an hour to well over the ocean's top speed.
+- It's proved that where the sea is level and calm, a current that runs due north, south, east or west is turned its hemisphere's way, in every row and at every spin. That covers any current from a foot an hour to the top speed.
+- That the turn survives the rest of the hour's step, and that the ocean is given the spin that's chosen, are only tested.
 
 **A suggested passage never uses a current stronger than the canoe can overcome.** (canoe/, world.stet, draw/overlay.stet)
 
-- It's proved that every cell that a passage touches, held or not, is sea, and that the water is slower than the canoe at its middle, on its four sides and at its four corners, even where that current would help. That the flows at the sides and corners are worked out right, and that no water between those nine places is faster, are only tested.
-- A plan takes a moment to make while the ocean moves on, so it's checked again on every frame. It's proved that the marks for a plan are only ever made when it's safe on the ocean's present coast and currents, at the chosen speed, and that the check keeps a plan that can still be paddled.
-- That the line which is drawn keeps to the passage's cells is only tested.
+- It's proved that a passage, held or not, is only ever drawn while it's safe on the present coast, in the present currents and at the chosen speed. The page checks it on every frame, and it's proved that the check doesn't withdraw one that can still be paddled.
+- Safe means that every cell that it touches is sea, with water slower than the canoe at its middle, sides and corners, even where that current would help. That the flows at the sides and corners are worked out right, and that no water between those places is faster, are only tested.
 
-**The passage is the quickest, unless its route is held.** (canoe/, world.stet)
+**The passage is the quickest, unless its route is held.** This is proved for the moment when it was planned, between the landings that were chosen. (canoe/, world.stet)
 
-- It's proved that the plan, which is what's shown while the switch is off, runs out from a landing of the voyage's first harbor to one of its second, and home between the same two. They're landings on the coast that it was planned for.
-- It's proved that a new plan says "No passage" only when no pair of the landings that were found has one, either way, and that no such pair with fewer steps than the plan's has one. It's proved that the harbor is always among them, and that land walls none off from it. That they're just the landings that the rules below give, with the right steps, and how a tie is broken, are only tested, against a slow model.
-- It's proved that the search always ends, that it finds a passage whenever there's one, and that no other takes fewer minutes. That's among the passages made of allowed legs, in the currents and at the speed that it was planned for. Every plan has such passages, with each leg's own time.
-- A leg goes in one of sixteen directions. It's proved to be allowed exactly when the rectangle round it is sea that's no faster than nine tenths of the canoe's speed, to the hundredth of a knot.
+- A passage is made of short legs, each in one of sixteen directions. It's proved that a leg is allowed exactly when the rectangle round it is sea that's no faster than nine tenths of the canoe's speed.
+- It's proved that the search always ends, that it finds a passage of allowed legs whenever there's one, and that no other such passage is quicker.
 - It's proved that an allowed leg's time is right to within half a minute plus one percent, for a canoe that holds its line in the mean of the currents at the leg's two ends.
-- It's proved that the world asks for a new plan, from its present coast and currents, until it has one for the present coast, harbors and speed that was asked for within the same three days. Meanwhile the old plan stands if it's safe, with its old times and landings, and so does "No passage".
-- It's proved that pouring dye or picking a harbor never closes one that the voyage uses.
-- That a click picks the right harbor, that the navigator answers the world's question, and that the page prints the right days and miles are only tested.
+- It's proved that the page asks for a new plan when the coast, the voyage's harbors or the speed change, and once in every three days of the ocean's time. That it gets one is only tested.
+- **Nothing is proved of how good a plan still is in the present currents,** except that it's safe. Its lines, days and landings, or its "No passage", can be three days old, even while paused, and can then be far from the best. REVIEWS.md has cases.
+- It's proved that the passage runs from a landing of the first harbor to one of the second, and home between the same two. Among the landings that were found, no pair with fewer steps has a passage, and "No passage" means that no pair has one.
+- It's proved that the harbor itself is always among those landings, and that land walls none off from it. That they're just the ones that the rules under Landings give, with the right steps, and how a tie is broken, are only tested.
+- It's proved that pouring dye or picking a harbor never closes one that the voyage uses. That a click picks the right harbor is only tested.
 
 **A held route never shifts to another line, and its days are those of the lines that are drawn.** (canoe/route.stet, canoe/voyage.stet, world.stet, hand.stet, print/snapshot.stet)
 
-- It's proved that only the switch starts to hold a route, that it's the one that was shown, and that no order, new plan or passing of time changes its lines or landings.
-- It's proved that the page and the chart are given just those lines, with each leg's time on the ocean's present currents at the chosen speed. They're given none only if land, or water within a hundredth of a knot of the canoe's speed or swifter, is in the rectangle round one of its legs.
-- It's proved that no route is held once either of its harbors has moved or closed, or she has opened a map. While its harbors stay put, nothing else lets it go but the switch, another voyage, and Undo or Redo of an opening.
-- It's proved that the switch changes neither the map, nor Undo and Redo, nor the plan, and that the plan's route is the one that's shown while it's off.
-- These are only tested: that a step of Undo is told apart from an opening, that another tab's new map is told apart from its change to this one, that a leg's time is right in a current over nine tenths of the canoe's speed, that no file keeps the hold, and that the page and the chart draw and print what they're given.
+- It's proved that only the switch starts to hold a route, that it's the one that was shown, and that nothing changes its lines or landings while it's held.
+- It's proved that the page and the chart are given just those lines, timed in the present currents at the chosen speed. They're given none only if the rectangle round one of its legs has land, or water within a hundredth of a knot of the canoe's speed or swifter.
+- It's proved that the route is let go when either of its harbors moves or closes, or she opens a map. Nothing else lets it go but the switch, another voyage, and Undo or Redo of opening a map.
+- It's proved that the switch changes neither the map, nor Undo and Redo, nor the planned passage, which is what's shown while it's off.
+- These are only tested: that Undo knows which of its steps opened a map, that another tab's new map is told apart from its change to this one, that a leg's time is right in a current over nine tenths of the canoe's speed, and that no file keeps the hold.
 
-**Undoing or redoing a stroke never closes a voyage's harbor that still has its shore.** It's proved that such a harbor stays open, and that the voyage keeps its two ends. That a stroke is told apart from the opening of a map, and what becomes of the other harbors, are only tested. (world.stet, harbors.stet)
+**Undoing or redoing a stroke never closes a voyage's harbor that still has its shore.** For a stroke that was made in this tab, it's proved that such a harbor stays open, and that the voyage keeps its two ends. That a stroke is told apart from the opening of a map, and what becomes of the other harbors, are only tested. (world.stet, harbors.stet)
 
 **Every map that she saves opens again as exactly that map, and no file crashes the page.** (map_file.stet, flaws.stet, saved_map.stet)
 
 - It's proved that any map which the rules under Map files allow is read back from its file exactly, if that's within the limit on size. Only the harbors' inner ids are new.
-- It's proved that reading a file never panics, whatever it holds, and that one which is accepted holds a map that those rules allow.
-- These are only tested: that the page's tools make only maps that are allowed, that the largest is far under the limit, that the file is given the world's own voyage and speed, that each refusal gives the right reason and changes nothing, and that the wildest allowed maps run.
+- It's proved that reading a file never panics, whatever it holds, and that one which is accepted holds a map that those rules allow. Which names they allow is only tested.
+- These are only tested too: that the page's tools make only maps that are allowed, that the largest is far under the limit, that the file is given the present voyage and speed, that each refusal gives the right reason and changes nothing, and that the wildest allowed maps run.
 
 **On the chart, no current or passage crosses land, and no passage uses a current stronger than the canoe can overcome.** (print/)
 
 - It's proved that no arrow's line touches a cell of land, or a cell whose middle is under 0.1 knots, and that every cell of 1 knot or more has an arrow's line within 4 cells.
-- It's proved that the chart's passages are planned, or reckoned if they're held, on the ocean's present coast and currents, for the voyage's harbors at the chosen speed, and that they're safe there in the same way as the page's.
-- These are only tested, mostly by reading the picture back: that the file has those very lines, that they keep off the smoothed coast, that arrows follow the flow with the right weight and color, and all the rest of what's printed.
+- It's proved that any passage on the chart is for the voyage's harbors, and is safe on the present coast, in the present currents and at the chosen speed.
+- These are only tested, mostly by reading the picture back: that a voyage which isn't held is shown with its quickest passages, that the lines keep off the smoothed coast, and that arrows follow the flow with the right weight and color.
 
-**The currents start to settle anew only when they should.** It's proved that an order restarts the count if it opens a map or changes the coast, winds or spin, and that no other does. That the count is 180 days, and that the page and the chart say so, are only tested. (hand.stet)
+**The currents start to settle anew only when they should.** It's proved that opening a map, or changing the coast, winds or spin, restarts the count of days, and that nothing else that she does can. That the count is 180 days, and that the page and the chart say so, are only tested. (hand.stet)
 
-Everything else is only tested: the loops and their western currents, heat, names, the rest of harbors and undo, what the browser keeps, touch, the keyboard, and what the page draws. The page's tests look in the picture for land, ice, warm and cold currents, foam, dye, rafts, wind arrows, both passages, a landing, the canoe, striped water and the globe.
-
-The proofs say nothing of a call that panics. One rule is checked at run time, and would panic: that a map which is opened, or brought back by undo or redo, has enough sea. It's tested that each ready-made map has, and that a map in the browser's storage without it is refused.
+Everything else is only tested: the loops and their western currents, heat, names, the rest of harbors and Undo, what the browser keeps, touch and the keyboard.
 
 ## Landings
 
