@@ -47,3 +47,54 @@ README.md allows the first three, at least in part, but each can lose her work w
 - Without the page: a click on every coastal cell of Twin seas, Great basin and Archipelago with only their first harbors, and 1,000 days of opposed gales at four spins.
 
 A real GPU and other browsers weren't tried.
+
+## 2027-01-09, second review, at c02670d
+
+This one looked where the first didn't. Each case was seen on the built page, in Chromium with a software GPU. Twin seas is the map of a first visit, and the brush is at its first size.
+
+### Bugs, worst first
+
+**1. A slow stroke of land can sweep a harbor hundreds of miles from its island.**
+
+On Twin seas, with Land, drag straight across an island. Do it slowly, at half a cell (about two pixels) for each move of the pointer. Then undo it, and make the same stroke in one move.
+
+| Stroke | Harbor | In one move, it goes to | Slowly, it goes to |
+|-|-|-|-|
+| (49, 52) to (49, 4) | Avanui, at (49, 38) | (46, 38) | **(45, 1)**, beside the polar ice, 740 miles away |
+| (89, 73) to (33, 73) | Morilei, at (75, 73) | (72, 69) | **(29, 74)**, 920 miles away |
+
+The quick strokes are right. There's shore within five cells of where each harbor stood, and a place that she named shouldn't depend on how fast her hand moved. The voyage goes with the harbor, so after the first stroke Avanui to Korimoa is 49.2 days out in place of 34.0. No tool moves a harbor back, short of undoing the stroke. Most strokes don't do this, and those that were found ran due north or due west.
+
+**2. The Rename dialog can put her title on another map, and drop the names that she typed.** This is small.
+
+Press Rename, and type "Sea of Glass" for the title and "Home" for the first harbor. Leave the dialog open, and open Great basin in a second tab. Come back, and press "Use these names".
+
+The dialog still lists her own harbors, so the names should go to her map, or she should be told that it has been replaced. It closes without a word. Great basin is now "Sea of Glass", no harbor is "Home", and her own map has neither name when Undo brings it back.
+
+**3. A drag of Spin that's cut short on a phone isn't kept.** This is small too.
+
+Drag Spin by touch from 100% to −200%, and have the touch canceled, as a call would. Wait ten seconds, and reload.
+
+README.md says that the spin is kept between visits, and that a drag of it is a step to undo. A stroke that's cut short in this way is kept. Here the page shows −200% and runs on, but Undo stays disabled, and after the reload it's 100%.
+
+### For the owner to decide
+
+README.md allows each of these but the last, which it doesn't mention.
+
+- **A dab of land can shut a harbor in a puddle that she can't see.** On Twin seas, pick Avanui to Morilei, and click Land at (77, 76). Morilei stays in a pond of two cells, which its dot hides, so it seems to be on the open coast. It's "No passage" even at 6 knots, and its raft drifts "0 miles in 31 days". A click on the same island at (71, 72) gives a passage. Land at (33, 43) does the same to Sulatai. A click on land passes over ponds, but a harbor is left in one.
+- **The page can say "No passage" just after it has shown one.** This is the tenth of its speed that a plan keeps in hand. On Twin seas, pick Avanui to Telaki at 1.5 knots, hold it on day 250, and pause on day 260. It takes 112.6 days out and 106.4 home. Turn the switch off, and the page and the chart both say "No passage", so it can't be held again. Likewise, a route that's held on day 90 takes 73.1 and 69.0 on day 100, when the chart's "quickest" takes 79.0 and 78.0.
+- **One click and a reload lose her map for good.** Retitle the map, press Blank ocean, which is next to Undo, and reload. Her map is gone, and nothing asked or warned her.
+- **Undo of an opening doesn't give her ocean back.** On day 260 of Twin seas, open Great basin and undo it. Her coast is back, but on day 17, with no voyage, and with Great basin's water and its raft "from Ronane", a harbor that her map doesn't have.
+- **A click outside the Rename dialog throws away all that she typed,** which may be 15 names.
+
+### Also tried, with nothing wrong
+
+- Leaving the page and coming Back after another tab had changed the map.
+- Shortcuts after a click on the map, from a disabled Undo, inside the dialog and in the middle of a drag of Spin.
+- Strokes that run off the map's edges and back, and each tool's hint in ten windows from 320 to 2,560 pixels wide.
+- Forty files with 14 crowded harbors. No name overlapped another, left the map or hid a dot.
+- A painted map with a slanting wall, a lake and a canal across the edge: its dye, rafts, passages, chart and file, with Cyrillic and Arabic names.
+- Memory over 450 days, 120 openings and 60 undone strokes, which leveled off.
+- Without the page: every pair of harbors on three ready-made maps on day 300, from 1 to 3 knots. A faster canoe never took longer.
+
+A real GPU, a real phone and other browsers weren't tried.
