@@ -52,10 +52,15 @@ Each rule says which part of it is proved. Three gaps are shared by them all:
 - It's proved that the search always ends, that it finds a passage of allowed legs whenever there's one, and that no other such passage is quicker.
 - It's proved that an allowed leg's time is right to within half a minute plus one percent, for a canoe that holds its line in the mean of the currents at the leg's two ends.
 - It's proved that the page asks for a new plan when the coast, the voyage's harbors or the speed change, and once in every three days of the ocean's time. That it gets one is only tested.
-- **Nothing is proved of how good a plan still is in the present currents,** except that it's safe. Its lines, days and landings, or its "No passage", can be three days old, even while paused, and can then be far from the best. REVIEWS.md has cases.
+- **While it's playing, nothing is proved of how good a plan still is in the present currents,** except that it's safe. Its lines, days and landings, or its "No passage", can be three days old, and can then be far from the best.
 - It's proved that the passage runs from a landing of the first harbor to one of the second, and home between the same two. Among the landings that were found, no pair with fewer steps has a passage, and "No passage" means that no pair has one.
 - It's proved that the harbor itself is always among those landings, and that land walls none off from it. That they're just the ones that the rules under Landings give, with the right steps, and how a tie is broken, are only tested.
 - It's proved that pouring dye or picking a harbor never closes one that the voyage uses. That a click picks the right harbor is only tested.
+
+**Once a paused page has made its plan, it gives the same passages, landings and days as its chart.** (world.stet, hand.stet, canoe/voyage.stet, print/snapshot.stet)
+
+- It's proved that while it's paused, the page goes on asking until its plan is for the same harbors, speed, coast and hour as the chart's, and that the currents never change without a new hour or coast to show for it.
+- That the planner is told of the pause, and that the two then give the same answer, are only tested.
 
 **A held route never shifts to another line, and its days are those of the lines that are drawn.** (canoe/route.stet, canoe/voyage.stet, world.stet, hand.stet, print/snapshot.stet)
 
@@ -135,7 +140,7 @@ Everything else is only tested: the loops and their western currents, heat, name
 - An arrow is **red** where the water is at least 1.5 °C warmer than the mean of the sea at its latitude, **blue** and dashed where it's at least 1.5 °C colder, and otherwise gray. In gray print, a warm arrow is the dark one with a solid head.
 - An arrow ends where its weight or color would change. A short one that's added so as not to miss a swift cell goes by that cell.
 - No arrow's line crosses land, or water under 0.1 knots. Every cell of 1 knot or more has an arrow within 4 cells.
-- A voyage that isn't held is planned afresh for the chart's own currents, so its days may differ a little from the page's. A voyage that has no goal yet isn't shown.
+- A voyage that isn't held is planned afresh for the chart's own currents, so it may differ from the page's while that's playing. A voyage that has no goal yet isn't shown.
 - The currents are "still settling", on the chart and the page, until day 180 of a new ocean, and for 180 days after its coast, winds or spin change, even by Undo or from another tab.
 - On the chart and the page, a harbor's name goes on whichever of eight sides is clear of the map's edge, the passages and the other names, if one is.
 
@@ -144,7 +149,7 @@ Everything else is only tested: the loops and their western currents, heat, name
 - A third of the world has to stay sea, to hold the water.
 - Painting redraws the world and isn't flow, so lakes rise and sink with the sea, even those that a stroke doesn't touch.
 - The canoe keeps a tenth of its speed in hand, and avoids swifter water even where it would help.
-- Old times, or "No passage", may stand while a new plan is made, which takes a third of a second or so.
+- Old times, or "No passage", may stand while a new plan is made, which takes a third of a second or so. Pausing asks for one, and a held route stays held.
 - A click on land gives the nearest shore that isn't a pond's, where a pond has fewer than 60 cells. There are at most 14 harbors, and another closes the oldest that the voyage doesn't use.
 - The browser keeps one map, without its voyage or paddling speed. Opening another replaces it, and Undo brings it back only until the page is closed or reloaded.
 - All of a browser's tabs share one map. A change that comes from another tab is a step to undo.

@@ -28,6 +28,10 @@ pub fn Hand.obey(edit self, order: Order, settings: Settings, edit world: World)
   claim world.coast_version > old world.coast_version
     or world.drawing.coast == old world.drawing.coast
 
+  // A plan tells by the version whether she has changed the currents.
+  claim world.coast_version > old world.coast_version
+    or (world.hours == old world.hours and identical(world.survey, old world.survey))
+
   // Only a new coast or a new map shares the water out again.
   claim if world.drawing.coast == old world.drawing.coast
       and order is not :open(_, _) | :open_file(_, _) {

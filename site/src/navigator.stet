@@ -6,10 +6,11 @@ import ./world { World }
 
 var finished: Plan? = none
 
-pub fn keep_plan_fresh(edit world: World, paddling: Paddling) {
+pub fn keep_plan_fresh(edit world: World, paddling: Paddling, is_paused: Bool) {
   claim world.has_right_plan() and world.has_safe_plan(paddling) and world.shows_its_hold(paddling)
 
-  (chart, question) = world.review_voyage(paddling, @finished.take()) else return
+  (chart, question) =
+    world.review_voyage(paddling, @finished.take(), is_paused: is_paused) else return
   start_planning(chart, question)
 }
 

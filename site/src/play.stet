@@ -70,7 +70,7 @@ fn run_until_gpu_is_lost(edit world: World, canvas: HTMLCanvasElement) {
     follow_orders(edit hand, settings, edit world, edit kept)
     hours = F32(seconds) * settings.pace.hours_per_second
     world.advance(hours)
-    navigator.keep_plan_fresh(edit world, settings.paddling)
+    navigator.keep_plan_fresh(edit world, settings.paddling, is_paused: settings.pace == :paused)
     for download in controls.take_downloads() {
       downloads.offer(download, world, settings.paddling)
     }

@@ -112,6 +112,10 @@ pub fn World.advance(edit self, hours: F32) {
   claim @voyage.hold == old @voyage.hold
   claim is_held_by_land(@drawing.coast, old @its_water(), @its_water())
 
+  // A plan tells by the hour whether the currents have changed.
+  claim @coast_version == old @coast_version
+  claim @hours > old @hours or (@hours == old @hours and identical(@survey, old @survey))
+
   // Each raft is afloat, and in the same sea as it was.
   claim every raft in @rafts {
     @drawing.coast[cell_under(raft.at)] and any before in old @rafts {
@@ -192,7 +196,12 @@ pub fn World.hold_route(edit self, is_on: Bool) {
 
 // Checks the voyage's plan against the sea as it is now. If a new plan is due, this returns what to
 // make it from.
-pub fn World.review_voyage(edit self, paddling: Paddling, take fresh: Plan?) -> (Chart, Question)? {
+pub fn World.review_voyage(
+  edit self,
+  paddling: Paddling,
+  take fresh: Plan?,
+  is_paused: Bool = false,
+) -> (Chart, Question)? {
   claim @has_right_plan() and @has_safe_plan(paddling) and @shows_its_hold(paddling)
   claim @voyage.hold?.route == (old @voyage).hold?.route
   claim identical(@drawing, old @drawing) and identical(@ocean, old @ocean)
@@ -200,18 +209,22 @@ pub fn World.review_voyage(edit self, paddling: Paddling, take fresh: Plan?) -> 
     identical(chart, @present_chart(paddling))
       and question.paddling == paddling
       and @voyage.is_asked_by(question, @drawing.harbors)
+      and (question.coast_version, question.hour) == (@coast_version, @hours)
   }
 
-  // It goes on asking until the plan is for the present coast, speed and watch.
+  // It goes on asking until the plan is for the present coast and speed, and for these three days.
+  // While it's paused, the plan has to be for this very hour, as the chart's is.
   claim if result is none {
-    @voyage.plan?.question == @voyage.question(@drawing.harbors, paddling, @coast_version, @hours)
+    hour = @voyage.plan?.question.hour else @hours
+    @voyage.plan?.question == @voyage.question(@drawing.harbors, paddling, @coast_version, hour)
+      and if is_paused { hour == @hours } else { hour / (3 * 24) == @hours / (3 * 24) }
   }
 
   @voyage.follow_harbors(@drawing.harbors)
   chart = Chart { currents: @survey.currents, coast: @drawing.coast, paddling }
   question = @voyage.question(@drawing.harbors, paddling, @coast_version, @hours)
   @voyage.review(chart, question, fresh)
-  if question == @voyage.plan?.question { return none }
+  if @voyage.is_planned_for(try question, is_paused) { return none }
   (chart, try question)
 }
 

@@ -5,6 +5,8 @@ import ./canoe/route { Route }
 import ./canoe/search
 import ./grid { Cell, cell_at, cell_count, east_of, west_of }
 import ./places { middle_of }
+import ./print/snapshot { Snapshot }
+import ./report { days }
 
 fn dab(x: F32, y: F32, radius: F32) -> Stroke {
   Stroke { start: vec2(x, y), span: vec2(0, 0), radius }
@@ -113,9 +115,9 @@ test "the water follows the coast through any painting, opening, undo and redo" 
 }
 
 // Does the navigator's job at once.
-fn World.planned(edit self, paddling: Paddling) -> Plan? {
-  if @review_voyage(paddling, none) is some((chart, question)) {
-    expect @review_voyage(paddling, Plan(chart, question)) is none
+fn World.planned(edit self, paddling: Paddling, is_paused: Bool = false) -> Plan? {
+  if @review_voyage(paddling, none, is_paused: is_paused) is some((chart, question)) {
+    expect @review_voyage(paddling, Plan(chart, question), is_paused: is_paused) is none
   }
 
   @voyage.plan
@@ -189,6 +191,39 @@ pub fn on_day_300(page: atlas.Page) -> World {
   var world = World(from_atlas(page))
   run_to_day(edit world, 300)
   world
+}
+
+// Plays up to a day, and pauses at each of its hours. The page and the chart have to agree.
+fn routes_on_day(edit world: World, day: Int, paddling: Paddling) -> List<Route?> {
+  run_to_day(edit world, day)
+  var routes = List<Route?>()
+  for _ in 0..24 {
+    expect world.planned(paddling, is_paused: true) is not none
+    expect world.voyage.route() == Snapshot.of(world, paddling).route()
+    routes.push(world.voyage.route())
+    world.advance(1)
+  }
+
+  routes
+}
+
+fn span_of_days(passages: [Passage]) -> Text {
+  all = passages.map(days)
+  "{all.min() else ""} to {all.max() else ""}"
+}
+
+test "a page that's paused at any hour has the passages of that hour, as its chart does" {
+  set_time_limit(900s)
+  var world = World(from_atlas(:archipelago))
+  expect routes_on_day(edit world, 74, 100).all(route => route is none)
+  for (day, paddling, out, home) in [
+    (125, Paddling(200), "29.9 to 30.2", "22.0 to 22.2"),  // It's 22.1 at most until the last hour.
+    (152, Paddling(150), "48.2 to 48.3", "36.3 to 36.9"),
+  ] {
+    routes = routes_on_day(edit world, day, paddling).map(it => it else panic("there's no passage"))
+    expect span_of_days(routes.map(route => route.out)) == out
+    expect span_of_days(routes.map(route => route.home)) == home
+  }
 }
 
 test "the Archipelago's opening voyage has a passage once its first harbor is too swift" {

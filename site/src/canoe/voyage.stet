@@ -47,9 +47,7 @@ pub fn Voyage.question(
   hours: Int,
 ) -> Question? {
   claim if result is some(asked) { @is_asked_by(asked, harbors) and asked.paddling == paddling }
-  claim if result is some(asked) {
-    asked.coast_version == coast_version and asked.watch == hours / (3 * 24)
-  }
+  claim if result is some(asked) { asked.coast_version == coast_version and asked.hour == hours }
 
   claim (result is not none)
     == (@from is some(from)
@@ -58,13 +56,15 @@ pub fn Voyage.question(
       and harbors.all.any(harbor => harbor.id == to))
 
   (from, to) = (try harbors.get(try @from), try harbors.get(try @to))
-  Question {
-    start: from.cell,
-    goal: to.cell,
-    paddling,
-    coast_version,
-    watch: hours / hours_between_plans,
-  }
+  Question { start: from.cell, goal: to.cell, paddling, coast_version, hour: hours }
+}
+
+// While time goes by, a plan will do for a few days. Once it's paused, only this hour's will.
+pub fn Voyage.is_planned_for(self, question: Question, is_paused: Bool) -> Bool {
+  asked = @plan?.question else return false
+  hours = if is_paused { 1 } else { hours_between_plans }
+  Question { ..asked, hour: question.hour } == question
+    and asked.hour / hours == question.hour / hours
 }
 
 // Takes up a plan that has just been made, if there's one, and drops any that's no longer good.

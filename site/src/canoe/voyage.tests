@@ -16,6 +16,10 @@ fn still_sea() -> Chart {
 
 fn Voyage.asked(self, hours: Int = 0) -> Question? { @question(harbors(), 200, 0, hours) }
 
+fn Voyage.is_planned_at(self, hours: Int, is_paused: Bool) -> Bool {
+  @is_planned_for(@asked(hours: hours) else panic("it has a goal"), is_paused)
+}
+
 fn Voyage.is_unplanned(self, from: Int?, to: Int?) -> Bool {
   @from == from and @to == to and @plan is none and @progress == 0
 }
@@ -40,10 +44,15 @@ test "two harbors make a voyage, and a third begins another" {
 
 test "a new plan is wanted every three days, and the old one stands meanwhile" {
   var voyage = planned()
-  expect voyage.asked(hours: 71) == voyage.plan?.question
-  expect voyage.asked(hours: 72) != voyage.plan?.question
+  expect voyage.is_planned_at(71, is_paused: false)
+  expect not voyage.is_planned_at(72, is_paused: false)
   voyage.review(still_sea(), voyage.asked(hours: 72), none)
   expect voyage.plan is not none
+}
+
+test "while it's paused, a new plan is wanted unless there's one for this very hour" {
+  expect planned().is_planned_at(0, is_paused: true)
+  expect not planned().is_planned_at(1, is_paused: true)
 }
 
 test "a plan is withdrawn when land or a swift current comes across it" {

@@ -17,6 +17,8 @@ pub fn Snapshot.of(world: World, paddling: Paddling) -> Snapshot {
   claim if result.trip is some(trip) {
     trip.question.paddling == paddling
       and world.voyage.is_asked_by(trip.question, world.drawing.harbors)
+      and trip.question
+        == world.voyage.question(world.drawing.harbors, paddling, world.coast_version, world.hours)
   }
 
   claim result.trip?.held == world.voyage.hold?.route
@@ -61,7 +63,7 @@ pub fn Snapshot.route(self) -> Route? {
   Route.of(try @plan())
 }
 
-// The page's plan may be three days old, so the chart makes its own.
+// While it's playing, the page's plan may be three days old, so the chart makes its own.
 fn Snapshot.plan(self) -> Plan? {
   claim result?.question == @trip?.question
 
