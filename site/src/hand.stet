@@ -48,6 +48,14 @@ pub fn Hand.obey(edit self, order: Order, settings: Settings, edit world: World)
       or identical(world.drawing.driving(), old world.drawing.driving())
   }
 
+  // However long a stroke goes on, no harbor gets 9 cells from where it was when that began.
+  claim if order is :press(_) { @drag is some(drag) and identical(drag.before, old world.drawing) }
+  claim if order is :move(_) { identical(@drag, old @drag) } else { order is :press(_) or @drag is none }
+  claim if order is :press(_) | :move(_) {
+    world.drawing.harbors == old world.drawing.harbors
+      or (@drag is some(drag) and world.drawing.harbors.are_near(drag.before.harbors))
+  }
+
   // A held route never shifts. Only the switch starts to hold one, and that's the one that's shown.
   claim if world.voyage.hold is some(hold) {
     if old world.voyage.hold is none {

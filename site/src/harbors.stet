@@ -147,6 +147,15 @@ fn Harbors.close_down_to(edit self, most: Int, in_use: [Int?]) {
   }
 }
 
+// Each harbor is one of the earlier ones, and is under 9 cells from where it was.
+pub spec fn Harbors.are_near(self, earlier: Harbors) -> Bool {
+  every harbor in @all {
+    any was in earlier.all {
+      harbor == was or (harbor.id == was.id and was.distance_to(harbor.cell) < 9)
+    }
+  }
+}
+
 // Moves each harbor that's no longer on the shore to a free place on it, or closes it if the shore
 // is far away. The `settled` harbors are added just where they are, and any other that's in one's
 // cell moves aside if it can.

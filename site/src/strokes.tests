@@ -1,9 +1,13 @@
 // These tests draw strokes by the mapmaker's own orders, and see where they leave her harbors.
+import random
 import shading { Vec2, vec2 }
+import ./atlas
 import ./controls { Order, Settings, Tool }
-import ./grid { Cell, cell_at }
+import ./grid { Cell, cell_at, column_of, row_of, rows }
 import ./hand { Hand }
-import ./world { World, from_atlas }
+import ./harbors { Harbor, is_shore }
+import ./water { Coast, same_sea_as, sea_count }
+import ./world { Drawing, World, from_atlas }
 
 fn at(column: Int, row: Int) -> Vec2 { vec2(F32(column), F32(row)) + 0.5 }
 
@@ -42,4 +46,77 @@ test "a slow stroke to the west doesn't carry a harbor across the sea" {
   var world = World(from_atlas(:twin_seas))
   obey(edit world, :land, stroke(at(89, 73), at(33, 73), each(1, 112)))
   expect cell_of(world, "Morilei") == cell_at(72, 69)
+}
+
+// ## A slow model of where a stroke leaves the harbors
+
+fn is_in_pond(coast: Coast, cell: Cell) -> Bool {
+  coast[cell] and sea_count(same_sea_as(coast, cell)) < 60
+}
+
+// The shores under 9 cells away, with the nearest first.
+fn shores_round(coast: Coast, cell: Cell) -> List<Cell> {
+  var found = List<(Int, Cell)>()
+  for south in -8..=8 {
+    for east in -8..=8 {
+      (row, squared) = (row_of(cell) + south, east * east + south * south)
+      other = cell_at(column_of(cell) + east, row)
+      if squared < 81 and 0 <= row < rows and is_shore(coast, other) {
+        found.push((squared, other))
+      }
+    }
+  }
+
+  found.sorted().map(it => it.1)
+}
+
+fn harbors_after(began: Drawing, coast: Coast) -> List<Harbor> {
+  var left = List<Harbor>()
+  for harbor in began.harbors.all {
+    free = shores_round(coast, harbor.cell)
+      .filter(cell => not (began.harbors.all + left).any(other => other.cell == cell))
+    if is_shore(coast, harbor.cell) {
+      left.push(harbor)
+    } else if free.first_where(
+      it => not is_in_pond(coast, it) or same_sea_as(coast, it)[harbor.cell]
+    ) is some(cell) {
+      left.push(Harbor { ..harbor, cell })
+    }
+  }
+
+  left
+}
+
+fn place_near(place: Vec2, reach: F32, edit rng: random.Rng) -> Vec2 {
+  place + (vec2(F32(rng.float()), F32(rng.float())) - 0.5) * (reach * 2)
+}
+
+// Each stroke wanders round a harbor, and a key may change its tool on the way.
+test "a stroke's harbors and voyage depend only on the map that it began with and the coast that it leaves" {
+  set_time_limit(480s)
+  (page, seed) = each((atlas.Page.twin_seas, 1), (:archipelago, 2), (:great_basin, 3))
+  var world = World(from_atlas(page)), hand = Hand(), rng = random.new(seed)
+  for _ in 0..25 {
+    if world.drawing.harbors.all.size < 3 or world.voyage.to is none { world.open(page, 0) }
+    var place = world.drawing.harbors.all[rng.below(2)].place()
+    world.pour_dye(place_near(place, 6, edit rng))
+    (began, voyage) = (copy world.drawing, world.voyage.harbor_ids())
+    var settings = Settings { tool: :land, brush_radius: 1 + rng.below(9) }
+    for k in 0..=rng.below(20) {
+      if rng.below(5) == 0 {
+        settings.tool = if settings.tool == :land { :sea } else { :land }
+      }
+
+      place = place_near(place, 3, edit rng)
+      hand.obey(if k == 0 { :press(place) } else { :move(place) }, settings, edit world)
+      _ = world.review_voyage(200, none)
+    }
+
+    hand.obey(:release, settings, edit world)
+    _ = world.review_voyage(200, none)
+    left = harbors_after(began, world.drawing.coast)
+    expect world.drawing.harbors.all == left
+    goes_on = voyage.all(id => left.any(harbor => id == harbor.id))
+    expect world.voyage.harbor_ids() == if goes_on { voyage } else { [none, none] }
+  }
 }
