@@ -70,6 +70,8 @@ Each rule says which part of it is proved. Three gaps are shared by them all:
 - It's proved that the switch changes neither the map, nor Undo and Redo, nor the planned passage, which is what's shown while it's off.
 - These are only tested: that Undo knows which of its steps opened a map, that another tab's new map is told apart from its change to this one, that a leg's time is right in a current over nine tenths of the canoe's speed, and that no file keeps the hold.
 
+**No stroke moves a harbor by 9 cells or more, however it's drawn.** It's proved that after every move of a stroke, each harbor is under 9 cells from where it was when the stroke began. That the distance is measured right, and which shore it goes to or whether it closes, are only tested. (hand.stet, world.stet, harbors.stet)
+
 **Undoing or redoing a stroke never closes a voyage's harbor that still has its shore.** For a stroke that was made in this tab, it's proved that such a harbor stays open, and that the voyage keeps its two ends. That a stroke is told apart from the opening of a map, and what becomes of the other harbors, are only tested. (world.stet, harbors.stet)
 
 **Every map that she saves opens again as exactly that map, and no file crashes the page.** (map_file.stet, flaws.stet, saved_map.stet)
@@ -107,6 +109,12 @@ Everything else is only tested: the loops and their western currents, heat, name
 - Turning the switch off gives the quickest passages again. It also turns off when she starts another voyage, when either of its harbors moves or closes, and when another map takes this one's place, even by Undo, Redo or another tab. Only she turns it on again.
 - Another tab's map is known by its harbors' inner ids, which are drawn at random when it's opened. So one time in 60,000, a map with both harbors in the very same cells is taken for a change to this one.
 - Holding is no step to undo, never costs Redo, and works while paused. Neither map files nor the browser keep it, and each tab has its own.
+
+## Harbors and strokes
+
+- Where a stroke of land or sea leaves a harbor depends only on the map as the stroke began and the coast that it leaves. A stroke lasts from the press until she lets go, so several strokes can take a harbor farther than one can.
+- A harbor that loses its shore goes to the nearest free shore under 9 cells away, measured straight between the middles of cells, and closes if there's none. That may be on another island, but it's in a pond only if the harbor's own cell is in that pond. The oldest harbor chooses first, and a tie goes to the north, and then toward the map's west edge.
+- Harbors are shown moving as she draws. The voyage ends only if one of its harbors is still closed when she lets go, but a held route is let go as soon as one moves.
 
 ## Harbors and Undo
 

@@ -49,8 +49,16 @@ pub fn Hand.obey(edit self, order: Order, settings: Settings, edit world: World)
   }
 
   // However long a stroke goes on, no harbor gets 9 cells from where it was when that began.
-  claim if order is :press(_) { @drag is some(drag) and identical(drag.before, old world.drawing) }
-  claim if order is :move(_) { identical(@drag, old @drag) } else { order is :press(_) or @drag is none }
+  claim if order is :press(_) {
+    @drag is some(drag) and identical(drag.before, old world.drawing)
+  }
+
+  claim if order is :move(_) {
+    identical(@drag, old @drag)
+  } else {
+    order is :press(_) or @drag is none
+  }
+
   claim if order is :press(_) | :move(_) {
     world.drawing.harbors == old world.drawing.harbors
       or (@drag is some(drag) and world.drawing.harbors.are_near(drag.before.harbors))
@@ -109,6 +117,11 @@ pub fn Hand.obey(edit self, order: Order, settings: Settings, edit world: World)
   }
 }
 
+// A harbor that a stroke has closed may be open again by the end of it, so the voyage waits.
+pub fn Hand.end_frame(self, edit world: World) {
+  if @drag is none { world.end_lost_voyage() }
+}
+
 fn as_one_step(edit world: World, change: fn(edit World)) {
   before = copy world.drawing
   change(edit world)
@@ -133,8 +146,8 @@ fn Hand.move_to(edit self, place: Vec2, settings: Settings, edit world: World) {
   stroke = Stroke { start, span: place - start, radius: F32(settings.brush_radius) }
   match settings.tool {
     :dye | :canoe => {}
-    :land => world.paint(stroke, is_sea: false)
-    :sea => world.paint(stroke, is_sea: true)
+    :land => world.paint(stroke, is_sea: false, began: drag.before)
+    :sea => world.paint(stroke, is_sea: true, began: drag.before)
     :wind => {
       var winds = copy drag.before.winds
       winds.paint(drag.anchor.y, belt_half_width(settings), (place - drag.anchor) / trade_wind_drag)

@@ -2,6 +2,7 @@ import shading { vec2 }
 import ./atlas
 import ./controls { Tool }
 import ./grid { cell_at }
+import ./harbors { Harbor }
 import ./winds { Winds }
 import ./world { from_atlas }
 
@@ -111,15 +112,15 @@ test "Undo of a map gives the other map's own harbors alone, and so does Redo" {
   expect world.drawing == twin_seas
 }
 
-test "Redo closes a harbor that its stroke had closed, unless the voyage now uses it" {
+test "a harbor whose island is slowly dug away goes to the next one, and again on Redo" {
   var world = World(from_atlas(:blank))
   world.use(:land, [:press(vec2(50, 50)), :release])
   world.use(:land, [:press(vec2(60, 50)), :move(vec2(90, 50)), :release])
   world.use(:dye, [:tap(vec2(58, 50))])
   harbor = copy world.drawing.harbors.all[0]
+  expect harbor.cell == cell_at(57, 49)
 
-  // As the long island is dug away, its harbor retreats along it and closes at the far end.
-  // From where it began, it could have reached the islet instead.
+  // While the long island is being dug away, what's left of it is at first the nearest shore.
   digging = List.filled_by(36, k => Order.move(vec2(F32(60 + k), 50)))
   var hand = Hand()
   for order in [Order.press(vec2(60, 50))] + digging + [:release, :undo] {
@@ -127,10 +128,9 @@ test "Redo closes a harbor that its stroke had closed, unless the voyage now use
   }
 
   expect world.drawing.harbors.all == [harbor]
-  is_used = each(true, false)
-  if is_used { world.pick_harbor(harbor.place()) }
+  if each(true, false) { world.pick_harbor(harbor.place()) }
   world.redo()
-  expect world.drawing.harbors.is_open(harbor.id) == is_used
+  expect world.drawing.harbors.all == [Harbor { ..harbor, cell: cell_at(52, 49) }]
 }
 
 test "a whole drag of the spin is one step to undo, whatever the pointer does over the map" {

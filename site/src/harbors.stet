@@ -79,9 +79,17 @@ fn water_round(coast: Coast, start: Cell) -> List<Cell> {
 }
 
 fn nearest_shore(coast: Coast, place: Vec2, within: F32, taken: [Cell] = []) -> Cell? {
+  claim if result is some(cell) { distance(place, middle_of(cell)) < within }
+
   var nearest: Cell? = none, least = within
   for cell in 0..cell_count {
-    if not is_shore(coast, cell) or distance(place, middle_of(cell)) >= least { continue }
+    invariant if nearest is some(found) {
+      distance(place, middle_of(found)) == least and least < within
+    } else {
+      identical(least, within)
+    }
+
+    if not is_shore(coast, cell) or not distance(place, middle_of(cell)) < least { continue }
     nearby = water_round(coast, cell)
     if not taken.has(cell) and (nearby.size >= least_lake or nearby.has(cell_under(place))) {
       (nearest, least) = (cell, distance(place, middle_of(cell)))
@@ -164,6 +172,8 @@ pub fn Harbors.follow_coast(edit self, coast: Coast, settled: [Harbor] = []) {
   claim every harbor in old @all {
     if is_shore(coast, harbor.cell) { @is_open(harbor.id) }
   }
+
+  claim if settled.is_empty() { @are_near(old self) }
 
   var taken = (settled + @all).map(harbor => harbor.cell), kept: List<Harbor> = settled
   for harbor in @all {

@@ -135,7 +135,11 @@ fn take_a_step(edit world: World, edit rng: random.Rng) {
   (before, is_sea) = (copy world.drawing, rng.below(2) == 0)
   for _ in 0..rng.below(4) {
     (start, end) = (place_in_corner(edit rng), place_in_corner(edit rng))
-    world.paint(Stroke { start, span: end - start, radius: if is_sea { 7 } else { 1.5 } }, is_sea)
+    world.paint(
+      Stroke { start, span: end - start, radius: if is_sea { 7 } else { 1.5 } },
+      is_sea,
+      before,
+    )
   }
 
   if world.drawing == before {
@@ -223,7 +227,7 @@ test "Undo and Redo keep the harbors that they should, among any strokes, clicks
       }
     }
 
-    _ = world.review_voyage(200, none)
+    world.end_lost_voyage()
     expect world.history.can_redo() == (at < visits.size - 1)
     expect SavedMap.of(world.drawing).drawing()?.harbors.all == world.drawing.harbors.all
     file = map_file.write(WholeMap.of(world, 200))
@@ -241,6 +245,15 @@ test "a harbor that a stroke had closed comes back, and the oldest that isn't in
   buried[cell_at(20, 1)] = false
   harbors.return_to(along_the_shore([1, 2, 3], 4), buried, land_before(20), [1, 2])
   expect harbors == along_the_shore([1, 2] + List.filled_by(12, k => 4 + k), 16)
+}
+
+test "Redo closes a harbor that its stroke had closed, unless the voyage now uses it" {
+  var harbors = along_the_shore([30], 31)
+  is_used = each(true, false)
+  harbors.return_to(along_the_shore([], 31), land_before(20), land_before(25), [
+    if is_used { 30 } else { none },
+  ])
+  expect harbors.is_open(30) == is_used
 }
 
 test "a harbor that had made way for another comes back only if there's room" {

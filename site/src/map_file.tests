@@ -105,7 +105,7 @@ test "a file opens as a fresh ocean under its own spin, with its voyage and no d
 
 test "a voyage whose start has just closed isn't saved as one that starts from its goal" {
   var world = World(from_atlas(:twin_seas))
-  world.paint(Stroke { start: vec2(54, 42), span: vec2(0, 0), radius: 25 }, true)
+  world.paint(Stroke { start: vec2(54, 42), span: vec2(0, 0), radius: 25 }, true, world.drawing)
   expect world.drawing.harbors.get(0) is none and WholeMap.of(world, 200).voyage.is_empty()
 }
 

@@ -93,6 +93,7 @@ fn follow_orders(edit hand: Hand, settings: Settings, edit world: World, edit ke
 
   @is_saved_elsewhere = false
   for order in controls.take_orders() { hand.obey(order, settings, edit world) }
+  hand.end_frame(edit world)
   controls.show_spin(world.drawing.spin)
   controls.show_hold(world.voyage.hold is not none)
   if not hand.is_dragging() and world.drawing != kept {

@@ -90,3 +90,23 @@ test "a map that the browser kept before there were titles opens as My ocean, wi
   expect tab.texts(css(".title h2")) == ["My ocean"] and tab.value("Spin") == "100"
   expect tab.texts(css(".harbor")) == ["Korimoa", "Telaki", "Morilei", "Sulatai"]
 }
+
+test "the voyage ends if a stroke closes its harbor, unless that has a shore again by the end" {
+  set_time_limit(480s)
+  tab = open_undrawn_map("Sea")
+  tab.type("Brush", "12")
+  touch(tab, 53, 42)
+  wait(200ms)
+  expect not tab.is_visible("Avanui")
+  is_raised = each(true, false)
+  if is_raised {
+    tab.press("l")
+    tab.type("Brush", "4")
+    slide(tab, 53, 43)
+  }
+
+  tab.finger_up()
+  wait(300ms)
+  expect tab.count(css(".harbor.chosen")) == if is_raised { 2 } else { 0 }
+  expect tab.has_text(css(".news"), "Avanui to Korimoa: ") == is_raised
+}

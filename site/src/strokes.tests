@@ -11,12 +11,12 @@ import ./world { Drawing, World, from_atlas }
 
 fn at(column: Int, row: Int) -> Vec2 { vec2(F32(column), F32(row)) + 0.5 }
 
-// The voyage is reviewed after each order, as it is on each frame.
+// Each order comes in a frame of its own.
 fn obey(edit world: World, tool: Tool, orders: [Order], brush_radius: Int = 4) {
   var hand = Hand()
   for order in orders {
     hand.obey(order, Settings { tool, brush_radius }, edit world)
-    _ = world.review_voyage(200, none)
+    hand.end_frame(edit world)
   }
 }
 
@@ -109,11 +109,11 @@ test "a stroke's harbors and voyage depend only on the map that it began with an
 
       place = place_near(place, 3, edit rng)
       hand.obey(if k == 0 { :press(place) } else { :move(place) }, settings, edit world)
-      _ = world.review_voyage(200, none)
+      hand.end_frame(edit world)
     }
 
     hand.obey(:release, settings, edit world)
-    _ = world.review_voyage(200, none)
+    hand.end_frame(edit world)
     left = harbors_after(began, world.drawing.coast)
     expect world.drawing.harbors.all == left
     goes_on = voyage.all(id => left.any(harbor => id == harbor.id))

@@ -194,6 +194,12 @@ pub fn World.hold_route(edit self, is_on: Bool) {
   if is_on { @voyage.hold_route(@drawing.harbors) } else { @voyage.let_go() }
 }
 
+pub fn World.end_lost_voyage(edit self) {
+  claim @voyage.hold == old @voyage.hold
+
+  @voyage.follow_harbors(@drawing.harbors)
+}
+
 // Checks the voyage's plan against the sea as it is now. If a new plan is due, this returns what to
 // make it from.
 pub fn World.review_voyage(
@@ -220,7 +226,6 @@ pub fn World.review_voyage(
       and if is_paused { hour == @hours } else { hour / (3 * 24) == @hours / (3 * 24) }
   }
 
-  @voyage.follow_harbors(@drawing.harbors)
   chart = Chart { currents: @survey.currents, coast: @drawing.coast, paddling }
   question = @voyage.question(@drawing.harbors, paddling, @coast_version, @hours)
   @voyage.review(chart, question, fresh)
@@ -268,8 +273,11 @@ fn World.start_afresh(edit self, take drawing: Drawing) {
   @rinse()
 }
 
-// A stroke that would leave too little sea does nothing but set `is_sea_full`.
-pub fn World.paint(edit self, stroke: Stroke, is_sea: Bool) {
+// Paints part of a stroke. The harbors follow the coast from where they were when that `began`, so
+// the brush can't push one along. A part that would leave too little sea only sets `is_sea_full`.
+pub fn World.paint(edit self, stroke: Stroke, is_sea: Bool, began: Drawing) {
+  claim @drawing.harbors == old @drawing.harbors or @drawing.harbors.are_near(began.harbors)
+
   var coast: Coast = @drawing.coast
   stroke.paint(edit coast, is_sea)
   if coast == @drawing.coast { return }
@@ -278,7 +286,7 @@ pub fn World.paint(edit self, stroke: Stroke, is_sea: Bool) {
     return
   }
 
-  (@drawing.coast, @stirred_at) = (coast, @hours)
+  (@drawing.coast, @drawing.harbors, @stirred_at) = (coast, began.harbors, @hours)
   @drawing.harbors.follow_coast(coast)
   @voyage.let_go_if_moved(@drawing.harbors)
   @survey = @ocean.survey()

@@ -32,7 +32,7 @@ test "the ocean moves under the drawing's winds, at the spin that's asked for" {
 test "new land stops the water under it, and undo lets it flow again" {
   var world = World(from_atlas(:blank))
   before = copy world.drawing
-  world.paint(dab(50, 46, 5), false)
+  world.paint(dab(50, 46, 5), false, world.drawing)
   world.remember(before)
   world.advance(5)
   expect world.survey.currents.at(vec2(50, 46)) == vec2(0, 0)
@@ -46,7 +46,7 @@ test "new land stops the water under it, and undo lets it flow again" {
 test "a stroke that would leave too little sea is refused" {
   var world = World(from_atlas(:blank))
   before = copy world.drawing
-  world.paint(dab(112, 56, 200), false)
+  world.paint(dab(112, 56, 200), false, world.drawing)
   expect world.is_sea_full and world.drawing == before
 }
 
@@ -69,7 +69,7 @@ test "dye comes from the harbor that's clicked, from a new one on a bare shore, 
   expect world.rafts.map(raft => raft.pigment) == [:rose, :lime, :violet]
   expect world.rafts.all(raft => raft.is_afloat(world.drawing.coast))
 
-  world.paint(dab(80, 50, 4), false)
+  world.paint(dab(80, 50, 4), false, world.drawing)
   world.advance(0)
   expect world.rafts.size == 2
 }
@@ -91,8 +91,8 @@ test "the water follows the coast through any painting, opening, undo and redo" 
     stroke = dab(F32(rng.below(224)), 50, 8)
     before = copy world.drawing
     match change {
-      :raise => world.paint(stroke, false)
-      :dig => world.paint(stroke, true)
+      :raise => world.paint(stroke, false, world.drawing)
+      :dig => world.paint(stroke, true, world.drawing)
       :open => world.open(:uncharted, u16(rng.below(3)))
       :undo => world.undo()
       :redo => world.redo()
@@ -151,7 +151,11 @@ test "land across a passage withdraws it at once, and the next goes round it" {
   legs = stale?.out?.legs else []
   crossed = legs[legs.size / 2].from
   before = copy world.drawing
-  world.paint(Stroke { start: middle_of(crossed), span: vec2(0, 0), radius: 1 }, false)
+  world.paint(
+    Stroke { start: middle_of(crossed), span: vec2(0, 0), radius: 1 },
+    false,
+    world.drawing,
+  )
   world.remember(before)
 
   // It's the same if the old plan has only now come back from the worker.

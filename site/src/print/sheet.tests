@@ -110,7 +110,11 @@ test "Twin seas on day 300 has swift western currents, broad drifts, and its voy
 
   world.rename_harbor(0, "Ys")
   expect not chart_of(world).contains("settling")
-  world.paint(brush.Stroke { start: vec2(200, 90), span: vec2(0, 0), radius: 2 }, false)
+  world.paint(
+    brush.Stroke { start: vec2(200, 90), span: vec2(0, 0), radius: 2 },
+    false,
+    world.drawing,
+  )
   expect words_in(chart_of(world))[1].ends_with(" · The currents are still settling.")
 }
 
@@ -216,7 +220,11 @@ test "a chart keeps a held route's landing, and has no lines or days for one tha
 
   too_slow = chart_of(world, 100)
   line = passage_in(chart, "home")[0]
-  world.paint(brush.Stroke { start: line[line.size / 2], span: vec2(0, 0), radius: 1 }, false)
+  world.paint(
+    brush.Stroke { start: line[line.size / 2], span: vec2(0, 0), radius: 1 },
+    false,
+    world.drawing,
+  )
   for (blocked, speed) in [(too_slow, "1 knot"), (chart_of(world, 400), "4 knots")] {
     expect not group(blocked, "passages").contains("class=")
     expect words_in(group(blocked, "voyage")) == [
