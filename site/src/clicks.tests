@@ -1,0 +1,40 @@
+// These tests click with the Canoe and with Dye, and see which harbors that gives and closes.
+import shading { vec2 }
+import ./controls { Settings, Tool }
+import ./grid { Cell, cell_at }
+import ./hand { Hand }
+import ./world { World, from_atlas, shown }
+
+fn click(edit world: World, tool: Tool, cells: [(Int, Int)], brush_radius: Int = 4) {
+  var hand = Hand()
+  for (column, row) in cells {
+    hand.obey(
+      :press(vec2(F32(column), F32(row)) + 0.5),
+      Settings { tool, brush_radius },
+      edit world,
+    )
+    hand.obey(:release, Settings { tool, brush_radius }, edit world)
+  }
+}
+
+fn cells_of(world: World) -> List<Cell> { world.drawing.harbors.all.map(harbor => harbor.cell) }
+
+test "an islet and the island across its strait each get a harbor" {
+  set_time_limit(240s)
+  var world = World(from_atlas(:twin_seas))
+  click(edit world, :canoe, [(82, 66), (79, 68)])
+  expect cells_of(world)[6..] == [cell_at(81, 66), cell_at(80, 68)]
+  expect world.voyage.harbor_ids() == [6, 7] and shown(edit world) is not none
+
+  click(edit world, :canoe, [(82, 66)])
+  expect world.voyage.from == 6 and world.drawing.harbors.get(6)?.name == "Harune"
+  expect cells_of(world).size == 8
+}
+
+test "a click on the water by each of two islets gives that islet's own harbor" {
+  set_time_limit(240s)
+  var world = World(from_atlas(:blank))
+  click(edit world, :land, [(50, 50), (55, 50)], brush_radius: 1)
+  click(edit world, :canoe, [(51, 50), (54, 50)])
+  expect cells_of(world) == [cell_at(51, 50), cell_at(54, 50)] and shown(edit world) is not none
+}
