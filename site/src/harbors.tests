@@ -2,7 +2,7 @@ import random
 import shading { vec2 }
 import ./atlas
 import ./brush { Stroke }
-import ./grid { cell_at, column_of }
+import ./grid { cell_at, column_of, columns }
 import ./map_file { WholeMap }
 import ./rafts { Raft }
 import ./saved_map { SavedMap }
@@ -116,6 +116,92 @@ test "a click gives a harbor on the water that's meant, whatever has been painte
     sea = sea_round(coast, picked.cell)
     expect if coast[cell_under(place)] { sea[cell_under(place)] } else { sea.count(it => it) >= 60 }
   }
+}
+
+// Gives each cell of land or sea the number of its island or its water. The ice has none.
+fn regions(coast: Coast) -> List<Cell?> {
+  var numbers: List<Cell?> = List.filled(cell_count, none)
+  for first in columns..cell_count - columns {
+    var waiting: List<Cell> = [first]
+    while waiting.pop() is some(cell) {
+      if numbers[cell] is not none or coast[cell] != coast[first] or is_ice(row_of(cell)) {
+        continue
+      }
+
+      numbers[cell] = first
+      waiting.extend(neighbors(cell))
+      if coast[cell] { continue }
+      for (east, south) in [(-1, -1), (1, -1), (-1, 1), (1, 1)] {
+        waiting.push(cell_at(column_of(cell) + east, row_of(cell) + south))
+      }
+    }
+  }
+
+  numbers
+}
+
+// The shore that a click means, and the islands of which its harbor has to touch one.
+fn meant_by(coast: Coast, region: [Cell?], place: Vec2) -> (Cell, List<Cell?>) {
+  clicked = region[cell_under(place)]
+  shores = List
+    .filled_by(cell_count, cell => Cell(cell))
+    .filter(cell => is_shore(coast, cell))
+    .sorted_by(cell => distance(place, middle_of(cell)))
+  for own in [not coast[cell_under(place)], false] {
+    for shore in shores {
+      islands = neighbors(shore).filter(cell => not coast[cell]).map(cell => region[cell])
+      if own and not islands.has(clicked) { continue }
+      if region[shore] == clicked or region.count(it => it == region[shore]) >= 60 {
+        return (shore, if own { [clicked] } else { islands })
+      }
+    }
+  }
+
+  panic("there's no shore")
+}
+
+// Dabs and thin strokes crowd one corner of the map with islands.
+test "a click gives a harbor on the island that's meant, and founds one only if there's none near" {
+  set_time_limit(480s)
+  var world = World(from_atlas(:blank)), rng = random.new(each(0..4))
+  for _ in 0..8 {
+    for _ in 0..6 {
+      span = (place_in_corner(edit rng) - place_in_corner(edit rng)) * F32(rng.below(3)) / 4
+      world.paint(
+        Stroke { start: place_in_corner(edit rng), span, radius: 1 },
+        false,
+        world.drawing,
+      )
+    }
+
+    (coast, region) = (copy world.drawing.coast, regions(world.drawing.coast))
+    for _ in 0..20 {
+      (place, before) = (place_in_corner(edit rng), copy world.drawing.harbors.all)
+      (shore, islands) = meant_by(coast, region, place)
+      near = before.filter(harbor => {
+        harbor.distance_to(shore) <= 4
+          and water_round(coast, shore).has(harbor.cell)
+          and neighbors(harbor.cell).any(cell => islands.has(region[cell]))
+      })
+
+      world.pick_harbor(place)
+      picked = world.drawing.harbors.get(world.voyage.to else world.voyage.from else -1)
+      expect picked?.cell == (near.min_by(harbor => harbor.distance_to(shore))?.cell else shore)
+      expect (world.drawing.harbors.all == before) == not near.is_empty()
+    }
+  }
+}
+
+fn cells_on(page: atlas.Page, seed: u16 = 0) -> List<Int> {
+  from_atlas(page, seed).harbors.all.map(harbor => Int(harbor.cell))
+}
+
+test "the ready-made maps keep their harbors" {
+  set_time_limit(240s)
+  expect cells_on(:twin_seas) == [8561, 6141, 15_381, 16_427, 8541, 8249]
+  expect cells_on(:great_basin) == [8580, 6187, 15_482, 18_031]
+  expect cells_on(:archipelago) == [19_546, 9953, 14_017, 8454, 6471]
+  expect List.filled_by(100, seed => cells_on(:uncharted, u16(seed)).sum()).sum() == 6_235_936
 }
 
 test "all the harbors of a ready-made map are on one sea" {
