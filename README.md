@@ -55,7 +55,7 @@ Each rule says which part of it is proved. Three gaps are shared by them all:
 - **While it's playing, nothing is proved of how good a plan still is in the present currents,** except that it's safe. Its lines, days and landings, or its "No passage", can be three days old, and can then be far from the best.
 - It's proved that the passage runs from a landing of the first harbor to one of the second, and home between the same two. Among the landings that were found, no pair with fewer steps has a passage, and "No passage" means that no pair has one.
 - It's proved that the harbor itself is always among those landings, and that land walls none off from it. That they're just the ones that the rules under Landings give, with the right steps, and how a tie is broken, are only tested.
-- It's proved that pouring dye or picking a harbor never closes one that the voyage uses. That a click picks the right harbor is only tested.
+- It's proved that pouring dye or picking a harbor never closes one that the voyage uses. That a click picks the right island and harbor is only tested.
 
 **Once a paused page has made its plan, it gives the same passages, landings and days as its chart.** (world.stet, hand.stet, canoe/voyage.stet, print/snapshot.stet)
 
@@ -110,6 +110,13 @@ Everything else is only tested: the loops and their western currents, heat, name
 - Another tab's map is known by its harbors' inner ids, which are drawn at random when it's opened. So one time in 60,000, a map with both harbors in the very same cells is taken for a change to this one.
 - Holding is no step to undo, never costs Redo, and works while paused. Neither map files nor the browser keep it, and each tab has its own.
 
+## Harbors and clicks
+
+- With the Canoe or Dye, a click on an island gives a harbor that shares a side with that island, by the nearest of its shores that isn't a pond's. A pond is water of fewer than 60 cells.
+- A click on water goes by its nearest shore, and gives a harbor on an island that this shore touches. It passes over any pond but the one that's clicked. Dye that's 5 cells or more from such a shore goes into the open sea.
+- A harbor within 4 cells of that shore will do if it's on the right island and is also close by water, and otherwise one is founded there. A harbor that touches two islands serves both.
+- A click on the ice, or on an island with only a pond's shores, gives the nearest shore that isn't a pond's, whatever its island.
+
 ## Harbors and strokes
 
 - Where a stroke of land or sea leaves a harbor depends only on the map as the stroke began and the coast that it leaves. A stroke lasts from the press until she lets go, so several strokes can take a harbor farther than one can.
@@ -158,7 +165,7 @@ Everything else is only tested: the loops and their western currents, heat, name
 - Painting redraws the world and isn't flow, so lakes rise and sink with the sea, even those that a stroke doesn't touch.
 - The canoe keeps a tenth of its speed in hand, and avoids swifter water even where it would help.
 - Old times, or "No passage", may stand while a new plan is made, which takes a third of a second or so. Pausing asks for one, and a held route stays held.
-- A click on land gives the nearest shore that isn't a pond's, where a pond has fewer than 60 cells. There are at most 14 harbors, and another closes the oldest that the voyage doesn't use.
+- There are at most 14 harbors, and another closes the oldest that the voyage doesn't use.
 - The browser keeps one map, without its voyage or paddling speed. Opening another replaces it, and Undo brings it back only until the page is closed or reloaded.
 - All of a browser's tabs share one map. A change that comes from another tab is a step to undo.
 - The map's east edge joins its west edge, and its first and last rows are ice.

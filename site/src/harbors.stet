@@ -9,7 +9,8 @@ import ./water { Coast }
 // Founding another harbor closes the oldest that isn't in use.
 pub const most_harbors = 14
 
-// A shore this many cells from a harbor, or fewer, counts as that harbor if it's on the same water.
+// A shore this many cells from a harbor, or fewer, counts as that harbor if it's on the same water
+// and the same island.
 const harbor_reach: F32 = 4
 
 // Water of fewer cells than this is a pond, which gets a harbor only if it's clicked itself.
@@ -78,25 +79,90 @@ fn water_round(coast: Coast, start: Cell) -> List<Cell> {
   reached
 }
 
-fn nearest_shore(coast: Coast, place: Vec2, within: F32, taken: [Cell] = []) -> Cell? {
-  claim if result is some(cell) { distance(place, middle_of(cell)) < within }
+fn is_in_pond(coast: Coast, cell: Cell) -> Bool {
+  coast[cell] and water_round(coast, cell).size < least_lake
+}
+
+// Says of each cell whether it's part of the land that's meant.
+pub type Land = List<Bool> where it.size == cell_count
+
+pub fn touches(cell: Cell, land: Land) -> Bool { neighbors(cell).any(neighbor => land[neighbor]) }
+
+// The islands that any of these cells are part of. An island's land is joined by sides or corners,
+// and the ice is no part of it.
+pub fn islands_at(coast: Coast, cells: [Cell]) -> Land {
+  var is_island: Land = List.filled(cell_count, false), waiting: List<Cell> = cells
+  while waiting.pop() is some(cell) {
+    decreases (is_island.count(it => not it), waiting.size)
+
+    if is_island[cell] or coast[cell] or is_ice(row_of(cell)) { continue }
+    is_island[cell] = true
+    for level in [north_of(cell), cell, south_of(cell)] {
+      waiting.extend([west_of(level), level, east_of(level)])
+    }
+  }
+
+  is_island
+}
+
+fn nearest_shore_where(
+  coast: Coast,
+  place: Vec2,
+  within: F32,
+  is_wanted: fn(Cell) -> Bool,
+) -> Cell? {
+  claim if result is some(cell) {
+    distance(place, middle_of(cell)) < within and is_wanted(cell)
+  }
 
   var nearest: Cell? = none, least = within
   for cell in 0..cell_count {
     invariant if nearest is some(found) {
-      distance(place, middle_of(found)) == least and least < within
+      distance(place, middle_of(found)) == least and least < within and is_wanted(found)
     } else {
       identical(least, within)
     }
 
-    if not is_shore(coast, cell) or not distance(place, middle_of(cell)) < least { continue }
-    nearby = water_round(coast, cell)
-    if not taken.has(cell) and (nearby.size >= least_lake or nearby.has(cell_under(place))) {
+    if is_shore(coast, cell) and distance(place, middle_of(cell)) < least and is_wanted(cell) {
       (nearest, least) = (cell, distance(place, middle_of(cell)))
     }
   }
 
   nearest
+}
+
+// It passes over any pond that the place isn't in.
+fn nearest_shore(coast: Coast, place: Vec2, within: F32, taken: [Cell] = []) -> Cell? {
+  nearest_shore_where(coast, place, within, cell => {
+    nearby = water_round(coast, cell)
+    not taken.has(cell) and (nearby.size >= least_lake or nearby.has(cell_under(place)))
+  })
+}
+
+// A shore where a harbor is wanted. One that's nearby will do if it touches the `land`.
+pub data Site { cell: Cell, land: Land }
+
+// The nearest shore, where a harbor on any land will do.
+pub fn Site.near(coast: Coast, place: Vec2, within: F32) -> Site? {
+  Site { cell: try nearest_shore(coast, place, within), land: coast.map(is_sea => not is_sea) }
+}
+
+// A click on an island means that island, and one on water means those that its nearest shore
+// touches. The ice has no shore of its own, and nor has an island in a pond.
+pub fn Site.clicked(coast: Coast, place: Vec2, within: F32) -> Site? {
+  if coast[cell_under(place)] {
+    cell = try nearest_shore(coast, place, within)
+    return Site { cell, land: islands_at(coast, neighbors(cell)) }
+  }
+
+  land = islands_at(coast, [cell_under(place)])
+  cell = nearest_shore_where(
+    coast,
+    place,
+    within,
+    it => touches(it, land) and not is_in_pond(coast, it),
+  ) else return Site.near(coast, place, within)
+  Site { cell, land }
 }
 
 // The oldest comes first.
@@ -115,23 +181,17 @@ pub fn Harbors.rename(edit self, id: Int, name: Name) {
   @all = @all.map(harbor => if harbor.id == id { Harbor { ..harbor, name } } else { harbor })
 }
 
-// The harbor at the shore that's nearest to a place, which is founded if there isn't one yet.
-// `in_use` has the ids of those that mustn't make way for it.
-pub fn Harbors.find_or_found(
-  edit self,
-  coast: Coast,
-  place: Vec2,
-  within: F32,
-  in_use: [Int?] = [],
-) -> Harbor? {
+// The harbor at a site, which is founded if there isn't one yet. `in_use` has the ids of those that
+// mustn't make way for it.
+pub fn Harbors.find_or_found(edit self, coast: Coast, site: Site, in_use: [Int?] = []) -> Harbor {
+  claim result.cell == site.cell or touches(result.cell, site.land)
   claim every harbor in old @all {
     if in_use.has(harbor.id) { @all.has(harbor) }
   }
 
-  cell = try nearest_shore(coast, place, within)
-  nearby = water_round(coast, cell)
-  if @all.filter(harbor => nearby.has(harbor.cell)).min_by(harbor => harbor.distance_to(cell))
-        is some(known)
+  (cell, nearby) = (site.cell, water_round(coast, site.cell))
+  serving = @all.filter(harbor => nearby.has(harbor.cell) and touches(harbor.cell, site.land))
+  if serving.min_by(harbor => harbor.distance_to(cell)) is some(known)
       and known.distance_to(cell) <= harbor_reach {
     return known
   }

@@ -14,11 +14,15 @@ fn land_before(column: Int) -> Coast {
   List.filled_by(cell_count, cell => column_of(cell) >= column)
 }
 
+fn Harbors.click(edit self, coast: Coast, place: Vec2, within: F32) -> Harbor? {
+  @find_or_found(coast, try Site.clicked(coast, place, within))
+}
+
 test "a click inland founds a harbor on the nearest shore, and one nearby finds it again" {
   var harbors = Harbors {}
-  founded = harbors.find_or_found(land_before(20), vec2(15.5, 30.5), 99)
+  founded = harbors.click(land_before(20), vec2(15.5, 30.5), 99)
   expect founded == Harbor(0, cell_at(20, 30))
-  expect harbors.find_or_found(land_before(20), vec2(22, 33), 99) == founded
+  expect harbors.click(land_before(20), vec2(22, 33), 99) == founded
   expect harbors.all.size == 1 and harbors.all[0].name == "Avanui"
   expect harbors.all[0].offing(land_before(20)).x.is_near(21.9, 0.01)
 }
@@ -37,8 +41,8 @@ test "a raft is launched on the harbor's own side of any land round it" {
 
 test "there's no harbor in the open sea, or on the ice" {
   var harbors = Harbors {}
-  expect harbors.find_or_found(land_before(20), vec2(60, 30), 5) is none
-  expect harbors.find_or_found(brush.open_sea(), vec2(60, 1), 999) is none
+  expect harbors.click(land_before(20), vec2(60, 30), 5) is none
+  expect harbors.click(brush.open_sea(), vec2(60, 1), 999) is none
 }
 
 test "a harbor follows a shore that moves a little, and closes if it moves far" {
@@ -52,7 +56,7 @@ test "a harbor follows a shore that moves a little, and closes if it moves far" 
 test "a click on one side of a thin wall doesn't give the harbor on the other" {
   wall: Coast = List.filled_by(cell_count, cell => column_of(cell) != 20)
   var harbors = Harbors { all: [Harbor(0, cell_at(21, 30))], next_id: 1 }
-  expect harbors.find_or_found(wall, vec2(19.5, 30.5), 5)?.cell == cell_at(19, 30)
+  expect harbors.click(wall, vec2(19.5, 30.5), 5)?.cell == cell_at(19, 30)
 }
 
 test "each of two harbors that a new shore has brought together can still be clicked" {
@@ -62,21 +66,46 @@ test "each of two harbors that a new shore has brought together can still be cli
   harbors.follow_coast(land_before(15))
   for id in [0, 1] {
     place = harbors.get(id)?.place() else panic("both harbors are near the shore")
-    expect harbors.find_or_found(land_before(15), place, 5)?.id == id
+    expect harbors.click(land_before(15), place, 5)?.id == id
   }
 }
 
 test "a click on land passes over a pond for the sea, and a click in the pond doesn't" {
   var coast: Coast = land_before(20), harbors = Harbors {}
   coast[cell_at(14, 30)] = true
-  expect harbors.find_or_found(coast, vec2(15.5, 30.5), 99)?.cell == cell_at(20, 30)
-  expect harbors.find_or_found(coast, vec2(14.5, 30.5), 99)?.cell == cell_at(14, 30)
+  expect harbors.click(coast, vec2(15.5, 30.5), 99)?.cell == cell_at(20, 30)
+  expect harbors.click(coast, vec2(14.5, 30.5), 99)?.cell == cell_at(14, 30)
+}
+
+fn sea_with_land(cells: [(Int, Int)]) -> Coast {
+  var coast: Coast = brush.open_sea()
+  for (column, row) in cells { coast[cell_at(column, row)] = false }
+  coast
+}
+
+test "a harbor between two islands serves both, even across the map's edge" {
+  coast = sea_with_land([(223, 50), (1, 50)])
+  var harbors = Harbors { all: [Harbor(0, cell_at(0, 50))], next_id: 1 }
+  expect harbors.click(coast, vec2(each(222.5, 223.5, 1.5, 2.5), 50.5), 99)?.id == 0
+}
+
+test "a click on the ice takes any harbor that's near its shore" {
+  coast = sea_with_land([(50, 2), (53, 2)])
+  var harbors = Harbors { all: [Harbor(0, cell_at(52, 2))], next_id: 1 }
+  expect harbors.click(coast, vec2(50.5, 0.5), 99)?.id == 0
+  expect harbors.click(coast, vec2(50.5, 2.5), 99)?.id == 1
+}
+
+test "a click on an island in a pond gives the nearest shore of the sea" {
+  var coast: Coast = land_before(20), harbors = Harbors {}
+  for k in 0..9 { coast[cell_at(13 + k % 3, 29 + k / 3)] = k != 4 }
+  expect harbors.click(coast, vec2(14.5, 30.5), 99)?.cell == cell_at(20, 30)
 }
 
 test "the oldest harbor makes way once there are too many" {
   var harbors = Harbors {}
   for k in 0..=most_harbors {
-    _ = harbors.find_or_found(land_before(20), vec2(20, F32(k) * 6 + 3), 9)
+    _ = harbors.click(land_before(20), vec2(20, F32(k) * 6 + 3), 9)
   }
 
   expect harbors.all.size == most_harbors and harbors.get(0) is none
@@ -107,12 +136,10 @@ test "a click gives a harbor on the water that's meant, whatever has been painte
     (start, end) = (place_in_corner(edit rng), place_in_corner(edit rng))
     Stroke { start, span: end - start, radius: 1 }.paint(edit coast, rng.below(4) == 0)
     harbors.follow_coast(coast)
-    for harbor in copy harbors.all {
-      expect harbors.find_or_found(coast, harbor.place(), 5) == harbor
-    }
+    for harbor in copy harbors.all { expect harbors.click(coast, harbor.place(), 5) == harbor }
 
     place = place_in_corner(edit rng)
-    picked = harbors.find_or_found(coast, place, 999) else continue
+    picked = harbors.click(coast, place, 999) else continue
     sea = sea_round(coast, picked.cell)
     expect if coast[cell_under(place)] { sea[cell_under(place)] } else { sea.count(it => it) >= 60 }
   }
@@ -367,5 +394,5 @@ test "a harbor that was founded where another comes back moves aside, or stays i
 test "a new harbor isn't given a name that's in use" {
   var harbors = along_the_shore([0], 1)
   harbors.rename(0, "Korimoa")
-  expect harbors.find_or_found(land_before(20), vec2(20, 60), 9)?.name == "Telaki"
+  expect harbors.click(land_before(20), vec2(20, 60), 9)?.name == "Telaki"
 }

@@ -6,7 +6,7 @@ import ./brush { Stroke }
 import ./canoe/chart { Chart, Paddling }
 import ./canoe/passage { Plan, Question }
 import ./canoe/voyage { Voyage }
-import ./harbors { Harbor, Harbors, is_shore }
+import ./harbors { Harbor, Harbors, Site, is_shore }
 import ./names { Name }
 import ./ocean { Ocean, Survey }
 import ./places { cell_under }
@@ -90,7 +90,11 @@ fn World.set_the_scene(edit self) {
 pub fn from_atlas(page: atlas.Page, seed: u16 = 0) -> Drawing {
   sketch = atlas.sketch(page, seed)
   var harbors = Harbors { next_id: seed }
-  for landing in sketch.landings { _ = harbors.find_or_found(sketch.coast, landing, within: 20) }
+  for landing in sketch.landings {
+    site = Site.near(sketch.coast, landing, within: 20) else continue
+    _ = harbors.find_or_found(sketch.coast, site)
+  }
+
   Drawing {
     title: page.title,
     coast: sketch.coast,
@@ -142,7 +146,7 @@ pub fn World.is_settling(self) -> Bool { @hours - @stirred_at < settling_hours }
 
 // ## Dye
 
-// Pours dye from the harbor on the nearest shore, or else into the open sea.
+// Pours dye from the harbor that a click means, or else into the open sea.
 pub fn World.pour_dye(edit self, place: Vec2) {
   claim (old @voyage).keeps_its_harbors(old @drawing.harbors, @drawing.harbors)
 
@@ -161,7 +165,8 @@ pub fn World.pour_dye(edit self, place: Vec2) {
 }
 
 fn World.harbor_near(edit self, place: Vec2, within: F32) -> Harbor? {
-  @drawing.harbors.find_or_found(@drawing.coast, place, within, in_use: @voyage.harbor_ids())
+  site = try Site.clicked(@drawing.coast, place, within)
+  @drawing.harbors.find_or_found(@drawing.coast, site, in_use: @voyage.harbor_ids())
 }
 
 pub fn World.rinse(edit self) {
@@ -172,7 +177,7 @@ pub fn World.rinse(edit self) {
 
 // ## The canoe
 
-// Picks the harbor on the nearest shore as one end of the voyage.
+// Picks the harbor that a click means as one end of the voyage.
 pub fn World.pick_harbor(edit self, place: Vec2) {
   claim (old @voyage).keeps_its_harbors(old @drawing.harbors, @drawing.harbors)
 

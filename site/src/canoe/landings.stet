@@ -1,7 +1,6 @@
 // The places near a harbor where a canoe may set out or come ashore.
-import ../brush { is_ice }
-import ../grid { Cell, cell_count, east_of, north_of, row_of, south_of, west_of }
-import ../harbors { neighbors }
+import ../grid { Cell }
+import ../harbors { islands_at, neighbors, touches }
 import ../water { Coast, is_open_between, is_same_sea, same_sea_as }
 
 const most_steps = 10
@@ -24,10 +23,10 @@ pub fn landings(coast: Coast, harbor: Cell, other: Cell) -> List<Landing> {
       and is_same_sea(coast, harbor, landing.cell)
   }
 
-  (is_island, from_other) = (islands_beside(coast, harbor), within_reach(coast, other))
+  (is_island, from_other) = (islands_at(coast, neighbors(harbor)), within_reach(coast, other))
   within_reach(coast, harbor).filter(near => {
     near.cell == harbor
-      or (neighbors(near.cell).any(cell => is_island[cell])
+      or (touches(near.cell, is_island)
         and not from_other.any(far => far.cell == near.cell and far.steps <= near.steps))
   })
 }
@@ -50,23 +49,6 @@ fn within_reach(coast: Coast, harbor: Cell) -> List<Landing> {
   }
 
   reached
-}
-
-// Says of each cell whether it's part of an island that shares a side with the harbor. An island's
-// land is joined by sides or corners, and the ice is no part of it.
-fn islands_beside(coast: Coast, harbor: Cell) -> List<Bool> {
-  var is_island = List.filled(cell_count, false), waiting: List<Cell> = neighbors(harbor)
-  while waiting.pop() is some(cell) {
-    decreases (is_island.count(it => not it), waiting.size)
-
-    if is_island[cell] or coast[cell] or is_ice(row_of(cell)) { continue }
-    is_island[cell] = true
-    for level in [north_of(cell), cell, south_of(cell)] {
-      waiting.extend([west_of(level), level, east_of(level)])
-    }
-  }
-
-  is_island
 }
 
 // ## Choosing a pair

@@ -1,6 +1,6 @@
 import random
 import ../brush
-import ../grid { cell_at, column_of, columns, rows }
+import ../grid { cell_at, cell_count, column_of, columns, row_of, rows }
 
 fn with_land(cells: [(Int, Int)]) -> Coast {
   var coast: Coast = brush.open_sea()
