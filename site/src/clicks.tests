@@ -3,6 +3,7 @@ import shading { vec2 }
 import ./controls { Settings, Tool }
 import ./grid { Cell, cell_at }
 import ./hand { Hand }
+import ./map_file { WholeMap }
 import ./world { World, from_atlas, shown }
 
 fn click(edit world: World, tool: Tool, cells: [(Int, Int)], brush_radius: Int = 4) {
@@ -37,4 +38,25 @@ test "a click on the water by each of two islets gives that islet's own harbor" 
   click(edit world, :land, [(50, 50), (55, 50)], brush_radius: 1)
   click(edit world, :canoe, [(51, 50), (54, 50)])
   expect cells_of(world) == [cell_at(51, 50), cell_at(54, 50)] and shown(edit world) is not none
+}
+
+fn names_of(world: World) -> List<Text> { world.drawing.harbors.all.map(harbor => harbor.name) }
+
+const nine_shores: [(Int, Int)] = [
+  (130, 16), (126, 18), (119, 39), (123, 48), (127, 52), (131, 61), (128, 66), (137, 82), (82, 66),
+]
+
+test "the oldest harbor that's neither named nor in the voyage makes way, even in a map's file" {
+  set_time_limit(240s)
+  var world = World(from_atlas(:twin_seas))
+  world.rename_harbor(2, "Home")
+  click(edit world, :dye, nine_shores[..8])
+  if each(false, true) {
+    map = map_file.read(map_file.write(WholeMap.of(world, 200)), 500)
+    world.open_file(map.drawing, map.voyage)
+  }
+
+  click(edit world, :dye, nine_shores[8..])
+  expect names_of(world)[..5] == ["Avanui", "Korimoa", "Home", "Sulatai", "Onarua"]
+  expect names_of(world).size == 14 and cells_of(world).last() == cell_at(81, 66)
 }
