@@ -33,6 +33,8 @@ fn first_name(id: Int) -> Name {
   "{first_parts[id.floor_mod(first_parts.size)]}{last_parts[id.floor_mod(last_parts.size)]}"
 }
 
+const first_names: List<Name> = List.filled_by(first_parts.size * last_parts.size, first_name)
+
 pub fn Harbor.new(id: Int, cell: Cell) -> Harbor { Harbor { id, cell, name: first_name(id) } }
 
 // Whether it's the same harbor, which may have been renamed or moved. Another map's harbor can have
@@ -40,6 +42,9 @@ pub fn Harbor.new(id: Int, cell: Cell) -> Harbor { Harbor { id, cell, name: firs
 pub fn Harbor.is_same_as(self, other: Harbor) -> Bool {
   @id == other.id and (@name == other.name or @distance_to(other.cell) < farthest_move)
 }
+
+// Only the name tells, since that's all that a map's file keeps.
+pub fn Harbor.is_named(self) -> Bool { not first_names.has(@name) }
 
 pub fn Harbor.place(self) -> Vec2 { middle_of(@cell) }
 
@@ -171,6 +176,13 @@ pub data Harbors { all: List<Harbor> = [], next_id: Int = 0 }
 pub fn Harbors.get(self, id: Int) -> Harbor? { try @all.first_where(harbor => harbor.id == id) }
 
 pub fn Harbors.is_open(self, id: Int) -> Bool { @all.any(harbor => harbor.id == id) }
+
+// Each harbor that she had named is just as it was.
+pub spec fn Harbors.keep_the_named_of(self, before: Harbors) -> Bool {
+  every harbor in before.all {
+    if harbor.is_named() { @all.has(harbor) }
+  }
+}
 
 pub fn Harbors.rename(edit self, id: Int, name: Name) {
   claim @all.size == old @all.size

@@ -396,3 +396,15 @@ test "a new harbor isn't given a name that's in use" {
   harbors.rename(0, "Korimoa")
   expect harbors.click(land_before(20), vec2(20, 60), 9)?.name == "Telaki"
 }
+
+test "a harbor is named unless the page ever gives its name out" (id: Int, name: Name) {
+  expect not Harbor(id, 0).is_named()
+  is_given = any first in first_parts {
+    any last in last_parts { name == "{first}{last}" }
+  }
+
+  expect Harbor { id, cell: 0, name }.is_named() == not is_given
+}
+
+expect Harbor { id: 0, cell: 0, name: each(Name("avanui"), "Avanui 2", "Ava") }.is_named()
+expect not Harbor { id: 0, cell: 0, name: "Mirine" }.is_named()

@@ -149,6 +149,7 @@ pub fn World.is_settling(self) -> Bool { @hours - @stirred_at < settling_hours }
 // Pours dye from the harbor that a click means, or else into the open sea.
 pub fn World.pour_dye(edit self, place: Vec2) {
   claim (old @voyage).keeps_its_harbors(old @drawing.harbors, @drawing.harbors)
+  claim @drawing.harbors.keep_the_named_of(old @drawing.harbors)
 
   pigment = Pigment.all[@pourings.floor_mod(Pigment.all.size)]
   within = if @drawing.coast[cell_under(place)] { shore_reach } else { F32.max_value() }
@@ -180,6 +181,7 @@ pub fn World.rinse(edit self) {
 // Picks the harbor that a click means as one end of the voyage.
 pub fn World.pick_harbor(edit self, place: Vec2) {
   claim (old @voyage).keeps_its_harbors(old @drawing.harbors, @drawing.harbors)
+  claim @drawing.harbors.keep_the_named_of(old @drawing.harbors)
 
   harbor = @harbor_near(place, F32.max_value()) else return
   @voyage.pick(harbor.id)
