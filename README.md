@@ -70,6 +70,11 @@ Each rule says which part of it is proved. Three gaps are shared by them all:
 - It's proved that the switch changes neither the map, nor Undo and Redo, nor the planned passage, which is what's shown while it's off.
 - These are only tested: that Undo knows which of its steps opened a map, that another tab's new map is told apart from its change to this one, that a leg's time is right in a current over nine tenths of the canoe's speed, and that no file keeps the hold.
 
+**Pouring dye or picking a harbor never closes one that she named.** (world.stet, harbors.stet)
+
+- It's proved that each named harbor is left just as it was, that a new one is refused only when there are 14 and each is named or in the voyage, and that the Canoe's click then leaves the voyage alone.
+- These are only tested: which names count as her own, that it's the oldest of the others that closes, that she's told of a refusal, and the order in which Undo and Redo close harbors.
+
 **No stroke moves a harbor by 9 cells or more, however it's drawn.** It's proved that after every move of a stroke, each harbor is under 9 cells from where it was when the stroke began. That the distance is measured right, and which shore it goes to or whether it closes, are only tested. (hand.stet, world.stet, harbors.stet)
 
 **Undoing or redoing a stroke never closes a voyage's harbor that still has its shore.** For a stroke that was made in this tab, it's proved that such a harbor stays open, and that the voyage keeps its two ends. That a stroke is told apart from the opening of a map, and what becomes of the other harbors, are only tested. (world.stet, harbors.stet)
@@ -116,6 +121,9 @@ Everything else is only tested: the loops and their western currents, heat, name
 - A click on water goes by its nearest shore, and gives a harbor on an island that this shore touches. It passes over any pond but the one that's clicked. Dye that's 5 cells or more from such a shore goes into the open sea.
 - A harbor within 4 cells of that shore will do if it's on the right island and is also close by water, and otherwise one is founded there. A harbor that touches two islands serves both.
 - A click on the ice, or on an island with only a pond's shores, gives the nearest shore that isn't a pond's, whatever its island.
+- There are at most 14 harbors. To make room for another, the oldest that's neither named nor in the voyage closes, and Undo doesn't bring it back.
+- A harbor is **named** when its name isn't exactly one of the 119 that the page gives out. So one that she renames "Avanui" isn't.
+- If none can make way, no harbor is founded, and a notice says why. Dye is still poured at that shore, with a raft "from the shore", and the Canoe's click leaves the voyage as it was.
 
 ## Harbors and strokes
 
@@ -127,9 +135,9 @@ Everything else is only tested: the loops and their western currents, heat, name
 
 - Founding a harbor is no step to undo, and never costs Redo.
 - Undo and Redo of land, sea or wind keep every harbor that was founded since, with its name, and the voyage goes on. Such a harbor follows the restored coast as it would a stroke, and closes only if that leaves it no shore.
-- Harbors that the step had moved or closed come back. If a newer one is in just that cell, it moves to the nearest free shore, or shares the cell if there's none. Beyond 14, the oldest that the voyage doesn't use close.
+- Harbors that the step had moved or closed come back. If a newer one is in just that cell, it moves to the nearest free shore, or shares the cell if there's none. Beyond 14, the voyage's harbors stay, and the others close from the oldest, with named ones last.
 - Redo closes again a harbor that its stroke had closed, unless the voyage now uses it and it has a shore to go to.
-- A harbor that closed to make way for another wasn't closed by the step, so it comes back only if there's room.
+- A harbor that closed to make way for another wasn't closed by the step, so it comes back only if there's room. But if the step gives it back a name of hers, it comes back like any other.
 - Undoing or redoing the opening of a map, or another tab's change, gives that map's own harbors alone.
 
 ## Names and spin
@@ -165,7 +173,6 @@ Everything else is only tested: the loops and their western currents, heat, name
 - Painting redraws the world and isn't flow, so lakes rise and sink with the sea, even those that a stroke doesn't touch.
 - The canoe keeps a tenth of its speed in hand, and avoids swifter water even where it would help.
 - Old times, or "No passage", may stand while a new plan is made, which takes a third of a second or so. Pausing asks for one, and a held route stays held.
-- There are at most 14 harbors, and another closes the oldest that the voyage doesn't use.
 - The browser keeps one map, without its voyage or paddling speed. Opening another replaces it, and Undo brings it back only until the page is closed or reloaded.
 - All of a browser's tabs share one map. A change that comes from another tab is a step to undo.
 - The map's east edge joins its west edge, and its first and last rows are ice.

@@ -1,9 +1,10 @@
 // These tests click with the Canoe and with Dye, and see which harbors that gives and closes.
 import shading { vec2 }
-import ./controls { Settings, Tool }
+import ./controls { Order, Settings, Tool }
 import ./grid { Cell, cell_at }
 import ./hand { Hand }
 import ./map_file { WholeMap }
+import ./places { cell_under, distance }
 import ./world { World, from_atlas, shown }
 
 fn click(edit world: World, tool: Tool, cells: [(Int, Int)], brush_radius: Int = 4) {
@@ -59,4 +60,39 @@ test "the oldest harbor that's neither named nor in the voyage makes way, even i
   click(edit world, :dye, nine_shores[8..])
   expect names_of(world)[..5] == ["Avanui", "Korimoa", "Home", "Sulatai", "Onarua"]
   expect names_of(world).size == 14 and cells_of(world).last() == cell_at(81, 66)
+}
+
+test "Redo of a name brings its harbor back, though that made way while it had none" {
+  set_time_limit(240s)
+  var world = World(from_atlas(:twin_seas)), hand = Hand()
+  for order in [Order.rename_harbor(2, "Home"), :undo] { hand.obey(order, Settings {}, edit world) }
+  click(edit world, :dye, nine_shores)
+  expect names_of(world)[..3] == ["Avanui", "Korimoa", "Morilei"]
+  world.redo()
+  expect names_of(world)[..4] == ["Avanui", "Korimoa", "Home", "Sulatai"]
+    and names_of(world).size == 14
+}
+
+test "with no room for a harbor, dye is still poured at the shore, and the voyage is as it was" {
+  set_time_limit(240s)
+  var world = World(from_atlas(:twin_seas))
+  click(edit world, :dye, nine_shores)
+
+  // It's the same whether or not the voyage's own harbors are named.
+  for harbor in copy world.drawing.harbors.all[each(0, 2)..] {
+    world.rename_harbor(harbor.id, "Ys")
+  }
+
+  (drawing, route) = (copy world.drawing, shown(edit world))
+  world.hold_route(true)
+  click(edit world, :dye, [(102, 56)])
+  raft = world.rafts.last() else panic("dye was poured")
+  expect raft.origin_name() == "the shore" and distance(raft.at, vec2(102.5, 56.5)) < 4
+  expect world.drawing.coast[cell_under(raft.at)]
+
+  click(edit world, :canoe, [(102, 56)])
+  expect world.drawing == drawing and world.harbors_refused == 2
+  expect world.voyage.harbor_ids() == [0, 1]
+    and route is not none
+    and world.voyage.hold?.route == route
 }

@@ -6,7 +6,7 @@ import ./names { Name }
 import ./places { cell_under, distance, middle_of, offset }
 import ./water { Coast }
 
-// Founding another harbor closes the oldest that isn't in use.
+// Founding another harbor closes the oldest that's neither named nor in use.
 pub const most_harbors = 14
 
 // A shore this many cells from a harbor, or fewer, counts as that harbor if it's on the same water
@@ -50,15 +50,16 @@ pub fn Harbor.place(self) -> Vec2 { middle_of(@cell) }
 
 fn Harbor.distance_to(self, cell: Cell) -> F32 { distance(@place(), middle_of(cell)) }
 
-// A place just outside the harbor, clear of the still water by the shore.
-pub fn Harbor.offing(self, coast: Coast) -> Vec2 {
+// A place just off a shore, clear of the still water beside it.
+pub fn offing(coast: Coast, shore: Cell) -> Vec2 {
+  place = middle_of(shore)
   var seaward = Vec2.zero()
-  for neighbor in neighbors(@cell) {
-    if not coast[neighbor] { seaward += offset(middle_of(neighbor), @place()) }
+  for neighbor in neighbors(shore) {
+    if not coast[neighbor] { seaward += offset(middle_of(neighbor), place) }
   }
 
-  (halfway, outside) = (@place() + seaward * 0.7, @place() + seaward * 1.4)
-  if coast[cell_under(halfway)] and coast[cell_under(outside)] { outside } else { @place() }
+  (halfway, outside) = (place + seaward * 0.7, place + seaward * 1.4)
+  if coast[cell_under(halfway)] and coast[cell_under(outside)] { outside } else { place }
 }
 
 pub fn neighbors(cell: Cell) -> [Cell; 4] {
@@ -194,11 +195,19 @@ pub fn Harbors.rename(edit self, id: Int, name: Name) {
 }
 
 // The harbor at a site, which is founded if there isn't one yet. `in_use` has the ids of those that
-// mustn't make way for it.
-pub fn Harbors.find_or_found(edit self, coast: Coast, site: Site, in_use: [Int?] = []) -> Harbor {
-  claim result.cell == site.cell or touches(result.cell, site.land)
+// mustn't make way for it, as named ones don't either. It's none if that leaves no room.
+pub fn Harbors.find_or_found(edit self, coast: Coast, site: Site, in_use: [Int?] = []) -> Harbor? {
   claim every harbor in old @all {
-    if in_use.has(harbor.id) { @all.has(harbor) }
+    if in_use.has(harbor.id) or harbor.is_named() { @all.has(harbor) }
+  }
+
+  claim if old @all.size <= 14 { @all.size <= 14 }
+  claim match result {
+    some(harbor) =>
+      @all.has(harbor) and (harbor.cell == site.cell or touches(harbor.cell, site.land))
+    none => identical(self, old self)
+      and @all.size >= 14
+      and every harbor in @all { in_use.has(harbor.id) or harbor.is_named() }
   }
 
   (cell, nearby) = (site.cell, water_round(coast, site.cell))
@@ -208,7 +217,7 @@ pub fn Harbors.find_or_found(edit self, coast: Coast, site: Site, in_use: [Int?]
     return known
   }
 
-  @close_down_to(most_harbors - 1, in_use)
+  if @all.size >= most_harbors { _ = @all.remove(try @oldest_spare(in_use)) }
   while @all.any(harbor => harbor.name == first_name(@next_id)) { @next_id += 1 }
   harbor = Harbor(@next_id, cell)
   @all.push(harbor)
@@ -216,13 +225,19 @@ pub fn Harbors.find_or_found(edit self, coast: Coast, site: Site, in_use: [Int?]
   harbor
 }
 
-// Closes the oldest harbors that aren't in use, until there are no more than `most`.
-fn Harbors.close_down_to(edit self, most: Int, in_use: [Int?]) {
+fn Harbors.oldest_spare(self, in_use: [Int?]) -> Size? {
+  @all.find_where(harbor => not in_use.has(harbor.id) and not harbor.is_named())
+}
+
+// Closes the oldest harbors that aren't in use, until there aren't too many. Named ones go last.
+fn Harbors.close_surplus(edit self, in_use: [Int?]) {
   claim every harbor in old @all {
     if in_use.has(harbor.id) { @all.has(harbor) }
   }
 
-  while @all.size > most and @all.find_where(harbor => not in_use.has(harbor.id)) is some(oldest) {
+  while @all.size > most_harbors {
+    oldest =
+      @oldest_spare(in_use) else @all.find_where(harbor => not in_use.has(harbor.id)) else break
     _ = @all.remove(oldest)
   }
 }
@@ -276,9 +291,10 @@ pub fn Harbors.return_to(
   }
 
   // One that has closed though it still has its shore made way for another. The stroke didn't close
-  // it, so it comes back only if there's room.
-  made_way =
-    earlier.all.filter(harbor => not @is_open(harbor.id) and is_shore(present, harbor.cell))
+  // it, so it comes back only if there's room, unless it comes back with a name that she gave it.
+  made_way = earlier.all.filter(
+    harbor => not @is_open(harbor.id) and is_shore(present, harbor.cell) and not harbor.is_named()
+  )
 
   // An older one that `earlier` lacks had closed by then, and closes again unless it's in use.
   @all.retain(harbor => {
@@ -297,5 +313,5 @@ pub fn Harbors.return_to(
   }
 
   @all.sort_by(harbor => harbor.id)
-  @close_down_to(most_harbors, in_use)
+  @close_surplus(in_use)
 }

@@ -24,7 +24,7 @@ test "a click inland founds a harbor on the nearest shore, and one nearby finds 
   expect founded == Harbor(0, cell_at(20, 30))
   expect harbors.click(land_before(20), vec2(22, 33), 99) == founded
   expect harbors.all.size == 1 and harbors.all[0].name == "Avanui"
-  expect harbors.all[0].offing(land_before(20)).x.is_near(21.9, 0.01)
+  expect offing(land_before(20), harbors.all[0].cell).x.is_near(21.9, 0.01)
 }
 
 test "a raft is launched on the harbor's own side of any land round it" {
@@ -35,7 +35,7 @@ test "a raft is launched on the harbor's own side of any land round it" {
     coast[cell_at(column + east, 30 + south)] = ((land >> bit) & 1) == 0
   }
 
-  raft = Raft(none, :rose, harbor.offing(coast))
+  raft = Raft(none, :rose, offing(coast, harbor.cell))
   expect water.is_open_between(coast, harbor.cell, cell_under(raft.at))
 }
 
@@ -243,7 +243,7 @@ test "all the harbors of a ready-made map are on one sea" {
 // A drawing as it was when the mapmaker last left it, and which of her maps it's a drawing of.
 data Visit { drawing: Drawing, map: Int }
 
-// Paints a few thin strokes as one step, or else changes the wind.
+// Paints a few thin strokes as one step, or else changes the wind. It may name some harbors too.
 fn take_a_step(edit world: World, edit rng: random.Rng) {
   (before, is_sea) = (copy world.drawing, rng.below(2) == 0)
   for _ in 0..rng.below(4) {
@@ -255,11 +255,25 @@ fn take_a_step(edit world: World, edit rng: random.Rng) {
     )
   }
 
+  for harbor in before.harbors.all {
+    if world.drawing.coast == before.coast and rng.below(2) == 0 {
+      world.rename_harbor(harbor.id, "Ys")
+    }
+  }
+
   if world.drawing == before {
     world.set_winds(if before.winds == Winds.calm() { Winds.earthlike() } else { Winds.calm() })
   }
 
   world.remember(before)
+}
+
+// There's no room for it, since each of 14 others has a better claim to stay.
+fn is_crowded_out(closed: Harbor, now: Harbors, in_use: [Int?]) -> Bool {
+  now.all.size == 14 and now.all.all(other => {
+    (in_use.has(other.id), other.name == "Ys", other.id)
+      > (in_use.has(closed.id), closed.name == "Ys", closed.id)
+  })
 }
 
 // Undo or Redo of a stroke has just taken the world from `left` back to the coast of `earlier`.
@@ -277,7 +291,7 @@ fn expect_harbors_kept(world: World, left: Drawing, earlier: Drawing, in_use: [I
       has_its_place = is_shore(coast, harbor.cell)
         and not now.all.any(other => other.id != harbor.id and other.cell == harbor.cell)
       expect if has_its_place { kept == harbor } else { harbor.distance_to(kept.cell) < 9 }
-    } else {
+    } else if not is_crowded_out(harbor, now, in_use) {
       taken = now.all.map(other => other.cell)
       expect not is_shore(coast, harbor.cell)
       expect nearest_shore(coast, harbor.place(), 9, taken: taken) is none
@@ -287,12 +301,13 @@ fn expect_harbors_kept(world: World, left: Drawing, earlier: Drawing, in_use: [I
   for harbor in earlier.harbors.all {
     if now.all.has(harbor) { continue }
     expect now.get(harbor.id) is none and not in_use.has(harbor.id)
-    if left.harbors.get(harbor.id) is none and is_shore(left.coast, harbor.cell) {
+    if left.harbors.get(harbor.id) is none
+        and is_shore(left.coast, harbor.cell)
+        and harbor.name != "Ys" {
       // It had made way for another, which still needs the room.
       expect now.all.size == 14 or now.all.any(other => other.cell == harbor.cell)
     } else {
-      expect now.all.size == 14
-      expect now.all.all(other => other.id > harbor.id or in_use.has(other.id))
+      expect is_crowded_out(harbor, now, in_use)
     }
   }
 }
@@ -358,6 +373,19 @@ test "a harbor that a stroke had closed comes back, and the oldest that isn't in
   buried[cell_at(20, 1)] = false
   harbors.return_to(along_the_shore([1, 2, 3], 4), buried, land_before(20), [1, 2])
   expect harbors == along_the_shore([1, 2] + List.filled_by(12, k => 4 + k), 16)
+}
+
+test "when Undo brings over 14, the voyage's harbors stay, and named ones close last" {
+  var buried: Coast = land_before(20), harbors = along_the_shore(List.filled_by(14, k => 4 + k), 18)
+  var earlier = along_the_shore([1, 2, 3], 4)
+  for id in 1..=3 {
+    buried[cell_at(20, id)] = false
+    earlier.rename(id, "Ys")
+  }
+
+  for id in 4..=15 { harbors.rename(id, "Ys") }
+  harbors.return_to(earlier, buried, land_before(20), [1, 16])
+  expect harbors.all.map(harbor => harbor.id) == [1] + List.filled_by(13, k => 4 + k)
 }
 
 test "Redo closes a harbor that its stroke had closed, unless the voyage now uses it" {

@@ -3,6 +3,7 @@ import browser
 import gpu
 import graphics
 import storage
+import widgets/toasts
 import ./controls { Settings }
 import ./downloads
 import ./draw/overlay
@@ -15,6 +16,8 @@ import ./world { Drawing, World, from_atlas }
 
 // A hidden tab gets no frames, and a slow device gets few, so a frame counts for no more than this.
 const longest_frame_ms = 100.0
+
+const no_room_words = "There's no room for a new harbor. A map can have 14, and each of these is named or in the voyage."
 
 // It's none while the page is still looking for a GPU.
 pub var has_gpu: Bool? = none
@@ -92,7 +95,9 @@ fn follow_orders(edit hand: Hand, settings: Settings, edit world: World, edit ke
   }
 
   @is_saved_elsewhere = false
+  refused_before = copy world.harbors_refused
   for order in controls.take_orders() { hand.obey(order, settings, edit world) }
+  if world.harbors_refused > refused_before { toasts.show(no_room_words, duration: 10s) }
   hand.end_frame(edit world)
   controls.show_spin(world.drawing.spin)
   controls.show_hold(world.voyage.hold is not none)

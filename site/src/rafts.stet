@@ -15,9 +15,10 @@ const longest_wake = 260
 
 pub type Pigment = rose | lime | violet
 
-// `origin` is its harbor as that was last seen, or none if it was launched on the open sea.
+// `origin` is its harbor as that was last seen, or none if it was launched without one.
 pub type Raft {
   pub readonly origin: Harbor?,
+  is_from_shore: Bool,
   pub readonly pigment: Pigment,
   pub readonly launched_at: Vec2,
   pub readonly at: Vec2,
@@ -26,12 +27,19 @@ pub type Raft {
   pub readonly miles: F32 = 0,
 }
 
-pub fn Raft.new(origin: Harbor?, pigment: Pigment, place: Vec2) -> Raft {
+pub fn Raft.new(
+  origin: Harbor?,
+  pigment: Pigment,
+  place: Vec2,
+  is_from_shore: Bool = false,
+) -> Raft {
   at = wrapped(place)
-  Raft { origin, pigment, launched_at: at, at, wake: [at] }
+  Raft { origin, is_from_shore, pigment, launched_at: at, at, wake: [at] }
 }
 
-pub fn Raft.origin_name(self) -> Text { @origin?.name else "the open sea" }
+pub fn Raft.origin_name(self) -> Text {
+  @origin?.name else if @is_from_shore { "the shore" } else { "the open sea" }
+}
 
 pub fn Raft.follow_origin(edit self, harbors: Harbors) {
   origin = @origin else return

@@ -6,7 +6,7 @@ import ./brush { Stroke }
 import ./canoe/chart { Chart, Paddling }
 import ./canoe/passage { Plan, Question }
 import ./canoe/voyage { Voyage }
-import ./harbors { Harbor, Harbors, Site, is_shore }
+import ./harbors { Harbor, Harbors, Site, is_shore, offing }
 import ./names { Name }
 import ./ocean { Ocean, Survey }
 import ./places { cell_under }
@@ -43,7 +43,8 @@ pub data Draft { drawing: Drawing, map_number: Int, opened_as: Int }
 
 // The versions tell the GPU when there's a new coast, or when the water is to be clear of dye.
 // `unspent` is the part of an hour that the ocean has yet to be moved by. `stirred_at` is
-// the hour when the ocean started, or when its coast, winds or spin last changed.
+// the hour when the ocean started, or when its coast, winds or spin last changed. `harbors_refused`
+// counts the clicks that have found no room for a new harbor.
 pub unique type World {
   ocean: Ocean,
   pub readonly survey: Survey,
@@ -57,6 +58,7 @@ pub unique type World {
   pub readonly coast_version: Int = 0,
   pub readonly water_version: Int = 0,
   pub readonly is_sea_full: Bool = false,
+  pub readonly harbors_refused: Int = 0,
   map_number: Int = 0,
   opened_as: Int = 0,
   pourings: Int = 0,
@@ -146,15 +148,17 @@ pub fn World.is_settling(self) -> Bool { @hours - @stirred_at < settling_hours }
 
 // ## Dye
 
-// Pours dye from the harbor that a click means, or else into the open sea.
+// Pours dye from the harbor that a click means, or from its shore if there's no room for one, or
+// else into the open sea.
 pub fn World.pour_dye(edit self, place: Vec2) {
   claim (old @voyage).keeps_its_harbors(old @drawing.harbors, @drawing.harbors)
   claim @drawing.harbors.keep_the_named_of(old @drawing.harbors)
 
   pigment = Pigment.all[@pourings.floor_mod(Pigment.all.size)]
   within = if @drawing.coast[cell_under(place)] { shore_reach } else { F32.max_value() }
-  raft = if @harbor_near(place, within) is some(harbor) {
-    Raft(harbor, pigment, harbor.offing(@drawing.coast))
+  raft = if Site.clicked(@drawing.coast, place, within) is some(site) {
+    harbor = @harbor_at(site)
+    Raft(harbor, pigment, offing(@drawing.coast, harbor?.cell else site.cell), is_from_shore: true)
   } else {
     Raft(none, pigment, place)
   }
@@ -165,9 +169,10 @@ pub fn World.pour_dye(edit self, place: Vec2) {
   @pourings += 1
 }
 
-fn World.harbor_near(edit self, place: Vec2, within: F32) -> Harbor? {
-  site = try Site.clicked(@drawing.coast, place, within)
-  @drawing.harbors.find_or_found(@drawing.coast, site, in_use: @voyage.harbor_ids())
+fn World.harbor_at(edit self, site: Site) -> Harbor? {
+  harbor = @drawing.harbors.find_or_found(@drawing.coast, site, in_use: @voyage.harbor_ids())
+  if harbor is none { @harbors_refused += 1 }
+  harbor
 }
 
 pub fn World.rinse(edit self) {
@@ -182,8 +187,10 @@ pub fn World.rinse(edit self) {
 pub fn World.pick_harbor(edit self, place: Vec2) {
   claim (old @voyage).keeps_its_harbors(old @drawing.harbors, @drawing.harbors)
   claim @drawing.harbors.keep_the_named_of(old @drawing.harbors)
+  claim if @harbors_refused != old @harbors_refused { identical(@voyage, old @voyage) }
 
-  harbor = @harbor_near(place, F32.max_value()) else return
+  site = Site.clicked(@drawing.coast, place, F32.max_value()) else return
+  harbor = @harbor_at(site) else return
   @voyage.pick(harbor.id)
 }
 

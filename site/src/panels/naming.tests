@@ -1,5 +1,5 @@
 import test_tabs { css, role, wait }
-import ../viewer { open_undrawn_map, rename }
+import ../viewer { drag, open_undrawn_map, rename }
 
 with test_tabs
 
@@ -58,4 +58,40 @@ test "names can be changed by keys alone or by touch, and reach another tab and 
   tab.reload()
   wait(400ms)
   expect tab.texts(css(".title h2")) == ["Twin seass"] and tab.texts(css(".harbor"))[2] == "青い港"
+}
+
+test "once all 14 harbors are named, each click on a bare shore says why it founds no other" {
+  set_time_limit(900s)
+  tab = open_undrawn_map("Dye")
+  rename(tab, telaki, "Home")
+  for (x, y) in [
+    (130, 16), (126, 18), (119, 39), (123, 48), (127, 52), (131, 61), (128, 66), (137, 82),
+    (82, 66),
+  ] {
+    drag(tab, (F64(x) + 0.5, F64(y) + 0.5), (F64(x) + 0.5, F64(y) + 0.5))
+  }
+
+  expect tab.is_visible("Home") and not tab.is_visible("Morilei") and tab.count(css(".toast")) == 0
+  ports = List.filled_by(14, k => "Port {k + 1}")
+  tab.click("Rename")
+  for k, port in ports { tab.type(css("#name-{k + 1}"), port) }
+  tab.press("enter")
+  wait(200ms)
+  voyage = tab.texts(css(".voyage"))
+  for tool in ["Dye", "Canoe"] {
+    tab.click(tool)
+    drag(tab, (102.5, 56.5), (102.5, 56.5))
+    expect tab.has_text(
+      css(".toast"),
+      "There's no room for a new harbor. A map can have 14, and each",
+    )
+    expect tab.texts(css(".harbor")) == ports and tab.texts(css(".voyage")) == voyage
+    expect tab.has_text(css(".raft"), "The raft from the shore has drifted 0 miles")
+    tab.click(css(".toast button"))
+  }
+
+  tab.click("Port 3")
+  wait(200ms)
+  expect tab.texts(css(".voyage")) == ["The canoe waits at Port 3. Where should it go?"]
+  expect tab.count(css(".toast")) == 0
 }
