@@ -7,7 +7,7 @@ import ./grid { Cell, cell_at, column_of, row_of, rows }
 import ./hand { Hand }
 import ./harbors { Harbor, is_shore }
 import ./water { Coast, same_sea_as, sea_count }
-import ./world { Drawing, World, from_atlas }
+import ./world { Drawing, World, from_atlas, shown }
 
 fn at(column: Int, row: Int) -> Vec2 { vec2(F32(column), F32(row)) + 0.5 }
 
@@ -46,6 +46,38 @@ test "a slow stroke to the west doesn't carry a harbor across the sea" {
   var world = World(from_atlas(:twin_seas))
   obey(edit world, :land, stroke(at(89, 73), at(33, 73), each(1, 112)))
   expect cell_of(world, "Morilei") == cell_at(72, 69)
+}
+
+fn dab(place: Vec2) -> List<Order> { [:press(place), :release] }
+
+test "a harbor that a dab of land shuts in a pond moves to the open coast, and Undo puts it back" {
+  set_time_limit(240s)
+  var world = World(from_atlas(:twin_seas))
+  obey(edit world, :canoe, [:tap(at(49, 38)), :tap(at(75, 73))])
+  obey(edit world, :land, dab(at(77, 76)))
+  expect cell_of(world, "Morilei") == cell_at(77, 72)
+  expect shown(edit world, 200)?.goal == cell_at(77, 72)
+  obey(edit world, :land, [:undo])
+  expect cell_of(world, "Morilei") == cell_at(75, 73)
+}
+
+test "a harbor that was founded in a pond stays there through a stroke elsewhere, Undo and Redo" {
+  set_time_limit(240s)
+  var world = World(from_atlas(:twin_seas))
+
+  // The second pond is within reach of the open coast.
+  pond = each(at(141, 19), at(134, 50))
+  obey(edit world, :sea, stroke(pond, pond + vec2(2, 0), 1), brush_radius: 1)
+  is_founded_first = each(true, false)
+  if is_founded_first { obey(edit world, :dye, dab(pond)) }
+  obey(edit world, :land, dab(at(200, 90)))
+  if not is_founded_first { obey(edit world, :dye, dab(pond)) }
+  founded = cell_of(world, "Harune") else panic("dye founds a harbor")
+  expect is_in_pond(world.drawing.coast, founded)
+  for order in [Order.undo, :redo] {
+    obey(edit world, :land, [order])
+    expect cell_of(world, "Harune") == founded
+  }
 }
 
 // ## A slow model of where a stroke leaves the harbors
