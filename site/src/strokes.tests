@@ -107,7 +107,10 @@ fn harbors_after(began: Drawing, coast: Coast) -> List<Harbor> {
   for harbor in began.harbors.all {
     free = shores_round(coast, harbor.cell)
       .filter(cell => not (began.harbors.all + left).any(other => other.cell == cell))
-    if is_shore(coast, harbor.cell) {
+    is_shut_in = is_in_pond(coast, harbor.cell) and not is_in_pond(began.coast, harbor.cell)
+    if is_shut_in and free.first_where(it => not is_in_pond(coast, it)) is some(cell) {
+      left.push(Harbor { ..harbor, cell })
+    } else if is_shore(coast, harbor.cell) {
       left.push(harbor)
     } else if free.first_where(
       it => not is_in_pond(coast, it) or same_sea_as(coast, it)[harbor.cell]
@@ -151,4 +154,23 @@ test "a stroke's harbors and voyage depend only on the map that it began with an
     goes_on = voyage.all(id => left.any(harbor => id == harbor.id))
     expect world.voyage.harbor_ids() == if goes_on { voyage } else { [none, none] }
   }
+}
+
+test "no dab of land round any harbor leaves it in a pond while there's open coast in reach" {
+  set_time_limit(480s)
+  var world = World(from_atlas(each(atlas.Page.twin_seas, :archipelago))), escapes = 0
+  began = copy world.drawing
+  for k, harbor in began.harbors.all {
+    for spot in 0..81 {
+      obey(edit world, :land, dab(harbor.place() + vec2(F32(spot % 9 - 4), F32(spot / 9 - 4))))
+      expect world.drawing.harbors.all == harbors_after(began, world.drawing.coast)
+      if is_in_pond(world.drawing.coast, harbor.cell) and world.drawing.harbors.all[k] != harbor {
+        escapes += 1
+      }
+
+      obey(edit world, :land, [:undo])
+    }
+  }
+
+  expect escapes > 0
 }
