@@ -75,7 +75,7 @@ Each rule says which part of it is proved. Three gaps are shared by them all:
 - It's proved that each named harbor is left just as it was, that a new one is refused only when there are 14 and each is named or in the voyage, and that the Canoe's click then leaves the voyage alone.
 - These are only tested: which names count as her own, that it's the oldest of the others that closes, that she's told of a refusal, and the order in which Undo and Redo close harbors.
 
-**No stroke moves a harbor by 9 cells or more, however it's drawn.** It's proved that after every move of a stroke, each harbor is under 9 cells from where it was when the stroke began. That the distance is measured right, and which shore it goes to or whether it closes, are only tested. (hand.stet, world.stet, harbors.stet)
+**No stroke moves a harbor by 9 cells or more, however it's drawn.** It's proved that after every move of a stroke, each harbor is under 9 cells from where it was when the stroke began. That the distance is measured right, and which shore it goes to, whether it leaves a pond and whether it closes, are only tested. (hand.stet, world.stet, harbors.stet)
 
 **Undoing or redoing a stroke never closes a voyage's harbor that still has its shore.** For a stroke that was made in this tab, it's proved that such a harbor stays open, and that the voyage keeps its two ends. That a stroke is told apart from the opening of a map, and what becomes of the other harbors, are only tested. (world.stet, harbors.stet)
 
@@ -129,6 +129,7 @@ Everything else is only tested: the loops and their western currents, heat, name
 
 - Where a stroke of land or sea leaves a harbor depends only on the map as the stroke began and the coast that it leaves. A stroke lasts from the press until she lets go, so several strokes can take a harbor farther than one can.
 - A harbor that loses its shore goes to the nearest free shore under 9 cells away, measured straight between the middles of cells, and closes if there's none. That may be on another island, but it's in a pond only if the harbor's own cell is in that pond. The oldest harbor chooses first, and a tie goes to the north, and then toward the map's west edge.
+- A harbor that a stroke shuts in a pond moves to the nearest free shore under 9 cells away that isn't a pond's. If there's none, it stays, and later strokes treat it as any harbor that was already in a pond, which moves only if it loses its shore. Water of 60 cells or more is no pond, so a harbor can still be shut in a lake.
 - Harbors are shown moving as she draws. The voyage ends only if one of its harbors is still closed when she lets go, but a held route is let go as soon as one moves.
 
 ## Harbors and Undo

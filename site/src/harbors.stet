@@ -251,10 +251,21 @@ pub spec fn Harbors.are_near(self, earlier: Harbors) -> Bool {
   }
 }
 
+// The nearest free shore of open water, if the new coast has shut the harbor in a pond.
+fn Harbor.way_out_of_pond(self, before: Coast, coast: Coast, taken: [Cell]) -> Cell? {
+  if not is_in_pond(coast, @cell) or is_in_pond(before, @cell) { return none }
+  nearest_shore_where(
+    coast,
+    @place(),
+    farthest_move,
+    cell => not taken.has(cell) and not is_in_pond(coast, cell),
+  )
+}
+
 // Moves each harbor that's no longer on the shore to a free place on it, or closes it if the shore
-// is far away. The `settled` harbors are added just where they are, and any other that's in one's
-// cell moves aside if it can.
-pub fn Harbors.follow_coast(edit self, coast: Coast, settled: [Harbor] = []) {
+// is far away. One that wasn't in a pond `before` leaves it if it can. The `settled` harbors are
+// added just where they are, and any other that's in one's cell moves aside if it can.
+pub fn Harbors.follow_coast(edit self, before: Coast, coast: Coast, settled: [Harbor] = []) {
   claim every harbor in settled { @is_open(harbor.id) }
   claim every harbor in old @all {
     if is_shore(coast, harbor.cell) { @is_open(harbor.id) }
@@ -264,9 +275,16 @@ pub fn Harbors.follow_coast(edit self, coast: Coast, settled: [Harbor] = []) {
 
   var taken = (settled + @all).map(harbor => harbor.cell), kept: List<Harbor> = settled
   for harbor in @all {
-    if is_shore(coast, harbor.cell) and not settled.any(other => other.cell == harbor.cell) {
-      kept.push(harbor)
-    } else if nearest_shore(coast, harbor.place(), farthest_move, taken: taken) is some(cell) {
+    has_its_place =
+      is_shore(coast, harbor.cell) and not settled.any(other => other.cell == harbor.cell)
+    moved_to = harbor.way_out_of_pond(before, coast, taken)
+      else if has_its_place {
+        none
+      } else {
+        nearest_shore(coast, harbor.place(), farthest_move, taken: taken)
+      }
+
+    if moved_to is some(cell) {
       kept.push(Harbor { ..harbor, cell })
       taken.push(cell)
     } else if is_shore(coast, harbor.cell) {
@@ -301,7 +319,7 @@ pub fn Harbors.return_to(
     not earlier.is_open(harbor.id) and (harbor.id >= earlier.next_id or in_use.has(harbor.id))
   })
 
-  @follow_coast(restored, settled: earlier.all.filter(harbor => not made_way.has(harbor)))
+  @follow_coast(present, restored, settled: earlier.all.filter(harbor => not made_way.has(harbor)))
   prove every harbor in old @all {
     if in_use.has(harbor.id) and is_shore(restored, harbor.cell) { @is_open(harbor.id) }
   }

@@ -47,10 +47,31 @@ test "there's no harbor in the open sea, or on the ice" {
 
 test "a harbor follows a shore that moves a little, and closes if it moves far" {
   var harbors = Harbors { all: [Harbor(0, cell_at(20, 30))] }
-  harbors.follow_coast(land_before(25))
+  harbors.follow_coast(land_before(20), land_before(25))
   expect harbors.get(0)?.cell == cell_at(25, 30)
-  harbors.follow_coast(land_before(60))
+  harbors.follow_coast(land_before(25), land_before(60))
   expect harbors.all.is_empty()
+}
+
+// The shore moves east, and leaves a pond of so many cells at (20, 30).
+fn with_pond(shore: Int, size: Int) -> Coast {
+  var coast: Coast = land_before(shore)
+  for k in 0..size { coast[cell_at(20, 30 + k)] = true }
+  coast
+}
+
+test "a harbor that's shut in a pond leaves it for a shore under 9 cells away, or else stays" {
+  (shore, size, column) = each((28, 1, 28), (28, 59, 28), (28, 60, 20), (29, 1, 20))
+  var harbors = Harbors { all: [Harbor(0, cell_at(20, 30))] }
+  harbors.follow_coast(land_before(20), with_pond(shore, size))
+  expect harbors.get(0)?.cell == cell_at(column, 30)
+}
+
+test "Undo moves a newer harbor that it shuts in a pond, but not one that was in a pond already" {
+  (present, column) = each((land_before(20), 25), (with_pond(28, 3), 20))
+  var harbors = Harbors { all: [Harbor(0, cell_at(20, 30))], next_id: 1 }
+  harbors.return_to(Harbors {}, present, with_pond(25, 1), [])
+  expect harbors.get(0)?.cell == cell_at(column, 30)
 }
 
 test "a click on one side of a thin wall doesn't give the harbor on the other" {
@@ -63,7 +84,7 @@ test "each of two harbors that a new shore has brought together can still be cli
   second = cell_at(10, each(30, 32))
   var harbors = Harbors { all: [Harbor(0, cell_at(17, 30)), Harbor(1, second)], next_id: 2 }
 
-  harbors.follow_coast(land_before(15))
+  harbors.follow_coast(land_before(10), land_before(15))
   for id in [0, 1] {
     place = harbors.get(id)?.place() else panic("both harbors are near the shore")
     expect harbors.click(land_before(15), place, 5)?.id == id
@@ -134,8 +155,9 @@ test "a click gives a harbor on the water that's meant, whatever has been painte
   var rng = random.new(each(0..6)), coast: Coast = brush.open_sea(), harbors = Harbors {}
   for _ in 0..30 {
     (start, end) = (place_in_corner(edit rng), place_in_corner(edit rng))
+    before = copy coast
     Stroke { start, span: end - start, radius: 1 }.paint(edit coast, rng.below(4) == 0)
-    harbors.follow_coast(coast)
+    harbors.follow_coast(before, coast)
     for harbor in copy harbors.all { expect harbors.click(coast, harbor.place(), 5) == harbor }
 
     place = place_in_corner(edit rng)
@@ -288,7 +310,10 @@ fn expect_harbors_kept(world: World, left: Drawing, earlier: Drawing, in_use: [I
     if harbor.id < earlier.harbors.next_id and not in_use.has(harbor.id) {
       expect now.get(harbor.id) is none
     } else if now.get(harbor.id) is some(kept) {
+      is_shut_in = sea_round(coast, harbor.cell).count(it => it) < 60
+        and sea_round(left.coast, harbor.cell).count(it => it) >= 60
       has_its_place = is_shore(coast, harbor.cell)
+        and not is_shut_in
         and not now.all.any(other => other.id != harbor.id and other.cell == harbor.cell)
       expect if has_its_place { kept == harbor } else { harbor.distance_to(kept.cell) < 9 }
     } else if not is_crowded_out(harbor, now, in_use) {

@@ -301,7 +301,7 @@ pub fn World.paint(edit self, stroke: Stroke, is_sea: Bool, began: Drawing) {
   }
 
   (@drawing.coast, @drawing.harbors, @stirred_at) = (coast, began.harbors, @hours)
-  @drawing.harbors.follow_coast(coast)
+  @drawing.harbors.follow_coast(began.coast, coast)
   @voyage.let_go_if_moved(@drawing.harbors)
   @survey = @ocean.survey()
   @update_origins()
