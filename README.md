@@ -59,7 +59,7 @@ Each rule says which part of it is proved. Three gaps are shared by them all:
 
 **Once a paused page has made its plan, it gives the same passages, landings and days as its chart.** (world.stet, hand.stet, canoe/voyage.stet, print/snapshot.stet)
 
-- It's proved that while it's paused, the page goes on asking until its plan is for the same harbors, speed, coast and hour as the chart's, and that the currents never change without a new hour or coast to show for it.
+- It's proved that while it's paused, the page goes on asking until its plan is for the same harbors, speed, coast and hour as the chart's, and that neither time nor anything that she does changes the currents without a new hour or coast to show for it.
 - That the planner is told of the pause, and that the two then give the same answer, are only tested.
 
 **A held route never shifts to another line, and its days are those of the lines that are drawn.** (canoe/route.stet, canoe/voyage.stet, world.stet, hand.stet, print/snapshot.stet)

@@ -29,11 +29,11 @@ const first_parts: [Str] = [
 const last_parts: [Str] = ["nui", "moa", "ki", "lei", "tai", "rua", "ne"]
 
 // The lists' lengths are both prime, so it takes 119 harbors for a name to come round again.
-fn first_name(id: Int) -> Name {
+fn first_name(id: Int) -> Text {
   "{first_parts[id.floor_mod(first_parts.size)]}{last_parts[id.floor_mod(last_parts.size)]}"
 }
 
-const first_names: List<Name> = List.filled_by(first_parts.size * last_parts.size, first_name)
+const first_names: List<Text> = List.filled_by(first_parts.size * last_parts.size, first_name)
 
 pub fn Harbor.new(id: Int, cell: Cell) -> Harbor { Harbor { id, cell, name: first_name(id) } }
 

@@ -146,6 +146,22 @@ pub fn World.advance(edit self, hours: F32) {
 
 pub fn World.is_settling(self) -> Bool { @hours - @stirred_at < settling_hours }
 
+// The version and `stirred_at` show each change to the sea, and only a new coast shares out water.
+spec fn World.keeps_track_since(self, before: World) -> Bool {
+  is_same_coast = @drawing.coast == before.drawing.coast
+  @hours == before.hours
+    and (@coast_version > before.coast_version
+      or (@coast_version == before.coast_version
+        and is_same_coast
+        and identical(@survey, before.survey)))
+    and (if is_same_coast { identical(@its_water(), before.its_water()) })
+    and if @drawing.driving() == before.drawing.driving() {
+      @stirred_at == before.stirred_at
+    } else {
+      @stirred_at == @hours or identical(@drawing.driving(), before.drawing.driving())
+    }
+}
+
 // ## Dye
 
 // Pours dye from the harbor that a click means, or from its shore if there's no room for one, or
@@ -153,6 +169,7 @@ pub fn World.is_settling(self) -> Bool { @hours - @stirred_at < settling_hours }
 pub fn World.pour_dye(edit self, place: Vec2) {
   claim (old @voyage).keeps_its_harbors(old @drawing.harbors, @drawing.harbors)
   claim @drawing.harbors.keep_the_named_of(old @drawing.harbors)
+  claim @keeps_track_since(old self)
 
   pigment = Pigment.all[@pourings.floor_mod(Pigment.all.size)]
   within = if @drawing.coast[cell_under(place)] { shore_reach } else { F32.max_value() }
@@ -170,6 +187,13 @@ pub fn World.pour_dye(edit self, place: Vec2) {
 }
 
 fn World.harbor_at(edit self, site: Site) -> Harbor? {
+  claim (result is none) == (@harbors_refused != old @harbors_refused)
+  claim if result is none {
+    @drawing.harbors.all.size >= 14 and every harbor in @drawing.harbors.all {
+      harbor.is_named() or @voyage.from == harbor.id or @voyage.to == harbor.id
+    }
+  }
+
   harbor = @drawing.harbors.find_or_found(@drawing.coast, site, in_use: @voyage.harbor_ids())
   if harbor is none { @harbors_refused += 1 }
   harbor
@@ -187,6 +211,7 @@ pub fn World.rinse(edit self) {
 pub fn World.pick_harbor(edit self, place: Vec2) {
   claim (old @voyage).keeps_its_harbors(old @drawing.harbors, @drawing.harbors)
   claim @drawing.harbors.keep_the_named_of(old @drawing.harbors)
+  claim @keeps_track_since(old self)
   claim if @harbors_refused != old @harbors_refused { identical(@voyage, old @voyage) }
 
   site = Site.clicked(@drawing.coast, place, F32.max_value()) else return
@@ -265,14 +290,24 @@ pub spec fn World.has_right_plan(self) -> Bool { @voyage.joins_its_harbors(@draw
 // ## Drawing on it
 
 pub fn World.open(edit self, page: atlas.Page, seed: u16) {
+  claim @has_started_afresh_from(old self)
+
   @start_afresh(Drawing { ..from_atlas(page, seed), spin: @drawing.spin })
   @set_the_scene()
 }
 
 // `voyage` has the positions among the drawing's harbors of those to pick.
 pub fn World.open_file(edit self, drawing: Drawing, voyage: [Int]) {
+  claim @has_started_afresh_from(old self)
+
   @start_afresh(drawing)
   for position in voyage { @voyage.pick(drawing.harbors.all[position].id) }
+}
+
+spec fn World.has_started_afresh_from(self, before: World) -> Bool {
+  @coast_version > before.coast_version
+    and (@hours, @stirred_at) == (head_start, 0)
+    and @voyage.hold is none
 }
 
 fn World.start_afresh(edit self, take drawing: Drawing) {
@@ -291,6 +326,7 @@ fn World.start_afresh(edit self, take drawing: Drawing) {
 // the brush can't push one along. A part that would leave too little sea only sets `is_sea_full`.
 pub fn World.paint(edit self, stroke: Stroke, is_sea: Bool, began: Drawing) {
   claim @drawing.harbors == old @drawing.harbors or @drawing.harbors.are_near(began.harbors)
+  claim @keeps_track_since(old self)
 
   var coast: Coast = @drawing.coast
   stroke.paint(edit coast, is_sea)
@@ -352,6 +388,7 @@ fn World.remember_map(edit self, take before: Drawing) {
 
 pub fn World.undo(edit self) {
   claim @keeps_the_voyage_of(old self) and @holds_on_from(old self)
+  claim @keeps_track_since(old self)
 
   var draft = @draft_of(@drawing)
   if @history.undo(edit draft) { @step_to(draft) }
@@ -359,6 +396,7 @@ pub fn World.undo(edit self) {
 
 pub fn World.redo(edit self) {
   claim @keeps_the_voyage_of(old self) and @holds_on_from(old self)
+  claim @keeps_track_since(old self)
 
   var draft = @draft_of(@drawing)
   if @history.redo(edit draft) { @step_to(draft) }
@@ -404,6 +442,8 @@ fn World.step_to(edit self, take draft: Draft) {
 // Changes to a drawing that another tab has saved. Undo brings this tab's own back. If that tab has
 // opened another map, its harbors have other ids, so a held route is let go.
 pub fn World.take_up(edit self, drawing: Drawing) {
+  claim @keeps_track_since(old self)
+
   before = copy @drawing
   @return_to(drawing)
   @remember_map(before)
