@@ -142,7 +142,7 @@ fn try_legs(
   prove every heading: Heading {
     is_no_shortcut(chart, arrivals, Leg { from: from.cell, heading })
   } by {
-    prove Heading.all[Int(heading)] == heading by { cases heading }
+    prove Heading.all[Int(heading)] == heading
   }
 }
 

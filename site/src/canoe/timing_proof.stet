@@ -223,6 +223,7 @@ proof fn speed_is_close(
       - (exact_along + (exact_knots * exact_knots - exact_across * exact_across).sqrt())
   ).abs() <= 8e-4
 
+  // The two squares are close and well above zero, so their roots are close too.
   spec square = knots * knots - across * across
   prove (F64(square) - (exact_knots * exact_knots - exact_across * exact_across)).abs() <= 5.2e-4
   prove 0.17 <= square <= 40
