@@ -1,7 +1,7 @@
 // Harbors, where dye is poured and canoes set out. Each is a cell of sea that touches land.
 import shading { Vec2 }
 import ./brush { is_ice }
-import ./grid { Cell, cell_count, east_of, north_of, row_of, south_of, west_of }
+import ./grid { Cell, cell_count, columns, east_of, north_of, row_of, rows, south_of, west_of }
 import ./names { Name }
 import ./places { cell_under, distance, middle_of, offset }
 import ./water { Coast }
@@ -121,8 +121,10 @@ fn nearest_shore_where(
     distance(place, middle_of(cell)) < within and is_wanted(cell)
   }
 
+  top = (place.y - within).to_int_clamped(0, rows)
+  bottom = (place.y + within + 1).to_int_clamped(0, rows)
   var nearest: Cell? = none, least = within
-  for cell in 0..cell_count {
+  for cell in top * columns..bottom * columns {
     invariant if nearest is some(found) {
       distance(place, middle_of(found)) == least and least < within and is_wanted(found)
     } else {

@@ -2,7 +2,7 @@ import random
 import shading { vec2 }
 import ./atlas
 import ./brush { Stroke }
-import ./grid { cell_at, column_of, columns }
+import ./grid { cell_at, column_of }
 import ./map_file { WholeMap }
 import ./rafts { Raft }
 import ./saved_map { SavedMap }
@@ -389,8 +389,8 @@ test "Undo and Redo keep the harbors that they should, among any strokes, clicks
 }
 
 // A harbor on each of some rows, by the shore at column 20. Its id is its row.
-fn along_the_shore(rows: [Int], next_id: Int) -> Harbors {
-  Harbors { all: rows.map(id => Harbor(id, cell_at(20, id))), next_id }
+fn along_the_shore(ids: [Int], next_id: Int) -> Harbors {
+  Harbors { all: ids.map(id => Harbor(id, cell_at(20, id))), next_id }
 }
 
 test "a harbor that a stroke had closed comes back, and the oldest that isn't in use makes way" {
