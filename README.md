@@ -121,7 +121,7 @@ Everything else is only tested: the loops and their western currents, heat, name
 - A click on water goes by its nearest shore, and gives a harbor on an island that this shore touches. It passes over any pond but the one that's clicked. Dye that's 5 cells or more from such a shore goes into the open sea.
 - A harbor within 4 cells of that shore will do if it's on the right island and is also close by water, and otherwise one is founded there. A harbor that touches two islands serves both.
 - A click on the ice, or on an island with only a pond's shores, gives the nearest shore that isn't a pond's, whatever its island.
-- There are at most 14 harbors. To make room for another, the oldest that's neither named nor in the voyage closes, and Undo doesn't bring it back.
+- There are at most 14 harbors. To make room for another, the oldest that's neither named nor in the voyage closes.
 - A harbor is **named** when its name isn't exactly one of the 119 that the page gives out. So one that she renames "Avanui" isn't.
 - If none can make way, no harbor is founded, and a notice says why. Dye is still poured at that shore, with a raft "from the shore", and the Canoe's click leaves the voyage as it was.
 

@@ -307,4 +307,12 @@ test "the wildest maps that a file may hold can be opened, run, charted and save
   world.advance(1000)
   expect_true_to(world, chart_of(world, 600), knots: 6)
   expect map_file.write(WholeMap.of(world, 600)) == file
+
+  // All 14 are named, so no click changes them, however many islands and ponds there are.
+  for place in [vec2(150.5, 51.5), vec2(151.5, 51.5), vec2(40.5, 50.5)] {
+    world.pour_dye(place)
+    world.pick_harbor(place)
+  }
+
+  expect world.drawing == opened.drawing
 }
