@@ -205,7 +205,9 @@ test "the canoe sets out by a northern passage, and comes home by a southern one
     and not find_color(tab, (89, 26), (4, 4), is_hull)
 
   // It's 900 miles, which is nearly 19 days at two knots, and half that at four.
-  expect tab.texts(css(".voyage")) == ["Avanui to Korimoa: 18.3 days out, 18.6 days home."]
+  expect tab.texts(css(".voyage")) == ["Avanui to Korimoa: 18.2 days out, 18.7 days home."]
+  chart = viewer.save(tab, "Save chart").text()
+  expect chart.contains("18.2 days out") and chart.contains("18.7 days home")
   tab.click("Canoe")
   tab.type("Paddling", "400")
   wait(300ms)
