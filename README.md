@@ -168,6 +168,15 @@ Everything else is only tested: the loops and their western currents, heat, name
 - The currents are "still settling", on the chart and the page, until day 180 of a new ocean, and for 180 days after its coast, winds or spin change, even by Undo or from another tab.
 - On the chart and the page, a harbor's name goes on whichever of eight sides is clear of the map's edge, the passages and the other names, if one is.
 
+## Limits
+
+- U+202E, the right-to-left override, is accepted in a name, and draws the news backward. U+2800, the Braille blank, passes as a name.
+- The Rename dialog gives its title to a map that another tab has opened meanwhile. A click outside the dialog drops what she typed.
+- A canceled touch on Spin is shown, but isn't kept until she does something else to the map.
+- Undo keeps 60 steps. Undo of an opening keeps the other map's water and raft.
+- Another tab's new harbor costs this tab its Redo. Undo of another tab's change can end a held route.
+- A held route can be quicker than the "quickest", or be let go into "No passage", because a plan keeps a tenth of the canoe's speed in hand.
+
 ## What the brief left open
 
 - A third of the world has to stay sea, to hold the water.
