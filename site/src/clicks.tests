@@ -4,6 +4,7 @@ import ./controls { Order, Settings, Tool }
 import ./grid { Cell, cell_at }
 import ./hand { Hand }
 import ./map_file { WholeMap }
+import ./names { Name }
 import ./places { cell_under, distance }
 import ./world { World, from_atlas, shown }
 
@@ -95,4 +96,33 @@ test "with no room for a harbor, dye is still poured at the shore, and the voyag
   expect world.voyage.harbor_ids() == [0, 1]
     and route is not none
     and world.voyage.hold?.route == route
+}
+
+test "a harbor that she renames to one of the page's own names makes way like any other" {
+  set_time_limit(240s)
+  var world = World(from_atlas(:twin_seas))
+  for name in [Name("Home"), "Mirine"] { world.rename_harbor(2, name) }
+  click(edit world, :dye, nine_shores)
+  expect names_of(world)[..3] == ["Avanui", "Korimoa", "Morilei"]
+  expect not names_of(world).has("Mirine")
+}
+
+test "dye that's 5 cells from a shore goes into the open sea, and any nearer founds a harbor" {
+  var world = World(from_atlas(:blank))
+  click(edit world, :land, [(50, 50)], brush_radius: 1)
+  click(edit world, :dye, [(56, 50)])
+  expect cells_of(world).is_empty()
+  click(edit world, :dye, [(55, 50)])
+  expect cells_of(world) == [cell_at(51, 50)]
+  expect world.rafts.map(raft => raft.origin_name()) == ["the open sea", "Avanui"]
+}
+
+test "a seventh raft takes the oldest one's place, and the colors begin again after a rinse" {
+  var world = World(from_atlas(:blank))
+  click(edit world, :dye, List.filled_by(7, k => (10 + k * 10, 50)))
+  expect world.rafts.map(raft => raft.at.x) == [20.5, 30.5, 40.5, 50.5, 60.5, 70.5]
+  expect world.rafts.map(raft => raft.pigment) == [:lime, :violet, :rose, :lime, :violet, :rose]
+  world.rinse()
+  click(edit world, :dye, [(10, 50)])
+  expect world.rafts.map(raft => raft.pigment) == [:rose]
 }

@@ -248,3 +248,12 @@ test "a change of wind or spin, an Undo and another tab's stroke each start the 
   ])
   expect world.stirred_at == world.hours
 }
+
+test "Undo keeps 60 steps" {
+  var world = World(from_atlas(:twin_seas))
+  for k in 1..=61 { world.use(:dye, [:set_title("Map {k}")]) }
+  for k in reverse 1..=60 {
+    world.use(:dye, [:undo])
+    expect world.drawing.title == "Map {k}" and world.history.can_undo() == (k > 1)
+  }
+}

@@ -1,4 +1,4 @@
-// These tests open the page, and use the Hold route switch.
+// These tests open the page, and use the Hold route switch and the tools' hints.
 import test_tabs { BrowserTab, css, open_blank_tab, wait }
 import ../print/reader { group, words_in }
 import ../viewer {
@@ -160,4 +160,22 @@ test "another tab's new name keeps the route held, and its new map doesn't" {
   expect not is_held(tab)
   other.click("Undo")
   expect not is_held(tab)
+}
+
+test "the hint says when there's no room for more land, until Undo makes some" {
+  set_time_limit(480s)
+  tab = open_undrawn_map("Land")
+  tab.click("Blank ocean")
+  tab.type("Brush", "12")
+  usual_hint = tab.texts(css(".hint"))
+  for y in [10.5, 30.5, 50.5] { drag(tab, (0.5, y), (223.5, y)) }
+  expect tab.has_text(css(".tally"), "· 44% sea") and tab.texts(css(".hint")) == usual_hint
+
+  drag(tab, (0.5, 70.5), (223.5, 70.5))
+  expect tab.has_text(css(".tally"), "· 42% sea")
+  expect tab.has_text(css(".hint"), "There's no room for more land.")
+
+  tab.click("Undo")
+  wait(200ms)
+  expect tab.has_text(css(".tally"), "· 44% sea") and tab.texts(css(".hint")) == usual_hint
 }
