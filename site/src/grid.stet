@@ -38,6 +38,10 @@ pub inline fn south_of(cell: Cell) -> Cell {
   if cell + columns < cell_count { cell + columns } else { cell }
 }
 
+pub fn neighbors(cell: Cell) -> [Cell; 4] {
+  [east_of(cell), west_of(cell), north_of(cell), south_of(cell)]
+}
+
 // A cell and those beside it. Loops over the whole world use this, since it needs no division.
 pub data Patch {
   here: Cell,

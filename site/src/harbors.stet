@@ -1,9 +1,11 @@
 // Harbors, where dye is poured and canoes set out. Each is a cell of sea that touches land.
 import shading { Vec2 }
-import ./brush { is_ice }
-import ./grid { Cell, cell_count, columns, east_of, north_of, row_of, rows, south_of, west_of }
+import ./grid { Cell, neighbors }
 import ./names { Name }
-import ./places { cell_under, distance, middle_of, offset }
+import ./places { cell_under, distance, middle_of }
+import ./shores {
+  Land, is_in_pond, is_shore, islands_at, nearest_shore, nearest_shore_where, touches, water_round,
+}
 import ./water { Coast }
 
 // Founding another harbor closes the oldest that's neither named nor in use.
@@ -13,8 +15,9 @@ pub const most_harbors = 14
 // and the same island.
 const harbor_reach: F32 = 4
 
-// Water of fewer cells than this is a pond, which gets a harbor only if it's clicked itself.
-const least_lake = 60
+// A harbor that's near in a straight line may be across a neck of land. So it also has to be in the
+// water that's reached by spreading out over this many cells, which in the open covers its reach.
+const close_water = 60
 
 // When the coast is redrawn, a harbor moves up to this many cells to stay on it.
 const farthest_move: F32 = 9
@@ -49,103 +52,6 @@ pub fn Harbor.is_named(self) -> Bool { not first_names.has(@name) }
 pub fn Harbor.place(self) -> Vec2 { middle_of(@cell) }
 
 fn Harbor.distance_to(self, cell: Cell) -> F32 { distance(@place(), middle_of(cell)) }
-
-// A place just off a shore, clear of the still water beside it.
-pub fn offing(coast: Coast, shore: Cell) -> Vec2 {
-  place = middle_of(shore)
-  var seaward = Vec2.zero()
-  for neighbor in neighbors(shore) {
-    if not coast[neighbor] { seaward += offset(middle_of(neighbor), place) }
-  }
-
-  (halfway, outside) = (place + seaward * 0.7, place + seaward * 1.4)
-  if coast[cell_under(halfway)] and coast[cell_under(outside)] { outside } else { place }
-}
-
-pub fn neighbors(cell: Cell) -> [Cell; 4] {
-  [east_of(cell), west_of(cell), north_of(cell), south_of(cell)]
-}
-
-// Nobody builds on the polar ice.
-pub fn is_shore(coast: Coast, cell: Cell) -> Bool {
-  coast[cell]
-    and neighbors(cell).any(neighbor => not coast[neighbor] and not is_ice(row_of(neighbor)))
-}
-
-// The cells that are soonest reached by water from this one. A pond has fewer than `least_lake`.
-fn water_round(coast: Coast, start: Cell) -> List<Cell> {
-  var reached: List<Cell> = [start]
-  for at in 0..least_lake {
-    from = reached.get(at) else break
-    for cell in neighbors(from) {
-      if coast[cell] and not reached.has(cell) { reached.push(cell) }
-    }
-  }
-
-  reached
-}
-
-fn is_in_pond(coast: Coast, cell: Cell) -> Bool {
-  coast[cell] and water_round(coast, cell).size < least_lake
-}
-
-// Says of each cell whether it's part of the land that's meant.
-pub type Land = List<Bool> where it.size == cell_count
-
-pub fn touches(cell: Cell, land: Land) -> Bool { neighbors(cell).any(neighbor => land[neighbor]) }
-
-// The islands that any of these cells are part of. An island's land is joined by sides or corners,
-// and the ice is no part of it.
-pub fn islands_at(coast: Coast, cells: [Cell]) -> Land {
-  var is_island: Land = List.filled(cell_count, false), waiting: List<Cell> = cells
-  while waiting.pop() is some(cell) {
-    decreases (is_island.count(it => not it), waiting.size)
-
-    if is_island[cell] or coast[cell] or is_ice(row_of(cell)) { continue }
-    is_island[cell] = true
-    for level in [north_of(cell), cell, south_of(cell)] {
-      waiting.extend([west_of(level), level, east_of(level)])
-    }
-  }
-
-  is_island
-}
-
-fn nearest_shore_where(
-  coast: Coast,
-  place: Vec2,
-  within: F32,
-  is_wanted: fn(Cell) -> Bool,
-) -> Cell? {
-  claim if result is some(cell) {
-    distance(place, middle_of(cell)) < within and is_wanted(cell)
-  }
-
-  top = (place.y - within).to_int_clamped(0, rows)
-  bottom = (place.y + within + 1).to_int_clamped(0, rows)
-  var nearest: Cell? = none, least = within
-  for cell in top * columns..bottom * columns {
-    invariant if nearest is some(found) {
-      distance(place, middle_of(found)) == least and least < within and is_wanted(found)
-    } else {
-      identical(least, within)
-    }
-
-    if is_shore(coast, cell) and distance(place, middle_of(cell)) < least and is_wanted(cell) {
-      (nearest, least) = (cell, distance(place, middle_of(cell)))
-    }
-  }
-
-  nearest
-}
-
-// It passes over any pond that the place isn't in.
-fn nearest_shore(coast: Coast, place: Vec2, within: F32, taken: [Cell] = []) -> Cell? {
-  nearest_shore_where(coast, place, within, cell => {
-    nearby = water_round(coast, cell)
-    not taken.has(cell) and (nearby.size >= least_lake or nearby.has(cell_under(place)))
-  })
-}
 
 // A shore where a harbor is wanted. One that's nearby will do if it touches the `land`.
 pub data Site { cell: Cell, land: Land }
@@ -212,7 +118,7 @@ pub fn Harbors.find_or_found(edit self, coast: Coast, site: Site, in_use: [Int?]
       and every harbor in @all { in_use.has(harbor.id) or harbor.is_named() }
   }
 
-  (cell, nearby) = (site.cell, water_round(coast, site.cell))
+  (cell, nearby) = (site.cell, water_round(coast, site.cell, close_water))
   serving = @all.filter(harbor => nearby.has(harbor.cell) and touches(harbor.cell, site.land))
   if serving.min_by(harbor => harbor.distance_to(cell)) is some(known)
       and known.distance_to(cell) <= harbor_reach {

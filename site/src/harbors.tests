@@ -1,11 +1,13 @@
 import random
 import shading { vec2 }
 import ./atlas
-import ./brush { Stroke }
-import ./grid { cell_at, column_of }
+import ./brush { Stroke, is_ice }
+import ./grid {
+  cell_at, cell_count, column_of, columns, east_of, north_of, row_of, south_of, west_of,
+}
 import ./map_file { WholeMap }
-import ./rafts { Raft }
 import ./saved_map { SavedMap }
+import ./shores { offing }
 import ./winds { Winds }
 import ./world { Drawing, World, from_atlas }
 
@@ -25,18 +27,6 @@ test "a click inland founds a harbor on the nearest shore, and one nearby finds 
   expect harbors.click(land_before(20), vec2(22, 33), 99) == founded
   expect harbors.all.size == 1 and harbors.all[0].name == "Avanui"
   expect offing(land_before(20), harbors.all[0].cell).x.is_near(21.9, 0.01)
-}
-
-test "a raft is launched on the harbor's own side of any land round it" {
-  (column, land) = (each(0, 50, 223), each(0..256))
-  harbor = Harbor(0, cell_at(column, 30))
-  var coast: Coast = List.filled(cell_count, true)
-  for bit, (east, south) in [(-1, -1), (0, -1), (1, -1), (-1, 0), (1, 0), (-1, 1), (0, 1), (1, 1)] {
-    coast[cell_at(column + east, 30 + south)] = ((land >> bit) & 1) == 0
-  }
-
-  raft = Raft(none, :rose, offing(coast, harbor.cell))
-  expect water.is_open_between(coast, harbor.cell, cell_under(raft.at))
 }
 
 test "there's no harbor in the open sea, or on the ice" {
@@ -229,7 +219,7 @@ test "a click gives a harbor on the island that's meant, and founds one only if 
       (shore, islands) = meant_by(coast, region, place)
       near = before.filter(harbor => {
         harbor.distance_to(shore) <= 4
-          and water_round(coast, shore).has(harbor.cell)
+          and water_round(coast, shore, 60).has(harbor.cell)
           and neighbors(harbor.cell).any(cell => islands.has(region[cell]))
       })
 

@@ -5,7 +5,8 @@ import ./atlas
 import ./controls { Order, Settings, Tool }
 import ./grid { Cell, cell_at, column_of, row_of, rows }
 import ./hand { Hand }
-import ./harbors { Harbor, is_shore }
+import ./harbors { Harbor }
+import ./shores { is_shore }
 import ./water { Coast, same_sea_as, sea_count }
 import ./world { Drawing, World, from_atlas, shown }
 

@@ -6,11 +6,12 @@ import ./brush { Stroke }
 import ./canoe/chart { Chart, Paddling }
 import ./canoe/passage { Plan, Question }
 import ./canoe/voyage { Voyage }
-import ./harbors { Harbor, Harbors, Site, is_shore, offing }
+import ./harbors { Harbor, Harbors, Site }
 import ./names { Name }
 import ./ocean { Ocean, Survey }
 import ./places { cell_under }
 import ./rafts { Pigment, Raft }
+import ./shores { is_shore, offing }
 import ./spin { Spin }
 import ./water { Coast, Water, is_held_by_land, is_same_sea }
 import ./winds { Winds }

@@ -1,6 +1,6 @@
 // The places near a harbor where a canoe may set out or come ashore.
-import ../grid { Cell }
-import ../harbors { islands_at, neighbors, touches }
+import ../grid { Cell, neighbors }
+import ../shores { islands_at, touches }
 import ../water { Coast, is_open_between, is_same_sea, same_sea_as }
 
 const most_steps = 10

@@ -6,10 +6,10 @@ import ../canoe/passage { Passage }
 import ../canoe/route { Route }
 import ../draw/routes { arrowheads_on, course_of, waypoints }
 import ../grid { cell_count, polar_degrees }
-import ../harbors { is_shore }
 import ../labels { Label, sides_for }
 import ../places { middle_of }
 import ../report { settling_words }
+import ../shores { is_shore }
 import ../spin
 import ../water { Coast }
 import ./arrows { Arrow, arrows }
