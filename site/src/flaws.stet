@@ -1,7 +1,7 @@
 // What can be wrong with a map that comes from outside the page.
 import ./brush { is_ice }
 import ./grid { cell_count, row_of }
-import ./harbors { most_harbors }
+import ./harbors/harbors { most_harbors }
 import ./shores { is_shore }
 import ./water { least_sea, sea_count }
 import ./winds { strongest }

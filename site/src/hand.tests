@@ -2,7 +2,7 @@ import shading { vec2 }
 import ./atlas
 import ./controls { Tool }
 import ./grid { cell_at }
-import ./harbors { Harbor }
+import ./harbors/harbors { Harbor }
 import ./winds { Winds }
 import ./world { from_atlas }
 

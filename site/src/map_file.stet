@@ -4,7 +4,7 @@ import shading { Vec2 }
 import ./canoe/chart { Paddling }
 import ./flaws { Flaw, flaw_in, is_lawful }
 import ./grid { Cell, Column, Row, cell_at, column_of, row_of, rows }
-import ./harbors { Harbor, Harbors }
+import ./harbors/harbors { Harbor, Harbors }
 import ./names { Name }
 import ./saved_map { coast_of, runs_of }
 import ./spin { Spin }

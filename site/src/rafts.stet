@@ -2,7 +2,7 @@
 import shading { Vec2, vec2 }
 import ./currents { Currents }
 import ./grid { miles_per_cell }
-import ./harbors { Harbor, Harbors }
+import ./harbors/harbors { Harbor, Harbors }
 import ./places { cell_under, distance, wrapped }
 import ./water { Coast, is_open_between, is_same_sea }
 

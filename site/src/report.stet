@@ -4,7 +4,7 @@ import ./canoe/landings { Ends }
 import ./canoe/passage { Passage }
 import ./draw/routes { course_of }
 import ./grid { cell_count, miles_per_cell, rows }
-import ./harbors { Harbor }
+import ./harbors/harbors { Harbor }
 import ./rafts { Raft }
 import ./sounding
 import ./water

@@ -3,7 +3,7 @@ import json { Json }
 import shading { Vec2 }
 import ./flaws { flaw_in }
 import ./grid { cell_count, rows }
-import ./harbors { Harbor, Harbors }
+import ./harbors/harbors { Harbor, Harbors }
 import ./names { Name }
 import ./spin { Spin }
 import ./water { Coast }

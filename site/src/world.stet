@@ -6,7 +6,8 @@ import ./brush { Stroke }
 import ./canoe/chart { Chart, Paddling }
 import ./canoe/passage { Plan, Question }
 import ./canoe/voyage { Voyage }
-import ./harbors { Harbor, Harbors, Site }
+import ./harbors/clicks { Site }
+import ./harbors/harbors { Harbor, Harbors }
 import ./names { Name }
 import ./ocean { Ocean, Survey }
 import ./places { cell_under }
@@ -95,7 +96,7 @@ pub fn from_atlas(page: atlas.Page, seed: u16 = 0) -> Drawing {
   var harbors = Harbors { next_id: seed }
   for landing in sketch.landings {
     site = Site.near(sketch.coast, landing, within: 20) else continue
-    _ = harbors.find_or_found(sketch.coast, site)
+    _ = harbors.find_or_found(site)
   }
 
   Drawing {
@@ -195,7 +196,7 @@ fn World.harbor_at(edit self, site: Site) -> Harbor? {
     }
   }
 
-  harbor = @drawing.harbors.find_or_found(@drawing.coast, site, in_use: @voyage.harbor_ids())
+  harbor = @drawing.harbors.find_or_found(site, in_use: @voyage.harbor_ids())
   if harbor is none { @harbors_refused += 1 }
   harbor
 }

@@ -2,7 +2,7 @@
 // shift, and is withdrawn at once if they make it unsafe. A route that's held is shown in
 // the plan's place. The planning goes on meanwhile, so the quickest is there when it's let go.
 import ../grid { Cell }
-import ../harbors { Harbors }
+import ../harbors/harbors { Harbors }
 import ./chart { Chart, Paddling, is_safe }
 import ./passage { Passage, Plan, Question }
 import ./route { Route }

@@ -1,6 +1,6 @@
 import ../currents { Currents }
 import ../grid { cell_at, cell_count, column_of }
-import ../harbors { Harbor }
+import ../harbors/harbors { Harbor }
 
 fn harbors() -> Harbors {
   Harbors { all: [Harbor(0, cell_at(10, 50)), Harbor(1, cell_at(20, 50))] }

@@ -3,7 +3,7 @@ import ../atlas
 import ../canoe/chart { Paddling }
 import ../brush
 import ../grid { Cell, column_of, row_of }
-import ../harbors { Harbor, Harbors }
+import ../harbors/harbors { Harbor, Harbors }
 import ../map_file { WholeMap }
 import ../names { Name }
 import ../places { cell_under, distance, offset }

@@ -1,23 +1,14 @@
 // Harbors, where dye is poured and canoes set out. Each is a cell of sea that touches land.
 import shading { Vec2 }
-import ./grid { Cell, neighbors }
-import ./names { Name }
-import ./places { cell_under, distance, middle_of }
-import ./shores {
-  Land, is_in_pond, is_shore, islands_at, nearest_shore, nearest_shore_where, touches, water_round,
-}
-import ./water { Coast }
+import ../grid { Cell }
+import ../names { Name }
+import ../places { distance, middle_of }
+import ../shores { is_in_pond, is_shore, nearest_shore, nearest_shore_where, touches }
+import ../water { Coast }
+import ./clicks { Site }
 
 // Founding another harbor closes the oldest that's neither named nor in use.
 pub const most_harbors = 14
-
-// A shore this many cells from a harbor, or fewer, counts as that harbor if it's on the same water
-// and the same island.
-const harbor_reach: F32 = 4
-
-// A harbor that's near in a straight line may be across a neck of land. So it also has to be in the
-// water that's reached by spreading out over this many cells, which in the open covers its reach.
-const close_water = 60
 
 // When the coast is redrawn, a harbor moves up to this many cells to stay on it.
 const farthest_move: F32 = 9
@@ -53,32 +44,6 @@ pub fn Harbor.place(self) -> Vec2 { middle_of(@cell) }
 
 fn Harbor.distance_to(self, cell: Cell) -> F32 { distance(@place(), middle_of(cell)) }
 
-// A shore where a harbor is wanted. One that's nearby will do if it touches the `land`.
-pub data Site { cell: Cell, land: Land }
-
-// The nearest shore, where a harbor on any land will do.
-pub fn Site.near(coast: Coast, place: Vec2, within: F32) -> Site? {
-  Site { cell: try nearest_shore(coast, place, within), land: coast.map(is_sea => not is_sea) }
-}
-
-// A click on an island means that island, and one on water means those that its nearest shore
-// touches. The ice has no shore of its own, and nor has an island in a pond.
-pub fn Site.clicked(coast: Coast, place: Vec2, within: F32) -> Site? {
-  if coast[cell_under(place)] {
-    cell = try nearest_shore(coast, place, within)
-    return Site { cell, land: islands_at(coast, neighbors(cell)) }
-  }
-
-  land = islands_at(coast, [cell_under(place)])
-  cell = nearest_shore_where(
-    coast,
-    place,
-    within,
-    it => touches(it, land) and not is_in_pond(coast, it),
-  ) else return Site.near(coast, place, within)
-  Site { cell, land }
-}
-
 // The oldest comes first.
 pub data Harbors { all: List<Harbor> = [], next_id: Int = 0 }
 
@@ -104,7 +69,7 @@ pub fn Harbors.rename(edit self, id: Int, name: Name) {
 
 // The harbor at a site, which is founded if there isn't one yet. `in_use` has the ids of those that
 // mustn't make way for it, as named ones don't either. It's none if that leaves no room.
-pub fn Harbors.find_or_found(edit self, coast: Coast, site: Site, in_use: [Int?] = []) -> Harbor? {
+pub fn Harbors.find_or_found(edit self, site: Site, in_use: [Int?] = []) -> Harbor? {
   claim every harbor in old @all {
     if in_use.has(harbor.id) or harbor.is_named() { @all.has(harbor) }
   }
@@ -118,16 +83,12 @@ pub fn Harbors.find_or_found(edit self, coast: Coast, site: Site, in_use: [Int?]
       and every harbor in @all { in_use.has(harbor.id) or harbor.is_named() }
   }
 
-  (cell, nearby) = (site.cell, water_round(coast, site.cell, close_water))
-  serving = @all.filter(harbor => nearby.has(harbor.cell) and touches(harbor.cell, site.land))
-  if serving.min_by(harbor => harbor.distance_to(cell)) is some(known)
-      and known.distance_to(cell) <= harbor_reach {
-    return known
-  }
+  serving = @all.filter(harbor => site.is_served_from(harbor.cell))
+  if serving.min_by(harbor => harbor.distance_to(site.cell)) is some(known) { return known }
 
   if @all.size >= most_harbors { _ = @all.remove(try @oldest_spare(in_use)) }
   while @all.any(harbor => harbor.name == first_name(@next_id)) { @next_id += 1 }
-  harbor = Harbor(@next_id, cell)
+  harbor = Harbor(@next_id, site.cell)
   @all.push(harbor)
   @next_id += 1
   harbor

@@ -1,15 +1,16 @@
 import random
 import shading { vec2 }
-import ./atlas
-import ./brush { Stroke, is_ice }
-import ./grid {
-  cell_at, cell_count, column_of, columns, east_of, north_of, row_of, south_of, west_of,
+import ../atlas
+import ../brush { Stroke, is_ice }
+import ../grid {
+  cell_at, cell_count, column_of, columns, east_of, neighbors, north_of, row_of, south_of, west_of,
 }
-import ./map_file { WholeMap }
-import ./saved_map { SavedMap }
-import ./shores { offing }
-import ./winds { Winds }
-import ./world { Drawing, World, from_atlas }
+import ../map_file { WholeMap }
+import ../places { cell_under }
+import ../saved_map { SavedMap }
+import ../shores { offing, water_round }
+import ../winds { Winds }
+import ../world { Drawing, World, from_atlas }
 
 // A continent that's from the west edge of the map to this column.
 fn land_before(column: Int) -> Coast {
@@ -17,7 +18,7 @@ fn land_before(column: Int) -> Coast {
 }
 
 fn Harbors.click(edit self, coast: Coast, place: Vec2, within: F32) -> Harbor? {
-  @find_or_found(coast, try Site.clicked(coast, place, within))
+  @find_or_found(try Site.clicked(coast, place, within))
 }
 
 test "a click inland founds a harbor on the nearest shore, and one nearby finds it again" {

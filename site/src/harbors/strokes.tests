@@ -1,14 +1,14 @@
 // These tests draw strokes by the mapmaker's own orders, and see where they leave her harbors.
 import random
 import shading { Vec2, vec2 }
-import ./atlas
-import ./controls { Order, Settings, Tool }
-import ./grid { Cell, cell_at, column_of, row_of, rows }
-import ./hand { Hand }
+import ../atlas
+import ../controls { Order, Settings, Tool }
+import ../grid { Cell, cell_at, column_of, row_of, rows }
+import ../hand { Hand }
 import ./harbors { Harbor }
-import ./shores { is_shore }
-import ./water { Coast, same_sea_as, sea_count }
-import ./world { Drawing, World, from_atlas, shown }
+import ../shores { is_shore }
+import ../water { Coast, same_sea_as, sea_count }
+import ../world { Drawing, World, from_atlas, shown }
 
 fn at(column: Int, row: Int) -> Vec2 { vec2(F32(column), F32(row)) + 0.5 }
 
