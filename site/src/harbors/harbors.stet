@@ -67,6 +67,8 @@ pub fn Harbors.rename(edit self, id: Int, name: Name) {
   @all = @all.map(harbor => if harbor.id == id { Harbor { ..harbor, name } } else { harbor })
 }
 
+// ## Founding
+
 // The harbor at a site, which is founded if there isn't one yet. `in_use` has the ids of those that
 // mustn't make way for it, as named ones don't either. It's none if that leaves no room.
 pub fn Harbors.find_or_found(edit self, site: Site, in_use: [Int?] = []) -> Harbor? {
@@ -98,16 +100,58 @@ fn Harbors.oldest_spare(self, in_use: [Int?]) -> Size? {
   @all.find_where(harbor => not in_use.has(harbor.id) and not harbor.is_named())
 }
 
-// Closes the oldest harbors that aren't in use, until there aren't too many. Named ones go last.
-fn Harbors.close_surplus(edit self, in_use: [Int?]) {
-  claim every harbor in old @all {
-    if in_use.has(harbor.id) { @all.has(harbor) }
+// ## When the coast changes
+
+// The cell that a harbor is in once the coast has changed from `before`, or none if it closes. It
+// moves to none that's `taken`. One that `is_displaced` moves aside, if it can, though it has a
+// shore.
+fn Harbor.cell_after(
+  self,
+  before: Coast,
+  coast: Coast,
+  taken: [Cell],
+  is_displaced: Bool,
+) -> Cell? {
+  claim if is_shore(coast, @cell) { result is not none }
+  claim if result is some(cell) { cell == @cell or @distance_to(cell) < 9 }
+
+  is_shut_in = is_in_pond(coast, @cell) and not is_in_pond(before, @cell)
+  if is_shut_in and @way_out_of_pond(coast, taken) is some(cell) { return cell }
+
+  has_shore = is_shore(coast, @cell)
+  if has_shore and not is_displaced { return @cell }
+  if nearest_shore(coast, @place(), farthest_move, taken: taken) is some(cell) { return cell }
+  if has_shore { @cell } else { none }
+}
+
+fn Harbor.way_out_of_pond(self, coast: Coast, taken: [Cell]) -> Cell? {
+  nearest_shore_where(
+    coast,
+    @place(),
+    farthest_move,
+    cell => not taken.has(cell) and not is_in_pond(coast, cell),
+  )
+}
+
+// Each harbor in turn finds its cell, the oldest first. The `reserved` cells are kept for others.
+fn Harbors.move_or_close(edit self, before: Coast, coast: Coast, reserved: [Cell]) {
+  claim @keep_those_on_the_shore(old self, coast) and @are_near(old self)
+
+  var taken = reserved + @all.map(harbor => harbor.cell), kept = List<Harbor>()
+  for harbor in @all {
+    cell =
+      harbor.cell_after(before, coast, taken, is_displaced: reserved.has(harbor.cell)) else continue
+    kept.push(Harbor { ..harbor, cell })
+    taken.push(cell)
   }
 
-  while @all.size > most_harbors {
-    oldest =
-      @oldest_spare(in_use) else @all.find_where(harbor => not in_use.has(harbor.id)) else break
-    _ = @all.remove(oldest)
+  @all = kept
+}
+
+// Each of the earlier harbors is still open if its cell is a shore of this coast.
+spec fn Harbors.keep_those_on_the_shore(self, earlier: Harbors, coast: Coast) -> Bool {
+  every harbor in earlier.all {
+    if is_shore(coast, harbor.cell) { @is_open(harbor.id) }
   }
 }
 
@@ -120,49 +164,14 @@ pub spec fn Harbors.are_near(self, earlier: Harbors) -> Bool {
   }
 }
 
-// The nearest free shore of open water, if the new coast has shut the harbor in a pond.
-fn Harbor.way_out_of_pond(self, before: Coast, coast: Coast, taken: [Cell]) -> Cell? {
-  if not is_in_pond(coast, @cell) or is_in_pond(before, @cell) { return none }
-  nearest_shore_where(
-    coast,
-    @place(),
-    farthest_move,
-    cell => not taken.has(cell) and not is_in_pond(coast, cell),
-  )
+// Follows a stroke, which has changed the coast from `before`.
+pub fn Harbors.follow_coast(edit self, before: Coast, coast: Coast) {
+  claim @keep_those_on_the_shore(old self, coast) and @are_near(old self)
+
+  @move_or_close(before, coast, reserved: [])
 }
 
-// Moves each harbor that's no longer on the shore to a free place on it, or closes it if the shore
-// is far away. One that wasn't in a pond `before` leaves it if it can. The `settled` harbors are
-// added just where they are, and any other that's in one's cell moves aside if it can.
-pub fn Harbors.follow_coast(edit self, before: Coast, coast: Coast, settled: [Harbor] = []) {
-  claim every harbor in settled { @is_open(harbor.id) }
-  claim every harbor in old @all {
-    if is_shore(coast, harbor.cell) { @is_open(harbor.id) }
-  }
-
-  claim if settled.is_empty() { @are_near(old self) }
-
-  var taken = (settled + @all).map(harbor => harbor.cell), kept: List<Harbor> = settled
-  for harbor in @all {
-    has_its_place =
-      is_shore(coast, harbor.cell) and not settled.any(other => other.cell == harbor.cell)
-    moved_to = harbor.way_out_of_pond(before, coast, taken)
-      else if has_its_place {
-        none
-      } else {
-        nearest_shore(coast, harbor.place(), farthest_move, taken: taken)
-      }
-
-    if moved_to is some(cell) {
-      kept.push(Harbor { ..harbor, cell })
-      taken.push(cell)
-    } else if is_shore(coast, harbor.cell) {
-      kept.push(harbor)
-    }
-  }
-
-  @all = kept
-}
+// ## Undo and Redo
 
 // Undoes or redoes what a stroke did to the harbors, and keeps those that were founded since.
 // The coast goes from `present` to `restored`, which last had the `earlier` harbors.
@@ -188,7 +197,7 @@ pub fn Harbors.return_to(
     not earlier.is_open(harbor.id) and (harbor.id >= earlier.next_id or in_use.has(harbor.id))
   })
 
-  @follow_coast(present, restored, settled: earlier.all.filter(harbor => not made_way.has(harbor)))
+  @bring_back(earlier.all.filter(harbor => not made_way.has(harbor)), present, restored)
   prove every harbor in old @all {
     if in_use.has(harbor.id) and is_shore(restored, harbor.cell) { @is_open(harbor.id) }
   }
@@ -201,4 +210,26 @@ pub fn Harbors.return_to(
 
   @all.sort_by(harbor => harbor.id)
   @close_surplus(in_use)
+}
+
+// Puts some harbors back just where they were. The others follow the coast round them.
+fn Harbors.bring_back(edit self, returning: [Harbor], present: Coast, restored: Coast) {
+  claim every harbor in returning { @is_open(harbor.id) }
+  claim @keep_those_on_the_shore(old self, restored)
+
+  @move_or_close(present, restored, reserved: returning.map(harbor => harbor.cell))
+  @all = returning + @all
+}
+
+// Closes the oldest harbors that aren't in use, until there aren't too many. Named ones go last.
+fn Harbors.close_surplus(edit self, in_use: [Int?]) {
+  claim every harbor in old @all {
+    if in_use.has(harbor.id) { @all.has(harbor) }
+  }
+
+  while @all.size > most_harbors {
+    oldest =
+      @oldest_spare(in_use) else @all.find_where(harbor => not in_use.has(harbor.id)) else break
+    _ = @all.remove(oldest)
+  }
 }
