@@ -3,10 +3,10 @@
 import shading { Vec2 }
 import ./atlas
 import ./canoe/chart { Paddling }
+import ./drawing { Drawing }
 import ./names { Name }
 import ./spin { Spin }
 import ./winds { Winds }
-import ./world { Drawing }
 
 pub table Tool | label: Str | shortcut: Str | is_brush: Bool {
   dye          | "Dye"      | "d"           | false

@@ -1,11 +1,11 @@
 // What can be wrong with a map that comes from outside the page.
 import ./brush { is_ice }
+import ./drawing { Drawing }
 import ./grid { cell_count, row_of }
 import ./harbors/harbors { most_harbors }
 import ./shores { is_shore }
 import ./water { least_sea, sea_count }
 import ./winds { strongest }
-import ./world { Drawing }
 
 pub table Flaw     | reason: Str {
   too_large        | "It's over 1 MB, which is too large to be a map."

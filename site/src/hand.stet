@@ -2,7 +2,8 @@
 import shading { Vec2 }
 import ./brush { Stroke }
 import ./controls { Order, Settings }
-import ./world { Drawing, World }
+import ./drawing { Drawing }
+import ./world { World }
 
 // A drag of this many cells gives a wind as strong as the trades.
 const trade_wind_drag: F32 = 14

@@ -1,10 +1,10 @@
 import shading { vec2 }
 import ./atlas
 import ./controls { Tool }
+import ./drawing { from_atlas }
 import ./grid { cell_at }
 import ./harbors/harbors { Harbor }
 import ./winds { Winds }
-import ./world { from_atlas }
 
 fn after(tool: Tool, orders: [Order]) -> World {
   var world = World(from_atlas(:blank)), hand = Hand()

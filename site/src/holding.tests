@@ -1,17 +1,17 @@
 // These tests hold a route by the mapmaker's own orders, on the real ocean.
 import random
 import shading { Vec2, vec2 }
-import ./atlas
 import ./canoe/chart { Leg, Paddling }
-import ./canoe/route { Route }
 import ./canoe/passage { Passage }
+import ./canoe/route { Route }
 import ./controls { Order, Settings, Tool }
+import ./drawing { from_atlas }
 import ./grid { cell_at }
 import ./hand { Hand }
 import ./map_file { WholeMap }
 import ./places { cell_under, middle_of }
 import ./winds { Winds }
-import ./world { World, from_atlas, on_day_300, run_to_day, shown }
+import ./world { World, on_day_300, run_to_day, shown }
 
 const hold = Order.hold_route(true)
 const let_go = Order.hold_route(false)

@@ -2,6 +2,7 @@
 import json { Json }
 import shading { Vec2 }
 import ./canoe/chart { Paddling }
+import ./drawing { Drawing }
 import ./flaws { Flaw, flaw_in, is_lawful }
 import ./grid { Cell, Column, Row, cell_at, column_of, row_of, rows }
 import ./harbors/harbors { Harbor, Harbors }
@@ -9,7 +10,7 @@ import ./names { Name }
 import ./saved_map { coast_of, runs_of }
 import ./spin { Spin }
 import ./winds { Winds }
-import ./world { Drawing, World }
+import ./world { World }
 
 pub const most_bytes = 1_000_000
 

@@ -1,9 +1,9 @@
 import shading { vec2 }
 import ./atlas
 import ./brush { Stroke, is_ice }
+import ./drawing { from_atlas }
 import ./grid { cell_count }
 import ./water { Coast }
-import ./world { from_atlas }
 
 fn twin_seas() -> WholeMap {
   WholeMap { drawing: from_atlas(:twin_seas), voyage: [5, 0], paddling: 300 }

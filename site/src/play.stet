@@ -8,11 +8,12 @@ import ./controls { Settings }
 import ./downloads
 import ./draw/overlay
 import ./draw/scene { Scene }
+import ./drawing { Drawing, from_atlas }
 import ./hand { Hand }
 import ./navigator
 import ./report { Report }
 import ./saved_map { SavedMap }
-import ./world { Drawing, World, from_atlas }
+import ./world { World }
 
 // A hidden tab gets no frames, and a slow device gets few, so a frame counts for no more than this.
 const longest_frame_ms = 100.0

@@ -1,6 +1,7 @@
 // The mapmaker's drawing, in the form that the browser keeps between visits.
 import json { Json }
 import shading { Vec2 }
+import ./drawing { Drawing }
 import ./flaws { flaw_in }
 import ./grid { cell_count, rows }
 import ./harbors/harbors { Harbor, Harbors }
@@ -8,7 +9,6 @@ import ./names { Name }
 import ./spin { Spin }
 import ./water { Coast }
 import ./winds { Winds }
-import ./world { Drawing }
 
 // `runs` has the lengths of the stretches of land and of sea in turn, along the rows. A harbor is
 // its id and its cell, and `names` has their names in the same order. The defaults are for a map

@@ -1,8 +1,8 @@
 import ./atlas
-import ./world
+import ./drawing { from_atlas }
 
 test "a drawing reads back as it was saved" (page: atlas.Page, seed: u16, spin: Spin) {
-  var drawing = Drawing { ..world.from_atlas(page, seed), spin }
+  var drawing = Drawing { ..from_atlas(page, seed), spin }
   drawing.harbors.rename(Int(seed) + 1, "青い港")
   read_back = json.decode<SavedMap>(json.encode(SavedMap.of(drawing))).drawing()
   expect read_back?.coast == drawing.coast and read_back?.winds == drawing.winds
@@ -11,7 +11,7 @@ test "a drawing reads back as it was saved" (page: atlas.Page, seed: u16, spin: 
 }
 
 test "a damaged map is refused" {
-  good = SavedMap.of(world.from_atlas(:twin_seas, 0))
+  good = SavedMap.of(from_atlas(:twin_seas, 0))
   damaged = each(
     SavedMap {},
     SavedMap { ..good, runs: good.runs[1..] },
@@ -28,7 +28,7 @@ test "a damaged map is refused" {
 }
 
 test "a map that was kept before there were titles is My ocean, at 100%, with its old names" {
-  now = SavedMap.of(world.from_atlas(:twin_seas, 1))
+  now = SavedMap.of(from_atlas(:twin_seas, 1))
   kept = json.fill(`{"runs": ?, "winds": ?, "harbors": ?}`, now.runs, now.winds, now.harbors[..2])
   drawing = json.decode<SavedMap>(kept).drawing()
   expect drawing?.title == "My ocean" and drawing?.spin == 100

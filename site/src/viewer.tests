@@ -1,9 +1,9 @@
 // Helpers for the tests that open the page. Places are given in cells, as in the rest of the code.
 import json
 import test_tabs { BrowserTab, TestColor, TestFile, becomes_true, css, open_blank_tab, wait }
+import ./drawing { Drawing }
 import ./grid { cell_at }
 import ./saved_map { SavedMap }
-import ./world { Drawing }
 
 // A test's GPU is slow, so it gets a small window and few frames.
 pub fn open_map() -> BrowserTab {

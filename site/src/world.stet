@@ -1,13 +1,14 @@
 // Everything that's on the map. It has nothing to do with the GPU or the page.
 import shading { Vec2 }
-import extra/undo
 import ./atlas
 import ./brush { Stroke }
 import ./canoe/chart { Chart, Paddling }
 import ./canoe/passage { Plan, Question }
 import ./canoe/voyage { Voyage }
+import ./drawing { Drawing, from_atlas }
 import ./harbors/clicks { Site }
-import ./harbors/harbors { Harbor, Harbors }
+import ./harbors/harbors { Harbor }
+import ./history { History, Step }
 import ./names { Name }
 import ./ocean { Ocean, Survey }
 import ./places { cell_under }
@@ -31,18 +32,6 @@ const hours_per_turn = 600
 // Dye that's poured farther than this many cells from a shore goes straight into the open sea.
 const shore_reach: F32 = 5
 
-// The part of the world that's the mapmaker's own work, and that she can undo.
-pub data Drawing { title: Name, coast: Coast, winds: Winds, spin: Spin, harbors: Harbors }
-
-// What drives the currents.
-pub fn Drawing.driving(self) -> (Coast, Winds, Spin) { (@coast, @winds, @spin) }
-
-// A drawing to go back or forward to. `map_number` changes when a whole map is opened or taken up,
-// so a step between two that have the same number is a change to one map, such as a stroke.
-// `opened_as` is the number that the map had when this tab opened it, which outlasts another tab's
-// changes.
-pub data Draft { drawing: Drawing, map_number: Int, opened_as: Int }
-
 // The versions tell the GPU when there's a new coast, or when the water is to be clear of dye.
 // `unspent` is the part of an hour that the ocean has yet to be moved by. `stirred_at` is
 // the hour when the ocean started, or when its coast, winds or spin last changed. `harbors_refused`
@@ -51,7 +40,7 @@ pub unique type World {
   ocean: Ocean,
   pub readonly survey: Survey,
   pub readonly drawing: Drawing,
-  pub readonly history: undo.History<Draft> = undo.History<Draft>.new(max_steps: 60),
+  pub readonly history: History = History(),
   pub readonly rafts: List<Raft> = [],
   pub readonly voyage: Voyage = Voyage(),
   pub readonly hours: Int = head_start,
@@ -61,8 +50,6 @@ pub unique type World {
   pub readonly water_version: Int = 0,
   pub readonly is_sea_full: Bool = false,
   pub readonly harbors_refused: Int = 0,
-  map_number: Int = 0,
-  opened_as: Int = 0,
   pourings: Int = 0,
   unspent: F32 = 0,
 }
@@ -89,23 +76,6 @@ fn World.set_the_scene(edit self) {
   @voyage.pick(start.id)
   @voyage.pick(goal.id)
   @pour_dye(spout.place())
-}
-
-pub fn from_atlas(page: atlas.Page, seed: u16 = 0) -> Drawing {
-  sketch = atlas.sketch(page, seed)
-  var harbors = Harbors { next_id: seed }
-  for landing in sketch.landings {
-    site = Site.near(sketch.coast, landing, within: 20) else continue
-    _ = harbors.find_or_found(site)
-  }
-
-  Drawing {
-    title: page.title,
-    coast: sketch.coast,
-    winds: Winds.earthlike(),
-    spin: spin.usual,
-    harbors,
-  }
 }
 
 fn stirred_ocean(drawing: Drawing) -> Ocean {
@@ -318,8 +288,7 @@ fn World.start_afresh(edit self, take drawing: Drawing) {
   @ocean = stirred_ocean(@drawing)
   @survey = @ocean.survey()
   @notice_new_coast()
-  @remember_map(before)
-  @opened_as = @map_number
+  @history.record(:opening, before, @drawing)
   (@hours, @stirred_at) = (head_start, 0)
   @rinse()
 }
@@ -372,42 +341,31 @@ fn World.notice_new_coast(edit self) {
   @coast_version += 1
 }
 
-// Makes an earlier drawing the next thing that `undo` goes back to, unless nothing has changed.
+// ## Undo, Redo and other tabs
+
+// Makes this tab's change from an earlier drawing a step to undo, unless nothing has changed.
 pub fn World.remember(edit self, take before: Drawing) {
-  if before != @drawing { @history.record(@draft_of(before)) }
-}
-
-fn World.draft_of(self, take drawing: Drawing) -> Draft {
-  Draft { drawing, map_number: @map_number, opened_as: @opened_as }
-}
-
-// The same, when the whole drawing has been replaced by another map.
-fn World.remember_map(edit self, take before: Drawing) {
-  if before == @drawing { return }
-  @remember(before)
-  @map_number += 1
+  @history.record(:own_change, before, @drawing)
 }
 
 pub fn World.undo(edit self) {
   claim @keeps_the_voyage_of(old self) and @holds_on_from(old self)
   claim @keeps_track_since(old self)
 
-  var draft = @draft_of(@drawing)
-  if @history.undo(edit draft) { @step_to(draft) }
+  if @history.undo(@drawing) is some(step) { @follow(step) }
 }
 
 pub fn World.redo(edit self) {
   claim @keeps_the_voyage_of(old self) and @holds_on_from(old self)
   claim @keeps_track_since(old self)
 
-  var draft = @draft_of(@drawing)
-  if @history.redo(edit draft) { @step_to(draft) }
+  if @history.redo(@drawing) is some(step) { @follow(step) }
 }
 
 // If it's the same map, the voyage goes on, and each of its harbors that still has its shore is
 // open.
 spec fn World.keeps_the_voyage_of(self, before: World) -> Bool {
-  if @map_number == before.map_number {
+  if @history.is_on_the_edition_of(before.history) {
     @voyage.is_same_but_for_hold(before.voyage) and every harbor in before.drawing.harbors.all {
       if (@voyage.from == harbor.id or @voyage.to == harbor.id)
           and is_shore(@drawing.coast, harbor.cell) {
@@ -419,26 +377,23 @@ spec fn World.keeps_the_voyage_of(self, before: World) -> Bool {
 
 // A step over the opening of a map lets a held route go, and any other keeps it with its harbors.
 spec fn World.holds_on_from(self, before: World) -> Bool {
-  if @opened_as == before.opened_as {
+  if @history.is_on_the_opening_of(before.history) {
     @voyage.keeps_the_hold_of(before.voyage, @drawing.harbors)
   } else {
     @voyage.hold is none
   }
 }
 
-// Founding a harbor isn't a step, so the same map keeps those that were founded since the draft.
-fn World.step_to(edit self, take draft: Draft) {
-  Draft { drawing, map_number, opened_as } = take draft
-  if opened_as != @opened_as { @voyage.let_go() }
-  @opened_as = opened_as
-  if map_number == @map_number {
-    var harbors = copy @drawing.harbors
-    harbors.return_to(drawing.harbors, @drawing.coast, drawing.coast, @voyage.harbor_ids())
-    @return_to(Drawing { ..drawing, harbors })
-  } else {
-    @map_number = map_number
-    @return_to(drawing)
+// Founding a harbor isn't a step, so a step over this tab's own change keeps those founded since.
+fn World.follow(edit self, take step: Step) {
+  if step.crosses_opening { @voyage.let_go() }
+  var drawing = take step.drawing
+  if step.is_own_change {
+    earlier = replace(edit drawing.harbors, @drawing.harbors)
+    drawing.harbors.return_to(earlier, @drawing.coast, drawing.coast, @voyage.harbor_ids())
   }
+
+  @return_to(drawing)
 }
 
 // Changes to a drawing that another tab has saved. Undo brings this tab's own back. If that tab has
@@ -448,7 +403,7 @@ pub fn World.take_up(edit self, drawing: Drawing) {
 
   before = copy @drawing
   @return_to(drawing)
-  @remember_map(before)
+  @history.record(:other_tab, before, @drawing)
 }
 
 // If the coast is the same, the water is left as it is.

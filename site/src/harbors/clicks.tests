@@ -1,12 +1,13 @@
 // These tests click with the Canoe and with Dye, and see which harbors that gives and closes.
 import shading { vec2 }
 import ../controls { Order, Settings, Tool }
+import ../drawing { from_atlas }
 import ../grid { Cell, cell_at }
 import ../hand { Hand }
 import ../map_file { WholeMap }
 import ../names { Name }
 import ../places { cell_under, distance }
-import ../world { World, from_atlas, shown }
+import ../world { World, shown }
 
 fn click(edit world: World, tool: Tool, cells: [(Int, Int)], brush_radius: Int = 4) {
   var hand = Hand()

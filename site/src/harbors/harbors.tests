@@ -2,6 +2,7 @@ import random
 import shading { vec2 }
 import ../atlas
 import ../brush { Stroke, is_ice }
+import ../drawing { Drawing, from_atlas }
 import ../grid {
   cell_at, cell_count, column_of, columns, east_of, neighbors, north_of, row_of, south_of, west_of,
 }
@@ -10,7 +11,7 @@ import ../places { cell_under }
 import ../saved_map { SavedMap }
 import ../shores { offing, water_round }
 import ../winds { Winds }
-import ../world { Drawing, World, from_atlas }
+import ../world { World }
 
 // A continent that's from the west edge of the map to this column.
 fn land_before(column: Int) -> Coast {

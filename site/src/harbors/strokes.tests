@@ -3,12 +3,13 @@ import random
 import shading { Vec2, vec2 }
 import ../atlas
 import ../controls { Order, Settings, Tool }
+import ../drawing { Drawing, from_atlas }
 import ../grid { Cell, cell_at, column_of, row_of, rows }
 import ../hand { Hand }
-import ./harbors { Harbor }
 import ../shores { is_shore }
 import ../water { Coast, same_sea_as, sea_count }
-import ../world { Drawing, World, from_atlas, shown }
+import ../world { World, shown }
+import ./harbors { Harbor }
 
 fn at(column: Int, row: Int) -> Vec2 { vec2(F32(column), F32(row)) + 0.5 }
 

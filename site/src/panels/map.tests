@@ -1,7 +1,7 @@
 import random
 import test_tabs { BrowserTab, css, wait }
+import ../drawing { Drawing }
 import ../viewer { is_kept_as_land, kept_map, open_undrawn_map, slide, touch }
-import ../world { Drawing }
 
 with test_tabs
 

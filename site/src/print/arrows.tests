@@ -1,10 +1,10 @@
 import random
-import shading { vec2 }
 import ../atlas
 import ../brush { is_ice, open_sea }
-import ../grid { Field, rows, zeros }
+import ../drawing { Drawing, from_atlas }
+import ../grid { rows, zeros }
 import ../places { cell_under, distance, middle_of }
-import ../world { Drawing, World, from_atlas }
+import ../world { World }
 
 fn survey_of(currents: Currents, degrees: F32 = 10) -> Survey {
   Survey {

@@ -1,7 +1,8 @@
 import random
 import ../atlas
-import ../canoe/chart { Paddling }
 import ../brush
+import ../canoe/chart { Paddling }
+import ../drawing { Drawing, from_atlas }
 import ../grid { Cell, column_of, row_of }
 import ../harbors/harbors { Harbor, Harbors }
 import ../map_file { WholeMap }
@@ -9,7 +10,7 @@ import ../names { Name }
 import ../places { cell_under, distance, offset }
 import ../spin { Spin }
 import ../winds { Winds }
-import ../world { Drawing, World, from_atlas, run_to_day, shown }
+import ../world { World, run_to_day, shown }
 import ./reader { Filling, arrows_in, between, group, passage_in, words_in }
 
 fn on_day_300(page: atlas.Page, percent: Spin = 100) -> World {

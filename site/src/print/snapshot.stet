@@ -3,8 +3,9 @@ import ../canoe/chart { Chart, Paddling }
 import ../canoe/passage { Plan, Question }
 import ../canoe/route { Route }
 import ../canoe/voyage { is_all_safe }
+import ../drawing { Drawing }
 import ../ocean { Survey }
-import ../world { Drawing, World }
+import ../world { World }
 
 // `from` and `to` are the harbors' names.
 pub data Trip { from: Text, to: Text, question: Question, held: Route? }
