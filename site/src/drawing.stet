@@ -11,7 +11,7 @@ import ./winds { Winds }
 pub data Drawing { title: Name, coast: Coast, winds: Winds, spin: Spin, harbors: Harbors }
 
 // What drives the currents.
-pub fn Drawing.driving(self) -> (Coast, Winds, Spin) { (@coast, @winds, @spin) }
+pub spec fn Drawing.driving(self) -> (Coast, Winds, Spin) { (@coast, @winds, @spin) }
 
 pub fn from_atlas(page: atlas.Page, seed: u16 = 0) -> Drawing {
   sketch = atlas.sketch(page, seed)

@@ -24,13 +24,12 @@ pub fn Hand.new() -> Hand { Hand {} }
 pub fn Hand.is_dragging(self) -> Bool { @drag is not none or @before_spin is not none }
 
 pub fn Hand.obey(edit self, order: Order, settings: Settings, edit world: World) {
-  // The GPU paints the land again only when the version changes.
-  claim world.coast_version >= old world.coast_version
-  claim world.coast_version > old world.coast_version
-    or world.drawing.coast == old world.drawing.coast
+  // The GPU paints the land again only when the revision changes.
+  claim world.revision >= old world.revision
+  claim world.revision > old world.revision or world.drawing.coast == old world.drawing.coast
 
-  // A plan tells by the version whether she has changed the currents.
-  claim world.coast_version > old world.coast_version
+  // A plan tells by the revision whether she has changed the currents.
+  claim world.revision > old world.revision
     or (world.hours == old world.hours and identical(world.survey, old world.survey))
 
   // Only a new coast or a new map shares the water out again.

@@ -15,7 +15,7 @@ import ./places { cell_under }
 import ./rafts { Pigment, Raft }
 import ./shores { is_shore, offing }
 import ./spin { Spin }
-import ./water { Coast, Water, is_held_by_land, is_same_sea }
+import ./water { Coast, Water, is_held_by_land, is_same_sea, least_sea, sea_count }
 import ./winds { Winds }
 
 // A new map gets this many hours at once, so that its first picture isn't of still water.
@@ -32,10 +32,11 @@ const hours_per_turn = 600
 // Dye that's poured farther than this many cells from a shore goes straight into the open sea.
 const shore_reach: F32 = 5
 
-// The versions tell the GPU when there's a new coast, or when the water is to be clear of dye.
-// `unspent` is the part of an hour that the ocean has yet to be moved by. `stirred_at` is
-// the hour when the ocean started, or when its coast, winds or spin last changed. `harbors_refused`
-// counts the clicks that have found no room for a new harbor.
+// `revision` counts the times that the map has been redrawn, so that the GPU and the canoe can
+// catch up, and `water_version` tells the GPU when the water is to be clear of dye. `unspent` is
+// the part of an hour that the ocean has yet to be moved by. `stirred_at` is the hour when the
+// ocean started, or when its coast, winds or spin last changed. `harbors_refused` counts the clicks
+// that have found no room for a new harbor.
 pub unique type World {
   ocean: Ocean,
   pub readonly survey: Survey,
@@ -46,7 +47,7 @@ pub unique type World {
   pub readonly hours: Int = head_start,
   pub readonly stirred_at: Int = 0,
   pub readonly turns: F32 = 0,
-  pub readonly coast_version: Int = 0,
+  pub readonly revision: Int = 0,
   pub readonly water_version: Int = 0,
   pub readonly is_sea_full: Bool = false,
   pub readonly harbors_refused: Int = 0,
@@ -91,7 +92,7 @@ pub fn World.advance(edit self, hours: F32) {
   claim is_held_by_land(@drawing.coast, old @its_water(), @its_water())
 
   // A plan tells by the hour whether the currents have changed.
-  claim @coast_version == old @coast_version
+  claim @revision == old @revision
   claim @hours > old @hours or (@hours == old @hours and identical(@survey, old @survey))
 
   // Each raft is afloat, and in the same sea as it was.
@@ -118,14 +119,12 @@ pub fn World.advance(edit self, hours: F32) {
 
 pub fn World.is_settling(self) -> Bool { @hours - @stirred_at < settling_hours }
 
-// The version and `stirred_at` show each change to the sea, and only a new coast shares out water.
+// The revision and `stirred_at` show each change to the sea, and only a new coast shares out water.
 spec fn World.keeps_track_since(self, before: World) -> Bool {
   is_same_coast = @drawing.coast == before.drawing.coast
   @hours == before.hours
-    and (@coast_version > before.coast_version
-      or (@coast_version == before.coast_version
-        and is_same_coast
-        and identical(@survey, before.survey)))
+    and (@revision > before.revision
+      or (@revision == before.revision and is_same_coast and identical(@survey, before.survey)))
     and (if is_same_coast { identical(@its_water(), before.its_water()) })
     and if @drawing.driving() == before.drawing.driving() {
       @stirred_at == before.stirred_at
@@ -226,19 +225,19 @@ pub fn World.review_voyage(
     identical(chart, @present_chart(paddling))
       and question.paddling == paddling
       and @voyage.is_asked_by(question, @drawing.harbors)
-      and (question.coast_version, question.hour) == (@coast_version, @hours)
+      and (question.revision, question.hour) == (@revision, @hours)
   }
 
   // It goes on asking until the plan is for the present coast and speed, and for these three days.
   // While it's paused, the plan has to be for this very hour, as the chart's is.
   claim if result is none {
     hour = @voyage.plan?.question.hour else @hours
-    @voyage.plan?.question == @voyage.question(@drawing.harbors, paddling, @coast_version, hour)
+    @voyage.plan?.question == @voyage.question(@drawing.harbors, paddling, @revision, hour)
       and if is_paused { hour == @hours } else { hour / (3 * 24) == @hours / (3 * 24) }
   }
 
   chart = Chart { currents: @survey.currents, coast: @drawing.coast, paddling }
-  question = @voyage.question(@drawing.harbors, paddling, @coast_version, @hours)
+  question = @voyage.question(@drawing.harbors, paddling, @revision, @hours)
   @voyage.review(chart, question, fresh)
   if @voyage.is_planned_for(try question, is_paused) { return none }
   (chart, try question)
@@ -277,20 +276,15 @@ pub fn World.open_file(edit self, drawing: Drawing, voyage: [Int]) {
 }
 
 spec fn World.has_started_afresh_from(self, before: World) -> Bool {
-  @coast_version > before.coast_version
-    and (@hours, @stirred_at) == (head_start, 0)
-    and @voyage.hold is none
+  @revision > before.revision and (@hours, @stirred_at) == (head_start, 0) and @voyage.hold is none
 }
 
 fn World.start_afresh(edit self, take drawing: Drawing) {
-  before = replace(edit @drawing, drawing)
   @voyage = Voyage()
-  @ocean = stirred_ocean(@drawing)
-  @survey = @ocean.survey()
-  @notice_new_coast()
+  @rinse()
+  before = @redraw(drawing, is_new_ocean: true)
   @history.record(:opening, before, @drawing)
   (@hours, @stirred_at) = (head_start, 0)
-  @rinse()
 }
 
 // Paints part of a stroke. The harbors follow the coast from where they were when that `began`, so
@@ -302,17 +296,38 @@ pub fn World.paint(edit self, stroke: Stroke, is_sea: Bool, began: Drawing) {
   var coast: Coast = @drawing.coast
   stroke.paint(edit coast, is_sea)
   if coast == @drawing.coast { return }
-  if not @ocean.reshape(coast) {
+  if sea_count(coast) < least_sea {
     @is_sea_full = true
     return
   }
 
-  (@drawing.coast, @drawing.harbors, @stirred_at) = (coast, began.harbors, @hours)
-  @drawing.harbors.follow_coast(began.coast, coast)
+  var harbors = copy began.harbors
+  harbors.follow_coast(began.coast, coast)
+  @redraw(Drawing { ..@drawing, coast, harbors })
+}
+
+// Puts a whole drawing in place of the present one, which it returns. That's a new revision even if
+// the coast is the same, so any Undo asks for a new plan, and ends the warning that the sea is
+// full.
+fn World.redraw(edit self, take drawing: Drawing, is_new_ocean: Bool = false) -> ignorable Drawing {
+  is_new_coast = drawing.coast != @drawing.coast
+  if is_new_ocean {
+    @ocean = stirred_ocean(drawing)
+  } else if is_new_coast and not @ocean.reshape(drawing.coast) {
+    panic("a new coast has too little sea")
+  }
+
+  if is_new_ocean or is_new_coast { @survey = @ocean.survey() }
+  if is_new_coast or drawing.winds != @drawing.winds or drawing.spin != @drawing.spin {
+    @stirred_at = @hours
+  }
+
+  before = replace(edit @drawing, drawing)
   @voyage.let_go_if_moved(@drawing.harbors)
-  @survey = @ocean.survey()
   @update_origins()
-  @notice_new_coast()
+  @is_sea_full = false
+  @revision += 1
+  before
 }
 
 pub fn World.set_winds(edit self, winds: Winds) {
@@ -334,11 +349,6 @@ pub fn World.rename_harbor(edit self, id: Int, name: Name) {
 
 fn World.update_origins(edit self) {
   for edit raft in @rafts { raft.follow_origin(@drawing.harbors) }
-}
-
-fn World.notice_new_coast(edit self) {
-  @is_sea_full = false
-  @coast_version += 1
 }
 
 // ## Undo, Redo and other tabs
@@ -393,7 +403,7 @@ fn World.follow(edit self, take step: Step) {
     drawing.harbors.return_to(earlier, @drawing.coast, drawing.coast, @voyage.harbor_ids())
   }
 
-  @return_to(drawing)
+  @redraw(drawing)
 }
 
 // Changes to a drawing that another tab has saved. Undo brings this tab's own back. If that tab has
@@ -401,21 +411,6 @@ fn World.follow(edit self, take step: Step) {
 pub fn World.take_up(edit self, drawing: Drawing) {
   claim @keeps_track_since(old self)
 
-  before = copy @drawing
-  @return_to(drawing)
+  before = @redraw(drawing)
   @history.record(:other_tab, before, @drawing)
-}
-
-// If the coast is the same, the water is left as it is.
-fn World.return_to(edit self, take drawing: Drawing) {
-  if drawing.coast != @drawing.coast and not @ocean.reshape(drawing.coast) {
-    panic("an earlier coast had too little sea")
-  }
-
-  if drawing.driving() != @drawing.driving() { @stirred_at = @hours }
-  @drawing = drawing
-  @voyage.let_go_if_moved(@drawing.harbors)
-  @survey = @ocean.survey()
-  @update_origins()
-  @notice_new_coast()
 }

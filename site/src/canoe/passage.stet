@@ -15,9 +15,9 @@ pub fn Passage.along(take legs: List<Leg>, chart: Chart) -> Passage {
 
 pub fn Passage.hours(self) -> F32 { F32(@minutes.sum()) / 60 }
 
-// What a plan was asked for, where `start` and `goal` are the harbors. The coast's version and
+// What a plan was asked for, where `start` and `goal` are the harbors. The map's revision and
 // the ocean's hour together say which sea it's for.
-pub data Question { start: Cell, goal: Cell, paddling: Paddling, coast_version: Int, hour: Int }
+pub data Question { start: Cell, goal: Cell, paddling: Paddling, revision: Int, hour: Int }
 
 // If there's no way through, the passages are none and the ends are the harbors. Only proofs see
 // the chart that it was made from.

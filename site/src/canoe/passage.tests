@@ -1,6 +1,6 @@
 import random
 import ../currents { Currents }
-import ../grid { cell_at, column_of, row_of }
+import ../grid { column_of, row_of }
 import ./landings { cell_in_corner, model_landings, rocky_corner }
 
 // Tries the pairs of landings one by one, in the README's order.
@@ -31,7 +31,7 @@ test "a plan uses the first pair of landings that has a passage, among any rocks
     (start, goal) = (cell_in_corner(edit rng), cell_in_corner(edit rng))
     for cell in [start, goal] { chart.coast[cell] = true }
 
-    plan = Plan(chart, Question { start, goal, paddling: 200, coast_version: 0, hour: 0 })
+    plan = Plan(chart, Question { start, goal, paddling: 200, revision: 0, hour: 0 })
     wanted = model_ends(chart, start, goal)
     expect (plan.out is none) == (wanted is none) and (plan.home is none) == (wanted is none)
     expect if wanted is none { plan.ends.steps() == 0 } else { plan.ends == wanted }

@@ -43,11 +43,11 @@ pub fn Voyage.question(
   self,
   harbors: Harbors,
   paddling: Paddling,
-  coast_version: Int,
+  revision: Int,
   hours: Int,
 ) -> Question? {
   claim if result is some(asked) { @is_asked_by(asked, harbors) and asked.paddling == paddling }
-  claim if result is some(asked) { asked.coast_version == coast_version and asked.hour == hours }
+  claim if result is some(asked) { asked.revision == revision and asked.hour == hours }
 
   claim (result is not none)
     == (@from is some(from)
@@ -56,7 +56,7 @@ pub fn Voyage.question(
       and harbors.all.any(harbor => harbor.id == to))
 
   (from, to) = (try harbors.get(try @from), try harbors.get(try @to))
-  Question { start: from.cell, goal: to.cell, paddling, coast_version, hour: hours }
+  Question { start: from.cell, goal: to.cell, paddling, revision, hour: hours }
 }
 
 // While time goes by, a plan will do for a few days. Once it's paused, only this hour's will.

@@ -1,4 +1,4 @@
-// The land is painted once into a texture, and again only when the coast or the window changes.
+// The land is painted once into a texture, and again only for another revision or window.
 import gpu
 import graphics as g
 import shading { Rgb, Rgba, Vec2, abs, rgb, rgba, saturate, smoothstep, sqrt, vec2 }
@@ -19,10 +19,10 @@ const rock = rgb(0.33, 0.25, 0.18)
 const snow = rgb(0.8, 0.85, 0.9)
 
 // Both textures say how far inland a place is, in cells, which is negative at sea. `outline` has
-// that for each cell, and `picture` has a finer version as its alpha.
-pub type Land { outline: g.Texture, picture: g.Texture, pub readonly version: Int }
+// that for each cell, and `picture` has a finer revision as its alpha.
+pub type Land { outline: g.Texture, picture: g.Texture, pub readonly revision: Int }
 
-pub fn Land.new(coast: Coast, version: Int, width: g.Extent, height: g.Extent) -> Land {
+pub fn Land.new(coast: Coast, revision: Int, width: g.Extent, height: g.Extent) -> Land {
   is_sea = gpu.Buffer.of(coast.map(is_sea => u32(if is_sea { 1 } else { 0 })))
   outline = g.create_writable_texture(columns, rows, sampler: smooth)
   outline.fill((x, y) => rgba(cells_inland(is_sea, x, y), 0, 0, 0))
@@ -32,7 +32,7 @@ pub fn Land.new(coast: Coast, version: Int, width: g.Extent, height: g.Extent) -
     paint(outline, (vec2(F32(x), F32(y)) + 0.5) / vec2(F32(width), F32(height)) * world_size)
   })
 
-  Land { outline, picture, version }
+  Land { outline, picture, revision }
 }
 
 pub fn Land.has_size(self, width: Int, height: Int) -> Bool {

@@ -40,12 +40,12 @@ pub fn Scene.new(world: World, canvas: HTMLCanvasElement) -> Scene {
 }
 
 fn paint_land(world: World, canvas: HTMLCanvasElement) -> Land {
-  Land(world.drawing.coast, world.coast_version, max(canvas.width, 1), max(canvas.height, 1))
+  Land(world.drawing.coast, world.revision, max(canvas.width, 1), max(canvas.height, 1))
 }
 
 // Catches up with the world, which has moved on by some hours.
 pub fn Scene.follow(edit self, world: World, hours: F32, canvas: HTMLCanvasElement) {
-  if @land.version != world.coast_version or not @land.has_size(canvas.width, canvas.height) {
+  if @land.revision != world.revision or not @land.has_size(canvas.width, canvas.height) {
     @land = paint_land(world, canvas)
   }
 

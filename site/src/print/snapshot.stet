@@ -19,7 +19,7 @@ pub fn Snapshot.of(world: World, paddling: Paddling) -> Snapshot {
     trip.question.paddling == paddling
       and world.voyage.is_asked_by(trip.question, world.drawing.harbors)
       and trip.question
-        == world.voyage.question(world.drawing.harbors, paddling, world.coast_version, world.hours)
+        == world.voyage.question(world.drawing.harbors, paddling, world.revision, world.hours)
   }
 
   claim result.trip?.held == world.voyage.hold?.route
@@ -38,7 +38,7 @@ fn trip_of(world: World, paddling: Paddling) -> Trip? {
   Trip {
     from: (try harbors.get(try voyage.from)).name,
     to: (try harbors.get(try voyage.to)).name,
-    question: try voyage.question(harbors, paddling, world.coast_version, world.hours),
+    question: try voyage.question(harbors, paddling, world.revision, world.hours),
     held: voyage.hold?.route,
   }
 }
