@@ -4,25 +4,26 @@ import ./controls { Tool }
 import ./drawing { from_atlas }
 import ./grid { cell_at }
 import ./harbors/harbors { Harbor }
+import ./mapmaker { click, harbor_names, obey, raft_origins }
 import ./winds { Winds }
 
-fn after(tool: Tool, orders: [Order]) -> World {
-  var world = World(from_atlas(:blank)), hand = Hand()
-  for order in orders { hand.obey(order, Settings { tool }, edit world) }
+fn blank_after(tool: Tool, orders: [Order]) -> World {
+  var world = World(from_atlas(:blank))
+  obey(edit world, tool, orders)
   world
 }
 
 fn World.is_land(self, column: Int, row: Int) -> Bool { not @drawing.coast[cell_at(column, row)] }
 
 test "the pointer paints only while it's pressed" {
-  world = after(:land, [
+  world = blank_after(:land, [
     :move(vec2(10, 50)), :press(vec2(40, 50)), :move(vec2(70, 50)), :release, :move(vec2(99, 50)),
   ])
   expect world.is_land(55, 50) and not world.is_land(25, 50) and not world.is_land(90, 50)
 }
 
 test "a whole drag is one step to undo, even before it's let go" {
-  world = after(:land, [
+  world = blank_after(:land, [
     :press(vec2(10, 50)), :release, :press(vec2(40, 50)), :move(vec2(70, 50)), :undo,
     :move(vec2(99, 50)),
   ])
@@ -32,43 +33,36 @@ test "a whole drag is one step to undo, even before it's let go" {
 test "another tab's map ends a drag, and Undo brings back what was drawn here" {
   theirs = from_atlas(:twin_seas)
   orders: List<Order> = [:press(vec2(40, 50)), :take_up(theirs), :move(vec2(99, 50)), :release]
-  expect after(:land, orders).drawing == theirs
-  expect after(:land, orders + [:undo]).drawing == after(:land, [:press(vec2(40, 50))]).drawing
+  expect blank_after(:land, orders).drawing == theirs
+  expect blank_after(:land, orders + [:undo]).drawing
+    == blank_after(:land, [:press(vec2(40, 50))]).drawing
 }
 
 test "a stroke that changes nothing leaves nothing to undo" {
-  expect not after(:sea, [:press(vec2(40, 50)), :release]).history.can_undo()
+  expect not blank_after(:sea, [:press(vec2(40, 50)), :release]).history.can_undo()
 }
 
 test "a belt of wind follows the drag, and a click calms it" {
-  dragged = after(:wind, [:press(vec2(40, 46)), :move(vec2(20, 30)), :move(vec2(47, 46)), :release])
+  dragged =
+    blank_after(:wind, [:press(vec2(40, 46)), :move(vec2(20, 30)), :move(vec2(47, 46)), :release])
   expect (dragged.drawing.winds.at(46) - vec2(0.5, 0)).length() < 0.001
-  expect after(:wind, [:press(vec2(40, 46)), :release]).drawing.winds.at(46) == vec2(0, 0)
+  expect blank_after(:wind, [:press(vec2(40, 46)), :release]).drawing.winds.at(46) == vec2(0, 0)
 }
 
 test "a touch that turns into a scroll pours no dye" {
-  expect after(:dye, [:press(vec2(40, 46)), :leave]).rafts.is_empty()
-  expect after(:dye, [:press(vec2(40, 46)), :release]).rafts.size == 1
+  expect blank_after(:dye, [:press(vec2(40, 46)), :leave]).rafts.is_empty()
+  expect blank_after(:dye, [:press(vec2(40, 46)), :release]).rafts.size == 1
 }
-
-fn World.use(edit self, tool: Tool, orders: [Order]) {
-  var hand = Hand()
-  for order in orders {
-    hand.obey(order, Settings { tool, brush_radius: 2 }, edit self)
-  }
-}
-
-fn World.names(self) -> List<Text> { @drawing.harbors.all.map(harbor => harbor.name) }
 
 const wall: [Order] = [:press(vec2(93, 50)), :move(vec2(93, 75)), :release]
 const two_islets: [Order] = [:tap(vec2(84, 66)), :tap(vec2(102, 56))]
 
 test "Undo of a wall keeps the harbors that were picked on either side, and Redo does too" {
   var world = World(from_atlas(:twin_seas))
-  world.use(:land, wall)
-  world.use(:canoe, two_islets)
+  obey(edit world, :land, wall, brush_radius: 2)
+  obey(edit world, :canoe, two_islets)
   walled = copy world.drawing
-  expect world.names()[6..] == ["Harune", "Isanui"]
+  expect harbor_names(world)[6..] == ["Harune", "Isanui"]
 
   world.undo()
   expect not world.is_land(93, 60) and world.drawing.harbors == walled.harbors
@@ -79,22 +73,22 @@ test "Undo of a wall keeps the harbors that were picked on either side, and Redo
 
 test "harbors that are picked after an Undo don't cost Redo, and outlast it" {
   var world = World(from_atlas(:twin_seas))
-  world.use(:land, wall + [:undo])
-  world.use(:canoe, two_islets)
+  obey(edit world, :land, wall + [:undo], brush_radius: 2)
+  obey(edit world, :canoe, two_islets)
   expect world.history.can_redo()
   world.redo()
-  expect world.is_land(93, 60) and world.names()[6..] == ["Harune", "Isanui"]
+  expect world.is_land(93, 60) and harbor_names(world)[6..] == ["Harune", "Isanui"]
   expect world.review_voyage(200, none) is not none
 }
 
 test "Undo closes the harbor of an island that it removes, and Redo brings it back by its name" {
   var world = World(from_atlas(:blank))
-  world.use(:land, [:press(vec2(60, 50)), :release])
-  world.use(:dye, [:tap(vec2(60, 50))])
+  obey(edit world, :land, click(vec2(60, 50)), brush_radius: 2)
+  obey(edit world, :dye, [:tap(vec2(60, 50))])
   with_island = copy world.drawing
-  expect world.names() == ["Avanui"]
+  expect harbor_names(world) == ["Avanui"]
   world.undo()
-  expect not world.is_land(60, 50) and world.names().is_empty()
+  expect not world.is_land(60, 50) and harbor_names(world).is_empty()
   world.redo()
   expect world.drawing == with_island
 }
@@ -102,31 +96,27 @@ test "Undo closes the harbor of an island that it removes, and Redo brings it ba
 test "Undo of a map gives the other map's own harbors alone, and so does Redo" {
   var world = World(from_atlas(:great_basin))
   basin = copy world.drawing
-  world.use(:canoe, [each(Order.open(:twin_seas, 0), :take_up(from_atlas(:twin_seas)))])
-  world.use(:canoe, two_islets)
+  obey(edit world, :canoe, [each(Order.open(:twin_seas, 0), :take_up(from_atlas(:twin_seas)))])
+  obey(edit world, :canoe, two_islets)
   twin_seas = copy world.drawing
   world.undo()
   expect world.drawing == basin
-  world.use(:dye, [:tap(vec2(210, 50))])
+  obey(edit world, :dye, [:tap(vec2(210, 50))])
   world.redo()
   expect world.drawing == twin_seas
 }
 
 test "a harbor whose island is slowly dug away goes to the next one, and again on Redo" {
   var world = World(from_atlas(:blank))
-  world.use(:land, [:press(vec2(50, 50)), :release])
-  world.use(:land, [:press(vec2(60, 50)), :move(vec2(90, 50)), :release])
-  world.use(:dye, [:tap(vec2(58, 50))])
+  obey(edit world, :land, click(vec2(50, 50)), brush_radius: 2)
+  obey(edit world, :land, [:press(vec2(60, 50)), :move(vec2(90, 50)), :release], brush_radius: 2)
+  obey(edit world, :dye, [:tap(vec2(58, 50))])
   harbor = copy world.drawing.harbors.all[0]
   expect harbor.cell == cell_at(57, 49)
 
   // While the long island is being dug away, what's left of it is at first the nearest shore.
   digging = List.filled_by(36, k => Order.move(vec2(F32(60 + k), 50)))
-  var hand = Hand()
-  for order in [Order.press(vec2(60, 50))] + digging + [:release, :undo] {
-    hand.obey(order, Settings { tool: :sea, brush_radius: 3 }, edit world)
-  }
-
+  obey(edit world, :sea, [Order.press(vec2(60, 50))] + digging + [:release, :undo], brush_radius: 3)
   expect world.drawing.harbors.all == [harbor]
   if each(true, false) { world.pick_harbor(harbor.place()) }
   world.redo()
@@ -135,71 +125,67 @@ test "a harbor whose island is slowly dug away goes to the next one, and again o
 
 test "a whole drag of the spin is one step to undo, whatever the pointer does over the map" {
   drag: List<Order> = [:drag_spin(50), :leave, :drag_spin(0), :move(vec2(9, 9)), :drag_spin(-100)]
-  expect after(:dye, drag).drawing.spin == -100
-  undone = after(:dye, drag + [:undo])
+  expect blank_after(:dye, drag).drawing.spin == -100
+  undone = blank_after(:dye, drag + [:undo])
   expect undone.drawing.spin == 100 and not undone.history.can_undo()
-  expect after(:dye, drag + [:release_spin, :undo, :redo]).drawing.spin == -100
-  expect after(:dye, drag + [:release_spin, :drag_spin(25), :undo]).drawing.spin == -100
+  expect blank_after(:dye, drag + [:release_spin, :undo, :redo]).drawing.spin == -100
+  expect blank_after(:dye, drag + [:release_spin, :drag_spin(25), :undo]).drawing.spin == -100
 }
 
 test "a drag of the spin that ends where it began leaves nothing to undo" {
-  expect not after(:dye, [:drag_spin(50), :drag_spin(100), :release_spin]).history.can_undo()
+  expect not blank_after(:dye, [:drag_spin(50), :drag_spin(100), :release_spin]).history.can_undo()
 }
 
 test "a ready-made map opens at the present spin" {
-  world = after(:dye, [:drag_spin(-100), :open(:twin_seas, 0)])
+  world = blank_after(:dye, [:drag_spin(-100), :open(:twin_seas, 0)])
   expect world.drawing.spin == -100
   expect world.survey == World(Drawing { ..from_atlas(:twin_seas), spin: -100 }).survey
   expect world.survey != World(from_atlas(:twin_seas)).survey
 }
 
-fn World.raft_names(self) -> List<Text> { @rafts.map(raft => raft.origin_name()) }
-
 test "each renaming is one step to undo, and reaches a raft that's already adrift" {
   var world = World(from_atlas(:twin_seas))
-  world.use(:dye, [:rename_harbor(2, "Port Désolé"), :set_title("Sea of Glass")])
-  expect world.drawing.title == "Sea of Glass" and world.raft_names() == ["Port Désolé"]
+  obey(edit world, :dye, [:rename_harbor(2, "Port Désolé"), :set_title("Sea of Glass")])
+  expect world.drawing.title == "Sea of Glass" and raft_origins(world) == ["Port Désolé"]
   world.undo()
-  expect world.drawing.title == "Twin seas" and world.names()[2] == "Port Désolé"
+  expect world.drawing.title == "Twin seas" and harbor_names(world)[2] == "Port Désolé"
   world.undo()
-  expect world.drawing == from_atlas(:twin_seas) and world.raft_names() == ["Telaki"]
+  expect world.drawing == from_atlas(:twin_seas) and raft_origins(world) == ["Telaki"]
   world.redo()
-  expect world.names()[2] == "Port Désolé" and world.raft_names() == ["Port Désolé"]
+  expect harbor_names(world)[2] == "Port Désolé" and raft_origins(world) == ["Port Désolé"]
 }
 
 test "the same name again, or one for a harbor that has closed, is no step" {
   var world = World(from_atlas(:twin_seas))
-  world.use(:dye, [:rename_harbor(2, "Telaki"), :rename_harbor(9, "Gone"), :set_title("Twin seas")])
+  obey(edit world, :dye, [
+    :rename_harbor(2, "Telaki"), :rename_harbor(9, "Gone"), :set_title("Twin seas"),
+  ])
   expect not world.history.can_undo()
 }
 
 test "harbors may share a name, and only the one that's renamed changes its raft's" {
   var world = World(from_atlas(:twin_seas))
-  world.use(:dye, [:rename_harbor(0, "Telaki"), :tap(vec2(50, 38)), :rename_harbor(2, "Ys")])
-  expect world.names()[..3] == ["Telaki", "Korimoa", "Ys"]
-    and world.raft_names() == ["Ys", "Telaki"]
+  obey(edit world, :dye, [:rename_harbor(0, "Telaki"), :tap(vec2(50, 38)), :rename_harbor(2, "Ys")])
+  expect harbor_names(world)[..3] == ["Telaki", "Korimoa", "Ys"]
+    and raft_origins(world) == ["Ys", "Telaki"]
 }
 
 test "a name follows its harbor when it moves, or closes and comes back" {
   var world = World(from_atlas(:blank))
-  world.use(:land, [:press(vec2(60, 50)), :release])
-  world.use(:dye, [:tap(vec2(60, 50)), :rename_harbor(0, "Ys")])
+  obey(edit world, :land, click(vec2(60, 50)), brush_radius: 2)
+  obey(edit world, :dye, [:tap(vec2(60, 50)), :rename_harbor(0, "Ys")])
   first = copy world.drawing.harbors.all[0]
-  world.use(:land, [:press(first.place()), :release])
-  expect world.names() == ["Ys"] and world.drawing.harbors.all[0].cell != first.cell
+  obey(edit world, :land, click(first.place()), brush_radius: 2)
+  expect harbor_names(world) == ["Ys"] and world.drawing.harbors.all[0].cell != first.cell
 
-  var hand = Hand()
-  for order in [Order.press(vec2(60, 50)), :release] {
-    hand.obey(order, Settings { tool: :sea, brush_radius: 12 }, edit world)
-  }
-
-  expect world.names().is_empty() and world.raft_names() == ["Ys"]
+  obey(edit world, :sea, click(vec2(60, 50)), brush_radius: 12)
+  expect harbor_names(world).is_empty() and raft_origins(world) == ["Ys"]
   world.undo()
-  expect world.names() == ["Ys"]
-  world.use(:dye, [:undo, :undo, :undo])
-  expect world.names().is_empty()
-  world.use(:dye, [:redo, :redo, :rename_harbor(0, "Lyonesse")])
-  expect world.names() == ["Lyonesse"] and world.raft_names() == ["Lyonesse"]
+  expect harbor_names(world) == ["Ys"]
+  obey(edit world, :dye, [:undo, :undo, :undo])
+  expect harbor_names(world).is_empty()
+  obey(edit world, :dye, [:redo, :redo, :rename_harbor(0, "Lyonesse")])
+  expect harbor_names(world) == ["Lyonesse"] and raft_origins(world) == ["Lyonesse"]
 }
 
 test "a raft takes a name that another tab gave its harbor, but not another map's" {
@@ -207,7 +193,7 @@ test "a raft takes a name that another tab gave its harbor, but not another map'
   var theirs = from_atlas(each(atlas.Page.twin_seas, :great_basin))
   theirs.harbors.rename(2, "Ys")
   world.take_up(theirs)
-  expect world.raft_names() == [if theirs.title == "Twin seas" { "Ys" } else { "Telaki" }]
+  expect raft_origins(world) == [if theirs.title == "Twin seas" { "Ys" } else { "Telaki" }]
 }
 
 fn World.wait_days(edit self, days: Int) {
@@ -222,16 +208,16 @@ test "the currents settle for 180 days after a start or a stroke, but not after 
   world.advance(12)
   expect world.hours == 180 * 24 and not world.is_settling()
 
-  world.use(:dye, [:set_title("Ys"), :rename_harbor(0, "Ys"), :undo, :tap(vec2(84, 66))])
-  world.use(:sea, [
-    :press(vec2(80, 50)),
-    :release,
-    :set_winds(world.drawing.winds),
-    :drag_spin(100),
-  ])
+  obey(edit world, :dye, [:set_title("Ys"), :rename_harbor(0, "Ys"), :undo, :tap(vec2(84, 66))])
+  obey(
+    edit world,
+    :sea,
+    [:press(vec2(80, 50)), :release, :set_winds(world.drawing.winds), :drag_spin(100)],
+    brush_radius: 2,
+  )
   expect not world.is_settling()
 
-  world.use(:land, wall)
+  obey(edit world, :land, wall, brush_radius: 2)
   world.wait_days(179)
   world.advance(23)
   expect world.is_settling()
@@ -241,9 +227,9 @@ test "the currents settle for 180 days after a start or a stroke, but not after 
 
 test "a change of wind or spin, an Undo and another tab's stroke each start the settling again" {
   var world = World(from_atlas(:blank))
-  world.use(:land, wall)
+  obey(edit world, :land, wall, brush_radius: 2)
   world.advance(5)
-  world.use(:dye, [
+  obey(edit world, :dye, [
     each(Order.set_winds(Winds.calm()), :drag_spin(75), :undo, :take_up(from_atlas(:blank))),
   ])
   expect world.stirred_at == world.hours
@@ -251,9 +237,9 @@ test "a change of wind or spin, an Undo and another tab's stroke each start the 
 
 test "Undo keeps 60 steps" {
   var world = World(from_atlas(:twin_seas))
-  for k in 1..=61 { world.use(:dye, [:set_title("Map {k}")]) }
+  for k in 1..=61 { obey(edit world, :dye, [:set_title("Map {k}")]) }
   for k in reverse 1..=60 {
-    world.use(:dye, [:undo])
+    obey(edit world, :dye, [:undo])
     expect world.drawing.title == "Map {k}" and world.history.can_undo() == (k > 1)
   }
 }

@@ -1,8 +1,9 @@
 import shading { vec2 }
 import ./atlas
-import ./brush { Stroke, is_ice }
+import ./brush { is_ice }
 import ./drawing { from_atlas }
 import ./grid { cell_count }
+import ./mapmaker { spot }
 import ./water { Coast }
 
 fn twin_seas() -> WholeMap {
@@ -105,7 +106,7 @@ test "a file opens as a fresh ocean under its own spin, with its voyage and no d
 
 test "a voyage whose start has just closed isn't saved as one that starts from its goal" {
   var world = World(from_atlas(:twin_seas))
-  world.paint(Stroke { start: vec2(54, 42), span: vec2(0, 0), radius: 25 }, true, world.drawing)
+  world.paint(spot(vec2(54, 42), 25), true, world.drawing)
   expect world.drawing.harbors.get(0) is none and WholeMap.of(world, 200).voyage.is_empty()
 }
 

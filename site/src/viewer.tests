@@ -6,11 +6,12 @@ import ./grid { cell_at }
 import ./saved_map { SavedMap }
 
 // A test's GPU is slow, so it gets a small window and few frames.
-pub fn open_map() -> BrowserTab {
-  tab = open_blank_tab()
+pub fn open_map(browser: Str = "main", is_drawn: Bool = true) -> BrowserTab {
+  tab = open_blank_tab(browser: browser)
   tab.add_gpu()
   tab.resize(900, 700)
   tab.set_frame_rate(10)
+  tab.set_gpu_drawing(is_drawn)
   tab.visit("/")
   wait(400ms)
   tab
@@ -18,13 +19,7 @@ pub fn open_map() -> BrowserTab {
 
 // A paused map that isn't drawn, for tests that only read the page's words.
 pub fn open_undrawn_map(tool: Str, browser: Str = "main") -> BrowserTab {
-  tab = open_blank_tab(browser: browser)
-  tab.add_gpu()
-  tab.resize(900, 700)
-  tab.set_frame_rate(10)
-  tab.set_gpu_drawing(false)
-  tab.visit("/")
-  wait(400ms)
+  tab = open_map(browser: browser, is_drawn: false)
   tab.click("Pause")
   tab.click(tool)
   tab

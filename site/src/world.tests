@@ -4,13 +4,10 @@ import ./canoe/passage { Passage }
 import ./canoe/route { Route }
 import ./canoe/search
 import ./grid { Cell, cell_at, cell_count, east_of, west_of }
+import ./mapmaker { on_day_300, planned, raft_origins, run_to_day, spot }
 import ./places { middle_of }
 import ./print/snapshot { Snapshot }
 import ./report { days }
-
-fn dab(x: F32, y: F32, radius: F32) -> Stroke {
-  Stroke { start: vec2(x, y), span: vec2(0, 0), radius }
-}
 
 test "parts of an hour add up" {
   var world = World(from_atlas(:blank))
@@ -32,7 +29,7 @@ test "the ocean moves under the drawing's winds, at the spin that's asked for" {
 test "new land stops the water under it, and undo lets it flow again" {
   var world = World(from_atlas(:blank))
   before = copy world.drawing
-  world.paint(dab(50, 46, 5), false, world.drawing)
+  world.paint(spot(vec2(50, 46), 5), false, world.drawing)
   world.remember(before)
   world.advance(5)
   expect world.survey.currents.at(vec2(50, 46)) == vec2(0, 0)
@@ -46,7 +43,7 @@ test "new land stops the water under it, and undo lets it flow again" {
 test "a stroke that would leave too little sea is refused" {
   var world = World(from_atlas(:blank))
   before = copy world.drawing
-  world.paint(dab(112, 56, 200), false, world.drawing)
+  world.paint(spot(vec2(112, 56), 200), false, world.drawing)
   expect world.is_sea_full and world.drawing == before
 }
 
@@ -65,11 +62,11 @@ test "dye comes from the harbor that's clicked, from a new one on a bare shore, 
   world.pour_dye(world.drawing.harbors.all[1].place())
   world.pour_dye(vec2(137, 50))
   world.pour_dye(vec2(80, 50))
-  expect world.rafts.map(raft => raft.origin_name()) == ["Korimoa", "Harune", "the open sea"]
+  expect raft_origins(world) == ["Korimoa", "Harune", "the open sea"]
   expect world.rafts.map(raft => raft.pigment) == [:rose, :lime, :violet]
   expect world.rafts.all(raft => raft.is_afloat(world.drawing.coast))
 
-  world.paint(dab(80, 50, 4), false, world.drawing)
+  world.paint(spot(vec2(80, 50), 4), false, world.drawing)
   world.advance(0)
   expect world.rafts.size == 2
 }
@@ -88,7 +85,7 @@ test "the water follows the coast through any painting, opening, undo and redo" 
   var coasts: List<Coast> = [world.drawing.coast]
   for _ in 0..50 {
     change = Change.all[rng.below(Change.all.size)]
-    stroke = dab(F32(rng.below(224)), 50, 8)
+    stroke = spot(vec2(F32(rng.below(224)), 50), 8)
     before = copy world.drawing
     match change {
       :raise => world.paint(stroke, false, world.drawing)
@@ -114,21 +111,6 @@ test "the water follows the coast through any painting, opening, undo and redo" 
   }
 }
 
-// Does the navigator's job at once.
-fn World.planned(edit self, paddling: Paddling, is_paused: Bool = false) -> Plan? {
-  if @review_voyage(paddling, none, is_paused: is_paused) is some((chart, question)) {
-    expect @review_voyage(paddling, Plan(chart, question), is_paused: is_paused) is none
-  }
-
-  @voyage.plan
-}
-
-// What the page shows once the navigator has caught up.
-pub fn shown(edit world: World, paddling: Paddling = 200) -> Route? {
-  _ = world.planned(paddling)
-  world.voyage.route()
-}
-
 fn ends(passage: Passage?) -> (Cell?, Cell?) {
   (passage?.legs.first()?.from, passage?.legs.last()?.to())
 }
@@ -136,31 +118,27 @@ fn ends(passage: Passage?) -> (Cell?, Cell?) {
 test "the plan runs out from the harbor that's picked first, and home from the second" {
   var world = World(from_atlas(:twin_seas))
   (first, second) = (copy world.drawing.harbors.all[3], copy world.drawing.harbors.all[0])
-  expect world.planned(300) is not none
+  expect planned(edit world, 300) is not none
   world.pick_harbor(first.place())
-  expect world.planned(300) is none
+  expect planned(edit world, 300) is none
   world.pick_harbor(second.place())
-  plan = world.planned(300)
+  plan = planned(edit world, 300)
   expect ends(plan?.out) == (first.cell, second.cell)
     and ends(plan?.home) == (second.cell, first.cell)
 }
 
 test "land across a passage withdraws it at once, and the next goes round it" {
   var world = World(from_atlas(:twin_seas))
-  stale = world.planned(200)
+  stale = planned(edit world, 200)
   legs = stale?.out?.legs else []
   crossed = legs[legs.size / 2].from
   before = copy world.drawing
-  world.paint(
-    Stroke { start: middle_of(crossed), span: vec2(0, 0), radius: 1 },
-    false,
-    world.drawing,
-  )
+  world.paint(spot(middle_of(crossed), 1), false, world.drawing)
   world.remember(before)
 
   // It's the same if the old plan has only now come back from the worker.
   expect world.review_voyage(200, each(none, stale)) is not none and world.voyage.plan is none
-  detour = world.planned(200)?.out?.legs else []
+  detour = planned(edit world, 200)?.out?.legs else []
   expect not detour.is_empty() and detour.all(leg => leg.from != crossed)
 
   // The detour is still safe once the land is undone, so it stands until there's a better one.
@@ -173,9 +151,9 @@ test "a slower canoe loses a passage that it can't paddle, and a faster one gets
   world.advance(500)
   world.pick_harbor(vec2(24, 36))
   world.pick_harbor(vec2(69, 38))
-  at_five_knots = world.planned(500)?.out?.hours() else 0
+  at_five_knots = planned(edit world, 500)?.out?.hours() else 0
   expect world.review_voyage(600, none) is not none and world.voyage.plan is not none
-  expect 0 < (world.planned(600)?.out?.hours() else 0) < at_five_knots
+  expect 0 < (planned(edit world, 600)?.out?.hours() else 0) < at_five_knots
   expect world.review_voyage(100, none) is not none and world.voyage.plan is none
 }
 
@@ -187,22 +165,12 @@ fn runs_between(plan: Plan?, start: (Int, Int, Int), goal: (Int, Int, Int)) -> B
     and (plan?.ends.start.steps, plan?.ends.goal.steps) == (start.2, goal.2)
 }
 
-pub fn run_to_day(edit world: World, day: Int) {
-  while world.hours < day * 24 { world.advance(F32(min(day * 24 - world.hours, 1000))) }
-}
-
-pub fn on_day_300(page: atlas.Page) -> World {
-  var world = World(from_atlas(page))
-  run_to_day(edit world, 300)
-  world
-}
-
 // Plays up to a day, and pauses at each of its hours. The page and the chart have to agree.
 fn routes_on_day(edit world: World, day: Int, paddling: Paddling) -> List<Route?> {
   run_to_day(edit world, day)
   var routes = List<Route?>()
   for _ in 0..24 {
-    expect world.planned(paddling, is_paused: true) is not none
+    expect planned(edit world, paddling, is_paused: true) is not none
     expect world.voyage.route() == Snapshot.of(world, paddling).route()
     routes.push(world.voyage.route())
     world.advance(1)
@@ -233,18 +201,18 @@ test "a page that's paused at any hour has the passages of that hour, as its cha
 test "the Archipelago's opening voyage has a passage once its first harbor is too swift" {
   set_time_limit(900s)
   var world = on_day_300(:archipelago)
-  plan = world.planned(200)
+  plan = planned(edit world, 200)
   expect plan?.question.start == cell_at(58, 87) and plan?.question.goal == cell_at(97, 44)
   expect plan?.out is not none and plan?.home is not none
   expect runs_between(plan, (56, 88, 3), (97, 44, 0))
-  expect runs_between(world.planned(300), (58, 87, 0), (97, 44, 0))
+  expect runs_between(planned(edit world, 300), (58, 87, 0), (97, 44, 0))
 }
 
 test "the canoe lands beside a harbor in the Great basin's western current, and goes home from there" {
   set_time_limit(900s)
   var world = on_day_300(:great_basin)
   for cell in [cell_at(68, 38), cell_at(26, 69)] { world.pick_harbor(middle_of(cell)) }
-  expect runs_between(world.planned(200), (68, 38, 0), (25, 68, 2))
+  expect runs_between(planned(edit world, 200), (68, 38, 0), (25, 68, 2))
 }
 
 test "harbors that have a passage keep it, and a slow canoe may have none from any landing" {
@@ -253,13 +221,13 @@ test "harbors that have a passage keep it, and a slow canoe may have none from a
   harbors = copy world.drawing.harbors.all
   (avanui, korimoa) = (harbors[0].cell, harbors[1].cell)
   chart = Chart { currents: world.survey.currents, coast: world.drawing.coast, paddling: 200 }
-  plan = world.planned(200)
+  plan = planned(edit world, 200)
   expect plan?.ends.steps() == 0 and plan?.out is not none
   expect plan?.out?.legs == search.quickest(chart, avanui, korimoa)
   expect plan?.home?.legs == search.quickest(chart, korimoa, avanui)
 
   for harbor in [harbors[0], harbors[5]] { world.pick_harbor(harbor.place()) }
-  expect world.planned(100) is some(slow) and slow.out is none and slow.home is none
+  expect planned(edit world, 100) is some(slow) and slow.out is none and slow.home is none
 }
 
 test "there's no passage out of a lake, however thin its ring of land" {
@@ -275,7 +243,7 @@ test "there's no passage out of a lake, however thin its ring of land" {
   for cell in [cell_at(51, 45), cell_at(49, 45)] { world.pick_harbor(middle_of(cell)) }
   expect world.drawing.harbors.all.map(harbor => harbor.cell) == [cell_at(51, 45), cell_at(49, 45)]
   for paddling in 100..=600 by 25 {
-    expect world.planned(paddling) is some(plan) and plan.out is none and plan.home is none
+    expect planned(edit world, paddling) is some(plan) and plan.out is none and plan.home is none
   }
 }
 
@@ -342,7 +310,7 @@ test "one harbor too many doesn't end the voyage from the oldest" {
     world.pick_harbor(vec2(11, 87))
   }
 
-  expect world.planned(600)?.question.start == oldest.cell
+  expect planned(edit world, 600)?.question.start == oldest.cell
   expect world.drawing.harbors.all.size == harbors.most_harbors
 }
 

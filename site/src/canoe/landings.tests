@@ -1,12 +1,6 @@
 import random
-import ../brush
 import ../grid { cell_at, cell_count, column_of, columns, row_of, rows }
-
-fn with_land(cells: [(Int, Int)]) -> Coast {
-  var coast: Coast = brush.open_sea()
-  for (column, row) in cells { coast[cell_at(column, row)] = false }
-  coast
-}
+import ../mapmaker { sea_with_land }
 
 fn steps_to(
   coast: Coast,
@@ -19,7 +13,7 @@ fn steps_to(
 }
 
 test "landings run ten steps along a shore, and those round a cape count the whole way" {
-  coast = with_land(List.filled_by(30, k => (20, 30 + k)))
+  coast = sea_with_land(List.filled_by(30, k => (20, 30 + k)))
   expect steps_to(coast, (21, 32), (21, 32)) == 0 and steps_to(coast, (21, 32), (21, 42)) == 10
   expect steps_to(coast, (21, 32), (21, 43)) is none and steps_to(coast, (21, 32), (22, 32)) is none
   expect steps_to(coast, (21, 32), (20, 29)) == 4 and steps_to(coast, (21, 32), (21, 29)) is none
@@ -27,20 +21,20 @@ test "landings run ten steps along a shore, and those round a cape count the who
 }
 
 test "a shore that's as near to the other harbor belongs to neither" {
-  coast = with_land(List.filled_by(30, k => (20, 30 + k)))
+  coast = sea_with_land(List.filled_by(30, k => (20, 30 + k)))
   expect steps_to(coast, (21, 40), (21, 42), other: (21, 46)) == 2
   expect steps_to(coast, (21, 40), (21, 43), other: (21, 46)) is none
   expect steps_to(coast, (21, 40), (21, 40), other: (21, 40)) == 0
 }
 
 test "a harbor has landings on each island at its sides, and on what's joined to them by a corner" {
-  coast = with_land([(223, 50), (1, 50), (2, 51), (0, 46)])
+  coast = sea_with_land([(223, 50), (1, 50), (2, 51), (0, 46)])
   expect steps_to(coast, (0, 50), (222, 50)) == 4 and steps_to(coast, (0, 50), (2, 52)) == 4
   expect steps_to(coast, (0, 50), (0, 47)) is none
 }
 
 test "the ice has no landings, and doesn't join two islands" {
-  coast = with_land([(20, 1), (24, 1)])
+  coast = sea_with_land([(20, 1), (24, 1)])
   expect landings(coast, cell_at(21, 1), cell_at(150, 90)).map(landing => landing.cell)
     == [cell_at(21, 1), cell_at(20, 2), cell_at(19, 1)]
 }

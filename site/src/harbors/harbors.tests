@@ -7,6 +7,7 @@ import ../grid {
   cell_at, cell_count, column_of, columns, east_of, neighbors, north_of, row_of, south_of, west_of,
 }
 import ../map_file { WholeMap }
+import ../mapmaker { sea_with_land }
 import ../places { cell_under }
 import ../saved_map { SavedMap }
 import ../shores { offing, water_round }
@@ -88,12 +89,6 @@ test "a click on land passes over a pond for the sea, and a click in the pond do
   coast[cell_at(14, 30)] = true
   expect harbors.click(coast, vec2(15.5, 30.5), 99)?.cell == cell_at(20, 30)
   expect harbors.click(coast, vec2(14.5, 30.5), 99)?.cell == cell_at(14, 30)
-}
-
-fn sea_with_land(cells: [(Int, Int)]) -> Coast {
-  var coast: Coast = brush.open_sea()
-  for (column, row) in cells { coast[cell_at(column, row)] = false }
-  coast
 }
 
 test "a harbor between two islands serves both, even across the map's edge" {

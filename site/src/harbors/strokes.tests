@@ -2,31 +2,15 @@
 import random
 import shading { Vec2, vec2 }
 import ../atlas
-import ../controls { Order, Settings, Tool }
+import ../controls { Order, Settings }
 import ../drawing { Drawing, from_atlas }
 import ../grid { Cell, cell_at, column_of, row_of, rows }
 import ../hand { Hand }
+import ../mapmaker { at, click, obey, shown, stroke }
 import ../shores { is_shore }
 import ../water { Coast, same_sea_as, sea_count }
-import ../world { World, shown }
+import ../world { World }
 import ./harbors { Harbor }
-
-fn at(column: Int, row: Int) -> Vec2 { vec2(F32(column), F32(row)) + 0.5 }
-
-// Each order comes in a frame of its own.
-fn obey(edit world: World, tool: Tool, orders: [Order], brush_radius: Int = 4) {
-  var hand = Hand()
-  for order in orders {
-    hand.obey(order, Settings { tool, brush_radius }, edit world)
-    hand.end_frame(edit world)
-  }
-}
-
-fn stroke(from: Vec2, to: Vec2, moves: Int) -> List<Order> {
-  [Order.press(from)]
-    + List.filled_by(moves, k => Order.move(from + (to - from) * F32(k + 1) / F32(moves)))
-    + [:release]
-}
 
 fn cell_of(world: World, name: Str) -> Cell? {
   world.drawing.harbors.all.first_where(harbor => harbor.name == name)?.cell
@@ -35,7 +19,7 @@ fn cell_of(world: World, name: Str) -> Cell? {
 test "a slow stroke leaves a harbor where a quick one does, and so does Redo" {
   set_time_limit(240s)
   var world = World(from_atlas(:twin_seas))
-  obey(edit world, :land, stroke(at(49, 52), at(49, 4), each(1, 96)))
+  obey(edit world, :land, stroke(at(49, 52), at(49, 4), moves: each(1, 96)))
   expect cell_of(world, "Avanui") == cell_at(46, 38) and world.voyage.harbor_ids() == [0, 1]
   obey(edit world, :land, [:undo])
   expect cell_of(world, "Avanui") == cell_at(49, 38)
@@ -46,17 +30,15 @@ test "a slow stroke leaves a harbor where a quick one does, and so does Redo" {
 test "a slow stroke to the west doesn't carry a harbor across the sea" {
   set_time_limit(240s)
   var world = World(from_atlas(:twin_seas))
-  obey(edit world, :land, stroke(at(89, 73), at(33, 73), each(1, 112)))
+  obey(edit world, :land, stroke(at(89, 73), at(33, 73), moves: each(1, 112)))
   expect cell_of(world, "Morilei") == cell_at(72, 69)
 }
-
-fn dab(place: Vec2) -> List<Order> { [:press(place), :release] }
 
 test "a harbor that a dab of land shuts in a pond moves to the open coast, and Undo puts it back" {
   set_time_limit(240s)
   var world = World(from_atlas(:twin_seas))
   obey(edit world, :canoe, [:tap(at(49, 38)), :tap(at(75, 73))])
-  obey(edit world, :land, dab(at(77, 76)))
+  obey(edit world, :land, click(at(77, 76)))
   expect cell_of(world, "Morilei") == cell_at(77, 72)
   expect shown(edit world, 200)?.goal == cell_at(77, 72)
   obey(edit world, :land, [:undo])
@@ -69,11 +51,11 @@ test "a harbor that was founded in a pond stays there through a stroke elsewhere
 
   // The second pond is within reach of the open coast.
   pond = each(at(141, 19), at(134, 50))
-  obey(edit world, :sea, stroke(pond, pond + vec2(2, 0), 1), brush_radius: 1)
+  obey(edit world, :sea, stroke(pond, pond + vec2(2, 0)), brush_radius: 1)
   is_founded_first = each(true, false)
-  if is_founded_first { obey(edit world, :dye, dab(pond)) }
-  obey(edit world, :land, dab(at(200, 90)))
-  if not is_founded_first { obey(edit world, :dye, dab(pond)) }
+  if is_founded_first { obey(edit world, :dye, click(pond)) }
+  obey(edit world, :land, click(at(200, 90)))
+  if not is_founded_first { obey(edit world, :dye, click(pond)) }
   founded = cell_of(world, "Harune") else panic("dye founds a harbor")
   expect is_in_pond(world.drawing.coast, founded)
   for order in [Order.undo, :redo] {
@@ -164,7 +146,7 @@ test "no dab of land round any harbor leaves it in a pond while there's open coa
   began = copy world.drawing
   for k, harbor in began.harbors.all {
     for spot in 0..81 {
-      obey(edit world, :land, dab(harbor.place() + vec2(F32(spot % 9 - 4), F32(spot / 9 - 4))))
+      obey(edit world, :land, click(harbor.place() + vec2(F32(spot % 9 - 4), F32(spot / 9 - 4))))
       expect world.drawing.harbors.all == harbors_after(began, world.drawing.coast)
       if is_in_pond(world.drawing.coast, harbor.cell) and world.drawing.harbors.all[k] != harbor {
         escapes += 1

@@ -1,23 +1,16 @@
 import random
-import ../atlas
 import ../brush
 import ../canoe/chart { Paddling }
 import ../drawing { Drawing, from_atlas }
 import ../grid { Cell, column_of, row_of }
 import ../harbors/harbors { Harbor, Harbors }
 import ../map_file { WholeMap }
+import ../mapmaker { hold_shown, on_day_300, run_to_day, shown, spot }
 import ../names { Name }
 import ../places { cell_under, distance, offset }
-import ../spin { Spin }
 import ../winds { Winds }
-import ../world { World, run_to_day, shown }
+import ../world { World }
 import ./reader { Filling, arrows_in, between, group, passage_in, words_in }
-
-fn on_day_300(page: atlas.Page, percent: Spin = 100) -> World {
-  var world = World(Drawing { ..from_atlas(page), spin: percent })
-  run_to_day(edit world, 300)
-  world
-}
 
 fn chart_of(world: World, paddling: Paddling = 200) -> Text { draw(Snapshot.of(world, paddling)) }
 
@@ -111,11 +104,7 @@ test "Twin seas on day 300 has swift western currents, broad drifts, and its voy
 
   world.rename_harbor(0, "Ys")
   expect not chart_of(world).contains("settling")
-  world.paint(
-    brush.Stroke { start: vec2(200, 90), span: vec2(0, 0), radius: 2 },
-    false,
-    world.drawing,
-  )
+  world.paint(spot(vec2(200, 90), 2), false, world.drawing)
   expect words_in(chart_of(world))[1].ends_with(" · The currents are still settling.")
 }
 
@@ -173,16 +162,11 @@ test "the Archipelago's chart marks its landing, and shows any name just as it w
     and chart.split_text("</svg>").list().size == 2
 }
 
-fn hold(edit world: World, paddling: Paddling = 200) {
-  expect shown(edit world, paddling) is not none
-  world.hold_route(true)
-}
-
 test "a chart has the held lines, with their days in its own currents" {
   set_time_limit(900s)
   var world = on_day_300(:twin_seas)
   before = chart_of(world)
-  hold(edit world)
+  hold_shown(edit world)
   world.set_winds(Winds.calm())
   run_to_day(edit world, 480)
 
@@ -208,7 +192,7 @@ test "a chart has the held lines, with their days in its own currents" {
 test "a chart keeps a held route's landing, and has no lines or days for one that can't be paddled" {
   set_time_limit(900s)
   var world = on_day_300(:archipelago)
-  hold(edit world)
+  hold_shown(edit world)
   chart = chart_of(world, 400)
   expect group(chart, "passages").contains("<circle class='landing' cx='565.0' cy='885.0'")
   expect words_in(group(chart, "voyage"))[1..] == [
@@ -221,11 +205,7 @@ test "a chart keeps a held route's landing, and has no lines or days for one tha
 
   too_slow = chart_of(world, 100)
   line = passage_in(chart, "home")[0]
-  world.paint(
-    brush.Stroke { start: line[line.size / 2], span: vec2(0, 0), radius: 1 },
-    false,
-    world.drawing,
-  )
+  world.paint(spot(line[line.size / 2], 1), false, world.drawing)
   for (blocked, speed) in [(too_slow, "1 knot"), (chart_of(world, 400), "4 knots")] {
     expect not group(blocked, "passages").contains("class=")
     expect words_in(group(blocked, "voyage")) == [
