@@ -4,7 +4,7 @@ import ./canoe/passage { Passage }
 import ./canoe/route { Route }
 import ./canoe/search
 import ./grid { Cell, cell_at, cell_count, east_of, west_of }
-import ./mapmaker { on_day_300, planned, raft_origins, run_to_day, spot }
+import ./mapmaker { clicks, obey, on_day_300, planned, run_to_day, spot }
 import ./places { middle_of }
 import ./print/snapshot { Snapshot }
 import ./report { days }
@@ -45,30 +45,6 @@ test "a stroke that would leave too little sea is refused" {
   before = copy world.drawing
   world.paint(spot(vec2(112, 56), 200), false, world.drawing)
   expect world.is_sea_full and world.drawing == before
-}
-
-test "opening another map can be undone" {
-  var world = World(from_atlas(:great_basin))
-  before = copy world.drawing
-  world.open(:blank, 0)
-  expect world.drawing != before
-  world.undo()
-  expect world.drawing == before
-}
-
-test "dye comes from the harbor that's clicked, from a new one on a bare shore, or from the sea" {
-  var world = World(from_atlas(:twin_seas))
-  world.rinse()
-  world.pour_dye(world.drawing.harbors.all[1].place())
-  world.pour_dye(vec2(137, 50))
-  world.pour_dye(vec2(80, 50))
-  expect raft_origins(world) == ["Korimoa", "Harune", "the open sea"]
-  expect world.rafts.map(raft => raft.pigment) == [:rose, :lime, :violet]
-  expect world.rafts.all(raft => raft.is_afloat(world.drawing.coast))
-
-  world.paint(spot(vec2(80, 50), 4), false, world.drawing)
-  world.advance(0)
-  expect world.rafts.size == 2
 }
 
 type Change = raise | dig | open | undo | redo
@@ -292,26 +268,14 @@ test "a raft that's launched by any shore keeps up with the water round it" {
   expect laggards == 0
 }
 
-// It has as many harbors as it may.
-fn crowded_world() -> World {
-  var world = World(from_atlas(:twin_seas))
-  for k in 0..8 { world.pour_dye(vec2(131 + F32(k % 2) * 8, 18 + F32(k) * 8)) }
-  expect world.drawing.harbors.all.size == harbors.most_harbors
-  world
-}
-
-test "one harbor too many doesn't end the voyage from the oldest" {
-  var world = crowded_world()
-  oldest = copy world.drawing.harbors.all[0]
-  if each(true, false) {
-    world.pour_dye(vec2(11, 87))
-  } else {
-    world.pick_harbor(oldest.place())
-    world.pick_harbor(vec2(11, 87))
-  }
-
-  expect planned(edit world, 600)?.question.start == oldest.cell
-  expect world.drawing.harbors.all.size == harbors.most_harbors
+test "a seventh raft takes the oldest one's place, and the colors begin again after a rinse" {
+  var world = World(from_atlas(:blank))
+  obey(edit world, :dye, clicks(List.filled_by(7, k => (10 + k * 10, 50))))
+  expect world.rafts.map(raft => raft.at.x) == [20.5, 30.5, 40.5, 50.5, 60.5, 70.5]
+  expect world.rafts.map(raft => raft.pigment) == [:lime, :violet, :rose, :lime, :violet, :rose]
+  world.rinse()
+  obey(edit world, :dye, clicks([(10, 50)]))
+  expect world.rafts.map(raft => raft.pigment) == [:rose]
 }
 
 test "a click on the ice, with no shore to pour from, costs no raft" {

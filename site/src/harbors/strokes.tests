@@ -1,4 +1,4 @@
-// These tests draw strokes by the mapmaker's own orders, and see where they leave her harbors.
+// Where a stroke of land or sea leaves the harbors.
 import random
 import shading { Vec2, vec2 }
 import ../atlas
@@ -10,10 +10,26 @@ import ../mapmaker { at, click, obey, shown, stroke }
 import ../shores { is_shore }
 import ../water { Coast, same_sea_as, sea_count }
 import ../world { World }
-import ./harbors { Harbor }
+import ./harbors { Harbor, Harbors }
+import ./helpers { land_before, with_pond }
 
 fn cell_of(world: World, name: Str) -> Cell? {
   world.drawing.harbors.all.first_where(harbor => harbor.name == name)?.cell
+}
+
+test "a harbor follows a shore that moves a little, and closes if it moves far" {
+  var harbors = Harbors { all: [Harbor(0, cell_at(20, 30))] }
+  harbors.follow_coast(land_before(20), land_before(25))
+  expect harbors.get(0)?.cell == cell_at(25, 30)
+  harbors.follow_coast(land_before(25), land_before(60))
+  expect harbors.all.is_empty()
+}
+
+test "a harbor that's shut in a pond leaves it for a shore under 9 cells away, or else stays" {
+  (shore, size, column) = each((28, 1, 28), (28, 59, 28), (28, 60, 20), (29, 1, 20))
+  var harbors = Harbors { all: [Harbor(0, cell_at(20, 30))] }
+  harbors.follow_coast(land_before(20), with_pond(shore, size))
+  expect harbors.get(0)?.cell == cell_at(column, 30)
 }
 
 test "a slow stroke leaves a harbor where a quick one does, and so does Redo" {
@@ -62,6 +78,23 @@ test "a harbor that was founded in a pond stays there through a stroke elsewhere
     obey(edit world, :land, [order])
     expect cell_of(world, "Harune") == founded
   }
+}
+
+test "a harbor whose island is slowly dug away goes to the next one, and again on Redo" {
+  var world = World(from_atlas(:blank))
+  obey(edit world, :land, click(vec2(50, 50)), brush_radius: 2)
+  obey(edit world, :land, [:press(vec2(60, 50)), :move(vec2(90, 50)), :release], brush_radius: 2)
+  obey(edit world, :dye, [:tap(vec2(58, 50))])
+  harbor = copy world.drawing.harbors.all[0]
+  expect harbor.cell == cell_at(57, 49)
+
+  // While the long island is being dug away, what's left of it is at first the nearest shore.
+  digging = List.filled_by(36, k => Order.move(vec2(F32(60 + k), 50)))
+  obey(edit world, :sea, [Order.press(vec2(60, 50))] + digging + [:release, :undo], brush_radius: 3)
+  expect world.drawing.harbors.all == [harbor]
+  if each(true, false) { world.pick_harbor(harbor.place()) }
+  world.redo()
+  expect world.drawing.harbors.all == [Harbor { ..harbor, cell: cell_at(52, 49) }]
 }
 
 // ## A slow model of where a stroke leaves the harbors
