@@ -19,10 +19,15 @@ pub const most_bytes = 1_000_000
 pub data WholeMap { drawing: Drawing, voyage: List<Int>, paddling: Paddling }
 
 pub fn WholeMap.of(world: World, paddling: Paddling) -> WholeMap {
-  var picked = copy world.voyage
-  picked.follow_harbors(world.drawing.harbors)
-  voyage = picked.harbor_ids()
-    .filter_map(id => world.drawing.harbors.all.find_where(harbor => id == harbor.id))
+  harbors = world.drawing.harbors
+  picked: List<Harbor> = match world.voyage.ports(harbors) {
+    :only_start(start) => [start]
+    :both(start, goal) => [start, goal]
+    // A lost voyage lingers until the end of a stroke, and she may save in the middle of one.
+    :unpicked | :lost_start | :lost_goal(_) => []
+  }
+
+  voyage = picked.filter_map(harbor => harbors.all.find(harbor))
   WholeMap { drawing: world.drawing, voyage, paddling }
 }
 

@@ -2,6 +2,7 @@
 import shading { Vec2 }
 import ./canoe/landings { Ends }
 import ./canoe/passage { Passage }
+import ./canoe/voyage { Voyage }
 import ./draw/routes { course_of }
 import ./grid { cell_count, miles_per_cell, rows }
 import ./harbors/harbors { Harbor }
@@ -70,9 +71,15 @@ fn news_of(raft: Raft) -> Text {
 }
 
 fn voyage_news(world: World) -> VoyageNews {
-  from = harbor_name(world, world.voyage.from) else return :no_voyage
-  to = harbor_name(world, world.voyage.to) else return :wants_goal(from)
-  if world.voyage.route() is some(route) {
+  match world.voyage.ports(world.drawing.harbors) {
+    :unpicked | :lost_start => :no_voyage
+    :only_start(start) | :lost_goal(start) => :wants_goal(start.name)
+    :both(start, goal) => news_between(world.voyage, start.name, goal.name)
+  }
+}
+
+fn news_between(voyage: Voyage, from: Str, to: Str) -> VoyageNews {
+  if voyage.route() is some(route) {
     return :found(
       from,
       to,
@@ -82,8 +89,8 @@ fn voyage_news(world: World) -> VoyageNews {
     )
   }
 
-  if world.voyage.hold is not none { return :blocked(from, to) }
-  if world.voyage.plan is none { :charting(from, to) } else { :barred(from, to) }
+  if voyage.hold is not none { return :blocked(from, to) }
+  if voyage.plan is none { :charting(from, to) } else { :barred(from, to) }
 }
 
 pub fn news_of_landings(ends: Ends, from: Str, to: Str) -> Text? {
@@ -95,7 +102,5 @@ pub fn news_of_landings(ends: Ends, from: Str, to: Str) -> Text? {
   if places.is_empty() { return none }
   "The canoe uses {if places.size == 1 { "a landing" } else { "landings" }} {places.join(" and ")}."
 }
-
-fn harbor_name(world: World, id: Int?) -> Text? { world.drawing.harbors.get(try id)?.name }
 
 pub fn days(passage: Passage) -> Text { (passage.hours() / 24).to_fixed(1) }

@@ -204,10 +204,11 @@ pub fn World.hold_route(edit self, is_on: Bool) {
   if is_on { @voyage.hold_route(@drawing.harbors) } else { @voyage.let_go() }
 }
 
+// A voyage ends when either of its harbors has closed.
 pub fn World.end_lost_voyage(edit self) {
   claim @voyage.hold == old @voyage.hold
 
-  @voyage.follow_harbors(@drawing.harbors)
+  if @voyage.ports(@drawing.harbors) is :lost_start | :lost_goal(_) { @voyage = Voyage() }
 }
 
 // Checks the voyage's plan against the sea as it is now. If a new plan is due, this returns what to

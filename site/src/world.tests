@@ -4,7 +4,7 @@ import ./canoe/passage { Passage }
 import ./canoe/route { Route }
 import ./canoe/search
 import ./grid { Cell, cell_at, cell_count, east_of, west_of }
-import ./mapmaker { clicks, obey, on_day_300, planned, run_to_day, spot }
+import ./mapmaker { click, clicks, obey, on_day_300, planned, run_to_day, spot }
 import ./places { middle_of }
 import ./print/snapshot { Snapshot }
 import ./report { days }
@@ -101,6 +101,16 @@ test "the plan runs out from the harbor that's picked first, and home from the s
   plan = planned(edit world, 300)
   expect ends(plan?.out) == (first.cell, second.cell)
     and ends(plan?.home) == (second.cell, first.cell)
+}
+
+test "a voyage ends when one of its harbors closes" {
+  var world = World(from_atlas(:twin_seas))
+  expect planned(edit world, 200) is not none
+  world.advance(5)
+  lost = copy world.drawing.harbors.all[each(0, 1)]
+  obey(edit world, :sea, click(lost.place()), brush_radius: 25)
+  expect not world.drawing.harbors.is_open(lost.id) and world.voyage.harbor_ids() == [none, none]
+  expect world.voyage.plan is none and world.voyage.progress == 0
 }
 
 test "land across a passage withdraws it at once, and the next goes round it" {

@@ -2,7 +2,7 @@
 // shift, and is withdrawn at once if they make it unsafe. A route that's held is shown in
 // the plan's place. The planning goes on meanwhile, so the quickest is there when it's let go.
 import ../grid { Cell }
-import ../harbors/harbors { Harbors }
+import ../harbors/harbors { Harbor, Harbors }
 import ./chart { Chart, Paddling, is_safe }
 import ./passage { Passage, Plan, Question }
 import ./route { Route }
@@ -28,6 +28,22 @@ pub type Voyage {
 pub fn Voyage.new() -> Voyage { Voyage {} }
 
 pub fn Voyage.harbor_ids(self) -> [Int?; 2] { [@from, @to] }
+
+// A voyage's harbors, as far as they've been picked. One that's lost has closed since.
+pub type Ports =
+  | unpicked
+  | only_start(Harbor)
+  | both(start: Harbor, goal: Harbor)
+  | lost_start
+  | lost_goal(start: Harbor)
+
+pub fn Voyage.ports(self, harbors: Harbors) -> Ports {
+  from = @from else return :unpicked
+  start = harbors.get(from) else return :lost_start
+  to = @to else return :only_start(start)
+  goal = harbors.get(to) else return :lost_goal(start)
+  :both(start, goal)
+}
 
 // The first harbor that's picked is the start and the second is the goal. A third begins again.
 pub fn Voyage.pick(edit self, harbor: Int) {
@@ -55,8 +71,8 @@ pub fn Voyage.question(
       and harbors.all.any(harbor => harbor.id == from)
       and harbors.all.any(harbor => harbor.id == to))
 
-  (from, to) = (try harbors.get(try @from), try harbors.get(try @to))
-  Question { start: from.cell, goal: to.cell, paddling, revision, hour: hours }
+  :both(start, goal) = @ports(harbors) else return none
+  Question { start: start.cell, goal: goal.cell, paddling, revision, hour: hours }
 }
 
 // While time goes by, a plan will do for a few days. Once it's paused, only this hour's will.
@@ -170,13 +186,6 @@ pub spec fn is_all_safe(chart: Chart, passage: Passage?) -> Bool {
 fn can_paddle(chart: Chart, passage: Passage?) -> Bool {
   found = passage else return true
   found.legs.all(leg => chart.can_paddle(leg))
-}
-
-// A voyage ends when either of its harbors closes.
-pub fn Voyage.follow_harbors(edit self, harbors: Harbors) {
-  for id in @harbor_ids() {
-    if id is some(known) and harbors.get(known) is none { self = Voyage {} }
-  }
 }
 
 // The route that's drawn, and whose days are given.

@@ -81,10 +81,13 @@ test "the canoe paddles out in 100 hours, turns for home and then sets out again
   expect voyage.progress == 0.25
 }
 
-test "a voyage ends when one of its harbors closes" {
-  var voyage = planned()
-  voyage.follow_harbors(Harbors { all: harbors().all[..1] })
-  expect voyage.is_unplanned(none, none)
+test "a voyage has its harbors as far as they've been picked, and knows which has closed" {
+  (first, second) = (harbors().all[0], harbors().all[1])
+  expect Voyage().ports(harbors()) == :unpicked
+  expect Voyage { from: 1 }.ports(harbors()) == :only_start(second)
+  expect planned().ports(harbors()) == :both(first, second)
+  expect planned().ports(Harbors { all: [second] }) == :lost_start
+  expect planned().ports(Harbors { all: [first] }) == :lost_goal(first)
 }
 
 // It's 200 miles due east, and the canoe makes 2 knots.

@@ -35,9 +35,10 @@ pub fn Snapshot.of(world: World, paddling: Paddling) -> Snapshot {
 
 fn trip_of(world: World, paddling: Paddling) -> Trip? {
   (voyage, harbors) = (world.voyage, world.drawing.harbors)
+  :both(start, goal) = voyage.ports(harbors) else return none
   Trip {
-    from: (try harbors.get(try voyage.from)).name,
-    to: (try harbors.get(try voyage.to)).name,
+    from: start.name,
+    to: goal.name,
     question: try voyage.question(harbors, paddling, world.revision, world.hours),
     held: voyage.hold?.route,
   }
