@@ -15,10 +15,12 @@ const longest_wake = 260
 
 pub type Pigment = rose | lime | violet
 
-// `origin` is its harbor as that was last seen, or none if it was launched without one.
+// Where a raft was launched. Its harbor is as that was last seen, and a shore is one that had no
+// room for a harbor.
+pub type Origin = harbor(Harbor) | shore | open_sea
+
 pub type Raft {
-  pub readonly origin: Harbor?,
-  is_from_shore: Bool,
+  origin: Origin,
   pub readonly pigment: Pigment,
   pub readonly launched_at: Vec2,
   pub readonly at: Vec2,
@@ -27,23 +29,23 @@ pub type Raft {
   pub readonly miles: F32 = 0,
 }
 
-pub fn Raft.new(
-  origin: Harbor?,
-  pigment: Pigment,
-  place: Vec2,
-  is_from_shore: Bool = false,
-) -> Raft {
+pub fn Raft.new(origin: Origin, pigment: Pigment, place: Vec2) -> Raft {
   at = wrapped(place)
-  Raft { origin, is_from_shore, pigment, launched_at: at, at, wake: [at] }
+  Raft { origin, pigment, launched_at: at, at, wake: [at] }
 }
 
 pub fn Raft.origin_name(self) -> Text {
-  @origin?.name else if @is_from_shore { "the shore" } else { "the open sea" }
+  match @origin {
+    :harbor(harbor) => harbor.name
+    :shore => "the shore"
+    :open_sea => "the open sea"
+  }
 }
 
 pub fn Raft.follow_origin(edit self, harbors: Harbors) {
-  origin = @origin else return
-  @origin = harbors.all.first_where(harbor => harbor.is_same_as(origin)) else origin
+  :harbor(seen) = @origin else return
+  harbor = harbors.all.first_where(it => it.is_same_as(seen)) else return
+  @origin = :harbor(harbor)
 }
 
 pub fn Raft.is_pouring(self) -> Bool { @hours < pouring_hours }

@@ -6,7 +6,7 @@ fn eastward(speed: F32) -> Currents {
 }
 
 test "a raft goes with the water, round the edge of the map" {
-  var raft = Raft(none, :rose, vec2(220, 30))
+  var raft = Raft(:open_sea, :rose, vec2(220, 30))
   raft.drift(eastward(0.1), List.filled(cell_count, true), 100)
   expect distance(raft.at, vec2(6, 30)) < 0.01 and raft.at.x < 7
   expect raft.miles.is_near(200, 0.5) and raft.hours == 100
@@ -14,7 +14,7 @@ test "a raft goes with the water, round the edge of the map" {
 }
 
 test "a raft stops at the thinnest wall, even in a current that doesn't" {
-  var raft = Raft(none, :rose, vec2(20, 30))
+  var raft = Raft(:open_sea, :rose, vec2(20, 30))
   wall: Coast = List.filled_by(cell_count, cell => column_of(cell) != 25)
   raft.drift(eastward(currents.top_speed), wall, 200)
   expect 24 < raft.at.x < 25 and raft.is_afloat(wall)
@@ -33,7 +33,7 @@ test "a raft doesn't slip between the corners of a slanting wall, but goes throu
   along = vec2(way.x, -way.y)
   for k in -9..9 { wall[cell_under(corner + along * (F32(k) + 0.5))] = false }
 
-  var raft = Raft(none, :rose, corner - way * 3.1)
+  var raft = Raft(:open_sea, :rose, corner - way * 3.1)
   raft.drift(flowing(way * 0.3), wall, 20)
   expect -0.7 < offset(corner, raft.at).dot(way) < 0
 
@@ -43,14 +43,14 @@ test "a raft doesn't slip between the corners of a slanting wall, but goes throu
 }
 
 test "a raft that land is painted over stays under it" {
-  var raft = Raft(none, :rose, vec2(25.9, 30))
+  var raft = Raft(:open_sea, :rose, vec2(25.9, 30))
   wall: Coast = List.filled_by(cell_count, cell => column_of(cell) != 25)
   raft.drift(eastward(0.2), wall, 3)
   expect not raft.is_afloat(wall)
 }
 
 test "the dye runs out after a month, and the raft after a year" {
-  var raft = Raft(none, :rose, vec2(20, 30))
+  var raft = Raft(:open_sea, :rose, vec2(20, 30))
   sea: Coast = List.filled(cell_count, true)
   for day in 0..400 {
     expect raft.is_pouring() == (day < 30) and raft.is_afloat(sea) == (day < 365)

@@ -9,6 +9,6 @@ test "a raft is launched on the harbor's own side of any land round it" {
     coast[cell_at(column + east, 30 + south)] = ((land >> bit) & 1) == 0
   }
 
-  raft = Raft(none, :rose, offing(coast, harbor))
+  raft = Raft(:open_sea, :rose, offing(coast, harbor))
   expect water.is_open_between(coast, harbor, cell_under(raft.at))
 }

@@ -144,11 +144,12 @@ pub fn World.pour_dye(edit self, place: Vec2) {
 
   pigment = Pigment.all[@pourings.floor_mod(Pigment.all.size)]
   within = if @drawing.coast[cell_under(place)] { shore_reach } else { F32.max_value() }
-  raft = if Site.clicked(@drawing.coast, place, within) is some(site) {
-    harbor = @harbor_at(site)
-    Raft(harbor, pigment, offing(@drawing.coast, harbor?.cell else site.cell), is_from_shore: true)
+  raft = if Site.clicked(@drawing.coast, place, within) is not some(site) {
+    Raft(:open_sea, pigment, place)
+  } else if @harbor_at(site) is some(harbor) {
+    Raft(:harbor(harbor), pigment, offing(@drawing.coast, harbor.cell))
   } else {
-    Raft(none, pigment, place)
+    Raft(:shore, pigment, offing(@drawing.coast, site.cell))
   }
 
   if not raft.is_afloat(@drawing.coast) { return }

@@ -252,7 +252,7 @@ test "a raft that's carried against a cape goes on round it" {
   set_time_limit(240s)
   var world = World(from_atlas(:twin_seas))
   world.advance(1000)
-  var raft = Raft(none, :rose, vec2(30.8, 38.05))
+  var raft = Raft(:open_sea, :rose, vec2(30.8, 38.05))
   raft.drift(world.survey.currents, world.drawing.coast, 240)
   expect raft.miles > 100
 }
@@ -265,7 +265,7 @@ test "a raft that's launched by any shore keeps up with the water round it" {
   for cell in 0..cell_count {
     if not coast[cell] or (coast[east_of(cell)] and coast[west_of(cell)]) { continue }
     start = middle_of(cell) + (vec2(F32(rng.float()), F32(rng.float())) - 0.5) * 0.99
-    var raft = Raft(none, :rose, start), water_miles: F32 = 0
+    var raft = Raft(:open_sea, :rose, start), water_miles: F32 = 0
     for _ in 0..240 {
       water_miles += currents.at(raft.at).length() * 20
       raft.drift(currents, coast, 1)
