@@ -3,7 +3,7 @@ import shading { Vec2 }
 import ./brush { Stroke }
 import ./controls { Order, Settings }
 import ./drawing { Drawing }
-import ./world { World }
+import ./world { Outcome, World }
 
 // A drag of this many cells gives a wind as strong as the trades.
 const trade_wind_drag: F32 = 14
@@ -23,7 +23,24 @@ pub fn Hand.new() -> Hand { Hand {} }
 
 pub fn Hand.is_dragging(self) -> Bool { @drag is not none or @before_spin is not none }
 
-pub fn Hand.obey(edit self, order: Order, settings: Settings, edit world: World) {
+// Carries out a frame's orders, and says whether any of them found no room for a harbor.
+pub fn Hand.obey_all(
+  edit self,
+  orders: [Order],
+  settings: Settings,
+  edit world: World,
+) -> ignorable Outcome {
+  var outcome = Outcome.done
+  for order in orders {
+    if @obey(order, settings, edit world) == :no_room { outcome = :no_room }
+  }
+
+  // A harbor that a stroke has closed may be open again by the end of it, so the voyage waits.
+  if @drag is none { world.end_lost_voyage() }
+  outcome
+}
+
+fn Hand.obey(edit self, order: Order, settings: Settings, edit world: World) -> Outcome {
   // The GPU paints the land again only when the revision changes.
   claim world.revision >= old world.revision
   claim world.revision > old world.revision or world.drawing.coast == old world.drawing.coast
@@ -96,9 +113,9 @@ pub fn Hand.obey(edit self, order: Order, settings: Settings, edit world: World)
       @move_to(place, settings, edit world)
     }
     :move(place) => @move_to(place, settings, edit world)
-    :release => if ended_at is some(place) { tap(place, settings, edit world) }
+    :release => if ended_at is some(place) { return tap(place, settings, edit world) }
     :leave => @at = none
-    :tap(place) => tap(place, settings, edit world)
+    :tap(place) => return tap(place, settings, edit world)
     :open(page, seed) => world.open(page, seed)
     :open_file(drawing, voyage) => world.open_file(drawing, voyage)
     :take_up(drawing) => world.take_up(drawing)
@@ -115,11 +132,8 @@ pub fn Hand.obey(edit self, order: Order, settings: Settings, edit world: World)
     :undo => world.undo()
     :redo => world.redo()
   }
-}
 
-// A harbor that a stroke has closed may be open again by the end of it, so the voyage waits.
-pub fn Hand.end_frame(self, edit world: World) {
-  if @drag is none { world.end_lost_voyage() }
+  :done
 }
 
 fn as_one_step(edit world: World, change: fn(edit World)) {
@@ -135,9 +149,12 @@ fn Hand.end_drag(edit self, edit world: World) -> Vec2? {
   drag.anchor
 }
 
-fn tap(place: Vec2, settings: Settings, edit world: World) {
-  if settings.tool == :dye { world.pour_dye(place) }
-  if settings.tool == :canoe { world.pick_harbor(place) }
+fn tap(place: Vec2, settings: Settings, edit world: World) -> Outcome {
+  match settings.tool {
+    :dye => world.pour_dye(place)
+    :canoe => world.pick_harbor(place)
+    :land | :sea | :wind => :done
+  }
 }
 
 fn Hand.move_to(edit self, place: Vec2, settings: Settings, edit world: World) {

@@ -12,7 +12,7 @@ import ./hand { Hand }
 import ./places { middle_of }
 import ./spin { Spin }
 import ./water { Coast }
-import ./world { World }
+import ./world { Outcome, World }
 
 // ## Places and coasts
 
@@ -30,23 +30,21 @@ pub fn sea_with_land(cells: [(Int, Int)]) -> Coast {
 
 // ## Orders
 
-// Gives a hand its orders, each in a frame of its own unless they're all to come in one. Each frame
-// ends as the page's do.
+// Gives a hand its orders as the page does, each in a frame of its own unless they're all to come
+// in one. It returns what came of each frame.
 pub fn obey(
   edit world: World,
   tool: Tool,
   orders: [Order],
   brush_radius: Int = 4,
   in_one_frame: Bool = false,
-) {
-  var hand = Hand()
+) -> ignorable List<Outcome> {
+  var hand = Hand(), outcomes = List<Outcome>()
   for frame in orders.chunks(if in_one_frame { orders.size } else { 1 }) {
-    for order in frame {
-      hand.obey(order, Settings { tool, brush_radius }, edit world)
-    }
-
-    hand.end_frame(edit world)
+    outcomes.push(hand.obey_all(frame, Settings { tool, brush_radius }, edit world))
   }
+
+  outcomes
 }
 
 pub fn click(place: Vec2) -> List<Order> { [:press(place), :release] }

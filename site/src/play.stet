@@ -90,16 +90,17 @@ fn run_until_gpu_is_lost(edit world: World, canvas: HTMLCanvasElement) {
 // `kept` is the drawing that needs no saving. Every tab shares one map, so a tab takes up what
 // another has saved before it changes anything, and saves only a change of its own.
 fn follow_orders(edit hand: Hand, settings: Settings, edit world: World, edit kept: Drawing) {
+  var orders = controls.take_orders()
   if @is_saved_elsewhere and @saved.value.drawing() is some(theirs) {
-    hand.obey(:take_up(theirs), settings, edit world)
+    orders.insert(0, :take_up(theirs))
     kept = theirs
   }
 
   @is_saved_elsewhere = false
-  refused_before = copy world.harbors_refused
-  for order in controls.take_orders() { hand.obey(order, settings, edit world) }
-  if world.harbors_refused > refused_before { toasts.show(no_room_words, duration: 10s) }
-  hand.end_frame(edit world)
+  if hand.obey_all(orders, settings, edit world) == :no_room {
+    toasts.show(no_room_words, duration: 10s)
+  }
+
   controls.show_spin(world.drawing.spin)
   controls.show_hold(world.voyage.hold is not none)
   if not hand.is_dragging() and world.drawing != kept {

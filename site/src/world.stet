@@ -12,7 +12,7 @@ import ./history { History, Step }
 import ./names { Name }
 import ./ocean { Ocean, Survey }
 import ./places { cell_under }
-import ./rafts { Pigment, Raft }
+import ./rafts { Origin, Pigment, Raft }
 import ./shores { is_shore, offing }
 import ./spin { Spin }
 import ./water { Coast, Water, is_held_by_land, is_same_sea, least_sea, sea_count }
@@ -35,8 +35,7 @@ const shore_reach: F32 = 5
 // `revision` counts the times that the map has been redrawn, so that the GPU and the canoe can
 // catch up, and `water_version` tells the GPU when the water is to be clear of dye. `unspent` is
 // the part of an hour that the ocean has yet to be moved by. `stirred_at` is the hour when the
-// ocean started, or when its coast, winds or spin last changed. `harbors_refused` counts the clicks
-// that have found no room for a new harbor.
+// ocean started, or when its coast, winds or spin last changed.
 pub unique type World {
   ocean: Ocean,
   pub readonly survey: Survey,
@@ -50,7 +49,6 @@ pub unique type World {
   pub readonly revision: Int = 0,
   pub readonly water_version: Int = 0,
   pub readonly is_sea_full: Bool = false,
-  pub readonly harbors_refused: Int = 0,
   pourings: Int = 0,
   unspent: F32 = 0,
 }
@@ -133,42 +131,40 @@ spec fn World.keeps_track_since(self, before: World) -> Bool {
     }
 }
 
-// ## Dye
+// ## Clicks
+
+// What came of something that she asked for. A click may find no room for the harbor that it needs.
+pub type Outcome = done | no_room
 
 // Pours dye from the harbor that a click means, or from its shore if there's no room for one, or
 // else into the open sea.
-pub fn World.pour_dye(edit self, place: Vec2) {
+pub fn World.pour_dye(edit self, place: Vec2) -> ignorable Outcome {
   claim (old @voyage).keeps_its_harbors(old @drawing.harbors, @drawing.harbors)
   claim @drawing.harbors.keep_the_named_of(old @drawing.harbors)
   claim @keeps_track_since(old self)
+  claim (result == :no_room) == (World.harbor_at returned none)
 
-  pigment = Pigment.all[@pourings.floor_mod(Pigment.all.size)]
   within = if @drawing.coast[cell_under(place)] { shore_reach } else { F32.max_value() }
-  raft = if Site.clicked(@drawing.coast, place, within) is not some(site) {
-    Raft(:open_sea, pigment, place)
-  } else if @harbor_at(site) is some(harbor) {
-    Raft(:harbor(harbor), pigment, offing(@drawing.coast, harbor.cell))
-  } else {
-    Raft(:shore, pigment, offing(@drawing.coast, site.cell))
+  site = Site.clicked(@drawing.coast, place, within) else {
+    @launch(:open_sea, place)
+    return :done
   }
 
+  harbor = @harbor_at(site) else {
+    @launch(:shore, offing(@drawing.coast, site.cell))
+    return :no_room
+  }
+
+  @launch(:harbor(harbor), offing(@drawing.coast, harbor.cell))
+  :done
+}
+
+fn World.launch(edit self, origin: Origin, place: Vec2) {
+  raft = Raft(origin, Pigment.all[@pourings.floor_mod(Pigment.all.size)], place)
   if not raft.is_afloat(@drawing.coast) { return }
   if @rafts.size >= most_rafts { _ = @rafts.remove(0) }
   @rafts.push(raft)
   @pourings += 1
-}
-
-fn World.harbor_at(edit self, site: Site) -> Harbor? {
-  claim (result is none) == (@harbors_refused != old @harbors_refused)
-  claim if result is none {
-    @drawing.harbors.all.size >= 14 and every harbor in @drawing.harbors.all {
-      harbor.is_named() or @voyage.from == harbor.id or @voyage.to == harbor.id
-    }
-  }
-
-  harbor = @drawing.harbors.find_or_found(site, in_use: @voyage.harbor_ids())
-  if harbor is none { @harbors_refused += 1 }
-  harbor
 }
 
 pub fn World.rinse(edit self) {
@@ -177,19 +173,31 @@ pub fn World.rinse(edit self) {
   @water_version += 1
 }
 
-// ## The canoe
-
 // Picks the harbor that a click means as one end of the voyage.
-pub fn World.pick_harbor(edit self, place: Vec2) {
+pub fn World.pick_harbor(edit self, place: Vec2) -> ignorable Outcome {
   claim (old @voyage).keeps_its_harbors(old @drawing.harbors, @drawing.harbors)
   claim @drawing.harbors.keep_the_named_of(old @drawing.harbors)
   claim @keeps_track_since(old self)
-  claim if @harbors_refused != old @harbors_refused { identical(@voyage, old @voyage) }
+  claim (result == :no_room) == (World.harbor_at returned none)
+  claim if result == :no_room { identical(@voyage, old @voyage) }
 
-  site = Site.clicked(@drawing.coast, place, F32.max_value()) else return
-  harbor = @harbor_at(site) else return
+  site = Site.clicked(@drawing.coast, place, F32.max_value()) else return :done
+  harbor = @harbor_at(site) else return :no_room
   @voyage.pick(harbor.id)
+  :done
 }
+
+fn World.harbor_at(edit self, site: Site) -> Harbor? {
+  claim if result is none {
+    @drawing.harbors.all.size >= 14 and every harbor in @drawing.harbors.all {
+      harbor.is_named() or @voyage.from == harbor.id or @voyage.to == harbor.id
+    }
+  }
+
+  @drawing.harbors.find_or_found(site, in_use: @voyage.harbor_ids())
+}
+
+// ## The canoe
 
 pub fn World.hold_route(edit self, is_on: Bool) {
   // It's no step to undo, and leaves the quickest passages to be shown again.

@@ -91,7 +91,7 @@ test "a harbor that she renames to one of the page's own names makes way like an
 test "with no room for a harbor, dye is still poured at the shore, and the voyage is as it was" {
   set_time_limit(240s)
   var world = World(from_atlas(:twin_seas))
-  obey(edit world, :dye, clicks(nine_shores))
+  expect not obey(edit world, :dye, clicks(nine_shores)).has(:no_room)
 
   // It's the same whether or not the voyage's own harbors are named.
   for harbor in copy world.drawing.harbors.all[each(0, 2)..] {
@@ -100,13 +100,13 @@ test "with no room for a harbor, dye is still poured at the shore, and the voyag
 
   (drawing, route) = (copy world.drawing, shown(edit world))
   world.hold_route(true)
-  obey(edit world, :dye, clicks([(102, 56)]))
+  expect obey(edit world, :dye, clicks([(102, 56)])) == [:done, :no_room]
   raft = world.rafts.last() else panic("dye was poured")
   expect raft.origin_name() == "the shore" and distance(raft.at, vec2(102.5, 56.5)) < 4
   expect world.drawing.coast[cell_under(raft.at)]
 
-  obey(edit world, :canoe, clicks([(102, 56)]))
-  expect world.drawing == drawing and world.harbors_refused == 2
+  expect obey(edit world, :canoe, clicks([(102, 56)])) == [:done, :no_room]
+  expect world.drawing == drawing
   expect world.voyage.harbor_ids() == [0, 1]
     and route is not none
     and world.voyage.hold?.route == route

@@ -160,12 +160,10 @@ test "a stroke's harbors and voyage depend only on the map that it began with an
       }
 
       place = place_near(place, 3, edit rng)
-      hand.obey(if k == 0 { :press(place) } else { :move(place) }, settings, edit world)
-      hand.end_frame(edit world)
+      hand.obey_all([if k == 0 { :press(place) } else { :move(place) }], settings, edit world)
     }
 
-    hand.obey(:release, settings, edit world)
-    hand.end_frame(edit world)
+    hand.obey_all([:release], settings, edit world)
     left = harbors_after(began, world.drawing.coast)
     expect world.drawing.harbors.all == left
     goes_on = voyage.all(id => left.any(harbor => id == harbor.id))
