@@ -47,7 +47,7 @@ header nav { --gap: 2px; align-self: center; margin-inline-start: auto; }
 .scroll-hint { display: none; }
 .map .alert { position: absolute; inset: 40% 20% auto; }
 
-.chart {
+.map-canvas {
   position: absolute;
   inset: 0;
   width: 100%;
@@ -58,7 +58,7 @@ header nav { --gap: 2px; align-self: center; margin-inline-start: auto; }
   touch-action: manipulation;
 }
 
-.painting .chart { touch-action: none; }
+.painting .map-canvas { touch-action: none; }
 
 .sounding, .cursor-help {
   position: absolute;

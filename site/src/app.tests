@@ -166,7 +166,7 @@ test "dye that's poured against a slanting island stays on its own side" {
 test "a harbor's name is on its shore, and pours dye from it" {
   set_time_limit(480s)
   tab = open_map()
-  (map, label) = (tab.bounding_box(css(".chart")), tab.bounding_box("Korimoa"))
+  (map, label) = (tab.bounding_box(css(".map-canvas")), tab.bounding_box("Korimoa"))
   expect ((label.x + 9 - map.x) / map.width * 224).is_near(93.5, 1)
   expect ((label.y + label.height / 2 - map.y) / map.height * 112).is_near(27.5, 1)
   tab.click("Korimoa")
@@ -188,7 +188,7 @@ test "a name keeps off the passage and on the map, in any window and whatever it
   }
 
   rename(tab, 6, "W".repeat(30))
-  (map, name) = (tab.bounding_box(css(".chart")), tab.bounding_boxes(css(".harbor span"))[5])
+  (map, name) = (tab.bounding_box(css(".map-canvas")), tab.bounding_boxes(css(".harbor span"))[5])
   expect name.width > 200 and name.x + name.width < map.x + map.width
 }
 
@@ -357,13 +357,13 @@ test "the days go by at the chosen pace" {
 test "the page says that the currents are settling until day 180, and again after a stroke" {
   set_time_limit(900s)
   tab = open_undrawn_map("Land")
-  map = tab.bounding_box(css(".chart"))
+  map = tab.bounding_box(css(".map-canvas"))
   tab.click("Fast forward")
   wait(15s)
   expect tab.is_visible("The currents are still settling.")
   wait(2s)
   expect not tab.is_visible("The currents are still settling.")
-  expect tab.bounding_box(css(".chart")) == map
+  expect tab.bounding_box(css(".map-canvas")) == map
   drag(tab, (60, 58), (90, 58))
   expect tab.is_visible("The currents are still settling.")
 }

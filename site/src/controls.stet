@@ -2,7 +2,7 @@
 // frame.
 import shading { Vec2 }
 import ./atlas
-import ./canoe/chart { Paddling }
+import ./canoe/conditions { Paddling }
 import ./drawing { Drawing }
 import ./names { Name }
 import ./spin { Spin }

@@ -1,7 +1,7 @@
 // The files that the mapmaker takes away. Making one only reads the world.
 import browser
 import worker
-import ./canoe/chart { Paddling }
+import ./canoe/conditions { Paddling }
 import ./controls { Download }
 import ./map_file { WholeMap }
 import ./print/sheet

@@ -1,7 +1,7 @@
 // These tests hold a route by the mapmaker's own orders, on the real ocean.
 import random
 import shading { vec2 }
-import ./canoe/chart { Leg, Paddling }
+import ./canoe/conditions { Leg, Paddling }
 import ./canoe/passage { Passage }
 import ./canoe/route { Route }
 import ./controls { Order }

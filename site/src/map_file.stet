@@ -1,7 +1,7 @@
 // A map as a file, for the mapmaker to keep and to open again.
 import json { Json }
 import shading { Vec2 }
-import ./canoe/chart { Paddling }
+import ./canoe/conditions { Paddling }
 import ./drawing { Drawing }
 import ./flaws { Flaw, flaw_in, is_lawful }
 import ./grid { Cell, Column, Row, cell_at, column_of, row_of, rows }

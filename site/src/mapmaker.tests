@@ -2,7 +2,7 @@
 import shading { Vec2, vec2 }
 import ./atlas
 import ./brush { Stroke }
-import ./canoe/chart { Paddling }
+import ./canoe/conditions { Paddling }
 import ./canoe/passage { Plan }
 import ./canoe/route { Route }
 import ./controls { Order, Settings, Tool }
@@ -73,8 +73,8 @@ pub fn on_day_300(page: atlas.Page, percent: Spin = 100) -> World {
 
 // Does the navigator's job at once.
 pub fn planned(edit world: World, paddling: Paddling, is_paused: Bool = false) -> Plan? {
-  if world.review_voyage(paddling, none, is_paused: is_paused) is some((chart, question)) {
-    expect world.review_voyage(paddling, Plan(chart, question), is_paused: is_paused) is none
+  if world.review_voyage(paddling, none, is_paused: is_paused) is some((conditions, question)) {
+    expect world.review_voyage(paddling, Plan(conditions, question), is_paused: is_paused) is none
   }
 
   world.voyage.plan

@@ -1,6 +1,6 @@
 // Makes the canoe's plans in a worker, since a search of the whole sea takes longer than a frame.
 import worker
-import ./canoe/chart { Chart, Paddling }
+import ./canoe/conditions { Conditions, Paddling }
 import ./canoe/passage { Plan, Question }
 import ./world { World }
 
@@ -9,16 +9,16 @@ var finished: Plan? = none
 pub fn keep_plan_fresh(edit world: World, paddling: Paddling, is_paused: Bool) {
   claim world.has_right_plan() and world.has_safe_plan(paddling) and world.shows_its_hold(paddling)
 
-  (chart, question) =
+  (conditions, question) =
     world.review_voyage(paddling, @finished.take(), is_paused: is_paused) else return
-  start_planning(chart, question)
+  start_planning(conditions, question)
 }
 
-action start_planning(chart: Chart, question: Question) {
+action start_planning(conditions: Conditions, question: Question) {
   skip if running
 
-  proved require chart.paddling == question.paddling
+  proved require conditions.paddling == question.paddling
 
   // A page that can't load its worker does the job itself.
-  @finished = (await worker.run(() => Plan(chart, question))) else Plan(chart, question)
+  @finished = (await worker.run(() => Plan(conditions, question))) else Plan(conditions, question)
 }

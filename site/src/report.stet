@@ -18,7 +18,7 @@ pub const blocked_words = "It can't be paddled while land or too swift a current
 pub type VoyageNews =
   | no_voyage
   | wants_goal(from: Text)
-  | charting(from: Text, to: Text)
+  | planning(from: Text, to: Text)
   | barred(from: Text, to: Text)
   | blocked(from: Text, to: Text)
   | found(from: Text, to: Text, days_out: Text, days_home: Text, landings: Text?)
@@ -90,7 +90,7 @@ fn news_between(voyage: Voyage, from: Str, to: Str) -> VoyageNews {
   }
 
   if voyage.hold is not none { return :blocked(from, to) }
-  if voyage.plan is none { :charting(from, to) } else { :barred(from, to) }
+  if voyage.plan is none { :planning(from, to) } else { :barred(from, to) }
 }
 
 pub fn news_of_landings(ends: Ends, from: Str, to: Str) -> Text? {

@@ -33,11 +33,11 @@ pub fn skip(tab: BrowserTab, time: Duration) {
   wait(200ms)
 }
 
-fn pixels_per_cell(tab: BrowserTab) -> F64 { tab.bounding_box(css(".chart")).width / 224.0 }
+fn pixels_per_cell(tab: BrowserTab) -> F64 { tab.bounding_box(css(".map-canvas")).width / 224.0 }
 
 pub fn color(tab: BrowserTab, x: F64, y: F64) -> TestColor {
   scale = pixels_per_cell(tab)
-  tab.color_at(css(".chart"), x * scale, y * scale)
+  tab.color_at(css(".map-canvas"), x * scale, y * scale)
 }
 
 pub fn is_water(color: TestColor) -> Bool { Int(color.b) > Int(color.r) + 25 }
@@ -78,7 +78,7 @@ pub fn find_color(
 
 pub fn point(tab: BrowserTab, x: F64, y: F64) {
   scale = pixels_per_cell(tab)
-  tab.point_at(css(".chart"), x * scale, y * scale)
+  tab.point_at(css(".map-canvas"), x * scale, y * scale)
 }
 
 // Drags from one place to another, or taps if they're the same.
@@ -92,12 +92,12 @@ pub fn drag(tab: BrowserTab, from: (F64, F64), to: (F64, F64)) {
 
 pub fn touch(tab: BrowserTab, x: F64, y: F64, finger: Int = 1) {
   scale = pixels_per_cell(tab)
-  tab.finger_down(css(".chart"), x * scale, y * scale, finger: finger)
+  tab.finger_down(css(".map-canvas"), x * scale, y * scale, finger: finger)
 }
 
 pub fn slide(tab: BrowserTab, x: F64, y: F64, finger: Int = 1) {
   scale = pixels_per_cell(tab)
-  tab.finger_move(css(".chart"), x * scale, y * scale, finger: finger)
+  tab.finger_move(css(".map-canvas"), x * scale, y * scale, finger: finger)
 }
 
 // The map that the next visit would get.

@@ -2,7 +2,7 @@
 import shading { Vec2 }
 import ./atlas
 import ./brush { Stroke }
-import ./canoe/chart { Chart, Paddling }
+import ./canoe/conditions { Conditions, Paddling }
 import ./canoe/passage { Plan, Question }
 import ./canoe/voyage { Voyage }
 import ./drawing { Drawing, from_atlas }
@@ -227,12 +227,12 @@ pub fn World.review_voyage(
   paddling: Paddling,
   take fresh: Plan?,
   is_paused: Bool = false,
-) -> (Chart, Question)? {
+) -> (Conditions, Question)? {
   claim @has_right_plan() and @has_safe_plan(paddling) and @shows_its_hold(paddling)
   claim @voyage.hold?.route == (old @voyage).hold?.route
   claim identical(@drawing, old @drawing) and identical(@ocean, old @ocean)
-  claim if result is some((chart, question)) {
-    identical(chart, @present_chart(paddling))
+  claim if result is some((conditions, question)) {
+    identical(conditions, @present_conditions(paddling))
       and question.paddling == paddling
       and @voyage.is_asked_by(question, @drawing.harbors)
       and (question.revision, question.hour) == (@revision, @hours)
@@ -246,24 +246,24 @@ pub fn World.review_voyage(
       and if is_paused { hour == @hours } else { hour / (3 * 24) == @hours / (3 * 24) }
   }
 
-  chart = Chart { currents: @survey.currents, coast: @drawing.coast, paddling }
+  conditions = Conditions { currents: @survey.currents, coast: @drawing.coast, paddling }
   question = @voyage.question(@drawing.harbors, paddling, @revision, @hours)
-  @voyage.review(chart, question, fresh)
+  @voyage.review(conditions, question, fresh)
   if @voyage.is_planned_for(try question, is_paused) { return none }
-  (chart, try question)
+  (conditions, try question)
 }
 
 // This is the ocean's own coast and currents, and not the copies that the code goes by.
-pub spec fn World.present_chart(self, paddling: Paddling) -> Chart {
-  Chart { currents: @ocean.its_currents(), coast: @its_water().is_sea, paddling }
+pub spec fn World.present_conditions(self, paddling: Paddling) -> Conditions {
+  Conditions { currents: @ocean.its_currents(), coast: @its_water().is_sea, paddling }
 }
 
 pub spec fn World.has_safe_plan(self, paddling: Paddling) -> Bool {
-  @voyage.is_safe_on(@present_chart(paddling))
+  @voyage.is_safe_on(@present_conditions(paddling))
 }
 
 pub spec fn World.shows_its_hold(self, paddling: Paddling) -> Bool {
-  @voyage.shows_its_hold_on(@present_chart(paddling))
+  @voyage.shows_its_hold_on(@present_conditions(paddling))
 }
 
 pub spec fn World.has_right_plan(self) -> Bool { @voyage.joins_its_harbors(@drawing.harbors) }

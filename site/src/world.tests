@@ -206,11 +206,16 @@ test "harbors that have a passage keep it, and a slow canoe may have none from a
   var world = on_day_300(:twin_seas)
   harbors = copy world.drawing.harbors.all
   (avanui, korimoa) = (harbors[0].cell, harbors[1].cell)
-  chart = Chart { currents: world.survey.currents, coast: world.drawing.coast, paddling: 200 }
+  conditions = Conditions {
+    currents: world.survey.currents,
+    coast: world.drawing.coast,
+    paddling: 200,
+  }
+
   plan = planned(edit world, 200)
   expect plan?.ends.steps() == 0 and plan?.out is not none
-  expect plan?.out?.legs == search.quickest(chart, avanui, korimoa)
-  expect plan?.home?.legs == search.quickest(chart, korimoa, avanui)
+  expect plan?.out?.legs == search.quickest(conditions, avanui, korimoa)
+  expect plan?.home?.legs == search.quickest(conditions, korimoa, avanui)
 
   for harbor in [harbors[0], harbors[5]] { world.pick_harbor(harbor.place()) }
   expect planned(edit world, 100) is some(slow) and slow.out is none and slow.home is none
@@ -239,12 +244,12 @@ test "a passage round a cape meets no water that's as fast as the canoe" {
   var world = World(from_atlas(:twin_seas))
   world.advance(1000)
   paddling: Paddling = each(175, 300)
-  chart = Chart { currents: world.survey.currents, coast: world.drawing.coast, paddling }
-  legs = search.quickest(chart, cell_at(30, 39), cell_at(30, 38))
+  conditions = Conditions { currents: world.survey.currents, coast: world.drawing.coast, paddling }
+  legs = search.quickest(conditions, cell_at(30, 39), cell_at(30, 38))
   expect legs is not none or paddling == 175
   for leg in legs else [] {
     halfway = middle_of(leg.from) + leg.span() * 0.5
-    expect chart.currents.at(halfway).length() * 2000 < F32(paddling)
+    expect conditions.currents.at(halfway).length() * 2000 < F32(paddling)
   }
 }
 

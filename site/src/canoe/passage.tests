@@ -4,9 +4,9 @@ import ../grid { column_of, row_of }
 import ./landings { cell_in_corner, model_landings, rocky_corner }
 
 // Tries the pairs of landings one by one, in the README's order.
-fn model_ends(chart: Chart, start: Cell, goal: Cell) -> Ends? {
-  goals = model_landings(chart.coast, goal, start)
-  var pairs = model_landings(chart.coast, start, goal)
+fn model_ends(conditions: Conditions, start: Cell, goal: Cell) -> Ends? {
+  goals = model_landings(conditions.coast, goal, start)
+  var pairs = model_landings(conditions.coast, start, goal)
     .flat_map(first => goals.map(second => Ends { start: first, goal: second }))
   pairs.sort_by(pair => {
     (first, second) = (pair.start, pair.goal)
@@ -19,20 +19,25 @@ fn model_ends(chart: Chart, start: Cell, goal: Cell) -> Ends? {
     )
   })
 
-  try pairs.first_where(pair => quickest(chart, pair.start.cell, pair.goal.cell) is not none)
+  try pairs.first_where(pair => quickest(conditions, pair.start.cell, pair.goal.cell) is not none)
 }
 
 test "a plan uses the first pair of landings that has a passage, among any rocks and races" {
   set_time_limit(480s)
   var rng = random.new(1), kinds = Set<(Bool, Bool, Bool)>()
   for _ in 0..150 {
-    var chart = Chart { currents: Currents.still(), coast: rocky_corner(edit rng), paddling: 200 }
-    for _ in 0..rng.below(40) { chart.currents.south[cell_in_corner(edit rng)] = 0.1 }
-    (start, goal) = (cell_in_corner(edit rng), cell_in_corner(edit rng))
-    for cell in [start, goal] { chart.coast[cell] = true }
+    var conditions = Conditions {
+      currents: Currents.still(),
+      coast: rocky_corner(edit rng),
+      paddling: 200,
+    }
 
-    plan = Plan(chart, Question { start, goal, paddling: 200, revision: 0, hour: 0 })
-    wanted = model_ends(chart, start, goal)
+    for _ in 0..rng.below(40) { conditions.currents.south[cell_in_corner(edit rng)] = 0.1 }
+    (start, goal) = (cell_in_corner(edit rng), cell_in_corner(edit rng))
+    for cell in [start, goal] { conditions.coast[cell] = true }
+
+    plan = Plan(conditions, Question { start, goal, paddling: 200, revision: 0, hour: 0 })
+    wanted = model_ends(conditions, start, goal)
     expect (plan.out is none) == (wanted is none) and (plan.home is none) == (wanted is none)
     expect if wanted is none { plan.ends.steps() == 0 } else { plan.ends == wanted }
     kinds.add((wanted is none, plan.ends.start.steps > 0, plan.ends.goal.steps > 0))

@@ -1,6 +1,6 @@
 // What's shown of a voyage: a line each way between two landings, with each leg's time.
 import ../grid { Cell }
-import ./chart { Chart, is_safe, is_sea_within }
+import ./conditions { Conditions, is_safe, is_sea_within }
 import ./landings { Ends }
 import ./passage { Passage, Plan }
 import ./search { is_route }
@@ -34,35 +34,36 @@ pub fn Route.landings_apart(self) -> List<(Cell, Cell)> {
   )
 }
 
-// The same lines with their times on this chart, or none if either can't be paddled there.
-pub fn Route.reckoned_on(self, chart: Chart) -> Route? {
-  claim @is_reckoned_as(result, chart)
-  claim if result is some(route) { route.is_safe_on(chart) }
+// The same lines with their times in these conditions, or none if either can't be paddled.
+pub fn Route.reckoned_on(self, conditions: Conditions) -> Route? {
+  claim @is_reckoned_as(result, conditions)
+  claim if result is some(route) { route.is_safe_on(conditions) }
 
-  Route { ..self, out: try reckoned(@out, chart), home: try reckoned(@home, chart) }
+  Route { ..self, out: try reckoned(@out, conditions), home: try reckoned(@home, conditions) }
 }
 
-fn reckoned(passage: Passage, chart: Chart) -> Passage? {
-  if not passage.legs.all(leg => chart.can_paddle(leg)) { return none }
-  Passage.along(passage.legs, chart)
+fn reckoned(passage: Passage, conditions: Conditions) -> Passage? {
+  if not passage.legs.all(leg => conditions.can_paddle(leg)) { return none }
+  Passage.along(passage.legs, conditions)
 }
 
-// What's shown has just these lines, with each leg's own time on the chart. Nothing is shown only
-// if a leg has land in its way, or water that's as swift as the canoe.
-pub spec fn Route.is_reckoned_as(self, shown: Route?, chart: Chart) -> Bool {
+// What's shown has just these lines, with each leg's own time in the conditions. Nothing is shown
+// only if a leg has land in its way, or water that's as swift as the canoe.
+pub spec fn Route.is_reckoned_as(self, shown: Route?, conditions: Conditions) -> Bool {
   match shown {
-    none => not (is_clear(chart, @out) and is_clear(chart, @home))
-    some(route) =>
-      route.has_lines_of(self) and is_timed(chart, route.out) and is_timed(chart, route.home)
+    none => not (is_clear(conditions, @out) and is_clear(conditions, @home))
+    some(route) => route.has_lines_of(self)
+      and is_timed(conditions, route.out)
+      and is_timed(conditions, route.home)
   }
 }
 
-spec fn is_clear(chart: Chart, passage: Passage) -> Bool {
-  every leg in passage.legs { is_sea_within(chart, leg, chart.paddling - 1) }
+spec fn is_clear(conditions: Conditions, passage: Passage) -> Bool {
+  every leg in passage.legs { is_sea_within(conditions, leg, conditions.paddling - 1) }
 }
 
-spec fn is_timed(chart: Chart, passage: Passage) -> Bool {
-  every i, leg in passage.legs { passage.minutes[i] == chart.minutes(leg) }
+spec fn is_timed(conditions: Conditions, passage: Passage) -> Bool {
+  every i, leg in passage.legs { passage.minutes[i] == conditions.minutes(leg) }
 }
 
 pub spec fn Route.has_lines_of(self, other: Route) -> Bool {
@@ -72,9 +73,9 @@ pub spec fn Route.has_lines_of(self, other: Route) -> Bool {
 }
 
 // It touches no land, and no current that's stronger than the canoe can overcome.
-pub spec fn Route.is_safe_on(self, chart: Chart) -> Bool {
-  (every leg in @out.legs { is_safe(chart, leg) })
-    and (every leg in @home.legs { is_safe(chart, leg) })
+pub spec fn Route.is_safe_on(self, conditions: Conditions) -> Bool {
+  (every leg in @out.legs { is_safe(conditions, leg) })
+    and (every leg in @home.legs { is_safe(conditions, leg) })
 }
 
 pub spec fn Route.joins_its_ends(self) -> Bool {

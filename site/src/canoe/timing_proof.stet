@@ -1,6 +1,6 @@
 // What a leg's time should be, and the proof that the code's rounding keeps close to it. None of
 // this runs.
-part of chart
+part of conditions
 
 // A leg's velocity triangle, in knots and in finer numbers than the code's. The current is the mean
 // of those at its two ends.
@@ -54,25 +54,25 @@ spec fn is_gentle(flow: Vec2, paddling: Paddling) -> Bool {
 
 // ## The proof
 
-proof fn ends_are_gentle(chart: Chart, leg: Leg) {
-  require chart.allows(leg)
-  claim is_gentle(chart.flow_in(leg.from), chart.paddling)
-  claim is_gentle(chart.flow_in(leg.to()), chart.paddling)
+proof fn ends_are_gentle(conditions: Conditions, leg: Leg) {
+  require conditions.allows(leg)
+  claim is_gentle(conditions.flow_in(leg.from), conditions.paddling)
+  claim is_gentle(conditions.flow_in(leg.to()), conditions.paddling)
 
-  spec most = chart.paddling * 9 / 10
-  prove is_within(chart, leg, 0, 0, most)
-  prove is_within(chart, leg, leg.heading.east, leg.heading.south, most)
+  spec most = conditions.paddling * 9 / 10
+  prove is_within(conditions, leg, 0, 0, most)
+  prove is_within(conditions, leg, leg.heading.east, leg.heading.south, most)
 
   // The start is one corner of the rectangle that was checked.
-  is_gentle_at(chart, leg.from)
+  is_gentle_at(conditions, leg.from)
 
   // The end is the opposite corner.
-  is_gentle_at(chart, leg.to())
+  is_gentle_at(conditions, leg.to())
 }
 
-proof fn is_gentle_at(chart: Chart, cell: Cell) {
-  require chart.strength(cell) <= chart.paddling * 9 / 10
-  claim is_gentle(chart.flow_in(cell), chart.paddling)
+proof fn is_gentle_at(conditions: Conditions, cell: Cell) {
+  require conditions.strength(cell) <= conditions.paddling * 9 / 10
+  claim is_gentle(conditions.flow_in(cell), conditions.paddling)
 }
 
 // A gentle current leaves the canoe some headway, so the time's divisor stays well away from zero.

@@ -3,7 +3,7 @@
 // the plan's place. The planning goes on meanwhile, so the quickest is there when it's let go.
 import ../grid { Cell }
 import ../harbors/harbors { Harbor, Harbors }
-import ./chart { Chart, Paddling, is_safe }
+import ./conditions { Conditions, Paddling, is_safe }
 import ./passage { Passage, Plan, Question }
 import ./route { Route }
 import ./search { is_route }
@@ -85,41 +85,43 @@ pub fn Voyage.is_planned_for(self, question: Question, is_paused: Bool) -> Bool 
 
 // Takes up a plan that has just been made, if there's one, and drops any that's no longer good.
 // A held route is reckoned afresh.
-pub fn Voyage.review(edit self, chart: Chart, question: Question?, take fresh: Plan?) {
-  // Whenever the plan was made, it has no land and no overpowering current on this chart.
-  claim @is_safe_on(chart)
+pub fn Voyage.review(edit self, conditions: Conditions, question: Question?, take fresh: Plan?) {
+  // Whenever the plan was made, it has no land and no overpowering current in these conditions.
+  claim @is_safe_on(conditions)
   claim if @plan is some(plan) { has_harbors_of(plan, question) }
   claim @from == old @from and @to == old @to
-  claim @hold?.route == (old @hold)?.route and @shows_its_hold_on(chart)
+  claim @hold?.route == (old @hold)?.route and @shows_its_hold_on(conditions)
 
   // The newest plan is kept for as long as it's good.
   claim if (if fresh is none { old @plan } else { fresh }) is some(newest) {
     if has_harbors_of(newest, question)
-        and is_passable(chart, newest.out)
-        and is_passable(chart, newest.home) {
+        and is_passable(conditions, newest.out)
+        and is_passable(conditions, newest.home) {
       identical(@plan, some(newest))
     }
   }
 
-  if edit @hold is some(hold) { hold.reckoned = hold.route.reckoned_on(chart) }
+  if edit @hold is some(hold) { hold.reckoned = hold.route.reckoned_on(conditions) }
   if fresh is not none { @plan = fresh }
   plan = @plan else return
   has_same_harbors = question?.start == plan.question.start and question?.goal == plan.question.goal
-  if not (has_same_harbors and can_paddle(chart, plan.out) and can_paddle(chart, plan.home)) {
+  if not (has_same_harbors
+      and can_paddle(conditions, plan.out)
+      and can_paddle(conditions, plan.home)) {
     @plan = none
   }
 }
 
 // That goes for the route that's shown, and for the plan even while it isn't shown.
-pub spec fn Voyage.is_safe_on(self, chart: Chart) -> Bool {
-  (if @route() is some(route) { route.is_safe_on(chart) })
+pub spec fn Voyage.is_safe_on(self, conditions: Conditions) -> Bool {
+  (if @route() is some(route) { route.is_safe_on(conditions) })
     and if @plan is some(plan) {
-      is_all_safe(chart, plan.out) and is_all_safe(chart, plan.home)
+      is_all_safe(conditions, plan.out) and is_all_safe(conditions, plan.home)
     }
 }
 
-pub spec fn Voyage.shows_its_hold_on(self, chart: Chart) -> Bool {
-  if @hold is some(hold) { hold.route.is_reckoned_as(@route(), chart) }
+pub spec fn Voyage.shows_its_hold_on(self, conditions: Conditions) -> Bool {
+  if @hold is some(hold) { hold.route.is_reckoned_as(@route(), conditions) }
 }
 
 // The voyage's harbors are open, and are where the route has them.
@@ -171,21 +173,21 @@ spec fn has_harbors_of(plan: Plan, question: Question?) -> Bool {
     and asked.goal == plan.question.goal
 }
 
-spec fn is_passable(chart: Chart, passage: Passage?) -> Bool {
+spec fn is_passable(conditions: Conditions, passage: Passage?) -> Bool {
   if passage is some(found) {
-    every leg in found.legs { chart.can_paddle(leg) }
+    every leg in found.legs { conditions.can_paddle(leg) }
   }
 }
 
-pub spec fn is_all_safe(chart: Chart, passage: Passage?) -> Bool {
+pub spec fn is_all_safe(conditions: Conditions, passage: Passage?) -> Bool {
   if passage is some(found) {
-    every leg in found.legs { is_safe(chart, leg) }
+    every leg in found.legs { is_safe(conditions, leg) }
   }
 }
 
-fn can_paddle(chart: Chart, passage: Passage?) -> Bool {
+fn can_paddle(conditions: Conditions, passage: Passage?) -> Bool {
   found = passage else return true
-  found.legs.all(leg => chart.can_paddle(leg))
+  found.legs.all(leg => conditions.can_paddle(leg))
 }
 
 // The route that's drawn, and whose days are given.

@@ -6,8 +6,8 @@ fn harbors() -> Harbors {
   Harbors { all: [Harbor(0, cell_at(10, 50)), Harbor(1, cell_at(20, 50))] }
 }
 
-fn still_sea() -> Chart {
-  Chart {
+fn still_sea() -> Conditions {
+  Conditions {
     currents: Currents.still(),
     coast: List.filled_by(cell_count, cell => column_of(cell) < 30),
     paddling: 200,
@@ -56,14 +56,14 @@ test "while it's paused, a new plan is wanted unless there's one for this very h
 }
 
 test "a plan is withdrawn when land or a swift current comes across it" {
-  var voyage = planned(), chart = still_sea()
+  var voyage = planned(), conditions = still_sea()
   if each(true, false) {
-    chart.coast[cell_at(15, 50)] = false
+    conditions.coast[cell_at(15, 50)] = false
   } else {
-    chart.currents.east[cell_at(15, 50)] = 0.21
+    conditions.currents.east[cell_at(15, 50)] = 0.21
   }
 
-  voyage.review(chart, voyage.asked(), none)
+  voyage.review(conditions, voyage.asked(), none)
   expect voyage.plan is none
 }
 
@@ -92,10 +92,14 @@ test "a voyage has its harbors as far as they've been picked, and knows which ha
 
 // It's 200 miles due east, and the canoe makes 2 knots.
 fn held_in_current(knots: F32) -> Voyage {
-  var voyage = planned(), chart = still_sea()
+  var voyage = planned(), conditions = still_sea()
   voyage.hold_route(harbors())
-  chart.currents.east = List.filled(cell_count, knots / 20)
-  voyage.review(chart, voyage.asked(), Plan(chart, voyage.asked() else panic("it has a goal")))
+  conditions.currents.east = List.filled(cell_count, knots / 20)
+  voyage.review(
+    conditions,
+    voyage.asked(),
+    Plan(conditions, voyage.asked() else panic("it has a goal")),
+  )
   voyage
 }
 
@@ -118,12 +122,16 @@ test "a held route may use the tenth that a plan keeps in hand, but no current t
 }
 
 test "there's nothing to hold while a plan is being made, or has no passage" {
-  var voyage = Voyage { from: 0, to: 1 }, chart = still_sea()
+  var voyage = Voyage { from: 0, to: 1 }, conditions = still_sea()
   voyage.hold_route(harbors())
   expect voyage.hold is none
 
-  chart.coast[cell_at(10, 50)] = false
-  voyage.review(chart, voyage.asked(), Plan(chart, voyage.asked() else panic("it has a goal")))
+  conditions.coast[cell_at(10, 50)] = false
+  voyage.review(
+    conditions,
+    voyage.asked(),
+    Plan(conditions, voyage.asked() else panic("it has a goal")),
+  )
   voyage.hold_route(harbors())
   expect voyage.plan is not none and voyage.hold is none
 }

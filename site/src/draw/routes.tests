@@ -1,4 +1,4 @@
-import ../canoe/chart { Heading, Leg }
+import ../canoe/conditions { Heading, Leg }
 import ../grid { cell_at }
 
 // Whether a place is in one of the cells that a leg is checked against, or on its edge.

@@ -3,7 +3,7 @@
 import browser
 import graphics as g
 import shading { Camera2d, Rgb, Vec2, abs, black, rgb, smoothstep }
-import ../canoe/chart { strongest_allowed }
+import ../canoe/conditions { strongest_allowed }
 import ../controls { Lens, Settings }
 import ../grid { columns, miles_per_cell }
 import ../places { world_size }

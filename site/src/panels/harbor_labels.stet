@@ -50,7 +50,7 @@ pub view HarborLabels() {
 fn choose_sides() {
   harbors = play.report.harbors
   if harbors.is_empty() { return }
-  map = page.rect(".chart") else return
+  map = page.rect(".map-canvas") else return
   cells_per_pixel = columns / F32(max(map.width, 1.0))
   var labels = List<Label>()
   for harbor in harbors {

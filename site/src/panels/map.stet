@@ -14,7 +14,7 @@ pub view MapPanel() {
     <div class="map" class.painting={controls.settings.tool.is_brush}>
       <WindGauge/>
       <canvas
-        class="chart"
+        class="map-canvas"
         role="img"
         aria-label="A map of an invented ocean and its currents"
         on.mount={await play.run(element)}

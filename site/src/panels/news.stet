@@ -9,7 +9,7 @@ pub view News() {
       match play.report.voyage_news {
         :no_voyage => ""
         :wants_goal(from) => "The canoe waits at {from}. Where should it go?"
-        :charting(from, to) => "Charting a passage from {from} to {to}…"
+        :planning(from, to) => "Charting a passage from {from} to {to}…"
         :barred(
           from, to,
         ) => "No passage from {from} to {to}: land or too swift a current is in the way."

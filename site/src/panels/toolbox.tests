@@ -1,5 +1,5 @@
 // These tests open the page, and use the Hold route switch and the tools' hints.
-import test_tabs { BrowserTab, css, open_blank_tab, wait }
+import test_tabs { BrowserTab, css, wait }
 import ../print/reader { group, words_in }
 import ../viewer {
   drag, find_color, is_homeward, is_hull, is_outward, kept_map, open_undrawn_map, rename, save,
@@ -108,9 +108,9 @@ test "the switch takes no room from the map" {
   for width in [701, 900, 1000, 1200, 1261, 1280, 1920] {
     tab.resize(width, 700)
     tab.click("Dye")
-    map = tab.bounding_box(css(".chart"))
+    map = tab.bounding_box(css(".map-canvas"))
     tab.click("Canoe")
-    expect tab.bounding_box(css(".chart")) == map
+    expect tab.bounding_box(css(".map-canvas")) == map
   }
 }
 

@@ -1,11 +1,11 @@
 import random
 import ../brush
-import ../canoe/chart { Paddling }
+import ../canoe/conditions { Paddling }
 import ../drawing { Drawing, from_atlas }
 import ../grid { Cell, column_of, row_of }
 import ../harbors/harbors { Harbor, Harbors }
 import ../map_file { WholeMap }
-import ../mapmaker { hold_shown, on_day_300, run_to_day, shown, spot }
+import ../mapmaker { hold_shown, on_day_300, run_to_day, spot }
 import ../names { Name }
 import ../places { cell_under, distance, offset }
 import ../winds { Winds }
@@ -129,8 +129,8 @@ test "a passage goes on from the other edge, and a slow canoe has none" {
   expect passage_in(chart, "out").size == 2 and passage_in(chart, "home").size == 2
 
   // The page's plan for a faster canoe has no say.
-  (sea, question) = world.review_voyage(300, none) else panic("a plan is due")
-  _ = world.review_voyage(300, passage.Plan(sea, question))
+  (conditions, question) = world.review_voyage(300, none) else panic("a plan is due")
+  _ = world.review_voyage(300, passage.Plan(conditions, question))
   slow = chart_of(world, 100)
   expect words_in(group(slow, "voyage")) == ["Onarua to Avanui", "No passage · Paddling at 1 knot"]
   expect not group(slow, "passages").contains("<path")

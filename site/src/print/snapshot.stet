@@ -1,5 +1,5 @@
 // All that a chart is drawn from. Nothing here depends on the window, the tool or the sea's color.
-import ../canoe/chart { Chart, Paddling }
+import ../canoe/conditions { Conditions, Paddling }
 import ../canoe/passage { Plan, Question }
 import ../canoe/route { Route }
 import ../canoe/voyage { is_all_safe }
@@ -14,7 +14,7 @@ pub data Trip { from: Text, to: Text, question: Question, held: Route? }
 pub data Snapshot { drawing: Drawing, survey: Survey, day: Int, is_settling: Bool, trip: Trip? }
 
 pub fn Snapshot.of(world: World, paddling: Paddling) -> Snapshot {
-  claim identical(result.sea(paddling), world.present_chart(paddling))
+  claim identical(result.conditions(paddling), world.present_conditions(paddling))
   claim if result.trip is some(trip) {
     trip.question.paddling == paddling
       and world.voyage.is_asked_by(trip.question, world.drawing.harbors)
@@ -44,16 +44,16 @@ fn trip_of(world: World, paddling: Paddling) -> Trip? {
   }
 }
 
-fn Snapshot.sea(self, paddling: Paddling) -> Chart {
-  Chart { currents: @survey.currents, coast: @drawing.coast, paddling }
+fn Snapshot.conditions(self, paddling: Paddling) -> Conditions {
+  Conditions { currents: @survey.currents, coast: @drawing.coast, paddling }
 }
 
 // It's none if there's no passage, or if the one that's held can't be paddled.
 pub fn Snapshot.route(self) -> Route? {
   claim if @trip is some(trip) {
-    sea = @sea(trip.question.paddling)
-    (if result is some(route) { route.is_safe_on(sea) })
-      and if trip.held is some(held) { held.is_reckoned_as(result, sea) }
+    conditions = @conditions(trip.question.paddling)
+    (if result is some(route) { route.is_safe_on(conditions) })
+      and if trip.held is some(held) { held.is_reckoned_as(result, conditions) }
   }
 
   claim if @trip is some(trip) and trip.held is none {
@@ -61,7 +61,7 @@ pub fn Snapshot.route(self) -> Route? {
   }
 
   trip = try @trip
-  if trip.held is some(held) { return held.reckoned_on(@sea(trip.question.paddling)) }
+  if trip.held is some(held) { return held.reckoned_on(@conditions(trip.question.paddling)) }
   Route.of(try @plan())
 }
 
@@ -71,10 +71,10 @@ fn Snapshot.plan(self) -> Plan? {
 
   // It touches no land, and no current on the chart that's stronger than the canoe can overcome.
   claim if result is some(plan) {
-    sea = @sea(plan.question.paddling)
-    is_all_safe(sea, plan.out) and is_all_safe(sea, plan.home)
+    conditions = @conditions(plan.question.paddling)
+    is_all_safe(conditions, plan.out) and is_all_safe(conditions, plan.home)
   }
 
   question = (try @trip).question
-  Plan(@sea(question.paddling), question)
+  Plan(@conditions(question.paddling), question)
 }

@@ -3,8 +3,8 @@ import ../grid { cell_count }
 import ../places { middle_of }
 
 // An open sea whose current is the same everywhere. It's given in knots.
-fn steady(current: Vec2, paddling: Paddling) -> Chart {
-  Chart {
+fn steady(current: Vec2, paddling: Paddling) -> Conditions {
+  Conditions {
     currents: Currents {
       east: List.filled(cell_count, current.x / 20),
       south: List.filled(cell_count, current.y / 20),
@@ -25,22 +25,22 @@ test "a current is as strong whichever way it runs" {
 }
 
 test "a current through one side counts in full for each of the two cells that share it" {
-  var chart = steady(vec2(0, 0), 200)
-  chart.currents.south[middle] = 0.125
-  chart.currents.east[cell_at(223, 9)] = -0.25
-  expect [49, 50, 51, 52].map(row => chart.strength(cell_at(50, row))) == [0, 250, 250, 0]
-  expect [222, 223, 0, 1].map(column => chart.strength(cell_at(column, 9))) == [0, 500, 500, 0]
+  var conditions = steady(vec2(0, 0), 200)
+  conditions.currents.south[middle] = 0.125
+  conditions.currents.east[cell_at(223, 9)] = -0.25
+  expect [49, 50, 51, 52].map(row => conditions.strength(cell_at(50, row))) == [0, 250, 250, 0]
+  expect [222, 223, 0, 1].map(column => conditions.strength(cell_at(column, 9))) == [0, 500, 500, 0]
 }
 
 // The currents are drawn at random for each side, and sounded as a raft would meet them.
 test "a cell's strength is that of the swiftest water anywhere in it" (seed: u16, column: u8) {
-  var chart = steady(vec2(0, 0), 200), rng = random.new(seed)
+  var conditions = steady(vec2(0, 0), 200), rng = random.new(seed)
   cell = cell_at(column, 1 + rng.below(110))
   for down in -1..=1 {
     for across in -1..=1 {
       near = cell_at(column_of(cell) + across, row_of(cell) + down)
-      chart.currents.east[near] = F32(rng.float()) * 0.4 - 0.2
-      chart.currents.south[near] = F32(rng.float()) * 0.4 - 0.2
+      conditions.currents.east[near] = F32(rng.float()) * 0.4 - 0.2
+      conditions.currents.south[near] = F32(rng.float()) * 0.4 - 0.2
     }
   }
 
@@ -48,27 +48,27 @@ test "a cell's strength is that of the swiftest water anywhere in it" (seed: u16
   for down in -4..=4 {
     for across in -4..=4 {
       place = middle_of(cell) + vec2(F32(across), F32(down)) / 8
-      swiftest = max(swiftest, chart.currents.at(place).length() * 2000)
+      swiftest = max(swiftest, conditions.currents.at(place).length() * 2000)
     }
   }
 
-  expect swiftest - 0.01 <= F32(chart.strength(cell)) <= swiftest + 1.01
+  expect swiftest - 0.01 <= F32(conditions.strength(cell)) <= swiftest + 1.01
 }
 
 test "a current that's out of all bounds, or isn't a number, bars the fastest canoe" {
   zero: F32 = 0
-  chart = steady(vec2(0, each(1e30, 1 / zero, zero / zero)), 600)
-  expect not chart.can_paddle(Leg { from: middle, heading: :e })
+  conditions = steady(vec2(0, each(1e30, 1 / zero, zero / zero)), 600)
+  expect not conditions.can_paddle(Leg { from: middle, heading: :e })
 }
 
 test "a leg is barred by land in its own rectangle, and by no other" {
   leg = Leg { from: cell_at(0, 50), heading: :wnw }
-  var chart = steady(vec2(0, 0), 200), barring = List<(Int, Int)>()
+  var conditions = steady(vec2(0, 0), 200), barring = List<(Int, Int)>()
   for row in 47..54 {
     for column in -4..4 {
-      chart.coast[cell_at(column, row)] = false
-      if not chart.allows(leg) { barring.push((column, row)) }
-      chart.coast[cell_at(column, row)] = true
+      conditions.coast[cell_at(column, row)] = false
+      if not conditions.allows(leg) { barring.push((column, row)) }
+      conditions.coast[cell_at(column, row)] = true
     }
   }
 
@@ -76,16 +76,19 @@ test "a leg is barred by land in its own rectangle, and by no other" {
 }
 
 test "no leg goes over a pole" {
-  chart = steady(vec2(0, 0), 200)
-  expect Heading.all.count(heading => chart.allows(Leg { from: cell_at(9, 0), heading })) == 9
-  expect Heading.all.count(heading => chart.allows(Leg { from: cell_at(9, 110), heading })) == 14
+  conditions = steady(vec2(0, 0), 200)
+  expect Heading.all.count(heading => conditions.allows(Leg { from: cell_at(9, 0), heading })) == 9
+  expect Heading.all.count(heading => conditions.allows(Leg { from: cell_at(9, 110), heading }))
+    == 14
 }
 
 // A cell is 20 miles, and the canoe makes 2 knots.
 test "a current that runs south helps a leg south, and slows the others" {
-  chart = steady(vec2(0, 1.2), 200)
-  expect [Heading.s, :n, :e, :w].map(heading => Int(chart.minutes(Leg { from: middle, heading })))
-    == [375, 1500, 750, 750]
+  conditions = steady(vec2(0, 1.2), 200)
+  expect [Heading.s, :n, :e, :w].map(heading => Int(conditions.minutes(Leg {
+    from: middle,
+    heading,
+  }))) == [375, 1500, 750, 750]
 }
 
 // Whether the leg's end is within the canoe's reach of where a raft would be by then.
@@ -103,9 +106,9 @@ test "a leg's end comes within reach at its time, and not a minute sooner" (
   degrees: u16,
 ) {
   current = shading.direction(F32(degrees) * 0.017453) * (F32(paddling * percent) / 10_000)
-  chart = steady(current, paddling)
+  conditions = steady(current, paddling)
   for heading in Heading.all {
-    minutes = F64(chart.minutes(Leg { from: middle, heading }))
+    minutes = F64(conditions.minutes(Leg { from: middle, heading }))
     expect is_in_reach(heading, current, paddling, minutes + 0.6)
     expect not is_in_reach(heading, current, paddling, minutes - 0.6)
   }
@@ -120,11 +123,11 @@ test "a leg's time is right to a hundredth in a current that's nearly as swift a
   degrees: u16,
 ) {
   current = shading.direction(F32(degrees) * 0.017453) * (F32(paddling * percent) / 10_000)
-  chart = steady(current, paddling)
+  conditions = steady(current, paddling)
   for heading in Heading.all {
     leg = Leg { from: middle, heading }
-    minutes = F64(chart.minutes(leg))
-    expect chart.can_paddle(leg) and is_in_reach(heading, current, paddling, minutes * 1.01)
+    minutes = F64(conditions.minutes(leg))
+    expect conditions.can_paddle(leg) and is_in_reach(heading, current, paddling, minutes * 1.01)
     expect not is_in_reach(heading, current, paddling, minutes * 0.99)
   }
 }

@@ -16,7 +16,8 @@ pub type Paddling = Int where 100 <= it <= 600
 
 pub type Minutes = Int where 1 <= it <= 1_000_000
 
-pub data Chart { currents: Currents, coast: Coast, paddling: Paddling }
+// The sea as the canoe finds it.
+pub data Conditions { currents: Currents, coast: Coast, paddling: Paddling }
 
 // ## Legs
 
@@ -61,7 +62,7 @@ pub fn Leg.span(self) -> Vec2 { vec2(F32(@heading.east), F32(@heading.south)) }
 
 // The swiftest current anywhere in a cell, in hundredths of a knot, rounded up. The claims allow a
 // hundredth of that for rounding.
-pub fn Chart.strength(self, cell: Cell) -> Strength {
+pub fn Conditions.strength(self, cell: Cell) -> Strength {
   claim result == overpowering or @is_all_slower(cell, F64(result) + 0.01)
   claim not @is_all_slower(cell, F64(result) - 1.01)
 
@@ -101,7 +102,7 @@ fn strength_of(flow: Vec2) -> Strength {
 pub fn strongest_allowed(paddling: Paddling) -> Int { paddling * 9 / 10 }
 
 // The coast as the canoe finds it, where water that's too swift for a plan counts as land.
-pub fn Chart.gentle_sea(self) -> Coast {
+pub fn Conditions.gentle_sea(self) -> Coast {
   claim @has_gentle_sea(result)
 
   List.filled_by(
@@ -110,13 +111,13 @@ pub fn Chart.gentle_sea(self) -> Coast {
   )
 }
 
-pub spec fn Chart.has_gentle_sea(self, gentle: Coast) -> Bool {
+pub spec fn Conditions.has_gentle_sea(self, gentle: Coast) -> Bool {
   every cell in 0..cell_count {
     gentle[cell] == (@coast[cell] and @strength(cell) <= @paddling * 9 / 10)
   }
 }
 
-pub fn Chart.allows(self, leg: Leg) -> Bool {
+pub fn Conditions.allows(self, leg: Leg) -> Bool {
   claim result == is_sea_within(self, leg, @paddling * 9 / 10)
   claim if result { is_safe(self, leg) }
 
@@ -124,7 +125,7 @@ pub fn Chart.allows(self, leg: Leg) -> Bool {
 }
 
 // Whether a leg that was planned earlier can still be paddled.
-pub fn Chart.can_paddle(self, leg: Leg) -> Bool {
+pub fn Conditions.can_paddle(self, leg: Leg) -> Bool {
   claim result == is_sea_within(self, leg, @paddling - 1)
   claim if result { is_safe(self, leg) }
 
@@ -132,7 +133,7 @@ pub fn Chart.can_paddle(self, leg: Leg) -> Bool {
 }
 
 // It looks at the rectangle that has the leg as its diagonal. The leg can't touch any other cells.
-fn Chart.has_sea_within(self, leg: Leg, most: Int) -> Bool {
+fn Conditions.has_sea_within(self, leg: Leg, most: Int) -> Bool {
   claim result == is_sea_within(self, leg, most)
   claim if result and most < @paddling { is_safe(self, leg) }
 
@@ -153,34 +154,40 @@ fn Chart.has_sea_within(self, leg: Leg, most: Int) -> Bool {
   true
 }
 
-spec fn is_within(chart: Chart, leg: Leg, across: Offset, down: Offset, most: Int) -> Bool {
+spec fn is_within(
+  conditions: Conditions,
+  leg: Leg,
+  across: Offset,
+  down: Offset,
+  most: Int,
+) -> Bool {
   opaque
   cell = cell_at(column_of(leg.from) + across, row_of(leg.from) + down)
-  chart.coast[cell] and chart.strength(cell) <= most
+  conditions.coast[cell] and conditions.strength(cell) <= most
 }
 
 // The leg touches no land, and no current that the canoe couldn't paddle straight into.
-pub spec fn is_safe(chart: Chart, leg: Leg) -> Bool {
+pub spec fn is_safe(conditions: Conditions, leg: Leg) -> Bool {
   every down in min(leg.heading.south, 0)..=max(leg.heading.south, 0) {
     every across in min(leg.heading.east, 0)..=max(leg.heading.east, 0) {
       cell = cell_at(column_of(leg.from) + across, row_of(leg.from) + down)
-      chart.coast[cell] and chart.is_all_slower(cell, F64(chart.paddling))
+      conditions.coast[cell] and conditions.is_all_slower(cell, F64(conditions.paddling))
     }
   }
 }
 
 // The leg is on the map, and all round it is sea whose strength is no more than `most`.
-pub spec fn is_sea_within(chart: Chart, leg: Leg, most: Int) -> Bool {
+pub spec fn is_sea_within(conditions: Conditions, leg: Leg, most: Int) -> Bool {
   if not 0 <= row_of(leg.from) + leg.heading.south < rows { return false }
   every down in min(leg.heading.south, 0)..=max(leg.heading.south, 0) {
     every across in min(leg.heading.east, 0)..=max(leg.heading.east, 0) {
-      is_within(chart, leg, across, down, most)
+      is_within(conditions, leg, across, down, most)
     }
   }
 }
 
 // The water is slower than this in the middle of the cell, and all round its edge.
-spec fn Chart.is_all_slower(self, cell: Cell, hundredths: F64) -> Bool {
+spec fn Conditions.is_all_slower(self, cell: Cell, hundredths: F64) -> Bool {
   are_slower(@flow_in(cell), @currents.round_edge(cell), hundredths)
 }
 
@@ -190,7 +197,7 @@ spec fn are_slower(first: Vec2, others: [Vec2], hundredths: F64) -> Bool {
 
 // The claims work a cell's current out afresh from its four sides, in finer numbers than the
 // code's.
-spec fn Chart.flow_in(self, cell: Cell) -> Vec2 {
+spec fn Conditions.flow_in(self, cell: Cell) -> Vec2 {
   vec2(
     (@currents.east[cell] + @currents.east[west_of(cell)]) * 0.5,
     (@currents.south[cell] + @currents.south[north_of(cell)]) * 0.5,
@@ -209,7 +216,7 @@ spec fn is_slower(flow: Vec2, hundredths: F64) -> Bool {
 
 // The canoe aims upstream enough to cancel the current across its way. What's left of its speed is
 // added to the current along its way.
-pub fn Chart.minutes(self, leg: Leg) -> Minutes {
+pub fn Conditions.minutes(self, leg: Leg) -> Minutes {
   claim if @allows(leg) {
     is_timed_right(@flow_in(leg.from), @flow_in(leg.to()), leg.heading, @paddling, result)
   }
