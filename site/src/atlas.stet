@@ -11,8 +11,8 @@ pub table Page | title: Str {
   blank        | "Blank ocean"
 }
 
-// There's a harbor on the shore that's nearest to each of the `landings`.
-pub data Sketch { coast: Coast, landings: List<Vec2> }
+// There's a harbor on the shore that's nearest to each of the `harbor_places`.
+pub data Sketch { coast: Coast, harbor_places: List<Vec2> }
 
 // Only the uncharted page depends on the seed.
 pub fn sketch(page: Page, seed: u16 = 0) -> Sketch {
@@ -21,7 +21,7 @@ pub fn sketch(page: Page, seed: u16 = 0) -> Sketch {
     :great_basin => great_basin()
     :archipelago => scattered(seed: 11, continents: 1, islands: 26)
     :uncharted => scattered(seed, continents: 2, islands: 9)
-    :blank => Sketch { coast: open_sea(), landings: [] }
+    :blank => Sketch { coast: open_sea(), harbor_places: [] }
   }
 }
 
@@ -43,7 +43,7 @@ fn twin_seas() -> Sketch {
   raise_islets(edit coast, [(60, 48), (102, 56), (106, 59), (84, 66), (195, 50), (170, 58)])
   Sketch {
     coast,
-    landings: [
+    harbor_places: [
       vec2(50, 38), vec2(94, 29), vec2(150, 70), vec2(76, 73), vec2(28, 38), vec2(186, 36),
     ],
   }
@@ -56,12 +56,12 @@ fn great_basin() -> Sketch {
   raise(edit coast, [(70, 42, 3), (74, 45, 2)])
   raise(edit coast, [(140, 24, 3), (145, 22, 2.4)])
   raise(edit coast, [(112, 76, 3.4), (117, 73, 2)])
-  Sketch { coast, landings: [vec2(69, 38), vec2(140, 28), vec2(26, 70), vec2(112, 81)] }
+  Sketch { coast, harbor_places: [vec2(69, 38), vec2(140, 28), vec2(26, 70), vec2(112, 81)] }
 }
 
 // Continents wander from north to south, so that loops can form against them.
 fn scattered(seed: u16, continents: u8, islands: u8) -> Sketch {
-  var coast: Coast = open_sea(), landings = List<Vec2>()
+  var coast: Coast = open_sea(), harbor_places = List<Vec2>()
   for k in 0..Int(continents) {
     first = Int(seed) * 1000 + k * 20
     middle = 18 + F32(k) * 108 + random(first) * 16
@@ -81,10 +81,10 @@ fn scattered(seed: u16, continents: u8, islands: u8) -> Sketch {
       (x, y, radius),
       (x + random(first + 3) * 10 - 5, y + random(first + 4) * 8 - 4, 1.6),
     ])
-    if k % (Int(islands) / 4) == 0 { landings.push(vec2(x, y)) }
+    if k % (Int(islands) / 4) == 0 { harbor_places.push(vec2(x, y)) }
   }
 
-  Sketch { coast, landings }
+  Sketch { coast, harbor_places }
 }
 
 // Raises land along a spine, each of whose joints is an x, a y and a radius.

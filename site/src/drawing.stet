@@ -16,8 +16,8 @@ pub spec fn Drawing.driving(self) -> (Coast, Winds, Spin) { (@coast, @winds, @sp
 pub fn from_atlas(page: atlas.Page, seed: u16 = 0) -> Drawing {
   sketch = atlas.sketch(page, seed)
   var harbors = Harbors { next_id: seed }
-  for landing in sketch.landings {
-    site = Site.near(sketch.coast, landing, within: 20) else continue
+  for place in sketch.harbor_places {
+    site = Site.near(sketch.coast, place, within: 20) else continue
     _ = harbors.find_or_found(site)
   }
 

@@ -109,5 +109,8 @@ pub type Field = List<F32> where it.size == cell_count
 
 pub fn zeros() -> Field { List.filled(cell_count, F32(0)) }
 
+// A yes or a no for each cell.
+pub type Mask = List<Bool> where it.size == cell_count
+
 expect east_of(cell_at(223, 5)) == cell_at(0, 5)
 expect cell_at(-1, 200) == cell_count - 1

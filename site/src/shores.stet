@@ -2,7 +2,7 @@
 import shading { Vec2 }
 import ./brush { is_ice }
 import ./grid {
-  Cell, cell_count, columns, east_of, neighbors, north_of, row_of, rows, south_of, west_of,
+  Cell, Mask, cell_count, columns, east_of, neighbors, north_of, row_of, rows, south_of, west_of,
 }
 import ./places { cell_under, distance, middle_of, offset }
 import ./water { Coast }
@@ -55,15 +55,13 @@ pub fn is_in_pond(coast: Coast, cell: Cell) -> Bool { pond_at(coast, cell) is no
 
 // ## Islands
 
-// Says of each cell whether it's part of the land that's meant.
-pub type Land = List<Bool> where it.size == cell_count
-
-pub fn touches(cell: Cell, land: Land) -> Bool { neighbors(cell).any(neighbor => land[neighbor]) }
+// Whether a cell shares a side with some of this land.
+pub fn borders(cell: Cell, land: Mask) -> Bool { neighbors(cell).any(neighbor => land[neighbor]) }
 
 // The islands that any of these cells are part of. An island's land is joined by sides or corners,
 // and the ice is no part of it.
-pub fn islands_at(coast: Coast, cells: [Cell]) -> Land {
-  var is_island: Land = List.filled(cell_count, false), waiting: List<Cell> = cells
+pub fn islands_at(coast: Coast, cells: [Cell]) -> Mask {
+  var is_island: Mask = List.filled(cell_count, false), waiting: List<Cell> = cells
   while waiting.pop() is some(cell) {
     decreases (is_island.count(it => not it), waiting.size)
 

@@ -1,6 +1,8 @@
 // How much water is in each cell, in whole units so that none is lost to rounding. Other modules
 // can only change it by the methods here, so these rules hold whatever the winds and brushes do.
-import ./grid { Cell, cell_at, cell_count, column_of, east_of, north_of, row_of, south_of, west_of }
+import ./grid {
+  Cell, Mask, cell_at, cell_count, column_of, east_of, north_of, row_of, south_of, west_of,
+}
 
 // This is how deep the ocean is when there's no land at all.
 pub const open_sea_depth = 80_000
@@ -10,7 +12,7 @@ pub const total_water = open_sea_depth * cell_count
 pub const least_sea = cell_count / 3
 
 // Says of each cell whether it's sea.
-pub type Coast = List<Bool> where it.size == cell_count
+pub type Coast = Mask
 
 // How much water should cross one side of each cell. A negative amount goes the other way.
 pub type Crossings = List<i32> where it.size == cell_count
@@ -95,11 +97,11 @@ pub spec fn is_same_sea(coast: Coast, a: Cell, b: Cell) -> Bool {
 }
 
 // Says of each cell whether it's in the same sea as this one. A cell of land is all by itself.
-pub fn same_sea_as(coast: Coast, start: Cell) -> Coast {
+pub fn same_sea_as(coast: Coast, start: Cell) -> Mask {
   claim terminates
   claim every cell in 0..cell_count { result[cell] == is_same_sea(coast, start, cell) }
 
-  var is_reached: Coast = List.filled(cell_count, false), waiting: List<Cell> = [start]
+  var is_reached: Mask = List.filled(cell_count, false), waiting: List<Cell> = [start]
   is_reached[start] = true
   loop {
     invariant is_reached[start] and every cell in waiting { is_reached[cell] }
@@ -123,14 +125,14 @@ pub fn same_sea_as(coast: Coast, start: Cell) -> Coast {
   is_reached
 }
 
-fn spread(coast: Coast, edit is_reached: Coast, edit waiting: List<Cell>, from: Cell, to: Cell) {
+fn spread(coast: Coast, edit is_reached: Mask, edit waiting: List<Cell>, from: Cell, to: Cell) {
   if coast[from] and coast[to] and not is_reached[to] {
     is_reached[to] = true
     waiting.push(to)
   }
 }
 
-spec fn has_spread(coast: Coast, is_reached: Coast, from: Cell) -> Bool {
+spec fn has_spread(coast: Coast, is_reached: Mask, from: Cell) -> Bool {
   every to in [east_of(from), west_of(from), north_of(from), south_of(from)] {
     if coast[from] and coast[to] { is_reached[to] }
   }
@@ -143,10 +145,10 @@ pub fn is_open_between(coast: Coast, from: Cell, to: Cell) -> Bool {
   corners = [cell_at(column_of(to), row_of(from)), cell_at(column_of(from), row_of(to))]
   coast[from]
     and coast[to]
-    and corners.any(via => coast[via] and touches(from, via) and touches(via, to))
+    and corners.any(via => coast[via] and is_at_or_beside(from, via) and is_at_or_beside(via, to))
 }
 
-fn touches(a: Cell, b: Cell) -> Bool {
+fn is_at_or_beside(a: Cell, b: Cell) -> Bool {
   a == b or a == east_of(b) or b == east_of(a) or a == south_of(b) or b == south_of(a)
 }
 

@@ -1,6 +1,6 @@
 // The places near a harbor where a canoe may set out or come ashore.
 import ../grid { Cell, neighbors }
-import ../shores { islands_at, touches }
+import ../shores { borders, islands_at }
 import ../water { Coast, is_open_between, is_same_sea, same_sea_as }
 
 const most_steps = 10
@@ -26,7 +26,7 @@ pub fn landings(coast: Coast, harbor: Cell, other: Cell) -> List<Landing> {
   (is_island, from_other) = (islands_at(coast, neighbors(harbor)), within_reach(coast, other))
   within_reach(coast, harbor).filter(near => {
     near.cell == harbor
-      or (touches(near.cell, is_island)
+      or (borders(near.cell, is_island)
         and not from_other.any(far => far.cell == near.cell and far.steps <= near.steps))
   })
 }

@@ -1,9 +1,9 @@
 // What a click with Dye or the Canoe means: which shore, and which harbors would do for it.
 import shading { Vec2 }
-import ../grid { Cell, neighbors }
+import ../grid { Cell, Mask, neighbors }
 import ../places { cell_under, distance, middle_of }
 import ../shores {
-  Land, is_in_pond, islands_at, nearest_shore, nearest_shore_where, touches, water_round,
+  borders, is_in_pond, islands_at, nearest_shore, nearest_shore_where, water_round,
 }
 import ../water { Coast }
 
@@ -15,9 +15,9 @@ const harbor_reach: F32 = 4
 const close_water_spread = 60
 
 // A shore where a harbor is wanted, on some `land`.
-pub type Site { pub readonly cell: Cell, pub readonly land: Land, close_water: List<Cell> }
+pub type Site { pub readonly cell: Cell, pub readonly land: Mask, close_water: List<Cell> }
 
-fn Site.new(coast: Coast, cell: Cell, take land: Land) -> Site {
+fn Site.new(coast: Coast, cell: Cell, take land: Mask) -> Site {
   Site { cell, land, close_water: water_round(coast, cell, close_water_spread) }
 }
 
@@ -39,7 +39,7 @@ pub fn Site.clicked(coast: Coast, place: Vec2, within: F32) -> Site? {
     coast,
     place,
     within,
-    it => touches(it, land) and not is_in_pond(coast, it),
+    it => borders(it, land) and not is_in_pond(coast, it),
   ) else return Site.near(coast, place, within)
   Site(coast, cell, land)
 }
@@ -48,5 +48,5 @@ pub fn Site.clicked(coast: Coast, place: Vec2, within: F32) -> Site? {
 pub fn Site.is_served_from(self, harbor: Cell) -> Bool {
   distance(middle_of(harbor), middle_of(@cell)) <= harbor_reach
     and @close_water.has(harbor)
-    and touches(harbor, @land)
+    and borders(harbor, @land)
 }

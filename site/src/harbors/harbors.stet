@@ -3,7 +3,7 @@ import shading { Vec2 }
 import ../grid { Cell }
 import ../names { Name }
 import ../places { distance, middle_of }
-import ../shores { is_in_pond, is_shore, nearest_shore, nearest_shore_where, touches }
+import ../shores { borders, is_in_pond, is_shore, nearest_shore, nearest_shore_where }
 import ../water { Coast }
 import ./clicks { Site }
 
@@ -79,7 +79,7 @@ pub fn Harbors.find_or_found(edit self, site: Site, in_use: [Int?] = []) -> Harb
   claim if old @all.size <= 14 { @all.size <= 14 }
   claim match result {
     some(harbor) =>
-      @all.has(harbor) and (harbor.cell == site.cell or touches(harbor.cell, site.land))
+      @all.has(harbor) and (harbor.cell == site.cell or borders(harbor.cell, site.land))
     none => identical(self, old self)
       and @all.size >= 14
       and every harbor in @all { in_use.has(harbor.id) or harbor.is_named() }

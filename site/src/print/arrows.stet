@@ -1,8 +1,7 @@
 // The arrows that show the currents on the printed chart. streams.stet proposes them, and the rules
 // here decide.
 import shading { Vec2 }
-import ../currents { Currents }
-import ../grid { Cell, cell_at, cell_count, column_of, miles_per_cell, row_of }
+import ../grid { Cell, Mask, cell_at, cell_count, column_of, miles_per_cell, row_of }
 import ../ocean { Survey }
 import ../water { Coast }
 import ./lines { Head, Point, arrowhead, is_clear, is_open_across }
@@ -52,7 +51,7 @@ pub fn Style.at(survey: Survey, point: Point) -> Style {
 }
 
 // Where an arrow may go. `is_moving` says of each cell whether it's sea of 0.1 knots or more.
-pub data Waters { is_sea: Coast, is_moving: Coast }
+pub data Waters { is_sea: Coast, is_moving: Mask }
 
 pub fn Waters.allows(self, from: Point, to: Point) -> Bool {
   is_clear(@is_moving, from, to, 0) and is_clear(@is_sea, from, to, sea_room)
@@ -88,7 +87,7 @@ fn is_swift(survey: Survey, coast: Coast, cell: Cell) -> Bool {
   coast[cell] and knots_of(survey.currents.in_cell(cell)) >= 1
 }
 
-fn moving_sea(survey: Survey, coast: Coast) -> Coast {
+fn moving_sea(survey: Survey, coast: Coast) -> Mask {
   claim every cell in 0..cell_count {
     result[cell] == (coast[cell] and survey.currents.in_cell(cell).length() * 20 >= 0.1)
   }
@@ -96,7 +95,7 @@ fn moving_sea(survey: Survey, coast: Coast) -> Coast {
   List.filled_by(cell_count, cell => coast[cell] and knots_of(survey.currents.in_cell(cell)) >= 0.1)
 }
 
-spec fn keeps_to(arrow: Arrow, is_open: Coast) -> Bool {
+spec fn keeps_to(arrow: Arrow, is_open: Mask) -> Bool {
   arrow.line.size >= 2
     and every k in 1..arrow.line.size { is_open_across(is_open, arrow.line[k - 1], arrow.line[k]) }
 }
@@ -121,7 +120,7 @@ spec fn is_served(all: [Arrow], cell: Cell) -> Bool {
 type Drawn {
   waters: Waters,
   arrows: List<Arrow> = [],
-  is_crossed: Coast = List.filled(cell_count, false),
+  is_crossed: Mask = List.filled(cell_count, false),
 }
   claim every arrow in @arrows { keeps_to(arrow, @waters.is_moving) }
   claim every cell in 0..cell_count {
@@ -161,7 +160,7 @@ spec fn Drawn.has_only_grown_from(self, before: Drawn) -> Bool {
   }
 }
 
-fn is_near(is_crossed: Coast, cell: Cell) -> Bool {
+fn is_near(is_crossed: Mask, cell: Cell) -> Bool {
   any south in -3..=3 {
     any east in -3..=3 {
       east * east + south * south <= 9
@@ -173,7 +172,7 @@ fn is_near(is_crossed: Coast, cell: Cell) -> Bool {
 // The last resort, where the flow turns too sharply to follow. It stays in the middle of its cell.
 fn stub_in(survey: Survey, cell: Cell) -> Arrow {
   claim result.line.size == 2 and result.line[0].cell() == cell
-  claim every is_open: Coast {
+  claim every is_open: Mask {
     if is_open[cell] { keeps_to(result, is_open) }
   }
 

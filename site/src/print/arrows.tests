@@ -5,6 +5,7 @@ import ../drawing { Drawing, from_atlas }
 import ../grid { rows, zeros }
 import ../places { cell_under, distance, middle_of }
 import ../world { World }
+import ../currents { Currents }
 
 fn survey_of(currents: Currents, degrees: F32 = 10) -> Survey {
   Survey {

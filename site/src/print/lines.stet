@@ -1,7 +1,7 @@
 // Lines on the printed chart. Their points are the very numbers that go in the file, so what's
 // known of them isn't lost to rounding.
 import shading { Vec2, vec2 }
-import ../grid { Cell, cell_at, column_of, columns, row_of }
+import ../grid { Cell, Mask, cell_at, column_of, columns, row_of }
 import ../water { Coast }
 
 // A point is measured in hundredths of a cell. Its x may be off the map.
@@ -35,7 +35,7 @@ pub fn units(hundredths: Int) -> Text {
 }
 
 // Whether every cell is open that touches the rectangle from one point to the other, with a margin.
-pub fn is_clear(is_open: Coast, a: Point, b: Point, margin: u8) -> Bool {
+pub fn is_clear(is_open: Mask, a: Point, b: Point, margin: u8) -> Bool {
   claim if result { is_open_across(is_open, a, b) }
 
   (west, east) = (cells_in(min(a.x, b.x) - margin), cells_in(max(a.x, b.x) + margin))
@@ -61,13 +61,13 @@ pub fn is_clear(is_open: Coast, a: Point, b: Point, margin: u8) -> Bool {
   true
 }
 
-spec fn is_open_at(is_open: Coast, column: Int, row: Int) -> Bool {
+spec fn is_open_at(is_open: Mask, column: Int, row: Int) -> Bool {
   opaque
   is_open[cell_at(column, row)]
 }
 
 // Every point is in an open cell, in the rectangle that has the step from a to b as its diagonal.
-pub spec fn is_open_across(is_open: Coast, a: Point, b: Point) -> Bool {
+pub spec fn is_open_across(is_open: Mask, a: Point, b: Point) -> Bool {
   every y in min(a.y, b.y)..=max(a.y, b.y) {
     every x in min(a.x, b.x)..=max(a.x, b.x) { is_open[Point { x, y }.cell()] }
   }
