@@ -1,9 +1,9 @@
 // The few facts about the world that the page shows outside the canvas.
 import shading { Vec2 }
+import ./canoe/course { course_of }
 import ./canoe/landings { Ends }
 import ./canoe/passage { Passage }
 import ./canoe/voyage { Voyage }
-import ./draw/routes { course_of }
 import ./grid { cell_count, miles_per_cell, rows }
 import ./harbors/harbors { Harbor }
 import ./rafts { Raft }

@@ -1,6 +1,7 @@
 // The marks for a voyage: a line each way, with an arrowhead for every three days, its landings,
 // and the canoe.
 import shading { Rgb, Vec2, fract, rgb, srgb }
+import ../canoe/course { Waypoint, arrowheads_on, position, waypoints }
 import ../canoe/passage { Passage }
 import ../canoe/route { Route }
 import ../canoe/voyage { Voyage }
@@ -16,11 +17,6 @@ const hull = rgb(0.85, 0.16, 0.06)
 const harbor_fill = srgb(0xee6f45)
 const harbor_rim = srgb(0xfff8e6)
 
-const hours_per_arrowhead = 72
-
-// A point on a passage, and how many hours it takes to get there. Its x may be off the map.
-pub data Waypoint { place: Vec2, hours: F32 }
-
 pub fn add_voyage(edit marks: List<Mark>, voyage: Voyage) {
   route = voyage.route() else return
   add_passage(edit marks, route.home, homeward)
@@ -29,40 +25,16 @@ pub fn add_voyage(edit marks: List<Mark>, voyage: Voyage) {
     add_canoe(edit marks, waypoints(passage), passage.hours() * fract(voyage.progress))
   }
 
-  add_landing(edit marks, route.ends.start.cell, route.start)
-  add_landing(edit marks, route.ends.goal.cell, route.goal)
+  add_landings(edit marks, route)
 }
 
-// Places all along a route's passages and its landings' tethers, no more than half a cell apart.
-pub fn course_of(route: Route) -> List<Vec2> {
-  var corners = List<List<Vec2>>(), course = List<Vec2>()
-  for passage in [route.out, route.home] {
-    corners.push(waypoints(passage).map(point => point.place))
-  }
-
-  for (landing, harbor) in route.landings_apart() {
-    corners.push([
-      middle_of(landing),
-      middle_of(landing) + offset(middle_of(landing), middle_of(harbor)),
-    ])
-  }
-
-  for line in corners {
-    for k in 1..line.size {
-      count = ((line[k] - line[k - 1]).length() * 2).ceil().to_int_clamped(1, 99)
-      for part in 0..count {
-        course.push(line[k - 1].mix(line[k], F32(part) / F32(count)))
-      }
-    }
-  }
-
-  course
+fn add_landings(edit marks: List<Mark>, route: Route) {
+  for (landing, harbor) in route.landings_apart() { add_landing(edit marks, landing, harbor) }
 }
 
 // A landing is a dot in its harbor's colors, on a tether from the harbor. The ring round it shows
 // even when the harbor's own dot or name is in the way.
 fn add_landing(edit marks: List<Mark>, landing: Cell, harbor: Cell) {
-  if landing == harbor { return }
   start = middle_of(landing)
   span = offset(start, middle_of(harbor))
   for (radius, color) in [(F32(0.42), ink), (F32(0.24), harbor_fill)] {
@@ -99,15 +71,6 @@ fn add_passage(edit marks: List<Mark>, passage: Passage, color: Rgb) {
   }
 }
 
-// Where each of a passage's arrowheads is, and which way it points.
-pub fn arrowheads_on(passage: Passage) -> List<(Vec2, Vec2)> {
-  (points, count) =
-    (waypoints(passage), (passage.hours() / hours_per_arrowhead - 0.3).to_int_clamped(0, 500))
-  List
-    .filled_by(count, k => F32((k + 1) * hours_per_arrowhead))
-    .filter_map(hours => position(points, hours))
-}
-
 // An outrigger canoe, seen from above.
 fn add_canoe(edit marks: List<Mark>, points: [Waypoint], hours: F32) {
   (at, ahead) = position(points, hours) else return
@@ -138,31 +101,4 @@ fn add_canoe(edit marks: List<Mark>, points: [Waypoint], hours: F32) {
       color: paint.opaque(),
     })
   }
-}
-
-// Where the canoe is after some hours, and which way it's going.
-fn position(points: [Waypoint], hours: F32) -> (Vec2, Vec2)? {
-  next = try points.find_where(point => point.hours > hours)
-  (before, after) = (try points.get(next - 1), points[next])
-  part = (hours - before.hours) / (after.hours - before.hours)
-  (before.place.mix(after.place, part), (after.place - before.place).normalize_or_zero())
-}
-
-// The first and last quarter of each leg are cut off, which rounds the corners. A quarter of a leg
-// is within the cell at its end, so the line is still in water that the passage goes through.
-pub fn waypoints(passage: Passage) -> List<Waypoint> {
-  first = passage.legs.first() else return []
-  var place = middle_of(first.from), hours: F32 = 0
-  var points: List<Waypoint> = [Waypoint { place, hours }]
-  for k, leg in passage.legs {
-    leg_hours = F32(passage.minutes[k]) / 60
-    for part in [F32(0.25), 0.75] {
-      points.push(Waypoint { place: place + leg.span() * part, hours: hours + leg_hours * part })
-    }
-
-    (place, hours) = (place + leg.span(), hours + leg_hours)
-  }
-
-  points.push(Waypoint { place, hours })
-  points
 }

@@ -1,31 +1,19 @@
-import ../canoe/conditions { Heading, Leg }
+import shading { vec2 }
+import ../canoe/landings { Ends, Landing }
 import ../grid { cell_at }
 
-// Whether a place is in one of the cells that a leg is checked against, or on its edge.
-fn is_beside(place: Vec2, start: Vec2, leg: Leg) -> Bool {
-  from_middle = place - (start + leg.span() * 0.5)
-  from_middle.x.abs() <= leg.span().x.abs() / 2 + 0.5001
-    and from_middle.y.abs() <= leg.span().y.abs() / 2 + 0.5001
-}
-
-test "the line round any corner keeps to the cells that were found to be safe" {
-  first = Leg { from: cell_at(223, 50), heading: Heading.all[each(0..16)] }
-  second = Leg { from: first.to(), heading: Heading.all[each(0..16)] }
-  (start, corner) = (middle_of(first.from), middle_of(first.from) + first.span())
-  points = waypoints(Passage { legs: [first, second], minutes: [600, 300] })
-  expect points.first() == Waypoint { place: start, hours: 0 }
-  expect points.last() == Waypoint { place: corner + second.span(), hours: 15 }
-  for tenths in 0..150 {
-    (place, _) = position(points, F32(tenths) / 10) else panic("the canoe is still under way")
-    expect is_beside(place, start, first) or is_beside(place, corner, second)
-  }
+// The marks for the landings of a route from (1, 50), whose other end is at its harbor.
+fn marks_with_start(cell: Cell, steps: u8) -> List<Mark> {
+  (start, goal, no_legs) = (cell_at(1, 50), cell_at(9, 50), Passage { legs: [], minutes: [] })
+  ends = Ends { start: Landing { cell, steps }, goal: Landing { cell: goal, steps: 0 } }
+  var marks = List<Mark>()
+  add_landings(edit marks, Route { start, goal, ends, out: no_legs, home: no_legs })
+  marks
 }
 
 test "a landing is tied to its harbor the short way round, and a harbor isn't marked as one" {
-  var marks = List<Mark>()
-  add_landing(edit marks, cell_at(1, 50), cell_at(1, 50))
-  expect marks.is_empty()
-  add_landing(edit marks, cell_at(222, 52), cell_at(1, 50))
-  expect marks.all(mark => mark.start == shading.vec2(222.5, 52.5))
-  expect marks.any(mark => mark.span == shading.vec2(3, -2))
+  expect marks_with_start(cell_at(1, 50), 0).is_empty()
+  marks = marks_with_start(cell_at(222, 52), 5)
+  expect marks.all(mark => mark.start == vec2(222.5, 52.5))
+  expect marks.any(mark => mark.span == vec2(3, -2))
 }

@@ -2,9 +2,9 @@
 // and a cell is ten units wide.
 import markup
 import shading { Vec2, vec2 }
+import ../canoe/course { arrowheads_on, course_of, waypoints }
 import ../canoe/passage { Passage }
 import ../canoe/route { Route }
-import ../draw/routes { arrowheads_on, course_of, waypoints }
 import ../grid { cell_count, polar_degrees }
 import ../labels { Label, sides_for }
 import ../places { middle_of }
