@@ -7,7 +7,7 @@ import ../water { Coast }
 import ./lines { Head, Point, arrowhead, is_clear, is_open_across }
 import ./streams
 
-// A line's width is in tenths of a cell, and a head's length is in cells.
+// A line's width is in the file's units, and a head's length is in cells.
 pub table Weight | width: F32 | head_length: F32 {
   light          | 1.4        | 1.15
   middling       | 2.8        | 1.55

@@ -3,6 +3,7 @@
 import markup
 import unicode
 import ./arrows { Style, Warmth }
+import ./layout
 import ./lines { Head, Point, path_of, path_of_head, units }
 
 pub const paper: Literal = "#fbf6e9"
@@ -101,4 +102,6 @@ pub fn ems_in(text: Str) -> F32 {
 }
 
 // The size of type at which some text is no wider than the map, up to a limit.
-pub fn size_to_fit(text: Str, most: F32) -> Text { min(2200 / ems_in(text), most).to_fixed(0) }
+pub fn size_to_fit(text: Str, most: F32) -> Text {
+  min(layout.widest_line / ems_in(text), most).to_fixed(0)
+}

@@ -5,38 +5,40 @@ import ../grid { miles_per_cell }
 import ../report { blocked_words, days, news_of_landings }
 import ./arrows { Style, Warmth, Weight }
 import ./ink { Way, black, coastline, paper, sand }
+import ./layout {
+  baseline_beside, center, ground_column, key_rows, key_size, symbol_width, units_per_cell,
+  voyage_row,
+}
 import ./lines { Head, Point }
 import ./snapshot { Snapshot, Trip }
 
-const rows: [Int] = [1216, 1258, 1300]
+// The sizes of the symbols, in the file's units. An arrow's line leaves room for its head.
+const arrow_length = symbol_width - 10
+const land_depth = 22
+const passage_head_length = 17
+
+const scale_parts = 5
+const miles_per_part = 200
 
 pub fn draw(snapshot: Snapshot, route: Route?) -> Html {
   var parts = List<Html>()
   for k, weight in Weight.all {
-    parts.push(
-      entry(0, rows[k], sample(0, rows[k], Style { weight, warmth: :usual }), speed_words(weight))
-    )
+    style = Style { weight, warmth: :usual }
+    parts.push(current_entry(layout.speeds_column, key_rows[k], style, speed_words(weight)))
   }
 
   for k, warmth in Warmth.all {
-    parts.push(
-      entry(
-        520,
-        rows[k],
-        sample(520, rows[k], Style { weight: :middling, warmth }),
-        warmth_words(warmth),
-      )
-    )
+    style = Style { weight: :middling, warmth }
+    parts.push(current_entry(layout.warmth_column, key_rows[k], style, warmth_words(warmth)))
   }
 
-  land: Html = "<rect x='1100' y='{rows[0] - 11}' width='90' height='22' rx='10' fill='{sand}' stroke='{coastline}' stroke-width='2'/>"
-  parts.push(entry(1100, rows[0], land, "Land"))
-  parts.push(entry(1100, rows[1], ink.ice(1100, rows[1] - 5, 90, 10), "Ice"))
+  parts.push(land_entry(ground_column, key_rows[0]))
+  parts.push(ice_entry(ground_column, key_rows[1]))
   if not snapshot.drawing.harbors.all.is_empty() {
-    parts.push(entry(1100, rows[2], ink.harbor(point(1145, rows[2])), "Harbor"))
+    parts.push(harbor_entry(ground_column, key_rows[2]))
   }
 
-  var all: Html = "<g id='key' font-size='28'>{parts}</g>\n{scale()}"
+  var all: Html = "<g id='key' font-size='{key_size}'>{parts}</g>\n{scale()}"
   if snapshot.trip is some(trip) { all.add(voyage(trip, route)) }
   all
 }
@@ -53,40 +55,25 @@ table warmth_words(warmth: Warmth) -> Str {
   :cold  => "Cold for its latitude"
 }
 
-fn point(x: Int, y: Int) -> Point { Point { x: x * 10, y: y * 10 } }
-
-fn entry(x: Int, y: Int, symbol: Html, words: Str) -> Html {
-  "{symbol}<text x='{x + 112}' y='{y + 9}'>{words}</text>\n"
-}
-
-fn head_at(x: Int, y: Int, length: Int) -> Head {
-  [
-    point(x - length / 2, y - length * 2 / 5),
-    point(x + length / 2, y),
-    point(x - length / 2, y + length * 2 / 5),
-  ]
-}
-
-fn sample(x: Int, y: Int, style: Style) -> Html {
-  length = (style.weight.head_length * 10).to_int_clamped()
-  ink.current(style, [point(x, y), point(x + 80, y)], head_at(x + 80, y, length))
-}
-
-// A bar of 1,000 miles, in five parts.
 fn scale() -> Html {
-  (left, length) = (1700, 200 * 10 / miles_per_cell)
+  (left, length) = (layout.scale_column, miles_per_part * units_per_cell / miles_per_cell)
   var parts = List<Html>()
-  for k in 0..=5 {
+  for k in 0..=scale_parts {
     x = left + k * length
-    parts.push("<text x='{x}' y='1236'>{(k * 200).with_commas()}</text>")
-    if k < 5 {
+    parts.push(
+      "<text x='{x}' y='{layout.scale_numbers_baseline}'>{(k * miles_per_part).with_commas()}</text>"
+    )
+    if k < scale_parts {
       parts.push(
-        "<rect x='{x}' y='1250' width='{length}' height='12' fill='{if k % 2 == 0 { black } else { paper }}' stroke='{black}' stroke-width='1.5'/>"
+        "<rect x='{x}' y='{layout.scale_bar_top}' width='{length}' height='{layout.scale_bar_depth}' fill='{if k % 2 == 0 { black } else { paper }}' stroke='{black}' stroke-width='1.5'/>"
       )
     }
   }
 
-  "<g id='scale' font-size='26' text-anchor='middle'>{parts}<text x='{left + length * 5 / 2}' y='1304' font-size='28'>Miles</text></g>\n"
+  parts.push(
+    "<text x='{left + length * scale_parts / 2}' y='{layout.scale_caption_baseline}' font-size='{key_size}'>Miles</text>"
+  )
+  "<g id='scale' font-size='{layout.numbers_size}' text-anchor='middle'>{parts}</g>\n"
 }
 
 fn voyage(trip: Trip, route: Route?) -> Html {
@@ -95,33 +82,75 @@ fn voyage(trip: Trip, route: Route?) -> Html {
   speed = "Paddling at {knots} {if trip.question.paddling == 100 { "knot" } else { "knots" }}"
   var parts = List<Html>()
   if route is some(found) {
-    parts.push(way_entry(460, :out, "{days(found.out)} days out"))
-    parts.push(way_entry(930, :home, "{days(found.home)} days home"))
-    parts.push("<text x='1450' y='1457'>{speed}</text>\n")
+    parts.push(way_entry(layout.out_column, voyage_row, :out, "{days(found.out)} days out"))
+    parts.push(way_entry(layout.home_column, voyage_row, :home, "{days(found.home)} days home"))
+    parts.push(
+      "<text x='{layout.paddling_column}' y='{baseline_beside(voyage_row)}'>{speed}</text>\n"
+    )
     if news_of_landings(found.ends, trip.from, trip.to) is some(words) {
-      parts.push(entry(1870, 1448, ink.landing(point(1950, 1448)), "Landing"))
+      parts.push(landing_entry(layout.landing_column, voyage_row))
       parts.push(
-        "<text x='1120' y='1500' text-anchor='middle' font-size='{ink.size_to_fit(words, 25)}' xml:space='preserve'>{words}</text>\n"
+        "<text x='{center}' y='{layout.landings_baseline}' text-anchor='middle' font-size='{ink.size_to_fit(words, layout.landings_size)}' xml:space='preserve'>{words}</text>\n"
       )
     }
   } else {
     words = if trip.held is none { "No passage · {speed}" } else { "{speed} · {blocked_words}" }
-    parts.push("<text x='1120' y='1457' text-anchor='middle'>{words}</text>\n")
+    parts.push(
+      "<text x='{center}' y='{baseline_beside(voyage_row)}' text-anchor='middle'>{words}</text>\n"
+    )
   }
 
   """
-    <g id='voyage' font-size='28'>
-    <path d='M0 1346H2240' stroke='{coastline}' stroke-width='1'/>
-    <text x='1120' y='1402' text-anchor='middle' font-size='{ink.size_to_fit(title, 34)}' font-style='italic' xml:space='preserve'>{title}</text>
+    <g id='voyage' font-size='{key_size}'>
+    <path d='M0 {layout.voyage_rule}H{layout.map.width}' stroke='{coastline}' stroke-width='1'/>
+    <text x='{center}' y='{layout.voyage_title_baseline}' text-anchor='middle' font-size='{ink.size_to_fit(title, layout.voyage_title_size)}' font-style='italic' xml:space='preserve'>{title}</text>
     {parts}</g>
     """
 }
 
-fn way_entry(x: Int, way: Way, words: Str) -> Html {
-  entry(
-    x,
-    1448,
-    ink.passage(way, [point(x, 1448), point(x + 90, 1448)], [head_at(x + 45, 1448, 17)]),
-    words,
-  )
+// ## Entries
+
+// Its symbol begins at x, and is centered on y.
+fn entry(x: Int, y: Int, symbol: Html, words: Str) -> Html {
+  "{symbol}<text x='{x + layout.words_indent}' y='{baseline_beside(y)}'>{words}</text>\n"
+}
+
+fn current_entry(x: Int, y: Int, style: Style, words: Str) -> Html {
+  head = head_at(x + arrow_length, y, (style.weight.head_length * units_per_cell).to_int_clamped())
+  entry(x, y, ink.current(style, line_from(x, y, arrow_length), head), words)
+}
+
+fn way_entry(x: Int, y: Int, way: Way, words: Str) -> Html {
+  head = head_at(x + symbol_width / 2, y, passage_head_length)
+  entry(x, y, ink.passage(way, line_from(x, y, symbol_width), [head]), words)
+}
+
+fn land_entry(x: Int, y: Int) -> Html {
+  land: Html = "<rect x='{x}' y='{y - land_depth / 2}' width='{symbol_width}' height='{land_depth}' rx='10' fill='{sand}' stroke='{coastline}' stroke-width='2'/>"
+  entry(x, y, land, "Land")
+}
+
+fn ice_entry(x: Int, y: Int) -> Html {
+  entry(x, y, ink.ice(x, y - layout.ice_depth / 2, symbol_width, layout.ice_depth), "Ice")
+}
+
+fn harbor_entry(x: Int, y: Int) -> Html {
+  entry(x, y, ink.harbor(Point.in_units(x + symbol_width / 2, y)), "Harbor")
+}
+
+// Its ring is close to its words, where an arrow's head would be.
+fn landing_entry(x: Int, y: Int) -> Html {
+  entry(x, y, ink.landing(Point.in_units(x + arrow_length, y)), "Landing")
+}
+
+fn line_from(x: Int, y: Int, length: Int) -> List<Point> {
+  [Point.in_units(x, y), Point.in_units(x + length, y)]
+}
+
+fn head_at(x: Int, y: Int, length: Int) -> Head {
+  [
+    Point.in_units(x - length / 2, y - length * 2 / 5),
+    Point.in_units(x + length / 2, y),
+    Point.in_units(x - length / 2, y + length * 2 / 5),
+  ]
 }

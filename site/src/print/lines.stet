@@ -3,12 +3,14 @@
 import shading { Vec2, vec2 }
 import ../grid { Cell, Mask, cell_at, column_of, columns, row_of }
 import ../water { Coast }
+import ./layout { units_per_cell }
 
 // A point is measured in hundredths of a cell. Its x may be off the map.
 pub data Point { x: Int, y: Int }
 
 pub const per_cell = 100
-const map_width = columns * per_cell
+const per_unit = per_cell / units_per_cell
+const per_lap = columns * per_cell
 
 pub fn Point.of(place: Vec2) -> Point {
   Point {
@@ -21,15 +23,18 @@ pub fn Point.middle_of(cell: Cell) -> Point {
   Point { x: column_of(cell) * per_cell + per_cell / 2, y: row_of(cell) * per_cell + per_cell / 2 }
 }
 
+// A place in the layout, which is measured in the file's units.
+pub fn Point.in_units(x: Int, y: Int) -> Point { Point { x: x * per_unit, y: y * per_unit } }
+
 pub fn Point.place(self) -> Vec2 { vec2(F32(@x), F32(@y)) / per_cell }
 
 pub fn Point.cell(self) -> Cell { cell_at(cells_in(@x), cells_in(@y)) }
 
 fn cells_in(hundredths: Int) -> Int { hundredths.floor_div(per_cell) }
 
-// The file has ten of its units to a cell.
 pub fn Point.text(self) -> Text { "{units(@x)} {units(@y)}" }
 
+// Writes hundredths of a cell in the file's units, of which they're tenths.
 pub fn units(hundredths: Int) -> Text {
   "{if hundredths < 0 { "-" } else { "" }}{hundredths.abs() / 10}.{hundredths.abs() % 10}"
 }
@@ -79,7 +84,7 @@ pub fn path_of(line: [Point]) -> Text {
   var path = "M{last.on_lap(last.lap()).text()}"
   for point in line[1..] {
     if point.lap() != last.lap() {
-      x = max(point.lap(), last.lap()) * map_width
+      x = max(point.lap(), last.lap()) * per_lap
       edge = Point { x, y: last.y + (point.y - last.y) * (x - last.x) / (point.x - last.x) }
       path.add("L{edge.on_lap(last.lap()).text()}M{edge.on_lap(point.lap()).text()}")
     }
@@ -92,9 +97,9 @@ pub fn path_of(line: [Point]) -> Text {
 }
 
 // How many times it has gone round the world to the east.
-fn Point.lap(self) -> Int { @x.floor_div(map_width) }
+fn Point.lap(self) -> Int { @x.floor_div(per_lap) }
 
-fn Point.on_lap(self, lap: Int) -> Point { Point { x: @x - lap * map_width, y: @y } }
+fn Point.on_lap(self, lap: Int) -> Point { Point { x: @x - lap * per_lap, y: @y } }
 
 // A barb, the tip and the other barb.
 pub type Head = [Point; 3]

@@ -1,5 +1,4 @@
-// The printed chart, as an SVG picture that stands alone. The map's northwest corner is at (0, 0),
-// and a cell is ten units wide.
+// The printed chart, as an SVG picture that stands alone. layout.stet says where its parts go.
 import markup
 import shading { Vec2, vec2 }
 import ../canoe/course { arrowheads_on, course_of, waypoints }
@@ -16,28 +15,34 @@ import ./arrows { Arrow, arrows }
 import ./coasts
 import ./ink { Way, black, coastline, paper, sand, typeface }
 import ./key
+import ./layout { baseline_beside, center, equator, ice_depth, map, units_per_cell }
 import ./lines { Point, arrowhead, units }
 import ./snapshot { Snapshot }
+
+// The picture opens at this size, unless it's asked for another.
+const units_per_pixel = 2
 
 // These are in cells.
 const name_size: F32 = 3.3
 const name_gap: F32 = 1.4
+const passage_head_length: F32 = 1.8
 
 pub fn draw(snapshot: Snapshot) -> Text {
   (coast, route) = (snapshot.drawing.coast, snapshot.route())
   currents = arrows(snapshot.survey, coast)
-  height = if snapshot.trip is none { 1620 } else { 1800 }
+  page = layout.paper(has_voyage: snapshot.trip is not none)
+  border = page.grown_by(-layout.border_inset)
   sheet: Html = """
-    <svg xmlns='http://www.w3.org/2000/svg' viewBox='-130 -250 2500 {height}' width='1250' height='{height / 2}' font-family='{typeface}' fill='{black}'>
+    <svg xmlns='http://www.w3.org/2000/svg' viewBox='{page.x} {page.y} {page.width} {page.height}' width='{page.width / units_per_pixel}' height='{page.height / units_per_pixel}' font-family='{typeface}' fill='{black}'>
     <title>{snapshot.drawing.title}</title>
-    <defs><clipPath id='map-edge'><rect width='2240' height='1120'/></clipPath></defs>
+    <defs><clipPath id='map-edge'><rect width='{map.width}' height='{map.height}'/></clipPath></defs>
     <g id='paper'>
-    <rect x='-130' y='-250' width='2500' height='{height}' fill='{paper}'/>
-    <rect x='-106' y='-226' width='2452' height='{height - 48}' fill='none' stroke='{coastline}' stroke-width='1.5'/>
+    <rect x='{page.x}' y='{page.y}' width='{page.width}' height='{page.height}' fill='{paper}'/>
+    <rect x='{border.x}' y='{border.y}' width='{border.width}' height='{border.height}' fill='none' stroke='{coastline}' stroke-width='1.5'/>
     </g>
     {heading(snapshot)}
     <g id='sea' clip-path='url(#map-edge)' fill='none' stroke-linejoin='round'>
-    <rect width='2240' height='1120' fill='#f0f5f1'/>
+    <rect width='{map.width}' height='{map.height}' fill='#f0f5f1'/>
     <use href='#coast' stroke='#e5efed' stroke-width='44'/>
     <use href='#coast' stroke='#d6e6e6' stroke-width='18'/>
     </g>
@@ -46,7 +51,7 @@ pub fn draw(snapshot: Snapshot) -> Text {
     <g id='land' clip-path='url(#map-edge)' fill='{sand}' fill-rule='evenodd' stroke='{coastline}' stroke-width='2'>
     <path id='coast' d='{coasts.outline(coast)}'/>
     </g>
-    <g id='ice'>{ink.ice(0, 0, 2240, 10)}{ink.ice(0, 1110, 2240, 10)}</g>
+    <g id='ice'>{ice_from(0)}{ice_from(map.height - ice_depth)}</g>
     {latitudes()}
     <g id='passages' clip-path='url(#map-edge)'>{passages(route, coast)}</g>
     {names(snapshot, route, currents)}
@@ -64,8 +69,8 @@ fn heading(snapshot: Snapshot) -> Html {
   if snapshot.is_settling { facts.add(" · {settling_words}") }
   """
     <g id='heading' text-anchor='middle'>
-    <text x='1120' y='-108' font-size='{ink.size_to_fit(title, 96)}' font-style='italic' xml:space='preserve'>{title}</text>
-    <text x='1120' y='-48' font-size='32'>{facts}</text>
+    <text x='{center}' y='{layout.title_baseline}' font-size='{ink.size_to_fit(title, layout.title_size)}' font-style='italic' xml:space='preserve'>{title}</text>
+    <text x='{center}' y='{layout.facts_baseline}' font-size='{layout.facts_size}'>{facts}</text>
     </g>
     """
 }
@@ -77,23 +82,27 @@ fn current(arrow: Arrow, coast: Coast) -> Html {
   ink.current(arrow.style, arrow.line, heads.first())
 }
 
+fn ice_from(top: Int) -> Html { ink.ice(0, top, map.width, ice_depth) }
+
 fn latitudes() -> Html {
+  (west, east) = (-layout.latitude_gap, map.width + layout.latitude_gap)
   var parts = List<Html>()
   for degrees in -polar_degrees..=polar_degrees by 20 {
-    y = 560 - degrees * 560 / polar_degrees
+    y = equator - degrees * equator / polar_degrees
     words = "{degrees.abs()}°{if degrees > 0 { "N" } else if degrees < 0 { "S" } else { "" }}"
     parts.push("""
-      <path d='M0 {y}H2240' stroke='{coastline}' stroke-opacity='0.4' stroke-width='{if degrees == 0 { 2 } else { 1 }}'/>
-      <text x='-22' y='{y + 9}' text-anchor='end'>{words}</text><text x='2262' y='{y + 9}'>{words}</text>
+      <path d='M0 {y}H{map.width}' stroke='{coastline}' stroke-opacity='0.4' stroke-width='{if degrees == 0 { 2 } else { 1 }}'/>
+      <text x='{west}' y='{baseline_beside(y)}' text-anchor='end'>{words}</text><text x='{east}' y='{baseline_beside(y)}'>{words}</text>
 
       """)
   }
 
+  outer = map.grown_by(layout.outer_frame_gap)
   """
-    <g id='latitudes' font-size='26'>{parts}</g>
+    <g id='latitudes' font-size='{layout.numbers_size}'>{parts}</g>
     <g id='frame' fill='none' stroke='{black}'>
-    <rect width='2240' height='1120' stroke-width='1.5'/>
-    <rect x='-9' y='-9' width='2258' height='1138' stroke-width='4'/>
+    <rect width='{map.width}' height='{map.height}' stroke-width='1.5'/>
+    <rect x='{outer.x}' y='{outer.y}' width='{outer.width}' height='{outer.height}' stroke-width='4'/>
     </g>
     """
 }
@@ -107,7 +116,7 @@ fn passages(route: Route?, coast: Coast) -> List<Html> {
 
 fn passage(way: Way, sailed: Passage, coast: Coast) -> Html {
   heads = arrowheads_on(sailed)
-    .filter_map(((place, ahead)) => arrowhead(coast, Point.of(place), ahead, 1.8))
+    .filter_map(((place, ahead)) => arrowhead(coast, Point.of(place), ahead, passage_head_length))
   ink.passage(way, waypoints(sailed).map(point => Point.of(point.place)), heads)
 }
 
@@ -137,7 +146,7 @@ fn names(snapshot: Snapshot, route: Route?, currents: [Arrow]) -> Html {
   }
 
   """
-    <g id='names' font-family='{typeface}' font-size='{(name_size * 10).to_fixed(0)}' font-style='italic' fill='{black}' stroke='{paper}' stroke-width='7' stroke-linejoin='round' paint-order='stroke'>
+    <g id='names' font-family='{typeface}' font-size='{(name_size * units_per_cell).to_fixed(0)}' font-style='italic' fill='{black}' stroke='{paper}' stroke-width='7' stroke-linejoin='round' paint-order='stroke'>
     {parts}</g>
     """
 }
