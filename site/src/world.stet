@@ -15,7 +15,7 @@ import ./places { cell_under }
 import ./rafts { Origin, Pigment, Raft }
 import ./shores { is_shore, offing }
 import ./spin { Spin }
-import ./water { Coast, Water, is_held_by_land, is_same_sea, least_sea, sea_count }
+import ./water { Coast, Water, is_held_by_land, is_same_sea }
 import ./winds { Winds }
 
 // A new map gets this many hours at once, so that its first picture isn't of still water.
@@ -290,9 +290,12 @@ spec fn World.has_started_afresh_from(self, before: World) -> Bool {
 }
 
 fn World.start_afresh(edit self, take drawing: Drawing) {
+  before = copy @drawing
   @voyage = Voyage()
   @rinse()
-  before = @redraw(drawing, is_new_ocean: true)
+  @ocean = stirred_ocean(drawing)
+  (@drawing.coast, @survey) = (drawing.coast, @ocean.survey())
+  @redraw(drawing)
   @history.record(:opening, before, @drawing)
   (@hours, @stirred_at) = (head_start, 0)
 }
@@ -306,38 +309,36 @@ pub fn World.paint(edit self, stroke: Stroke, is_sea: Bool, began: Drawing) {
   var coast: Coast = @drawing.coast
   stroke.paint(edit coast, is_sea)
   if coast == @drawing.coast { return }
-  if sea_count(coast) < least_sea {
+  if not @lay_coast(coast) {
     @is_sea_full = true
     return
   }
 
   var harbors = copy began.harbors
   harbors.follow_coast(began.coast, coast)
-  @redraw(Drawing { ..@drawing, coast, harbors })
+  @redraw(Drawing { ..@drawing, harbors })
 }
 
-// Puts a whole drawing in place of the present one, which it returns. That's a new revision even if
-// the coast is the same, so any Undo asks for a new plan, and ends the warning that the sea is
-// full.
-fn World.redraw(edit self, take drawing: Drawing, is_new_ocean: Bool = false) -> ignorable Drawing {
-  is_new_coast = drawing.coast != @drawing.coast
-  if is_new_ocean {
-    @ocean = stirred_ocean(drawing)
-  } else if is_new_coast and not @ocean.reshape(drawing.coast) {
-    panic("a new coast has too little sea")
+// Shares the water out over a new coast. It returns false if that would leave too little sea.
+fn World.lay_coast(edit self, take coast: Coast) -> Bool {
+  if not @ocean.reshape(coast) { return false }
+  (@drawing.coast, @survey, @stirred_at) = (coast, @ocean.survey(), @hours)
+  true
+}
+
+// Every stroke, opening, Undo, Redo and change from another tab ends here. Each is a new revision,
+// whatever its coast, so it asks for a new plan and ends the warning that the sea is full.
+fn World.redraw(edit self, take drawing: Drawing) {
+  if drawing.coast != @drawing.coast and not @lay_coast(drawing.coast) {
+    panic("an earlier coast had too little sea")
   }
 
-  if is_new_ocean or is_new_coast { @survey = @ocean.survey() }
-  if is_new_coast or drawing.winds != @drawing.winds or drawing.spin != @drawing.spin {
-    @stirred_at = @hours
-  }
-
-  before = replace(edit @drawing, drawing)
+  if drawing.winds != @drawing.winds or drawing.spin != @drawing.spin { @stirred_at = @hours }
+  @drawing = drawing
   @voyage.let_go_if_moved(@drawing.harbors)
   @update_origins()
   @is_sea_full = false
   @revision += 1
-  before
 }
 
 pub fn World.set_winds(edit self, winds: Winds) {
@@ -421,6 +422,7 @@ fn World.follow(edit self, take step: Step) {
 pub fn World.take_up(edit self, drawing: Drawing) {
   claim @keeps_track_since(old self)
 
-  before = @redraw(drawing)
+  before = copy @drawing
+  @redraw(drawing)
   @history.record(:other_tab, before, @drawing)
 }
