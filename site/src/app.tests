@@ -18,6 +18,21 @@ test "the first screen has continents, islands, ice and sea" {
   expect Int(color(tab, 80, 56).g) > Int(color(tab, 80, 5).g) + 30
 }
 
+test "the README's example goes from a first visit to a coast, a passage and a chart" {
+  set_time_limit(480s)
+  tab = open_map(is_drawn: false)
+  tab.press("p")
+  tab.click("Land")
+  drag(tab, (71, 20), (71, 42))
+  for choice in ["Canoe", "Avanui", "Korimoa"] { tab.click(choice) }
+  wait(300ms)
+  expect viewer.is_kept_as_land(tab, 71, 31) and tab.has_text(css(".tally"), "Day 18 ")
+  expect tab.texts(css(".voyage")) == ["Avanui to Korimoa: 22.7 days out, 20.3 days home."]
+  chart = viewer.save(tab, "Save chart")
+  expect chart.name == "Twin seas.svg"
+  expect chart.text().contains("22.7 days out") and chart.text().contains("20.3 days home")
+}
+
 test "warm water glows along a western shore, and not along an eastern one" {
   set_time_limit(480s)
   tab = open_map()
